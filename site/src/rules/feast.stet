@@ -1,0 +1,121 @@
+// Everything that the rules say about one carcass: its meat, who knows of it, who gets past its
+// owners, and who may bring others to it.
+import ./census { RavenId, is_resident, raven_count }
+import ./food { Cache, Food, Spot }
+import ./knowledge { Knowledge }
+
+// How many youngsters it takes to overwhelm a pair. One is never enough.
+pub type Quorum = Int where it >= 2
+
+// The birds that are standing at the carcass.
+pub data Company { guards: Size, youngsters: Size }
+
+// How a raven's latest try at the meat went.
+pub type Reception = untried | kept_off | fed_quietly | fed_in_crowd
+
+pub type Wish = eat | hide(Spot)
+pub type Outcome = served | kept_off | found_nothing
+
+pub type Feast {
+  pub readonly food: Food,
+  pub readonly knowledge: Knowledge,
+  pub readonly quorum: Quorum,
+  pub readonly receptions: List<Reception>,
+  pub readonly is_recruiting: List<Bool>,
+} where receptions.size == raven_count and is_recruiting.size == raven_count
+  // A finder recruits only when it was kept from feeding.
+  claim every raven in 0..raven_count {
+    if @is_recruiting[raven] { @receptions[raven] is :kept_off }
+  }
+  // No bird has been at the meat without knowing of it, so none recruits to what it doesn't know.
+  claim every raven in 0..raven_count { @receptions[raven] is :untried or @knowledge.has(raven) }
+
+pub fn Feast.new(portions: Size, quorum: Quorum) -> Feast {
+  claim result.food.whole == portions and result.food.remaining == portions
+  claim every raven in 0..raven_count { not result.knowledge.has(raven) }
+
+  Feast {
+    food: Food.new(portions),
+    knowledge: Knowledge.new(),
+    quorum,
+    receptions: List.filled(raven_count, Reception.untried),
+    is_recruiting: List.filled(raven_count, false),
+  }
+}
+
+pub fn Feast.see(edit self, raven: RavenId) {
+  claim @knowledge.has(raven)
+  claim identical(self, Feast { ..old self, knowledge: @knowledge })
+
+  @knowledge.see(raven)
+}
+
+pub fn Feast.follow(edit self, raven: RavenId, leader: RavenId) {
+  claim @knowledge.has(raven) == (old @knowledge.has(raven) or old @knowledge.has(leader))
+  claim identical(self, Feast { ..old self, knowledge: @knowledge })
+
+  @knowledge.follow(raven, leader)
+}
+
+pub fn Feast.is_held(self, company: Company) -> Bool {
+  company.guards > 0 and company.youngsters < @quorum
+}
+
+// A raven tries to take one portion, to eat on the spot or to hide.
+pub fn Feast.try_to_feed(edit self, raven: RavenId, wish: Wish, company: Company) -> Outcome {
+  spec is_in_reach = old @knowledge.has(raven) and old @food.remaining > 0
+  spec is_barred =
+    not is_resident(raven) and company.guards > 0 and company.youngsters < old @quorum
+
+  claim (result is :served) == (is_in_reach and not is_barred)
+  claim (result is :kept_off) == (is_in_reach and is_barred)
+  claim @food.remaining == old @food.remaining - (if result is :served { 1 } else { 0 })
+  claim @food.eaten == old @food.eaten + (if result is :served and wish is :eat { 1 } else { 0 })
+  claim @food.whole == old @food.whole and identical(@knowledge, old @knowledge)
+  claim if result is :found_nothing { identical(self, old self) }
+  claim if result is not :found_nothing {
+    (@receptions[raven] is :kept_off) == (result is :kept_off)
+  }
+
+  claim every other in 0..raven_count {
+    other == raven or @receptions[other] == (old @receptions)[other]
+  }
+
+  // A lone youngster never gets past a guard, and a bird that has just fed gives nothing away.
+  claim if not is_resident(raven) and company.guards > 0 and company.youngsters <= 1 {
+    identical(@food, old @food)
+  }
+
+  claim if result is :served { not @is_recruiting[raven] }
+
+  if not @knowledge.has(raven) or @food.remaining == 0 { return :found_nothing }
+  if @is_held(company) and not is_resident(raven) {
+    @receptions[raven] = :kept_off
+    return :kept_off
+  }
+
+  match wish {
+    :eat => @food.eat()
+    :hide(spot) => @food.hide(Cache { owner: raven, spot })
+  }
+
+  @is_recruiting[raven] = false
+  @receptions[raven] = if company.youngsters >= @quorum { :fed_in_crowd } else { :fed_quietly }
+  :served
+}
+
+pub fn Feast.dig_up(edit self, cache: Cache) -> Bool {
+  claim result == (old @food.caches).has(cache)
+  claim @food.whole == old @food.whole and @food.remaining == old @food.remaining
+  claim identical(self, Feast { ..old self, food: @food })
+
+  @food.dig_up(cache)
+}
+
+// A raven may wish to recruit at any time, but it only does if its latest try was turned away.
+pub fn Feast.set_recruiting(edit self, raven: RavenId, wishes_to: Bool) {
+  claim @is_recruiting[raven] == (wishes_to and @receptions[raven] is :kept_off)
+  claim identical(self, Feast { ..old self, is_recruiting: @is_recruiting })
+
+  @is_recruiting[raven] = wishes_to and @receptions[raven] is :kept_off
+}

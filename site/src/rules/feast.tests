@@ -1,0 +1,45 @@
+const finder = 20
+const alone_with_the_pair = Company { guards: 2, youngsters: 1 }
+
+fn found_seal() -> Feast {
+  var feast = Feast.new(10, 9)
+  feast.see(finder)
+  feast
+}
+
+test "a finder that's kept off may recruit, until its crowd has let it feed" {
+  var feast = found_seal()
+  expect feast.try_to_feed(finder, :eat, alone_with_the_pair) == :kept_off
+  feast.set_recruiting(finder, true)
+  expect feast.is_recruiting[finder]
+
+  expect feast.try_to_feed(finder, :eat, Company { guards: 2, youngsters: 8 }) == :kept_off
+  expect feast.try_to_feed(finder, :eat, Company { guards: 2, youngsters: 9 }) == :served
+  expect feast.receptions[finder] == :fed_in_crowd and not feast.is_recruiting[finder]
+}
+
+test "a finder that has fed unseen can't recruit, and nor can one that hasn't tried" {
+  var feast = found_seal()
+  feast.set_recruiting(finder, true)
+  expect not feast.is_recruiting[finder]
+
+  expect feast.try_to_feed(finder, :eat, Company { guards: 0, youngsters: 1 }) == :served
+  feast.set_recruiting(finder, true)
+  expect feast.receptions[finder] == :fed_quietly and not feast.is_recruiting[finder]
+}
+
+test "an owner feeds beside its mate, but only once it knows of the carcass" {
+  var feast = found_seal()
+  expect feast.try_to_feed(0, :eat, alone_with_the_pair) == :found_nothing
+  feast.see(0)
+  expect feast.try_to_feed(0, :hide(Spot { x: 1, y: 2 }), alone_with_the_pair) == :served
+  expect feast.food.caches == [Cache { owner: 0, spot: Spot { x: 1, y: 2 } }]
+}
+
+test "bare bones feed nobody, and being too late isn't being kept off" {
+  var feast = Feast.new(0, 9)
+  feast.see(finder)
+  expect feast.try_to_feed(finder, :eat, alone_with_the_pair) == :found_nothing
+  feast.set_recruiting(finder, true)
+  expect not feast.is_recruiting[finder]
+}
