@@ -1,0 +1,51 @@
+import shading { Vec2, vec2 }
+import test_tabs { BrowserTab, TestColor, css, open_blank_tab, open_tab, wait }
+
+with test_tabs
+
+// The window is half the world's size, and nothing is drawn until a test looks.
+fn open_coast() -> BrowserTab {
+  tab = open_blank_tab()
+  tab.add_gpu()
+  tab.resize(800, 500)
+  tab.set_frame_rate(10)
+  tab.set_gpu_drawing(false)
+  tab.visit("/")
+  tab
+}
+
+fn look(tab: BrowserTab) {
+  tab.set_gpu_drawing(true)
+  wait(200ms)
+  tab.set_gpu_drawing(false)
+}
+
+fn color_at(tab: BrowserTab, at: Vec2) -> TestColor {
+  tab.color_at(css("canvas"), F64(at.x) / 2.0, F64(at.y) / 2.0)
+}
+
+fn brightness(color: TestColor) -> Int { (color.r + color.g + color.b) / 3 }
+
+test "the picture has a sky, snow, cliffs, a beach and the sea, and grows dark at night" {
+  set_time_limit(3m)
+  tab = open_coast()
+  wait(20s)
+  look(tab)
+  (sky, sea) = (color_at(tab, vec2(1500, 20)), color_at(tab, vec2(1400, 790)))
+  expect sky.b > sky.r + 15 and brightness(sky) > 120
+  expect sea.b > sea.r + 15 and brightness(sea) < 110
+  expect brightness(color_at(tab, vec2(500, 520))) > 180
+  expect brightness(color_at(tab, coast.tideline(100))) > 180
+  cliff = List.filled_by(20, k => color_at(tab, vec2(700 + F32(k) * 4, 570)))
+  expect cliff.count(color => brightness(color) < 130) > 12
+
+  wait(46s)
+  look(tab)
+  expect 50 < brightness(color_at(tab, vec2(500, 520))) < 140
+}
+
+test "a browser without WebGPU is told so" {
+  tab = open_tab("/")
+  wait(100ms)
+  expect tab.is_visible("This page needs WebGPU.")
+}

@@ -1,0 +1,73 @@
+// Draws the whole picture, from far to near.
+import browser
+import gpu
+import graphics as g
+import shading { Camera2d, Quad, black, vec2 }
+import ../life/coast { horizon }
+import ../life/day { Day }
+import ./land
+import ./light { Light }
+import ./sea
+import ./sky
+
+pub fn draw(canvas: HTMLCanvasElement, view: Camera2d, day: Day, time: F32) {
+  frame = g.Frame.new(canvas)
+  light = Light.new(day, time, view.size.y / F32(frame.height))
+  frame.render_to_screen(black, (edit pass) => {
+    pass.camera = view
+    draw_scenery(edit pass, light)
+  })
+}
+
+// Each part is drawn only where it can be, so that no pixel pays for all of them.
+fn draw_scenery(edit pass: g.RenderPass, light: Light) {
+  (top, bottom) = (pass.camera.top_left.y, pass.camera.top_left.y + pass.camera.size.y)
+  pass.draw_quads(
+    band(_ => min(top, 0), _ => horizon + 12),
+    :alpha,
+    strip => strip,
+    (pixel, _) => sky.color_at(pixel.position_2d(), light).opaque(),
+  )
+  pass.draw_quads(
+    band(_ => horizon, coast.cliff_foot),
+    :alpha,
+    strip => strip,
+    (pixel, _) => land.snowfield(pixel.position_2d(), light),
+  )
+  pass.draw_quads(
+    band(coast.cliff_foot, coast.waterline),
+    :alpha,
+    strip => strip,
+    (pixel, _) => land.beach(pixel.position_2d(), light),
+  )
+  pass.draw_quads(
+    band(coast.cliff_top, coast.cliff_foot),
+    :alpha,
+    strip => strip,
+    (pixel, _) => land.cliff(pixel.position_2d(), light),
+  )
+  pass.draw_quads(
+    band(coast.waterline, _ => max(bottom, coast.height)),
+    :alpha,
+    strip => strip,
+    (pixel, _) => sea.color_at(pixel.position_2d(), light),
+  )
+  pass.draw_quads(
+    gpu.Buffer.of(sea.floes(light.time)),
+    :alpha,
+    floe => floe.quad(),
+    (pixel, floe) => floe.color_at(pixel.position_2d(), light),
+  )
+}
+
+const strip_width: F32 = 32
+const strip_margin: F32 = 26
+
+// Upright strips that cover the world from one curve down to another, with some to spare.
+fn band(top: fn(F32) -> F32, bottom: fn(F32) -> F32) -> gpu.Buffer<Quad> {
+  gpu.Buffer.of(List.filled_by(50, k => {
+    x = (F32(k) + 0.5) * strip_width
+    size = vec2(strip_width, bottom(x) - top(x) + strip_margin * 2)
+    Quad.rectangle(vec2(x, (top(x) + bottom(x)) / 2), size, 0)
+  }))
+}
