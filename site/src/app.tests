@@ -1,5 +1,6 @@
 import shading { Vec2, vec2 }
 import test_tabs { BrowserTab, TestColor, css, open_blank_tab, open_tab, wait }
+import ./picture/trees
 
 with test_tabs
 
@@ -26,7 +27,7 @@ fn color_at(tab: BrowserTab, at: Vec2) -> TestColor {
 
 fn brightness(color: TestColor) -> Int { (color.r + color.g + color.b) / 3 }
 
-test "the picture has a sky, snow, cliffs, a beach and the sea, and grows dark at night" {
+test "the picture has a sky, snow, cliffs, a beach, the sea and trees, and grows dark at night" {
   set_time_limit(3m)
   tab = open_coast()
   wait(20s)
@@ -38,6 +39,11 @@ test "the picture has a sky, snow, cliffs, a beach and the sea, and grows dark a
   expect brightness(color_at(tab, coast.tideline(100))) > 180
   cliff = List.filled_by(20, k => color_at(tab, vec2(700 + F32(k) * 4, 570)))
   expect cliff.count(color => brightness(color) < 130) > 12
+  expect brightness(color_at(tab, coast.roost - vec2(0, 8))) < 130
+  spruce = trees.spruces.last() else panic("no spruces were planted")
+  expect List
+    .filled_by(8, k => color_at(tab, spruce.root - vec2(0, 6 + F32(k) * 2)))
+    .any(color => brightness(color) < 100 and color.g > color.r)
 
   wait(46s)
   look(tab)

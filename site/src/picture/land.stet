@@ -45,10 +45,13 @@ fn with_stones(at: Vec2, light: Light) -> Rgb {
 }
 
 // A frozen river winds down from the mountains.
+pub fn river_middle(y: F32) -> F32 {
+  down = max(y - horizon, 0)
+  1190 + sin(down.sqrt() * 0.72) * (22 + down * 0.13) - down * 0.02
+}
+
 fn with_river(ground: Rgb, at: Vec2, light: Light) -> Rgb {
-  down = at.y - horizon
-  middle = 1190 + sin(down.sqrt() * 0.72) * (22 + down * 0.13) - down * 0.02
-  from_bank = abs(at.x - middle) - 3 - down * 0.075 - noise(at * 0.06) * 6
+  from_bank = abs(at.x - river_middle(at.y)) - 3 - (at.y - horizon) * 0.075 - noise(at * 0.06) * 6
   if from_bank > 6 { return ground }
 
   ice = rgb(0.34, 0.6, 0.7).mix(snow, smoothstep(0.35, 0.8, rough(at * vec2(0.03, 0.14))))

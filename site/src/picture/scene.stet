@@ -5,10 +5,12 @@ import graphics as g
 import shading { Camera2d, Quad, black, vec2 }
 import ../life/coast { horizon }
 import ../life/day { Day }
+import ../life/roost
 import ./land
 import ./light { Light }
 import ./sea
 import ./sky
+import ./trees { upright }
 
 pub fn draw(canvas: HTMLCanvasElement, view: Camera2d, day: Day, time: F32) {
   frame = g.Frame.new(canvas)
@@ -16,6 +18,7 @@ pub fn draw(canvas: HTMLCanvasElement, view: Camera2d, day: Day, time: F32) {
   frame.render_to_screen(black, (edit pass) => {
     pass.camera = view
     draw_scenery(edit pass, light)
+    draw_trees(edit pass, light)
   })
 }
 
@@ -57,6 +60,34 @@ fn draw_scenery(edit pass: g.RenderPass, light: Light) {
     :alpha,
     floe => floe.quad(),
     (pixel, floe) => floe.color_at(pixel.position_2d(), light),
+  )
+}
+
+fn draw_trees(edit pass: g.RenderPass, light: Light) {
+  (spruces, limbs) = (gpu.Buffer.of(trees.spruces), gpu.Buffer.of(roost.limbs))
+  pass.draw_quads(
+    spruces,
+    :alpha,
+    spruce => spruce.quad(light.shadow),
+    (pixel, spruce) => spruce.shadow_at(pixel.uv, light),
+  )
+  pass.draw_quads(
+    limbs,
+    :alpha,
+    limb => trees.limb_quad(limb, light.shadow),
+    (pixel, limb) => trees.limb_shadow(limb, pixel.position_2d(), light),
+  )
+  pass.draw_quads(
+    spruces,
+    :alpha,
+    spruce => spruce.quad(upright),
+    (pixel, spruce) => spruce.color_at(pixel.uv, light),
+  )
+  pass.draw_quads(
+    limbs,
+    :alpha,
+    limb => trees.limb_quad(limb, upright),
+    (pixel, limb) => trees.limb_color(limb, pixel.position_2d(), light),
   )
 }
 

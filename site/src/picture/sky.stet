@@ -71,7 +71,7 @@ fn with_mountains(behind: Rgb, at: Vec2, range: F32, light: Light) -> Rgb {
 fn skyline(x: F32, range: F32) -> F32 {
   peaks =
     peak(x * 0.0042 + range * 3.3) * 0.68 + peak(x * 0.013 + range) * 0.24 + peak(x * 0.041) * 0.08
-  horizon + 6 - peaks * peaks * (128 - range * 40)
+  horizon + 6 - peaks * peaks * (112 - range * 32)
 }
 
 fn peak(x: F32) -> F32 { 1 - abs(noise(vec2(x, 3.5)) * 2 - 1) }
