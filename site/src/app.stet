@@ -1,12 +1,13 @@
-// The page: it moves the day on, and draws it on each frame.
+// The page: it moves the world on, and draws it on each frame.
 import browser
 import gpu
 import graphics
 import shading { Camera2d, Vec2, vec2 }
 import ./life/coast
-import ./life/day { Day }
+import ./life/world { World }
 import ./picture/scene
 
+var world = World.new(1)
 var screen: HTMLCanvasElement? = none
 var has_gpu: Bool? = none
 
@@ -26,17 +27,16 @@ task find_gpu {
 task play {
   run while @has_gpu == true and @screen is some(canvas)
 
-  var day = Day { hour: 6 }
   var last_frame = await Window.next_frame()
   loop {
     now = await Window.next_frame()
 
     // A hidden tab gets no frames, so the gap is limited.
-    day.advance(F32(min(now - last_frame, 250.0) / 1000.0))
+    @world.advance(F32(min(now - last_frame, 250.0) / 1000.0))
     last_frame = now
     graphics.resize_to_display(canvas)
     view = Camera2d { top_left: Vec2.zero(), size: vec2(coast.width, coast.height) }
-    scene.draw(canvas, view, day, F32(now / 1000.0))
+    scene.draw(canvas, view, @world)
   }
 }
 

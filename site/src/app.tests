@@ -1,14 +1,15 @@
 import shading { Vec2, vec2 }
 import test_tabs { BrowserTab, TestColor, css, open_blank_tab, open_tab, wait }
+import ./life/roost
 import ./picture/trees
 
 with test_tabs
 
-// The window is half the world's size, and nothing is drawn until a test looks.
+// The window has a pixel for each of the world's units, and nothing is drawn until a test looks.
 fn open_coast() -> BrowserTab {
   tab = open_blank_tab()
   tab.add_gpu()
-  tab.resize(800, 500)
+  tab.resize(1600, 1000)
   tab.set_frame_rate(10)
   tab.set_gpu_drawing(false)
   tab.visit("/")
@@ -22,7 +23,7 @@ fn look(tab: BrowserTab) {
 }
 
 fn color_at(tab: BrowserTab, at: Vec2) -> TestColor {
-  tab.color_at(css("canvas"), F64(at.x) / 2.0, F64(at.y) / 2.0)
+  tab.color_at(css("canvas"), F64(at.x), F64(at.y))
 }
 
 fn brightness(color: TestColor) -> Int { (color.r + color.g + color.b) / 3 }
@@ -45,7 +46,7 @@ test "the picture has a sky, snow, cliffs, a beach, the sea and trees, and grows
     .filled_by(8, k => color_at(tab, spruce.root - vec2(0, 6 + F32(k) * 2)))
     .any(color => brightness(color) < 100 and color.g > color.r)
 
-  wait(46s)
+  wait(52s)
   look(tab)
   expect 50 < brightness(color_at(tab, vec2(500, 520))) < 140
 }
@@ -54,4 +55,21 @@ test "a browser without WebGPU is told so" {
   tab = open_tab("/")
   wait(100ms)
   expect tab.is_visible("This page needs WebGPU.")
+}
+
+test "the roost is black with ravens at first light, and empty by noon" {
+  set_time_limit(3m)
+  tab = open_coast()
+  wait(4s)
+  look(tab)
+  expect count_perched(tab) >= 18
+  wait(26s)
+  look(tab)
+  expect count_perched(tab) == 0
+}
+
+fn count_perched(tab: BrowserTab) -> Int {
+  roost.perches[..20].count(
+    perch => brightness(color_at(tab, perch.at - vec2(0, perch.height + 4))) < 70
+  )
 }

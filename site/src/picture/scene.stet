@@ -4,21 +4,23 @@ import gpu
 import graphics as g
 import shading { Camera2d, Quad, black, vec2 }
 import ../life/coast { horizon }
-import ../life/day { Day }
 import ../life/roost
+import ../life/world { World }
+import ./birds { Bird }
 import ./land
 import ./light { Light }
 import ./sea
 import ./sky
 import ./trees { upright }
 
-pub fn draw(canvas: HTMLCanvasElement, view: Camera2d, day: Day, time: F32) {
+pub fn draw(canvas: HTMLCanvasElement, view: Camera2d, world: World) {
   frame = g.Frame.new(canvas)
-  light = Light.new(day, time, view.size.y / F32(frame.height))
+  light = Light.new(world.habitat.day, F32(world.time), view.size.y / F32(frame.height))
   frame.render_to_screen(black, (edit pass) => {
     pass.camera = view
     draw_scenery(edit pass, light)
     draw_trees(edit pass, light)
+    draw_birds(edit pass, world, light)
   })
 }
 
@@ -88,6 +90,24 @@ fn draw_trees(edit pass: g.RenderPass, light: Light) {
     :alpha,
     limb => trees.limb_quad(limb, upright),
     (pixel, limb) => trees.limb_color(limb, pixel.position_2d(), light),
+  )
+}
+
+fn draw_birds(edit pass: g.RenderPass, world: World, light: Light) {
+  flock = gpu.Buffer.of(
+    world.ravens.map(Bird.of).sorted_by(bird => (bird.body.is_flying, bird.body.at.y))
+  )
+  pass.draw_quads(
+    flock,
+    :multiply,
+    bird => bird.shadow_quad(light),
+    (pixel, bird) => bird.shadow_at(pixel.position_2d(), light).opaque(),
+  )
+  pass.draw_quads(
+    flock,
+    :alpha,
+    bird => bird.quad(),
+    (pixel, bird) => bird.color_at(pixel.position_2d(), light),
   )
 }
 

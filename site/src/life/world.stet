@@ -1,0 +1,43 @@
+// The coast and its ravens. Nothing here needs a GPU, so tests can run it for days.
+import random
+import ../rules/census { raven_count, resident_count }
+import ./day
+import ./errands
+import ./habitat { Habitat }
+import ./raven { Raven }
+
+pub type World {
+  pub readonly ravens: List<Raven>,
+  pub readonly habitat: Habitat,
+  pub readonly time: F64 = 0,
+}
+
+pub fn World.new(seed: Int) -> World {
+  var world = World {
+    ravens: List.filled_by(raven_count - resident_count, k => Raven.new(resident_count + k)),
+    habitat: Habitat { rng: random.new(seed) },
+  }
+
+  world.plan_the_morning()
+  world
+}
+
+// The birds steer well with steps of up to this many seconds.
+const longest_step: F32 = 0.1
+
+pub fn World.advance(edit self, seconds: F32) {
+  steps = (seconds / longest_step).ceil().to_int_clamped()
+  for _ in 0..steps { @step(seconds / F32(steps)) }
+}
+
+fn World.step(edit self, seconds: F32) {
+  yesterday = @habitat.day.number
+  @time += seconds
+  @habitat.day.advance(seconds)
+  if @habitat.day.number > yesterday { @plan_the_morning() }
+  for edit raven in @ravens { errands.step(edit raven, edit @habitat, seconds) }
+}
+
+fn World.plan_the_morning(edit self) {
+  for edit raven in @ravens { raven.rises_at = day.sunrise + @habitat.roll(5, 14) }
+}

@@ -1,0 +1,37 @@
+// How a young raven chooses what to do next.
+import math { tau }
+import shading { Vec2, direction, vec2 }
+import ./coast
+import ./habitat { Habitat }
+import ./raven { Errand, Raven }
+import ./roost { Perch }
+
+// The patches of open snow where youngsters scratch about in small parties.
+const haunts: List<Vec2> = [
+  vec2(90, 392), vec2(290, 345), vec2(420, 290), vec2(470, 378), vec2(250, 522),
+  vec2(560, 478), vec2(830, 476), vec2(1030, 322), vec2(1040, 500), vec2(1290, 318),
+  vec2(1330, 520), vec2(1010, 410),
+]
+
+// The beach belongs to the resident pairs, so few youngsters dare to search it.
+const scouting_chance: F32 = 0.03
+
+pub fn choose_errand(raven: Raven, edit habitat: Habitat) -> Errand {
+  is_over_beach = raven.body.at.y > coast.cliff_foot(raven.body.at.x)
+  goes_on = is_over_beach and raven.errand is :searching(_) and habitat.roll() < 0.5
+  if goes_on or habitat.roll() < scouting_chance { return scout(raven, edit habitat) }
+  :resting(Perch { at: nearby_haunt(raven, edit habitat) })
+}
+
+fn scout(raven: Raven, edit habitat: Habitat) -> Errand {
+  x = raven.body.at.x + habitat.roll(-330, 330)
+  :searching(coast.tideline(x.clamp(30, coast.width - 30)))
+}
+
+// It takes the nearer of two, except that in the morning any will do.
+fn nearby_haunt(raven: Raven, edit habitat: Habitat) -> Vec2 {
+  (one, other) = (haunts[habitat.rng.below(haunts.size)], haunts[habitat.rng.below(haunts.size)])
+  is_one_nearer = raven.body.distance_to(one) < raven.body.distance_to(other)
+  haunt = if is_one_nearer or raven.errand is :roosting { one } else { other }
+  haunt + direction(habitat.roll(0, tau)) * vec2(62, 22) * habitat.roll().sqrt()
+}
