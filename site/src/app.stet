@@ -1,13 +1,9 @@
 // The page: it moves the world on, and draws it on each frame.
 import browser
 import gpu
-import graphics
-import shading { Camera2d, Vec2, vec2 }
-import ./life/coast
-import ./life/world { World }
-import ./picture/scene
+import extra/gestures
+import ./page/session
 
-var world = World.new(1)
 var screen: HTMLCanvasElement? = none
 var has_gpu: Bool? = none
 
@@ -32,17 +28,24 @@ task play {
     now = await Window.next_frame()
 
     // A hidden tab gets no frames, so the gap is limited.
-    @world.advance(F32(min(now - last_frame, 250.0) / 1000.0))
+    session.advance(F32(min(now - last_frame, 250.0) / 1000.0))
     last_frame = now
-    graphics.resize_to_display(canvas)
-    view = Camera2d { top_left: Vec2.zero(), size: vec2(coast.width, coast.height) }
-    scene.draw(canvas, view, @world)
+    session.draw(canvas)
   }
 }
 
 view Page() {
   <main>
-    <canvas role="img" aria-label="A winter coast." on.mount={@screen = element}></canvas>
+    <canvas
+      role="img"
+      aria-label="A winter coast."
+      on.mount={@screen = element}
+      on.pointerdown={session.press(event)}
+      on.pointermove={session.drag(event)}
+      on.pointerup={session.lift(event)}
+      on.pointercancel={session.cancel(event)}
+      on.wheel.prevent={session.move_camera(gestures.wheel(event, always_zooms: true))}
+    ></canvas>
     if @has_gpu == false { <p>"This page needs WebGPU."</p> }
   </main>
 }

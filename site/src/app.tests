@@ -2,23 +2,33 @@ import shading { Vec2, vec2 }
 import test_tabs { BrowserTab, TestColor, css, open_blank_tab, open_tab, wait }
 import ./life/roost
 import ./picture/trees
+import ./life/coast
 
 with test_tabs
 
-// The window has a pixel for each of the world's units, and nothing is drawn until a test looks.
+// The window has a pixel for each of the world's units. The GPU is simulated and slow, so nothing
+// is drawn until a test looks.
 fn open_coast() -> BrowserTab {
   tab = open_blank_tab()
   tab.add_gpu()
   tab.resize(1600, 1000)
-  tab.set_frame_rate(10)
+  tab.set_frame_rate(4)
   tab.set_gpu_drawing(false)
   tab.visit("/")
+  wait(250ms)
   tab
+}
+
+// Even an empty frame takes a while in a large window.
+fn let_pass(tab: BrowserTab, time: Duration) {
+  tab.resize(160, 100)
+  wait(time)
+  tab.resize(1600, 1000)
 }
 
 fn look(tab: BrowserTab) {
   tab.set_gpu_drawing(true)
-  wait(200ms)
+  wait(250ms)
   tab.set_gpu_drawing(false)
 }
 
@@ -29,9 +39,9 @@ fn color_at(tab: BrowserTab, at: Vec2) -> TestColor {
 fn brightness(color: TestColor) -> Int { (color.r + color.g + color.b) / 3 }
 
 test "the picture has a sky, snow, cliffs, a beach, the sea and trees, and grows dark at night" {
-  set_time_limit(3m)
+  set_time_limit(10m)
   tab = open_coast()
-  wait(20s)
+  let_pass(tab, 20s)
   look(tab)
   (sky, sea) = (color_at(tab, vec2(1500, 20)), color_at(tab, vec2(1400, 790)))
   expect sky.b > sky.r + 15 and brightness(sky) > 120
@@ -46,7 +56,7 @@ test "the picture has a sky, snow, cliffs, a beach, the sea and trees, and grows
     .filled_by(8, k => color_at(tab, spruce.root - vec2(0, 6 + F32(k) * 2)))
     .any(color => brightness(color) < 100 and color.g > color.r)
 
-  wait(52s)
+  let_pass(tab, 52s)
   look(tab)
   expect 50 < brightness(color_at(tab, vec2(500, 520))) < 140
 }
@@ -58,12 +68,12 @@ test "a browser without WebGPU is told so" {
 }
 
 test "the roost is black with ravens at first light, and empty by noon" {
-  set_time_limit(3m)
+  set_time_limit(10m)
   tab = open_coast()
-  wait(4s)
+  let_pass(tab, 4s)
   look(tab)
   expect count_perched(tab) >= 18
-  wait(26s)
+  let_pass(tab, 26s)
   look(tab)
   expect count_perched(tab) == 0
 }
@@ -72,4 +82,20 @@ fn count_perched(tab: BrowserTab) -> Int {
   roost.perches[..20].count(
     perch => brightness(color_at(tab, perch.at - vec2(0, perch.height + 4))) < 70
   )
+}
+
+test "the wheel zooms in, and a drag moves the picture" {
+  set_time_limit(10m)
+  tab = open_coast()
+  let_pass(tab, 20s)
+  tab.point_at(css("canvas"), 800.0, 500.0)
+  for _ in 0..3 { tab.scroll_by(css("canvas"), 0.0, -600.0) }
+  tab.pointer_down()
+  tab.point_at(css("canvas"), 800.0, 5.0)
+  tab.pointer_up()
+  look(tab)
+
+  // The sea now fills the lower half of the window, and the snowfields have left it.
+  sea = color_at(tab, vec2(1500, 620))
+  expect sea.b > sea.r + 15 and brightness(sea) < 110
 }

@@ -1,0 +1,48 @@
+// The part of the world that the window shows.
+import shading { Camera2d, Vec2, vec2 }
+import ../life/coast
+
+const narrowest: F32 = 260
+
+// `width` is in the world's units, and `window` is in the screen's pixels.
+pub type Camera {
+  center: Vec2 = vec2(coast.width / 2, coast.height * 0.52),
+  width: F32 = coast.width,
+  window: Vec2? = none,
+}
+
+pub fn Camera.new() -> Camera { Camera {} }
+
+fn Camera.window_size(self) -> Vec2 { @window else vec2(coast.width, coast.height) }
+
+pub fn Camera.view(self) -> Camera2d {
+  size = @window_size() * (@width / @window_size().x)
+  Camera2d { top_left: @center - size / 2, size }
+}
+
+pub fn Camera.point_under(self, pixel: Vec2) -> Vec2 {
+  @view().top_left + pixel * (@width / @window_size().x)
+}
+
+// A tall window starts with only a part of the coast, since the whole would be too small to watch.
+pub fn Camera.resize(edit self, window: Vec2) {
+  if @window is none { @width = window.x / window.y * coast.height * 1.3 }
+  @window = window
+  @keep_in_bounds()
+}
+
+// Drags the picture by `shift` pixels, and zooms so that what's under `pixel` stays under it.
+pub fn Camera.move(edit self, pixel: Vec2, shift: Vec2, zoom: F32) {
+  held = @point_under(pixel - shift)
+  @width = (@width / zoom).clamp(narrowest, coast.width)
+  @center += held - @point_under(pixel)
+  @keep_in_bounds()
+}
+
+// The world ends at its sides, but its sky and its sea go on for a window that's too tall.
+fn Camera.keep_in_bounds(edit self) {
+  @width = @width.clamp(narrowest, coast.width)
+  half = @view().size / 2
+  margin = vec2(half.x, min(half.y, coast.height / 2))
+  @center = @center.max(margin).min(vec2(coast.width, coast.height) - margin)
+}

@@ -1,0 +1,37 @@
+// The state of the page, and all that the viewer can do to it.
+import browser
+import graphics
+import shading { Vec2, vec2 }
+import extra/gestures { Motion }
+import ../life/world { World }
+import ../picture/scene
+import ./camera { Camera }
+
+// The world keeps nothing on the GPU, so it goes on if that's lost.
+var world = World.new(1)
+var camera = Camera.new()
+var pointers = gestures.Pointers.new()
+
+pub fn advance(seconds: F32) { @world.advance(seconds) }
+
+pub fn draw(canvas: HTMLCanvasElement) {
+  graphics.resize_to_display(canvas)
+  @camera.resize(vec2(F32(max(canvas.client_width, 1)), F32(max(canvas.client_height, 1))))
+  scene.draw(canvas, @camera.view(), @world)
+}
+
+pub fn press(event: PointerEvent) { @pointers.press(event) }
+
+pub fn drag(event: PointerEvent) {
+  if @pointers.move(event) is some(motion) { move_camera(motion) }
+}
+
+pub fn lift(event: PointerEvent) { @pointers.lift(event) }
+
+pub fn cancel(event: PointerEvent) { @pointers.cancel(event) }
+
+pub fn move_camera(motion: Motion) {
+  @camera.move(pixels(motion.x, motion.y), pixels(motion.dx, motion.dy), F32(motion.scale))
+}
+
+fn pixels(x: F64, y: F64) -> Vec2 { vec2(F32(x), F32(y)) }
