@@ -2,7 +2,9 @@
 import browser
 import gpu
 import extra/gestures
+import widgets/toasts
 import ./page/session
+import ./page/toolbar { Toolbar }
 
 var screen: HTMLCanvasElement? = none
 var has_gpu: Bool? = none
@@ -35,7 +37,7 @@ task play {
 }
 
 view Page() {
-  <main>
+  <main class="dark">
     <canvas
       role="img"
       aria-label="A winter coast."
@@ -46,6 +48,11 @@ view Page() {
       on.pointercancel={session.cancel(event)}
       on.wheel.prevent={session.move_camera(gestures.wheel(event, always_zooms: true))}
     ></canvas>
-    if @has_gpu == false { <p>"This page needs WebGPU."</p> }
+    if @has_gpu == false {
+      <p class="no-gpu">"This page needs WebGPU."</p>
+    } else {
+      <div class="foot"><Toolbar/></div>
+    }
+    <toasts.ToastList/>
   </main>
 }

@@ -99,3 +99,24 @@ test "the wheel zooms in, and a drag moves the picture" {
   sea = color_at(tab, vec2(1500, 620))
   expect sea.b > sea.r + 15 and brightness(sea) < 110
 }
+
+fn tap(tab: BrowserTab, at: Vec2) {
+  tab.point_at(css("canvas"), F64(at.x), F64(at.y))
+  tab.pointer_down()
+  tab.pointer_up()
+}
+
+test "a tap strands the chosen animal on the beach below it, until the shore is full" {
+  set_time_limit(10m)
+  tab = open_coast()
+  tab.click("Walrus")
+  tap(tab, vec2(1400, 400))
+  let_pass(tab, 4s)
+  look(tab)
+  hide = color_at(tab, coast.tideline(1400) - vec2(0, 8))
+  expect brightness(hide) < 130 and hide.r > hide.b + 15
+  expect brightness(color_at(tab, coast.tideline(1530))) > 150
+
+  for _ in 0..6 { tap(tab, vec2(200, 400)) }
+  expect tab.is_visible("The shore is full. Let the ravens clear it first.")
+}

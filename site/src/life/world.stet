@@ -1,6 +1,7 @@
 // The coast and its ravens. Nothing here needs a GPU, so tests can run it for days.
 import random
 import ../rules/census { raven_count, resident_count }
+import ./carcass { Species }
 import ./day
 import ./errands
 import ./habitat { Habitat }
@@ -22,6 +23,11 @@ pub fn World.new(seed: Int) -> World {
   world
 }
 
+// Returns false if the shore has no room.
+pub fn World.strand(edit self, species: Species, x: F32) -> ignorable Bool {
+  @habitat.shore.strand(species, x) is not none
+}
+
 // The birds steer well with steps of up to this many seconds.
 const longest_step: F32 = 0.1
 
@@ -35,6 +41,7 @@ fn World.step(edit self, seconds: F32) {
   @time += seconds
   @habitat.day.advance(seconds)
   if @habitat.day.number > yesterday { @plan_the_morning() }
+  @habitat.shore.weather(seconds)
   for edit raven in @ravens { errands.step(edit raven, edit @habitat, seconds) }
 }
 

@@ -3,14 +3,22 @@ import browser
 import graphics
 import shading { Vec2, vec2 }
 import extra/gestures { Motion }
+import widgets/toasts
+import ../life/carcass { Species }
 import ../life/world { World }
 import ../picture/scene
 import ./camera { Camera }
+
+pub type Tool = strand(Species)
+
+pub var tool = Tool.strand(:seal)
 
 // The world keeps nothing on the GPU, so it goes on if that's lost.
 var world = World.new(1)
 var camera = Camera.new()
 var pointers = gestures.Pointers.new()
+
+pub fn choose(chosen: Tool) { @tool = chosen }
 
 pub fn advance(seconds: F32) { @world.advance(seconds) }
 
@@ -26,7 +34,16 @@ pub fn drag(event: PointerEvent) {
   if @pointers.move(event) is some(motion) { move_camera(motion) }
 }
 
-pub fn lift(event: PointerEvent) { @pointers.lift(event) }
+pub fn lift(event: PointerEvent) {
+  if @pointers.lift(event) { tap(@camera.point_under(pixels(event.x, event.y))) }
+}
+
+fn tap(at: Vec2) {
+  :strand(species) = @tool
+  if not @world.strand(species, at.x) {
+    toasts.show("The shore is full. Let the ravens clear it first.")
+  }
+}
 
 pub fn cancel(event: PointerEvent) { @pointers.cancel(event) }
 

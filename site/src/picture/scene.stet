@@ -9,6 +9,7 @@ import ../life/world { World }
 import ./birds { Bird }
 import ./land
 import ./light { Light }
+import ./remains { Remains }
 import ./sea
 import ./sky
 import ./trees { upright }
@@ -20,6 +21,7 @@ pub fn draw(canvas: HTMLCanvasElement, view: Camera2d, world: World) {
     pass.camera = view
     draw_scenery(edit pass, light)
     draw_trees(edit pass, light)
+    draw_carcasses(edit pass, world, light)
     draw_birds(edit pass, world, light)
   })
 }
@@ -90,6 +92,16 @@ fn draw_trees(edit pass: g.RenderPass, light: Light) {
     :alpha,
     limb => trees.limb_quad(limb, upright),
     (pixel, limb) => trees.limb_color(limb, pixel.position_2d(), light),
+  )
+}
+
+fn draw_carcasses(edit pass: g.RenderPass, world: World, light: Light) {
+  carcasses = world.habitat.shore.carcasses.map((_, carcass) => Remains.of(carcass))
+  pass.draw_quads(
+    gpu.Buffer.of(carcasses),
+    :premultiplied,
+    remains => remains.quad(),
+    (pixel, remains) => remains.color_at(pixel.position_2d(), light),
   )
 }
 

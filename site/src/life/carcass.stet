@@ -1,0 +1,56 @@
+// A dead animal that the sea has brought in.
+import shading { Vec2, smoothstep, vec2 }
+import ../rules/feast { Feast }
+import ./coast
+import ./territory { Territory }
+
+// In clear air, a raven sees the carcass from `seen_from` away.
+pub table Species | label: Str | portions: Size | length: F32 | seen_from: F32 {
+  fish            | "Fish"     | 6              | 28          | 48
+  seal            | "Seal"     | 80             | 54          | 62
+  walrus          | "Walrus"   | 220            | 78          | 74
+  orca            | "Orca"     | 500            | 116         | 88
+  whale           | "Whale"    | 1200           | 172         | 108
+}
+
+// Each carcass that has meat on it has its own color, which marks the birds that know of it.
+pub type Tint = red | amber | teal | violet | green | blue
+
+const seconds_afloat: F32 = 4
+const seconds_to_be_buried: F32 = 70
+
+// `age` counts from when it rose in the sea. Once its bones are bare, `burial` runs up to 1.0 as
+// the snow covers them.
+pub data Carcass {
+  id: Int,
+  species: Species,
+  tint: Tint,
+  at: Vec2,
+  feast: Feast,
+  age: F32 = 0,
+  burial: F32 = 0,
+}
+
+pub fn Carcass.new(id: Int, species: Species, tint: Tint, x: F32) -> Carcass {
+  feast = Feast.new(species.portions, Territory.at(x).quorum)
+  Carcass { id, species, tint, at: coast.tideline(x), feast }
+}
+
+pub fn Carcass.territory(self) -> Territory { Territory.at(@at.x) }
+
+pub fn Carcass.has_meat(self) -> Bool { @feast.food.remaining > 0 }
+
+pub fn Carcass.is_ashore(self) -> Bool { @age >= seconds_afloat }
+
+// Where it is on its way in from the sea.
+pub fn Carcass.drifting_at(self) -> Vec2 {
+  @at + vec2(-30, 130) * smoothstep(seconds_afloat, -seconds_afloat, @age) * 2
+}
+
+pub fn Carcass.weather(edit self, seconds: F32) {
+  @age += seconds
+  if not @has_meat() { @burial = min(@burial + seconds / seconds_to_be_buried, 1) }
+}
+
+// A carcass stays on the books until the last of its hidden portions has been eaten.
+pub fn Carcass.is_gone(self) -> Bool { @burial == 1 and @feast.food.eaten == @feast.food.whole }

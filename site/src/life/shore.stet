@@ -1,0 +1,33 @@
+// The carcasses that lie along the beach.
+import ./carcass { Carcass, Species, Tint }
+import ./coast
+
+pub data Shore { carcasses: Map<Int, Carcass> = Map(), next_id: Int = 1 }
+
+// Strands a carcass as near to x as there's room for it, and returns its id. That's none if the
+// shore already has a carcass of every tint.
+pub fn Shore.strand(edit self, species: Species, x: F32) -> Int? {
+  tint = try Tint.all.first_where(
+    tint => not @carcasses.any((_, other) => other.has_meat() and other.tint == tint)
+  )
+  places = List.filled_by(321, k => x + F32((k + 1) / 2) * (if k % 2 == 0 { 10 } else { -10 }))
+  place = try places.first_where(place => @has_room(species, place))
+  id = @next_id
+  @carcasses[id] = Carcass.new(id, species, tint, place)
+  @next_id += 1
+  id
+}
+
+fn Shore.has_room(self, species: Species, x: F32) -> Bool {
+  reach = species.length / 2 + 40
+  reach <= x <= coast.width - reach
+    and @carcasses.all(
+      (_, other) => not other.has_meat()
+        or (other.at.x - x).abs() >= reach + other.species.length / 2
+    )
+}
+
+pub fn Shore.weather(edit self, seconds: F32) {
+  for _, edit carcass in @carcasses { carcass.weather(seconds) }
+  @carcasses.retain((_, carcass) => not carcass.is_gone())
+}

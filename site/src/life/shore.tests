@@ -1,0 +1,24 @@
+test "a carcass comes ashore where it's asked for, or as near as there's room" {
+  var shore = Shore {}
+  for x in [F32(500), F32(500), F32(0)] { _ = shore.strand(:whale, x) }
+  expect shore.carcasses.values().map(carcass => carcass.at.x) == [500, 280, 720]
+}
+
+test "the shore holds six carcasses, each in its own color and place" (
+  wishes: List<(Species, u8)>,
+) {
+  var shore = Shore {}
+  for count, (species, x) in wishes {
+    is_stranded = shore.strand(species, F32(x) * coast.width / 255) is not none
+    if count < 4 { expect is_stranded }
+  }
+
+  expect shore.carcasses.size <= 6
+  for id, one in shore.carcasses {
+    for other_id, other in shore.carcasses {
+      if id == other_id { continue }
+      expect one.tint != other.tint
+      expect (one.at.x - other.at.x).abs() > (one.species.length + other.species.length) / 2
+    }
+  }
+}
