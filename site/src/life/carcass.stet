@@ -1,6 +1,6 @@
 // A dead animal that the sea has brought in.
 import shading { Vec2, smoothstep, vec2 }
-import ../rules/feast { Feast }
+import ../rules/feast { Company, Feast }
 import ./coast
 import ./territory { Territory }
 
@@ -20,7 +20,7 @@ const seconds_afloat: F32 = 4
 const seconds_to_be_buried: F32 = 70
 
 // `age` counts from when it rose in the sea. Once its bones are bare, `burial` runs up to 1.0 as
-// the snow covers them.
+// the snow covers them. `guards` and `intruders` are where the residents and youngsters at it stand.
 pub data Carcass {
   id: Int,
   species: Species,
@@ -29,6 +29,8 @@ pub data Carcass {
   feast: Feast,
   age: F32 = 0,
   burial: F32 = 0,
+  guards: List<Vec2> = [],
+  intruders: List<Vec2> = [],
 }
 
 pub fn Carcass.new(id: Int, species: Species, tint: Tint, x: F32) -> Carcass {
@@ -41,6 +43,12 @@ pub fn Carcass.territory(self) -> Territory { Territory.at(@at.x) }
 pub fn Carcass.has_meat(self) -> Bool { @feast.food.remaining > 0 }
 
 pub fn Carcass.is_ashore(self) -> Bool { @age >= seconds_afloat }
+
+pub fn Carcass.company(self) -> Company { Company { guards: @guards.size, youngsters: @intruders.size } }
+
+pub fn Carcass.is_held(self) -> Bool { @feast.is_held(@company()) }
+
+pub fn Carcass.is_overrun(self) -> Bool { @intruders.size >= @feast.quorum }
 
 // Where it is on its way in from the sea.
 pub fn Carcass.drifting_at(self) -> Vec2 {

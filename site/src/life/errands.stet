@@ -1,13 +1,18 @@
 // Carries a raven a moment further on its errand, and starts the next when that's done.
+import ../rules/census { is_resident }
 import ./day
+import ./feeding
 import ./habitat { Habitat }
 import ./raven { Raven }
+import ./resident
 import ./roost { Perch }
+import ./senses
 import ./youngster
 
 pub fn step(edit raven: Raven, edit habitat: Habitat, seconds: F32) {
-  raven.elapsed += seconds
-  if is_done(edit raven, edit habitat, seconds) or is_called_home(raven, habitat) {
+  raven.age(seconds)
+  is_distracted = senses.look_around(raven, edit habitat) and raven.errand is :searching(_) | :resting(_)
+  if is_done(edit raven, edit habitat, seconds) or is_distracted or is_called_home(raven, habitat) {
     begin_next(edit raven, edit habitat)
   }
 }
@@ -23,6 +28,15 @@ fn is_done(edit raven: Raven, edit habitat: Habitat, seconds: F32) -> Bool {
       raven.body.distance_to(goal) < 25
     }
     :resting(perch) => rest(edit raven, perch, seconds)
+    :approaching(id) => {
+      carcass = habitat.shore.carcasses.get(id) else return true
+      if feeding.approach(edit raven, carcass, seconds) { raven.begin(:attending(id)) }
+      not carcass.has_meat()
+    }
+    :attending(id) => {
+      edit carcass = habitat.shore.carcasses.get(id) else return true
+      feeding.attend(edit raven, edit carcass, seconds) or not carcass.has_meat()
+    }
     :homing => raven.body.settle_on(raven.home, seconds)
   }
 }
@@ -32,13 +46,14 @@ fn rest(edit raven: Raven, perch: Perch, seconds: F32) -> Bool {
   raven.elapsed > 11 + raven.quirk(0) * 12
 }
 
-// The birds don't all give up the day at once.
+// The youngsters don't all give up the day at once, and the residents outstay them.
 fn is_bedtime(raven: Raven, habitat: Habitat) -> Bool {
-  habitat.day.hour > day.homing_time + raven.quirk(1) * 4
+  delay = if is_resident(raven.id) { 8 } else { raven.quirk(1) * 4 }
+  habitat.day.hour > day.homing_time + delay
 }
 
 fn is_called_home(raven: Raven, habitat: Habitat) -> Bool {
-  is_bedtime(raven, habitat) and raven.errand is :searching(_) | :resting(_)
+  is_bedtime(raven, habitat) and raven.errand is not :roosting | :homing
 }
 
 fn begin_next(edit raven: Raven, edit habitat: Habitat) {
@@ -46,6 +61,8 @@ fn begin_next(edit raven: Raven, edit habitat: Habitat) {
     raven.begin(:roosting)
   } else if is_bedtime(raven, habitat) {
     raven.begin(:homing)
+  } else if is_resident(raven.id) {
+    raven.begin(resident.choose_errand(raven, edit habitat))
   } else {
     raven.begin(youngster.choose_errand(raven, edit habitat))
   }

@@ -1,27 +1,58 @@
 // One raven, and what it's busy with.
-import shading { Vec2 }
-import ../rules/census { RavenId, resident_count }
+import shading { Vec2, vec2 }
+import ../rules/census { RavenId, is_resident, resident_count }
 import ./body { Body }
 import ./roost { Perch }
+import ./territory { Territory }
 
-pub type Errand = roosting | searching(goal: Vec2) | resting(perch: Perch) | homing
+pub type Errand =
+  | roosting
+  | searching(goal: Vec2)
+  | resting(perch: Perch)
+  | approaching(carcass: Int)
+  | attending(carcass: Int)
+  | homing
 
-// `elapsed` is how long it has been on this errand. It sleeps at `home` until the hour `rises_at`.
 pub data Raven {
   id: RavenId,
   home: Perch,
   body: Body,
   errand: Errand = :roosting,
-  elapsed: F32 = 0,
-  rises_at: F32 = 0,
+  elapsed: F32 = 0,  // How long it has been on this errand.
+  rises_at: F32 = 0,  // The hour at which it leaves home.
+  hunger: F32 = 0.8,  // This runs from 0.0 to 1.0.
+  wariness: F32 = 0,  // How many more seconds it stays away, after being kept from feeding.
+  appetite: F32 = 0,  // How long it has been since it tried for a portion.
+  shuffles: Int = 0,  // How often it has changed places at a carcass,
+  moved_at: F32 = 0,  // and when in this errand it last did.
 }
 
 pub fn Raven.new(id: RavenId) -> Raven {
-  home = roost.perches[id - resident_count]
+  home = if is_resident(id) {
+    Perch { at: Territory.of(id).nest().at + vec2(F32(id % 2) * 12 - 6, 0) }
+  } else {
+    roost.perches[id - resident_count]
+  }
+
   Raven { id, home, body: Body.new(home, id) }
 }
 
-pub fn Raven.begin(edit self, errand: Errand) { (@errand, @elapsed) = (errand, 0) }
+pub fn Raven.begin(edit self, errand: Errand) {
+  (@errand, @elapsed, @appetite, @moved_at) = (errand, 0, 0, 0)
+}
+
+pub fn Raven.age(edit self, seconds: F32) {
+  @elapsed += seconds
+  @hunger = min(@hunger + seconds / 70, 1)
+  @wariness = max(@wariness - seconds, 0)
+}
+
+// It has to be hungry to set out for a meal, but once there it eats its fill.
+pub fn Raven.is_hungry(self) -> Bool { @hunger > 0.55 }
+
+pub fn Raven.wants_more(self) -> Bool { @hunger > 0.3 }
+
+pub fn Raven.swallow(edit self) { (@hunger, @wariness) = (max(@hunger - 0.36, 0), 0) }
 
 // A number from 0.0 to 1.0 that never changes for this bird, and differs for each `trait_number`.
 pub fn Raven.quirk(self, trait_number: Int) -> F32 { shading.random(@id * 16 + trait_number) }

@@ -1,4 +1,5 @@
 // The carcasses that lie along the beach.
+import ../rules/census { RavenId }
 import ./carcass { Carcass, Species, Tint }
 import ./coast
 
@@ -30,4 +31,17 @@ fn Shore.has_room(self, species: Species, x: F32) -> Bool {
 pub fn Shore.weather(edit self, seconds: F32) {
   for _, edit carcass in @carcasses { carcass.weather(seconds) }
   @carcasses.retain((_, carcass) => not carcass.is_gone())
+}
+
+// The id of the carcass with the most meat, among those that suit a raven and that it knows of.
+pub fn Shore.known_to(self, raven: RavenId, suits: fn(Carcass) -> Bool) -> Int? {
+  var best: Int? = none, most = 0
+  for id, carcass in @carcasses {
+    remaining = carcass.feast.food.remaining
+    if remaining > most and carcass.feast.knowledge.has(raven) and suits(carcass) {
+      (best, most) = (id, remaining)
+    }
+  }
+
+  best
 }

@@ -1,6 +1,6 @@
 // The coast and its ravens. Nothing here needs a GPU, so tests can run it for days.
 import random
-import ../rules/census { raven_count, resident_count }
+import ../rules/census { is_resident, raven_count }
 import ./carcass { Species }
 import ./day
 import ./errands
@@ -15,7 +15,7 @@ pub type World {
 
 pub fn World.new(seed: Int) -> World {
   var world = World {
-    ravens: List.filled_by(raven_count - resident_count, k => Raven.new(resident_count + k)),
+    ravens: List.filled_by(raven_count, id => Raven.new(id)),
     habitat: Habitat { rng: random.new(seed) },
   }
 
@@ -42,9 +42,26 @@ fn World.step(edit self, seconds: F32) {
   @habitat.day.advance(seconds)
   if @habitat.day.number > yesterday { @plan_the_morning() }
   @habitat.shore.weather(seconds)
+  @count_company()
   for edit raven in @ravens { errands.step(edit raven, edit @habitat, seconds) }
 }
 
+fn World.count_company(edit self) {
+  for _, edit carcass in @habitat.shore.carcasses {
+    carcass.guards.clear()
+    carcass.intruders.clear()
+  }
+
+  for raven in @ravens {
+    :attending(id) = raven.errand else continue
+    edit carcass = @habitat.shore.carcasses.get(id) else continue
+    edit side = if is_resident(raven.id) { carcass.guards } else { carcass.intruders }
+    side.push(raven.body.at)
+  }
+}
+
 fn World.plan_the_morning(edit self) {
-  for edit raven in @ravens { raven.rises_at = day.sunrise + @habitat.roll(5, 14) }
+  for edit raven in @ravens {
+    raven.rises_at = if is_resident(raven.id) { 1 } else { day.sunrise + @habitat.roll(5, 14) }
+  }
 }

@@ -1,3 +1,6 @@
+import ../rules/census { resident_count }
+import ./carcass { Carcass }
+
 test "the youngsters spread out by day, and are all back on their perches at night" {
   var world = World.new(1)
   world.advance(30)
@@ -5,4 +8,25 @@ test "the youngsters spread out by day, and are all back on their perches at nig
   world.advance(46)
   expect world.ravens.all(raven => raven.errand is :roosting and not raven.body.is_flying)
   expect world.ravens.all(raven => raven.body.distance_to(raven.home.at) < 1)
+}
+
+fn only_carcass(world: World) -> read Carcass {
+  world.habitat.shore.carcasses.get(1) else panic("the first carcass has gone")
+}
+
+test "a pair finds what washes up on its shore, guards it, and has a fish to itself" (seed: u8) {
+  var world = World.new(seed)
+  world.strand(:fish, 1400)
+  world.advance(30)
+  feast = only_carcass(world).feast
+  expect feast.knowledge.has(6) and feast.knowledge.has(7) and feast.food.eaten > 0
+  expect not feast.knowledge.has(0)
+}
+
+test "youngsters that find a guarded whale are kept from it" {
+  var world = World.new(1)
+  world.strand(:whale, 600)
+  world.advance(45)
+  receptions = only_carcass(world).feast.receptions[resident_count..]
+  expect receptions.has(:kept_off) and not receptions.has(:fed_in_crowd)
 }

@@ -17,6 +17,10 @@ const haunts: List<Vec2> = [
 const scouting_chance: F32 = 0.03
 
 pub fn choose_errand(raven: Raven, edit habitat: Habitat) -> Errand {
+  if raven.is_hungry() and raven.wariness == 0 {
+    if habitat.shore.known_to(raven.id, _ => true) is some(id) { return :approaching(id) }
+  }
+
   is_over_beach = raven.body.at.y > coast.cliff_foot(raven.body.at.x)
   goes_on = is_over_beach and raven.errand is :searching(_) and habitat.roll() < 0.5
   if goes_on or habitat.roll() < scouting_chance { return scout(raven, edit habitat) }

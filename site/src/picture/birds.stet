@@ -3,6 +3,7 @@ import shading { Quad, Rgb, Rgba, Vec2, cos, mix, rgb, sin, smoothstep, vec2, wh
 import ../life/body { Body }
 import ../life/coast
 import ../life/raven { Raven }
+import ../rules/census { is_resident }
 import ./light { Light }
 import ./shapes { taper }
 
@@ -10,7 +11,7 @@ import ./shapes { taper }
 pub data Bird { body: Body, size: F32 }
 
 pub fn Bird.of(raven: Raven) -> Bird {
-  size = coast.scale_at(raven.body.at.y) * (11.5 + raven.quirk(2) * 1.5)
+  size = coast.scale_at(raven.body.at.y) * (if is_resident(raven.id) { 15 } else { 11.5 + raven.quirk(2) * 1.5 })
   Bird { body: raven.body, size: if raven.body.is_flying { size } else { size * 1.2 } }
 }
 

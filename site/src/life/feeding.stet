@@ -1,0 +1,83 @@
+// What a raven does at a carcass: it guards, waits, squabbles or eats.
+import math { tau }
+import shading { Vec2, direction, random, vec2 }
+import ../rules/census { is_resident }
+import ./carcass { Carcass }
+import ./coast
+import ./raven { Raven }
+import ./roost { Perch }
+
+const seconds_per_portion: F32 = 2.6
+
+// Returns true once the bird is near enough to count as being at the carcass.
+pub fn approach(edit raven: Raven, carcass: Carcass, seconds: F32) -> Bool {
+  place = place_for(raven, carcass)
+  raven.body.settle_on(Perch { at: place }, seconds)
+  raven.body.distance_to(place) < 12
+}
+
+// Returns true once the bird is ready to leave.
+pub fn attend(edit raven: Raven, edit carcass: Carcass, seconds: F32) -> Bool {
+  is_standing = raven.body.settle_on(Perch { at: place_for(raven, carcass) }, seconds)
+  if is_standing { stand(edit raven, carcass) }
+
+  raven.appetite += seconds
+  if raven.appetite > seconds_per_portion and raven.wants_more() {
+    raven.appetite = 0
+    try_to_feed(edit raven, edit carcass)
+  }
+
+  raven.elapsed > patience(raven, carcass)
+}
+
+fn try_to_feed(edit raven: Raven, edit carcass: Carcass) {
+  match carcass.feast.try_to_feed(raven.id, :eat, carcass.company()) {
+    :served => raven.swallow()
+    :kept_off => raven.wariness = 22
+    :found_nothing => {}
+  }
+}
+
+fn stand(edit raven: Raven, carcass: Carcass) {
+  raven.body.face(carcass.at)
+  if is_at_the_meat(raven, carcass) and raven.wants_more() { raven.body.peck(raven.elapsed) }
+
+  // A youngster flutters off to a new place when a guard comes at it, and so does any bird that has
+  // been in one place for long.
+  is_charged = not is_resident(raven.id) and carcass.is_held()
+    and carcass.guards.any(guard => raven.body.distance_to(guard) < 14)
+  if is_charged or raven.elapsed > raven.moved_at + 3 + raven.quirk(3) * 3 {
+    (raven.shuffles, raven.moved_at) = (raven.shuffles + 1, raven.elapsed)
+  }
+}
+
+fn patience(raven: Raven, carcass: Carcass) -> F32 {
+  if is_resident(raven.id) { return 17 + F32(raven.id % 2) * 11 }
+  if carcass.is_held() { 7 + raven.quirk(4) * 3 } else { 13 + raven.quirk(4) * 9 }
+}
+
+// The owners keep the meat until they're overwhelmed, and the youngsters have it after that.
+fn is_at_the_meat(raven: Raven, carcass: Carcass) -> Bool {
+  if is_resident(raven.id) { return not carcass.is_overrun() or raven.is_hungry() }
+  not carcass.is_held() and raven.wants_more()
+}
+
+fn place_for(raven: Raven, carcass: Carcass) -> Vec2 {
+  if is_resident(raven.id) and carcass.is_held() and is_in_a_temper(raven) {
+    if carcass.intruders.min_by(at => raven.body.distance_to(at)) is some(target) { return target }
+  }
+
+  seed = (raven.shuffles * 200 + raven.id) * 2
+  (around, spread) = (direction(random(seed) * tau), random(seed + 1))
+  half = carcass.species.length / 2
+  if is_at_the_meat(raven, carcass) {
+    return carcass.at + vec2(around.x * (half * 0.8 + 6), around.y * (half * 0.16 + 3) + 2 - spread * half * 0.1)
+  }
+
+  // The rest stand about on the beach, to one side or the other.
+  x = carcass.at.x + around.x.sign() * (half + 16 + spread * spread * (30 + half * 0.5))
+  coast.tideline(x.clamp(8, coast.width - 8)) + vec2(0, around.y * 21)
+}
+
+// The two of a pair take turns to charge.
+fn is_in_a_temper(raven: Raven) -> Bool { (raven.elapsed * 1.3 + F32(raven.id % 2) * 3).sin() > 0 }

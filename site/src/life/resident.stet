@@ -1,0 +1,22 @@
+// How a resident raven chooses what to do next.
+import shading { vec2 }
+import ./coast
+import ./habitat { Habitat }
+import ./raven { Errand, Raven }
+import ./territory { Territory }
+
+// A pair can only be in one place, so it guards the largest carcass that it knows of on its own
+// shore. Now and then each of them leaves to look over the rest.
+pub fn choose_errand(raven: Raven, edit habitat: Habitat) -> Errand {
+  territory = Territory.of(raven.id)
+  largest = habitat.shore.known_to(raven.id, carcass => carcass.territory() == territory)
+  if largest is some(id) and raven.errand is not :attending(_) { return :approaching(id) }
+  patrol(raven, territory, edit habitat)
+}
+
+// It flies along the foot of the cliff, to the farther end of its shore.
+fn patrol(raven: Raven, territory: Territory, edit habitat: Habitat) -> Errand {
+  side: F32 = if raven.body.at.x < territory.middle() { 1 } else { -1 }
+  x = territory.middle() + side * habitat.roll(110, 200)
+  :searching(coast.tideline(x) - vec2(0, 30))
+}
