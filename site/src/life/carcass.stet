@@ -20,7 +20,8 @@ const seconds_afloat: F32 = 4
 const seconds_to_be_buried: F32 = 70
 
 // `age` counts from when it rose in the sea. Once its bones are bare, `burial` runs up to 1.0 as
-// the snow covers them. `guards` and `intruders` are where the residents and youngsters at it stand.
+// the snow covers them. `guards` and `intruders` are where the residents and youngsters at it
+// stand.
 pub data Carcass {
   id: Int,
   species: Species,
@@ -44,7 +45,9 @@ pub fn Carcass.has_meat(self) -> Bool { @feast.food.remaining > 0 }
 
 pub fn Carcass.is_ashore(self) -> Bool { @age >= seconds_afloat }
 
-pub fn Carcass.company(self) -> Company { Company { guards: @guards.size, youngsters: @intruders.size } }
+pub fn Carcass.company(self) -> Company {
+  Company { guards: @guards.size, youngsters: @intruders.size }
+}
 
 pub fn Carcass.is_held(self) -> Bool { @feast.is_held(@company()) }
 

@@ -3,6 +3,7 @@ import ../rules/census { is_resident }
 import ./day
 import ./feeding
 import ./habitat { Habitat }
+import ./hoarding
 import ./raven { Raven }
 import ./resident
 import ./roost { Perch }
@@ -11,7 +12,8 @@ import ./youngster
 
 pub fn step(edit raven: Raven, edit habitat: Habitat, seconds: F32) {
   raven.age(seconds)
-  is_distracted = senses.look_around(raven, edit habitat) and raven.errand is :searching(_) | :resting(_)
+  is_distracted =
+    senses.look_around(raven, edit habitat) and raven.errand is :searching(_) | :resting(_)
   if is_done(edit raven, edit habitat, seconds) or is_distracted or is_called_home(raven, habitat) {
     begin_next(edit raven, edit habitat)
   }
@@ -37,6 +39,13 @@ fn is_done(edit raven: Raven, edit habitat: Habitat, seconds: F32) -> Bool {
       edit carcass = habitat.shore.carcasses.get(id) else return true
       feeding.attend(edit raven, edit carcass, seconds) or not carcass.has_meat()
     }
+    :hiding(spot) => hoarding.dig(edit raven, spot, seconds)
+    :digging(id, spot) => {
+      if not hoarding.dig(edit raven, spot, seconds) { return false }
+      edit carcass = habitat.shore.carcasses.get(id) else return true
+      hoarding.eat_cache(edit raven, edit carcass, spot)
+      true
+    }
     :homing => raven.body.settle_on(raven.home, seconds)
   }
 }
@@ -53,7 +62,7 @@ fn is_bedtime(raven: Raven, habitat: Habitat) -> Bool {
 }
 
 fn is_called_home(raven: Raven, habitat: Habitat) -> Bool {
-  is_bedtime(raven, habitat) and raven.errand is not :roosting | :homing
+  is_bedtime(raven, habitat) and raven.errand is not :roosting | :homing | :hiding(_)
 }
 
 fn begin_next(edit raven: Raven, edit habitat: Habitat) {
@@ -61,6 +70,8 @@ fn begin_next(edit raven: Raven, edit habitat: Habitat) {
     raven.begin(:roosting)
   } else if is_bedtime(raven, habitat) {
     raven.begin(:homing)
+  } else if hoarding.trip_to_cache(raven, habitat.shore) is some(trip) {
+    raven.begin(trip)
   } else if is_resident(raven.id) {
     raven.begin(resident.choose_errand(raven, edit habitat))
   } else {

@@ -2,8 +2,10 @@
 import math { tau }
 import shading { Vec2, direction, random, vec2 }
 import ../rules/census { is_resident }
+import ../rules/feast { Wish }
 import ./carcass { Carcass }
 import ./coast
+import ./hoarding
 import ./raven { Raven }
 import ./roost { Perch }
 
@@ -21,18 +23,26 @@ pub fn attend(edit raven: Raven, edit carcass: Carcass, seconds: F32) -> Bool {
   is_standing = raven.body.settle_on(Perch { at: place_for(raven, carcass) }, seconds)
   if is_standing { stand(edit raven, carcass) }
 
-  raven.appetite += seconds
-  if raven.appetite > seconds_per_portion and raven.wants_more() {
-    raven.appetite = 0
-    try_to_feed(edit raven, edit carcass)
+  raven.effort += seconds
+  if raven.effort > seconds_per_portion {
+    raven.effort = 0
+    if wish_of(raven, carcass) is some(wish) { try_to_feed(edit raven, edit carcass, wish) }
   }
 
   raven.elapsed > patience(raven, carcass)
 }
 
-fn try_to_feed(edit raven: Raven, edit carcass: Carcass) {
-  match carcass.feast.try_to_feed(raven.id, :eat, carcass.company()) {
-    :served => raven.swallow()
+// Once it's full, it may carry a portion off. A guard won't leave the carcass unwatched to do so.
+fn wish_of(raven: Raven, carcass: Carcass) -> Wish? {
+  if raven.wants_more() { return :eat }
+  is_needed = is_resident(raven.id) and carcass.guards.size < 2
+  if is_needed or raven.whim(4) > 0.4 { return none }
+  :hide(try hoarding.choose_spot(raven, carcass))
+}
+
+fn try_to_feed(edit raven: Raven, edit carcass: Carcass, wish: Wish) {
+  match carcass.feast.try_to_feed(raven.id, wish, carcass.company()) {
+    :served => if wish is :hide(spot) { raven.begin(:hiding(spot)) } else { raven.swallow() }
     :kept_off => raven.wariness = 22
     :found_nothing => {}
   }
@@ -44,7 +54,8 @@ fn stand(edit raven: Raven, carcass: Carcass) {
 
   // A youngster flutters off to a new place when a guard comes at it, and so does any bird that has
   // been in one place for long.
-  is_charged = not is_resident(raven.id) and carcass.is_held()
+  is_charged = not is_resident(raven.id)
+    and carcass.is_held()
     and carcass.guards.any(guard => raven.body.distance_to(guard) < 14)
   if is_charged or raven.elapsed > raven.moved_at + 3 + raven.quirk(3) * 3 {
     (raven.shuffles, raven.moved_at) = (raven.shuffles + 1, raven.elapsed)
@@ -67,11 +78,11 @@ fn place_for(raven: Raven, carcass: Carcass) -> Vec2 {
     if carcass.intruders.min_by(at => raven.body.distance_to(at)) is some(target) { return target }
   }
 
-  seed = (raven.shuffles * 200 + raven.id) * 2
-  (around, spread) = (direction(random(seed) * tau), random(seed + 1))
+  (around, spread) = (direction(raven.whim(0) * tau), raven.whim(1))
   half = carcass.species.length / 2
   if is_at_the_meat(raven, carcass) {
-    return carcass.at + vec2(around.x * (half * 0.8 + 6), around.y * (half * 0.16 + 3) + 2 - spread * half * 0.1)
+    return carcass.at
+      + vec2(around.x * (half * 0.8 + 6), around.y * (half * 0.16 + 3) + 2 - spread * half * 0.1)
   }
 
   // The rest stand about on the beach, to one side or the other.

@@ -1,6 +1,7 @@
 // One raven, and what it's busy with.
 import shading { Vec2, vec2 }
 import ../rules/census { RavenId, is_resident, resident_count }
+import ../rules/food { Spot }
 import ./body { Body }
 import ./roost { Perch }
 import ./territory { Territory }
@@ -11,6 +12,8 @@ pub type Errand =
   | resting(perch: Perch)
   | approaching(carcass: Int)
   | attending(carcass: Int)
+  | hiding(spot: Spot)
+  | digging(carcass: Int, spot: Spot)
   | homing
 
 pub data Raven {
@@ -18,11 +21,11 @@ pub data Raven {
   home: Perch,
   body: Body,
   errand: Errand = :roosting,
-  elapsed: F32 = 0,  // How long it has been on this errand.
+  elapsed: F32 = 0,   // How long it has been on this errand.
   rises_at: F32 = 0,  // The hour at which it leaves home.
   hunger: F32 = 0.8,  // This runs from 0.0 to 1.0.
   wariness: F32 = 0,  // How many more seconds it stays away, after being kept from feeding.
-  appetite: F32 = 0,  // How long it has been since it tried for a portion.
+  effort: F32 = 0,    // How long it has worked at getting a portion, or at burying one.
   shuffles: Int = 0,  // How often it has changed places at a carcass,
   moved_at: F32 = 0,  // and when in this errand it last did.
 }
@@ -38,7 +41,7 @@ pub fn Raven.new(id: RavenId) -> Raven {
 }
 
 pub fn Raven.begin(edit self, errand: Errand) {
-  (@errand, @elapsed, @appetite, @moved_at) = (errand, 0, 0, 0)
+  (@errand, @elapsed, @effort, @moved_at) = (errand, 0, 0, 0)
 }
 
 pub fn Raven.age(edit self, seconds: F32) {
@@ -56,3 +59,6 @@ pub fn Raven.swallow(edit self) { (@hunger, @wariness) = (max(@hunger - 0.36, 0)
 
 // A number from 0.0 to 1.0 that never changes for this bird, and differs for each `trait_number`.
 pub fn Raven.quirk(self, trait_number: Int) -> F32 { shading.random(@id * 16 + trait_number) }
+
+// The same, but it changes each time that the bird shuffles.
+pub fn Raven.whim(self, number: Int) -> F32 { @quirk((@shuffles + 1) * 4096 + number) }

@@ -18,6 +18,7 @@ pub fn look_around(raven: Raven, edit habitat: Habitat) -> Bool {
 }
 
 fn is_in_sight(raven: Raven, carcass: Carcass) -> Bool {
-  carcass.is_ashore() and carcass.has_meat()
+  carcass.is_ashore()
+    and carcass.has_meat()
     and raven.body.distance_to(carcass.at) < carcass.species.seen_from
 }

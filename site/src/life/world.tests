@@ -30,3 +30,15 @@ test "youngsters that find a guarded whale are kept from it" {
   receptions = only_carcass(world).feast.receptions[resident_count..]
   expect receptions.has(:kept_off) and not receptions.has(:fed_in_crowd)
 }
+
+test "a pair hides part of a fish, eats it later, and then the bones are snowed under" {
+  var world = World.new(1), most_hidden = 0
+  world.strand(:fish, 1400)
+  for _ in 0..320 {
+    world.advance(1)
+    carcass = world.habitat.shore.carcasses.get(1) else break
+    most_hidden = max(most_hidden, carcass.feast.food.caches.size)
+  }
+
+  expect most_hidden > 0 and not world.habitat.shore.carcasses.has(1)
+}

@@ -5,14 +5,20 @@ import ../life/coast
 import ../life/raven { Raven }
 import ../rules/census { is_resident }
 import ./light { Light }
+import ./marks
 import ./shapes { taper }
 
 // `size` is half of its wingspan. A bird on foot is drawn a little larger, or it would be a speck.
-pub data Bird { body: Body, size: F32 }
+pub data Bird { body: Body, size: F32, has_meat: Bool }
 
 pub fn Bird.of(raven: Raven) -> Bird {
-  size = coast.scale_at(raven.body.at.y) * (if is_resident(raven.id) { 15 } else { 11.5 + raven.quirk(2) * 1.5 })
-  Bird { body: raven.body, size: if raven.body.is_flying { size } else { size * 1.2 } }
+  size = coast.scale_at(raven.body.at.y)
+    * (if is_resident(raven.id) { 15 } else { 11.5 + raven.quirk(2) * 1.5 })
+  Bird {
+    body: raven.body,
+    size: if raven.body.is_flying { size } else { size * 1.2 },
+    has_meat: raven.errand is :hiding(_),
+  }
 }
 
 fn Bird.middle(self) -> Vec2 { @body.in_picture() - vec2(0, @size * 0.36) }
@@ -26,7 +32,14 @@ pub fn Bird.color_at(self, at: Vec2, light: Light) -> Rgba {
   // A step toward the sky that leads out of the bird means that this is its glossy back.
   gloss = smoothstep(-0.07, 0.03, @distance_to(local - vec2(0, 0.07)))
   feathers = rgb(0.004, 0.004, 0.007) + light.on(rgb(0.025, 0.03, 0.06), 1) * gloss
-  feathers.with_alpha(light.coverage(distance * @size))
+  to_meat: F32 = if @has_meat and @body.is_flying {
+    (local - @joint(0.72, 0, 0)).length() - 0.14
+  } else {
+    1
+  }
+
+  feathers.mix(light.on(marks.meat, 1), light.coverage(to_meat * @size))
+    .with_alpha(light.coverage(min(distance, to_meat) * @size))
 }
 
 fn Bird.shadow_middle(self, light: Light) -> Vec2 {

@@ -9,6 +9,7 @@ import ../life/world { World }
 import ./birds { Bird }
 import ./land
 import ./light { Light }
+import ./marks { Mark }
 import ./remains { Remains }
 import ./sea
 import ./sky
@@ -20,6 +21,7 @@ pub fn draw(canvas: HTMLCanvasElement, view: Camera2d, world: World) {
   frame.render_to_screen(black, (edit pass) => {
     pass.camera = view
     draw_scenery(edit pass, light)
+    draw_marks(edit pass, marks.caches(world, light), light)
     draw_trees(edit pass, light)
     draw_carcasses(edit pass, world, light)
     draw_birds(edit pass, world, light)
@@ -64,6 +66,15 @@ fn draw_scenery(edit pass: g.RenderPass, light: Light) {
     :alpha,
     floe => floe.quad(),
     (pixel, floe) => floe.color_at(pixel.position_2d(), light),
+  )
+}
+
+fn draw_marks(edit pass: g.RenderPass, all: [Mark], light: Light) {
+  pass.draw_quads(
+    gpu.Buffer.of(all),
+    :alpha,
+    mark => mark.quad(light),
+    (pixel, mark) => mark.color_at(pixel.position_2d(), light),
   )
 }
 
