@@ -10,7 +10,7 @@ pub table Species | label: Str | portions: Size | length: F32 | seen_from: F32 {
   seal            | "Seal"     | 80             | 54          | 62
   walrus          | "Walrus"   | 220            | 78          | 74
   orca            | "Orca"     | 500            | 116         | 88
-  whale           | "Whale"    | 1200           | 172         | 108
+  whale           | "Whale"    | 1500           | 172         | 108
 }
 
 // Each carcass that has meat on it has its own color, which marks the birds that know of it.

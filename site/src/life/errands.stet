@@ -2,9 +2,11 @@
 import ../rules/census { is_resident }
 import ./day
 import ./feeding
+import ./following
 import ./habitat { Habitat }
 import ./hoarding
-import ./raven { Raven }
+import ./raven { Errand, Raven }
+import ./recruiting
 import ./resident
 import ./roost { Perch }
 import ./senses
@@ -15,7 +17,7 @@ pub fn step(edit raven: Raven, edit habitat: Habitat, seconds: F32) {
   is_distracted =
     senses.look_around(raven, edit habitat) and raven.errand is :searching(_) | :resting(_)
   if is_done(edit raven, edit habitat, seconds) or is_distracted or is_called_home(raven, habitat) {
-    begin_next(edit raven, edit habitat)
+    raven.begin(next_errand(edit raven, edit habitat))
   }
 }
 
@@ -46,8 +48,24 @@ fn is_done(edit raven: Raven, edit habitat: Habitat, seconds: F32) -> Bool {
       hoarding.eat_cache(edit raven, edit carcass, spot)
       true
     }
-    :homing => raven.body.settle_on(raven.home, seconds)
+    :following(leader) => following.follow(edit raven, leader, habitat, seconds)
+    :homing => go_home(edit raven, habitat, seconds)
+    :displaying(_) | :wheeling => {
+      recruiting.wheel(edit raven, seconds)
+      habitat.day.hour > recruiting.display_ends + raven.quirk(1) * 2
+    }
   }
+}
+
+fn go_home(edit raven: Raven, habitat: Habitat, seconds: F32) -> Bool {
+  is_in_time =
+    raven.body.distance_to(raven.home.at) < 120 and habitat.day.hour < recruiting.display_ends
+  if is_in_time and recruiting.cause_of(raven.id, habitat.shore) is some(id) {
+    raven.begin(:displaying(id))
+    return false
+  }
+
+  raven.body.settle_on(raven.home, seconds)
 }
 
 fn rest(edit raven: Raven, perch: Perch, seconds: F32) -> Bool {
@@ -62,19 +80,20 @@ fn is_bedtime(raven: Raven, habitat: Habitat) -> Bool {
 }
 
 fn is_called_home(raven: Raven, habitat: Habitat) -> Bool {
-  is_bedtime(raven, habitat) and raven.errand is not :roosting | :homing | :hiding(_)
+  is_bedtime(raven, habitat)
+    and raven.errand is not :roosting | :homing | :hiding(_) | :displaying(_) | :wheeling
 }
 
-fn begin_next(edit raven: Raven, edit habitat: Habitat) {
-  if raven.errand is :homing {
-    raven.begin(:roosting)
-  } else if is_bedtime(raven, habitat) {
-    raven.begin(:homing)
-  } else if hoarding.trip_to_cache(raven, habitat.shore) is some(trip) {
-    raven.begin(trip)
-  } else if is_resident(raven.id) {
-    raven.begin(resident.choose_errand(raven, edit habitat))
-  } else {
-    raven.begin(youngster.choose_errand(raven, edit habitat))
+fn next_errand(edit raven: Raven, edit habitat: Habitat) -> Errand {
+  if raven.errand is :homing { return :roosting }
+  if is_bedtime(raven, habitat) { return :homing }
+  match replace(edit raven.plan, :wander) {
+    :lead(id) | :slip_away(id) | :revisit(id) => return :approaching(id)
+    :follow(leader) => return :following(leader)
+    :wander => {}
   }
+
+  if hoarding.trip_to_cache(raven, habitat.shore) is some(trip) { return trip }
+  if is_resident(raven.id) { return resident.choose_errand(raven, edit habitat) }
+  youngster.choose_errand(raven, edit habitat)
 }

@@ -7,6 +7,7 @@ import ./carcass { Carcass }
 import ./coast
 import ./hoarding
 import ./raven { Raven }
+import ./recruiting
 import ./roost { Perch }
 
 const seconds_per_portion: F32 = 2.6
@@ -43,7 +44,10 @@ fn wish_of(raven: Raven, carcass: Carcass) -> Wish? {
 fn try_to_feed(edit raven: Raven, edit carcass: Carcass, wish: Wish) {
   match carcass.feast.try_to_feed(raven.id, wish, carcass.company()) {
     :served => if wish is :hide(spot) { raven.begin(:hiding(spot)) } else { raven.swallow() }
-    :kept_off => raven.wariness = 22
+    :kept_off => {
+      raven.wariness = 22
+      carcass.feast.set_recruiting(raven.id, recruiting.is_worth_sharing(raven, carcass))
+    }
     :found_nothing => {}
   }
 }

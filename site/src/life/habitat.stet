@@ -1,9 +1,15 @@
-// All that a raven can sense or change, apart from the other ravens.
+// All that a raven can sense or change, apart from itself.
 import random { Rng }
 import ./day { Day }
+import ./raven { Glimpse }
 import ./shore { Shore }
 
-pub data Habitat { rng: Rng, day: Day = Day {}, shore: Shore = Shore {} }
+pub data Habitat {
+  rng: Rng,
+  day: Day = Day {},
+  shore: Shore = Shore {},
+  glimpses: List<Glimpse> = [],
+}
 
 // A random number from `low` to `high`.
 pub fn Habitat.roll(edit self, low: F32 = 0, high: F32 = 1) -> F32 {

@@ -14,13 +14,29 @@ pub type Errand =
   | attending(carcass: Int)
   | hiding(spot: Spot)
   | digging(carcass: Int, spot: Spot)
+  | following(leader: RavenId)
   | homing
+  | displaying(carcass: Int)
+  | wheeling
+
+// What it means to do when it rises.
+pub type Plan =
+  | wander
+  | lead(carcass: Int)
+  | slip_away(carcass: Int)
+  | revisit(carcass: Int)
+  | follow(leader: RavenId)
+
+// All that other birds can tell by looking at one. They can see that it's bound somewhere, and the
+// id is only used to say what they find if they follow it there.
+pub data Glimpse { at: Vec2, bound_for: Int?, has_arrived: Bool }
 
 pub data Raven {
   id: RavenId,
   home: Perch,
   body: Body,
   errand: Errand = :roosting,
+  plan: Plan = :wander,
   elapsed: F32 = 0,   // How long it has been on this errand.
   rises_at: F32 = 0,  // The hour at which it leaves home.
   hunger: F32 = 0.8,  // This runs from 0.0 to 1.0.
@@ -44,9 +60,14 @@ pub fn Raven.begin(edit self, errand: Errand) {
   (@errand, @elapsed, @effort, @moved_at) = (errand, 0, 0, 0)
 }
 
+pub fn Raven.glimpse(self) -> Glimpse {
+  bound_for: Int? = if @errand is :approaching(id) | :attending(id) { id } else { none }
+  Glimpse { at: @body.at, bound_for, has_arrived: @errand is :attending(_) }
+}
+
 pub fn Raven.age(edit self, seconds: F32) {
   @elapsed += seconds
-  @hunger = min(@hunger + seconds / 70, 1)
+  @hunger = min(@hunger + seconds / (34 + @quirk(9) * 36), 1)
   @wariness = max(@wariness - seconds, 0)
 }
 

@@ -1,6 +1,7 @@
 // How a resident raven chooses what to do next.
 import shading { vec2 }
 import ./coast
+import ./following
 import ./habitat { Habitat }
 import ./raven { Errand, Raven }
 import ./territory { Territory }
@@ -11,6 +12,8 @@ pub fn choose_errand(raven: Raven, edit habitat: Habitat) -> Errand {
   territory = Territory.of(raven.id)
   largest = habitat.shore.known_to(raven.id, carcass => carcass.territory() == territory)
   if largest is some(id) and raven.errand is not :attending(_) { return :approaching(id) }
+  mate = raven.id + 1 - raven.id % 2 * 2
+  if largest is none and following.tail(raven, mate, habitat) is some(errand) { return errand }
   patrol(raven, territory, edit habitat)
 }
 

@@ -1,7 +1,11 @@
 // What a raven notices. Nothing else tells a bird of a carcass.
+import ../rules/census { RavenId }
 import ./carcass { Carcass }
 import ./habitat { Habitat }
-import ./raven { Raven }
+import ./raven { Glimpse, Raven }
+
+// In clear air, one raven can keep its eye on another from this far away.
+const bird_seen_from: F32 = 480
 
 // Returns true if the bird has just learned of a carcass.
 pub fn look_around(raven: Raven, edit habitat: Habitat) -> Bool {
@@ -9,9 +13,17 @@ pub fn look_around(raven: Raven, edit habitat: Habitat) -> Bool {
 
   var has_news = false
   for _, edit carcass in habitat.shore.carcasses {
-    if carcass.feast.knowledge.has(raven.id) or not is_in_sight(raven, carcass) { continue }
-    carcass.feast.see(raven.id)
-    has_news = true
+    if carcass.feast.knowledge.has(raven.id) { continue }
+    is_seen = is_in_sight(raven, carcass)
+    if raven.errand is :following(leader) and habitat.glimpses[leader].bound_for == carcass.id {
+      if is_seen or has_caught_up(raven, habitat.glimpses[leader]) {
+        carcass.feast.follow(raven.id, leader)
+      }
+    } else if is_seen {
+      carcass.feast.see(raven.id)
+    }
+
+    has_news = has_news or carcass.feast.knowledge.has(raven.id)
   }
 
   has_news
@@ -21,4 +33,14 @@ fn is_in_sight(raven: Raven, carcass: Carcass) -> Bool {
   carcass.is_ashore()
     and carcass.has_meat()
     and raven.body.distance_to(carcass.at) < carcass.species.seen_from
+}
+
+// A leader that stands waiting beside a carcass shows it to a follower that has come right up to
+// it.
+fn has_caught_up(raven: Raven, leader: Glimpse) -> Bool {
+  leader.has_arrived and raven.body.distance_to(leader.at) < 25
+}
+
+pub fn can_see_bird(raven: Raven, other: RavenId, habitat: Habitat) -> Bool {
+  raven.body.distance_to(habitat.glimpses[other].at) < bird_seen_from
 }

@@ -2,10 +2,10 @@
 import random
 import ../rules/census { is_resident, raven_count }
 import ./carcass { Species }
-import ./day
 import ./errands
 import ./habitat { Habitat }
 import ./raven { Raven }
+import ./recruiting
 
 pub type World {
   pub readonly ravens: List<Raven>,
@@ -19,7 +19,7 @@ pub fn World.new(seed: Int) -> World {
     habitat: Habitat { rng: random.new(seed) },
   }
 
-  world.plan_the_morning()
+  recruiting.plan_the_morning(edit world.ravens, edit world.habitat)
   world
 }
 
@@ -40,9 +40,11 @@ fn World.step(edit self, seconds: F32) {
   yesterday = @habitat.day.number
   @time += seconds
   @habitat.day.advance(seconds)
-  if @habitat.day.number > yesterday { @plan_the_morning() }
+  if @habitat.day.number > yesterday { recruiting.plan_the_morning(edit @ravens, edit @habitat) }
   @habitat.shore.weather(seconds)
   @count_company()
+  @habitat.glimpses = @ravens.map(raven => raven.glimpse())
+  recruiting.win_followers(edit @ravens, edit @habitat, seconds)
   for edit raven in @ravens { errands.step(edit raven, edit @habitat, seconds) }
 }
 
@@ -57,11 +59,5 @@ fn World.count_company(edit self) {
     edit carcass = @habitat.shore.carcasses.get(id) else continue
     edit side = if is_resident(raven.id) { carcass.guards } else { carcass.intruders }
     side.push(raven.body.at)
-  }
-}
-
-fn World.plan_the_morning(edit self) {
-  for edit raven in @ravens {
-    raven.rises_at = if is_resident(raven.id) { 1 } else { day.sunrise + @habitat.roll(5, 14) }
   }
 }

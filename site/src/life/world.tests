@@ -31,14 +31,42 @@ test "youngsters that find a guarded whale are kept from it" {
   expect receptions.has(:kept_off) and not receptions.has(:fed_in_crowd)
 }
 
-test "a pair hides part of a fish, eats it later, and then the bones are snowed under" {
+test "ravens hide part of a seal, eat it later, and then the bones are snowed under" {
   var world = World.new(1), most_hidden = 0
-  world.strand(:fish, 1400)
-  for _ in 0..320 {
+  world.strand(:seal, 1400)
+  for _ in 0..640 {
     world.advance(1)
     carcass = world.habitat.shore.carcasses.get(1) else break
     most_hidden = max(most_hidden, carcass.feast.food.caches.size)
   }
 
   expect most_hidden > 0 and not world.habitat.shore.carcasses.has(1)
+}
+
+fn count_knowers(carcass: Carcass) -> Int {
+  carcass.feast.knowledge.sources[resident_count..].count(source => source is not :unaware)
+}
+
+test "a kept-off finder brings a crowd at dawn, and in a few days the whale is common knowledge" {
+  var world = World.new(1)
+  world.strand(:whale, 300)
+  world.advance(65)
+  expect 1 <= count_knowers(only_carcass(world)) < 15
+  expect world.ravens.any(raven => raven.errand == :displaying(1))
+  expect world.ravens.count(raven => raven.errand is :wheeling) >= 9
+
+  world.advance(45)
+  feast = only_carcass(world).feast
+  expect feast.receptions.count(reception => reception is :fed_in_crowd) >= 9
+  expect feast.knowledge.sources.count(source => source is :followed(_, _)) >= 9
+
+  world.advance(170)
+  expect count_knowers(only_carcass(world)) > 150
+}
+
+test "nobody recruits to a fish, since it wouldn't go round" (seed: u8) {
+  var world = World.new(seed)
+  for k in 0..6 { world.strand(:fish, 200 + F32(k) * 240) }
+  world.advance(62)
+  expect world.ravens.all(raven => raven.errand is not :displaying(_) | :wheeling)
 }

@@ -2,6 +2,7 @@
 import math { tau }
 import shading { Vec2, direction, vec2 }
 import ./coast
+import ./following
 import ./habitat { Habitat }
 import ./raven { Errand, Raven }
 import ./roost { Perch }
@@ -18,7 +19,10 @@ const scouting_chance: F32 = 0.03
 
 pub fn choose_errand(raven: Raven, edit habitat: Habitat) -> Errand {
   if raven.is_hungry() and raven.wariness == 0 {
-    if habitat.shore.known_to(raven.id, _ => true) is some(id) { return :approaching(id) }
+    // A recruiter doesn't go back until it has its crowd.
+    meal = habitat.shore.known_to(raven.id, carcass => not carcass.feast.is_recruiting[raven.id])
+    if meal is some(id) { return :approaching(id) }
+    if following.tail_a_passerby(raven, edit habitat) is some(errand) { return errand }
   }
 
   is_over_beach = raven.body.at.y > coast.cliff_foot(raven.body.at.x)

@@ -1,0 +1,105 @@
+// The roost as a place to trade news: who calls for companions at dusk, and who follows whom at
+// dawn.
+import shading { direction, vec2 }
+import ../rules/census { RavenId, is_resident, raven_count, resident_count }
+import ./carcass { Carcass }
+import ./coast
+import ./day
+import ./habitat { Habitat }
+import ./raven { Plan, Raven }
+import ./roost { Perch }
+import ./shore { Shore }
+
+pub const display_ends: F32 = day.nightfall + 1
+const recruits_per_second: F32 = 6
+
+// A finder that's been kept off weighs the carcass against the crowd that it would have to share it
+// with. Some birds are more grudging than others.
+pub fn is_worth_sharing(raven: Raven, carcass: Carcass) -> Bool {
+  F32(carcass.feast.food.remaining) >= F32(carcass.feast.quorum) * (1.5 + raven.quirk(7) * 6)
+}
+
+// The carcass that this bird wants help with.
+pub fn cause_of(raven: RavenId, shore: Shore) -> Int? {
+  shore.known_to(raven, carcass => carcass.feast.is_recruiting[raven])
+}
+
+// A carcass that this bird has fed at without a crowd.
+pub fn secret_of(raven: RavenId, shore: Shore) -> Int? {
+  shore.known_to(raven, carcass => carcass.feast.receptions[raven] is :fed_quietly)
+}
+
+// Recruiters and the birds they've won over wheel above the trees, the recruiters highest.
+pub fn wheel(edit raven: Raven, seconds: F32) {
+  is_leading = raven.errand is :displaying(_)
+  radius = if is_leading { 55 + raven.quirk(5) * 30 } else { 70 + raven.quirk(5) * 110 }
+  squash = vec2(1, 0.32)
+  outward = ((raven.body.at - coast.roost) / squash).normalize_or_zero()
+  ahead = coast.roost + outward.rotate(direction(0.7)) * squash * radius
+  height = if is_leading { 185 } else { 75 + radius * 0.25 + raven.quirk(6) * 55 }
+  raven.body.fly_toward(Perch { at: ahead, height }, 64, seconds)
+}
+
+pub fn win_followers(edit ravens: List<Raven>, edit habitat: Habitat, seconds: F32) {
+  for leader in resident_count..raven_count {
+    :displaying(id) = ravens[leader].errand else continue
+    if habitat.roll() > recruits_per_second * seconds { continue }
+    wanted = 13 + (ravens[leader].quirk(8) * 12).to_int_clamped(0, 12)
+    if ravens.count(raven => raven.plan == :follow(leader)) >= wanted { continue }
+    edit listener = ravens[habitat.rng.between(resident_count, raven_count - 1)]
+    if will_listen(listener, id, habitat.shore) {
+      listener.plan = :follow(leader)
+      listener.begin(:wheeling)
+    }
+  }
+}
+
+fn will_listen(raven: Raven, id: Int, shore: Shore) -> Bool {
+  is_at_roost = raven.errand is :roosting | :homing and raven.body.distance_to(coast.roost) < 220
+  is_busy = cause_of(raven.id, shore) is not none or secret_of(raven.id, shore) is not none
+  knows_already = shore.carcasses.get(id)?.feast.knowledge.has(raven.id) == true
+  is_at_roost and raven.plan is :wander and not is_busy and not knows_already
+}
+
+// The birds that know of something decide first, since the rest time themselves by those.
+pub fn plan_the_morning(edit ravens: List<Raven>, edit habitat: Habitat) {
+  for edit raven in ravens {
+    if raven.plan is not :follow(_) { (raven.plan, raven.rises_at) = own_plan(raven, edit habitat) }
+  }
+
+  for id in resident_count..raven_count {
+    if ravens[id].plan is :wander { ravens[id].plan = hopeful_plan(ravens, edit habitat) }
+    if ravens[id].plan is :follow(leader) {
+      ravens[id].rises_at = ravens[leader].rises_at + habitat.roll(0.15, 3.2)
+    }
+  }
+}
+
+// A bird with a secret slips away in the dark, before anyone can follow it.
+fn own_plan(raven: Raven, edit habitat: Habitat) -> (Plan, F32) {
+  if is_resident(raven.id) { return (:wander, 1) }
+  if cause_of(raven.id, habitat.shore) is some(id) {
+    return (:lead(id), day.sunrise + habitat.roll(1, 2))
+  }
+
+  if secret_of(raven.id, habitat.shore) is some(id) { return (:slip_away(id), habitat.roll(0, 1)) }
+  if habitat.shore.known_to(raven.id, _ => true) is some(id) {
+    return (:revisit(id), day.sunrise + habitat.roll(1, 5))
+  }
+
+  (:wander, day.sunrise + habitat.roll(8, 17))
+}
+
+// A bird that knows of nothing looks over a few of its neighbors, for one that has fed in a crowd
+// and has nothing to hide.
+fn hopeful_plan(ravens: [Raven], edit habitat: Habitat) -> Plan {
+  for _ in 0..3 {
+    neighbor = habitat.rng.between(resident_count, raven_count - 1)
+    :revisit(id) = ravens[neighbor].plan else continue
+    if habitat.shore.carcasses.get(id)?.feast.receptions[neighbor] == :fed_in_crowd {
+      return :follow(neighbor)
+    }
+  }
+
+  :wander
+}
