@@ -120,3 +120,26 @@ test "a tap strands the chosen animal on the beach below it, until the shore is 
   for _ in 0..6 { tap(tab, vec2(200, 400)) }
   expect tab.is_visible("The shore is full. Let the ravens clear it first.")
 }
+
+test "a drag draws fog over the cliffs, and the wind clears it" {
+  set_time_limit(10m)
+  tab = open_coast()
+  tab.click("Fog")
+  tab.point_at(css("canvas"), 650.0, 575.0)
+  tab.pointer_down()
+  tab.point_at(css("canvas"), 1000.0, 600.0)
+  tab.pointer_up()
+  tab.click("Wind")
+  tap(tab, vec2(720, 575))
+  let_pass(tab, 15s)
+  look(tab)
+  expect count_dark(tab, vec2(900, 605)) == 0
+  expect count_dark(tab, vec2(700, 575)) > 5 and count_dark(tab, vec2(40, 620)) > 5
+}
+
+// How many of ten points in a row are as dark as bare rock.
+fn count_dark(tab: BrowserTab, start: Vec2) -> Int {
+  List
+    .filled_by(10, k => color_at(tab, start + vec2(F32(k) * 4, 0)))
+    .count(color => brightness(color) < 130)
+}

@@ -6,11 +6,11 @@ import ./territory { Territory }
 
 // In clear air, a raven sees the carcass from `seen_from` away.
 pub table Species | label: Str | portions: Size | length: F32 | seen_from: F32 {
-  fish            | "Fish"     | 6              | 28          | 48
-  seal            | "Seal"     | 80             | 54          | 62
-  walrus          | "Walrus"   | 220            | 78          | 74
-  orca            | "Orca"     | 500            | 116         | 88
-  whale           | "Whale"    | 1500           | 172         | 108
+  fish            | "Fish"     | 6              | 28          | 44
+  seal            | "Seal"     | 80             | 54          | 54
+  walrus          | "Walrus"   | 220            | 78          | 60
+  orca            | "Orca"     | 500            | 116         | 66
+  whale           | "Whale"    | 1500           | 172         | 74
 }
 
 // Each carcass that has meat on it has its own color, which marks the birds that know of it.
@@ -44,6 +44,11 @@ pub fn Carcass.territory(self) -> Territory { Territory.at(@at.x) }
 pub fn Carcass.has_meat(self) -> Bool { @feast.food.remaining > 0 }
 
 pub fn Carcass.is_ashore(self) -> Bool { @age >= seconds_afloat }
+
+pub fn Carcass.nearest_part(self, to: Vec2) -> Vec2 {
+  reach = @species.length * 0.4
+  vec2(to.x.clamp(@at.x - reach, @at.x + reach), @at.y)
+}
 
 pub fn Carcass.company(self) -> Company {
   Company { guards: @guards.size, youngsters: @intruders.size }

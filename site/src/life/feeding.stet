@@ -15,7 +15,14 @@ const seconds_per_portion: F32 = 2.6
 // Returns true once the bird is near enough to count as being at the carcass.
 pub fn approach(edit raven: Raven, carcass: Carcass, seconds: F32) -> Bool {
   place = place_for(raven, carcass)
-  raven.body.settle_on(Perch { at: place }, seconds)
+  is_inland = raven.body.at.y < coast.cliff_top(raven.body.at.x)
+  if is_inland and (place.x - raven.body.at.x).abs() > 110 {
+    // A youngster keeps off the residents' cliffs until it's nearly there.
+    raven.body.cruise_toward(vec2(place.x, 500), seconds)
+  } else {
+    raven.body.settle_on(Perch { at: place }, seconds)
+  }
+
   raven.body.distance_to(place) < 12
 }
 
@@ -68,7 +75,7 @@ fn stand(edit raven: Raven, carcass: Carcass) {
 
 fn patience(raven: Raven, carcass: Carcass) -> F32 {
   if is_resident(raven.id) { return 17 + F32(raven.id % 2) * 11 }
-  if carcass.is_held() { 7 + raven.quirk(4) * 3 } else { 13 + raven.quirk(4) * 9 }
+  if carcass.is_held() { 7 + raven.quirk(4) * 3 } else { 11 + raven.quirk(4).powi(2) * 28 }
 }
 
 // The owners keep the meat until they're overwhelmed, and the youngsters have it after that.

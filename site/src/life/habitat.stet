@@ -1,6 +1,7 @@
 // All that a raven can sense or change, apart from itself.
 import random { Rng }
 import ./day { Day }
+import ./fog { Fog }
 import ./raven { Glimpse }
 import ./shore { Shore }
 
@@ -8,6 +9,7 @@ pub data Habitat {
   rng: Rng,
   day: Day = Day {},
   shore: Shore = Shore {},
+  fog: Fog = Fog.new(),
   glimpses: List<Glimpse> = [],
 }
 

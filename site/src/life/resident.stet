@@ -17,9 +17,11 @@ pub fn choose_errand(raven: Raven, edit habitat: Habitat) -> Errand {
   patrol(raven, territory, edit habitat)
 }
 
-// It flies along the foot of the cliff, to the farther end of its shore.
+// It flies along the foot of the cliff, to the farther end of its shore. It won't set out into fog.
 fn patrol(raven: Raven, territory: Territory, edit habitat: Habitat) -> Errand {
   side: F32 = if raven.body.at.x < territory.middle() { 1 } else { -1 }
   x = territory.middle() + side * habitat.roll(110, 200)
-  :searching(coast.tideline(x) - vec2(0, 30))
+  goal = coast.tideline(x) - vec2(0, 30)
+  is_foggy = habitat.fog.is_thick_at(goal) or habitat.fog.is_thick_at(goal.mix(raven.body.at, 0.5))
+  if is_foggy { :resting(raven.home) } else { :searching(goal) }
 }

@@ -1,11 +1,12 @@
 // What a raven notices. Nothing else tells a bird of a carcass.
 import ../rules/census { RavenId }
 import ./carcass { Carcass }
+import ./fog { Fog }
 import ./habitat { Habitat }
 import ./raven { Glimpse, Raven }
 
 // In clear air, one raven can keep its eye on another from this far away.
-const bird_seen_from: F32 = 480
+const bird_seen_from: F32 = 440
 
 // Returns true if the bird has just learned of a carcass.
 pub fn look_around(raven: Raven, edit habitat: Habitat) -> Bool {
@@ -14,7 +15,7 @@ pub fn look_around(raven: Raven, edit habitat: Habitat) -> Bool {
   var has_news = false
   for _, edit carcass in habitat.shore.carcasses {
     if carcass.feast.knowledge.has(raven.id) { continue }
-    is_seen = is_in_sight(raven, carcass)
+    is_seen = is_in_sight(raven, carcass, habitat.fog)
     if raven.errand is :following(leader) and habitat.glimpses[leader].bound_for == carcass.id {
       if is_seen or has_caught_up(raven, habitat.glimpses[leader]) {
         carcass.feast.follow(raven.id, leader)
@@ -29,10 +30,10 @@ pub fn look_around(raven: Raven, edit habitat: Habitat) -> Bool {
   has_news
 }
 
-fn is_in_sight(raven: Raven, carcass: Carcass) -> Bool {
+fn is_in_sight(raven: Raven, carcass: Carcass, fog: Fog) -> Bool {
   carcass.is_ashore()
     and carcass.has_meat()
-    and raven.body.distance_to(carcass.at) < carcass.species.seen_from
+    and fog.lets_see(raven.body.at, carcass.nearest_part(raven.body.at), carcass.species.seen_from)
 }
 
 // A leader that stands waiting beside a carcass shows it to a follower that has come right up to
@@ -42,5 +43,5 @@ fn has_caught_up(raven: Raven, leader: Glimpse) -> Bool {
 }
 
 pub fn can_see_bird(raven: Raven, other: RavenId, habitat: Habitat) -> Bool {
-  raven.body.distance_to(habitat.glimpses[other].at) < bird_seen_from
+  habitat.fog.lets_see(raven.body.at, habitat.glimpses[other].at, bird_seen_from)
 }

@@ -1,8 +1,10 @@
 // The coast and its ravens. Nothing here needs a GPU, so tests can run it for days.
 import random
+import shading { Vec2 }
 import ../rules/census { is_resident, raven_count }
 import ./carcass { Species }
 import ./errands
+import ./fog { Stroke }
 import ./habitat { Habitat }
 import ./raven { Raven }
 import ./recruiting
@@ -28,6 +30,10 @@ pub fn World.strand(edit self, species: Species, x: F32) -> ignorable Bool {
   @habitat.shore.strand(species, x) is not none
 }
 
+pub fn World.brush_fog(edit self, stroke: Stroke, from: Vec2, to: Vec2) {
+  @habitat.fog.brush(stroke, from, to)
+}
+
 // The birds steer well with steps of up to this many seconds.
 const longest_step: F32 = 0.1
 
@@ -42,6 +48,7 @@ fn World.step(edit self, seconds: F32) {
   @habitat.day.advance(seconds)
   if @habitat.day.number > yesterday { recruiting.plan_the_morning(edit @ravens, edit @habitat) }
   @habitat.shore.weather(seconds)
+  @habitat.fog.thin(seconds)
   @count_company()
   @habitat.glimpses = @ravens.map(raven => raven.glimpse())
   recruiting.win_followers(edit @ravens, edit @habitat, seconds)

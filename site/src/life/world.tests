@@ -1,3 +1,4 @@
+import shading { vec2 }
 import ../rules/census { resident_count }
 import ./carcass { Carcass }
 
@@ -69,4 +70,32 @@ test "nobody recruits to a fish, since it wouldn't go round" (seed: u8) {
   for k in 0..6 { world.strand(:fish, 200 + F32(k) * 240) }
   world.advance(62)
   expect world.ravens.all(raven => raven.errand is not :displaying(_) | :wheeling)
+}
+
+test "a wall of fog cuts followers off from their leader" {
+  var clear = World.new(1)
+  clear.strand(:whale, 300)
+  clear.advance(79)
+  var foggy = copy clear
+  foggy.brush_fog(:thicken, vec2(480, 250), vec2(560, 700))
+  clear.advance(22)
+  foggy.advance(22)
+  expect count_knowers(only_carcass(foggy)) < count_knowers(only_carcass(clear)) / 2
+}
+
+test "fog keeps the owners from a seal, so that its finder feeds and tells nobody" {
+  var world = World.new(1)
+  world.strand(:seal, 600)
+  world.brush_fog(:thicken, vec2(420, 640), vec2(780, 640))
+  world.advance(79.5)
+  feast = only_carcass(world).feast
+  expect not feast.knowledge.has(2) and not feast.knowledge.has(3)
+  expect feast.receptions.has(:fed_quietly) and not feast.is_recruiting.has(true)
+
+  // It's gone before sunrise, with nobody behind it.
+  world.advance(3)
+  expect world.ravens.any(raven => raven.errand == :approaching(1))
+  expect world.ravens.all(
+    raven => raven.plan is not :follow(_) and raven.errand is not :following(_)
+  )
 }

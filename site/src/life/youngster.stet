@@ -14,26 +14,31 @@ const haunts: List<Vec2> = [
   vec2(1330, 520), vec2(1010, 410),
 ]
 
-// The beach belongs to the resident pairs, so few youngsters dare to search it.
-const scouting_chance: F32 = 0.03
-
 pub fn choose_errand(raven: Raven, edit habitat: Habitat) -> Errand {
-  if raven.is_hungry() and raven.wariness == 0 {
+  is_stocking_up = raven.errand is :hiding(_) and habitat.roll() < 0.75
+  if (raven.is_hungry() or is_stocking_up) and raven.wariness == 0 {
     // A recruiter doesn't go back until it has its crowd.
     meal = habitat.shore.known_to(raven.id, carcass => not carcass.feast.is_recruiting[raven.id])
     if meal is some(id) { return :approaching(id) }
     if following.tail_a_passerby(raven, edit habitat) is some(errand) { return errand }
   }
 
-  is_over_beach = raven.body.at.y > coast.cliff_foot(raven.body.at.x)
-  goes_on = is_over_beach and raven.errand is :searching(_) and habitat.roll() < 0.5
-  if goes_on or habitat.roll() < scouting_chance { return scout(raven, edit habitat) }
+  x = if raven.errand is :searching(_) {
+    raven.body.at.x + habitat.roll(-260, 260)
+  } else {
+    habitat.roll(0, coast.width)
+  }
+
+  beach = coast.tideline(x.clamp(30, coast.width - 30))
+  if habitat.roll() < daring(raven, beach, habitat) { return :searching(beach) }
   :resting(Perch { at: nearby_haunt(raven, edit habitat) })
 }
 
-fn scout(raven: Raven, edit habitat: Habitat) -> Errand {
-  x = raven.body.at.x + habitat.roll(-330, 330)
-  :searching(coast.tideline(x.clamp(30, coast.width - 30)))
+// The chance that it searches this part of the beach. Few dare, since the beach belongs to the
+// residents, but fog gives them cover, and one that has started may go on.
+fn daring(raven: Raven, beach: Vec2, habitat: Habitat) -> F32 {
+  if raven.errand is :searching(_) { return 0.5 }
+  if habitat.fog.is_thick_at(beach) { 0.12 } else { 0.03 }
 }
 
 // It takes the nearer of two, except that in the morning any will do.

@@ -5,11 +5,12 @@ import shading { Vec2, vec2 }
 import extra/gestures { Motion }
 import widgets/toasts
 import ../life/carcass { Species }
+import ../life/fog { Stroke }
 import ../life/world { World }
 import ../picture/scene
 import ./camera { Camera }
 
-pub type Tool = strand(Species)
+pub type Tool = strand(Species) | brush(Stroke)
 
 pub var tool = Tool.strand(:seal)
 
@@ -31,7 +32,15 @@ pub fn draw(canvas: HTMLCanvasElement) {
 pub fn press(event: PointerEvent) { @pointers.press(event) }
 
 pub fn drag(event: PointerEvent) {
-  if @pointers.move(event) is some(motion) { move_camera(motion) }
+  motion = @pointers.move(event) else return
+
+  // With a brush in hand, it takes two fingers to move the camera.
+  if @tool is :brush(stroke) and motion.pointer_count == 1 {
+    from = @camera.point_under(pixels(motion.x - motion.dx, motion.y - motion.dy))
+    @world.brush_fog(stroke, from, @camera.point_under(pixels(motion.x, motion.y)))
+  } else {
+    move_camera(motion)
+  }
 }
 
 pub fn lift(event: PointerEvent) {
@@ -39,8 +48,14 @@ pub fn lift(event: PointerEvent) {
 }
 
 fn tap(at: Vec2) {
-  :strand(species) = @tool
-  if not @world.strand(species, at.x) {
+  match @tool {
+    :strand(species) => strand(species, at.x)
+    :brush(stroke) => @world.brush_fog(stroke, at, at)
+  }
+}
+
+fn strand(species: Species, x: F32) {
+  if not @world.strand(species, x) {
     toasts.show("The shore is full. Let the ravens clear it first.")
   }
 }

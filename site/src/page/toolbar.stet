@@ -1,18 +1,22 @@
 // The viewer's tools, along the foot of the window.
+import icons { Icon }
 import ../life/carcass { Species }
-import ./session
+import ./session { Tool }
 
 pub view Toolbar() {
   <div class="toolbar" role="toolbar" aria-label="Tools">
     <div class="segmented" role="group" aria-label="Strand">
       for species in Species.all {
-        <button
-          aria-pressed={session.tool == :strand(species)}
-          on.click={session.choose(:strand(species))}
-        >
-          {species.label}
-        </button>
+        <ToolButton tool={:strand(species)}>{species.label}</ToolButton>
       }
     </div>
+    <div class="segmented" role="group" aria-label="Weather">
+      <ToolButton tool={:brush(:thicken)}><Icon name={icons.cloud_fog}/>"Fog"</ToolButton>
+      <ToolButton tool={:brush(:clear)}><Icon name={icons.wind}/>"Wind"</ToolButton>
+    </div>
   </div>
+}
+
+view ToolButton(tool: Tool, children: view()) {
+  <button aria-pressed={session.tool == tool} on.click={session.choose(tool)}>children()</button>
 }

@@ -30,7 +30,7 @@ pub fn snowfield(at: Vec2, light: Light) -> Rgba {
   place = on_map(at)
   fall = (relief(place) - relief(place - light.shadow.normalize_or_zero() * 3)) / 3
   exposure = saturate(0.72 + fall * 2.6)
-  lit = light.on(with_river(with_stones(at, light), at, light), exposure)
+  lit = light.on(with_river(with_stones(at, light), at, light), exposure) * (0.88 + exposure * 0.13)
   glimmer = aurora_green * (noise(place * 0.002 + light.time * 0.1) * light.night * 0.045)
   light.through_air(lit + glimmer + light.direct * (glitter(at, light) * exposure), at.y)
     .with_alpha(smoothstep(horizon, horizon + 12, at.y))
@@ -71,7 +71,7 @@ pub fn cliff(at: Vec2, light: Light) -> Rgba? {
 
   face = vec2(at.x * 0.085 + noise(at * 0.05) * 0.7, at.y * 0.012)
   facing = (rough(face + vec2(0.1, 0)) - rough(face - vec2(0.1, 0))) * light.shadow.x
-  stone = rgb(0.075, 0.08, 0.1).mix(rgb(0.3, 0.27, 0.27), smoothstep(0.25, 0.8, rough(face)))
+  stone = rgb(0.11, 0.115, 0.14).mix(rgb(0.38, 0.34, 0.33), smoothstep(0.25, 0.8, rough(face)))
 
   ledges = rough(vec2(at.x * 0.035, at.y * 0.2 + noise(vec2(face.x, 1.5)) * 2.2))
   drifted = smoothstep(0.66, 0.69, ledges + smoothstep(foot - 16, foot + 4, at.y) * 0.25)

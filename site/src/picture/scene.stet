@@ -2,8 +2,9 @@
 import browser
 import gpu
 import graphics as g
-import shading { Camera2d, Quad, black, vec2 }
+import shading { Camera2d, Quad, black, transparent, vec2 }
 import ../life/coast { horizon }
+import ../life/fog { Fog }
 import ../life/roost
 import ../life/world { World }
 import ./birds { Bird }
@@ -14,6 +15,7 @@ import ./remains { Remains }
 import ./sea
 import ./sky
 import ./trees { upright }
+import ./weather
 
 pub fn draw(canvas: HTMLCanvasElement, view: Camera2d, world: World) {
   frame = g.Frame.new(canvas)
@@ -25,6 +27,7 @@ pub fn draw(canvas: HTMLCanvasElement, view: Camera2d, world: World) {
     draw_trees(edit pass, light)
     draw_carcasses(edit pass, world, light)
     draw_birds(edit pass, world, light)
+    draw_fog(edit pass, world.habitat.fog, light)
   })
 }
 
@@ -131,6 +134,15 @@ fn draw_birds(edit pass: g.RenderPass, world: World, light: Light) {
     :alpha,
     bird => bird.quad(),
     (pixel, bird) => bird.color_at(pixel.position_2d(), light),
+  )
+}
+
+fn draw_fog(edit pass: g.RenderPass, fog: Fog, light: Light) {
+  if fog.is_clear() { return }
+  cells = gpu.Buffer.of(fog.cells)
+  pass.fill_with_alpha(
+    :alpha,
+    pixel => weather.fog_at(cells.items(), pixel.position_2d(), light) else transparent,
   )
 }
 
