@@ -1,6 +1,8 @@
 import shading { Vec2, vec2 }
 import test_tabs { BrowserTab, TestColor, css, open_blank_tab, open_tab, wait }
-import ./life/roost
+import ./life/hoarding
+import ./life/raven { Raven }
+import ./life/world { World }
 import ./picture/trees
 import ./life/coast
 
@@ -22,8 +24,9 @@ fn open_coast() -> BrowserTab {
 // Even an empty frame takes a while in a large window.
 fn let_pass(tab: BrowserTab, time: Duration) {
   tab.resize(160, 100)
-  wait(time)
+  wait(time - 250ms)
   tab.resize(1600, 1000)
+  wait(250ms)
 }
 
 fn look(tab: BrowserTab) {
@@ -41,13 +44,13 @@ fn brightness(color: TestColor) -> Int { (color.r + color.g + color.b) / 3 }
 test "the picture has a sky, snow, cliffs, a beach, the sea and trees, and grows dark at night" {
   set_time_limit(10m)
   tab = open_coast()
-  let_pass(tab, 20s)
+  let_pass(tab, 12s)
   look(tab)
   (sky, sea) = (color_at(tab, vec2(1500, 20)), color_at(tab, vec2(1400, 790)))
   expect sky.b > sky.r + 15 and brightness(sky) > 120
   expect sea.b > sea.r + 15 and brightness(sea) < 110
   expect brightness(color_at(tab, vec2(500, 520))) > 180
-  expect brightness(color_at(tab, coast.tideline(100))) > 180
+  expect brightness(color_at(tab, coast.tideline(900))) > 180
   cliff = List.filled_by(20, k => color_at(tab, vec2(700 + F32(k) * 4, 570)))
   expect cliff.count(color => brightness(color) < 130) > 12
   expect brightness(color_at(tab, coast.roost - vec2(0, 8))) < 130
@@ -67,21 +70,59 @@ test "a browser without WebGPU is told so" {
   expect tab.is_visible("This page needs WebGPU.")
 }
 
-test "the roost is black with ravens at first light, and empty by noon" {
-  set_time_limit(10m)
-  tab = open_coast()
-  let_pass(tab, 4s)
-  look(tab)
-  expect count_perched(tab) >= 18
-  let_pass(tab, 26s)
-  look(tab)
-  expect count_perched(tab) == 0
+// The page's world after this many frames. The simulation is the same everywhere, so a test can
+// work out where each thing should be.
+fn world_after(frames: Int) -> World {
+  var world = World.at_opening()
+  for _ in 0..frames { world.advance(0.25) }
+  world
 }
 
-fn count_perched(tab: BrowserTab) -> Int {
-  roost.perches[..20].count(
-    perch => brightness(color_at(tab, perch.at - vec2(0, perch.height + 4))) < 70
-  )
+fn is_black_at(tab: BrowserTab, raven: Raven) -> Bool {
+  brightness(color_at(tab, raven.body.in_picture() - vec2(0, 4))) < 60
+}
+
+// Whether a pixel has the first carcass's tint, which nothing in the landscape does.
+fn is_orange(color: TestColor) -> Bool { color.r > 220 and color.r > color.b + 90 }
+
+fn is_red(color: TestColor) -> Bool { color.r > color.g + 40 and color.r > color.b + 40 }
+
+test "the first screen shows birds asleep and in flight, and marks the ones that know" {
+  set_time_limit(10m)
+  tab = open_coast()
+  look(tab)
+  ravens = world_after(2).ravens
+  sleepers = ravens.filter(raven => raven.errand is :roosting)[..10].list()
+  followers = ravens.filter(raven => raven.errand is :following(_))[..10].list()
+  expect sleepers.count(raven => is_black_at(tab, raven)) >= 9
+  expect followers.count(raven => is_black_at(tab, raven)) >= 9
+
+  leaders = ravens[8..].filter(raven => raven.errand == :approaching(1))
+  expect leaders.all(raven => is_orange(color_at(tab, bead_of(raven))))
+  expect followers.count(raven => is_orange(color_at(tab, bead_of(raven)))) <= 1
+  expect leaders.any(raven => is_orange(color_at(tab, raven.wake[1] - vec2(0, 3))))
+  expect is_orange(color_at(tab, coast.tideline(250) + vec2(109.5, 0)))
+}
+
+fn bead_of(raven: Raven) -> Vec2 {
+  raven.body.in_picture() - vec2(0, coast.scale_at(raven.body.at.y) * 15.5)
+}
+
+test "a crowd gathers at the whale and opens it, and hides meat in the snow" {
+  set_time_limit(10m)
+  tab = open_coast()
+  let_pass(tab, 12s)
+  look(tab)
+  crowd = world_after(50).ravens.filter(raven => raven.errand == :attending(1))
+  expect crowd.size > 20 and crowd.count(raven => is_black_at(tab, raven)) > crowd.size * 3 / 4
+
+  let_pass(tab, 40s)
+  look(tab)
+  flank = List.filled_by(10, k => coast.tideline(250) + vec2(F32(k) * 2, -8))
+  expect flank.count(at => is_red(color_at(tab, at))) >= 5
+  whale = world_after(211).habitat.shore.carcasses.get(1) else panic("the whale has gone")
+  caches = whale.feast.food.caches[..10].map(cache => hoarding.place_of(cache.spot))
+  expect caches.count(at => is_red(color_at(tab, at))) >= 8
 }
 
 test "the wheel zooms in, and a drag moves the picture" {
@@ -110,12 +151,12 @@ test "a tap strands the chosen animal on the beach below it, until the shore is 
   set_time_limit(10m)
   tab = open_coast()
   tab.click("Walrus")
-  tap(tab, vec2(1400, 400))
+  tap(tab, vec2(900, 400))
   let_pass(tab, 4s)
   look(tab)
-  hide = color_at(tab, coast.tideline(1400) - vec2(0, 8))
+  hide = color_at(tab, coast.tideline(900) - vec2(0, 8))
   expect brightness(hide) < 130 and hide.r > hide.b + 15
-  expect brightness(color_at(tab, coast.tideline(1530))) > 150
+  expect brightness(color_at(tab, coast.tideline(1030))) > 150
 
   for _ in 0..6 { tap(tab, vec2(200, 400)) }
   expect tab.is_visible("The shore is full. Let the ravens clear it first.")

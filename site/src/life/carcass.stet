@@ -14,7 +14,14 @@ pub table Species | label: Str | portions: Size | length: F32 | seen_from: F32 {
 }
 
 // Each carcass that has meat on it has its own color, which marks the birds that know of it.
-pub type Tint = red | amber | teal | violet | green | blue
+pub table Tint | hex: u32 {
+  orange       | 0xff7a1a
+  violet       | 0xa855f7
+  green        | 0x16b864
+  rose         | 0xf43f7e
+  blue         | 0x1f8fff
+  yellow       | 0xe8c20c
+}
 
 const seconds_afloat: F32 = 4
 const seconds_to_be_buried: F32 = 70

@@ -10,8 +10,10 @@ const brush_radius: F32 = 95
 const fresh_density: F32 = 1.9
 const thinning_per_second: F32 = 0.011
 
-// In the thickest fog, a raven sees this share of the distance that it would in clear air.
+// In the thickest fog, a raven sees this share of the distance that it would in clear air, and
+// never beyond `foggy_limit`.
 const least_clarity: F32 = 0.2
+const foggy_limit: F32 = 55
 
 pub type Fog { pub readonly cells: List<F32> } where cells.size == columns * rows
 
@@ -63,5 +65,5 @@ pub fn Fog.lets_see(self, eye: Vec2, target: Vec2, range: F32) -> Bool {
     worst = max(worst, thickness(@cells, eye.mix(target, F32(k) / 4)))
   }
 
-  distance < range * mix(1, least_clarity, worst)
+  distance < mix(range, min(range * least_clarity, foggy_limit), worst)
 }

@@ -31,19 +31,22 @@ pub type Plan =
 // id is only used to say what they find if they follow it there.
 pub data Glimpse { at: Vec2, bound_for: Int?, has_arrived: Bool }
 
+pub const wake_points = 9
+
 pub data Raven {
   id: RavenId,
   home: Perch,
   body: Body,
   errand: Errand = :roosting,
   plan: Plan = :wander,
-  elapsed: F32 = 0,   // How long it has been on this errand.
-  rises_at: F32 = 0,  // The hour at which it leaves home.
-  hunger: F32 = 0.8,  // This runs from 0.0 to 1.0.
-  wariness: F32 = 0,  // How many more seconds it stays away, after being kept from feeding.
-  effort: F32 = 0,    // How long it has worked at getting a portion, or at burying one.
-  shuffles: Int = 0,  // How often it has changed places at a carcass,
-  moved_at: F32 = 0,  // and when in this errand it last did.
+  wake: List<Vec2> = [],  // Where it has just been in the picture, with the latest place first.
+  elapsed: F32 = 0,       // How long it has been on this errand.
+  rises_at: F32 = 0,      // The hour at which it leaves home.
+  hunger: F32 = 0.8,      // This runs from 0.0 to 1.0.
+  wariness: F32 = 0,      // How many more seconds it stays away, after being kept from feeding.
+  effort: F32 = 0,        // How long it has worked at getting a portion, or at burying one.
+  shuffles: Int = 0,      // How often it has changed places at a carcass,
+  moved_at: F32 = 0,      // and when in this errand it last did.
 }
 
 pub fn Raven.new(id: RavenId) -> Raven {
@@ -58,6 +61,11 @@ pub fn Raven.new(id: RavenId) -> Raven {
 
 pub fn Raven.begin(edit self, errand: Errand) {
   (@errand, @elapsed, @effort, @moved_at) = (errand, 0, 0, 0)
+}
+
+pub fn Raven.extend_wake(edit self) {
+  @wake.insert(0, @body.in_picture())
+  @wake.truncate(wake_points)
 }
 
 pub fn Raven.glimpse(self) -> Glimpse {

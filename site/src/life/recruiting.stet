@@ -84,10 +84,10 @@ fn own_plan(raven: Raven, edit habitat: Habitat) -> (Plan, F32) {
 
   if secret_of(raven.id, habitat.shore) is some(id) { return (:slip_away(id), habitat.roll(0, 1)) }
   if habitat.shore.known_to(raven.id, _ => true) is some(id) {
-    return (:revisit(id), day.sunrise + habitat.roll(1, 5))
+    return (:revisit(id), day.sunrise + habitat.roll(1, 8))
   }
 
-  (:wander, day.sunrise + habitat.roll(8, 17))
+  (:wander, day.sunrise + habitat.roll(9, 17))
 }
 
 // A bird that knows of nothing looks over a few of its neighbors, for one that has fed in a crowd

@@ -3,11 +3,13 @@ import random
 import shading { Vec2 }
 import ../rules/census { is_resident, raven_count }
 import ./carcass { Species }
+import ./day
 import ./errands
 import ./fog { Stroke }
 import ./habitat { Habitat }
 import ./raven { Raven }
 import ./recruiting
+import ./tide
 
 pub type World {
   pub readonly ravens: List<Raven>,
@@ -25,6 +27,16 @@ pub fn World.new(seed: Int) -> World {
   world
 }
 
+// A world that has already lived through its first day, so that the viewer arrives just as
+// yesterday's finders lead their crowds out. The seed is one with which both carcasses are found.
+pub fn World.at_opening() -> World {
+  var world = World.new(12)
+  world.strand(:whale, 250)
+  world.strand(:walrus, 1290)
+  world.advance(day.day_seconds + 8)
+  world
+}
+
 // Returns false if the shore has no room.
 pub fn World.strand(edit self, species: Species, x: F32) -> ignorable Bool {
   @habitat.shore.strand(species, x) is not none
@@ -37,6 +49,9 @@ pub fn World.brush_fog(edit self, stroke: Stroke, from: Vec2, to: Vec2) {
 // The birds steer well with steps of up to this many seconds.
 const longest_step: F32 = 0.1
 
+// How many points are added to each bird's wake in a second.
+const wake_rate = 7.0
+
 pub fn World.advance(edit self, seconds: F32) {
   steps = (seconds / longest_step).ceil().to_int_clamped()
   for _ in 0..steps { @step(seconds / F32(steps)) }
@@ -44,9 +59,17 @@ pub fn World.advance(edit self, seconds: F32) {
 
 fn World.step(edit self, seconds: F32) {
   yesterday = @habitat.day.number
+  if (@time * wake_rate).floor() < ((@time + seconds) * wake_rate).floor() {
+    for edit raven in @ravens { raven.extend_wake() }
+  }
+
   @time += seconds
   @habitat.day.advance(seconds)
-  if @habitat.day.number > yesterday { recruiting.plan_the_morning(edit @ravens, edit @habitat) }
+  if @habitat.day.number > yesterday {
+    recruiting.plan_the_morning(edit @ravens, edit @habitat)
+    tide.come_in(edit @habitat)
+  }
+
   @habitat.shore.weather(seconds)
   @habitat.fog.thin(seconds)
   @count_company()

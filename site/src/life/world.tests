@@ -99,3 +99,22 @@ test "fog keeps the owners from a seal, so that its finder feeds and tells nobod
     raven => raven.plan is not :follow(_) and raven.errand is not :following(_)
   )
 }
+
+test "the sea strands something by itself, but only when the shore is nearly bare" {
+  var bare = World.new(1), stocked = World.new(1)
+  stocked.strand(:whale, 300)
+  bare.advance(81)
+  stocked.advance(81)
+  expect bare.habitat.shore.carcasses.size == 1 and stocked.habitat.shore.carcasses.size == 1
+}
+
+test "the page opens on two recruiters' crowds, setting out for different carcasses" {
+  world = World.at_opening()
+  for id in 1..=2 {
+    followers = world.ravens.count(
+      raven => raven.errand is :following(leader)
+        and world.ravens[leader].errand == :approaching(id)
+    )
+    expect followers >= 9
+  }
+}

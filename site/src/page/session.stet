@@ -15,7 +15,7 @@ pub type Tool = strand(Species) | brush(Stroke)
 pub var tool = Tool.strand(:seal)
 
 // The world keeps nothing on the GPU, so it goes on if that's lost.
-var world = World.new(1)
+var world = World.at_opening()
 var camera = Camera.new()
 var pointers = gestures.Pointers.new()
 

@@ -1,21 +1,41 @@
-// Small marks on the picture, each of which is a stroke with round ends.
+// Small marks on the picture: dots, strokes and rings.
 import shading { Quad, Rgb, Rgba, Vec2, abs, rgb, vec2 }
 import ../life/hoarding
 import ../life/world { World }
 import ./light { Light }
 import ./shapes { taper }
 
-pub data Mark { from: Vec2, to: Vec2, radius: F32, color: Rgba }
+// It's a stroke from `from` to `to`, or else a ring that fills the box between them.
+pub data Mark { from: Vec2, to: Vec2, radius: F32, color: Rgba, is_ring: Bool = false }
 
 pub fn dot(at: Vec2, radius: F32, color: Rgba) -> Mark {
   Mark { from: at, to: at + vec2(0.01, 0), radius, color }
 }
 
-pub fn Mark.quad(self, light: Light) -> Quad { Quad.stroke(@from, @to, @radius + light.pixel) }
+pub fn ring(at: Vec2, radii: Vec2, color: Rgba) -> Mark {
+  Mark { from: at - radii, to: at + radii, radius: 0.7, color, is_ring: true }
+}
+
+pub fn Mark.quad(self, light: Light) -> Quad {
+  margin = @radius + light.pixel
+  if @is_ring {
+    return Quad.rectangle(@from.mix(@to, 0.5), @to - @from + margin * 2, 0)
+  }
+
+  Quad.stroke(@from, @to, margin)
+}
 
 pub fn Mark.color_at(self, at: Vec2, light: Light) -> Rgba {
-  distance = taper(at, @from, @to, @radius, @radius)
-  @color.rgb().with_alpha(@color.a * light.coverage(distance))
+  distance = if @is_ring { @distance_to_ring(at) } else { taper(at, @from, @to, 0, 0) }
+  @color.rgb().with_alpha(@color.a * light.coverage(distance - @radius))
+}
+
+// Dividing by the slope keeps the line equally thick all round a flattened ring.
+fn Mark.distance_to_ring(self, at: Vec2) -> F32 {
+  radii = (@to - @from) / 2
+  on_circle = (at - @from) / radii - 1
+  abs(on_circle.length() - 1) * max(on_circle.length(), 0.1)
+    / max((on_circle / radii).length(), 0.0001)
 }
 
 pub const meat: Rgb = rgb(0.55, 0.03, 0.03)

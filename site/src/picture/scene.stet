@@ -13,6 +13,7 @@ import ./light { Light }
 import ./marks { Mark }
 import ./remains { Remains }
 import ./sea
+import ./signs
 import ./sky
 import ./trees { upright }
 import ./weather
@@ -25,9 +26,11 @@ pub fn draw(canvas: HTMLCanvasElement, view: Camera2d, world: World) {
     draw_scenery(edit pass, light)
     draw_marks(edit pass, marks.caches(world, light), light)
     draw_trees(edit pass, light)
+    draw_marks(edit pass, signs.under_the_birds(world), light)
     draw_carcasses(edit pass, world, light)
     draw_birds(edit pass, world, light)
     draw_fog(edit pass, world.habitat.fog, light)
+    draw_marks(edit pass, signs.over_the_birds(world), light)
   })
 }
 

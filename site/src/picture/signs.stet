@@ -1,0 +1,82 @@
+// Signs of what the birds know, in the color of the carcass that it's about.
+import shading { Rgb, fract, rgb, srgb, vec2, white }
+import ../life/coast
+import ../life/raven { Raven, wake_points }
+import ../life/shore { Shore }
+import ../life/world { World }
+import ./marks { Mark, dot, ring }
+
+const ink: Rgb = rgb(0.01, 0.012, 0.03)
+
+fn color_of(id: Int, shore: Shore) -> Rgb? { srgb((try shore.carcasses.get(id)).tint.hex) }
+
+// A ring round each carcass that has meat on it, and a streak behind each bird that's bound for
+// one.
+pub fn under_the_birds(world: World) -> List<Mark> {
+  var signs = List<Mark>()
+  for _, carcass in world.habitat.shore.carcasses {
+    if not carcass.has_meat() or not carcass.is_ashore() { continue }
+    color = srgb(carcass.tint.hex).with_alpha(0.8)
+    signs.push(
+      ring(
+        carcass.at,
+        vec2(carcass.species.length * 0.58 + 10, carcass.species.length * 0.13 + 9),
+        color,
+      )
+    )
+  }
+
+  for raven in world.ravens {
+    if wake_color(raven, world.habitat.shore) is some(color) { add_wake(edit signs, raven, color) }
+  }
+
+  signs
+}
+
+// A bird that's only hoping leaves a black streak.
+fn wake_color(raven: Raven, shore: Shore) -> Rgb? {
+  match raven.errand {
+    :approaching(id) | :displaying(id) => color_of(id, shore)
+    :following(_) | :wheeling => ink
+    else => none
+  }
+}
+
+fn add_wake(edit signs: List<Mark>, raven: Raven, color: Rgb) {
+  var from = raven.body.in_picture() - vec2(0, 3)
+  for k, point in raven.wake {
+    strength = 1 - F32(k) / F32(wake_points)
+    to = point - vec2(0, 3)
+    opacity = strength * (if color == ink { 0.4 } else { 0.85 })
+    signs.push(Mark { from, to, radius: 0.35 + strength * 0.75, color: color.with_alpha(opacity) })
+    from = to
+  }
+}
+
+// A bead over a bird for each carcass that it knows of, and the calls of the recruiters.
+pub fn over_the_birds(world: World) -> List<Mark> {
+  var signs = List<Mark>()
+  for raven in world.ravens {
+    add_beads(edit signs, raven, world.habitat.shore)
+    if raven.errand is :displaying(id) and color_of(id, world.habitat.shore) is some(color) {
+      spread = fract(raven.elapsed * 0.8)
+      signs.push(
+        ring(raven.body.in_picture(), vec2(1, 1) * (7 + spread * 30), color.with_alpha(1 - spread))
+      )
+    }
+  }
+
+  signs
+}
+
+// There's no need to mark a bird that's standing at the very carcass.
+fn add_beads(edit signs: List<Mark>, raven: Raven, shore: Shore) {
+  var at = raven.body.in_picture() - vec2(0, coast.scale_at(raven.body.at.y) * 15.5)
+  for id, carcass in shore.carcasses {
+    if not carcass.has_meat() or not carcass.feast.knowledge.has(raven.id) { continue }
+    if raven.errand == :attending(id) { continue }
+    signs.push(dot(at, 2.7, white.with_alpha(0.45)))
+    signs.push(dot(at, 2, srgb(carcass.tint.hex).opaque()))
+    at.x += 4.6
+  }
+}
