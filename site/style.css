@@ -9,3 +9,22 @@ canvas { position: fixed; inset: 0; width: 100%; height: 100%; touch-action: non
 /* What lies over the picture lets the pointer through, apart from its controls. */
 .foot { position: fixed; inset: auto 0.75rem 0.75rem; display: grid; justify-items: center; gap: 0.5rem; pointer-events: none; }
 .toolbar { display: flex; flex-wrap: wrap; justify-content: center; gap: 0.3rem 0.6rem; padding: 0.35rem; border-radius: 13px; background: var(--glass); pointer-events: auto; }
+
+.masthead { position: fixed; top: 0.9rem; left: 1.2rem; color: white; text-shadow: 0 1px 10px rgb(10 20 50 / 0.75); pointer-events: none; }
+.masthead h1 { margin: 0; font-size: clamp(1.3rem, 2.2vw, 2rem); font-weight: 500; letter-spacing: 0.01em; }
+.masthead p { margin: 0; color: inherit; }
+.masthead::before { content: ""; position: fixed; inset: 0 0 auto; z-index: -1; height: 9rem; background: linear-gradient(rgb(10 20 50 / 0.45), transparent); }
+
+.cards { display: flex; gap: 0.4rem; max-width: 100%; margin: 0; padding: 0; list-style: none; overflow-x: auto; scrollbar-width: none; pointer-events: auto; }
+.cards li { margin: 0; }
+.carcass { display: grid; grid-template-columns: 1fr; gap: 1px; width: 12.7rem; padding: 0.4rem 0.6rem; border-radius: 11px; background: var(--glass); text-align: start; white-space: nowrap; font-variant-numeric: tabular-nums; }
+.carcass small { color: #c3cedd; font-size: 0.72rem; line-height: 1.25; }
+.headline { display: flex; align-items: center; gap: 0.35rem; }
+.state { margin-inline-start: auto; color: #e4ebf5; font-size: 0.78rem; }
+.swatch { display: inline-block; flex: none; width: 0.65rem; height: 0.65rem; border-radius: 50%; }
+.bar { display: flex; height: 4px; margin-top: 2px; overflow: hidden; border-radius: 2px; background: rgb(255 255 255 / 0.14); }
+.bar > span { transition: width 0.25s linear; }
+.meat { background: #e0564f; }
+.hidden-meat { background: #f3c3ae; }
+.saw { background: white; }
+.followed { background: #86b6e6; }

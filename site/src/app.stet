@@ -3,6 +3,8 @@ import browser
 import gpu
 import extra/gestures
 import widgets/toasts
+import widgets/tooltips
+import ./page/cards { Cards }
 import ./page/session
 import ./page/toolbar { Toolbar }
 
@@ -51,8 +53,13 @@ view Page() {
     if @has_gpu == false {
       <p class="no-gpu">"This page needs WebGPU."</p>
     } else {
-      <div class="foot"><Toolbar/></div>
+      <hgroup class="masthead">
+        <h1>"Ravens at the Stranding"</h1>
+        <p role="timer">{session.time_of_day}</p>
+      </hgroup>
+      <div class="foot"><Cards/><Toolbar/></div>
     }
     <toasts.ToastList/>
+    <tooltips.Tooltips/>
   </main>
 }

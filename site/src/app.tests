@@ -1,5 +1,5 @@
 import shading { Vec2, vec2 }
-import test_tabs { BrowserTab, TestColor, css, open_blank_tab, open_tab, wait }
+import test_tabs { BrowserTab, TestColor, css, open_blank_tab, open_tab, role, wait }
 import ./life/hoarding
 import ./life/raven { Raven }
 import ./life/world { World }
@@ -183,4 +183,27 @@ fn count_dark(tab: BrowserTab, start: Vec2) -> Int {
   List
     .filled_by(10, k => color_at(tab, start + vec2(F32(k) * 4, 0)))
     .count(color => brightness(color) < 130)
+}
+
+test "the cards give each carcass's figures, and one takes the camera to it" {
+  set_time_limit(10m)
+  tab = open_coast()
+  expect tab.texts(role(:timer)) == ["Day 2 · Dawn"]
+  expect tab.texts(css(".carcass strong")) == ["Whale", "Walrus"]
+  expect tab.texts(css(".state")) == ["2 recruiting", "2 recruiting"]
+
+  let_pass(tab, 20s)
+  whale = world_after(81).habitat.shore.carcasses.get(1) else panic("the whale has gone")
+  (left, hidden) = (whale.feast.food.remaining, whale.feast.food.caches.size)
+  expect 0 < hidden < 1500 - left
+  expect tab.texts(css(".portions"))[0]
+    == "{left} left · {hidden} hidden · {1500 - left - hidden} eaten"
+  saw = whale.feast.knowledge.sources[8..].count(source => source is :saw)
+  expect tab.texts(css(".knowers"))[0]
+    == "{saw} saw it · {whale.count_informed() - saw} followed, of 180"
+
+  tab.click(css(".cards li:first-child button"))
+  let_pass(tab, 3s)
+  look(tab)
+  expect List.filled_by(10, k => color_at(tab, vec2(750 + F32(k) * 14, 545))).any(is_red)
 }

@@ -25,6 +25,8 @@ pub fn Territory.of(resident: RavenId) -> Territory {
   Territory.all[resident / 2]
 }
 
+pub fn Territory.pair(self) -> [RavenId; 2] { [Int(self) * 2, Int(self) * 2 + 1] }
+
 pub fn Territory.middle(self) -> F32 { (F32(Int(self)) + 0.5) * stretch }
 
 // A pair sleeps on the edge of its cliff.

@@ -44,15 +44,11 @@ test "ravens hide part of a seal, eat it later, and then the bones are snowed un
   expect most_hidden > 0 and not world.habitat.shore.carcasses.has(1)
 }
 
-fn count_knowers(carcass: Carcass) -> Int {
-  carcass.feast.knowledge.sources[resident_count..].count(source => source is not :unaware)
-}
-
 test "a kept-off finder brings a crowd at dawn, and in a few days the whale is common knowledge" {
   var world = World.new(1)
   world.strand(:whale, 300)
   world.advance(65)
-  expect 1 <= count_knowers(only_carcass(world)) < 15
+  expect 1 <= only_carcass(world).count_informed() < 15
   expect world.ravens.any(raven => raven.errand == :displaying(1))
   expect world.ravens.count(raven => raven.errand is :wheeling) >= 9
 
@@ -62,7 +58,7 @@ test "a kept-off finder brings a crowd at dawn, and in a few days the whale is c
   expect feast.knowledge.sources.count(source => source is :followed(_, _)) >= 9
 
   world.advance(170)
-  expect count_knowers(only_carcass(world)) > 150
+  expect only_carcass(world).count_informed() > 150
 }
 
 test "nobody recruits to a fish, since it wouldn't go round" (seed: u8) {
@@ -80,7 +76,7 @@ test "a wall of fog cuts followers off from their leader" {
   foggy.brush_fog(:thicken, vec2(480, 250), vec2(560, 700))
   clear.advance(22)
   foggy.advance(22)
-  expect count_knowers(only_carcass(foggy)) < count_knowers(only_carcass(clear)) / 2
+  expect only_carcass(foggy).count_informed() < only_carcass(clear).count_informed() / 2
 }
 
 test "fog keeps the owners from a seal, so that its finder feeds and tells nobody" {

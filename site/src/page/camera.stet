@@ -1,15 +1,12 @@
 // The part of the world that the window shows.
-import shading { Camera2d, Vec2, vec2 }
+import shading { Camera2d, Vec2, mix, vec2 }
 import ../life/coast
 
+pub const overview: Vec2 = vec2(coast.width / 2, coast.height * 0.55)
 const narrowest: F32 = 260
 
 // `width` is in the world's units, and `window` is in the screen's pixels.
-pub type Camera {
-  center: Vec2 = vec2(coast.width / 2, coast.height * 0.52),
-  width: F32 = coast.width,
-  window: Vec2? = none,
-}
+pub type Camera { center: Vec2 = overview, width: F32 = coast.width, window: Vec2? = none }
 
 pub fn Camera.new() -> Camera { Camera {} }
 
@@ -36,6 +33,14 @@ pub fn Camera.move(edit self, pixel: Vec2, shift: Vec2, zoom: F32) {
   held = @point_under(pixel - shift)
   @width = (@width / zoom).clamp(narrowest, coast.width)
   @center += held - @point_under(pixel)
+  @keep_in_bounds()
+}
+
+// Eases toward a view of this place that's `width` across.
+pub fn Camera.glide_to(edit self, place: Vec2, width: F32, seconds: F32) {
+  ease = min(seconds * 3.5, 1)
+  @width = mix(@width, width, ease)
+  @center = @center.mix(place, ease)
   @keep_in_bounds()
 }
 

@@ -5,12 +5,17 @@ import shading { Vec2, vec2 }
 import extra/gestures { Motion }
 import widgets/toasts
 import ../life/carcass { Species }
+import ../life/coast
 import ../life/fog { Stroke }
 import ../life/world { World }
 import ../picture/scene
-import ./camera { Camera }
+import ./camera { Camera, overview }
+import ./ledger { Entry }
 
 pub type Tool = strand(Species) | brush(Stroke)
+
+// What the camera is keeping in view, until the viewer moves it.
+pub type Subject = whole_coast | place(Vec2)
 
 pub var tool = Tool.strand(:seal)
 
@@ -18,10 +23,42 @@ pub var tool = Tool.strand(:seal)
 var world = World.at_opening()
 var camera = Camera.new()
 var pointers = gestures.Pointers.new()
+var subject: Subject? = none
+
+// The text is brought up to date a few times a second, which is as fast as anyone can read it.
+pub var entries = List<Entry>()
+pub var time_of_day = ""
+var seconds_to_next_report: F32 = 0
 
 pub fn choose(chosen: Tool) { @tool = chosen }
 
-pub fn advance(seconds: F32) { @world.advance(seconds) }
+pub fn advance(seconds: F32) {
+  @world.advance(seconds)
+  follow_subject(seconds)
+  @seconds_to_next_report -= seconds
+  if @seconds_to_next_report <= 0 { report() }
+}
+
+fn report() {
+  day = @world.habitat.day
+  @time_of_day = "Day {day.number} · {day.period().label}"
+  @entries = ledger.entries(@world.habitat.shore)
+  @seconds_to_next_report = 0.2
+}
+
+// Going to look at the same carcass again goes back to the whole coast.
+pub fn look_at_carcass(id: Int) {
+  carcass = @world.habitat.shore.carcasses.get(id) else return
+  @subject = if @subject == :place(carcass.at) { :whole_coast } else { :place(carcass.at) }
+}
+
+fn follow_subject(seconds: F32) {
+  followed = @subject else return
+  match followed {
+    :whole_coast => @camera.glide_to(overview, coast.width, seconds)
+    :place(at) => @camera.glide_to(at - vec2(0, 20), 440, seconds)
+  }
+}
 
 pub fn draw(canvas: HTMLCanvasElement) {
   graphics.resize_to_display(canvas)
@@ -63,6 +100,7 @@ fn strand(species: Species, x: F32) {
 pub fn cancel(event: PointerEvent) { @pointers.cancel(event) }
 
 pub fn move_camera(motion: Motion) {
+  @subject = none
   @camera.move(pixels(motion.x, motion.y), pixels(motion.dx, motion.dy), F32(motion.scale))
 }
 

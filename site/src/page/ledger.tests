@@ -1,0 +1,37 @@
+import ../rules/feast { Company }
+import ../rules/food { Spot }
+
+test "an entry counts portions and knowers, and its status follows the carcass's story" {
+  var shore = Shore {}
+  _ = shore.strand(:seal, 500)
+  expect entries(shore)[0].status == "Washing in"
+  shore.weather(5)
+  edit seal = shore.carcasses.get(1) else panic("nothing was stranded")
+  expect status_of(seal) == "Undiscovered"
+
+  seal.feast.see(2)
+  seal.feast.see(20)
+  expect status_of(seal) == "Guarded, 12 needed"
+  _ = seal.feast.try_to_feed(20, :eat, Company { guards: 1, youngsters: 1 })
+  seal.feast.set_recruiting(20, true)
+  expect status_of(seal) == "1 recruiting"
+
+  for follower in 21..24 { seal.feast.follow(follower, 20) }
+  alone = Company { guards: 0, youngsters: 1 }
+  for _ in 0..2 { _ = seal.feast.try_to_feed(20, :eat, alone) }
+  _ = seal.feast.try_to_feed(20, :hide(Spot { x: 0, y: 0 }), alone)
+  expect entries(shore) == [
+    Entry {
+      id: 1,
+      title: "Seal",
+      tint: :orange,
+      status: "Kept secret",
+      whole: 80,
+      remaining: 77,
+      hidden: 1,
+      eaten: 2,
+      saw: 1,
+      followed: 3,
+    },
+  ]
+}
