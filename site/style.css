@@ -28,3 +28,9 @@ canvas { position: fixed; inset: 0; width: 100%; height: 100%; touch-action: non
 .hidden-meat { background: #f3c3ae; }
 .saw { background: white; }
 .followed { background: #86b6e6; }
+
+.notes { position: fixed; top: 0.8rem; right: 0.8rem; display: grid; justify-items: end; gap: 3px; max-width: 46vw; pointer-events: none; }
+.notes p { display: flex; align-items: baseline; gap: 0.45rem; margin: 0; padding: 0.1rem 0.65rem; border-radius: 11px; background: rgb(9 16 28 / 0.55); color: white; font-size: 0.85rem; animation: appear 0.6s; transition: opacity 0.6s; }
+.notes p:nth-last-child(3) { opacity: 0.8; }
+.notes p:nth-last-child(4) { opacity: 0.6; }
+@keyframes appear { from { opacity: 0; } }

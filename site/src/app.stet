@@ -5,6 +5,7 @@ import extra/gestures
 import widgets/toasts
 import widgets/tooltips
 import ./page/cards { Cards }
+import ./page/notes { Notes }
 import ./page/session
 import ./page/toolbar { Toolbar }
 
@@ -57,6 +58,7 @@ view Page() {
         <h1>"Ravens at the Stranding"</h1>
         <p role="timer">{session.time_of_day}</p>
       </hgroup>
+      <Notes/>
       <div class="foot"><Cards/><Toolbar/></div>
     }
     <toasts.ToastList/>

@@ -189,6 +189,8 @@ test "the cards give each carcass's figures, and one takes the camera to it" {
   set_time_limit(10m)
   tab = open_coast()
   expect tab.texts(role(:timer)) == ["Day 2 · Dawn"]
+  expect tab.texts(css(".notes p")).last()
+    == "Hopeful birds stream out behind those who know the walrus."
   expect tab.texts(css(".carcass strong")) == ["Whale", "Walrus"]
   expect tab.texts(css(".state")) == ["2 recruiting", "2 recruiting"]
 

@@ -38,6 +38,7 @@ pub data Carcass {
   feast: Feast,
   age: F32 = 0,
   burial: F32 = 0,
+  followers_lost_on: Int? = none,  // The latest day on which fog cut a follower off.
   guards: List<Vec2> = [],
   intruders: List<Vec2> = [],
 }

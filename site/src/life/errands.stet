@@ -48,7 +48,7 @@ fn is_done(edit raven: Raven, edit habitat: Habitat, seconds: F32) -> Bool {
       hoarding.eat_cache(edit raven, edit carcass, spot)
       true
     }
-    :following(leader) => following.follow(edit raven, leader, habitat, seconds)
+    :following(leader) => following.follow(edit raven, leader, edit habitat, seconds)
     :homing => go_home(edit raven, habitat, seconds)
     :displaying(_) | :wheeling => {
       recruiting.wheel(edit raven, seconds)

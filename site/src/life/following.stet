@@ -2,24 +2,34 @@
 import shading { vec2 }
 import ../rules/census { RavenId, raven_count }
 import ./habitat { Habitat }
-import ./raven { Errand, Raven }
+import ./raven { Errand, Glimpse, Raven }
 import ./senses
 
 // Returns true if it has given up, because its leader has turned aside or gone out of sight.
-pub fn follow(edit raven: Raven, leader: RavenId, habitat: Habitat, seconds: F32) -> Bool {
+pub fn follow(edit raven: Raven, leader: RavenId, edit habitat: Habitat, seconds: F32) -> Bool {
   seen = habitat.glimpses[leader]
   id = seen.bound_for else return true
-  if not senses.can_see_bird(raven, leader, habitat) { return true }
-
-  // Each keeps to its own lane, and hurries if it's falling behind.
-  distance = raven.body.distance_to(seen.at)
-  lane = vec2(raven.quirk(5) - 0.5, raven.quirk(6) - 0.5) * min(distance * 0.5, 30)
-  raven.body.cruise_toward(seen.at + lane, seconds, haste: (0.9 + distance / 900).clamp(0.9, 1.2))
-  if habitat.shore.carcasses.get(id)?.feast.knowledge.has(raven.id) == true {
+  is_in_sight = senses.can_see_bird(raven, leader, habitat)
+  edit carcass = habitat.shore.carcasses.get(id) else return true
+  if carcass.feast.knowledge.has(raven.id) {
     raven.begin(:approaching(id))
+  } else if is_in_sight {
+    keep_in_line(edit raven, seen, seconds)
+  } else {
+    if habitat.fog.is_thick_at(seen.at) { carcass.followers_lost_on = habitat.day.number }
+    return true
   }
 
   false
+}
+
+// Each keeps its own lane and its own distance behind the leader, which strings a crowd out.
+fn keep_in_line(edit raven: Raven, leader: Glimpse, seconds: F32) {
+  distance = raven.body.distance_to(leader.at)
+  lag = if leader.has_arrived { 0 } else { 20 + raven.quirk(10) * 210 }
+  lane = vec2(raven.quirk(5) - 0.5, raven.quirk(6) - 0.5) * min(distance * 0.5, 30)
+  haste = (1 + (distance - lag) / 200).clamp(0.65, 1.25)
+  raven.body.cruise_toward(leader.at + lane, seconds, haste: haste)
 }
 
 // Sets off after another bird, if that one is in sight and is making for a carcass.

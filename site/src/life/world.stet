@@ -7,6 +7,7 @@ import ./day
 import ./errands
 import ./fog { Stroke }
 import ./habitat { Habitat }
+import ./journal { Journal }
 import ./raven { Raven }
 import ./recruiting
 import ./tide
@@ -14,6 +15,7 @@ import ./tide
 pub type World {
   pub readonly ravens: List<Raven>,
   pub readonly habitat: Habitat,
+  pub readonly journal: Journal = Journal.new(),
   pub readonly time: F64 = 0,
 }
 
@@ -49,8 +51,8 @@ pub fn World.brush_fog(edit self, stroke: Stroke, from: Vec2, to: Vec2) {
 // The birds steer well with steps of up to this many seconds.
 const longest_step: F32 = 0.1
 
-// How many points are added to each bird's wake in a second.
-const wake_rate = 7.0
+// How many times a second the journal looks, and the birds' wakes are extended.
+const record_rate = 7.0
 
 pub fn World.advance(edit self, seconds: F32) {
   steps = (seconds / longest_step).ceil().to_int_clamped()
@@ -58,20 +60,30 @@ pub fn World.advance(edit self, seconds: F32) {
 }
 
 fn World.step(edit self, seconds: F32) {
-  yesterday = @habitat.day.number
-  if (@time * wake_rate).floor() < ((@time + seconds) * wake_rate).floor() {
-    for edit raven in @ravens { raven.extend_wake() }
-  }
+  if (@time * record_rate).floor() < ((@time + seconds) * record_rate).floor() { @record() }
 
+  yesterday = @habitat.day.number
   @time += seconds
   @habitat.day.advance(seconds)
-  if @habitat.day.number > yesterday {
-    recruiting.plan_the_morning(edit @ravens, edit @habitat)
-    tide.come_in(edit @habitat)
-  }
+  if @habitat.day.number > yesterday { @start_the_day() }
 
   @habitat.shore.weather(seconds)
   @habitat.fog.thin(seconds)
+  @move_ravens(seconds)
+}
+
+fn World.record(edit self) {
+  for edit raven in @ravens { raven.extend_wake() }
+  @journal.observe(@ravens, @habitat)
+}
+
+fn World.start_the_day(edit self) {
+  recruiting.plan_the_morning(edit @ravens, edit @habitat)
+  tide.come_in(edit @habitat)
+}
+
+// Every bird goes by where the others were when the step began, so their order doesn't matter much.
+fn World.move_ravens(edit self, seconds: F32) {
   @count_company()
   @habitat.glimpses = @ravens.map(raven => raven.glimpse())
   recruiting.win_followers(edit @ravens, edit @habitat, seconds)

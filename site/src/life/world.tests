@@ -77,6 +77,9 @@ test "a wall of fog cuts followers off from their leader" {
   clear.advance(22)
   foggy.advance(22)
   expect only_carcass(foggy).count_informed() < only_carcass(clear).count_informed() / 2
+  lost = "Birds bound for the whale lose their leader in the fog."
+  expect foggy.journal.notes.any(note => note.text == lost)
+  expect not clear.journal.notes.any(note => note.text == lost)
 }
 
 test "fog keeps the owners from a seal, so that its finder feeds and tells nobody" {
@@ -113,4 +116,25 @@ test "the page opens on two recruiters' crowds, setting out for different carcas
     )
     expect followers >= 9
   }
+}
+
+test "the journal tells a seal's story in order" {
+  var world = World.new(1), story = List<Text>()
+  world.strand(:seal, 300)
+  for _ in 0..130 {
+    world.advance(1)
+    for note in world.journal.notes {
+      if note.tint is :orange and not story.has(note.text) { story.push(note.text) }
+    }
+  }
+
+  expect story == [
+    "The seal washes up at West Stack.",
+    "The West Stack pair claims the seal.",
+    "Stormbeak is driven off the seal. It will bring others.",
+    "Stormbeak wheels over the roost, calling for help with the seal.",
+    "Hopeful birds stream out behind those who know the seal.",
+    "A crowd overwhelms the West Stack pair at the seal.",
+    "The seal is picked clean.",
+  ]
 }

@@ -7,6 +7,7 @@ import widgets/toasts
 import ../life/carcass { Species }
 import ../life/coast
 import ../life/fog { Stroke }
+import ../life/journal { Note }
 import ../life/world { World }
 import ../picture/scene
 import ./camera { Camera, overview }
@@ -27,6 +28,7 @@ var subject: Subject? = none
 
 // The text is brought up to date a few times a second, which is as fast as anyone can read it.
 pub var entries = List<Entry>()
+pub var notes = List<Note>()
 pub var time_of_day = ""
 var seconds_to_next_report: F32 = 0
 
@@ -43,6 +45,7 @@ fn report() {
   day = @world.habitat.day
   @time_of_day = "Day {day.number} · {day.period().label}"
   @entries = ledger.entries(@world.habitat.shore)
+  @notes = @world.journal.notes
   @seconds_to_next_report = 0.2
 }
 

@@ -1,0 +1,112 @@
+// A naturalist's notes. The journal only watches, and writes down each turn in a carcass's story.
+import ../rules/census { RavenId, raven_count, resident_count }
+import ./carcass { Carcass, Tint }
+import ./habitat { Habitat }
+import ./names { name_of }
+import ./raven { Raven }
+
+// A turn with a day's number can be noted again on another day.
+type Turn =
+  | stranded
+  | claimed
+  | driven_off
+  | kept_secret
+  | called(day: Int)
+  | led(day: Int)
+  | slipped_away(day: Int)
+  | lost(day: Int)
+  | overwhelmed
+  | common_knowledge
+  | picked_clean
+
+pub data Note { key number: Int, tint: Tint, text: Text }
+
+const notes_kept = 4
+
+pub type Journal { pub readonly notes: List<Note> = [], told: Map<Int, List<Turn>> = Map() }
+
+pub fn Journal.new() -> Journal { Journal {} }
+
+pub fn Journal.observe(edit self, ravens: [Raven], habitat: Habitat) {
+  today = habitat.day.number
+  turns: List<Turn> = [
+    :stranded,
+    :claimed,
+    :driven_off,
+    :kept_secret,
+    :called(today),
+    :slipped_away(today),
+    :led(today),
+    :lost(today),
+    :overwhelmed,
+    :common_knowledge,
+    :picked_clean,
+  ]
+  @told.retain((id, _) => habitat.shore.carcasses.has(id))
+  for id, carcass in habitat.shore.carcasses {
+    for turn in turns {
+      if @told.get_or_insert(id, []).has(turn) { continue }
+      text = describe(turn, carcass, ravens, habitat) else continue
+      @told.get_or_insert(id, []).push(turn)
+      @notes.push(Note { number: (@notes.last()?.number else 0) + 1, tint: carcass.tint, text })
+      if @notes.size > notes_kept { _ = @notes.remove(0) }
+    }
+  }
+}
+
+// The note for a turn, or none if the story isn't at that turn.
+fn describe(turn: Turn, carcass: Carcass, ravens: [Raven], habitat: Habitat) -> Text? {
+  (animal, shore) = (carcass.species.name, carcass.territory().label)
+  match turn {
+    :stranded if carcass.is_ashore() => "The {animal} washes up at {shore}."
+    :claimed if carcass.is_known_to_owners() => "The {shore} pair claims the {animal}."
+    :driven_off => driven_off(carcass)
+    :kept_secret => kept_secret(carcass)
+    :called(_) => {
+      caller = try ravens.first_where(raven => raven.errand == :displaying(carcass.id))
+      "{name_of(caller.id)} wheels over the roost, calling for help with the {animal}."
+    }
+    :slipped_away(_) => {
+      keeper = try ravens.first_where(raven => raven.plan == :slip_away(carcass.id))
+      "{name_of(keeper.id)} slips off to the {animal} before the roost wakes."
+    }
+    :led(_) if 7 < habitat.day.hour < 9 => led(carcass, ravens)
+    :lost(today) if carcass.followers_lost_on == today =>
+      "Birds bound for the {animal} lose their leader in the fog."
+    :overwhelmed if carcass.is_overrun() and not carcass.guards.is_empty() =>
+      "A crowd overwhelms the {shore} pair at the {animal}."
+    :common_knowledge if carcass.is_common_knowledge() => "The {animal} is common knowledge."
+    :picked_clean if not carcass.has_meat() => "The {animal} is picked clean."
+    else => none
+  }
+}
+
+fn driven_off(carcass: Carcass) -> Text? {
+  finder = try carcass.feast.receptions.find(:kept_off)
+  decision = if carcass.feast.is_recruiting[finder] {
+    "It will bring others."
+  } else {
+    "It keeps so small a find to itself."
+  }
+
+  "{name_of(finder)} is driven off the {carcass.species.name}. {decision}"
+}
+
+fn kept_secret(carcass: Carcass) -> Text? {
+  if carcass.feast.receptions.has(:fed_in_crowd) { return none }
+  finder = resident_count + try carcass.feast.receptions[resident_count..].find(:fed_quietly)
+  "{name_of(finder)} feeds unchallenged at the {carcass.species.name}, and tells nobody."
+}
+
+fn led(carcass: Carcass, ravens: [Raven]) -> Text? {
+  hopefuls = ravens.count(raven => {
+    :following(leader) = raven.errand else return false
+    ravens[leader].errand == :approaching(carcass.id)
+  })
+
+  if hopefuls < 5 {
+    none
+  } else {
+    "Hopeful birds stream out behind those who know the {carcass.species.name}."
+  }
+}

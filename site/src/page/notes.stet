@@ -1,0 +1,11 @@
+// The journal's latest notes.
+import ./cards { Swatch }
+import ./session
+
+pub view Notes() {
+  <div class="notes" role="log" aria-label="Field notes">
+    for note in session.notes {
+      <p><Swatch tint={note.tint}/><span>{note.text}</span></p>
+    }
+  </div>
+}
