@@ -34,3 +34,9 @@ canvas { position: fixed; inset: 0; width: 100%; height: 100%; touch-action: non
 .notes p:nth-last-child(3) { opacity: 0.8; }
 .notes p:nth-last-child(4) { opacity: 0.6; }
 @keyframes appear { from { opacity: 0; } }
+
+.watched { position: fixed; top: 5.4rem; left: 0.8rem; width: min(19rem, 100vw - 1.6rem); padding: 0.4rem 0.4rem 0.6rem 0.8rem; border-radius: 11px; background: var(--glass); }
+.watched header { display: flex; align-items: center; gap: 0.5rem; }
+.watched h2 { margin: 0; font-size: 1.2rem; }
+.watched p { margin: 0.15rem 0 0; }
+.memory { display: flex; align-items: baseline; gap: 0.45rem; color: #c3cedd; font-size: 0.85rem; }

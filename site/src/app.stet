@@ -8,6 +8,7 @@ import ./page/cards { Cards }
 import ./page/notes { Notes }
 import ./page/session
 import ./page/toolbar { Toolbar }
+import ./page/watched { Watched }
 
 var screen: HTMLCanvasElement? = none
 var has_gpu: Bool? = none
@@ -59,6 +60,7 @@ view Page() {
         <p role="timer">{session.time_of_day}</p>
       </hgroup>
       <Notes/>
+      <Watched/>
       <div class="foot"><Cards/><Toolbar/></div>
     }
     <toasts.ToastList/>

@@ -1,6 +1,7 @@
 import shading { Vec2, vec2 }
 import test_tabs { BrowserTab, TestColor, css, open_blank_tab, open_tab, role, wait }
 import ./life/hoarding
+import ./life/names
 import ./life/raven { Raven }
 import ./life/world { World }
 import ./picture/trees
@@ -208,4 +209,26 @@ test "the cards give each carcass's figures, and one takes the camera to it" {
   let_pass(tab, 3s)
   look(tab)
   expect List.filled_by(10, k => color_at(tab, vec2(750 + F32(k) * 14, 545))).any(is_red)
+}
+
+test "a tapped raven's story is told, and the camera follows it" {
+  set_time_limit(10m)
+  tab = open_coast()
+  ravens = world_after(1).ravens
+  leader =
+    ravens[8..].first_where(raven => raven.errand == :approaching(1)) else panic("nobody leads")
+  tab.click("Watch")
+  tap(tab, leader.body.in_picture())
+  let_pass(tab, 3s)
+  expect tab.texts(css(".watched h2")) == [names.name_of(leader.id)]
+  expect tab.texts(css(".watched p"))
+    == ["Making for the whale", "Saw the whale for itself. Was kept off, so it's recruiting."]
+
+  // Its ring is pure white, and the camera trails a few pixels behind it.
+  look(tab)
+  expect List
+    .filled_by(16, k => color_at(tab, vec2(826 + F32(k), 495)))
+    .any(color => brightness(color) == 255)
+  tab.click("Stop watching")
+  expect tab.count(css(".watched")) == 0
 }

@@ -10,13 +10,15 @@ import ../life/fog { Stroke }
 import ../life/journal { Note }
 import ../life/world { World }
 import ../picture/scene
+import ../rules/census { RavenId }
 import ./camera { Camera, overview }
 import ./ledger { Entry }
+import ./portrait { Portrait }
 
-pub type Tool = strand(Species) | brush(Stroke)
+pub type Tool = strand(Species) | brush(Stroke) | watch
 
 // What the camera is keeping in view, until the viewer moves it.
-pub type Subject = whole_coast | place(Vec2)
+pub type Subject = whole_coast | place(Vec2) | raven(RavenId)
 
 pub var tool = Tool.strand(:seal)
 
@@ -25,10 +27,12 @@ var world = World.at_opening()
 var camera = Camera.new()
 var pointers = gestures.Pointers.new()
 var subject: Subject? = none
+var watched: RavenId? = none
 
 // The text is brought up to date a few times a second, which is as fast as anyone can read it.
 pub var entries = List<Entry>()
 pub var notes = List<Note>()
+pub var portrait: Portrait? = none
 pub var time_of_day = ""
 var seconds_to_next_report: F32 = 0
 
@@ -46,6 +50,7 @@ fn report() {
   @time_of_day = "Day {day.number} · {day.period().label}"
   @entries = ledger.entries(@world.habitat.shore)
   @notes = @world.journal.notes
+  @portrait = @watched.map(id => Portrait.of(@world.ravens[id], @world.habitat.shore))
   @seconds_to_next_report = 0.2
 }
 
@@ -60,13 +65,14 @@ fn follow_subject(seconds: F32) {
   match followed {
     :whole_coast => @camera.glide_to(overview, coast.width, seconds)
     :place(at) => @camera.glide_to(at - vec2(0, 20), 440, seconds)
+    :raven(id) => @camera.glide_to(@world.ravens[id].body.in_picture(), 700, seconds)
   }
 }
 
 pub fn draw(canvas: HTMLCanvasElement) {
   graphics.resize_to_display(canvas)
   @camera.resize(vec2(F32(max(canvas.client_width, 1)), F32(max(canvas.client_height, 1))))
-  scene.draw(canvas, @camera.view(), @world)
+  scene.draw(canvas, @camera.view(), @world, @watched)
 }
 
 pub fn press(event: PointerEvent) { @pointers.press(event) }
@@ -91,6 +97,7 @@ fn tap(at: Vec2) {
   match @tool {
     :strand(species) => strand(species, at.x)
     :brush(stroke) => @world.brush_fog(stroke, at, at)
+    :watch => watch_nearest(at)
   }
 }
 
@@ -99,6 +106,13 @@ fn strand(species: Species, x: F32) {
     toasts.show("The shore is full. Let the ravens clear it first.")
   }
 }
+
+fn watch_nearest(at: Vec2) {
+  nearest = @world.ravens.min_by(raven => (raven.body.in_picture() - at).length()) else return
+  (@watched, @subject) = (nearest.id, :raven(nearest.id))
+}
+
+pub fn stop_watching() { (@watched, @portrait, @subject) = (none, none, :whole_coast) }
 
 pub fn cancel(event: PointerEvent) { @pointers.cancel(event) }
 

@@ -10,9 +10,10 @@ pub view Toolbar() {
         <ToolButton tool={:strand(species)}>{species.label}</ToolButton>
       }
     </div>
-    <div class="segmented" role="group" aria-label="Weather">
+    <div class="segmented" role="group" aria-label="Other tools">
       <ToolButton tool={:brush(:thicken)}><Icon name={icons.cloud_fog}/>"Fog"</ToolButton>
       <ToolButton tool={:brush(:clear)}><Icon name={icons.wind}/>"Wind"</ToolButton>
+      <ToolButton tool={:watch}><Icon name={icons.binoculars}/>"Watch"</ToolButton>
     </div>
   </div>
 }

@@ -7,6 +7,7 @@ import ../life/coast { horizon }
 import ../life/fog { Fog }
 import ../life/roost
 import ../life/world { World }
+import ../rules/census { RavenId }
 import ./birds { Bird }
 import ./land
 import ./light { Light }
@@ -18,7 +19,7 @@ import ./sky
 import ./trees { upright }
 import ./weather
 
-pub fn draw(canvas: HTMLCanvasElement, view: Camera2d, world: World) {
+pub fn draw(canvas: HTMLCanvasElement, view: Camera2d, world: World, watched: RavenId?) {
   frame = g.Frame.new(canvas)
   light = Light.new(world.habitat.day, F32(world.time), view.size.y / F32(frame.height))
   frame.render_to_screen(black, (edit pass) => {
@@ -30,7 +31,7 @@ pub fn draw(canvas: HTMLCanvasElement, view: Camera2d, world: World) {
     draw_carcasses(edit pass, world, light)
     draw_birds(edit pass, world, light)
     draw_fog(edit pass, world.habitat.fog, light)
-    draw_marks(edit pass, signs.over_the_birds(world), light)
+    draw_marks(edit pass, signs.over_the_birds(world, watched), light)
   })
 }
 

@@ -4,6 +4,7 @@ import ../life/coast
 import ../life/raven { Raven, wake_points }
 import ../life/shore { Shore }
 import ../life/world { World }
+import ../rules/census { RavenId }
 import ./marks { Mark, dot, ring }
 
 const ink: Rgb = rgb(0.01, 0.012, 0.03)
@@ -54,8 +55,9 @@ fn add_wake(edit signs: List<Mark>, raven: Raven, color: Rgb) {
 }
 
 // A bead over a bird for each carcass that it knows of, and the calls of the recruiters.
-pub fn over_the_birds(world: World) -> List<Mark> {
+pub fn over_the_birds(world: World, watched: RavenId?) -> List<Mark> {
   var signs = List<Mark>()
+  if watched is some(id) { add_spotlight(edit signs, world.ravens[id], world) }
   for raven in world.ravens {
     add_beads(edit signs, raven, world.habitat.shore)
     if raven.errand is :displaying(id) and color_of(id, world.habitat.shore) is some(color) {
@@ -78,5 +80,17 @@ fn add_beads(edit signs: List<Mark>, raven: Raven, shore: Shore) {
     signs.push(dot(at, 2.7, white.with_alpha(0.45)))
     signs.push(dot(at, 2, srgb(carcass.tint.hex).opaque()))
     at.x += 4.6
+  }
+}
+
+// A ring round the watched bird, and a dotted line to the one that it's following.
+fn add_spotlight(edit signs: List<Mark>, raven: Raven, world: World) {
+  at = raven.body.in_picture() - vec2(0, 4)
+  signs.push(Mark { ..ring(at, vec2(18, 18), ink.with_alpha(0.7)), radius: 1.9 })
+  signs.push(Mark { ..ring(at, vec2(18, 18), white.opaque()), radius: 1 })
+  :following(leader) = raven.errand else return
+  ahead = world.ravens[leader].body.in_picture() - vec2(0, 4)
+  for k in 2..20 {
+    signs.push(dot(at.mix(ahead, F32(k) / 20), 1.1, ink.with_alpha(0.8)))
   }
 }

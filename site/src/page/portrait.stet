@@ -1,0 +1,84 @@
+// One raven's story, in words: what it's doing, what it knows, and how it learned that.
+import ../life/carcass { Carcass, Tint }
+import ../life/names { name_of }
+import ../life/raven { Raven }
+import ../life/shore { Shore }
+import ../life/territory { Territory }
+import ../rules/census { RavenId, is_resident }
+
+pub data Memory { key carcass: Int, tint: Tint, text: Text }
+
+pub data Portrait { name: Text, standing: Text, doing: Text, memories: List<Memory> }
+
+pub fn Portrait.of(raven: Raven, shore: Shore) -> Portrait {
+  kind = if is_resident(raven.id) { "{Territory.of(raven.id).label} resident" } else { "Youngster" }
+  known = shore.carcasses.values()
+    .filter(carcass => carcass.has_meat() and carcass.feast.knowledge.has(raven.id))
+  Portrait {
+    name: name_of(raven.id),
+    standing: if raven.is_hungry() { "{kind}, hungry" } else { "{kind}, fed" },
+    doing: doing(raven, shore),
+    memories: known.map(carcass => Memory {
+      carcass: carcass.id,
+      tint: carcass.tint,
+      text: how_it_learned(raven.id, carcass) + how_it_fared(raven.id, carcass),
+    }),
+  }
+}
+
+fn doing(raven: Raven, shore: Shore) -> Text {
+  match raven.errand {
+    :roosting => if raven.plan is :follow(leader) {
+      "Roosting, and will follow {name_of(leader)}"
+    } else {
+      "Roosting"
+    }
+    :searching(_) => if is_resident(raven.id) {
+      "Patrolling its shore"
+    } else {
+      "Searching the beach"
+    }
+    :resting(_) => if is_resident(raven.id) {
+      "Waiting out the fog"
+    } else {
+      "Scratching for scraps"
+    }
+    :approaching(id) => "Making for the {animal(id, shore)}"
+    :attending(id) => if is_resident(raven.id) {
+      "Guarding the {animal(id, shore)}"
+    } else {
+      "At the {animal(id, shore)}"
+    }
+    :hiding(_) => "Hiding a portion"
+    :digging(_, _) => "Going to dig up a portion"
+    :following(leader) => "Following {name_of(leader)}, in hope"
+    :homing => "Flying home"
+    :displaying(id) => "Calling for help with the {animal(id, shore)}"
+    :wheeling => "Answering a call"
+  }
+}
+
+fn animal(id: Int, shore: Shore) -> Text { shore.carcasses.get(id)?.species.name else "bones" }
+
+fn how_it_learned(raven: RavenId, carcass: Carcass) -> Text {
+  knowledge = carcass.feast.knowledge
+  :followed(leader, _) =
+    knowledge.sources[raven] else return "Saw the {carcass.species.name} for itself."
+  finder = knowledge.discoverer(raven) else panic("a follower's news always has a finder")
+  origin = if finder == leader { "" } else { ", which {name_of(finder)} found" }
+  "Followed {name_of(leader)} to the {carcass.species.name}{origin}."
+}
+
+fn how_it_fared(raven: RavenId, carcass: Carcass) -> Str {
+  if is_resident(raven) { return "" }
+  match carcass.feast.receptions[raven] {
+    :untried => ""
+    :kept_off => if carcass.feast.is_recruiting[raven] {
+      " Was kept off, so it's recruiting."
+    } else {
+      " Was kept off, but won't share."
+    }
+    :fed_quietly => " Fed, and keeps it secret."
+    :fed_in_crowd => " Fed in the crowd."
+  }
+}
