@@ -40,3 +40,24 @@ canvas { position: fixed; inset: 0; width: 100%; height: 100%; touch-action: non
 .watched h2 { margin: 0; font-size: 1.2rem; }
 .watched p { margin: 0.15rem 0 0; }
 .memory { display: flex; align-items: baseline; gap: 0.45rem; color: #c3cedd; font-size: 0.85rem; }
+
+.hint { margin: 0; color: white; font-size: 0.85rem; text-align: center; padding: 0 0.6rem; border-radius: 9px; background: rgb(9 16 28 / 0.45); }
+.help { width: min(36rem, 100vw - 2rem); max-width: none; }
+.help h3 { margin-bottom: 0.2rem; }
+.help ul { margin: 0; }
+
+@media (max-width: 720px), (max-height: 520px) {
+  .foot { inset: auto 0.4rem 0.4rem; gap: 0.3rem; }
+  .toolbar button { padding-inline: 0.5rem; }
+  .notes p:nth-last-child(n + 3) { display: none; }
+}
+
+@media (max-width: 720px) {
+  .notes { top: 4.9rem; right: auto; left: 0.8rem; justify-items: start; max-width: calc(100vw - 1.6rem); }
+  main:has(.watched) .notes { display: none; }
+}
+
+/* A phone on its side has no room for more than each carcass's headline and bars. */
+@media (max-height: 520px) {
+  .hint, .carcass small { display: none; }
+}

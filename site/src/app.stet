@@ -5,6 +5,8 @@ import extra/gestures
 import widgets/toasts
 import widgets/tooltips
 import ./page/cards { Cards }
+import ./page/commands
+import ./page/help { Help }
 import ./page/notes { Notes }
 import ./page/session
 import ./page/toolbar { Toolbar }
@@ -41,10 +43,10 @@ task play {
 }
 
 view Page() {
-  <main class="dark">
+  <main class="dark" on.keydown={commands.press(event)}>
     <canvas
       role="img"
-      aria-label="A winter coast."
+      aria-label="A winter coast, where young ravens stream from their roost to carcasses on the beach."
       on.mount={@screen = element}
       on.pointerdown={session.press(event)}
       on.pointermove={session.drag(event)}
@@ -63,6 +65,7 @@ view Page() {
       <Watched/>
       <div class="foot"><Cards/><Toolbar/></div>
     }
+    <Help/>
     <toasts.ToastList/>
     <tooltips.Tooltips/>
   </main>

@@ -232,3 +232,45 @@ test "a tapped raven's story is told, and the camera follows it" {
   tab.click("Stop watching")
   expect tab.count(css(".watched")) == 0
 }
+
+test "time can be paused and hurried, by button or by key, and goes on after the GPU is lost" {
+  set_time_limit(10m)
+  tab = open_coast()
+  tab.click("Pause")
+  let_pass(tab, 10s)
+  expect tab.texts(role(:timer)) == ["Day 2 · Dawn"]
+  tab.press("h")
+  let_pass(tab, 11s)
+  expect tab.texts(role(:timer)) == ["Day 2 · Dusk"]
+
+  tab.lose_gpu(1s)
+  let_pass(tab, 8s)
+  expect tab.texts(role(:timer)) == ["Day 2 · Night"]
+}
+
+test "the keys choose a tool and use it, and the help opens and closes" {
+  set_time_limit(10m)
+  tab = open_coast()
+  tab.press("4")
+  expect tab.has_text(css(".hint"), "Tap to strand the orca.")
+  tab.press("u")
+  wait(250ms)
+  expect tab.texts(css(".carcass strong")) == ["Whale", "Orca", "Walrus"]
+
+  tab.click("How it works")
+  expect tab.has_text(role(:dialog), "A lone youngster can't get past them")
+  tab.click("Back to the coast")
+  expect tab.count(role(:dialog)) == 0
+}
+
+test "the controls fit on a phone" {
+  set_time_limit(10m)
+  tab = open_coast()
+  tab.resize(360, 740)
+  wait(250ms)
+  for box in tab.bounding_boxes(css(".toolbar button, .cards, .notes, .masthead")) {
+    expect box.x >= 0.0 and box.x + box.width <= 360.0 and box.y + box.height <= 740.0
+  }
+
+  expect not tab.bounding_box(css(".notes")).overlaps(tab.bounding_box(css(".masthead")))
+}

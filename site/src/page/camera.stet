@@ -6,7 +6,11 @@ pub const overview: Vec2 = vec2(coast.width / 2, coast.height * 0.55)
 const narrowest: F32 = 260
 
 // `width` is in the world's units, and `window` is in the screen's pixels.
-pub type Camera { center: Vec2 = overview, width: F32 = coast.width, window: Vec2? = none }
+pub type Camera {
+  pub readonly center: Vec2 = overview,
+  width: F32 = coast.width,
+  window: Vec2? = none,
+}
 
 pub fn Camera.new() -> Camera { Camera {} }
 

@@ -20,7 +20,14 @@ pub type Tool = strand(Species) | brush(Stroke) | watch
 // What the camera is keeping in view, until the viewer moves it.
 pub type Subject = whole_coast | place(Vec2) | raven(RavenId)
 
+pub table Pace | rate: F32 {
+  paused       | 0
+  steady       | 1
+  hurried      | 4
+}
+
 pub var tool = Tool.strand(:seal)
+pub var pace = Pace.steady
 
 // The world keeps nothing on the GPU, so it goes on if that's lost.
 var world = World.at_opening()
@@ -38,8 +45,12 @@ var seconds_to_next_report: F32 = 0
 
 pub fn choose(chosen: Tool) { @tool = chosen }
 
+pub fn toggle_pace(chosen: Pace) {
+  @pace = if @pace == chosen { :steady } else { chosen }
+}
+
 pub fn advance(seconds: F32) {
-  @world.advance(seconds)
+  @world.advance(seconds * @pace.rate)
   follow_subject(seconds)
   @seconds_to_next_report -= seconds
   if @seconds_to_next_report <= 0 { report() }
@@ -59,6 +70,8 @@ pub fn look_at_carcass(id: Int) {
   carcass = @world.habitat.shore.carcasses.get(id) else return
   @subject = if @subject == :place(carcass.at) { :whole_coast } else { :place(carcass.at) }
 }
+
+pub fn show_whole_coast() { @subject = :whole_coast }
 
 fn follow_subject(seconds: F32) {
   followed = @subject else return
@@ -90,10 +103,12 @@ pub fn drag(event: PointerEvent) {
 }
 
 pub fn lift(event: PointerEvent) {
-  if @pointers.lift(event) { tap(@camera.point_under(pixels(event.x, event.y))) }
+  if @pointers.lift(event) { use_tool(@camera.point_under(pixels(event.x, event.y))) }
 }
 
-fn tap(at: Vec2) {
+pub fn use_tool_in_the_middle() { use_tool(@camera.center) }
+
+fn use_tool(at: Vec2) {
   match @tool {
     :strand(species) => strand(species, at.x)
     :brush(stroke) => @world.brush_fog(stroke, at, at)

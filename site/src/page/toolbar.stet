@@ -1,6 +1,7 @@
 // The viewer's tools, along the foot of the window.
 import icons { Icon }
 import ../life/carcass { Species }
+import ./help
 import ./session { Tool }
 
 pub view Toolbar() {
@@ -15,7 +16,42 @@ pub view Toolbar() {
       <ToolButton tool={:brush(:clear)}><Icon name={icons.wind}/>"Wind"</ToolButton>
       <ToolButton tool={:watch}><Icon name={icons.binoculars}/>"Watch"</ToolButton>
     </div>
+    <div class="segmented" role="group" aria-label="Time and view">
+      <button
+        aria-label="Pause"
+        data-tip="Pause"
+        aria-pressed={session.pace is :paused}
+        on.click={session.toggle_pace(:paused)}
+      >
+        <Icon name={icons.pause}/>
+      </button>
+      <button
+        aria-label="Hurry"
+        data-tip="Hurry"
+        aria-pressed={session.pace is :hurried}
+        on.click={session.toggle_pace(:hurried)}
+      >
+        <Icon name={icons.fast_forward}/>
+      </button>
+      <button aria-label="Whole coast" data-tip="Whole coast" on.click={session.show_whole_coast()}>
+        <Icon name={icons.maximize}/>
+      </button>
+      <button aria-label="How it works" data-tip="How it works" on.click={help.open()}>
+        <Icon name={icons.circle_question_mark}/>
+      </button>
+    </div>
   </div>
+  <p class="hint">{hint(session.tool)}</p>
+}
+
+fn hint(tool: Tool) -> Text {
+  match tool {
+    :strand(species) =>
+      "Tap to strand the {species.name}. Drag to move, and scroll or pinch to zoom."
+    :brush(:thicken) => "Drag to draw fog, which hides carcasses and leaders."
+    :brush(:clear) => "Drag to blow the fog away."
+    :watch => "Tap a raven to learn what it knows."
+  }
 }
 
 view ToolButton(tool: Tool, children: view()) {

@@ -1,0 +1,43 @@
+// A dialog that explains what the viewer is seeing.
+import widgets/dialog
+import widgets/shortcuts
+import ./commands
+
+var is_open = false
+
+pub fn open() { @is_open = true }
+
+pub view Help() {
+  if not @is_open { return }
+  <dialog.Dialog class="help" aria-label="How it works" on.close={@is_open = false}>
+    <h2>"How it works"</h2>
+    <p>
+      "Four resident pairs guard whatever washes up below their cliffs. A lone youngster can't get "
+      "past them, but six to twelve together can. So a finder that's been driven off calls over the "
+      "roost at dusk, and leads a crowd back at dawn. One that got to feed tells nobody."
+    </p>
+    <h3>"What you see"</h3>
+    <ul>
+      <li>"A colored bead marks a bird that knows the carcass of that color."</li>
+      <li>
+        "A colored streak is a bird on its way there. A black one is only following, in hope."
+      </li>
+      <li>"The red specks in the snow are hidden portions."</li>
+    </ul>
+    <h3>"Things to try"</h3>
+    <ul>
+      <li>
+        "Fog a stretch of beach, and then strand a seal in it. Its finder may keep it secret."
+      </li>
+      <li>"Draw fog across the path of the dawn flight, and see how many arrive."</li>
+      <li>"Strand a whale and a seal below one cliff. The pair can only guard one."</li>
+    </ul>
+    <details>
+      <summary>"Keys"</summary>
+      <shortcuts.Sheet commands={commands.all}/>
+    </details>
+    <footer>
+      <button class="primary" on.click={@is_open = false}>"Back to the coast"</button>
+    </footer>
+  </dialog.Dialog>
+}
