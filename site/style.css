@@ -13,7 +13,11 @@ canvas { position: fixed; inset: 0; width: 100%; height: 100%; touch-action: non
 .masthead { position: fixed; top: 0.9rem; left: 1.2rem; color: white; text-shadow: 0 1px 10px rgb(10 20 50 / 0.75); pointer-events: none; }
 .masthead h1 { margin: 0; font-size: clamp(1.3rem, 2.2vw, 2rem); font-weight: 500; letter-spacing: 0.01em; }
 .masthead p { margin: 0; color: inherit; }
-.masthead::before { content: ""; position: fixed; inset: 0 0 auto; z-index: -1; height: 9rem; background: linear-gradient(rgb(10 20 50 / 0.45), transparent); }
+.masthead::before { content: ""; position: absolute; inset: -3rem -6rem; z-index: -1; background: radial-gradient(closest-side, rgb(10 20 50 / 0.4), transparent); }
+
+.toolbar .segmented { background: rgb(255 255 255 / 0.07); }
+.toolbar button { color: #d5deea; }
+.toolbar button[aria-pressed="true"] { background: #e9f0f8; color: #0c1524; }
 
 .cards { display: flex; gap: 0.4rem; max-width: 100%; margin: 0; padding: 0; list-style: none; overflow-x: auto; scrollbar-width: none; pointer-events: auto; }
 .cards li { margin: 0; }
@@ -44,7 +48,7 @@ canvas { position: fixed; inset: 0; width: 100%; height: 100%; touch-action: non
 .hint { margin: 0; color: white; font-size: 0.85rem; text-align: center; padding: 0 0.6rem; border-radius: 9px; background: rgb(9 16 28 / 0.45); }
 .help { width: min(36rem, 100vw - 2rem); max-width: none; }
 .help h3 { margin-bottom: 0.2rem; }
-.help ul { margin: 0; }
+.help ul { margin: 0 0 0.6rem; }
 
 @media (max-width: 720px), (max-height: 520px) {
   .foot { inset: auto 0.4rem 0.4rem; gap: 0.3rem; }
@@ -54,6 +58,7 @@ canvas { position: fixed; inset: 0; width: 100%; height: 100%; touch-action: non
 
 @media (max-width: 720px) {
   .notes { top: 4.9rem; right: auto; left: 0.8rem; justify-items: start; max-width: calc(100vw - 1.6rem); }
+  .carcass { width: 11.6rem; padding-inline: 0.5rem; }
   main:has(.watched) .notes { display: none; }
 }
 

@@ -55,7 +55,8 @@ test "the picture has a sky, snow, cliffs, a beach, the sea and trees, and grows
   cliff = List.filled_by(20, k => color_at(tab, vec2(700 + F32(k) * 4, 570)))
   expect cliff.count(color => brightness(color) < 130) > 12
   expect brightness(color_at(tab, coast.roost - vec2(0, 8))) < 130
-  spruce = trees.spruces.last() else panic("no spruces were planted")
+  spruce = trees.spruces.last_where(tree => 0 < tree.root.x < coast.width)
+    else panic("no spruces were planted")
   expect List
     .filled_by(8, k => color_at(tab, spruce.root - vec2(0, 6 + F32(k) * 2)))
     .any(color => brightness(color) < 100 and color.g > color.r)

@@ -5,6 +5,10 @@ import shading { Vec2, mix, sin, vec2 }
 
 pub const width: F32 = 1600
 pub const height: F32 = 1000
+
+// The scenery goes on this far past each end of the birds' range, to fill a wide window.
+pub const margin: F32 = 384
+
 pub const horizon: F32 = 225
 
 pub const roost: Vec2 = vec2(760, 372)

@@ -25,17 +25,25 @@ pub fn Camera.point_under(self, pixel: Vec2) -> Vec2 {
   @view().top_left + pixel * (@width / @window_size().x)
 }
 
+// A wide window may show some scenery past the ends of the coast, so as to keep the sky in view.
+pub fn Camera.widest(self) -> F32 {
+  aspect = @window_size().x / @window_size().y
+  (aspect * coast.height * 0.94).clamp(coast.width, coast.width + coast.margin * 2)
+}
+
 // A tall window starts with only a part of the coast, since the whole would be too small to watch.
 pub fn Camera.resize(edit self, window: Vec2) {
-  if @window is none { @width = window.x / window.y * coast.height * 1.3 }
+  (is_first, was_widest) = (@window is none, @width == @widest())
   @window = window
+  if was_widest { @width = @widest() }
+  if is_first { @width = window.x / window.y * coast.height * 1.3 }
   @keep_in_bounds()
 }
 
 // Drags the picture by `shift` pixels, and zooms so that what's under `pixel` stays under it.
 pub fn Camera.move(edit self, pixel: Vec2, shift: Vec2, zoom: F32) {
   held = @point_under(pixel - shift)
-  @width = (@width / zoom).clamp(narrowest, coast.width)
+  @width = (@width / zoom).clamp(narrowest, @widest())
   @center += held - @point_under(pixel)
   @keep_in_bounds()
 }
@@ -48,10 +56,10 @@ pub fn Camera.glide_to(edit self, place: Vec2, width: F32, seconds: F32) {
   @keep_in_bounds()
 }
 
-// The world ends at its sides, but its sky and its sea go on for a window that's too tall.
+// If the view is wider or taller than the world, the world stays in the middle of it.
 fn Camera.keep_in_bounds(edit self) {
-  @width = @width.clamp(narrowest, coast.width)
+  @width = @width.clamp(narrowest, @widest())
   half = @view().size / 2
-  margin = vec2(half.x, min(half.y, coast.height / 2))
+  margin = half.min(vec2(coast.width, coast.height) / 2)
   @center = @center.max(margin).min(vec2(coast.width, coast.height) - margin)
 }

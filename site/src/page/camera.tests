@@ -8,13 +8,22 @@ test "zooming keeps the point under the pointer, and dragging carries it along" 
   expect camera.point_under(vec2(250, 280)) == vec2(400, 600)
 }
 
-test "no gesture shows past the ends of the coast" (height: u8, moves: List<(i8, i8, u8)>) {
+test "no gesture shows past the ends of the scenery" (height: u8, moves: List<(i8, i8, u8)>) {
   var camera = Camera.new()
   camera.resize(vec2(400, 100 + F32(height) * 4))
   for (dx, dy, zoom) in moves {
     camera.move(vec2(100, 50), vec2(F32(dx), F32(dy)) * 9, F32(zoom) / 64 + 0.01)
     view = camera.view()
-    expect view.top_left.x > -0.01 and view.top_left.x + view.size.x < coast.width + 0.01
+    expect view.top_left.x > -coast.margin - 0.01
+    expect view.top_left.x + view.size.x < coast.width + coast.margin + 0.01
     expect view.size.x > narrowest - 0.01
   }
+}
+
+test "a wide window starts with the whole coast and its sky, and a phone with the middle" {
+  var wide = Camera.new(), tall = Camera.new()
+  wide.resize(vec2(1440, 720))
+  tall.resize(vec2(400, 800))
+  expect wide.view().top_left.x < 0 and wide.view().top_left.y < 70
+  expect tall.view().size.x == 650 and tall.center.x == 800
 }

@@ -37,7 +37,7 @@ pub view Help() {
       <shortcuts.Sheet commands={commands.all}/>
     </details>
     <footer>
-      <button class="primary" on.click={@is_open = false}>"Back to the coast"</button>
+      <button class="primary" autofocus on.click={@is_open = false}>"Back to the coast"</button>
     </footer>
   </dialog.Dialog>
 }

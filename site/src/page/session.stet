@@ -5,7 +5,6 @@ import shading { Vec2, vec2 }
 import extra/gestures { Motion }
 import widgets/toasts
 import ../life/carcass { Species }
-import ../life/coast
 import ../life/fog { Stroke }
 import ../life/journal { Note }
 import ../life/world { World }
@@ -76,14 +75,14 @@ pub fn show_whole_coast() { @subject = :whole_coast }
 fn follow_subject(seconds: F32) {
   followed = @subject else return
   match followed {
-    :whole_coast => @camera.glide_to(overview, coast.width, seconds)
+    :whole_coast => @camera.glide_to(overview, @camera.widest(), seconds)
     :place(at) => @camera.glide_to(at - vec2(0, 20), 440, seconds)
     :raven(id) => @camera.glide_to(@world.ravens[id].body.in_picture(), 700, seconds)
   }
 }
 
 pub fn draw(canvas: HTMLCanvasElement) {
-  graphics.resize_to_display(canvas)
+  graphics.resize_to_display(canvas, most_pixels: 3_000_000)
   @camera.resize(vec2(F32(max(canvas.client_width, 1)), F32(max(canvas.client_height, 1))))
   scene.draw(canvas, @camera.view(), @world, @watched)
 }

@@ -46,8 +46,7 @@ pub view Toolbar() {
 
 fn hint(tool: Tool) -> Text {
   match tool {
-    :strand(species) =>
-      "Tap to strand the {species.name}. Drag to move, and scroll or pinch to zoom."
+    :strand(species) => "Tap to strand the {species.name}. Scroll or pinch to zoom."
     :brush(:thicken) => "Drag to draw fog, which hides carcasses and leaders."
     :brush(:clear) => "Drag to blow the fog away."
     :watch => "Tap a raven to learn what it knows."

@@ -43,10 +43,12 @@ pub fn Light.new(day: Day, time: F32, pixel: F32) -> Light {
     zenith: rgb(0.08, 0.11, 0.3)
       .mix(rgb(0.13, 0.3, 0.58), noon)
       .mix(rgb(0.002, 0.005, 0.02), night),
-    haze: rgb(0.95, 0.45, 0.3).mix(rgb(0.74, 0.78, 0.82), noon).mix(rgb(0.02, 0.06, 0.11), night),
+    haze: rgb(0.95, 0.45, 0.3)
+      .mix(rgb(0.74, 0.78, 0.82), noon)
+      .mix(rgb(0.02, 0.06, 0.11), night * (2 - night)),
     source: vec2(
       mix(0.2, 0.8, arc) * coast.width,
-      coast.horizon - 40 - altitude.abs().sqrt() * 115,
+      coast.horizon - 40 - altitude.abs().sqrt() * 104,
     ),
     shadow: vec2(cos(arc * pi) * 1.1, 0.5) * mix(1.5, 0.85, saturate(altitude)),
     pixel,

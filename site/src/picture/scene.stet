@@ -31,6 +31,7 @@ pub fn draw(canvas: HTMLCanvasElement, view: Camera2d, world: World, watched: Ra
     draw_carcasses(edit pass, world, light)
     draw_birds(edit pass, world, light)
     draw_fog(edit pass, world.habitat.fog, light)
+    draw_marks(edit pass, weather.snowflakes(view, light), light)
     draw_marks(edit pass, signs.over_the_birds(world, watched), light)
   })
 }
@@ -150,13 +151,14 @@ fn draw_fog(edit pass: g.RenderPass, fog: Fog, light: Light) {
   )
 }
 
-const strip_width: F32 = 32
+const strip_count = 74
+const strip_width: F32 = (coast.width + coast.margin * 2) / F32(strip_count)
 const strip_margin: F32 = 26
 
 // Upright strips that cover the world from one curve down to another, with some to spare.
 fn band(top: fn(F32) -> F32, bottom: fn(F32) -> F32) -> gpu.Buffer<Quad> {
-  gpu.Buffer.of(List.filled_by(50, k => {
-    x = (F32(k) + 0.5) * strip_width
+  gpu.Buffer.of(List.filled_by(strip_count, k => {
+    x = (F32(k) + 0.5) * strip_width - coast.margin
     size = vec2(strip_width, bottom(x) - top(x) + strip_margin * 2)
     Quad.rectangle(vec2(x, (top(x) + bottom(x)) / 2), size, 0)
   }))

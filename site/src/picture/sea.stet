@@ -53,17 +53,18 @@ fn surf(at: Vec2, out: F32, light: Light) -> F32 {
 
 pub data Floe { at: Vec2, radius: F32, seed: F32 }
 
-// The floes drift east in loose rafts, and start again once they're out of sight.
 pub fn floes(time: F32) -> List<Floe> {
-  List
-    .filled_by(150, k => {
-      (raft, luck) = (k % 9, vec2(random(k * 3 + 50), random(k * 3 + 51)))
-      scatter = direction(luck.x * tau) * luck.y.sqrt() * vec2(150, 42)
-      x = modulo(F32(raft) * 213 + scatter.x + time * (1.2 + random(raft)), coast.width + 200) - 100
-      y = 835 + random(raft + 20) * 190 + scatter.y + sin(time * 0.9 + x * 0.01) * 1.2
-      Floe { at: vec2(x, y), radius: 3 + random(k * 3 + 52).powi(6) * 26, seed: F32(k) }
-    })
-    .sorted_by(floe => floe.at.y)
+  List.filled_by(190, k => Floe.new(k, time)).sorted_by(floe => floe.at.y)
+}
+
+// The floes drift east in loose rafts, and start again once they're out of sight.
+fn Floe.new(k: Int, time: F32) -> Floe {
+  (raft, beyond) = (k % 12, coast.margin + 50)
+  scatter = direction(random(k * 3 + 50) * tau) * random(k * 3 + 51).sqrt() * vec2(150, 42)
+  drift = F32(raft) * 213 + scatter.x + time * (1.2 + random(raft))
+  x = modulo(drift, coast.width + beyond * 2) - beyond
+  y = 835 + random(raft + 20) * 190 + scatter.y + sin(time * 0.9 + x * 0.01) * 1.2
+  Floe { at: vec2(x, y), radius: 3 + random(k * 3 + 52).powi(6) * 26, seed: F32(k) }
 }
 
 pub fn Floe.quad(self) -> Quad { Quad.rectangle(@at, vec2(2.6, 1.7) * @radius + 3, 0) }

@@ -14,14 +14,19 @@ pub const spruces: List<Spruce> = plant_spruces()
 // the birds show against the snow.
 fn plant_spruces() -> List<Spruce> {
   var planted = List<Spruce>()
-  for k in 0..5000 {
-    root = vec2(random(k * 3) * coast.width, horizon + 8 + random(k * 3 + 1).powi(2) * 300)
+  for k in 0..7000 {
+    root = vec2(
+      mix(-coast.margin, coast.width + coast.margin, random(k * 3)),
+      horizon + 8 + random(k * 3 + 1).powi(2) * 300,
+    )
     grove = noise(root * vec2(0.007, 0.02) + vec2(3, 8))
     shelter = smoothstep(horizon + 50, horizon, root.y) * 0.2
       + smoothstep(380, 800, abs(root.x - coast.width / 2)) * 0.33
     is_clear = ((root - coast.roost) / vec2(290, 125)).length() > 1
       and abs(root.x - land.river_middle(root.y)) > 14 + (root.y - horizon) * 0.2
-    if is_clear and grove + shelter - random(k + 90_000) * 0.22 > 0.8 {
+    if is_clear
+        and root.y < coast.cliff_top(root.x) - 20
+        and grove + shelter - random(k + 90_000) * 0.22 > 0.8 {
       size = mix(9, 40, (root.y - horizon) / 300) * (0.7 + random(k * 3 + 2) * 0.6)
       planted.push(Spruce { root, height: size })
     }
