@@ -81,7 +81,8 @@ fn world_after(frames: Int) -> World {
 }
 
 fn is_black_at(tab: BrowserTab, raven: Raven) -> Bool {
-  brightness(color_at(tab, raven.body.in_picture() - vec2(0, 4))) < 60
+  breast = coast.scale_at(raven.body.at.y) * (if raven.body.is_flying { 4.4 } else { 5.2 })
+  brightness(color_at(tab, raven.body.in_picture() - vec2(0, breast))) < 60
 }
 
 // Whether a pixel has the first carcass's tint, which nothing in the landscape does.
@@ -216,20 +217,22 @@ test "a tapped raven's story is told, and the camera follows it" {
   set_time_limit(10m)
   tab = open_coast()
   ravens = world_after(1).ravens
-  leader =
-    ravens[8..].first_where(raven => raven.errand == :approaching(1)) else panic("nobody leads")
+
+  // The camera stops at the ends of the coast, so this takes the leader that has flown least far.
+  leaders = ravens[8..].filter(raven => raven.errand == :approaching(1))
+  leader = leaders.max_by(raven => raven.body.at.x) else panic("nobody leads")
   tab.click("Watch")
   tap(tab, leader.body.in_picture())
-  let_pass(tab, 3s)
+  let_pass(tab, 2s)
+  tab.click("Pause")
+  let_pass(tab, 2s)
   expect tab.texts(css(".watched h2")) == [names.name_of(leader.id)]
   expect tab.texts(css(".watched p"))
     == ["Making for the whale", "Saw the whale for itself. Was kept off, so it's recruiting."]
 
-  // Its ring is pure white, and the camera trails a few pixels behind it.
+  // The camera has caught up with it, so its white ring is round the middle of the window.
   look(tab)
-  expect List
-    .filled_by(16, k => color_at(tab, vec2(826 + F32(k), 495)))
-    .any(color => brightness(color) == 255)
+  expect [F32(759), F32(841)].all(x => brightness(color_at(tab, vec2(x, 491))) == 255)
   tab.click("Stop watching")
   expect tab.count(css(".watched")) == 0
 }

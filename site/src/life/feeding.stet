@@ -1,6 +1,6 @@
 // What a raven does at a carcass: it guards, waits, squabbles or eats.
 import math { tau }
-import shading { Vec2, direction, random, vec2 }
+import shading { Vec2, direction, vec2 }
 import ../rules/census { is_resident }
 import ../rules/feast { Wish }
 import ./carcass { Carcass }
@@ -10,14 +10,14 @@ import ./raven { Raven }
 import ./recruiting
 import ./roost { Perch }
 
-const seconds_per_portion: F32 = 2.6
+const seconds_per_portion: F32 = 2.2
 
 // Returns true once the bird is near enough to count as being at the carcass.
 pub fn approach(edit raven: Raven, carcass: Carcass, seconds: F32) -> Bool {
   place = place_for(raven, carcass)
   is_inland = raven.body.at.y < coast.cliff_top(raven.body.at.x)
   if is_inland and (place.x - raven.body.at.x).abs() > 110 {
-    // A youngster keeps off the residents' cliffs until it's nearly there.
+    // It keeps over the snow until it's nearly there.
     raven.body.cruise_toward(vec2(place.x, 500), seconds)
   } else {
     raven.body.settle_on(Perch { at: place }, seconds)
@@ -31,10 +31,13 @@ pub fn attend(edit raven: Raven, edit carcass: Carcass, seconds: F32) -> Bool {
   is_standing = raven.body.settle_on(Perch { at: place_for(raven, carcass) }, seconds)
   if is_standing { stand(edit raven, carcass) }
 
-  raven.effort += seconds
-  if raven.effort > seconds_per_portion {
-    raven.effort = 0
-    if wish_of(raven, carcass) is some(wish) { try_to_feed(edit raven, edit carcass, wish) }
+  // A bird has to be at the meat to get any, but it can be driven off wherever it stands.
+  is_tearing = is_standing and is_at_the_meat(raven, carcass) and not is_charging(raven, carcass)
+  is_pleading = carcass.is_held() and not is_resident(raven.id)
+  if (is_tearing or is_pleading) and wish_of(raven, carcass) is some(wish) {
+    if is_tearing { raven.body.peck(raven.elapsed) }
+    raven.effort += seconds
+    if raven.effort > seconds_per_portion { try_to_feed(edit raven, edit carcass, wish) }
   }
 
   raven.elapsed > patience(raven, carcass)
@@ -49,8 +52,13 @@ fn wish_of(raven: Raven, carcass: Carcass) -> Wish? {
 }
 
 fn try_to_feed(edit raven: Raven, edit carcass: Carcass, wish: Wish) {
+  raven.effort = 0
   match carcass.feast.try_to_feed(raven.id, wish, carcass.company()) {
-    :served => if wish is :hide(spot) { raven.begin(:hiding(spot)) } else { raven.swallow() }
+    :served if wish is :hide(spot) => {
+      raven.shuffles += 1
+      raven.begin(:hiding(spot))
+    }
+    :served => raven.swallow()
     :kept_off => {
       raven.wariness = 22
       carcass.feast.set_recruiting(raven.id, recruiting.is_worth_sharing(raven, carcass))
@@ -61,14 +69,13 @@ fn try_to_feed(edit raven: Raven, edit carcass: Carcass, wish: Wish) {
 
 fn stand(edit raven: Raven, carcass: Carcass) {
   raven.body.face(carcass.at)
-  if is_at_the_meat(raven, carcass) and raven.wants_more() { raven.body.peck(raven.elapsed) }
 
   // A youngster flutters off to a new place when a guard comes at it, and so does any bird that has
   // been in one place for long.
   is_charged = not is_resident(raven.id)
     and carcass.is_held()
     and carcass.guards.any(guard => raven.body.distance_to(guard) < 14)
-  if is_charged or raven.elapsed > raven.moved_at + 3 + raven.quirk(3) * 3 {
+  if is_charged or raven.elapsed > raven.moved_at + 6 + raven.quirk(3) * 6 {
     (raven.shuffles, raven.moved_at) = (raven.shuffles + 1, raven.elapsed)
   }
 }
@@ -81,11 +88,11 @@ fn patience(raven: Raven, carcass: Carcass) -> F32 {
 // The owners keep the meat until they're overwhelmed, and the youngsters have it after that.
 fn is_at_the_meat(raven: Raven, carcass: Carcass) -> Bool {
   if is_resident(raven.id) { return not carcass.is_overrun() or raven.is_hungry() }
-  not carcass.is_held() and raven.wants_more()
+  not carcass.is_held() and wish_of(raven, carcass) is not none
 }
 
 fn place_for(raven: Raven, carcass: Carcass) -> Vec2 {
-  if is_resident(raven.id) and carcass.is_held() and is_in_a_temper(raven) {
+  if is_charging(raven, carcass) {
     if carcass.intruders.min_by(at => raven.body.distance_to(at)) is some(target) { return target }
   }
 
@@ -102,4 +109,7 @@ fn place_for(raven: Raven, carcass: Carcass) -> Vec2 {
 }
 
 // The two of a pair take turns to charge.
-fn is_in_a_temper(raven: Raven) -> Bool { (raven.elapsed * 1.3 + F32(raven.id % 2) * 3).sin() > 0 }
+fn is_charging(raven: Raven, carcass: Carcass) -> Bool {
+  is_its_turn = (raven.elapsed * 1.3 + F32(raven.id % 2) * 3).sin() > 0
+  is_resident(raven.id) and is_its_turn and carcass.is_held() and not carcass.intruders.is_empty()
+}

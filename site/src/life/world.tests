@@ -121,6 +121,7 @@ test "the page opens on two recruiters' crowds, setting out for different carcas
 test "the journal tells a seal's story in order" {
   var world = World.new(1), story = List<Text>()
   world.strand(:seal, 300)
+  world.strand(:whale, 1400)  // With this on the shore, the tide brings no fog into the story.
   for _ in 0..130 {
     world.advance(1)
     for note in world.journal.notes {
@@ -131,8 +132,8 @@ test "the journal tells a seal's story in order" {
   expect story == [
     "The seal washes up at West Stack.",
     "The West Stack pair claims the seal.",
-    "Stormbeak is driven off the seal. It will bring others.",
-    "Stormbeak wheels over the roost, calling for help with the seal.",
+    "Inkbeak is driven off the seal. It will bring others.",
+    "Sootcap wheels over the roost, calling for help with the seal.",
     "Hopeful birds stream out behind those who know the seal.",
     "A crowd overwhelms the West Stack pair at the seal.",
     "The seal is picked clean.",

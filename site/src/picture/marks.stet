@@ -47,8 +47,14 @@ pub fn caches(world: World, light: Light) -> List<Mark> {
     for cache in carcass.feast.food.caches {
       if world.ravens[cache.owner].errand == :hiding(cache.spot) { continue }
       at = hoarding.place_of(cache.spot)
-      scuff = (light.on(rgb(0.7, 0.7, 0.8), 0)).with_alpha(0.55)
-      marks.push(Mark { from: at - vec2(1.8, 0), to: at + vec2(1.8, 0), radius: 1.9, color: scuff })
+      scuff = (light.on(rgb(0.7, 0.7, 0.8), 0)).with_alpha(0.3)
+      marks.push(Mark {
+        from: at + vec2(-1.6, 0.7),
+        to: at + vec2(1.6, 0.7),
+        radius: 1.1,
+        color: scuff,
+      })
+
       marks.push(dot(at, 1.2, light.on(meat, 0.8).opaque()))
     }
   }

@@ -59,7 +59,7 @@ fn Remains.ground(self, at: Vec2, light: Light) -> Rgba {
   )
   foam = smoothstep(0.5, 0.62, blotches - abs(outward - 0.8) * 0.9 + 0.15)
   ashore = over(
-    light.on(rgb(0.5, 0.1, 0.09), 0.5).opaque() * (stain * 0.7),
+    light.on(rgb(0.45, 0.05, 0.05), 0.5).opaque() * (stain * 0.7),
     (light.on(snow, 0) * 0.45).opaque() * (shadow * (1 - @taken) * 0.7),
   )
   ashore.mix(light.on(snow, 0.6).opaque() * (foam * 0.8), @afloat)
@@ -68,7 +68,7 @@ fn Remains.ground(self, at: Vec2, light: Light) -> Rgba {
 // The birds open the flank and work outward, taking first the skin and then the meat under it.
 fn Remains.animal(self, at: Vec2, light: Light) -> Rgba {
   from_wound = ((at - vec2(0.15, 0)) * vec2(0.7, 0.9)).length() + rough(at * 7) * 0.26 - 0.06
-  (skin_edge, meat_edge) = (@taken.pow(0.7) * 1.15 - from_wound, @taken * 2.3 - 1.2 - from_wound)
+  skin_edge = @taken.pow(0.7) * 1.15 - from_wound
   (trunk, flipper) = (@anatomy.distance_to_trunk(at), @anatomy.distance_to_flipper(at))
   roundness = saturate(0.75 - at.y / @anatomy.chest * 0.45) + smoothstep(0, -0.08, trunk) * 0.2
   meat = rgb(0.2, 0.012, 0.016).mix(rgb(0.6, 0.08, 0.07), noise(at * vec2(16, 40)))
@@ -78,13 +78,21 @@ fn Remains.animal(self, at: Vec2, light: Light) -> Rgba {
 
   var color = transparent
   color = @paint(color, @anatomy.back, max(@anatomy.distance_to_fins(at), skin_edge), light)
-  color = @paint(color, meat * roundness, max(trunk + 0.015, meat_edge), light)
+  color = @paint(color, meat * roundness, @distance_to_meat(at, trunk), light)
   color = @paint(color, ivory * 0.2, max(bones - 0.008, 0.12 - skin_edge), light)
   color = @paint(color, ivory, max(bones, 0.12 - skin_edge), light)
   color = @paint(color, skin, max(trunk, skin_edge), light)
   color =
     @paint(color, @anatomy.back.mix(@anatomy.belly, 0.12), max(flipper, skin_edge - 0.2), light)
   @paint(color, ivory, @anatomy.distance_to_tusks(at), light)
+}
+
+// The meat shrinks in rags toward the middle of the ribs, and some shows until the last portion
+// goes.
+fn Remains.distance_to_meat(self, at: Vec2, trunk: F32) -> F32 {
+  if @taken >= 1 { return 1 }
+  stripped = smoothstep(0.25, 1.1, @taken)
+  trunk + 0.015 + stripped * @anatomy.chest * (0.35 + noise(at * 9) * 0.9)
 }
 
 fn Remains.paint(self, below: Rgba, color: Rgb, distance: F32, light: Light) -> Rgba {

@@ -32,7 +32,7 @@ pub fn draw(canvas: HTMLCanvasElement, view: Camera2d, world: World, watched: Ra
     draw_birds(edit pass, world, light)
     draw_fog(edit pass, world.habitat.fog, light)
     draw_marks(edit pass, weather.snowflakes(view, light), light)
-    draw_marks(edit pass, signs.over_the_birds(world, watched), light)
+    draw_marks(edit pass, signs.over_the_birds(world, watched, view), light)
   })
 }
 

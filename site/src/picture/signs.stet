@@ -1,5 +1,5 @@
 // Signs of what the birds know, in the color of the carcass that it's about.
-import shading { Rgb, fract, rgb, srgb, vec2, white }
+import shading { Camera2d, Rgb, fract, rgb, srgb, vec2, white }
 import ../life/coast
 import ../life/raven { Raven, wake_points }
 import ../life/shore { Shore }
@@ -55,11 +55,13 @@ fn add_wake(edit signs: List<Mark>, raven: Raven, color: Rgb) {
 }
 
 // A bead over a bird for each carcass that it knows of, and the calls of the recruiters.
-pub fn over_the_birds(world: World, watched: RavenId?) -> List<Mark> {
+pub fn over_the_birds(world: World, watched: RavenId?, view: Camera2d) -> List<Mark> {
+  // Beads grow less than the birds do as the camera zooms in, so that they don't hide them.
+  bead_radius = (view.size.x / coast.width).sqrt() * 2.1
   var signs = List<Mark>()
   if watched is some(id) { add_spotlight(edit signs, world.ravens[id], world) }
   for raven in world.ravens {
-    add_beads(edit signs, raven, world.habitat.shore)
+    add_beads(edit signs, raven, world.habitat.shore, bead_radius)
     if raven.errand is :displaying(id) and color_of(id, world.habitat.shore) is some(color) {
       spread = fract(raven.elapsed * 0.8)
       signs.push(
@@ -72,14 +74,14 @@ pub fn over_the_birds(world: World, watched: RavenId?) -> List<Mark> {
 }
 
 // There's no need to mark a bird that's standing at the very carcass.
-fn add_beads(edit signs: List<Mark>, raven: Raven, shore: Shore) {
+fn add_beads(edit signs: List<Mark>, raven: Raven, shore: Shore, radius: F32) {
   var at = raven.body.in_picture() - vec2(0, coast.scale_at(raven.body.at.y) * 15.5)
   for id, carcass in shore.carcasses {
     if not carcass.has_meat() or not carcass.feast.knowledge.has(raven.id) { continue }
     if raven.errand == :attending(id) { continue }
-    signs.push(dot(at, 2.7, white.with_alpha(0.45)))
-    signs.push(dot(at, 2, srgb(carcass.tint.hex).opaque()))
-    at.x += 4.6
+    signs.push(dot(at, radius * 1.3, white.with_alpha(0.45)))
+    signs.push(dot(at, radius, srgb(carcass.tint.hex).opaque()))
+    at.x += radius * 2.3
   }
 }
 
