@@ -1,5 +1,6 @@
 // What a raven notices. Nothing else tells a bird of a carcass.
 import ../rules/census { RavenId }
+import ../rules/feast { Feast }
 import ./carcass { Carcass }
 import ./fog { Fog }
 import ./habitat { Habitat }
@@ -10,6 +11,14 @@ const bird_seen_from: F32 = 440
 
 // Returns true if the bird has just learned of a carcass.
 pub fn look_around(raven: Raven, edit habitat: Habitat) -> Bool {
+  // A bird only sees for itself, and only a carcass that was just found to be in its sight.
+  claim before Feast.see(_, seer) { seer == raven.id and last is_in_sight returned true }
+
+  // It only learns from the bird that it's following.
+  claim before Feast.follow(_, learner, leader) {
+    learner == raven.id and raven.errand == :following(leader)
+  }
+
   if raven.errand is :roosting { return false }
 
   var has_news = false

@@ -45,6 +45,10 @@ pub fn Feast.new(portions: Size, quorum: Quorum) -> Feast {
 
 pub fn Feast.see(edit self, raven: RavenId) {
   claim @knowledge.has(raven)
+  claim every other in 0..raven_count {
+    other == raven or @knowledge.has(other) == (old @knowledge).has(other)
+  }
+
   claim identical(self, Feast { ..old self, knowledge: @knowledge })
 
   @knowledge.see(raven)
@@ -52,6 +56,10 @@ pub fn Feast.see(edit self, raven: RavenId) {
 
 pub fn Feast.follow(edit self, raven: RavenId, leader: RavenId) {
   claim @knowledge.has(raven) == (old @knowledge.has(raven) or old @knowledge.has(leader))
+  claim every other in 0..raven_count {
+    other == raven or @knowledge.has(other) == (old @knowledge).has(other)
+  }
+
   claim identical(self, Feast { ..old self, knowledge: @knowledge })
 
   @knowledge.follow(raven, leader)
@@ -71,7 +79,8 @@ pub fn Feast.try_to_feed(edit self, raven: RavenId, wish: Wish, company: Company
   claim (result is :kept_off) == (is_in_reach and is_barred)
   claim @food.remaining == old @food.remaining - (if result is :served { 1 } else { 0 })
   claim @food.eaten == old @food.eaten + (if result is :served and wish is :eat { 1 } else { 0 })
-  claim @food.whole == old @food.whole and identical(@knowledge, old @knowledge)
+  claim @food.whole == old @food.whole and @quorum == old @quorum
+  claim identical(@knowledge, old @knowledge)
   claim if result is :found_nothing { identical(self, old self) }
   claim if result is not :found_nothing {
     (@receptions[raven] is :kept_off) == (result is :kept_off)
