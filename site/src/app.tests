@@ -1,46 +1,15 @@
-import shading { Vec2, vec2 }
-import test_tabs { BrowserTab, TestColor, css, open_blank_tab, open_tab, role, wait }
+import shading { fract, vec2 }
+import test_tabs { css, open_tab, role, wait }
 import ./life/hoarding
 import ./life/names
-import ./life/raven { Raven }
-import ./life/world { World }
 import ./picture/trees
 import ./life/coast
+import ./viewing {
+  bead_of, brightness, color_at, count_dark, is_black_at, is_orange, is_red, let_pass, look,
+  open_coast, tap, world_after,
+}
 
 with test_tabs
-
-// The window has a pixel for each of the world's units. The GPU is simulated and slow, so nothing
-// is drawn until a test looks.
-fn open_coast() -> BrowserTab {
-  tab = open_blank_tab()
-  tab.add_gpu()
-  tab.resize(1600, 1000)
-  tab.set_frame_rate(4)
-  tab.set_gpu_drawing(false)
-  tab.visit("/")
-  wait(250ms)
-  tab
-}
-
-// Even an empty frame takes a while in a large window.
-fn let_pass(tab: BrowserTab, time: Duration) {
-  tab.resize(160, 100)
-  wait(time - 250ms)
-  tab.resize(1600, 1000)
-  wait(250ms)
-}
-
-fn look(tab: BrowserTab) {
-  tab.set_gpu_drawing(true)
-  wait(250ms)
-  tab.set_gpu_drawing(false)
-}
-
-fn color_at(tab: BrowserTab, at: Vec2) -> TestColor {
-  tab.color_at(css("canvas"), F64(at.x), F64(at.y))
-}
-
-fn brightness(color: TestColor) -> Int { (color.r + color.g + color.b) / 3 }
 
 test "the picture has a sky, snow, cliffs, a beach, the sea and trees, and grows dark at night" {
   set_time_limit(10m)
@@ -72,24 +41,6 @@ test "a browser without WebGPU is told so" {
   expect tab.is_visible("This page needs WebGPU.")
 }
 
-// The page's world after this many frames. The simulation is the same everywhere, so a test can
-// work out where each thing should be.
-fn world_after(frames: Int) -> World {
-  var world = World.at_opening()
-  for _ in 0..frames { world.advance(0.25) }
-  world
-}
-
-fn is_black_at(tab: BrowserTab, raven: Raven) -> Bool {
-  breast = coast.scale_at(raven.body.at.y) * (if raven.body.is_flying { 4.4 } else { 5.2 })
-  brightness(color_at(tab, raven.body.in_picture() - vec2(0, breast))) < 60
-}
-
-// Whether a pixel has the first carcass's tint, which nothing in the landscape does.
-fn is_orange(color: TestColor) -> Bool { color.r > 220 and color.r > color.b + 90 }
-
-fn is_red(color: TestColor) -> Bool { color.r > color.g + 40 and color.r > color.b + 40 }
-
 test "the first screen shows birds asleep and in flight, and marks the ones that know" {
   set_time_limit(10m)
   tab = open_coast()
@@ -105,10 +56,6 @@ test "the first screen shows birds asleep and in flight, and marks the ones that
   expect followers.count(raven => is_orange(color_at(tab, bead_of(raven)))) <= 1
   expect leaders.any(raven => is_orange(color_at(tab, raven.wake[1] - vec2(0, 3))))
   expect is_orange(color_at(tab, coast.tideline(250) + vec2(109.5, 0)))
-}
-
-fn bead_of(raven: Raven) -> Vec2 {
-  raven.body.in_picture() - vec2(0, coast.scale_at(raven.body.at.y) * 15.5)
 }
 
 test "a crowd gathers at the whale and opens it, and hides meat in the snow" {
@@ -144,12 +91,6 @@ test "the wheel zooms in, and a drag moves the picture" {
   expect sea.b > sea.r + 15 and brightness(sea) < 110
 }
 
-fn tap(tab: BrowserTab, at: Vec2) {
-  tab.point_at(css("canvas"), F64(at.x), F64(at.y))
-  tab.pointer_down()
-  tab.pointer_up()
-}
-
 test "a tap strands the chosen animal on the beach below it, until the shore is full" {
   set_time_limit(10m)
   tab = open_coast()
@@ -179,13 +120,6 @@ test "a drag draws fog over the cliffs, and the wind clears it" {
   look(tab)
   expect count_dark(tab, vec2(900, 605)) == 0
   expect count_dark(tab, vec2(700, 575)) > 5 and count_dark(tab, vec2(40, 620)) > 5
-}
-
-// How many of ten points in a row are as dark as bare rock.
-fn count_dark(tab: BrowserTab, start: Vec2) -> Int {
-  List
-    .filled_by(10, k => color_at(tab, start + vec2(F32(k) * 4, 0)))
-    .count(color => brightness(color) < 130)
 }
 
 test "the cards give each carcass's figures, and one takes the camera to it" {
@@ -277,4 +211,30 @@ test "the controls fit on a phone" {
   }
 
   expect not tab.bounding_box(css(".notes")).overlaps(tab.bounding_box(css(".masthead")))
+}
+
+test "recruiters call over the roost at dusk while the pairs sleep, and a walrus ends as bones" {
+  set_time_limit(10m)
+  tab = open_coast()
+  tab.click("Hurry")
+  let_pass(tab, 14s)
+  look(tab)
+  var world = world_after(1)
+  for _ in 0..57 { world.advance(1) }
+  expect world.ravens[..8].count(raven => raven.errand is :roosting and is_black_at(tab, raven))
+    >= 6
+  callers = world.ravens.filter(raven => raven.errand == :displaying(2))
+  expect callers.any(caller => {
+    call_radius = 7 + fract(caller.elapsed * 0.8) * 30
+    color = color_at(tab, caller.body.in_picture() - vec2(0, call_radius))
+    color.r > color.g + 20 and color.b > color.g + 70  // The walrus's tint is violet.
+  })
+
+  let_pass(tab, 13s)
+  look(tab)
+  expect tab.texts(css(".state"))[1] == "Picked clean"
+  spine = List.filled_by(10, k => color_at(tab, coast.tideline(1290) + vec2(F32(k) * 2 - 14, -12)))
+  expect spine.count(
+    color => color.r > color.b + 20 and not is_red(color) and brightness(color) > 150
+  ) >= 6
 }

@@ -13,7 +13,7 @@ pub fn dot(at: Vec2, radius: F32, color: Rgba) -> Mark {
 }
 
 pub fn ring(at: Vec2, radii: Vec2, color: Rgba) -> Mark {
-  Mark { from: at - radii, to: at + radii, radius: 0.7, color, is_ring: true }
+  Mark { from: at - radii, to: at + radii, radius: 0.9, color, is_ring: true }
 }
 
 pub fn Mark.quad(self, light: Light) -> Quad {

@@ -1,0 +1,74 @@
+// Helpers with which the page's tests open the coast and look at its picture.
+import shading { Vec2, vec2 }
+import test_tabs { BrowserTab, TestColor, css, open_blank_tab, wait }
+import ./life/coast
+import ./life/raven { Raven }
+import ./life/world { World }
+
+// The window has a pixel for each of the world's units. The GPU is simulated and slow, so nothing
+// is drawn until a test looks.
+pub fn open_coast() -> BrowserTab {
+  tab = open_blank_tab()
+  tab.add_gpu()
+  tab.resize(1600, 1000)
+  tab.set_frame_rate(4)
+  tab.set_gpu_drawing(false)
+  tab.visit("/")
+  wait(250ms)
+  tab
+}
+
+// Even an empty frame takes a while in a large window.
+pub fn let_pass(tab: BrowserTab, time: Duration) {
+  tab.resize(160, 100)
+  wait(time - 250ms)
+  tab.resize(1600, 1000)
+  wait(250ms)
+}
+
+pub fn look(tab: BrowserTab) {
+  tab.set_gpu_drawing(true)
+  wait(250ms)
+  tab.set_gpu_drawing(false)
+}
+
+pub fn color_at(tab: BrowserTab, at: Vec2) -> TestColor {
+  tab.color_at(css("canvas"), F64(at.x), F64(at.y))
+}
+
+pub fn brightness(color: TestColor) -> Int { (color.r + color.g + color.b) / 3 }
+
+// The page's world after this many frames. The simulation is the same everywhere, so a test can
+// work out where each thing should be.
+pub fn world_after(frames: Int) -> World {
+  var world = World.at_opening()
+  for _ in 0..frames { world.advance(0.25) }
+  world
+}
+
+pub fn is_black_at(tab: BrowserTab, raven: Raven) -> Bool {
+  breast = coast.scale_at(raven.body.at.y) * (if raven.body.is_flying { 4.4 } else { 5.2 })
+  brightness(color_at(tab, raven.body.in_picture() - vec2(0, breast))) < 60
+}
+
+// Whether a pixel has the first carcass's tint, which nothing in the landscape does.
+pub fn is_orange(color: TestColor) -> Bool { color.r > 220 and color.r > color.b + 90 }
+
+pub fn is_red(color: TestColor) -> Bool { color.r > color.g + 40 and color.r > color.b + 40 }
+
+pub fn bead_of(raven: Raven) -> Vec2 {
+  raven.body.in_picture() - vec2(0, coast.scale_at(raven.body.at.y) * 15.5)
+}
+
+pub fn tap(tab: BrowserTab, at: Vec2) {
+  tab.point_at(css("canvas"), F64(at.x), F64(at.y))
+  tab.pointer_down()
+  tab.pointer_up()
+}
+
+// How many of ten points in a row are as dark as bare rock.
+pub fn count_dark(tab: BrowserTab, start: Vec2) -> Int {
+  List
+    .filled_by(10, k => color_at(tab, start + vec2(F32(k) * 4, 0)))
+    .count(color => brightness(color) < 130)
+}
