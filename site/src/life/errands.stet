@@ -52,7 +52,7 @@ fn is_done(edit raven: Raven, edit habitat: Habitat, seconds: F32) -> Bool {
     :homing => go_home(edit raven, habitat, seconds)
     :displaying(_) | :wheeling => {
       recruiting.wheel(edit raven, seconds)
-      habitat.day.hour > recruiting.display_ends + raven.quirk(1) * 2
+      habitat.day.hour > recruiting.display_ends + raven.quirk(:lateness) * 2
     }
   }
 }
@@ -70,12 +70,12 @@ fn go_home(edit raven: Raven, habitat: Habitat, seconds: F32) -> Bool {
 
 fn rest(edit raven: Raven, perch: Perch, seconds: F32) -> Bool {
   if raven.body.settle_on(perch, seconds) { raven.body.peck(raven.elapsed * 0.3) }
-  raven.elapsed > 11 + raven.quirk(0) * 12
+  raven.elapsed > 11 + raven.quirk(:restlessness) * 12
 }
 
 // The youngsters don't all give up the day at once, and the residents outstay them.
 fn is_bedtime(raven: Raven, habitat: Habitat) -> Bool {
-  delay = if is_resident(raven.id) { 8 } else { raven.quirk(1) * 4 }
+  delay = if is_resident(raven.id) { 8 } else { raven.quirk(:lateness) * 4 }
   habitat.day.hour > day.homing_time + delay
 }
 

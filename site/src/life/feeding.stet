@@ -47,7 +47,7 @@ pub fn attend(edit raven: Raven, edit carcass: Carcass, seconds: F32) -> Bool {
 fn wish_of(raven: Raven, carcass: Carcass) -> Wish? {
   if raven.wants_more() { return :eat }
   is_needed = is_resident(raven.id) and carcass.guards.size < 2
-  if is_needed or raven.whim(4) > 0.4 { return none }
+  if is_needed or raven.whim(:thrift) > 0.4 { return none }
   :hide(try hoarding.choose_spot(raven, carcass))
 }
 
@@ -75,14 +75,18 @@ fn stand(edit raven: Raven, carcass: Carcass) {
   is_charged = not is_resident(raven.id)
     and carcass.is_held()
     and carcass.guards.any(guard => raven.body.distance_to(guard) < 14)
-  if is_charged or raven.elapsed > raven.moved_at + 6 + raven.quirk(3) * 6 {
+  if is_charged or raven.elapsed > raven.moved_at + 6 + raven.quirk(:composure) * 6 {
     (raven.shuffles, raven.moved_at) = (raven.shuffles + 1, raven.elapsed)
   }
 }
 
 fn patience(raven: Raven, carcass: Carcass) -> F32 {
   if is_resident(raven.id) { return 17 + F32(raven.id % 2) * 11 }
-  if carcass.is_held() { 7 + raven.quirk(4) * 3 } else { 11 + raven.quirk(4).powi(2) * 28 }
+  if carcass.is_held() {
+    7 + raven.quirk(:patience) * 3
+  } else {
+    11 + raven.quirk(:patience).powi(2) * 28
+  }
 }
 
 // The owners keep the meat until they're overwhelmed, and the youngsters have it after that.
@@ -96,7 +100,7 @@ fn place_for(raven: Raven, carcass: Carcass) -> Vec2 {
     if carcass.intruders.min_by(at => raven.body.distance_to(at)) is some(target) { return target }
   }
 
-  (around, spread) = (direction(raven.whim(0) * tau), raven.whim(1))
+  (around, spread) = (direction(raven.whim(:bearing) * tau), raven.whim(:distance))
   half = carcass.species.length / 2
   if is_at_the_meat(raven, carcass) {
     return carcass.at

@@ -26,8 +26,9 @@ pub fn follow(edit raven: Raven, leader: RavenId, edit habitat: Habitat, seconds
 // Each keeps its own lane and its own distance behind the leader, which strings a crowd out.
 fn keep_in_line(edit raven: Raven, leader: Glimpse, seconds: F32) {
   distance = raven.body.distance_to(leader.at)
-  lag = if leader.has_arrived { 0 } else { 20 + raven.quirk(10) * 210 }
-  lane = vec2(raven.quirk(5) - 0.5, raven.quirk(6) - 0.5) * min(distance * 0.5, 30)
+  lag = if leader.has_arrived { 0 } else { 20 + raven.quirk(:lag) * 210 }
+  lane =
+    vec2(raven.quirk(:lane_across) - 0.5, raven.quirk(:lane_along) - 0.5) * min(distance * 0.5, 30)
   haste = (1 + (distance - lag) / 200).clamp(0.65, 1.25)
   raven.body.cruise_toward(leader.at + lane, seconds, haste: haste)
 }

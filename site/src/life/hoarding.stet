@@ -20,8 +20,8 @@ pub fn choose_spot(raven: Raven, carcass: Carcass) -> Spot? {
     return none
   }
 
-  x = (carcass.at.x + (raven.whim(2) - 0.5) * 420).clamp(10, coast.width - 10)
-  y = coast.cliff_top(x) - 12 - raven.whim(3) * 75
+  x = (carcass.at.x + (raven.whim(:cache_across) - 0.5) * 420).clamp(10, coast.width - 10)
+  y = coast.cliff_top(x) - 12 - raven.whim(:cache_inland) * 75
   Spot { x: x.to_int_clamped(), y: y.to_int_clamped() }
 }
 

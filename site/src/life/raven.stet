@@ -1,5 +1,5 @@
 // One raven, and what it's busy with.
-import shading { Vec2, vec2 }
+import shading { Vec2, random, vec2 }
 import ../rules/census { RavenId, is_resident, resident_count }
 import ../rules/food { Spot }
 import ./body { Body }
@@ -75,7 +75,7 @@ pub fn Raven.glimpse(self) -> Glimpse {
 
 pub fn Raven.age(edit self, seconds: F32) {
   @elapsed += seconds
-  @hunger = min(@hunger + seconds / (34 + @quirk(9) * 36), 1)
+  @hunger = min(@hunger + seconds / (34 + @quirk(:stamina) * 36), 1)
   @wariness = max(@wariness - seconds, 0)
 }
 
@@ -86,8 +86,24 @@ pub fn Raven.wants_more(self) -> Bool { @hunger > 0.3 }
 
 pub fn Raven.swallow(edit self) { (@hunger, @wariness) = (max(@hunger - 0.36, 0), 0) }
 
-// A number from 0.0 to 1.0 that never changes for this bird, and differs for each `trait_number`.
-pub fn Raven.quirk(self, trait_number: Int) -> F32 { shading.random(@id * 16 + trait_number) }
+// The ways in which one bird differs from another all its life.
+pub type Quirk =
+  | restlessness
+  | lateness
+  | size
+  | composure
+  | patience
+  | lane_across
+  | lane_along
+  | greed
+  | charm
+  | stamina
+  | lag
 
-// The same, but it changes each time that the bird shuffles.
-pub fn Raven.whim(self, number: Int) -> F32 { @quirk((@shuffles + 1) * 4096 + number) }
+// The small choices that it makes afresh each time that it shuffles.
+pub type Whim = bearing | distance | cache_across | cache_inland | thrift
+
+// These two give a number from 0.0 to 1.0.
+pub fn Raven.quirk(self, quirk: Quirk) -> F32 { random(@id * 16 + Int(quirk)) }
+
+pub fn Raven.whim(self, whim: Whim) -> F32 { random(@id * 16 + (@shuffles + 1) * 4096 + Int(whim)) }

@@ -16,7 +16,7 @@ const recruits_per_second: F32 = 6
 // A finder that's been kept off weighs the carcass against the crowd that it would have to share it
 // with. Some birds are more grudging than others.
 pub fn is_worth_sharing(raven: Raven, carcass: Carcass) -> Bool {
-  F32(carcass.feast.food.remaining) >= F32(carcass.feast.quorum) * (1.5 + raven.quirk(7) * 6)
+  F32(carcass.feast.food.remaining) >= F32(carcass.feast.quorum) * (1.5 + raven.quirk(:greed) * 6)
 }
 
 // The carcass that this bird wants help with.
@@ -32,11 +32,16 @@ pub fn secret_of(raven: RavenId, shore: Shore) -> Int? {
 // Recruiters and the birds they've won over wheel above the trees, the recruiters highest.
 pub fn wheel(edit raven: Raven, seconds: F32) {
   is_leading = raven.errand is :displaying(_)
-  radius = if is_leading { 55 + raven.quirk(5) * 30 } else { 70 + raven.quirk(5) * 110 }
+  radius = if is_leading {
+    55 + raven.quirk(:lane_across) * 30
+  } else {
+    70 + raven.quirk(:lane_across) * 110
+  }
+
   squash = vec2(1, 0.32)
   outward = ((raven.body.at - coast.roost) / squash).normalize_or_zero()
   ahead = coast.roost + outward.rotate(direction(0.7)) * squash * radius
-  height = if is_leading { 185 } else { 75 + radius * 0.25 + raven.quirk(6) * 55 }
+  height = if is_leading { 185 } else { 75 + radius * 0.25 + raven.quirk(:lane_along) * 55 }
   raven.body.fly_toward(Perch { at: ahead, height }, 64, seconds)
 }
 
@@ -44,7 +49,7 @@ pub fn win_followers(edit ravens: List<Raven>, edit habitat: Habitat, seconds: F
   for leader in resident_count..raven_count {
     :displaying(id) = ravens[leader].errand else continue
     if habitat.roll() > recruits_per_second * seconds { continue }
-    wanted = 13 + (ravens[leader].quirk(8) * 12).to_int_clamped(0, 12)
+    wanted = 13 + (ravens[leader].quirk(:charm) * 12).to_int_clamped(0, 12)
     if ravens.count(raven => raven.plan == :follow(leader)) >= wanted { continue }
     edit listener = ravens[habitat.rng.between(resident_count, raven_count - 1)]
     if will_listen(listener, id, habitat.shore) {

@@ -13,7 +13,7 @@ pub data Bird { body: Body, size: F32, has_meat: Bool }
 
 pub fn Bird.of(raven: Raven) -> Bird {
   size = coast.scale_at(raven.body.at.y)
-    * (if is_resident(raven.id) { 15 } else { 11.5 + raven.quirk(2) * 1.5 })
+    * (if is_resident(raven.id) { 15 } else { 11.5 + raven.quirk(:size) * 1.5 })
   Bird {
     body: raven.body,
     size: if raven.body.is_flying { size } else { size * 1.2 },
