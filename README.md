@@ -25,7 +25,7 @@ Each carcass keeps its books in site/src/rules, and other code can only change t
 
 **Only tested:**
 - That the birds tell the books the truth: the distances and fog in the sight check, the count of guards and youngsters at a carcass, that only a bird marked as recruiting calls over the roost, and that a carcass isn't dropped until its last hidden portion is eaten. life/audit.tests checks these at every step of twenty days, while a viewer strands things and draws fog at random.
-- That a whale becomes common knowledge, that fog keeps a secret and breaks up a stream, and that nobody recruits to a fish. These are tried for chosen seeds.
+- That a whale becomes common knowledge, that fog keeps a secret and breaks up a stream, and that nobody recruits to a fish. These are tried for some seeds.
 - The picture and the page's text. app.tests reads pixels where the birds, their marks, the carcasses, caches, fog and scenery should be, on a GPU that's drawn in software. The aurora, ice floes, shadows and snowflakes have only been looked at, and nothing has been run on a real GPU.
 
 ## Where the brief is silent
