@@ -19,7 +19,7 @@ Each carcass keeps its books in site/src/rules, and other code can only change t
 **Proved,** of those books:
 - The portions eaten, hidden and remaining always add up to the original carcass. So do the three figures that are worked out for its card.
 - A raven that knows a carcass is on record as having seen it, or as having followed a bird that knew it. Every chain of followers ends at a bird that saw it, and recording one bird tells no other.
-- The birds' senses record a sighting only after the sight check has passed, and a following only of the bird that's being followed.
+- The birds' senses record a sighting only after the sight check has passed, and a following only of the bird that's being followed. The prover takes the page's runtime on trust for this one.
 - A raven is marked as recruiting only while its latest try at the meat was turned away.
 - A try gets one portion exactly when the raven knows the carcass, meat is left, and the raven isn't barred. A youngster is barred when there's a guard and the crowd is too small, and a crowd of one is always too small.
 
