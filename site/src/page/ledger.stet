@@ -31,6 +31,8 @@ pub fn entries(shore: Shore) -> List<Entry> {
 fn Entry.of(carcass: Carcass) -> Entry {
   claim result.eaten + result.hidden + result.remaining == result.whole
   claim result.whole == carcass.feast.food.whole
+  claim result.remaining == carcass.feast.food.remaining
+  claim result.eaten == carcass.feast.food.eaten
 
   food = carcass.feast.food
   sources = carcass.feast.knowledge.sources[resident_count..]

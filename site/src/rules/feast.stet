@@ -32,6 +32,7 @@ pub type Feast {
 
 pub fn Feast.new(portions: Size, quorum: Quorum) -> Feast {
   claim result.food.whole == portions and result.food.remaining == portions
+  claim result.quorum == quorum
   claim every raven in 0..raven_count { not result.knowledge.has(raven) }
 
   Feast {
@@ -45,6 +46,7 @@ pub fn Feast.new(portions: Size, quorum: Quorum) -> Feast {
 
 pub fn Feast.see(edit self, raven: RavenId) {
   claim @knowledge.has(raven)
+  claim if not old @knowledge.has(raven) { @knowledge.sources[raven] is :saw }
   claim every other in 0..raven_count {
     other == raven or @knowledge.has(other) == (old @knowledge).has(other)
   }
@@ -56,6 +58,10 @@ pub fn Feast.see(edit self, raven: RavenId) {
 
 pub fn Feast.follow(edit self, raven: RavenId, leader: RavenId) {
   claim @knowledge.has(raven) == (old @knowledge.has(raven) or old @knowledge.has(leader))
+  claim if @knowledge.has(raven) and not old @knowledge.has(raven) {
+    @knowledge.sources[raven] is :followed(teacher, _) and teacher == leader
+  }
+
   claim every other in 0..raven_count {
     other == raven or @knowledge.has(other) == (old @knowledge).has(other)
   }
@@ -86,8 +92,29 @@ pub fn Feast.try_to_feed(edit self, raven: RavenId, wish: Wish, company: Company
     (@receptions[raven] is :kept_off) == (result is :kept_off)
   }
 
+  // A portion that's carried off belongs to the bird that took it, and no other cache is touched.
+  claim if result is :served and wish is :hide(spot) {
+    @food.caches.size == old @food.caches.size + 1
+      and @food.caches[..@food.caches.size - 1] == old @food.caches
+      and @food.caches.last() is some(cache)
+      and cache.owner == raven
+      and cache.spot == spot
+  } else {
+    @food.caches == old @food.caches
+  }
+
+  // A meal is a secret unless there were enough youngsters to overwhelm the pair, home or not.
+  claim if result is :served {
+    (@receptions[raven] is :fed_quietly) == (company.youngsters < old @quorum)
+      and (@receptions[raven] is :fed_in_crowd) == (company.youngsters >= old @quorum)
+  }
+
   claim every other in 0..raven_count {
     other == raven or @receptions[other] == (old @receptions)[other]
+  }
+
+  claim every other in 0..raven_count {
+    (other == raven and result is :served) or @is_recruiting[other] == (old @is_recruiting)[other]
   }
 
   // A lone youngster never gets past a guard, and a bird that has just fed gives nothing away.
@@ -96,6 +123,9 @@ pub fn Feast.try_to_feed(edit self, raven: RavenId, wish: Wish, company: Company
   }
 
   claim if result is :served { not @is_recruiting[raven] }
+
+  // A bird that ate alone isn't taken for one of a crowd, which its neighbors would tail at dawn.
+  claim if result is :served and company.youngsters <= 1 { @receptions[raven] is :fed_quietly }
 
   if not @knowledge.has(raven) or @food.remaining == 0 { return :found_nothing }
   if @is_held(company) and not is_resident(raven) {
@@ -115,6 +145,8 @@ pub fn Feast.try_to_feed(edit self, raven: RavenId, wish: Wish, company: Company
 
 pub fn Feast.dig_up(edit self, cache: Cache) -> Bool {
   claim result == (old @food.caches).has(cache)
+  claim if result { is_permutation(old @food.caches, @food.caches + [cache]) }
+  claim if not result { identical(self, old self) }
   claim @food.whole == old @food.whole and @food.remaining == old @food.remaining
   claim identical(self, Feast { ..old self, food: @food })
 
@@ -124,6 +156,10 @@ pub fn Feast.dig_up(edit self, cache: Cache) -> Bool {
 // A raven may wish to recruit at any time, but it only does if its latest try was turned away.
 pub fn Feast.set_recruiting(edit self, raven: RavenId, wishes_to: Bool) {
   claim @is_recruiting[raven] == (wishes_to and @receptions[raven] is :kept_off)
+  claim every other in 0..raven_count {
+    other == raven or @is_recruiting[other] == (old @is_recruiting)[other]
+  }
+
   claim identical(self, Feast { ..old self, is_recruiting: @is_recruiting })
 
   @is_recruiting[raven] = wishes_to and @receptions[raven] is :kept_off

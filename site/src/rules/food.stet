@@ -46,6 +46,8 @@ pub fn Food.dig_up(edit self, cache: Cache) -> Bool {
   claim @eaten == old @eaten + (if result { 1 } else { 0 })
   claim @whole == old @whole and @remaining == old @remaining
   claim every other in old @caches { other == cache or @caches.has(other) }
+  claim if result { is_permutation(old @caches, @caches + [cache]) }
+  claim if not result { identical(self, old self) }
 
   index = @caches.find(cache) else return false
   _ = @caches.remove(index)
