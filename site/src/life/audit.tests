@@ -12,34 +12,65 @@ import ./world { World }
 // How often each kind of event has been checked.
 data Tally { seen: Int = 0, followed: Int = 0, recruited: Int = 0, past_guards: Int = 0 }
 
+// The page steps by a frame's length, or by four times that when it's hurried. `World.advance` cuts
+// anything longer than 0.1 seconds into steps, which world.tests checks.
+type Pace = longest | steady | hurried | uneven
+
+fn step_length(pace: Pace, edit viewer: Rng) -> F32 {
+  match pace {
+    :longest => 0.1
+    :steady => 1.0 / 60.0
+    :hurried => 4.0 / 60.0
+    :uneven => [F32(1.0 / 240.0), 1.0 / 144.0, F32(viewer.float()) * 0.1, 0.1][viewer.below(4)]
+  }
+}
+
 test "every bird learns, feeds and recruits by the rules, whatever the viewer does" {
   set_time_limit(5m)
-  seed = each(1..=4)
+  audit_days(each(1..=4), :longest, 5)
+}
+
+test "the rules hold at the page's own paces, steady, hurried and uneven" {
+  set_time_limit(5m)
+  (seed, pace, days) = each((5, Pace.steady, 3), (6, Pace.hurried, 4), (7, Pace.uneven, 4))
+  audit_days(seed, pace, days)
+}
+
+fn audit_days(seed: Int, pace: Pace, days: Int) {
   var world = World.new(seed), viewer = random.new(seed + 100), tally = Tally {}
-  for step in 0..4000 {
-    if step % 150 == 0 { meddle(edit world, edit viewer) }
-    before = copy world
-    world.advance(0.1)
-    for raven in world.ravens { audit_errand(raven, world) }
-    for id, carcass in world.habitat.shore.carcasses {
-      food = carcass.feast.food
-      expect food.eaten + food.caches.size + food.remaining == carcass.species.portions
-      earlier = before.habitat.shore.carcasses.get(id) else continue
-      audit_knowledge(before, earlier, carcass, edit tally)
-      audit_feeding(before, earlier, carcass, edit tally)
+  var meddles_at = 0.0
+  while world.habitat.day.number <= days {
+    if world.time >= meddles_at {
+      meddle(edit world, edit viewer)
+      meddles_at += 15.0
     }
 
-    // A carcass only leaves the books once all of it has been eaten.
-    for id, earlier in before.habitat.shore.carcasses {
-      expect world.habitat.shore.carcasses.has(id)
-        or earlier.feast.food.eaten == earlier.species.portions
-    }
+    before = copy world
+    world.advance(step_length(pace, edit viewer))
+    audit_step(before, world, edit tally)
   }
 
   expect tally.seen > 10
     and tally.followed > 100
     and tally.recruited > 3
     and tally.past_guards > 100
+}
+
+fn audit_step(before: World, world: World, edit tally: Tally) {
+  for raven in world.ravens { audit_errand(raven, world) }
+  for id, carcass in world.habitat.shore.carcasses {
+    food = carcass.feast.food
+    expect food.eaten + food.caches.size + food.remaining == carcass.species.portions
+    earlier = before.habitat.shore.carcasses.get(id) else continue
+    audit_knowledge(before, earlier, carcass, edit tally)
+    audit_feeding(before, earlier, carcass, edit tally)
+  }
+
+  // A carcass only leaves the books once all of it has been eaten.
+  for id, earlier in before.habitat.shore.carcasses {
+    expect world.habitat.shore.carcasses.has(id)
+      or earlier.feast.food.eaten == earlier.species.portions
+  }
 }
 
 fn meddle(edit world: World, edit viewer: Rng) {

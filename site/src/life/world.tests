@@ -11,6 +11,16 @@ test "the youngsters spread out by day, and are all back on their perches at nig
   expect world.ravens.all(raven => raven.body.distance_to(raven.home.at) < 1)
 }
 
+test "a long frame is taken as equal steps of 0.1 seconds at most, and a paused one as none" {
+  (seconds, steps) = each((F32(0), 0), (F32(0.1), 1), (F32(0.11), 2), (F32(0.25), 3), (F32(1), 10))
+  var at_once = World.at_opening()
+  var by_steps = copy at_once
+  at_once.advance(seconds)
+  for _ in 0..steps { by_steps.step(seconds / F32(steps)) }
+  expect at_once.time == by_steps.time and at_once.ravens == by_steps.ravens
+  expect at_once.habitat.shore == by_steps.habitat.shore
+}
+
 fn only_carcass(world: World) -> read Carcass {
   world.habitat.shore.carcasses.get(1) else panic("the first carcass has gone")
 }
