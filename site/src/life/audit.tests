@@ -4,13 +4,11 @@
 import random { Rng }
 import shading { Vec2, vec2 }
 import ../rules/census { raven_count, resident_count }
+import ./audit/knowing
+import ./audit/step { Step, Tally }
 import ./carcass { Carcass, Species }
-import ./fog
 import ./raven { Raven }
 import ./world { World }
-
-// How often each kind of event has been checked.
-data Tally { seen: Int = 0, followed: Int = 0, recruited: Int = 0, past_guards: Int = 0 }
 
 // The page steps by a frame's length, or by four times that when it's hurried. `World.advance` cuts
 // anything longer than 0.1 seconds into steps, which world.tests checks.
@@ -27,33 +25,44 @@ fn step_length(pace: Pace, edit viewer: Rng) -> F32 {
 
 test "every bird learns, feeds and recruits by the rules, whatever the viewer does" {
   set_time_limit(5m)
-  audit_days(each(1..=4), :longest, 5)
+  expect_a_busy_coast(audit_days(each(1..=4), :longest, 5, meddle))
 }
 
 test "the rules hold at the page's own paces, steady, hurried and uneven" {
   set_time_limit(5m)
   (seed, pace, days) = each((5, Pace.steady, 3), (6, Pace.hurried, 4), (7, Pace.uneven, 4))
-  audit_days(seed, pace, days)
+  expect_a_busy_coast(audit_days(seed, pace, days, meddle))
 }
 
-fn audit_days(seed: Int, pace: Pace, days: Int) {
+test "the rules hold when the viewer aims fog at the carcasses and the streams" {
+  set_time_limit(5m)
+  (seed, pace) = each((8, Pace.longest), (9, Pace.hurried), (10, Pace.uneven))
+  tally = audit_days(seed, pace, 5, aim_fog)
+  expect tally.hidden_by_fog > 100 and tally.lost_in_fog > 20
+}
+
+fn expect_a_busy_coast(tally: Tally) {
+  expect tally.seen > 10 and tally.followed > 100
+  expect tally.recruited > 3 and tally.past_guards > 100
+}
+
+// The viewer gets a turn every 15 seconds.
+fn audit_days(seed: Int, pace: Pace, days: Int, take_turn: fn(edit World, edit Rng)) -> Tally {
   var world = World.new(seed), viewer = random.new(seed + 100), tally = Tally {}
-  var meddles_at = 0.0
+  var next_turn = 0.0
   while world.habitat.day.number <= days {
-    if world.time >= meddles_at {
-      meddle(edit world, edit viewer)
-      meddles_at += 15.0
+    if world.time >= next_turn {
+      take_turn(edit world, edit viewer)
+      next_turn += 15.0
     }
 
     before = copy world
     world.advance(step_length(pace, edit viewer))
+    knowing.audit(Step { before, after: world }, edit tally)
     audit_step(before, world, edit tally)
   }
 
-  expect tally.seen > 10
-    and tally.followed > 100
-    and tally.recruited > 3
-    and tally.past_guards > 100
+  tally
 }
 
 fn audit_step(before: World, world: World, edit tally: Tally) {
@@ -62,7 +71,6 @@ fn audit_step(before: World, world: World, edit tally: Tally) {
     food = carcass.feast.food
     expect food.eaten + food.caches.size + food.remaining == carcass.species.portions
     earlier = before.habitat.shore.carcasses.get(id) else continue
-    audit_knowledge(before, earlier, carcass, edit tally)
     audit_feeding(before, earlier, carcass, edit tally)
   }
 
@@ -82,6 +90,28 @@ fn meddle(edit world: World, edit viewer: Rng) {
   }
 }
 
+// Fog that's drawn at random seldom comes between a bird and what it's looking for.
+fn aim_fog(edit world: World, edit viewer: Rng) {
+  world.brush_fog(:clear, vec2(0, 470), vec2(1600, 470))
+  meddle(edit world, edit viewer)
+
+  // The edge of this bank falls somewhere on a carcass or near it.
+  places = world.habitat.shore.carcasses.values().map(carcass => carcass.at)
+  for at in viewer.sample(places, min(places.size, 1)) {
+    edge = at + vec2(F32(viewer.between(-130, 130)), F32(viewer.between(-90, 0)))
+    world.brush_fog(:thicken, edge, edge)
+  }
+
+  // And this wall comes down between a follower and its leader.
+  follower = world.ravens
+      .filter(raven => raven.errand is :following(_))
+      .max_by(raven => raven.elapsed)
+    else return
+  :following(leader) = follower.errand else return
+  between = follower.body.at.mix(world.ravens[leader].body.at, 0.5)
+  world.brush_fog(:thicken, between - vec2(0, 60), between + vec2(0, 60))
+}
+
 // A bird only makes for a carcass that it knows, and only calls if it was kept from feeding.
 fn audit_errand(raven: Raven, world: World) {
   expect -60 < raven.body.at.x < 1660 and 200 < raven.body.at.y < 850
@@ -89,25 +119,6 @@ fn audit_errand(raven: Raven, world: World) {
   feast = world.habitat.shore.carcasses.get(id)?.feast else return
   expect feast.knowledge.has(raven.id)
   if raven.errand is :displaying(_) { expect feast.receptions[raven.id] is :kept_off }
-}
-
-fn audit_knowledge(before: World, earlier: Carcass, carcass: Carcass, edit tally: Tally) {
-  for raven in before.ravens {
-    (was, now) =
-      (earlier.feast.knowledge.sources[raven.id], carcass.feast.knowledge.sources[raven.id])
-    if was == now { continue }
-    expect was is :unaware
-    gap = (raven.body.at - carcass.at).length() - carcass.species.length / 2
-    if now is :followed(leader, _) {
-      expect raven.errand == :following(leader) and earlier.feast.knowledge.has(leader)
-      expect gap < 140
-      tally.followed += 1
-    } else {
-      is_fogbound = fog.thickness(before.habitat.fog.cells, raven.body.at) >= 1
-      expect gap < carcass.species.seen_from * (if is_fogbound { 0.21 } else { 1 })
-      tally.seen += 1
-    }
-  }
 }
 
 fn audit_feeding(before: World, earlier: Carcass, carcass: Carcass, edit tally: Tally) {
