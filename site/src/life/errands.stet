@@ -39,7 +39,10 @@ fn is_done(edit raven: Raven, edit habitat: Habitat, seconds: F32) -> Bool {
     }
     :attending(id) => {
       edit carcass = habitat.shore.carcasses.get(id) else return true
-      feeding.attend(edit raven, edit carcass, seconds) or not carcass.has_meat()
+      is_ready_to_leave = feeding.attend(edit raven, edit carcass, seconds)
+
+      // A bird that has just picked up the last portion still has to go and bury it.
+      raven.errand is not :hiding(_) and (is_ready_to_leave or not carcass.has_meat())
     }
     :hiding(spot) => hoarding.dig(edit raven, spot, seconds)
     :digging(id, spot) => {
