@@ -29,11 +29,12 @@ pub fn approach(edit raven: Raven, carcass: Carcass, seconds: F32) -> Bool {
 // Returns true once the bird is ready to leave.
 pub fn attend(edit raven: Raven, edit carcass: Carcass, seconds: F32) -> Bool {
   is_standing = raven.body.settle_on(Perch { at: place_for(raven, carcass) }, seconds)
-  if is_standing { stand(edit raven, carcass) }
 
-  // A bird has to be at the meat to get any, but it can be driven off wherever it stands.
+  // A bird has to be at the meat to get any, but it can be driven off wherever it stands. This
+  // comes before `stand`, which may give it a place at the meat that it hasn't reached yet.
   is_tearing = is_standing and is_at_the_meat(raven, carcass) and not is_charging(raven, carcass)
   is_pleading = carcass.is_held() and not is_resident(raven.id)
+  if is_standing { stand(edit raven, carcass) }
   if (is_tearing or is_pleading) and wish_of(raven, carcass) is some(wish) {
     if is_tearing { raven.body.peck(raven.elapsed) }
     raven.effort += seconds
