@@ -4,6 +4,7 @@
 import random { Rng }
 import shading { Vec2, vec2 }
 import ../rules/census { raven_count, resident_count }
+import ./audit/feeding
 import ./audit/knowing
 import ./audit/step { Step, Tally }
 import ./carcass { Carcass, Species }
@@ -58,7 +59,9 @@ fn audit_days(seed: Int, pace: Pace, days: Int, take_turn: fn(edit World, edit R
 
     before = copy world
     world.advance(step_length(pace, edit viewer))
-    knowing.audit(Step { before, after: world }, edit tally)
+    step = Step { before, after: world }
+    knowing.audit(step, edit tally)
+    feeding.audit(step, edit tally)
     audit_step(before, world, edit tally)
   }
 
@@ -70,8 +73,6 @@ fn audit_step(before: World, world: World, edit tally: Tally) {
   for id, carcass in world.habitat.shore.carcasses {
     food = carcass.feast.food
     expect food.eaten + food.caches.size + food.remaining == carcass.species.portions
-    earlier = before.habitat.shore.carcasses.get(id) else continue
-    audit_feeding(before, earlier, carcass, edit tally)
   }
 
   // A carcass only leaves the books once all of it has been eaten.
@@ -119,27 +120,4 @@ fn audit_errand(raven: Raven, world: World) {
   feast = world.habitat.shore.carcasses.get(id)?.feast else return
   expect feast.knowledge.has(raven.id)
   if raven.errand is :displaying(_) { expect feast.receptions[raven.id] is :kept_off }
-}
-
-fn audit_feeding(before: World, earlier: Carcass, carcass: Carcass, edit tally: Tally) {
-  present = before.ravens.filter(raven => raven.errand == :attending(carcass.id))
-  guards = present.count(raven => raven.id < resident_count)
-  is_barred = guards > 0 and present.size - guards < carcass.territory().quorum
-  expect earlier.feast.food.remaining - carcass.feast.food.remaining
-    <= (if is_barred { guards } else { present.size })
-  if guards > 0 and not is_barred {
-    tally.past_guards += earlier.feast.food.remaining - carcass.feast.food.remaining
-  }
-
-  for id in resident_count..raven_count {
-    if carcass.feast.receptions[id] != earlier.feast.receptions[id] {
-      expect present.any(raven => raven.id == id)
-      expect (carcass.feast.receptions[id] is :kept_off) == is_barred
-    }
-
-    if carcass.feast.is_recruiting[id] and not earlier.feast.is_recruiting[id] {
-      expect is_barred
-      tally.recruited += 1
-    }
-  }
 }

@@ -43,14 +43,16 @@ fn reach(range: F32, thickness: F32) -> F32 {
   range * (1 - thickness) + min(range / 5, 55) * thickness
 }
 
-// The fog is kept at points that are 20 apart, 81 to a row, and each counts for more when it's near.
+// The fog is kept at points that are 20 apart, 81 to a row, and each counts for more when it's
+// near.
 fn fog_at(fog: Fog, at: Vec2) -> F32 {
   (x, y) = (at.x.clamp(0, 1600) / 20, at.y.clamp(0, 1000) / 20)
   (left, top) = (x.to_int_clamped(0, 79), y.to_int_clamped(0, 49))
   var sum: F32 = 0
   for row in top..=top + 1 {
     for column in left..=left + 1 {
-      sum += fog.cells[row * 81 + column] * (1 - (x - F32(column)).abs()) * (1 - (y - F32(row)).abs())
+      sum += fog.cells[row * 81 + column] * (1 - (x - F32(column)).abs())
+        * (1 - (y - F32(row)).abs())
     }
   }
 
