@@ -6,6 +6,7 @@ import shading { Vec2, vec2 }
 import ../rules/census { raven_count, resident_count }
 import ./audit/feeding
 import ./audit/knowing
+import ./audit/portions
 import ./audit/step { Step, Tally }
 import ./carcass { Carcass, Species }
 import ./raven { Raven }
@@ -26,32 +27,33 @@ fn step_length(pace: Pace, edit viewer: Rng) -> F32 {
 
 test "every bird learns, feeds and recruits by the rules, whatever the viewer does" {
   set_time_limit(5m)
-  expect_a_busy_coast(audit_days(each(1..=4), :longest, 5, meddle))
+  expect_a_busy_coast(audit_five_days(each(1..=4), :longest, meddle))
 }
 
 test "the rules hold at the page's own paces, steady, hurried and uneven" {
   set_time_limit(5m)
-  (seed, pace, days) = each((5, Pace.steady, 3), (6, Pace.hurried, 4), (7, Pace.uneven, 4))
-  expect_a_busy_coast(audit_days(seed, pace, days, meddle))
+  (seed, pace) = each((5, Pace.steady), (6, Pace.hurried), (7, Pace.uneven))
+  expect_a_busy_coast(audit_five_days(seed, pace, meddle))
 }
 
 test "the rules hold when the viewer aims fog at the carcasses and the streams" {
   set_time_limit(5m)
   (seed, pace) = each((8, Pace.longest), (9, Pace.hurried), (10, Pace.uneven))
-  tally = audit_days(seed, pace, 5, aim_fog)
+  tally = audit_five_days(seed, pace, aim_fog)
   expect tally.hidden_by_fog > 100 and tally.lost_in_fog > 20
 }
 
 fn expect_a_busy_coast(tally: Tally) {
   expect tally.seen > 10 and tally.followed > 100
   expect tally.recruited > 3 and tally.past_guards > 100
+  expect tally.buried > 20 and tally.dug_up > 5
 }
 
 // The viewer gets a turn every 15 seconds.
-fn audit_days(seed: Int, pace: Pace, days: Int, take_turn: fn(edit World, edit Rng)) -> Tally {
+fn audit_five_days(seed: Int, pace: Pace, take_turn: fn(edit World, edit Rng)) -> Tally {
   var world = World.new(seed), viewer = random.new(seed + 100), tally = Tally {}
   var next_turn = 0.0
-  while world.habitat.day.number <= days {
+  while world.habitat.day.number <= 5 {
     if world.time >= next_turn {
       take_turn(edit world, edit viewer)
       next_turn += 15.0
@@ -62,24 +64,11 @@ fn audit_days(seed: Int, pace: Pace, days: Int, take_turn: fn(edit World, edit R
     step = Step { before, after: world }
     knowing.audit(step, edit tally)
     feeding.audit(step, edit tally)
-    audit_step(before, world, edit tally)
+    portions.audit(step, edit tally)
+    for raven in world.ravens { audit_errand(raven, world) }
   }
 
   tally
-}
-
-fn audit_step(before: World, world: World, edit tally: Tally) {
-  for raven in world.ravens { audit_errand(raven, world) }
-  for id, carcass in world.habitat.shore.carcasses {
-    food = carcass.feast.food
-    expect food.eaten + food.caches.size + food.remaining == carcass.species.portions
-  }
-
-  // A carcass only leaves the books once all of it has been eaten.
-  for id, earlier in before.habitat.shore.carcasses {
-    expect world.habitat.shore.carcasses.has(id)
-      or earlier.feast.food.eaten == earlier.species.portions
-  }
 }
 
 fn meddle(edit world: World, edit viewer: Rng) {

@@ -21,4 +21,6 @@ pub data Tally {
   lost_in_fog: Int = 0,
   recruited: Int = 0,
   past_guards: Int = 0,
+  buried: Int = 0,
+  dug_up: Int = 0,
 }
