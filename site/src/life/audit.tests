@@ -7,6 +7,7 @@ import ../rules/census { raven_count, resident_count }
 import ./audit/feeding
 import ./audit/knowing
 import ./audit/portions
+import ./audit/roost
 import ./audit/step { Step, Tally }
 import ./carcass { Carcass, Species }
 import ./raven { Raven }
@@ -43,10 +44,21 @@ test "the rules hold when the viewer aims fog at the carcasses and the streams" 
   expect tally.hidden_by_fog > 100 and tally.lost_in_fog > 20
 }
 
+// On a crowded shore the recruiters win nearly everyone, and few birds are left to hope.
+test "the rules hold as one whale becomes common knowledge" {
+  set_time_limit(5m)
+  tally = audit_five_days(1, :longest, (edit world, edit _) => {
+    if world.time == 0.0 { world.strand(:whale, 300) }
+  })
+
+  expect tally.hopeful > 20
+}
+
 fn expect_a_busy_coast(tally: Tally) {
   expect tally.seen > 10 and tally.followed > 100
   expect tally.recruited > 3 and tally.past_guards > 100
   expect tally.buried > 20 and tally.dug_up > 5
+  expect tally.won_over > 50
 }
 
 // The viewer gets a turn every 15 seconds.
@@ -65,7 +77,8 @@ fn audit_five_days(seed: Int, pace: Pace, take_turn: fn(edit World, edit Rng)) -
     knowing.audit(step, edit tally)
     feeding.audit(step, edit tally)
     portions.audit(step, edit tally)
-    for raven in world.ravens { audit_errand(raven, world) }
+    roost.audit(step, edit tally)
+    expect world.ravens.all(raven => -60 < raven.body.at.x < 1660 and 200 < raven.body.at.y < 850)
   }
 
   tally
@@ -100,13 +113,4 @@ fn aim_fog(edit world: World, edit viewer: Rng) {
   :following(leader) = follower.errand else return
   between = follower.body.at.mix(world.ravens[leader].body.at, 0.5)
   world.brush_fog(:thicken, between - vec2(0, 60), between + vec2(0, 60))
-}
-
-// A bird only makes for a carcass that it knows, and only calls if it was kept from feeding.
-fn audit_errand(raven: Raven, world: World) {
-  expect -60 < raven.body.at.x < 1660 and 200 < raven.body.at.y < 850
-  (:approaching(id) | :attending(id) | :displaying(id)) = raven.errand else return
-  feast = world.habitat.shore.carcasses.get(id)?.feast else return
-  expect feast.knowledge.has(raven.id)
-  if raven.errand is :displaying(_) { expect feast.receptions[raven.id] is :kept_off }
 }

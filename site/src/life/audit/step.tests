@@ -20,6 +20,8 @@ pub data Tally {
   followed: Int = 0,
   lost_in_fog: Int = 0,
   recruited: Int = 0,
+  won_over: Int = 0,
+  hopeful: Int = 0,
   past_guards: Int = 0,
   buried: Int = 0,
   dug_up: Int = 0,
