@@ -73,6 +73,11 @@ pub fn plan_the_morning(edit ravens: List<Raven>, edit habitat: Habitat) {
   }
 
   for id in resident_count..raven_count {
+    // If the carcass was picked clean after the call, the caller may be off to a secret instead.
+    if ravens[id].plan is :follow(caller) and ravens[caller].plan is not :lead(_) {
+      (ravens[id].plan, ravens[id].rises_at) = own_plan(ravens[id], edit habitat)
+    }
+
     if ravens[id].plan is :wander { ravens[id].plan = hopeful_plan(ravens, edit habitat) }
     if ravens[id].plan is :follow(leader) {
       ravens[id].rises_at = ravens[leader].rises_at + habitat.roll(0.15, 3.2)
