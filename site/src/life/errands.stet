@@ -1,5 +1,6 @@
 // Carries a raven a moment further on its errand, and starts the next when that's done.
 import ../rules/census { is_resident }
+import ../rules/feast { Feast }
 import ./day
 import ./feeding
 import ./following
@@ -13,6 +14,29 @@ import ./senses
 import ./youngster
 
 pub fn step(edit raven: Raven, edit habitat: Habitat, seconds: F32) {
+  // A bird tries for meat only for itself, while it's one of the company that it's judged by.
+  claim before Feast.try_to_feed(_, eater, _, company) {
+    eater == old raven.id
+      and (old raven.errand) is :attending(id)
+      and (old habitat).shore.carcasses.get(id) is some(carcass)
+      and company.guards == carcass.guards.size
+      and company.youngsters == carcass.intruders.size
+  }
+
+  // One that picks up a portion sets off with it, and does nothing else until it's on the spot.
+  claim every Feast.try_to_feed(_, _, wish, _) returned outcome {
+    if outcome is :served and wish is :hide(spot) { raven.errand == :hiding(spot) }
+  }
+
+  claim if (old raven.errand) is :hiding(spot) {
+    raven.errand == :hiding(spot) or hoarding.is_on(old raven.body.at, spot)
+  }
+
+  // It digs up only its own portions, and only on the spot.
+  claim before Feast.dig_up(_, cache) {
+    cache.owner == old raven.id and hoarding.is_on(old raven.body.at, cache.spot)
+  }
+
   raven.age(seconds)
   is_distracted =
     senses.look_around(raven, edit habitat) and raven.errand is :searching(_) | :resting(_)

@@ -7,6 +7,12 @@ import ./senses
 
 // Returns true if it has given up, because its leader has turned aside or gone out of sight.
 pub fn follow(edit raven: Raven, leader: RavenId, edit habitat: Habitat, seconds: F32) -> Bool {
+  // However long it has followed, it only goes on while it can see its leader making for a carcass.
+  claim if not result and raven.errand is :following(_) {
+    senses.can_see_bird(old raven, leader, old habitat)
+      and (old habitat).glimpses[leader].bound_for is not none
+  }
+
   seen = habitat.glimpses[leader]
   id = seen.bound_for else return true
   is_in_sight = senses.can_see_bird(raven, leader, habitat)
@@ -35,6 +41,10 @@ fn keep_in_line(edit raven: Raven, leader: Glimpse, seconds: F32) {
 
 // Sets off after another bird, if that one is in sight and is making for a carcass.
 pub fn tail(raven: Raven, other: RavenId, habitat: Habitat) -> Errand? {
+  claim if result is some(errand) {
+    errand == :following(other) and senses.can_see_bird(raven, other, habitat)
+  }
+
   seen = habitat.glimpses[other]
   if other == raven.id or seen.bound_for is none or seen.has_arrived { return none }
   if senses.can_see_bird(raven, other, habitat) { :following(other) } else { none }

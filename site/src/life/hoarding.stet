@@ -14,6 +14,8 @@ const most_caches = 2
 
 pub fn place_of(spot: Spot) -> Vec2 { vec2(F32(spot.x), F32(spot.y)) }
 
+pub spec fn is_on(at: Vec2, spot: Spot) -> Bool { (place_of(spot) - at).length() < 2 }
+
 // A place in the snow above the cliff, or none if the bird has hidden enough.
 pub fn choose_spot(raven: Raven, carcass: Carcass) -> Spot? {
   if carcass.feast.food.caches.count(cache => cache.owner == raven.id) >= most_caches {
@@ -27,6 +29,8 @@ pub fn choose_spot(raven: Raven, carcass: Carcass) -> Spot? {
 
 // Flies to a spot and works at the snow there. Returns true when that's done.
 pub fn dig(edit raven: Raven, spot: Spot, seconds: F32) -> Bool {
+  claim if result { not raven.body.is_flying and is_on(old raven.body.at, spot) }
+
   if not raven.body.settle_on(Perch { at: place_of(spot) }, seconds) { return false }
   raven.effort += seconds
   raven.body.peck(raven.effort * 2)

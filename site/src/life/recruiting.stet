@@ -46,6 +46,11 @@ pub fn wheel(edit raven: Raven, seconds: F32) {
 }
 
 pub fn win_followers(edit ravens: List<Raven>, edit habitat: Habitat, seconds: F32) {
+  // A bird is only ever won over by one that's calling, and then all it does is join the wheel.
+  claim ravens.size == old ravens.size
+  claim every id, now in ravens { is_left_or_won(old ravens[id], now, old ravens) }
+  claim identical(habitat, Habitat { ..old habitat, rng: habitat.rng })
+
   for leader in resident_count..raven_count {
     :displaying(id) = ravens[leader].errand else continue
     if habitat.roll() > recruits_per_second * seconds { continue }
@@ -59,6 +64,15 @@ pub fn win_followers(edit ravens: List<Raven>, edit habitat: Habitat, seconds: F
   }
 }
 
+spec fn is_left_or_won(was: Raven, now: Raven, flock: [Raven]) -> Bool {
+  if now.plan == was.plan { return identical(now, was) }
+  now.id == was.id
+    and now.errand is :wheeling
+    and now.plan is :follow(caller)
+    and caller < flock.size
+    and flock[caller].errand is :displaying(_)
+}
+
 fn will_listen(raven: Raven, id: Int, shore: Shore) -> Bool {
   is_at_roost = raven.errand is :roosting | :homing and raven.body.distance_to(coast.roost) < 220
   is_busy = cause_of(raven.id, shore) is not none or secret_of(raven.id, shore) is not none
@@ -68,6 +82,14 @@ fn will_listen(raven: Raven, id: Int, shore: Shore) -> Bool {
 
 // The birds that know of something decide first, since the rest time themselves by those.
 pub fn plan_the_morning(edit ravens: List<Raven>, edit habitat: Habitat) {
+  proved require ravens.size == raven_count and every id, raven in ravens { raven.id == id }
+
+  // No youngster means to follow a bird that's slipping away to a secret.
+  claim ravens.size == raven_count
+  claim every id in resident_count..raven_count {
+    if ravens[id].plan is :follow(leader) { ravens[leader].plan is :lead(_) | :revisit(_) }
+  }
+
   for edit raven in ravens {
     if raven.plan is not :follow(_) { (raven.plan, raven.rises_at) = own_plan(raven, edit habitat) }
   }

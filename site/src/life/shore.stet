@@ -35,6 +35,13 @@ pub fn Shore.weather(edit self, seconds: F32) {
 
 // The id of the carcass with the most meat, among those that suit a raven and that it knows of.
 pub fn Shore.known_to(self, raven: RavenId, suits: fn(Carcass) -> Bool) -> Int? {
+  claim if result is some(id) {
+    @carcasses.get(id) is some(carcass)
+      and carcass.has_meat()
+      and carcass.feast.knowledge.has(raven)
+      and suits(carcass)
+  }
+
   var best: Int? = none, most = 0
   for id, carcass in @carcasses {
     remaining = carcass.feast.food.remaining

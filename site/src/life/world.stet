@@ -1,7 +1,7 @@
 // The coast and its ravens. Nothing here needs a GPU, so tests can run it for days.
 import random
 import shading { Vec2 }
-import ../rules/census { is_resident, raven_count }
+import ../rules/census { is_resident, raven_count, resident_count }
 import ./carcass { Species }
 import ./day
 import ./errands
@@ -18,6 +18,7 @@ pub type World {
   pub readonly journal: Journal = Journal.new(),
   pub readonly time: F64 = 0,
 }
+  claim @ravens.size == raven_count and every id, raven in @ravens { raven.id == id }
 
 pub fn World.new(seed: Int) -> World {
   var world = World {
@@ -91,6 +92,13 @@ fn World.move_ravens(edit self, seconds: F32) {
 }
 
 fn World.count_company(edit self) {
+  claim every id, carcass in @habitat.shore.carcasses {
+    carcass.guards.size
+        == @ravens.count(raven => raven.errand == :attending(id) and raven.id < resident_count)
+      and carcass.intruders.size
+        == @ravens.count(raven => raven.errand == :attending(id) and raven.id >= resident_count)
+  }
+
   for _, edit carcass in @habitat.shore.carcasses {
     carcass.guards.clear()
     carcass.intruders.clear()

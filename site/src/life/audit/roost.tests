@@ -30,7 +30,8 @@ pub fn audit(step: Step, edit tally: Tally) {
 fn audit_answer(step: Step, was: Raven, now: Raven, leader: Raven) {
   :displaying(id) = leader.errand else panic("a bird that wasn't calling won a follower")
   expect fared_as(step.before, leader.id, id, :kept_off)
-  expect (was.body.at - coast.roost).length() < 220 and (leader.body.at - coast.roost).length() < 400
+  expect (was.body.at - coast.roost).length() < 220
+    and (leader.body.at - coast.roost).length() < 400
   expect now.errand is :wheeling | :homing
 }
 
