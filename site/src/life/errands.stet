@@ -1,6 +1,7 @@
 // Carries a raven a moment further on its errand, and starts the next when that's done.
 import ../rules/census { is_resident }
 import ../rules/feast { Feast }
+import ./conduct
 import ./day
 import ./feeding
 import ./following
@@ -14,6 +15,12 @@ import ./senses
 import ./youngster
 
 pub fn step(edit raven: Raven, edit habitat: Habitat, seconds: F32) {
+  proved require conduct.is_in_order(habitat.shore)
+    and conduct.keeps_the_rules(raven, habitat.shore)
+  claim raven.id == old raven.id and conduct.keeps_the_rules(raven, habitat.shore)
+  claim conduct.is_in_order(habitat.shore)
+  claim conduct.differs_only_for(raven.id, old habitat.shore, habitat.shore)
+
   // A bird tries for meat only for itself, while it's one of the company that it's judged by.
   claim before Feast.try_to_feed(_, eater, _, company) {
     eater == old raven.id
@@ -46,6 +53,12 @@ pub fn step(edit raven: Raven, edit habitat: Habitat, seconds: F32) {
 }
 
 fn is_done(edit raven: Raven, edit habitat: Habitat, seconds: F32) -> Bool {
+  proved require conduct.is_in_order(habitat.shore)
+    and conduct.keeps_the_rules(raven, habitat.shore)
+  claim conduct.is_in_order(habitat.shore) and conduct.keeps_the_rules(raven, habitat.shore)
+  claim raven.id == old raven.id
+    and conduct.differs_only_for(raven.id, old habitat.shore, habitat.shore)
+
   match copy raven.errand {
     :roosting => {
       raven.body.settle_on(raven.home, seconds)
@@ -112,6 +125,12 @@ fn is_called_home(raven: Raven, habitat: Habitat) -> Bool {
 }
 
 fn next_errand(edit raven: Raven, edit habitat: Habitat) -> Errand {
+  proved require conduct.is_in_order(habitat.shore)
+    and conduct.keeps_the_rules(raven, habitat.shore)
+  claim conduct.may_do(raven.id, result, habitat.shore)
+    and conduct.keeps_the_rules(raven, habitat.shore)
+  claim raven.id == old raven.id and identical(habitat.shore, old habitat.shore)
+
   if raven.errand is :homing { return :roosting }
   if is_bedtime(raven, habitat) { return :homing }
   match replace(edit raven.plan, :wander) {

@@ -4,6 +4,7 @@ import shading { direction, vec2 }
 import ../rules/census { RavenId, is_resident, raven_count, resident_count }
 import ./carcass { Carcass }
 import ./coast
+import ./conduct
 import ./day
 import ./habitat { Habitat }
 import ./raven { Plan, Raven }
@@ -83,6 +84,10 @@ fn will_listen(raven: Raven, id: Int, shore: Shore) -> Bool {
 // The birds that know of something decide first, since the rest time themselves by those.
 pub fn plan_the_morning(edit ravens: List<Raven>, edit habitat: Habitat) {
   proved require ravens.size == raven_count and every id, raven in ravens { raven.id == id }
+  proved require conduct.is_in_order(habitat.shore)
+  proved require every raven in ravens { conduct.keeps_the_rules(raven, habitat.shore) }
+  claim every raven in ravens { conduct.keeps_the_rules(raven, habitat.shore) }
+  claim identical(habitat.shore, old habitat.shore)
 
   // No youngster means to follow a bird that's slipping away to a secret.
   claim ravens.size == raven_count

@@ -2,6 +2,7 @@
 import ../rules/census { RavenId }
 import ../rules/feast { Feast }
 import ./carcass { Carcass }
+import ./conduct
 import ./fog { Fog }
 import ./habitat { Habitat }
 import ./raven { Glimpse, Raven }
@@ -17,6 +18,12 @@ pub fn look_around(raven: Raven, edit habitat: Habitat) -> Bool {
   // It only learns from the bird that it's following.
   claim before Feast.follow(_, learner, leader) {
     learner == raven.id and raven.errand == :following(leader)
+  }
+
+  claim conduct.differs_only_for(raven.id, old habitat.shore, habitat.shore)
+  claim if conduct.is_in_order(old habitat.shore) { conduct.is_in_order(habitat.shore) }
+  claim if conduct.keeps_the_rules(raven, old habitat.shore) {
+    conduct.keeps_the_rules(raven, habitat.shore)
   }
 
   if raven.errand is :roosting { return false }

@@ -2,12 +2,15 @@
 import ../rules/census { RavenId }
 import ./carcass { Carcass, Species, Tint }
 import ./coast
+import ./conduct
 
 pub data Shore { carcasses: Map<Int, Carcass> = Map(), next_id: Int = 1 }
 
 // Strands a carcass as near to x as there's room for it, and returns its id. That's none if the
 // shore already has a carcass of every tint.
 pub fn Shore.strand(edit self, species: Species, x: F32) -> Int? {
+  claim conduct.has_the_same_books(old self, self)
+
   tint = try Tint.all.first_where(
     tint => not @carcasses.any((_, other) => other.has_meat() and other.tint == tint)
   )
@@ -29,6 +32,9 @@ fn Shore.has_room(self, species: Species, x: F32) -> Bool {
 }
 
 pub fn Shore.weather(edit self, seconds: F32) {
+  claim if conduct.is_in_order(old self) { conduct.is_in_order(self) }
+  claim conduct.has_the_same_books(old self, self)
+
   for _, edit carcass in @carcasses { carcass.weather(seconds) }
   @carcasses.retain((_, carcass) => not carcass.is_gone())
 }

@@ -2,6 +2,7 @@
 import shading { vec2 }
 import ./carcass { Species }
 import ./coast
+import ./conduct
 import ./habitat { Habitat }
 
 // The sea waits until there are fewer portions than this on the whole shore.
@@ -9,6 +10,8 @@ const lean_times = 120
 
 // Each morning's tide may bring one carcass, and sometimes a bank of fog with it.
 pub fn come_in(edit habitat: Habitat) {
+  claim conduct.has_the_same_books(old habitat.shore, habitat.shore)
+
   if habitat.shore.carcasses.values().sum(carcass => carcass.feast.food.remaining) >= lean_times {
     return
   }

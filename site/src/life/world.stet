@@ -3,6 +3,7 @@ import random
 import shading { Vec2 }
 import ../rules/census { is_resident, raven_count, resident_count }
 import ./carcass { Species }
+import ./conduct
 import ./day
 import ./errands
 import ./fog { Stroke }
@@ -19,6 +20,8 @@ pub type World {
   pub readonly time: F64 = 0,
 }
   claim @ravens.size == raven_count and every id, raven in @ravens { raven.id == id }
+  claim every raven in @ravens { conduct.keeps_the_rules(raven, @habitat.shore) }
+  claim conduct.is_in_order(@habitat.shore)
 
 pub fn World.new(seed: Int) -> World {
   var world = World {
@@ -88,7 +91,11 @@ fn World.move_ravens(edit self, seconds: F32) {
   @count_company()
   @habitat.glimpses = @ravens.map(raven => raven.glimpse())
   recruiting.win_followers(edit @ravens, edit @habitat, seconds)
-  for edit raven in @ravens { errands.step(edit raven, edit @habitat, seconds) }
+  for edit raven in @ravens {
+    invariant every other in @ravens { conduct.keeps_the_rules(other, @habitat.shore) }
+
+    errands.step(edit raven, edit @habitat, seconds)
+  }
 }
 
 fn World.count_company(edit self) {

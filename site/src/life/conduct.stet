@@ -1,0 +1,63 @@
+// What the birds' doings have to do with the books. World claims this of every bird at all times,
+// and none of it is ever run.
+import ../rules/census { RavenId, raven_count }
+import ../rules/feast { Feast }
+import ./raven { Errand, Raven }
+import ./shore { Shore }
+
+pub spec fn keeps_the_rules(raven: Raven, shore: Shore) -> Bool {
+  may_do(raven.id, raven.errand, shore)
+    and (if raven.plan is :lead(id) | :slip_away(id) | :revisit(id) { knows(raven.id, id, shore) })
+}
+
+// A bird only makes for a carcass that it knows, and only calls for one that it's marked as
+// recruiting to. A Feast only keeps that mark on a bird whose latest try was turned away.
+pub spec fn may_do(raven: RavenId, errand: Errand, shore: Shore) -> Bool {
+  match errand {
+    :approaching(id) | :attending(id) => knows(raven, id, shore)
+    :displaying(id) => recruits_to(raven, id, shore)
+    else => true
+  }
+}
+
+// A bird may still have in mind a carcass that has gone, but never one that's yet to come.
+spec fn knows(raven: RavenId, id: Int, shore: Shore) -> Bool {
+  id < shore.next_id
+    and (if shore.carcasses.get(id) is some(carcass) { carcass.feast.knowledge.has(raven) })
+}
+
+spec fn recruits_to(raven: RavenId, id: Int, shore: Shore) -> Bool {
+  id < shore.next_id
+    and (if shore.carcasses.get(id) is some(carcass) { carcass.feast.is_recruiting[raven] })
+}
+
+// No id is used twice, and what a carcass's portions add up to is the whole animal.
+pub spec fn is_in_order(shore: Shore) -> Bool {
+  every id, carcass in shore.carcasses {
+    id < shore.next_id and carcass.id == id and carcass.feast.food.whole == carcass.species.portions
+  }
+}
+
+// The same carcasses are there, and their books say the same of every bird but this one.
+pub spec fn differs_only_for(raven: RavenId, was: Shore, now: Shore) -> Bool {
+  now.next_id == was.next_id and every id, carcass in now.carcasses {
+    was.carcasses.get(id) is some(earlier) and every other in 0..raven_count {
+      other == raven or says_the_same(other, earlier.feast, carcass.feast)
+    }
+  }
+}
+
+spec fn says_the_same(raven: RavenId, was: Feast, now: Feast) -> Bool {
+  now.knowledge.has(raven) == was.knowledge.has(raven)
+    and now.receptions[raven] == was.receptions[raven]
+    and now.is_recruiting[raven] == was.is_recruiting[raven]
+}
+
+// Time and tide write nothing in a carcass's books, and a new one is known to no bird.
+pub spec fn has_the_same_books(was: Shore, now: Shore) -> Bool {
+  now.next_id >= was.next_id and every id, carcass in now.carcasses {
+    (was.carcasses.get(id) is some(earlier) and identical(carcass.feast, earlier.feast))
+      or (id >= was.next_id
+        and every raven in 0..raven_count { not carcass.feast.knowledge.has(raven) })
+  }
+}
