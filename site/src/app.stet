@@ -4,6 +4,8 @@ import gpu
 import extra/gestures
 import widgets/toasts
 import widgets/tooltips
+import ./life/errands
+import ./life/senses
 import ./page/cards { Cards }
 import ./page/commands
 import ./page/help { Help }
@@ -11,6 +13,14 @@ import ./page/notes { Notes }
 import ./page/session
 import ./page/toolbar { Toolbar }
 import ./page/watched { Watched }
+import ./rules/feast { Feast }
+
+// Whatever the viewer does, a carcass's books are only written by these, which have their own
+// claims.
+claim never uses Feast.see except [senses.look_around]
+claim never uses Feast.follow except [senses.look_around]
+claim never uses Feast.try_to_feed except [errands.step]
+claim never uses Feast.dig_up except [errands.step]
 
 var screen: HTMLCanvasElement? = none
 var has_gpu: Bool? = none

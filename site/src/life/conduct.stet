@@ -1,7 +1,7 @@
 // What the birds' doings have to do with the books. World claims this of every bird at all times,
 // and none of it is ever run.
 import ../rules/census { RavenId, raven_count }
-import ../rules/feast { Feast }
+import ../rules/feast { Feast, Reception }
 import ./raven { Errand, Raven }
 import ./shore { Shore }
 
@@ -29,6 +29,11 @@ spec fn knows(raven: RavenId, id: Int, shore: Shore) -> Bool {
 spec fn recruits_to(raven: RavenId, id: Int, shore: Shore) -> Bool {
   id < shore.next_id
     and (if shore.carcasses.get(id) is some(carcass) { carcass.feast.is_recruiting[raven] })
+}
+
+// How a bird's latest try at a carcass went, as long as that's still on the books.
+pub spec fn fared_as(raven: RavenId, id: Int, reception: Reception, shore: Shore) -> Bool {
+  if shore.carcasses.get(id) is some(carcass) { carcass.feast.receptions[raven] == reception }
 }
 
 // No id is used twice, and what a carcass's portions add up to is the whole animal.

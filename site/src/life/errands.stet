@@ -21,6 +21,10 @@ pub fn step(edit raven: Raven, edit habitat: Habitat, seconds: F32) {
   claim conduct.is_in_order(habitat.shore)
   claim conduct.differs_only_for(raven.id, old habitat.shore, habitat.shore)
 
+  // It makes no plans by itself, and doesn't join the wheel unless it's won over.
+  claim raven.plan == old raven.plan or raven.plan is :wander
+  claim if raven.errand is :wheeling { (old raven.errand) is :wheeling }
+
   // A bird tries for meat only for itself, while it's one of the company that it's judged by.
   claim before Feast.try_to_feed(_, eater, _, company) {
     eater == old raven.id
@@ -58,6 +62,9 @@ fn is_done(edit raven: Raven, edit habitat: Habitat, seconds: F32) -> Bool {
   claim conduct.is_in_order(habitat.shore) and conduct.keeps_the_rules(raven, habitat.shore)
   claim raven.id == old raven.id
     and conduct.differs_only_for(raven.id, old habitat.shore, habitat.shore)
+
+  claim raven.plan == old raven.plan
+  claim if raven.errand is :wheeling { (old raven.errand) is :wheeling }
 
   match copy raven.errand {
     :roosting => {
@@ -130,6 +137,7 @@ fn next_errand(edit raven: Raven, edit habitat: Habitat) -> Errand {
   claim conduct.may_do(raven.id, result, habitat.shore)
     and conduct.keeps_the_rules(raven, habitat.shore)
   claim raven.id == old raven.id and identical(habitat.shore, old habitat.shore)
+  claim result is not :wheeling
 
   if raven.errand is :homing { return :roosting }
   if is_bedtime(raven, habitat) { return :homing }

@@ -92,14 +92,28 @@ pub fn plan_the_morning(edit ravens: List<Raven>, edit habitat: Habitat) {
   // No youngster means to follow a bird that's slipping away to a secret.
   claim ravens.size == raven_count
   claim every id in resident_count..raven_count {
-    if ravens[id].plan is :follow(leader) { ravens[leader].plan is :lead(_) | :revisit(_) }
+    if ravens[id].plan is :follow(leader) { is_open_to_followers(ravens[leader], habitat.shore) }
   }
 
-  for edit raven in ravens {
+  for at, edit raven in ravens {
+    invariant every id in 0..at {
+      if ravens[id].plan is :lead(_) { is_open_to_followers(ravens[id], habitat.shore) }
+    }
+
     if raven.plan is not :follow(_) { (raven.plan, raven.rises_at) = own_plan(raven, edit habitat) }
   }
 
   for id in resident_count..raven_count {
+    invariant every raven in ravens {
+      if raven.plan is :lead(_) { is_open_to_followers(raven, habitat.shore) }
+    }
+
+    invariant every done in resident_count..id {
+      if ravens[done].plan is :follow(leader) {
+        is_open_to_followers(ravens[leader], habitat.shore)
+      }
+    }
+
     // If the carcass was picked clean after the call, the caller may be off to a secret instead.
     if ravens[id].plan is :follow(caller) and ravens[caller].plan is not :lead(_) {
       (ravens[id].plan, ravens[id].rises_at) = own_plan(ravens[id], edit habitat)
@@ -112,8 +126,19 @@ pub fn plan_the_morning(edit ravens: List<Raven>, edit habitat: Habitat) {
   }
 }
 
+spec fn is_open_to_followers(raven: Raven, shore: Shore) -> Bool {
+  match raven.plan {
+    :lead(id) => conduct.fared_as(raven.id, id, :kept_off, shore)
+    :revisit(id) => conduct.fared_as(raven.id, id, :fed_in_crowd, shore)
+    else => false
+  }
+}
+
 // A bird with a secret slips away in the dark, before anyone can follow it.
 fn own_plan(raven: Raven, edit habitat: Habitat) -> (Plan, F32) {
+  claim identical(habitat.shore, old habitat.shore) and result.0 is not :follow(_)
+  claim if result.0 is :lead(id) { conduct.fared_as(raven.id, id, :kept_off, habitat.shore) }
+
   if is_resident(raven.id) { return (:wander, 1) }
   if cause_of(raven.id, habitat.shore) is some(id) {
     return (:lead(id), day.sunrise + habitat.roll(1, 2))
@@ -130,6 +155,12 @@ fn own_plan(raven: Raven, edit habitat: Habitat) -> (Plan, F32) {
 // A bird that knows of nothing looks over a few of its neighbors, for one that has fed in a crowd
 // and has nothing to hide.
 fn hopeful_plan(ravens: [Raven], edit habitat: Habitat) -> Plan {
+  claim identical(habitat.shore, old habitat.shore) and result is :wander | :follow(_)
+  claim if result is :follow(neighbor) {
+    ravens[neighbor].plan is :revisit(id)
+      and conduct.fared_as(neighbor, id, :fed_in_crowd, habitat.shore)
+  }
+
   for _ in 0..3 {
     neighbor = habitat.rng.between(resident_count, raven_count - 1)
     :revisit(id) = ravens[neighbor].plan else continue

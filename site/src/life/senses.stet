@@ -1,6 +1,7 @@
 // What a raven notices. Nothing else tells a bird of a carcass.
 import ../rules/census { RavenId }
 import ../rules/feast { Feast }
+import ../rules/knowledge { Source }
 import ./carcass { Carcass }
 import ./conduct
 import ./fog { Fog }
@@ -18,6 +19,12 @@ pub fn look_around(raven: Raven, edit habitat: Habitat) -> Bool {
   // It only learns from the bird that it's following.
   claim before Feast.follow(_, learner, leader) {
     learner == raven.id and raven.errand == :following(leader)
+  }
+
+  claim every id, carcass in habitat.shore.carcasses {
+    (old habitat).shore.carcasses.get(id) is some(earlier)
+      and (earlier.feast.knowledge.has(raven.id)
+        or could_learn(raven, earlier, carcass.feast.knowledge.sources[raven.id], old habitat))
   }
 
   claim conduct.differs_only_for(raven.id, old habitat.shore, habitat.shore)
@@ -44,6 +51,19 @@ pub fn look_around(raven: Raven, edit habitat: Habitat) -> Bool {
   }
 
   has_news
+}
+
+// What a bird learns is about the very carcass that's in sight, or that its leader is bound for.
+spec fn could_learn(raven: Raven, carcass: Carcass, source: Source, habitat: Habitat) -> Bool {
+  match source {
+    :unaware => true
+    :saw => is_in_sight(raven, carcass, habitat.fog)
+    :followed(leader, _) => raven.errand == :following(leader)
+      and leader < habitat.glimpses.size
+      and habitat.glimpses[leader].bound_for == carcass.id
+      and (is_in_sight(raven, carcass, habitat.fog)
+        or has_caught_up(raven, habitat.glimpses[leader]))
+  }
 }
 
 fn is_in_sight(raven: Raven, carcass: Carcass, fog: Fog) -> Bool {

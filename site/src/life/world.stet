@@ -88,6 +88,15 @@ fn World.start_the_day(edit self) {
 
 // Every bird goes by where the others were when the step began, so their order doesn't matter much.
 fn World.move_ravens(edit self, seconds: F32) {
+  // A bird that has fed never gathers a crowd: whoever wins a follower is calling, and was kept
+  // off.
+  claim every id in 0..raven_count {
+    if @ravens[id].plan is :follow(caller) and @ravens[id].plan != (old @ravens)[id].plan {
+      (old @ravens)[caller].errand is :displaying(cause)
+        and conduct.fared_as(caller, cause, :kept_off, old @habitat.shore)
+    }
+  }
+
   @count_company()
   @habitat.glimpses = @ravens.map(raven => raven.glimpse())
   recruiting.win_followers(edit @ravens, edit @habitat, seconds)
