@@ -5,6 +5,7 @@ import random { Rng }
 import shading { Vec2, vec2 }
 import ../rules/census { raven_count, resident_count }
 import ./audit/feeding
+import ./audit/ignorance
 import ./audit/knowing
 import ./audit/portions
 import ./audit/roost
@@ -55,7 +56,7 @@ test "the rules hold as one whale becomes common knowledge" {
 }
 
 fn expect_a_busy_coast(tally: Tally) {
-  expect tally.seen > 10 and tally.followed > 100
+  expect tally.seen > 10 and tally.followed > 100 and tally.kept_in_the_dark > 1000
   expect tally.recruited > 3 and tally.past_guards > 100
   expect tally.buried > 20 and tally.dug_up > 5
   expect tally.won_over > 50
@@ -75,6 +76,7 @@ fn audit_five_days(seed: Int, pace: Pace, take_turn: fn(edit World, edit Rng)) -
     world.advance(step_length(pace, edit viewer))
     step = Step { before, after: world }
     knowing.audit(step, edit tally)
+    ignorance.audit(step, edit tally)
     feeding.audit(step, edit tally)
     portions.audit(step, edit tally)
     roost.audit(step, edit tally)
