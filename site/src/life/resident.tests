@@ -1,0 +1,39 @@
+import random
+import ../rules/census { raven_count }
+import ./carcass { Species }
+
+// The High Cliff pair has the shore from 400 to 800.
+const owner = 2
+
+fn empty_coast() -> Habitat {
+  Habitat {
+    rng: random.new(1),
+    glimpses: List.filled_by(raven_count, id => Raven.new(id).glimpse()),
+  }
+}
+
+fn strand(edit habitat: Habitat, species: Species, x: F32, is_known: Bool) -> Int {
+  id = habitat.shore.strand(species, x) else panic("nothing was stranded")
+  if is_known { habitat.shore.carcasses[id].feast.see(owner) }
+  id
+}
+
+test "a pair guards the largest carcass that it knows of on its own shore" {
+  var habitat = empty_coast()
+  _ = strand(edit habitat, :whale, 200, true)
+  _ = strand(edit habitat, :orca, 790, false)
+  expect choose_errand(Raven.new(owner), edit habitat) is :searching(_)
+
+  _ = strand(edit habitat, :seal, 410, true)
+  walrus = strand(edit habitat, :walrus, 530, true)
+  _ = strand(edit habitat, :fish, 640, true)
+  expect choose_errand(Raven.new(owner), edit habitat) == :approaching(walrus)
+}
+
+test "a pair patrols its own shore, but not in fog" {
+  var habitat = empty_coast()
+  expect choose_errand(Raven.new(owner), edit habitat) is :searching(goal) and 400 <= goal.x <= 800
+
+  habitat.fog.brush(:thicken, vec2(400, 640), vec2(800, 640))
+  expect choose_errand(Raven.new(owner), edit habitat) == :resting(Raven.new(owner).home)
+}
