@@ -1,17 +1,15 @@
 // Runs the world for days while a viewer meddles, and checks every step against the rules. The
-// proofs cover each carcass's books. This covers what the birds write in them, and works out the
-// distances and the crowds for itself.
+// checks are in audit/. They work out the distances, the fog and the crowds for themselves, which
+// is where the proofs stop.
 import random { Rng }
 import shading { Vec2, vec2 }
-import ../rules/census { raven_count, resident_count }
 import ./audit/feeding
 import ./audit/ignorance
 import ./audit/knowing
 import ./audit/portions
 import ./audit/roost
 import ./audit/step { Step, Tally }
-import ./carcass { Carcass, Species }
-import ./raven { Raven }
+import ./carcass { Species }
 import ./world { World }
 
 // The page steps by a frame's length, or by four times that when it's hurried. `World.advance` cuts

@@ -25,6 +25,12 @@ pub fn step(edit raven: Raven, edit habitat: Habitat, seconds: F32) {
   claim raven.plan == old raven.plan or raven.plan is :wander
   claim if raven.errand is :wheeling { (old raven.errand) is :wheeling }
 
+  // It's only following a bird that it saw in this step, unless it has just risen to do so.
+  claim if raven.errand is :following(leader) and old raven.plan != :follow(leader) {
+    senses.can_see_bird(old raven, leader, old habitat)
+      or senses.can_see_bird(raven, leader, old habitat)
+  }
+
   // A bird tries for meat only for itself, while it's one of the company that it's judged by.
   claim before Feast.try_to_feed(_, eater, _, company) {
     eater == old raven.id

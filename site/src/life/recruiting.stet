@@ -68,6 +68,7 @@ pub fn win_followers(edit ravens: List<Raven>, edit habitat: Habitat, seconds: F
 spec fn is_left_or_won(was: Raven, now: Raven, flock: [Raven]) -> Bool {
   if now.plan == was.plan { return identical(now, was) }
   now.id == was.id
+    and was.errand is :roosting | :homing
     and now.errand is :wheeling
     and now.plan is :follow(caller)
     and caller < flock.size
@@ -89,8 +90,9 @@ pub fn plan_the_morning(edit ravens: List<Raven>, edit habitat: Habitat) {
   claim every raven in ravens { conduct.keeps_the_rules(raven, habitat.shore) }
   claim identical(habitat.shore, old habitat.shore)
 
-  // No youngster means to follow a bird that's slipping away to a secret.
   claim ravens.size == raven_count
+
+  // No youngster means to follow a bird that's slipping away to a secret.
   claim every id in resident_count..raven_count {
     if ravens[id].plan is :follow(leader) { is_open_to_followers(ravens[leader], habitat.shore) }
   }

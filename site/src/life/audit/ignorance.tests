@@ -19,10 +19,17 @@ fn audit_bird(raven: Raven, habitat: Habitat, edit tally: Tally) {
   var real = copy habitat, in_real = copy raven
   errands.step(edit in_real, edit real, 0.1)
 
-  // A follower may go by whether there's anything at the end of its leader's trip, but not by where.
+  // A follower may go by whether there's anything at the end of its leader's trip, but not by
+  // where.
   var imagined = copy habitat, in_imagined = copy raven
-  sought = if raven.errand is :following(leader) { habitat.glimpses[leader].bound_for } else { none }
-  unknown = real.shore.carcasses.keys().filter(id => not real.shore.carcasses[id].feast.knowledge.has(raven.id))
+  sought = if raven.errand is :following(leader) {
+    habitat.glimpses[leader].bound_for
+  } else {
+    none
+  }
+
+  unknown = real.shore.carcasses.keys()
+    .filter(id => not real.shore.carcasses[id].feast.knowledge.has(raven.id))
   imagined.shore.carcasses.retain((id, _) => sought == id or not unknown.has(id))
   if sought is some(id) and unknown.has(id) { imagined.shore.carcasses[id].at.x += 5000 }
   if not unknown.is_empty() { tally.kept_in_the_dark += 1 }
