@@ -14,17 +14,34 @@ A colored bead marks a bird that knows the carcass of that color. A black streak
 
 ## The rules
 
-Each carcass keeps its books in site/src/rules, and other code can only change them through the methods there.
+Each carcass keeps its books in site/src/rules, and other code can only change them through the methods there. life/conduct.stet says how the birds' doings have to agree with those books. The proofs hold for any seed, any length of step, and anything that the viewer does. Nothing here rests on a check at run time.
 
-**Proved,** of those books:
-- The portions eaten, hidden and remaining always add up to the original carcass. So do the three figures that are worked out for its card.
-- A raven that knows a carcass is on record as having seen it, or as having followed a bird that knew it. Every chain of followers ends at a bird that saw it, and recording one bird tells no other.
-- The birds' senses record a sighting only after the sight check has passed, and a following only of the bird that's being followed. The prover takes the page's runtime on trust for this one.
-- A raven is marked as recruiting only while its latest try at the meat was turned away.
+**Proved, of knowing:**
+- A raven that knows a carcass is on record as having seen it, or as having followed a bird that knew it. Every chain of followers ends at a bird that saw it, and one bird's step tells no other.
+- Only the birds' senses write that record. A sighting needs the sight check to pass for that carcass. A following needs the bird to be following a leader that's bound there, and to have the carcass in sight or to have caught up with its leader.
+- A bird only makes for a carcass, or attends one, that it knows.
+- A bird is only following another if the sight check passed in that step, or it has just risen to follow it.
+
+**Proved, of feeding and recruiting:**
 - A try gets one portion exactly when the raven knows the carcass, meat is left, and the raven isn't barred. A youngster is barred when there's a guard and the crowd is too small, and a crowd of one is always too small.
+- A bird only tries while it's attending a carcass, and is judged by that carcass's latest head count. A count is of just the birds that are attending.
+- A meal is on record as quiet exactly when there were too few youngsters to overwhelm the pair.
+- A raven is marked as recruiting only while its latest try at the meat was turned away. Only such a bird calls over the roost, and only a caller wins followers there.
+- Each morning, a youngster plans to follow only a bird that's going back to where it was kept off, or to where it fed in a crowd. None plans to follow one that's slipping away to a secret.
+
+**Proved, of portions:**
+- The portions eaten, hidden and remaining always add up to the whole animal that was stranded. The three figures that are worked out for its card are those.
+- A portion that's carried off belongs to the bird that took it, which does nothing else until it's on the spot. Only that bird digs it up, and only on the spot.
+
+**Where the proofs stop.** They say when a bird may do something, and apart from a try at the meat, not that it ever does. They take the sight check, and catching up with a leader, as the code defines them. They take a bird that's attending a carcass to be at it. The claims about which calls are made take the page's runtime on trust.
 
 **Only tested:**
-- That the birds tell the books the truth: the distances and fog in the sight check, the count of guards and youngsters at a carcass, that only a bird marked as recruiting calls over the roost, and that a carcass isn't dropped until its last hidden portion is eaten. life/audit.tests checks these at every step of twenty days, while a viewer strands things and draws fog at random.
+- That the birds tell the books the truth. life/audit.tests checks every step of 55 days, at steps from 1/240 to 1/10 of a second, while a viewer strands things and draws fog, both at random and in the birds' way. It checks that:
+  - sightings and followers agree with a separate model of distance and fog, and no bird misses what's in plain sight;
+  - heads are counted at each step, each bird that's counted is at the carcass, and each that's served is at the meat;
+  - a bird is only fed by a portion that leaves the books, and a carcass isn't dropped until its last hidden portion is eaten;
+  - a bird does the same when the carcasses that it doesn't know are taken away. This is tried at each change of errand, and for a sample of other steps.
+- Which carcass a pair guards, that it won't patrol in fog, and that the shore holds six.
 - That a whale becomes common knowledge, that fog keeps a secret and breaks up a stream, and that nobody recruits to a fish. These are tried for some seeds.
 - The picture and the page's text. app.tests reads pixels where the birds, their marks, the carcasses, caches, fog and scenery should be, on a GPU that's drawn in software. The aurora, ice floes, shadows and snowflakes have only been looked at, and nothing has been run on a real GPU.
 
@@ -32,7 +49,10 @@ Each carcass keeps its books in site/src/rules, and other code can only change t
 
 - It takes 6, 9 or 12 youngsters to overwhelm a pair, depending on the pair. A pair guards the largest carcass that it knows of on its own shore, and won't patrol in fog.
 - A finder that's kept off recruits only if there's enough meat to be worth sharing.
-- Being followed isn't recruiting. Hopeful birds also tail a neighbor that has fed in a crowd, or a passerby that's making for a carcass, so a secret can leak by day.
+- A meal is a secret unless there were enough youngsters at it to overwhelm the pair, whether or not the pair was there.
+- If a caller's carcass is finished before morning, the birds that it won over go their own way.
+- Being followed isn't recruiting. Hopeful birds also tail a neighbor that has fed in a crowd, or a passerby that's making for a carcass, and may stay with a leader that turns to another. So a secret can leak by day.
+- Sight is judged by the thickest fog at five points along the line, so a bird may see through a wisp that's narrower than a quarter of it. A freshly drawn wall is always wider than that.
 - A portion counts as hidden from when it's carried off, and only its owner digs it up.
 - A bird that knows a carcass also knows how much is left, without going to look. No bird starves.
 - The shore holds up to six carcasses with meat on them.
@@ -40,6 +60,6 @@ Each carcass keeps its books in site/src/rules, and other code can only change t
 
 ## The code
 
-In site/src, rules/ has the books, life/ has the birds and their coast, picture/ has the shaders, and page/ has the controls. Start with rules/feast.stet, and then life/errands.stet.
+In site/src, rules/ has the books, life/ has the birds and their coast, picture/ has the shaders, and page/ has the controls. Start with rules/feast.stet, and then life/errands.stet. The audit's checks are in life/audit/, with a file for each rule.
 
 The page uses Stet's look, icons, gestures, dialog, shortcuts, toasts and tooltips. It leaves extra/zoomable, which scales markup, since the canvas is redrawn by its own camera at each zoom. It leaves extra/data_table too, since the cards are buttons that stand in their carcasses' order, with nothing to sort or filter.
