@@ -14,7 +14,7 @@ A colored bead marks a bird that knows the carcass of that color. A black streak
 
 ## The rules
 
-Each carcass keeps its books in site/src/rules, and other code can only change them through the methods there. life/conduct.stet says how the birds' doings have to agree with those books. The proofs hold for any seed, any length of step, and anything that the viewer does. Nothing here rests on a check at run time.
+Each carcass keeps its books in site/src/rules, and other code can only change them through the methods there. life/conduct.stet says how the birds' doings have to agree with those books. The proofs hold for any seed, any length of step, and anything that the viewer does.
 
 **Proved, of knowing:**
 - A raven that knows a carcass is on record as having seen it, or as having followed a bird that knew it. Every chain of followers ends at a bird that saw it, and one bird's step tells no other.
@@ -33,7 +33,7 @@ Each carcass keeps its books in site/src/rules, and other code can only change t
 - The portions eaten, hidden and remaining always add up to the whole animal that was stranded. The three figures that are worked out for its card are those.
 - A portion that's carried off belongs to the bird that took it, which does nothing else until it's on the spot. Only that bird digs it up, and only on the spot.
 
-**Where the proofs stop.** They say when a bird may do something, and apart from a try at the meat, not that it ever does. They take the sight check, and catching up with a leader, as the code defines them. They take a bird that's attending a carcass to be at it. The claims about which calls are made take the page's runtime on trust.
+**Where the proofs stop.** They say when a bird may do something, and apart from a try at the meat, not that it ever does. They don't rule out a panic. They take the sight check, and catching up with a leader, as the code defines them. They take a bird that's attending a carcass to be at it. The claims about which calls are made take the page's runtime on trust.
 
 **Only tested:**
 - That the birds tell the books the truth. life/audit.tests checks every step of 55 days, at steps from 1/240 to 1/10 of a second, while a viewer strands things and draws fog, both at random and in the birds' way. It checks that:

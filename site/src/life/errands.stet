@@ -70,7 +70,12 @@ fn is_done(edit raven: Raven, edit habitat: Habitat, seconds: F32) -> Bool {
     and conduct.differs_only_for(raven.id, old habitat.shore, habitat.shore)
 
   claim raven.plan == old raven.plan
+  claim identical(habitat.fog, old habitat.fog)
+    and identical(habitat.glimpses, old habitat.glimpses)
   claim if raven.errand is :wheeling { (old raven.errand) is :wheeling }
+  claim if not result and raven.errand is :following(leader) {
+    senses.can_see_bird(old raven, leader, old habitat)
+  }
 
   match copy raven.errand {
     :roosting => {
@@ -144,6 +149,10 @@ fn next_errand(edit raven: Raven, edit habitat: Habitat) -> Errand {
     and conduct.keeps_the_rules(raven, habitat.shore)
   claim raven.id == old raven.id and identical(habitat.shore, old habitat.shore)
   claim result is not :wheeling
+  claim identical(raven.body, old raven.body)
+  claim if result is :following(leader) and old raven.plan != :follow(leader) {
+    senses.can_see_bird(old raven, leader, old habitat)
+  }
 
   if raven.errand is :homing { return :roosting }
   if is_bedtime(raven, habitat) { return :homing }
