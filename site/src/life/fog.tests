@@ -32,6 +32,15 @@ test "a fresh wall of fog hides a leader, wherever it crosses the line of sight"
   }
 }
 
+test "a wall that the wind has narrowed still hides a leader" {
+  var fog = Fog.new()
+  fog.brush(:thicken, vec2(500, 300), vec2(500, 700))
+  for x in [F32(430), F32(570)] { fog.brush(:clear, vec2(x, 300), vec2(x, 700)) }
+
+  expect thickness(fog.cells, vec2(500, 500)) == 1
+  expect not fog.lets_see(vec2(350, 500), vec2(750, 500), 440)
+}
+
 test "sight agrees with a plain model, in fog of any age and shape" (seed: u16) {
   var fog = Fog.new(), rng = random.new(seed)
   for stroke in [Stroke.thicken, :thicken, :clear, :thicken, :clear] {

@@ -37,3 +37,10 @@ test "a pair patrols its own shore, but not in fog" {
   habitat.fog.brush(:thicken, vec2(400, 640), vec2(800, 640))
   expect choose_errand(Raven.new(owner), edit habitat) == :resting(Raven.new(owner).home)
 }
+
+test "a pair won't set out through a bank that's short of halfway" {
+  var habitat = empty_coast(), raven = Raven.new(owner)
+  raven.body.at = coast.tideline(795)
+  habitat.fog.brush(:thicken, coast.tideline(730), coast.tideline(730))
+  expect choose_errand(raven, edit habitat) == :resting(raven.home)
+}
