@@ -1,5 +1,6 @@
 import random
 import ../rules/census { raven_count }
+import ./audit/sight
 import ./carcass { Species }
 
 // The High Cliff pair has the shore from 400 to 800.
@@ -43,4 +44,21 @@ test "a pair won't set out through a bank that's short of halfway" {
   raven.body.at = coast.tideline(795)
   habitat.fog.brush(:thicken, coast.tideline(730), coast.tideline(730))
   expect choose_errand(raven, edit habitat) == :resting(raven.home)
+}
+
+test "a pair patrols exactly when its whole way is clear, wherever fog is tapped" (seed: u16) {
+  var viewer = random.new(seed), raven = Raven.new(owner)
+  for _ in 0..20 {
+    var clear = Habitat { ..empty_coast(), rng: random.new(viewer.below(1000)) }
+    var foggy = copy clear
+    tap = vec2(F32(viewer.between(300, 900)), F32(viewer.between(480, 760)))
+    foggy.fog.brush(:thicken, tap, tap)
+    raven.body.at = coast.tideline(F32(viewer.between(400, 800)))
+
+    :searching(goal) = choose_errand(raven, edit clear) else panic("it stayed home in clear air")
+    errand = choose_errand(raven, edit foggy)
+    (wisp, bank) = sight.fog_along(foggy.fog, raven.body.at, goal)
+    if wisp < 0.499 { expect errand == :searching(goal) }
+    if bank > 0.501 { expect errand == :resting(raven.home) }
+  }
 }

@@ -6,6 +6,7 @@ import ./sight
 import ./step { Step, Tally }
 
 pub fn audit(step: Step, edit tally: Tally) {
+  for _, carcass in step.after.habitat.shore.carcasses { audit_blame(step, carcass) }
   for (was, now) in step.ravens() {
     audit_following(step, was, now, edit tally)
     for _, carcass in step.after.habitat.shore.carcasses {
@@ -72,6 +73,22 @@ fn audit_following(step: Step, was: Raven, now: Raven, edit tally: Tally) {
     if carcass.feast.knowledge.has(now.id) { return }
     view = sight.of_bird(fog, was.body.at, leader.body.at)
     expect view is not :plain
-    if view is :hidden_by_fog { tally.lost_in_fog += 1 }
+    if view is :hidden_by_fog {
+      expect carcass.followers_lost_on == step.after.habitat.day.number
+      tally.lost_in_fog += 1
+    }
   }
+}
+
+// The field notes only blame the fog for a leader that would have been in sight without it.
+fn audit_blame(step: Step, carcass: Carcass) {
+  earlier = step.before.habitat.shore.carcasses.get(carcass.id) else return
+  if carcass.followers_lost_on == earlier.followers_lost_on { return }
+  expect step.before.ravens.any(raven => {
+    :following(id) = raven.errand else return false
+    leader = step.before.ravens[id]
+    is_bound_for(leader, carcass.id)
+      and sight.of_bird(step.after.habitat.fog, raven.body.at, leader.body.at) is :hidden_by_fog
+        | :doubtful
+  })
 }

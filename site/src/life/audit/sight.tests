@@ -3,8 +3,8 @@ import shading { Vec2, vec2 }
 import ../carcass { Carcass }
 import ../fog { Fog }
 
-// The birds only sample the fog, so the model allows either answer where a wisp could slip between
-// their samples, or where rounding could decide.
+// The model allows either answer where it turns on a wisp that's narrower than a raven's body, or on
+// rounding.
 pub type Sight = plain | doubtful | hidden_by_fog | too_far
 
 pub fn Sight.is_impossible(self) -> Bool { self is :hidden_by_fog | :too_far }
@@ -23,19 +23,24 @@ fn judge(fog: Fog, eye: Vec2, target: Vec2, range: F32) -> Sight {
   distance = (target - eye).length()
   if distance > range + rounding { return :too_far }
 
-  line = List.filled_by(17, k => fog_at(fog, eye + (target - eye) * F32(k) / 16))
-  var thickest: F32 = 0
-  for thickness in line { thickest = max(thickest, thickness) }
+  (wisp, bank) = fog_along(fog, eye, target)
+  if distance < reach(range, wisp) - rounding { return :plain }
+  if distance > reach(range, bank) + rounding { :hidden_by_fog } else { :doubtful }
+}
 
-  if distance < reach(range, thickest) - rounding { return :plain }
-
-  // Fog at either end has to count, and so does any bank that fills a quarter of the line.
-  var counted = max(line[0], line[16])
-  for k in 0..=13 {
-    counted = max(counted, min(min(line[k], line[k + 1]), min(line[k + 2], line[k + 3])))
+// The thickest fog anywhere on a line, and the thickest that has to count. That's the fog at either
+// end, and any bank that's 5 across.
+pub fn fog_along(fog: Fog, from: Vec2, to: Vec2) -> (F32, F32) {
+  distance = (to - from).length()
+  var bank = max(fog_at(fog, from), fog_at(fog, to))
+  var wisp = bank, gone: F32 = 0, last: F32 = 0, last_but_one: F32 = 0
+  while gone < distance {
+    here = fog_at(fog, from + (to - from) * gone / distance)
+    (wisp, bank) = (max(wisp, here), max(bank, min(here, min(last, last_but_one))))
+    (last, last_but_one, gone) = (here, last, gone + 2.5)
   }
 
-  if distance > reach(range, counted) + rounding { :hidden_by_fog } else { :doubtful }
+  (wisp, bank)
 }
 
 // Sight shortens evenly as the fog thickens, to a fifth of what it was, or to 55 if that's less.
