@@ -41,18 +41,18 @@ Each carcass keeps its books in site/src/rules, and other code can only change t
   - heads are counted at each step, each bird that's counted is at the carcass, and each that's served is at the meat;
   - a bird is only fed by a portion that leaves the books, and a carcass isn't dropped until its last hidden portion is eaten;
   - a bird does the same when the carcasses that it doesn't know are taken away. This is tried at each change of errand, and for a sample of other steps.
-- Which carcass a pair guards, that it won't patrol in fog, and that the shore holds six.
+- Which carcass a pair guards, that it won't set out through fog, and that the shore holds six.
 - That a whale becomes common knowledge, that fog keeps a secret and breaks up a stream, and that nobody recruits to a fish. These are tried for some seeds.
 - The picture and the page's text. app.tests reads pixels where the birds, their marks, the carcasses, caches, fog and scenery should be, on a GPU that's drawn in software. The aurora, ice floes, shadows and snowflakes have only been looked at, and nothing has been run on a real GPU.
 
 ## Where the brief is silent
 
-- It takes 6, 9 or 12 youngsters to overwhelm a pair, depending on the pair. A pair guards the largest carcass that it knows of on its own shore, and won't patrol in fog.
+- It takes 6, 9 or 12 youngsters to overwhelm a pair, depending on the pair. A pair guards the largest carcass that it knows of on its own shore, and won't set out on a patrol if there's fog anywhere on the way, even at its nest.
 - A finder that's kept off recruits only if there's enough meat to be worth sharing.
 - A meal is a secret unless there were enough youngsters at it to overwhelm the pair, whether or not the pair was there.
 - If a caller's carcass is finished before morning, the birds that it won over go their own way.
 - Being followed isn't recruiting. Hopeful birds also tail a neighbor that has fed in a crowd, or a passerby that's making for a carcass, and may stay with a leader that turns to another. So a secret can leak by day.
-- Sight is judged by the thickest fog at five points along the line, so a bird may see through a wisp that's narrower than a quarter of it. A freshly drawn wall is always wider than that.
+- Sight is judged by the thickest fog along the line, which is sampled at every fifth of a wingspan.
 - A portion counts as hidden from when it's carried off, and only its owner digs it up.
 - A bird that knows a carcass also knows how much is left, without going to look. No bird starves.
 - The shore holds up to six carcasses with meat on them.

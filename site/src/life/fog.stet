@@ -15,6 +15,12 @@ const thinning_per_second: F32 = 0.011
 const least_clarity: F32 = 0.2
 const foggy_limit: F32 = 55
 
+// Fog that's thicker than this keeps a pair from its patrol, and gives a youngster cover.
+const thick: F32 = 0.5
+
+// A line is sampled this often, so that no bank can lie between two samples.
+const narrowest_bank: F32 = cell_size / 4
+
 pub type Fog { pub readonly cells: List<F32> } where cells.size == columns * rows
 
 pub fn Fog.new() -> Fog { Fog { cells: List.filled(columns * rows, F32(0)) } }
@@ -53,17 +59,26 @@ pub fn thickness(cells: [F32], at: Vec2) -> F32 {
   saturate(mix(upper, lower, blend.y))
 }
 
-pub fn Fog.is_thick_at(self, at: Vec2) -> Bool { thickness(@cells, at) > 0.5 }
+pub fn Fog.is_thick_at(self, at: Vec2) -> Bool { thickness(@cells, at) > thick }
+
+pub fn Fog.is_thick_between(self, from: Vec2, to: Vec2) -> Bool {
+  @thickest_between(from, to) > thick
+}
 
 // Whether a thing that can be seen from `range` away in clear air can be seen through this fog.
 pub fn Fog.lets_see(self, eye: Vec2, target: Vec2, range: F32) -> Bool {
   distance = (target - eye).length()
-  if distance >= range { return false }
+  distance < range
+    and distance
+      < mix(range, min(range * least_clarity, foggy_limit), @thickest_between(eye, target))
+}
 
-  var worst: F32 = 0
-  for k in 0..=4 {
-    worst = max(worst, thickness(@cells, eye.mix(target, F32(k) / 4)))
+fn Fog.thickest_between(self, from: Vec2, to: Vec2) -> F32 {
+  stride = (to - from).normalize_or_zero() * narrowest_bank
+  var thickest = thickness(@cells, to)
+  for k in 0..=((to - from).length() / narrowest_bank).floor().to_int_clamped() {
+    thickest = max(thickest, thickness(@cells, from + stride * F32(k)))
   }
 
-  distance < mix(range, min(range * least_clarity, foggy_limit), worst)
+  thickest
 }

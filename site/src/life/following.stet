@@ -22,7 +22,8 @@ pub fn follow(edit raven: Raven, leader: RavenId, edit habitat: Habitat, seconds
   } else if is_in_sight {
     keep_in_line(edit raven, seen, seconds)
   } else {
-    if habitat.fog.is_thick_at(seen.at) { carcass.followers_lost_on = habitat.day.number }
+    is_lost_in_fog = raven.body.distance_to(seen.at) < senses.bird_seen_from
+    if is_lost_in_fog { carcass.followers_lost_on = habitat.day.number }
     return true
   }
 

@@ -22,6 +22,6 @@ fn patrol(raven: Raven, territory: Territory, edit habitat: Habitat) -> Errand {
   side: F32 = if raven.body.at.x < territory.middle() { 1 } else { -1 }
   x = territory.middle() + side * habitat.roll(110, 200)
   goal = coast.tideline(x) - vec2(0, 30)
-  is_foggy = habitat.fog.is_thick_at(goal) or habitat.fog.is_thick_at(goal.mix(raven.body.at, 0.5))
+  is_foggy = habitat.fog.is_thick_between(raven.body.at, goal)
   if is_foggy { :resting(raven.home) } else { :searching(goal) }
 }

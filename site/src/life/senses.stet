@@ -9,7 +9,7 @@ import ./habitat { Habitat }
 import ./raven { Glimpse, Raven }
 
 // In clear air, one raven can keep its eye on another from this far away.
-const bird_seen_from: F32 = 440
+pub const bird_seen_from: F32 = 440
 
 // Returns true if the bird has just learned of a carcass.
 pub fn look_around(raven: Raven, edit habitat: Habitat) -> Bool {
