@@ -1,5 +1,6 @@
 import shading { vec2 }
 import ../rules/census { resident_count }
+import ../rules/feast { Company }
 import ./carcass { Carcass }
 
 test "the youngsters spread out by day, and are all back on their perches at night" {
@@ -107,6 +108,36 @@ test "fog keeps the owners from a seal, so that its finder feeds and tells nobod
   expect world.ravens.all(
     raven => raven.plan is not :follow(_) and raven.errand is not :following(_)
   )
+}
+
+test "a crowd that was called to a seal isn't taken on to a secret when the seal runs out" {
+  var world = World.new(1)
+  (finder, crowd) = (20, List.filled_by(20, k => 21 + k))
+  world.strand(:seal, 300)
+  world.strand(:orca, 1300)
+  world.habitat.shore.weather(5)
+  for (id, guards) in [(1, 2), (2, 0)] {
+    edit feast = world.habitat.shore.carcasses[id].feast
+    feast.see(finder)
+    _ = feast.try_to_feed(finder, :eat, Company { guards, youngsters: 1 })
+    feast.set_recruiting(finder, true)
+  }
+
+  // The pair will have the seal's last portion for breakfast, while the crowd is on its way.
+  edit seal = world.habitat.shore.carcasses[1].feast
+  seal.see(0)
+  while seal.food.remaining > 1 {
+    _ = seal.try_to_feed(0, :eat, Company { guards: 1, youngsters: 0 })
+  }
+
+  for id in crowd { world.ravens[id].plan = :follow(finder) }
+
+  world.start_the_day()
+  expect crowd.all(id => world.ravens[id].plan is not :wander)
+  world.advance(25)
+  expect world.ravens[finder].errand == :attending(2)
+  sources = world.habitat.shore.carcasses[2].feast.knowledge.sources
+  expect crowd.count(id => sources[id] is :followed(leader, _) and leader == finder) == 0
 }
 
 test "the sea strands something by itself, but only when the shore is nearly bare" {
