@@ -9,6 +9,7 @@ import ./audit/knowing
 import ./audit/portions
 import ./audit/roost
 import ./audit/step { Step, Tally }
+import ./audit/trips { Trips }
 import ./carcass { Species }
 import ./world { World }
 
@@ -53,6 +54,19 @@ test "the rules hold as one whale becomes common knowledge" {
   expect tally.hopeful > 20
 }
 
+// Seals are soon finished, so their leaders often have to turn to another.
+test "the rules hold when carcasses run out under the crowds that are bound for them" {
+  set_time_limit(5m)
+  var turned_aside = 0
+  for seed in 11..=13 {
+    turned_aside += audit_five_days(seed, :longest, (edit world, edit viewer) => {
+      world.strand(:seal, F32(viewer.between(0, 1600)))
+    }).turned_aside
+  }
+
+  expect turned_aside > 3
+}
+
 fn expect_a_busy_coast(tally: Tally) {
   expect tally.seen > 10 and tally.followed > 100 and tally.kept_in_the_dark > 1000
   expect tally.recruited > 3 and tally.past_guards > 100
@@ -63,7 +77,7 @@ fn expect_a_busy_coast(tally: Tally) {
 // The viewer gets a turn every 15 seconds.
 fn audit_five_days(seed: Int, pace: Pace, take_turn: fn(edit World, edit Rng)) -> Tally {
   var world = World.new(seed), viewer = random.new(seed + 100), tally = Tally {}
-  var next_turn = 0.0
+  var trips = Trips.new(), next_turn = 0.0
   while world.habitat.day.number <= 5 {
     if world.time >= next_turn {
       take_turn(edit world, edit viewer)
@@ -78,6 +92,7 @@ fn audit_five_days(seed: Int, pace: Pace, take_turn: fn(edit World, edit Rng)) -
     feeding.audit(step, edit tally)
     portions.audit(step, edit tally)
     roost.audit(step, edit tally)
+    trips.audit(step, edit tally)
     expect world.ravens.all(raven => -60 < raven.body.at.x < 1660 and 200 < raven.body.at.y < 850)
   }
 

@@ -19,6 +19,7 @@ pub data Tally {
   hidden_by_fog: Int = 0,
   followed: Int = 0,
   lost_in_fog: Int = 0,
+  turned_aside: Int = 0,
   kept_in_the_dark: Int = 0,
   recruited: Int = 0,
   won_over: Int = 0,
