@@ -18,16 +18,16 @@ Each carcass keeps its books in site/src/rules, and other code can only change t
 
 **Proved, of knowing:**
 - A raven that knows a carcass is on record as having seen it, or as having followed a bird that knew it. Every chain of followers ends at a bird that saw it, and one bird's step tells no other.
-- Only the birds' senses write that record. A sighting needs the sight check to pass for that carcass. A following needs the bird to be following a leader that's bound there, and to have the carcass in sight or to have caught up with its leader.
+- Only the birds' senses write that record. A sighting needs the sight check to pass for that carcass. A following needs the bird to have set out for that carcass, behind a leader that's still bound there, and to have the carcass in sight or to have caught up with its leader.
 - A bird only makes for a carcass, or attends one, that it knows.
-- A bird is only following another if the sight check passed in that step, or it has just risen to follow it.
+- Unless it has just risen, a bird is only following another if the sight check passed in that step, and that one is still on the trip that it joined. It never stays with a leader that has turned to another carcass.
 
 **Proved, of feeding and recruiting:**
 - A try gets one portion exactly when the raven knows the carcass, meat is left, and the raven isn't barred. A youngster is barred when there's a guard and the crowd is too small, and a crowd of one is always too small.
 - A bird only tries while it's attending a carcass, and is judged by that carcass's latest head count. A count is of just the birds that are attending.
 - A meal is on record as quiet exactly when there were too few youngsters to overwhelm the pair.
 - A raven is marked as recruiting only while its latest try at the meat was turned away. Only such a bird calls over the roost, and only a caller wins followers there.
-- Each morning, a youngster plans to follow only a bird that's going back to where it was kept off, or to where it fed in a crowd. None plans to follow one that's slipping away to a secret.
+- Each morning, a youngster plans to follow only a bird that's going back to where it was kept off, or to where it fed in a crowd. Its plan is for that trip alone, and none plans to follow a bird that's slipping away to a secret.
 
 **Proved, of portions:**
 - The portions eaten, hidden and remaining always add up to the whole animal that was stranded. The three figures that are worked out for its card are those.
@@ -50,8 +50,8 @@ Each carcass keeps its books in site/src/rules, and other code can only change t
 - It takes 6, 9 or 12 youngsters to overwhelm a pair, depending on the pair. A pair guards the largest carcass that it knows of on its own shore, and won't set out on a patrol if there's fog anywhere on the way, even at its nest.
 - A finder that's kept off recruits only if there's enough meat to be worth sharing.
 - A meal is a secret unless there were enough youngsters at it to overwhelm the pair, whether or not the pair was there.
-- If a caller's carcass is finished before morning, the birds that it won over go their own way.
-- Being followed isn't recruiting. Hopeful birds also tail a neighbor that has fed in a crowd, or a passerby that's making for a carcass, and may stay with a leader that turns to another. So a secret can leak by day.
+- If a caller doesn't go back to the carcass that it called for, or turns from it on the way, the birds that it won over go their own way.
+- Being followed isn't recruiting. Hopeful birds also tail a neighbor that has fed in a crowd, or a passerby that's making for a carcass. So a secret can leak by day.
 - Sight is judged by the thickest fog along the line, which is sampled at every fifth of a wingspan.
 - A portion counts as hidden from when it's carried off, and only its owner digs it up.
 - A bird that knows a carcass also knows how much is left, without going to look. No bird starves.

@@ -47,7 +47,7 @@ test "the first screen shows birds asleep and in flight, and marks the ones that
   look(tab)
   ravens = world_after(2).ravens
   sleepers = ravens.filter(raven => raven.errand is :roosting)[..10].list()
-  followers = ravens.filter(raven => raven.errand is :following(_))[..10].list()
+  followers = ravens.filter(raven => raven.errand is :following(_, _))[..10].list()
   expect sleepers.count(raven => is_black_at(tab, raven)) >= 9
   expect followers.count(raven => is_black_at(tab, raven)) >= 9
 

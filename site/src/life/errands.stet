@@ -25,10 +25,13 @@ pub fn step(edit raven: Raven, edit habitat: Habitat, seconds: F32) {
   claim raven.plan == old raven.plan or raven.plan is :wander
   claim if raven.errand is :wheeling { (old raven.errand) is :wheeling }
 
-  // It's only following a bird that it saw in this step, unless it has just risen to do so.
-  claim if raven.errand is :following(leader) and old raven.plan != :follow(leader) {
-    senses.can_see_bird(old raven, leader, old habitat)
-      or senses.can_see_bird(raven, leader, old habitat)
+  // Unless it has just risen to do so, it's only following a bird that it saw in this step, on the
+  // trip that it joined. So it never stays with a leader that has turned to another carcass.
+  claim if raven.errand is :following(leader, id) and old raven.plan != :follow(leader, id) {
+    (senses.can_see_bird(old raven, leader, old habitat)
+      or senses.can_see_bird(raven, leader, old habitat))
+      and (old habitat).glimpses[leader].bound_for == id
+      and keeps_to_its_trip(old raven.errand, raven.errand)
   }
 
   // A bird tries for meat only for itself, while it's one of the company that it's judged by.
@@ -62,6 +65,10 @@ pub fn step(edit raven: Raven, edit habitat: Habitat, seconds: F32) {
   }
 }
 
+spec fn keeps_to_its_trip(was: Errand, now: Errand) -> Bool {
+  if was is :following(leader, _) and now is :following(next, _) and next == leader { now == was }
+}
+
 fn is_done(edit raven: Raven, edit habitat: Habitat, seconds: F32) -> Bool {
   proved require conduct.is_in_order(habitat.shore)
     and conduct.keeps_the_rules(raven, habitat.shore)
@@ -73,8 +80,11 @@ fn is_done(edit raven: Raven, edit habitat: Habitat, seconds: F32) -> Bool {
   claim identical(habitat.fog, old habitat.fog)
     and identical(habitat.glimpses, old habitat.glimpses)
   claim if raven.errand is :wheeling { (old raven.errand) is :wheeling }
-  claim if not result and raven.errand is :following(leader) {
+  claim if (old raven.errand) is :following(_, _) and result { raven.errand == old raven.errand }
+  claim if not result and raven.errand is :following(leader, id) {
     senses.can_see_bird(old raven, leader, old habitat)
+      and (old habitat).glimpses[leader].bound_for == id
+      and raven.errand == old raven.errand
   }
 
   match copy raven.errand {
@@ -106,7 +116,7 @@ fn is_done(edit raven: Raven, edit habitat: Habitat, seconds: F32) -> Bool {
       hoarding.eat_cache(edit raven, edit carcass, spot)
       true
     }
-    :following(leader) => following.follow(edit raven, leader, edit habitat, seconds)
+    :following(leader, id) => following.follow(edit raven, leader, id, edit habitat, seconds)
     :homing => go_home(edit raven, habitat, seconds)
     :displaying(_) | :wheeling => {
       recruiting.wheel(edit raven, seconds)
@@ -150,15 +160,17 @@ fn next_errand(edit raven: Raven, edit habitat: Habitat) -> Errand {
   claim raven.id == old raven.id and identical(habitat.shore, old habitat.shore)
   claim result is not :wheeling
   claim identical(raven.body, old raven.body)
-  claim if result is :following(leader) and old raven.plan != :follow(leader) {
+  claim if result is :following(leader, id) and old raven.plan != :follow(leader, id) {
     senses.can_see_bird(old raven, leader, old habitat)
+      and (old habitat).glimpses[leader].bound_for == id
+      and keeps_to_its_trip(old raven.errand, result)
   }
 
   if raven.errand is :homing { return :roosting }
   if is_bedtime(raven, habitat) { return :homing }
   match replace(edit raven.plan, :wander) {
     :lead(id) | :slip_away(id) | :revisit(id) => return :approaching(id)
-    :follow(leader) => return :following(leader)
+    :follow(leader, id) => return :following(leader, id)
     :wander => {}
   }
 

@@ -6,15 +6,15 @@ import ./raven { Errand, Glimpse, Raven }
 import ./senses
 
 // Returns true if it has given up, because its leader has turned aside or gone out of sight.
-pub fn follow(edit raven: Raven, leader: RavenId, edit habitat: Habitat, seconds: F32) -> Bool {
-  // However long it has followed, it only goes on while it can see its leader making for a carcass.
-  claim if not result and raven.errand is :following(_) {
+pub fn follow(edit raven: Raven, leader: RavenId, id: Int, edit habitat: Habitat, seconds: F32) -> Bool {
+  // However long it has followed, it only goes on while it can see its leader making the same trip.
+  claim if not result and raven.errand is :following(_, _) {
     senses.can_see_bird(old raven, leader, old habitat)
-      and (old habitat).glimpses[leader].bound_for is not none
+      and (old habitat).glimpses[leader].bound_for == id
   }
 
   seen = habitat.glimpses[leader]
-  id = seen.bound_for else return true
+  if seen.bound_for != id { return true }
   is_in_sight = senses.can_see_bird(raven, leader, habitat)
   edit carcass = habitat.shore.carcasses.get(id) else return true
   if carcass.feast.knowledge.has(raven.id) {
@@ -40,15 +40,20 @@ fn keep_in_line(edit raven: Raven, leader: Glimpse, seconds: F32) {
   raven.body.cruise_toward(leader.at + lane, seconds, haste: haste)
 }
 
-// Sets off after another bird, if that one is in sight and is making for a carcass.
+// Sets off after another bird, if that one is in sight and is making for a carcass. It won't be the
+// leader that this bird has just given up on, which may have turned to a secret.
 pub fn tail(raven: Raven, other: RavenId, habitat: Habitat) -> Errand? {
   claim if result is some(errand) {
-    errand == :following(other) and senses.can_see_bird(raven, other, habitat)
+    habitat.glimpses[other].bound_for is some(id)
+      and errand == :following(other, id)
+      and senses.can_see_bird(raven, other, habitat)
   }
 
   seen = habitat.glimpses[other]
-  if other == raven.id or seen.bound_for is none or seen.has_arrived { return none }
-  if senses.can_see_bird(raven, other, habitat) { :following(other) } else { none }
+  id = try seen.bound_for
+  is_given_up = raven.errand is :following(leader, _) and leader == other
+  if other == raven.id or seen.has_arrived or is_given_up { return none }
+  if senses.can_see_bird(raven, other, habitat) { :following(other, id) } else { none }
 }
 
 pub fn tail_a_passerby(raven: Raven, edit habitat: Habitat) -> Errand? {

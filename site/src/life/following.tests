@@ -9,8 +9,8 @@ test "a follower that's cut off by a wall between it and its leader is noted as 
   habitat.glimpses[leader] = Glimpse { at: vec2(400, 500), bound_for: id, has_arrived: false }
   habitat.fog.brush(:thicken, vec2(550, 300), vec2(550, 700))
   raven.body.at = vec2(700, 500)
-  raven.begin(:following(leader))
+  raven.begin(:following(leader, id))
 
-  expect follow(edit raven, leader, edit habitat, 0.1)
+  expect follow(edit raven, leader, id, edit habitat, 0.1)
   expect habitat.shore.carcasses[id].followers_lost_on == habitat.day.number
 }

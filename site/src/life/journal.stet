@@ -100,7 +100,7 @@ fn kept_secret(carcass: Carcass) -> Text? {
 
 fn led(carcass: Carcass, ravens: [Raven]) -> Text? {
   hopefuls = ravens.count(raven => {
-    :following(leader) = raven.errand else return false
+    :following(leader, _) = raven.errand else return false
     ravens[leader].errand == :approaching(carcass.id)
   })
 

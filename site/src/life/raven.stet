@@ -6,6 +6,8 @@ import ./body { Body }
 import ./roost { Perch }
 import ./territory { Territory }
 
+// A follower doesn't know its `carcass` yet. That only names the trip that it joined, so that it can
+// tell when its leader turns aside.
 pub type Errand =
   | roosting
   | searching(goal: Vec2)
@@ -14,7 +16,7 @@ pub type Errand =
   | attending(carcass: Int)
   | hiding(spot: Spot)
   | digging(carcass: Int, spot: Spot)
-  | following(leader: RavenId)
+  | following(leader: RavenId, carcass: Int)
   | homing
   | displaying(carcass: Int)
   | wheeling
@@ -25,7 +27,7 @@ pub type Plan =
   | lead(carcass: Int)
   | slip_away(carcass: Int)
   | revisit(carcass: Int)
-  | follow(leader: RavenId)
+  | follow(leader: RavenId, carcass: Int)
 
 // All that other birds can tell by looking at one. They can see that it's bound somewhere, and the
 // id is only used to say what they find if they follow it there.

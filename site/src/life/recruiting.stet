@@ -56,10 +56,10 @@ pub fn win_followers(edit ravens: List<Raven>, edit habitat: Habitat, seconds: F
     :displaying(id) = ravens[leader].errand else continue
     if habitat.roll() > recruits_per_second * seconds { continue }
     wanted = 13 + (ravens[leader].quirk(:charm) * 12).to_int_clamped(0, 12)
-    if ravens.count(raven => raven.plan == :follow(leader)) >= wanted { continue }
+    if ravens.count(raven => raven.plan == :follow(leader, id)) >= wanted { continue }
     edit listener = ravens[habitat.rng.between(resident_count, raven_count - 1)]
     if will_listen(listener, id, habitat.shore) {
-      listener.plan = :follow(leader)
+      listener.plan = :follow(leader, id)
       listener.begin(:wheeling)
     }
   }
@@ -70,9 +70,9 @@ spec fn is_left_or_won(was: Raven, now: Raven, flock: [Raven]) -> Bool {
   now.id == was.id
     and was.errand is :roosting | :homing
     and now.errand is :wheeling
-    and now.plan is :follow(caller)
+    and now.plan is :follow(caller, cause)
     and caller < flock.size
-    and flock[caller].errand is :displaying(_)
+    and flock[caller].errand == :displaying(cause)
 }
 
 fn will_listen(raven: Raven, id: Int, shore: Shore) -> Bool {
@@ -94,51 +94,48 @@ pub fn plan_the_morning(edit ravens: List<Raven>, edit habitat: Habitat) {
 
   // No youngster means to follow a bird that's slipping away to a secret.
   claim every id in resident_count..raven_count {
-    if ravens[id].plan is :follow(leader) { is_open_to_followers(ravens[leader], habitat.shore) }
+    if ravens[id].plan is :follow(leader, goal) { is_open_to_followers(ravens[leader], goal, habitat.shore) }
   }
 
   for at, edit raven in ravens {
     invariant every id in 0..at {
-      if ravens[id].plan is :lead(_) { is_open_to_followers(ravens[id], habitat.shore) }
+      if ravens[id].plan is :lead(goal) { is_open_to_followers(ravens[id], goal, habitat.shore) }
     }
 
-    if raven.plan is not :follow(_) { (raven.plan, raven.rises_at) = own_plan(raven, edit habitat) }
+    if raven.plan is not :follow(_, _) { (raven.plan, raven.rises_at) = own_plan(raven, edit habitat) }
   }
 
   for id in resident_count..raven_count {
     invariant every raven in ravens {
-      if raven.plan is :lead(_) { is_open_to_followers(raven, habitat.shore) }
+      if raven.plan is :lead(goal) { is_open_to_followers(raven, goal, habitat.shore) }
     }
 
     invariant every done in resident_count..id {
-      if ravens[done].plan is :follow(leader) {
-        is_open_to_followers(ravens[leader], habitat.shore)
+      if ravens[done].plan is :follow(leader, goal) {
+        is_open_to_followers(ravens[leader], goal, habitat.shore)
       }
     }
 
     // If the carcass was picked clean after the call, the caller may be off to a secret instead.
-    if ravens[id].plan is :follow(caller) and ravens[caller].plan is not :lead(_) {
+    if ravens[id].plan is :follow(caller, cause) and ravens[caller].plan != :lead(cause) {
       (ravens[id].plan, ravens[id].rises_at) = own_plan(ravens[id], edit habitat)
     }
 
     if ravens[id].plan is :wander { ravens[id].plan = hopeful_plan(ravens, edit habitat) }
-    if ravens[id].plan is :follow(leader) {
+    if ravens[id].plan is :follow(leader, _) {
       ravens[id].rises_at = ravens[leader].rises_at + habitat.roll(0.15, 3.2)
     }
   }
 }
 
-spec fn is_open_to_followers(raven: Raven, shore: Shore) -> Bool {
-  match raven.plan {
-    :lead(id) => conduct.fared_as(raven.id, id, :kept_off, shore)
-    :revisit(id) => conduct.fared_as(raven.id, id, :fed_in_crowd, shore)
-    else => false
-  }
+spec fn is_open_to_followers(raven: Raven, id: Int, shore: Shore) -> Bool {
+  (raven.plan == :lead(id) and conduct.fared_as(raven.id, id, :kept_off, shore))
+    or (raven.plan == :revisit(id) and conduct.fared_as(raven.id, id, :fed_in_crowd, shore))
 }
 
 // A bird with a secret slips away in the dark, before anyone can follow it.
 fn own_plan(raven: Raven, edit habitat: Habitat) -> (Plan, F32) {
-  claim identical(habitat.shore, old habitat.shore) and result.0 is not :follow(_)
+  claim identical(habitat.shore, old habitat.shore) and result.0 is not :follow(_, _)
   claim if result.0 is :lead(id) { conduct.fared_as(raven.id, id, :kept_off, habitat.shore) }
 
   if is_resident(raven.id) { return (:wander, 1) }
@@ -157,9 +154,9 @@ fn own_plan(raven: Raven, edit habitat: Habitat) -> (Plan, F32) {
 // A bird that knows of nothing looks over a few of its neighbors, for one that has fed in a crowd
 // and has nothing to hide.
 fn hopeful_plan(ravens: [Raven], edit habitat: Habitat) -> Plan {
-  claim identical(habitat.shore, old habitat.shore) and result is :wander | :follow(_)
-  claim if result is :follow(neighbor) {
-    ravens[neighbor].plan is :revisit(id)
+  claim identical(habitat.shore, old habitat.shore) and result is :wander | :follow(_, _)
+  claim if result is :follow(neighbor, id) {
+    ravens[neighbor].plan == :revisit(id)
       and conduct.fared_as(neighbor, id, :fed_in_crowd, habitat.shore)
   }
 
@@ -167,7 +164,7 @@ fn hopeful_plan(ravens: [Raven], edit habitat: Habitat) -> Plan {
     neighbor = habitat.rng.between(resident_count, raven_count - 1)
     :revisit(id) = ravens[neighbor].plan else continue
     if habitat.shore.carcasses.get(id)?.feast.receptions[neighbor] == :fed_in_crowd {
-      return :follow(neighbor)
+      return :follow(neighbor, id)
     }
   }
 

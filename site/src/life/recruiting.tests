@@ -21,14 +21,14 @@ fn evening_after_a_call() -> (List<Raven>, Habitat) {
   }
 
   var ravens = List.filled_by(raven_count, id => Raven.new(id))
-  ravens[listener].plan = :follow(finder)
+  ravens[listener].plan = :follow(finder, 2)
   (ravens, habitat)
 }
 
 test "a recruiter leads its follower to where it was kept off, and not to its secret" {
   var (ravens, habitat) = evening_after_a_call()
   plan_the_morning(edit ravens, edit habitat)
-  expect ravens[finder].plan == :lead(2) and ravens[listener].plan == :follow(finder)
+  expect ravens[finder].plan == :lead(2) and ravens[listener].plan == :follow(finder, 2)
   expect ravens[listener].rises_at > ravens[finder].rises_at
 }
 

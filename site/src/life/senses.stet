@@ -18,7 +18,7 @@ pub fn look_around(raven: Raven, edit habitat: Habitat) -> Bool {
 
   // It only learns from the bird that it's following.
   claim before Feast.follow(_, learner, leader) {
-    learner == raven.id and raven.errand == :following(leader)
+    learner == raven.id and raven.errand is :following(ahead, _) and ahead == leader
   }
 
   claim every id, carcass in habitat.shore.carcasses {
@@ -39,7 +39,7 @@ pub fn look_around(raven: Raven, edit habitat: Habitat) -> Bool {
   for _, edit carcass in habitat.shore.carcasses {
     if carcass.feast.knowledge.has(raven.id) { continue }
     is_seen = is_in_sight(raven, carcass, habitat.fog)
-    if raven.errand is :following(leader) and habitat.glimpses[leader].bound_for == carcass.id {
+    if raven.errand is :following(leader, id) and id == carcass.id and habitat.glimpses[leader].bound_for == id {
       if is_seen or has_caught_up(raven, habitat.glimpses[leader]) {
         carcass.feast.follow(raven.id, leader)
       }
@@ -53,12 +53,13 @@ pub fn look_around(raven: Raven, edit habitat: Habitat) -> Bool {
   has_news
 }
 
-// What a bird learns is about the very carcass that's in sight, or that its leader is bound for.
+// What a bird learns is about the very carcass that's in sight, or that it set out for and its
+// leader is still bound for.
 spec fn could_learn(raven: Raven, carcass: Carcass, source: Source, habitat: Habitat) -> Bool {
   match source {
     :unaware => true
     :saw => is_in_sight(raven, carcass, habitat.fog)
-    :followed(leader, _) => raven.errand == :following(leader)
+    :followed(leader, _) => raven.errand == :following(leader, carcass.id)
       and leader < habitat.glimpses.size
       and habitat.glimpses[leader].bound_for == carcass.id
       and (is_in_sight(raven, carcass, habitat.fog)

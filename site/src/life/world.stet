@@ -91,8 +91,8 @@ fn World.move_ravens(edit self, seconds: F32) {
   // A bird that has fed never gathers a crowd: whoever wins a follower is calling, and was kept
   // off.
   claim every id in 0..raven_count {
-    if @ravens[id].plan is :follow(caller) and @ravens[id].plan != (old @ravens)[id].plan {
-      (old @ravens)[caller].errand is :displaying(cause)
+    if @ravens[id].plan is :follow(caller, cause) and @ravens[id].plan != (old @ravens)[id].plan {
+      (old @ravens)[caller].errand == :displaying(cause)
         and conduct.fared_as(caller, cause, :kept_off, old @habitat.shore)
     }
   }

@@ -106,7 +106,7 @@ test "fog keeps the owners from a seal, so that its finder feeds and tells nobod
   world.advance(3)
   expect world.ravens.any(raven => raven.errand == :approaching(1))
   expect world.ravens.all(
-    raven => raven.plan is not :follow(_) and raven.errand is not :following(_)
+    raven => raven.plan is not :follow(_, _) and raven.errand is not :following(_, _)
   )
 }
 
@@ -130,7 +130,7 @@ test "a crowd that was called to a seal isn't taken on to a secret when the seal
     _ = seal.try_to_feed(0, :eat, Company { guards: 1, youngsters: 0 })
   }
 
-  for id in crowd { world.ravens[id].plan = :follow(finder) }
+  for id in crowd { world.ravens[id].plan = :follow(finder, 1) }
 
   world.start_the_day()
   expect crowd.all(id => world.ravens[id].plan is not :wander)
@@ -152,7 +152,7 @@ test "the page opens on two recruiters' crowds, setting out for different carcas
   world = World.at_opening()
   for id in 1..=2 {
     followers = world.ravens.count(
-      raven => raven.errand is :following(leader)
+      raven => raven.errand is :following(leader, _)
         and world.ravens[leader].errand == :approaching(id)
     )
     expect followers >= 9

@@ -28,7 +28,7 @@ pub fn Portrait.of(raven: Raven, shore: Shore) -> Portrait {
 
 fn doing(raven: Raven, shore: Shore) -> Text {
   match raven.errand {
-    :roosting => if raven.plan is :follow(leader) {
+    :roosting => if raven.plan is :follow(leader, _) {
       "Roosting, and will follow {name_of(leader)}"
     } else {
       "Roosting"
@@ -51,7 +51,7 @@ fn doing(raven: Raven, shore: Shore) -> Text {
     }
     :hiding(_) => "Hiding a portion"
     :digging(_, _) => "Going to dig up a portion"
-    :following(leader) => "Following {name_of(leader)}, in hope"
+    :following(leader, _) => "Following {name_of(leader)}, in hope"
     :homing => "Flying home"
     :displaying(id) => "Calling for help with the {animal(id, shore)}"
     :wheeling => "Answering a call"

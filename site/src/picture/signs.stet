@@ -38,7 +38,7 @@ pub fn under_the_birds(world: World) -> List<Mark> {
 fn wake_color(raven: Raven, shore: Shore) -> Rgb? {
   match raven.errand {
     :approaching(id) | :displaying(id) => color_of(id, shore)
-    :following(_) | :wheeling => ink
+    :following(_, _) | :wheeling => ink
     else => none
   }
 }
@@ -90,7 +90,7 @@ fn add_spotlight(edit signs: List<Mark>, raven: Raven, world: World) {
   at = raven.body.in_picture() - vec2(0, 4)
   signs.push(Mark { ..ring(at, vec2(18, 18), ink.with_alpha(0.7)), radius: 1.9 })
   signs.push(Mark { ..ring(at, vec2(18, 18), white.opaque()), radius: 1 })
-  :following(leader) = raven.errand else return
+  :following(leader, _) = raven.errand else return
   ahead = world.ravens[leader].body.in_picture() - vec2(0, 4)
   for k in 2..20 {
     signs.push(dot(at.mix(ahead, F32(k) / 20), 1.1, ink.with_alpha(0.8)))

@@ -22,7 +22,7 @@ fn audit_bird(raven: Raven, habitat: Habitat, edit tally: Tally) {
   // A follower may go by whether there's anything at the end of its leader's trip, but not by
   // where.
   var imagined = copy habitat, in_imagined = copy raven
-  sought = if raven.errand is :following(leader) {
+  sought = if raven.errand is :following(leader, _) {
     habitat.glimpses[leader].bound_for
   } else {
     none

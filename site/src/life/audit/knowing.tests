@@ -42,7 +42,7 @@ fn audit_learning(step: Step, raven: Raven, carcass: Carcass, edit tally: Tally)
     }
     :followed(id, _) => {
       leader = step.before.ravens[id]
-      expect raven.errand == :following(id) and is_bound_for(leader, carcass.id)
+      expect raven.errand == :following(id, carcass.id) and is_bound_for(leader, carcass.id)
       expect earlier?.feast.knowledge.has(id) == true
 
       // It has come within sight of the carcass, or right up to a leader that's standing by it.
@@ -54,21 +54,21 @@ fn audit_learning(step: Step, raven: Raven, carcass: Carcass, edit tally: Tally)
   }
 }
 
-// A bird follows another for just as long as it can see that one making for a carcass.
+// A bird follows another for just as long as it can see that one on the trip that it joined.
 fn audit_following(step: Step, was: Raven, now: Raven, edit tally: Tally) {
   fog = step.after.habitat.fog
 
   // One that leaves its perch on last night's plan looks for its leader in the next step.
-  if now.errand is :following(id) and was.errand is not :roosting {
+  if now.errand is :following(id, _) and was.errand is not :roosting {
     leader = step.before.ravens[id]
     eye = if was.errand == now.errand { was.body.at } else { now.body.at }
     expect leader.errand is :approaching(_) | :attending(_)
     expect not sight.of_bird(fog, eye, leader.body.at).is_impossible()
   }
 
-  if was.errand is :following(id) and now.errand is not :following(_) | :homing {
+  if was.errand is :following(id, goal) and now.errand is not :following(_, _) | :homing {
     leader = step.before.ravens[id]
-    (:approaching(goal) | :attending(goal)) = leader.errand else return
+    if not is_bound_for(leader, goal) { return }
     carcass = step.after.habitat.shore.carcasses.get(goal) else return
     if carcass.feast.knowledge.has(now.id) { return }
     view = sight.of_bird(fog, was.body.at, leader.body.at)
@@ -85,7 +85,7 @@ fn audit_blame(step: Step, carcass: Carcass) {
   earlier = step.before.habitat.shore.carcasses.get(carcass.id) else return
   if carcass.followers_lost_on == earlier.followers_lost_on { return }
   expect step.before.ravens.any(raven => {
-    :following(id) = raven.errand else return false
+    :following(id, _) = raven.errand else return false
     leader = step.before.ravens[id]
     is_bound_for(leader, carcass.id)
       and sight.of_bird(step.after.habitat.fog, raven.body.at, leader.body.at) is :hidden_by_fog

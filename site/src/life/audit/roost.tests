@@ -11,12 +11,12 @@ pub fn audit(step: Step, edit tally: Tally) {
   is_morning = step.after.habitat.day.number > step.before.habitat.day.number
   for (was, now) in step.ravens() {
     if now.errand is :displaying(id) { expect fared_as(step.after, now.id, id, :kept_off) }
-    if now.errand is :wheeling { expect now.plan is :follow(_) }
+    if now.errand is :wheeling { expect now.plan is :follow(_, _) }
 
     // A bird that was won over sets off behind its own leader.
-    if now.errand is :following(leader) and was.plan is :follow(meant) { expect leader == meant }
+    if now.errand is :following(leader, _) and was.plan is :follow(meant, _) { expect leader == meant }
 
-    :follow(leader) = now.plan else continue
+    :follow(leader, _) = now.plan else continue
     if is_morning {
       audit_morning(step.after, was, now, step.after.ravens[leader], edit tally)
     } else if was.plan != now.plan {

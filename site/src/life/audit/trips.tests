@@ -11,12 +11,13 @@ pub fn Trips.new() -> Trips { Trips { joined: List.filled(raven_count, none) } }
 
 pub fn Trips.audit(edit self, step: Step, edit tally: Tally) {
   for (was, now) in step.ravens() {
-    if was.errand is :following(leader) {
+    if was.errand is :following(leader, _) {
       audit_follower(step, now, step.before.ravens[leader], @joined[now.id], edit tally)
     }
 
     if trip_just_joined(step, was, now) is some(id) { @joined[now.id] = id }
-    if now.plan is :follow(leader) and step.after.ravens[leader].plan is :lead(id) {
+    if now.errand is :following(_, id) { expect @joined[now.id] == id }
+    if now.plan is :follow(leader, _) and step.after.ravens[leader].plan is :lead(id) {
       expect @joined[now.id] == id
     }
   }
@@ -26,7 +27,7 @@ fn audit_follower(step: Step, now: Raven, leader: Raven, joined: Int?, edit tall
   goal = goal_of(leader) else return
   if joined == goal { return }
 
-  if now.errand is :following(next) { expect next != leader.id }
+  if now.errand is :following(next, _) { expect next != leader.id }
   expect not learned_by_following(step, now, goal)
   tally.turned_aside += 1
 }
@@ -37,13 +38,13 @@ fn learned_by_following(step: Step, raven: Raven, id: Int) -> Bool {
 }
 
 fn trip_just_joined(step: Step, was: Raven, now: Raven) -> Int? {
-  if now.plan is :follow(leader) and now.plan != was.plan {
+  if now.plan is :follow(leader, _) and now.plan != was.plan {
     if step.before.ravens[leader].errand is :displaying(id) { return id }
     if step.after.ravens[leader].plan is :revisit(id) { return id }
   }
 
-  :following(leader) = now.errand else return none
-  is_by_chance = now.elapsed == 0 and was.plan is not :follow(_)
+  :following(leader, _) = now.errand else return none
+  is_by_chance = now.elapsed == 0 and was.plan is not :follow(_, _)
   if is_by_chance { goal_of(step.before.ravens[leader]) } else { none }
 }
 
