@@ -1,3 +1,4 @@
+import ../life/world { World }
 import ../rules/feast { Company }
 import ../rules/food { Spot }
 
@@ -34,4 +35,20 @@ test "an entry counts portions and knowers, and its status follows the carcass's
       followed: 3,
     },
   ]
+}
+
+test "a seal isn't called guarded once its pair has left it for a whale" {
+  var world = World.new(3)
+  world.strand(:seal, 450)
+  world.strand(:whale, 680)
+  world.advance(45)
+  seal = world.habitat.shore.carcasses[1]
+  expect seal.is_known_to_owners() and seal.guards.is_empty()
+  expect status_of(seal) == "Unguarded"
+}
+
+test "a carcass that only a neighboring pair has seen isn't called undiscovered" {
+  var seal = Carcass { ..Carcass.new(1, :seal, :orange, 410), age: 5 }
+  seal.feast.see(0)
+  expect status_of(seal) == "Just found"
 }
