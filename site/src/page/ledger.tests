@@ -1,4 +1,5 @@
 import ../life/world { World }
+import ../rules/census { RavenId }
 import ../rules/feast { Company }
 import ../rules/food { Spot }
 
@@ -51,4 +52,29 @@ test "a carcass that only a neighboring pair has seen isn't called undiscovered"
   var seal = Carcass { ..Carcass.new(1, :seal, :orange, 410), age: 5 }
   seal.feast.see(0)
   expect status_of(seal) == "Just found"
+}
+
+type Guards = Int where 0 <= it <= 2
+type Crowd = Int where 0 <= it <= 14
+
+test "a new carcass's status tells what a youngster would find there" (
+  x: u8,
+  is_seen_by_owners: Bool,
+  guards: Guards,
+  crowd: Crowd,
+  passerby: RavenId?,
+) {
+  var seal = Carcass { ..Carcass.new(1, :seal, :orange, F32(x) * 6), age: 5 }
+  seal.guards = List.filled(guards, seal.at)
+  seal.intruders = List.filled(crowd, seal.at)
+  var seers = List.filled_by(crowd, k => 20 + k)
+  if is_seen_by_owners or guards > 0 { seers.push(seal.territory().pair()[0]) }
+  if passerby is some(id) { seers.push(id) }
+  for id in seers { seal.feast.see(id) }
+
+  status = status_of(seal)
+  expect (status == "Undiscovered") == seers.is_empty()
+  seal.feast.see(20)
+  is_kept_off = seal.feast.try_to_feed(20, :eat, seal.company()) is :kept_off
+  expect status.starts_with("Guarded") == is_kept_off
 }
