@@ -60,6 +60,8 @@ fn status_of(carcass: Carcass) -> Text {
   if recruiters > 0 { return "{recruiters} recruiting" }
   if receptions.has(:fed_in_crowd) { return "Word is spreading" }
   if receptions.has(:fed_quietly) { return "Kept secret" }
-  if carcass.is_known_to_owners() { return "Guarded, {carcass.feast.quorum} needed" }
-  if carcass.count_informed() > 0 { "Just found" } else { "Undiscovered" }
+  if carcass.is_held() { return "Guarded, {carcass.feast.quorum} needed" }
+  if carcass.is_known_to_owners() { return "Unguarded" }
+  is_found = carcass.feast.knowledge.sources.any(source => source is not :unaware)
+  if is_found { "Just found" } else { "Undiscovered" }
 }

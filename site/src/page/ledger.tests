@@ -13,6 +13,8 @@ test "an entry counts portions and knowers, and its status follows the carcass's
 
   seal.feast.see(2)
   seal.feast.see(20)
+  expect status_of(seal) == "Unguarded"
+  seal.guards.push(seal.at)
   expect status_of(seal) == "Guarded, 12 needed"
   _ = seal.feast.try_to_feed(20, :eat, Company { guards: 1, youngsters: 1 })
   seal.feast.set_recruiting(20, true)
