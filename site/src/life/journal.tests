@@ -1,0 +1,28 @@
+import random
+import ../rules/feast { Company }
+
+const finder = 20
+
+// The finder has just fed at a seal whose owners are away.
+fn after_a_quiet_meal() -> (List<Raven>, Habitat) {
+  var habitat = Habitat { rng: random.new(1) }
+  id = habitat.shore.strand(:seal, 500) else panic("nothing was stranded")
+  edit feast = habitat.shore.carcasses[id].feast
+  feast.see(finder)
+  _ = feast.try_to_feed(finder, :eat, Company { guards: 0, youngsters: 1 })
+  (List.filled_by(raven_count, raven => Raven.new(raven)), habitat)
+}
+
+fn notes_a_secret(ravens: [Raven], habitat: Habitat) -> Bool {
+  var journal = Journal.new()
+  journal.observe(ravens, habitat)
+  journal.notes.any(note => note.text.ends_with("and tells nobody."))
+}
+
+test "a leader that feeds just ahead of its crowd isn't said to tell nobody" {
+  var (ravens, habitat) = after_a_quiet_meal()
+  expect notes_a_secret(ravens, habitat)
+  for id in 21..41 { ravens[id].begin(:following(finder, 1)) }
+
+  expect not notes_a_secret(ravens, habitat)
+}
