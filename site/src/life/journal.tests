@@ -26,3 +26,24 @@ test "a leader that feeds just ahead of its crowd isn't said to tell nobody" {
 
   expect not notes_a_secret(ravens, habitat)
 }
+
+type Bystander = idle | saw_it | was_led_there | is_being_led_there | is_being_led_elsewhere
+
+test "a meal is noted as a secret exactly when no bird has been led there" (
+  bystanders: [Bystander; 3],
+) {
+  var (ravens, habitat) = after_a_quiet_meal()
+  for k, bystander in bystanders {
+    id = finder + 1 + k
+    match bystander {
+      :idle => {}
+      :saw_it => habitat.shore.carcasses[1].feast.see(id)
+      :was_led_there => habitat.shore.carcasses[1].feast.follow(id, finder)
+      :is_being_led_there => ravens[id].begin(:following(finder, 1))
+      :is_being_led_elsewhere => ravens[id].begin(:following(50, 2))
+    }
+  }
+
+  is_out = bystanders.any(bystander => bystander is :was_led_there | :is_being_led_there)
+  expect notes_a_secret(ravens, habitat) == not is_out
+}
