@@ -61,7 +61,7 @@ fn describe(turn: Turn, carcass: Carcass, ravens: [Raven], habitat: Habitat) -> 
     :stranded if carcass.is_ashore() => "The {animal} washes up at {shore}."
     :claimed if carcass.is_known_to_owners() => "The {shore} pair claims the {animal}."
     :driven_off => driven_off(carcass)
-    :kept_secret => kept_secret(carcass)
+    :kept_secret => kept_secret(carcass, ravens)
     :called(_) => {
       caller = try ravens.first_where(raven => raven.errand == :displaying(carcass.id))
       "{name_of(caller.id)} wheels over the roost, calling for help with the {animal}."
@@ -92,8 +92,12 @@ fn driven_off(carcass: Carcass) -> Text? {
   "{name_of(finder)} is driven off the {carcass.species.name}. {decision}"
 }
 
-fn kept_secret(carcass: Carcass) -> Text? {
-  if carcass.feast.receptions.has(:fed_in_crowd) { return none }
+fn kept_secret(carcass: Carcass, ravens: [Raven]) -> Text? {
+  has_drawn_followers = ravens[resident_count..].any(
+    raven => (raven.errand is :following(_, id) and id == carcass.id)
+      or carcass.feast.knowledge.sources[raven.id] is :followed(_, _)
+  )
+  if has_drawn_followers or carcass.feast.receptions.has(:fed_in_crowd) { return none }
   finder = resident_count + try carcass.feast.receptions[resident_count..].find(:fed_quietly)
   "{name_of(finder)} feeds unchallenged at the {carcass.species.name}, and tells nobody."
 }
