@@ -22,3 +22,8 @@ test "the shore holds six carcasses, each in its own color and place" (
     }
   }
 }
+
+test "a tap on the scenery past one end of the coast finds room at the other" {
+  var shore = Shore {}
+  for _ in 0..6 { expect shore.strand(:whale, -380) is not none }
+}
