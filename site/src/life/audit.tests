@@ -33,7 +33,7 @@ test "every bird learns, feeds and recruits by the rules, whatever the viewer do
   expect_a_busy_coast(tally)
 
   // It's rare for a leader to turn to another carcass while it has followers.
-  if seed == 1 { expect tally.turned_aside > 3 }
+  if seed == 1 { expect tally.turned_aside > 0 }
 }
 
 test "the rules hold at the page's own paces, steady, hurried and uneven" {

@@ -14,8 +14,8 @@ pub fn Shore.strand(edit self, species: Species, x: F32) -> Int? {
   tint = try Tint.all.first_where(
     tint => not @carcasses.any((_, other) => other.has_meat() and other.tint == tint)
   )
-  places = List.filled_by(321, k => x + F32((k + 1) / 2) * (if k % 2 == 0 { 10 } else { -10 }))
-  place = try places.first_where(place => @has_room(species, place))
+  places = [x] + List.filled_by(coast.width.to_int_clamped() + 1, k => F32(k))
+  place = try places.filter(place => @has_room(species, place)).min_by(place => (place - x).abs())
   id = @next_id
   @carcasses[id] = Carcass.new(id, species, tint, place)
   @next_id += 1

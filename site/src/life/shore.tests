@@ -3,7 +3,7 @@ import random
 test "a carcass comes ashore where it's asked for, or as near as there's room" {
   var shore = Shore {}
   for x in [F32(500), F32(500), F32(0)] { _ = shore.strand(:whale, x) }
-  expect shore.carcasses.values().map(carcass => carcass.at.x) == [500, 280, 720]
+  expect shore.carcasses.values().map(carcass => carcass.at.x) == [500, 288, 712]
 }
 
 test "the shore holds six carcasses, each in its own color and place" (
