@@ -106,6 +106,19 @@ test "a tap strands the chosen animal on the beach below it, until the shore is 
   expect tab.is_visible("The shore is full. Let the ravens clear it first.")
 }
 
+test "a right click strands nothing" {
+  set_time_limit(10m)
+  tab = open_coast()
+  tab.point_at(css("canvas"), 900.0, 400.0)
+  tab.right_click(css("canvas"))
+  wait(250ms)
+  expect tab.texts(css(".carcass strong")) == ["Whale", "Walrus"]
+
+  tap(tab, vec2(900, 400))
+  wait(250ms)
+  expect tab.texts(css(".carcass strong")) == ["Whale", "Seal", "Walrus"]
+}
+
 test "a drag draws fog over the cliffs, and the wind clears it" {
   set_time_limit(10m)
   tab = open_coast()
