@@ -87,7 +87,10 @@ pub fn draw(canvas: HTMLCanvasElement) {
   scene.draw(canvas, @camera.view(), @world, @watched)
 }
 
-pub fn press(event: PointerEvent) { @pointers.press(event) }
+// The mouse's other buttons are the browser's.
+pub fn press(event: PointerEvent) {
+  if event.button == 0 { @pointers.press(event) }
+}
 
 pub fn drag(event: PointerEvent) {
   motion = @pointers.move(event) else return
