@@ -214,6 +214,21 @@ test "the keys choose a tool and use it, and the help opens and closes" {
   expect tab.count(role(:dialog)) == 0
 }
 
+test "the keys can take a tool to either end of the coast" {
+  set_time_limit(10m)
+  tab = open_coast()
+  tab.click("Fish")
+  for _ in 0..10 { tab.press("left") }
+
+  tab.press("u")
+  for _ in 0..20 { tab.press("right") }
+
+  tab.press("2")
+  tab.press("u")
+  wait(250ms)
+  expect tab.texts(css(".carcass strong")) == ["Fish", "Whale", "Walrus", "Seal"]
+}
+
 test "the controls fit on a phone" {
   set_time_limit(10m)
   tab = open_coast()
