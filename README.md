@@ -5,7 +5,7 @@ A winter coast in the browser, written in Stet and drawn by WebGPU. Four residen
 - **Strand** a fish, a seal, a walrus, an orca or a whale by tapping. The sea brings something too, when the shore is nearly bare.
 - **Draw fog,** or blow it away. It hides a carcass from its owners, and a leader from its followers.
 - **Watch** a raven, to read what it knows and who it learned that from.
-- Drag, scroll or pinch to look around, or press a carcass's card to go to it. You can pause and hurry, and `?` lists the keys.
+- Drag, scroll or pinch to look around, or press a carcass's card to go to it. The arrow keys aim a tool, and `u` uses it. You can pause and hurry, and `?` lists the keys.
 
 A colored bead marks a bird that knows the carcass of that color. A black streak is a bird that's only following.
 

@@ -227,6 +227,16 @@ test "the keys can take a tool to either end of the coast" {
   tab.press("u")
   wait(250ms)
   expect tab.texts(css(".carcass strong")) == ["Fish", "Whale", "Walrus", "Seal"]
+
+  // The crosshair shows where that is, and is in the middle of the window after zooming in.
+  for _ in 0..10 { tab.press("left") }
+
+  for _ in 0..3 { tab.press("+") }
+
+  tab.press("up")
+  look(tab)
+  expect [F32(790), F32(810)].all(x => brightness(color_at(tab, vec2(x, 500))) < 50)
+  expect brightness(color_at(tab, vec2(790, 490))) > 100
 }
 
 test "the controls fit on a phone" {

@@ -5,16 +5,18 @@ import ../life/coast
 pub const overview: Vec2 = vec2(coast.width / 2, coast.height * 0.55)
 const narrowest: F32 = 260
 
-// `width` is in the world's units, and `window` is in the screen's pixels.
+// `width` is in the world's units, and `window` is in the screen's pixels. `crosshair` is where the
+// keys have steered to. It's off the center when the view can go no farther.
 pub type Camera {
   pub readonly center: Vec2 = overview,
+  pub readonly crosshair: Vec2? = none,
   width: F32 = coast.width,
   window: Vec2? = none,
 }
 
 pub fn Camera.new() -> Camera { Camera {} }
 
-fn Camera.window_size(self) -> Vec2 { @window else vec2(coast.width, coast.height) }
+pub fn Camera.window_size(self) -> Vec2 { @window else vec2(coast.width, coast.height) }
 
 pub fn Camera.view(self) -> Camera2d {
   size = @window_size() * (@width / @window_size().x)
@@ -45,6 +47,18 @@ pub fn Camera.move(edit self, pixel: Vec2, shift: Vec2, zoom: F32) {
   held = @point_under(pixel - shift)
   @width = (@width / zoom).clamp(narrowest, @widest())
   @center += held - @point_under(pixel)
+  @crosshair = none
+  @keep_in_bounds()
+}
+
+// Where the keyboard uses its tool.
+pub fn Camera.aim(self) -> Vec2 { @crosshair else @center }
+
+// Drags the picture by `shift` pixels under the crosshair, and zooms about that.
+pub fn Camera.steer(edit self, shift: Vec2, zoom: F32) {
+  wanted = @aim() - shift * (@width / @window_size().x)
+  aim = wanted.max(Vec2.zero()).min(vec2(coast.width, coast.height))
+  (@center, @crosshair, @width) = (aim, aim, @width / zoom)
   @keep_in_bounds()
 }
 
@@ -53,6 +67,7 @@ pub fn Camera.glide_to(edit self, place: Vec2, width: F32, seconds: F32) {
   ease = min(seconds * 3.5, 1)
   @width = mix(@width, width, ease)
   @center = @center.mix(place, ease)
+  @crosshair = none
   @keep_in_bounds()
 }
 

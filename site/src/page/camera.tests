@@ -27,3 +27,24 @@ test "a wide window starts with the whole coast and its sky, and a phone with th
   expect wide.view().top_left.x < 0 and wide.view().top_left.y < 70
   expect tall.view().size.x == 650 and tall.center.x == 800
 }
+
+test "the keys reach any place on the coast, in any window, and keep it in view" (
+  height: u8,
+  zooms: List<u8>,
+  x: u8,
+  y: u8,
+) {
+  var camera = Camera.new()
+  camera.resize(vec2(400, 100 + F32(height) * 4))
+  for zoom in zooms { camera.steer(Vec2.zero(), F32(zoom) / 64) }
+
+  place = vec2(F32(x) * coast.width, F32(y) * coast.height) / 255
+  camera.steer((camera.aim() - place) * 400 / camera.view().size.x, 1)
+  expect (camera.aim() - place).length() < 0.01
+
+  // No key takes it out of the picture, even one that's held down.
+  camera.steer(vec2(F32(x) - 128, F32(y) - 128) * 50, 1)
+  (view, aim) = (camera.view(), camera.aim())
+  expect view.top_left.x - 0.01 < aim.x < view.top_left.x + view.size.x + 0.01
+  expect view.top_left.y - 0.01 < aim.y < view.top_left.y + view.size.y + 0.01
+}

@@ -14,7 +14,7 @@ pub const all: List<Command<Action>> = [
   Command { id: :choose(:brush(:thicken)), label: "Fog", keys: "6" },
   Command { id: :choose(:brush(:clear)), label: "Wind", keys: "7" },
   Command { id: :choose(:watch), label: "Watch", keys: "8" },
-  Command { id: :use_tool, label: "Use the tool in the middle", keys: "u" },
+  Command { id: :use_tool, label: "Use the tool", keys: "u" },
   Command { id: :pause, label: "Pause", keys: "p" },
   Command { id: :hurry, label: "Hurry", keys: "h" },
   Command { id: :show_all, label: "Whole coast", keys: "c" },
@@ -24,10 +24,10 @@ pub const all: List<Command<Action>> = [
 var listener = shortcuts.Listener()
 
 pub fn press(event: KeyEvent) {
-  action = @listener.press(event, all) else return
+  action = @listener.press(event, all) else return session.steer(event)
   match action {
     :choose(tool) => session.choose(tool)
-    :use_tool => session.use_tool_in_the_middle()
+    :use_tool => session.use_tool_by_key()
     :pause => session.toggle_pace(:paused)
     :hurry => session.toggle_pace(:hurried)
     :show_all => session.show_whole_coast()

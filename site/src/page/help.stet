@@ -34,6 +34,7 @@ pub view Help() {
     </ul>
     <details>
       <summary>"Keys"</summary>
+      <p>"The arrows move a crosshair, at which the tool is used, and + and − zoom."</p>
       <shortcuts.Sheet commands={commands.all}/>
     </details>
     <footer>

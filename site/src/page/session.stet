@@ -84,7 +84,7 @@ fn follow_subject(seconds: F32) {
 pub fn draw(canvas: HTMLCanvasElement) {
   graphics.resize_to_display(canvas, most_pixels: 3_000_000)
   @camera.resize(vec2(F32(max(canvas.client_width, 1)), F32(max(canvas.client_height, 1))))
-  scene.draw(canvas, @camera.view(), @world, @watched)
+  scene.draw(canvas, @camera.view(), @world, @watched, @camera.crosshair)
 }
 
 // The mouse's other buttons are the browser's.
@@ -108,7 +108,19 @@ pub fn lift(event: PointerEvent) {
   if @pointers.lift(event) { use_tool(@camera.point_under(pixels(event.x, event.y))) }
 }
 
-pub fn use_tool_in_the_middle() { use_tool(@camera.center) }
+// A key moves the crosshair half as far as it would a picture, so that dabs of fog join up.
+pub fn steer(event: KeyEvent) {
+  window = @camera.window_size()
+
+  // No control here has a use for these keys, so they work wherever the focus is.
+  key = KeyEvent { ..event, target_is_self: true }
+  motion = gestures.key(key, F64(window.x), F64(window.y)) else return
+  event.prevent_default()
+  @subject = none
+  @camera.steer(pixels(motion.dx, motion.dy) / 2, F32(motion.scale))
+}
+
+pub fn use_tool_by_key() { use_tool(@camera.aim()) }
 
 fn use_tool(at: Vec2) {
   match @tool {

@@ -2,7 +2,7 @@
 import browser
 import gpu
 import graphics as g
-import shading { Camera2d, Quad, black, transparent, vec2 }
+import shading { Camera2d, Quad, Vec2, black, transparent, vec2 }
 import ../life/coast { horizon }
 import ../life/fog { Fog }
 import ../life/roost
@@ -19,7 +19,7 @@ import ./sky
 import ./trees { upright }
 import ./weather
 
-pub fn draw(canvas: HTMLCanvasElement, view: Camera2d, world: World, watched: RavenId?) {
+pub fn draw(canvas: HTMLCanvasElement, view: Camera2d, world: World, watched: RavenId?, crosshair: Vec2?) {
   frame = g.Frame.new(canvas)
   light = Light.new(world.habitat.day, F32(world.time), view.size.y / F32(frame.height))
   frame.render_to_screen(black, (edit pass) => {
@@ -33,6 +33,7 @@ pub fn draw(canvas: HTMLCanvasElement, view: Camera2d, world: World, watched: Ra
     draw_fog(edit pass, world.habitat.fog, light)
     draw_marks(edit pass, weather.snowflakes(view, light), light)
     draw_marks(edit pass, signs.over_the_birds(world, watched, view), light)
+    if crosshair is some(at) { draw_marks(edit pass, signs.crosshair(at, view), light) }
   })
 }
 

@@ -1,5 +1,5 @@
 // Signs of what the birds know, in the color of the carcass that it's about.
-import shading { Camera2d, Rgb, fract, rgb, srgb, vec2, white }
+import shading { Camera2d, Rgb, Vec2, fract, rgb, srgb, vec2, white }
 import ../life/coast
 import ../life/raven { Raven, wake_points }
 import ../life/shore { Shore }
@@ -95,4 +95,17 @@ fn add_spotlight(edit signs: List<Mark>, raven: Raven, world: World) {
   for k in 2..20 {
     signs.push(dot(at.mix(ahead, F32(k) / 20), 1.1, ink.with_alpha(0.8)))
   }
+}
+
+// It keeps its size as the camera zooms, and is edged in white to show against the sea.
+pub fn crosshair(at: Vec2, view: Camera2d) -> List<Mark> {
+  size = view.size.length() * 0.008
+  var signs = List<Mark>()
+  for (color, radius) in [(white, size * 0.2), (ink, size * 0.1)] {
+    for arm in [vec2(size, 0), vec2(0, size)] {
+      signs.push(Mark { from: at - arm, to: at + arm, radius, color: color.opaque() })
+    }
+  }
+
+  signs
 }
