@@ -6,7 +6,13 @@ import ./raven { Errand, Glimpse, Raven }
 import ./senses
 
 // Returns true if it has given up, because its leader has turned aside or gone out of sight.
-pub fn follow(edit raven: Raven, leader: RavenId, id: Int, edit habitat: Habitat, seconds: F32) -> Bool {
+pub fn follow(
+  edit raven: Raven,
+  leader: RavenId,
+  id: Int,
+  edit habitat: Habitat,
+  seconds: F32,
+) -> Bool {
   // However long it has followed, it only goes on while it can see its leader making the same trip.
   claim if not result and raven.errand is :following(_, _) {
     senses.can_see_bird(old raven, leader, old habitat)

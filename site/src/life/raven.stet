@@ -6,8 +6,8 @@ import ./body { Body }
 import ./roost { Perch }
 import ./territory { Territory }
 
-// A follower doesn't know its `carcass` yet. That only names the trip that it joined, so that it can
-// tell when its leader turns aside.
+// A follower doesn't know its `carcass` yet. That only names the trip that it joined, so that it
+// can tell when its leader turns aside.
 pub type Errand =
   | roosting
   | searching(goal: Vec2)

@@ -94,7 +94,9 @@ pub fn plan_the_morning(edit ravens: List<Raven>, edit habitat: Habitat) {
 
   // No youngster means to follow a bird that's slipping away to a secret.
   claim every id in resident_count..raven_count {
-    if ravens[id].plan is :follow(leader, goal) { is_open_to_followers(ravens[leader], goal, habitat.shore) }
+    if ravens[id].plan is :follow(leader, goal) {
+      is_open_to_followers(ravens[leader], goal, habitat.shore)
+    }
   }
 
   for at, edit raven in ravens {
@@ -102,7 +104,9 @@ pub fn plan_the_morning(edit ravens: List<Raven>, edit habitat: Habitat) {
       if ravens[id].plan is :lead(goal) { is_open_to_followers(ravens[id], goal, habitat.shore) }
     }
 
-    if raven.plan is not :follow(_, _) { (raven.plan, raven.rises_at) = own_plan(raven, edit habitat) }
+    if raven.plan is not :follow(_, _) {
+      (raven.plan, raven.rises_at) = own_plan(raven, edit habitat)
+    }
   }
 
   for id in resident_count..raven_count {

@@ -39,7 +39,9 @@ pub fn look_around(raven: Raven, edit habitat: Habitat) -> Bool {
   for _, edit carcass in habitat.shore.carcasses {
     if carcass.feast.knowledge.has(raven.id) { continue }
     is_seen = is_in_sight(raven, carcass, habitat.fog)
-    if raven.errand is :following(leader, id) and id == carcass.id and habitat.glimpses[leader].bound_for == id {
+    if raven.errand is :following(leader, id)
+        and id == carcass.id
+        and habitat.glimpses[leader].bound_for == id {
       if is_seen or has_caught_up(raven, habitat.glimpses[leader]) {
         carcass.feast.follow(raven.id, leader)
       }

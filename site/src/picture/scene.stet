@@ -19,7 +19,13 @@ import ./sky
 import ./trees { upright }
 import ./weather
 
-pub fn draw(canvas: HTMLCanvasElement, view: Camera2d, world: World, watched: RavenId?, crosshair: Vec2?) {
+pub fn draw(
+  canvas: HTMLCanvasElement,
+  view: Camera2d,
+  world: World,
+  watched: RavenId?,
+  crosshair: Vec2?,
+) {
   frame = g.Frame.new(canvas)
   light = Light.new(world.habitat.day, F32(world.time), view.size.y / F32(frame.height))
   frame.render_to_screen(black, (edit pass) => {

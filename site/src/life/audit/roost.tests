@@ -14,7 +14,9 @@ pub fn audit(step: Step, edit tally: Tally) {
     if now.errand is :wheeling { expect now.plan is :follow(_, _) }
 
     // A bird that was won over sets off behind its own leader.
-    if now.errand is :following(leader, _) and was.plan is :follow(meant, _) { expect leader == meant }
+    if now.errand is :following(leader, _) and was.plan is :follow(meant, _) {
+      expect leader == meant
+    }
 
     :follow(leader, _) = now.plan else continue
     if is_morning {

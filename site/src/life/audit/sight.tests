@@ -3,8 +3,8 @@ import shading { Vec2, vec2 }
 import ../carcass { Carcass }
 import ../fog { Fog }
 
-// The model allows either answer where it turns on a wisp that's narrower than a raven's body, or on
-// rounding.
+// The model allows either answer where it turns on a wisp that's narrower than a raven's body, or
+// on rounding.
 pub type Sight = plain | doubtful | hidden_by_fog | too_far
 
 pub fn Sight.is_impossible(self) -> Bool { self is :hidden_by_fog | :too_far }
