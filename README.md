@@ -24,7 +24,7 @@ Each carcass keeps its books in site/src/rules, and other code can only change t
 
 **Proved, of feeding and recruiting:**
 - A try gets one portion exactly when the raven knows the carcass, meat is left, and the raven isn't barred. A youngster is barred when there's a guard and the crowd is too small, and a crowd of one is always too small.
-- A bird only tries while it's attending a carcass, and is judged by that carcass's latest head count. A count is of just the birds that are attending.
+- A bird only tries while it's attending a carcass, and can only be fed or kept off at that one. It's judged by that carcass's latest head count. A count is of just the birds that are attending.
 - A meal is on record as quiet exactly when there were too few youngsters to overwhelm the pair.
 - A raven is marked as recruiting only while its latest try at the meat was turned away. Only such a bird calls over the roost, and only a caller wins followers there.
 - Each morning, a youngster plans to follow only a bird that's going back to where it was kept off, or to where it fed in a crowd. Its plan is for that trip alone, and none plans to follow a bird that's slipping away to a secret.

@@ -58,6 +58,17 @@ spec fn says_the_same(raven: RavenId, was: Feast, now: Feast) -> Bool {
     and now.is_recruiting[raven] == was.is_recruiting[raven]
 }
 
+// Meat only leaves the carcass that the bird is attending, and only there can it be kept off or
+// fed.
+pub spec fn tries_only_where_it_is(raven: Raven, was: Shore, now: Shore) -> Bool {
+  every id, carcass in now.carcasses {
+    was.carcasses.get(id) is some(earlier)
+      and (raven.errand == :attending(id)
+        or (carcass.feast.food.remaining == earlier.feast.food.remaining
+          and carcass.feast.receptions == earlier.feast.receptions))
+  }
+}
+
 // Time and tide write nothing in a carcass's books, and a new one is known to no bird.
 pub spec fn has_the_same_books(was: Shore, now: Shore) -> Bool {
   now.next_id >= was.next_id and every id, carcass in now.carcasses {

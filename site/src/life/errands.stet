@@ -29,7 +29,7 @@ pub fn step(edit raven: Raven, edit habitat: Habitat, seconds: F32) {
   // trip that it joined. So it never stays with a leader that has turned to another carcass.
   claim if raven.errand is :following(leader, id) and old raven.plan != :follow(leader, id) {
     (senses.can_see_bird(old raven, leader, old habitat)
-      or senses.can_see_bird(raven, leader, old habitat))
+        or senses.can_see_bird(raven, leader, old habitat))
       and (old habitat).glimpses[leader].bound_for == id
       and keeps_to_its_trip(old raven.errand, raven.errand)
   }
@@ -42,6 +42,8 @@ pub fn step(edit raven: Raven, edit habitat: Habitat, seconds: F32) {
       and company.guards == carcass.guards.size
       and company.youngsters == carcass.intruders.size
   }
+
+  claim conduct.tries_only_where_it_is(old raven, old habitat.shore, habitat.shore)
 
   // One that picks up a portion sets off with it, and does nothing else until it's on the spot.
   claim every Feast.try_to_feed(_, _, wish, _) returned outcome {
@@ -76,6 +78,7 @@ fn is_done(edit raven: Raven, edit habitat: Habitat, seconds: F32) -> Bool {
   claim raven.id == old raven.id
     and conduct.differs_only_for(raven.id, old habitat.shore, habitat.shore)
 
+  claim conduct.tries_only_where_it_is(old raven, old habitat.shore, habitat.shore)
   claim raven.plan == old raven.plan
   claim identical(habitat.fog, old habitat.fog)
     and identical(habitat.glimpses, old habitat.glimpses)
