@@ -31,6 +31,7 @@ Each carcass keeps its books in site/src/rules, and other code can only change t
 
 **Proved, of portions:**
 - The portions eaten, hidden and remaining always add up to the whole animal that was stranded. The three figures that are worked out for its card are those.
+- A carcass stays on the books until its last portion is eaten, even one that's hidden.
 - A portion that's carried off belongs to the bird that took it, which does nothing else until it's on the spot. Only that bird digs it up, and only on the spot.
 
 **Where the proofs stop.** They say when a bird may do something, and apart from a try at the meat, not that it ever does. They don't rule out a panic. They take the sight check, and catching up with a leader, as the code defines them. They take a bird that's attending a carcass to be at it. The claims about which calls are made take the page's runtime on trust.
@@ -39,7 +40,7 @@ Each carcass keeps its books in site/src/rules, and other code can only change t
 - That the birds tell the books the truth. life/audit.tests checks every step of 55 days, at steps from 1/240 to 1/10 of a second, while a viewer strands things and draws fog, both at random and in the birds' way. It checks that:
   - sightings and followers agree with a separate model of distance and fog, and no bird misses what's in plain sight;
   - heads are counted at each step, each bird that's counted is at the carcass, and each that's served is at the meat;
-  - a bird is only fed by a portion that leaves the books, and a carcass isn't dropped until its last hidden portion is eaten;
+  - a bird is only fed by a portion that leaves the books;
   - a bird does the same when the carcasses that it doesn't know are taken away. This is tried at each change of errand, and for a sample of other steps.
 - Which carcass a pair guards, that it won't set out through fog, and that the shore holds six.
 - That a whale becomes common knowledge, that fog keeps a secret and breaks up a stream, and that nobody recruits to a fish. These are tried for some seeds.

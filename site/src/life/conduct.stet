@@ -45,11 +45,13 @@ pub spec fn is_in_order(shore: Shore) -> Bool {
 
 // The same carcasses are there, and their books say the same of every bird but this one.
 pub spec fn differs_only_for(raven: RavenId, was: Shore, now: Shore) -> Bool {
-  now.next_id == was.next_id and every id, carcass in now.carcasses {
-    was.carcasses.get(id) is some(earlier) and every other in 0..raven_count {
-      other == raven or says_the_same(other, earlier.feast, carcass.feast)
+  now.next_id == was.next_id
+    and (every id, _ in was.carcasses { now.carcasses.has(id) })
+    and every id, carcass in now.carcasses {
+      was.carcasses.get(id) is some(earlier) and every other in 0..raven_count {
+        other == raven or says_the_same(other, earlier.feast, carcass.feast)
+      }
     }
-  }
 }
 
 spec fn says_the_same(raven: RavenId, was: Feast, now: Feast) -> Bool {
@@ -66,6 +68,13 @@ pub spec fn tries_only_where_it_is(raven: Raven, was: Shore, now: Shore) -> Bool
       and (raven.errand == :attending(id)
         or (carcass.feast.food.remaining == earlier.feast.food.remaining
           and carcass.feast.receptions == earlier.feast.receptions))
+  }
+}
+
+// No portion is lost with its carcass, which only leaves the books once all of it has been eaten.
+pub spec fn loses_no_meat(was: Shore, now: Shore) -> Bool {
+  every id, carcass in was.carcasses {
+    now.carcasses.has(id) or carcass.feast.food.eaten == carcass.feast.food.whole
   }
 }
 

@@ -33,7 +33,7 @@ fn Shore.has_room(self, species: Species, x: F32) -> Bool {
 
 pub fn Shore.weather(edit self, seconds: F32) {
   claim if conduct.is_in_order(old self) { conduct.is_in_order(self) }
-  claim conduct.has_the_same_books(old self, self)
+  claim conduct.has_the_same_books(old self, self) and conduct.loses_no_meat(old self, self)
 
   for _, edit carcass in @carcasses { carcass.weather(seconds) }
   @carcasses.retain((_, carcass) => not carcass.is_gone())

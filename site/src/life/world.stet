@@ -45,6 +45,8 @@ pub fn World.at_opening() -> World {
 
 // Returns false if the shore has no room.
 pub fn World.strand(edit self, species: Species, x: F32) -> ignorable Bool {
+  claim conduct.loses_no_meat(old @habitat.shore, @habitat.shore)
+
   @habitat.shore.strand(species, x) is not none
 }
 
@@ -64,6 +66,8 @@ pub fn World.advance(edit self, seconds: F32) {
 }
 
 fn World.step(edit self, seconds: F32) {
+  claim conduct.loses_no_meat(old @habitat.shore, @habitat.shore)
+
   if (@time * record_rate).floor() < ((@time + seconds) * record_rate).floor() { @record() }
 
   yesterday = @habitat.day.number
