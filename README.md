@@ -20,11 +20,12 @@ Each carcass keeps its books in site/src/rules, and other code can only change t
 - A raven that knows a carcass is on record as having seen it, or as having followed a bird that knew it. Every chain of followers ends at a bird that saw it, and one bird's step tells no other.
 - Only the birds' senses write that record. A sighting needs the sight check to pass for that carcass. A following needs the bird to have set out for that carcass, behind a leader that's still bound there, and to have the carcass in sight or to have caught up with its leader.
 - A bird only makes for a carcass, or attends one, that it knows.
+- What a bird can see of another is where that one really was when the step began, and whether it was bound for a carcass.
 - Unless it has just risen, a bird is only following another if the sight check passed in that step, and that one is still on the trip that it joined. It never stays with a leader that has turned to another carcass.
 
 **Proved, of feeding and recruiting:**
 - A try gets one portion exactly when the raven knows the carcass, meat is left, and the raven isn't barred. A youngster is barred when there's a guard and the crowd is too small, and a crowd of one is always too small.
-- A bird only tries while it's attending a carcass, and can only be fed or kept off at that one. It's judged by that carcass's latest head count. A count is of just the birds that are attending.
+- A bird only tries while it's attending a carcass, and can only be fed or kept off at that one. It's judged by a head count of just the birds that were attending it when the step began.
 - A meal is on record as quiet exactly when there were too few youngsters to overwhelm the pair.
 - A raven is marked as recruiting only while its latest try at the meat was turned away. Only such a bird calls over the roost, and only a caller wins followers there.
 - Each morning, a youngster plans to follow only a bird that's going back to where it was kept off, or to where it fed in a crowd. Its plan is for that trip alone, and none plans to follow a bird that's slipping away to a secret.
@@ -39,7 +40,7 @@ Each carcass keeps its books in site/src/rules, and other code can only change t
 **Only tested:**
 - That the birds tell the books the truth. life/audit.tests checks every step of 55 days, at steps from 1/240 to 1/10 of a second, while a viewer strands things and draws fog, both at random and in the birds' way. It checks that:
   - sightings and followers agree with a separate model of distance and fog, and no bird misses what's in plain sight;
-  - heads are counted at each step, each bird that's counted is at the carcass, and each that's served is at the meat;
+  - each bird that's counted is at the carcass, and each that's served is at the meat;
   - a bird is only fed by a portion that leaves the books;
   - a bird does the same when the carcasses that it doesn't know are taken away. This is tried at each change of errand, and for a sample of other steps.
 - Which carcass a pair guards, that it won't set out through fog, and that the shore holds six.

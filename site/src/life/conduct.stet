@@ -1,8 +1,8 @@
 // What the birds' doings have to do with the books. World claims this of every bird at all times,
 // and none of it is ever run.
-import ../rules/census { RavenId, raven_count }
+import ../rules/census { RavenId, raven_count, resident_count }
 import ../rules/feast { Feast, Reception }
-import ./raven { Errand, Raven }
+import ./raven { Errand, Glimpse, Raven }
 import ./shore { Shore }
 
 pub spec fn keeps_the_rules(raven: Raven, shore: Shore) -> Bool {
@@ -34,6 +34,26 @@ spec fn recruits_to(raven: RavenId, id: Int, shore: Shore) -> Bool {
 // How a bird's latest try at a carcass went, as long as that's still on the books.
 pub spec fn fared_as(raven: RavenId, id: Int, reception: Reception, shore: Shore) -> Bool {
   if shore.carcasses.get(id) is some(carcass) { carcass.feast.receptions[raven] == reception }
+}
+
+// Each carcass's head count is of just the birds that are attending it.
+pub spec fn counts_heads(ravens: [Raven], shore: Shore) -> Bool {
+  every id, carcass in shore.carcasses {
+    carcass.guards.size
+        == ravens.count(raven => raven.errand == :attending(id) and raven.id < resident_count)
+      and carcass.intruders.size
+        == ravens.count(raven => raven.errand == :attending(id) and raven.id >= resident_count)
+  }
+}
+
+// A bird only looks bound for a carcass if it's making for that one, or is at it.
+pub spec fn shows(glimpse: Glimpse, raven: Raven) -> Bool {
+  identical(glimpse.at, raven.body.at)
+    and glimpse.has_arrived == (raven.errand is :attending(_))
+    and match raven.errand {
+      :approaching(id) | :attending(id) => glimpse.bound_for == id
+      else => glimpse.bound_for is none
+    }
 }
 
 // No id is used twice, and what a carcass's portions add up to is the whole animal.

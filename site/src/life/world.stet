@@ -1,7 +1,7 @@
 // The coast and its ravens. Nothing here needs a GPU, so tests can run it for days.
 import random
 import shading { Vec2 }
-import ../rules/census { is_resident, raven_count, resident_count }
+import ../rules/census { is_resident, raven_count }
 import ./carcass { Species }
 import ./conduct
 import ./day
@@ -68,6 +68,9 @@ pub fn World.advance(edit self, seconds: F32) {
 fn World.step(edit self, seconds: F32) {
   claim conduct.loses_no_meat(old @habitat.shore, @habitat.shore)
 
+  // No day begins on yesterday's plans.
+  claim if @habitat.day.number > old @habitat.day.number { recruiting.plan_the_morning called }
+
   if (@time * record_rate).floor() < ((@time + seconds) * record_rate).floor() { @record() }
 
   yesterday = @habitat.day.number
@@ -101,6 +104,13 @@ fn World.move_ravens(edit self, seconds: F32) {
     }
   }
 
+  // No bird goes by a stale head count, or by a false view of where another is and what it's doing.
+  claim before errands.step(_, habitat, _) {
+    conduct.counts_heads(old @ravens, habitat.shore)
+      and habitat.glimpses.size == raven_count
+      and every id, raven in old @ravens { conduct.shows(habitat.glimpses[id], raven) }
+  }
+
   @count_company()
   @habitat.glimpses = @ravens.map(raven => raven.glimpse())
   recruiting.win_followers(edit @ravens, edit @habitat, seconds)
@@ -112,12 +122,7 @@ fn World.move_ravens(edit self, seconds: F32) {
 }
 
 fn World.count_company(edit self) {
-  claim every id, carcass in @habitat.shore.carcasses {
-    carcass.guards.size
-        == @ravens.count(raven => raven.errand == :attending(id) and raven.id < resident_count)
-      and carcass.intruders.size
-        == @ravens.count(raven => raven.errand == :attending(id) and raven.id >= resident_count)
-  }
+  claim conduct.counts_heads(@ravens, @habitat.shore)
 
   for _, edit carcass in @habitat.shore.carcasses {
     carcass.guards.clear()
