@@ -19,7 +19,7 @@ canvas { position: fixed; inset: 0; width: 100%; height: 100%; touch-action: non
 .toolbar button { color: #d5deea; }
 .toolbar button[aria-pressed="true"] { background: #e9f0f8; color: #0c1524; }
 
-.cards { display: flex; gap: 0.4rem; max-width: 100%; margin: 0; padding: 0; list-style: none; overflow-x: auto; scrollbar-width: none; pointer-events: auto; }
+.cards { display: flex; gap: 0.4rem; max-width: 100%; margin: 0; padding: 0; list-style: none; overflow-x: auto; scrollbar-width: thin; pointer-events: auto; }
 .cards li { margin: 0; }
 .carcass { display: grid; grid-template-columns: 1fr; gap: 1px; width: 12.7rem; padding: 0.4rem 0.6rem; border-radius: 11px; background: var(--glass); text-align: start; white-space: nowrap; font-variant-numeric: tabular-nums; }
 .carcass small { color: #c3cedd; font-size: 0.72rem; line-height: 1.25; }
