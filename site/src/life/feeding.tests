@@ -19,3 +19,17 @@ test "a bird that's standing aside gets no meat as it changes its mind" {
   expect carcass.feast.food.remaining == 220
   expect wish_of(raven, carcass) is some(:hide(_))
 }
+
+test "a guard that charges a youngster in the air doesn't land on the cliff" {
+  var whale = Carcass.new(1, :whale, :orange, 813), guard = Raven.new(4)
+  (whale.guards, whale.intruders) = ([whale.at], [vec2(767, 620)])
+  guard.begin(:attending(1))
+  (guard.body.at, guard.body.height) = (whale.at, 0)
+
+  // Its time on the errand stands still, so it stays its turn to charge.
+  guard.elapsed = 1
+  for _ in 0..100 { _ = attend(edit guard, edit whale, 0.1) }
+
+  expect not guard.body.is_flying and (guard.body.at.x - 767).abs() < 2
+  expect guard.body.at.y >= coast.cliff_foot(767)
+}
