@@ -1,3 +1,6 @@
+import random
+import ./carcass { Species }
+
 test "a bird that's standing aside gets no meat as it changes its mind" {
   var carcass = Carcass.new(1, :walrus, :orange, 800), raven = Raven.new(39)
   carcass.feast.see(raven.id)
@@ -32,4 +35,20 @@ test "a guard that charges a youngster in the air doesn't land on the cliff" {
 
   expect not guard.body.is_flying and (guard.body.at.x - 767).abs() < 2
   expect guard.body.at.y >= coast.cliff_foot(767)
+}
+
+test "a bird that isn't at the meat is given a place on the beach, wherever the others are" (
+  seed: u16,
+  species: Species,
+) {
+  var rng = random.new(seed)
+  var carcass = Carcass.new(1, species, :orange, F32(rng.between(126, 1474)))
+  carcass.guards = [carcass.at]
+  carcass.intruders = [carcass.at + vec2(F32(rng.between(-120, 120)), F32(rng.between(-90, 90)))]
+  for id in 0..16 {
+    raven = Raven { ..Raven.new(id), elapsed: F32(rng.below(28)), shuffles: rng.below(9) }
+    if is_at_the_meat(raven, carcass) and not is_charging(raven, carcass) { continue }
+    place = place_for(raven, carcass)
+    expect coast.cliff_foot(place.x) <= place.y <= coast.waterline(place.x)
+  }
 }
