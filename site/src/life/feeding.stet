@@ -98,7 +98,10 @@ fn is_at_the_meat(raven: Raven, carcass: Carcass) -> Bool {
 
 fn place_for(raven: Raven, carcass: Carcass) -> Vec2 {
   if is_charging(raven, carcass) {
-    if carcass.intruders.min_by(at => raven.body.distance_to(at)) is some(target) { return target }
+    if carcass.intruders.min_by(at => raven.body.distance_to(at)) is some(target) {
+      // The youngster may be in the air, over the cliff or the sea.
+      return vec2(target.x, target.y.clamp(coast.cliff_foot(target.x), coast.waterline(target.x)))
+    }
   }
 
   (around, spread) = (direction(raven.whim(:bearing) * tau), raven.whim(:distance))
