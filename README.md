@@ -12,6 +12,16 @@ A colored bead marks a bird that knows the carcass of that color. A black streak
     stet run                 # serves it at http://127.0.0.1:8080
     stet prove; stet test    # the tests take a few minutes, and need Chromium
 
+## Questions for the owner
+
+The brief doesn't settle these. Each says what's built, and then the alternative.
+
+- **May a secret leak by day?** Being followed isn't taken as recruiting. A hopeful bird may tail any passerby that's making for a carcass, even one that fed there alone. Such a bird could shake off its followers instead.
+- **When is a meal a secret?** It is whenever too few youngsters were there to overwhelm the pair, home or not. So a bird that eats late at a whale that's common knowledge still "keeps it secret", and slips away at dawn. It could be a secret only while few birds know.
+- **How much does a bird know?** One that knows a carcass also knows how much is left, without going to look. It could remember only what it last saw, and sometimes lead a crowd to bare bones.
+- **Should a pair always be on guard?** Each owner leaves now and then to patrol, and at night, and a lone youngster can feed while both are away. They could take turns instead.
+- **Should a reload keep the coast?** Nothing is saved, and the page always opens on the same dawn, a day into the story.
+
 ## The rules
 
 Each carcass keeps its books in site/src/rules, and other code can only change them through the methods there. life/conduct.stet says how the birds' doings have to agree with those books. The proofs hold for any seed, any length of step, and anything that the viewer does.
@@ -35,7 +45,7 @@ Each carcass keeps its books in site/src/rules, and other code can only change t
 - A carcass stays on the books until its last portion is eaten, even one that's hidden.
 - A portion that's carried off belongs to the bird that took it, which does nothing else until it's on the spot. Only that bird digs it up, and only on the spot.
 
-**Where the proofs stop.** They say when a bird may do something, and apart from a try at the meat, not that it ever does. They don't rule out a panic. They take the sight check, and catching up with a leader, as the code defines them. They take a bird that's attending a carcass to be at it. The claims about which calls are made take the page's runtime on trust.
+**Where the proofs stop.** They say when a bird may do something, and apart from a try at the meat, not that it ever does. They don't rule out a panic. They take the sight check, catching up with a leader, and the size of crowd that each pair needs, as the code defines them. They take a bird that's attending a carcass to be at it. The claims about which calls are made take the page's runtime on trust.
 
 **Only tested:**
 - That the birds tell the books the truth. life/audit.tests checks every step of 55 days, at steps from 1/240 to 1/10 of a second, while a viewer strands things and draws fog, both at random and in the birds' way. It checks that:
@@ -43,22 +53,22 @@ Each carcass keeps its books in site/src/rules, and other code can only change t
   - each bird that's counted is at the carcass, and each that's served is at the meat;
   - a bird is only fed by a portion that leaves the books;
   - a bird does the same when the carcasses that it doesn't know are taken away. This is tried at each change of errand, and for a sample of other steps.
-- Which carcass a pair guards, that it won't set out through fog, and that the shore holds six.
+- Which carcass a pair guards, that it won't set out through fog, that the shore holds six, and where an animal lands.
 - That a whale becomes common knowledge, that fog keeps a secret and breaks up a stream, and that nobody recruits to a fish. These are tried for some seeds.
-- The picture and the page's text. app.tests reads pixels where the birds, their marks, the carcasses, caches, fog and scenery should be, on a GPU that's drawn in software. The aurora, ice floes, shadows and snowflakes have only been looked at, and nothing has been run on a real GPU.
+- The picture, the keys and the page's text, including each card's status and the field notes. app.tests reads pixels where the birds, their marks, the carcasses, caches, fog and scenery should be, on a GPU that's drawn in software. The aurora, ice floes, shadows and snowflakes have only been looked at, and nothing has been run on a real GPU.
 
 ## Where the brief is silent
 
-- It takes 6, 9 or 12 youngsters to overwhelm a pair, depending on the pair. A pair guards the largest carcass that it knows of on its own shore, and won't set out on a patrol if there's fog anywhere on the way, even at its nest.
+- It takes 6, 9 or 12 youngsters to overwhelm a pair, depending on the pair.
+- Each owner goes to the carcass with the most meat left, of those that it knows of on its own shore. So a pair may be split between two for a while.
+- An owner won't set out on a patrol if there's thick fog anywhere on the way, even at its nest.
 - A finder that's kept off recruits only if there's enough meat to be worth sharing.
-- A meal is a secret unless there were enough youngsters at it to overwhelm the pair, whether or not the pair was there.
 - If a caller doesn't go back to the carcass that it called for, or turns from it on the way, the birds that it won over go their own way.
-- Being followed isn't recruiting. Hopeful birds also tail a neighbor that has fed in a crowd, or a passerby that's making for a carcass. So a secret can leak by day.
+- At dawn, a bird that knows of nothing may tail a neighbor that has fed in a crowd.
 - Sight is judged by the thickest fog along the line, which is sampled at every fifth of a wingspan.
 - A portion counts as hidden from when it's carried off, and only its owner digs it up.
-- A bird that knows a carcass also knows how much is left, without going to look. No bird starves.
-- The shore holds up to six carcasses with meat on them.
-- The page always opens on the same dawn, a day into the story.
+- No bird starves.
+- The shore holds up to six carcasses with meat on them, and an animal lands at the nearest place with room.
 
 ## The code
 

@@ -6,8 +6,8 @@ import ./habitat { Habitat }
 import ./raven { Errand, Raven }
 import ./territory { Territory }
 
-// A pair can only be in one place, so it guards the largest carcass that it knows of on its own
-// shore. Now and then each of them leaves to look over the rest.
+// It guards the carcass with the most meat, of those that it knows of on its own shore. Now and
+// then it leaves to look over the rest.
 pub fn choose_errand(raven: Raven, edit habitat: Habitat) -> Errand {
   territory = Territory.of(raven.id)
   largest = habitat.shore.known_to(raven.id, carcass => carcass.territory() == territory)

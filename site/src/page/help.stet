@@ -30,7 +30,7 @@ pub view Help() {
         "Fog a stretch of beach, and then strand a seal in it. Its finder may keep it secret."
       </li>
       <li>"Draw fog across the path of the dawn flight, and see how many arrive."</li>
-      <li>"Strand a whale and a seal below one cliff. The pair can only guard one."</li>
+      <li>"Strand a whale and a seal below one cliff. The pair will settle on one."</li>
     </ul>
     <details>
       <summary>"Keys"</summary>
