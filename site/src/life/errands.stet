@@ -1,5 +1,5 @@
 // Carries a raven a moment further on its errand, and starts the next when that's done.
-import ../rules/census { is_resident }
+import ../rules/census { is_resident, raven_count }
 import ../rules/feast { Feast }
 import ./conduct
 import ./day
@@ -17,6 +17,7 @@ import ./youngster
 pub fn step(edit raven: Raven, edit habitat: Habitat, seconds: F32) {
   proved require conduct.is_in_order(habitat.shore)
     and conduct.keeps_the_rules(raven, habitat.shore)
+  proved require habitat.glimpses.size == raven_count
   claim raven.id == old raven.id and conduct.keeps_the_rules(raven, habitat.shore)
   claim conduct.is_in_order(habitat.shore)
   claim conduct.differs_only_for(raven.id, old habitat.shore, habitat.shore)

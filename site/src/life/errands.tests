@@ -1,5 +1,4 @@
 import random
-import ../rules/census { raven_count }
 import ../rules/feast { Company }
 
 const youngster_id = 20
