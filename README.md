@@ -12,16 +12,6 @@ A colored bead marks a bird that knows the carcass of that color. A black streak
     stet run                 # serves it at http://127.0.0.1:8080
     stet prove; stet test    # the tests take a few minutes, and need Chromium
 
-## Questions for the owner
-
-The brief doesn't settle these. Each says what's built, and then the alternative.
-
-- **May a secret leak by day?** Being followed isn't taken as recruiting. A hopeful bird may tail any passerby that's making for a carcass, even one that fed there alone. Such a bird could shake off its followers instead.
-- **When is a meal a secret?** It is whenever too few youngsters were there to overwhelm the pair, home or not. So a bird that eats late at a whale that's common knowledge still "keeps it secret", and slips away at dawn. It could be a secret only while few birds know.
-- **How much does a bird know?** One that knows a carcass also knows how much is left, without going to look. It could remember only what it last saw, and sometimes lead a crowd to bare bones.
-- **Should a pair always be on guard?** Each owner leaves now and then to patrol, and at night, and a lone youngster can feed while both are away. They could take turns instead.
-- **Should a reload keep the coast?** Nothing is saved, and the page always opens on the same dawn, a day into the story.
-
 ## The rules
 
 Each carcass keeps its books in site/src/rules, and other code can only change them through the methods there. life/conduct.stet says how the birds' doings have to agree with those books. The proofs hold for any seed, any length of step, and anything that the viewer does.
@@ -61,14 +51,18 @@ Each carcass keeps its books in site/src/rules, and other code can only change t
 
 - It takes 6, 9 or 12 youngsters to overwhelm a pair, depending on the pair.
 - Each owner goes to the carcass with the most meat left, of those that it knows of on its own shore. So a pair may be split between two for a while.
+- Both owners may be away at once, on patrol or for the night, and a lone youngster may then feed.
 - An owner won't set out on a patrol if there's thick fog anywhere on the way, even at its nest.
 - A finder that's kept off recruits only if there's enough meat to be worth sharing.
+- A passerby may tail a bird to its secret by day. Being followed isn't recruiting.
+- A bird that knows a carcass knows how much is left, without going to look.
 - If a caller doesn't go back to the carcass that it called for, or turns from it on the way, the birds that it won over go their own way.
 - At dawn, a bird that knows of nothing may tail a neighbor that has fed in a crowd.
 - Sight is judged by the thickest fog along the line, which is sampled at every fifth of a wingspan.
 - A portion counts as hidden from when it's carried off, and only its owner digs it up.
 - No bird starves.
 - The shore holds up to six carcasses with meat on them, and an animal lands at the nearest place with room.
+- A reload starts afresh. Nothing is saved, and the page always opens on the same dawn, a day into the story.
 
 ## The code
 
