@@ -53,9 +53,19 @@ fn Evening.call(edit self, raven: RavenId, id: Int) {
   for _ in 0..2000 { recruiting.win_followers(edit @ravens, edit @habitat, 1) }
 }
 
+// A caller only wants so many, so a test of who will listen leaves few in earshot.
+fn Evening.send_out_all_but(edit self, listeners: [Int]) {
+  for edit raven in @ravens {
+    if not listeners.has(raven.id) { raven.begin(:searching(raven.body.at)) }
+  }
+}
+
 fn Evening.plan(edit self) { recruiting.plan_the_morning(edit @ravens, edit @habitat) }
 
-fn Evening.status(self) -> Text { ledger.entries(@habitat.shore)[0].status }
+// The status of the first carcass that was stranded.
+fn Evening.status(self) -> Text {
+  ledger.entries(@habitat.shore).first_where(entry => entry.id == 1)?.status else panic("no card")
+}
 
 fn Evening.story(self, raven: RavenId) -> Text {
   Portrait.of(@ravens[raven], @habitat.shore).memories[0].text
@@ -136,11 +146,7 @@ test "a quiet meal at a well-known whale doesn't keep a bird from a call, but a 
   evening.try_to_feed(keeper, whale, alone)
   evening.try_to_feed(keeper, seal, alone)
 
-  // A caller only wants so many, so these two are the only ones in earshot.
-  for edit raven in evening.ravens[resident_count..] {
-    if raven.id != free and raven.id != keeper { raven.begin(:searching(raven.body.at)) }
-  }
-
+  evening.send_out_all_but([free, keeper])
   evening.call(kept_off, orca)
   expect evening.ravens[free].plan == :follow(kept_off, orca)
   expect evening.ravens[keeper].plan == :wander
@@ -160,4 +166,64 @@ test "a call over the roost doesn't end another bird's secret" {
   expect evening.ravens[finder].rises_at < day.sunrise
   expect evening.ravens.count(raven => raven.plan == :follow(caller, seal)) >= 13
   expect evening.ravens.all(raven => raven.plan != :follow(finder, seal))
+}
+
+type Few = Int where 0 <= it < 6
+type Informed = Int where 6 <= it <= 21
+
+type Event =
+  | youngster_sees
+  | resident_sees(Few)
+  | owner_feeds(crowd: Bool)
+  | youngster_feeds(Few, crowd: Bool)
+  | youngster_is_kept_off(Few)
+
+test "whatever came before or after a quiet meal, it's a secret exactly until word is out" (
+  at_first: Informed,
+  events: List<Event>,
+) {
+  var evening = Evening.new(), informed = Int(at_first), has_crowd_fed = false
+  (whale, orca) = (evening.strand(:whale, informed), evening.strand(:orca, 0))
+  evening.try_to_feed(finder, whale, alone)
+  for event in events {
+    match event {
+      :youngster_sees => {
+        informed = min(informed + 1, 50)
+        evening.habitat.shore.carcasses[whale].feast.see(finder + informed - 1)
+      }
+      :resident_sees(id) => evening.habitat.shore.carcasses[whale].feast.see(id)
+      :owner_feeds(crowd) =>
+        evening.try_to_feed(4, whale, Company { guards: 1, youngsters: if crowd { 6 } else { 5 } })
+      :youngster_feeds(k, crowd) => {
+        company = Company { guards: 0, youngsters: if crowd { 6 } else { 5 } }
+        evening.try_to_feed(finder + k, whale, company)
+        has_crowd_fed = has_crowd_fed or crowd
+      }
+      :youngster_is_kept_off(k) => evening.try_to_feed(finder + k, whale, alone_with_the_pair)
+    }
+  }
+
+  if evening.habitat.shore.carcasses[whale].feast.receptions[finder] is not :fed_quietly {
+    evening.try_to_feed(finder, whale, alone)
+  }
+
+  for k in 0..6 {
+    evening.habitat.shore.carcasses[whale].feast.set_recruiting(finder + k, false)
+  }
+
+  is_secret = not has_crowd_fed and informed < 20
+  expect evening.status() == if is_secret { "Kept secret" } else { "Word is spreading" }
+  expect evening.story(finder)
+    .ends_with(if is_secret { "Fed, and keeps it secret." } else { "Fed, but it's no secret." })
+  expect evening.notes_a_secret() == is_secret
+
+  var morning = copy evening
+  morning.plan()
+  expect morning.ravens[finder].plan
+    == if is_secret { Plan.slip_away(whale) } else { Plan.revisit(whale) }
+  expect (morning.ravens[finder].rises_at < day.sunrise) == is_secret
+
+  evening.send_out_all_but([finder])
+  evening.call(100, orca)
+  expect (evening.ravens[finder].plan == :follow(100, orca)) == not is_secret
 }

@@ -8,6 +8,7 @@ import ./audit/ignorance
 import ./audit/knowing
 import ./audit/portions
 import ./audit/roost
+import ./audit/secrets { Secrets }
 import ./audit/step { Step, Tally }
 import ./audit/trips { Trips }
 import ./carcass { Species }
@@ -46,7 +47,7 @@ test "the rules hold when the viewer aims fog at the carcasses and the streams" 
   set_time_limit(5m)
   (seed, pace) = each((8, Pace.longest), (9, Pace.hurried), (10, Pace.uneven))
   tally = audit_five_days(seed, pace, aim_fog)
-  expect tally.hidden_by_fog > 100 and tally.lost_in_fog > 20
+  expect tally.hidden_by_fog > 100 and tally.lost_in_fog > 20 and tally.slipped_away > 0
 }
 
 // On a crowded shore the recruiters win nearly everyone, and few birds are left to hope.
@@ -63,13 +64,13 @@ fn expect_a_busy_coast(tally: Tally) {
   expect tally.seen > 10 and tally.followed > 100 and tally.kept_in_the_dark > 1000
   expect tally.recruited > 3 and tally.past_guards > 100
   expect tally.buried > 20 and tally.dug_up > 5
-  expect tally.won_over > 50
+  expect tally.won_over > 50 and tally.secrets_ended > 0
 }
 
 // The viewer gets a turn every 15 seconds.
 fn audit_five_days(seed: Int, pace: Pace, take_turn: fn(edit World, edit Rng)) -> Tally {
   var world = World.new(seed), viewer = random.new(seed + 100), tally = Tally {}
-  var trips = Trips.new(), next_turn = 0.0
+  var trips = Trips.new(), secrets = Secrets.new(), next_turn = 0.0
   while world.habitat.day.number <= 5 {
     if world.time >= next_turn {
       take_turn(edit world, edit viewer)
@@ -85,6 +86,7 @@ fn audit_five_days(seed: Int, pace: Pace, take_turn: fn(edit World, edit Rng)) -
     portions.audit(step, edit tally)
     roost.audit(step, edit tally)
     trips.audit(step, edit tally)
+    secrets.audit(step, edit tally)
     expect world.ravens.all(raven => -60 < raven.body.at.x < 1660 and 200 < raven.body.at.y < 850)
   }
 

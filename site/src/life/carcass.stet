@@ -1,6 +1,6 @@
 // A dead animal that the sea has brought in.
 import shading { Vec2, smoothstep, vec2 }
-import ../rules/census { resident_count, youngster_count }
+import ../rules/census { youngster_count }
 import ../rules/feast { Company, Feast }
 import ./coast
 import ./territory { Territory }
@@ -68,9 +68,7 @@ pub fn Carcass.is_held(self) -> Bool { @feast.is_held(@company()) }
 pub fn Carcass.is_overrun(self) -> Bool { @intruders.size >= @feast.quorum }
 
 // How many of the youngsters know of it.
-pub fn Carcass.count_informed(self) -> Size {
-  @feast.knowledge.sources[resident_count..].count(source => source is not :unaware)
-}
+pub fn Carcass.count_informed(self) -> Size { @feast.knowledge.count_youngsters() }
 
 pub fn Carcass.is_common_knowledge(self) -> Bool { @count_informed() * 2 > youngster_count }
 

@@ -36,6 +36,24 @@ pub spec fn fared_as(raven: RavenId, id: Int, reception: Reception, shore: Shore
   if shore.carcasses.get(id) is some(carcass) { carcass.feast.receptions[raven] == reception }
 }
 
+// The bird's latest try there was a quiet meal, no youngster has fed there in a crowd, and fewer
+// than 20 know of it.
+pub spec fn is_a_secret(raven: RavenId, id: Int, shore: Shore) -> Bool {
+  shore.carcasses.get(id) is some(carcass)
+    and carcass.feast.receptions[raven] is :fed_quietly
+    and not carcass.feast.has_fed_a_crowd
+    and carcass.feast.knowledge.count_youngsters() < 20
+}
+
+// Each carcass is a new one, or else word of it is still out if it was before.
+pub spec fn keeps_word_out(was: Shore, now: Shore) -> Bool {
+  now.next_id >= was.next_id and every id, carcass in now.carcasses {
+    id >= was.next_id
+      or (was.carcasses.get(id) is some(earlier)
+        and (if earlier.feast.is_word_out() { carcass.feast.is_word_out() }))
+  }
+}
+
 // Each carcass's head count is of just the birds that are attending it.
 pub spec fn counts_heads(ravens: [Raven], shore: Shore) -> Bool {
   every id, carcass in shore.carcasses {

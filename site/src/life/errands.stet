@@ -21,6 +21,7 @@ pub fn step(edit raven: Raven, edit habitat: Habitat, seconds: F32) {
   claim raven.id == old raven.id and conduct.keeps_the_rules(raven, habitat.shore)
   claim conduct.is_in_order(habitat.shore)
   claim conduct.differs_only_for(raven.id, old habitat.shore, habitat.shore)
+  claim conduct.keeps_word_out(old habitat.shore, habitat.shore)
 
   // It makes no plans by itself, and doesn't join the wheel unless it's won over.
   claim raven.plan == old raven.plan or raven.plan is :wander
@@ -81,6 +82,7 @@ fn is_done(edit raven: Raven, edit habitat: Habitat, seconds: F32) -> Bool {
 
   claim conduct.tries_only_where_it_is(old raven, old habitat.shore, habitat.shore)
   claim raven.plan == old raven.plan
+  claim conduct.keeps_word_out(old habitat.shore, habitat.shore)
   claim identical(habitat.fog, old habitat.fog)
     and identical(habitat.glimpses, old habitat.glimpses)
   claim if raven.errand is :wheeling { (old raven.errand) is :wheeling }

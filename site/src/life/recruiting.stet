@@ -92,6 +92,11 @@ pub fn plan_the_morning(edit ravens: List<Raven>, edit habitat: Habitat) {
 
   claim ravens.size == raven_count
 
+  // No bird means to slip away to a carcass once word of it is out.
+  claim every raven in ravens {
+    if raven.plan is :slip_away(goal) { conduct.is_a_secret(raven.id, goal, habitat.shore) }
+  }
+
   // No youngster means to follow a bird that's slipping away to a secret.
   claim every id in resident_count..raven_count {
     if ravens[id].plan is :follow(leader, goal) {
@@ -141,6 +146,7 @@ spec fn is_open_to_followers(raven: Raven, id: Int, shore: Shore) -> Bool {
 fn own_plan(raven: Raven, edit habitat: Habitat) -> (Plan, F32) {
   claim identical(habitat.shore, old habitat.shore) and result.0 is not :follow(_, _)
   claim if result.0 is :lead(id) { conduct.fared_as(raven.id, id, :kept_off, habitat.shore) }
+  claim if result.0 is :slip_away(id) { conduct.is_a_secret(raven.id, id, habitat.shore) }
 
   if is_resident(raven.id) { return (:wander, 1) }
   if cause_of(raven.id, habitat.shore) is some(id) {

@@ -28,6 +28,7 @@ pub fn look_around(raven: Raven, edit habitat: Habitat) -> Bool {
   }
 
   claim conduct.differs_only_for(raven.id, old habitat.shore, habitat.shore)
+  claim conduct.keeps_word_out(old habitat.shore, habitat.shore)
   claim if conduct.is_in_order(old habitat.shore) { conduct.is_in_order(habitat.shore) }
   claim if conduct.keeps_the_rules(raven, old habitat.shore) {
     conduct.keeps_the_rules(raven, habitat.shore)

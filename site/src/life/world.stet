@@ -22,6 +22,7 @@ pub type World {
   claim @ravens.size == raven_count and every id, raven in @ravens { raven.id == id }
   claim every raven in @ravens { conduct.keeps_the_rules(raven, @habitat.shore) }
   claim conduct.is_in_order(@habitat.shore)
+  claim every method { conduct.keeps_word_out(old @habitat.shore, @habitat.shore) }
 
 pub fn World.new(seed: Int) -> World {
   var world = World {

@@ -1,11 +1,14 @@
 // Everything that the rules say about one carcass: its meat, who knows of it, who gets past its
-// owners, and who may bring others to it.
+// owners, who may bring others to it, and whether it can still be a secret.
 import ./census { RavenId, is_resident, raven_count }
 import ./food { Cache, Food, Spot }
 import ./knowledge { Knowledge }
 
 // How many youngsters it takes to overwhelm a pair. One is never enough.
 pub type Quorum = Int where it >= 2
+
+// Word of a carcass is out once this many youngsters know of it.
+const too_many_for_a_secret = 20
 
 // The birds that are standing at the carcass.
 pub data Company { guards: Size, youngsters: Size }
@@ -16,12 +19,15 @@ pub type Reception = untried | kept_off | fed_quietly | fed_in_crowd
 pub type Wish = eat | hide(Spot)
 pub type Outcome = served | kept_off | found_nothing
 
+// `has_fed_a_crowd` is whether any youngster has ever fed there in a crowd. The receptions can't
+// tell that, since a later try overwrites them.
 pub type Feast {
   pub readonly food: Food,
   pub readonly knowledge: Knowledge,
   pub readonly quorum: Quorum,
   pub readonly receptions: List<Reception>,
   pub readonly is_recruiting: List<Bool>,
+  pub readonly has_fed_a_crowd: Bool = false,
 } where receptions.size == raven_count and is_recruiting.size == raven_count
   // A finder recruits only when it was kept from feeding.
   claim every raven in 0..raven_count {
@@ -29,10 +35,14 @@ pub type Feast {
   }
   // No bird has been at the meat without knowing of it, so none recruits to what it doesn't know.
   claim every raven in 0..raven_count { @receptions[raven] is :untried or @knowledge.has(raven) }
+  // Once word is out, it stays out.
+  claim every method {
+    if (old self).is_word_out() { @is_word_out() }
+  }
 
 pub fn Feast.new(portions: Size, quorum: Quorum) -> Feast {
   claim result.food.whole == portions and result.food.remaining == portions
-  claim result.quorum == quorum
+  claim result.quorum == quorum and not result.is_word_out()
   claim every raven in 0..raven_count { not result.knowledge.has(raven) }
 
   Feast {
@@ -71,6 +81,10 @@ pub fn Feast.follow(edit self, raven: RavenId, leader: RavenId) {
   @knowledge.follow(raven, leader)
 }
 
+pub fn Feast.is_word_out(self) -> Bool {
+  @has_fed_a_crowd or @knowledge.count_youngsters() >= too_many_for_a_secret
+}
+
 pub fn Feast.is_held(self, company: Company) -> Bool {
   company.guards > 0 and company.youngsters < @quorum
 }
@@ -103,11 +117,16 @@ pub fn Feast.try_to_feed(edit self, raven: RavenId, wish: Wish, company: Company
     @food.caches == old @food.caches
   }
 
-  // A meal is a secret unless there were enough youngsters to overwhelm the pair, home or not.
+  // A meal is quiet unless there were enough youngsters to overwhelm the pair, home or not.
   claim if result is :served {
     (@receptions[raven] is :fed_quietly) == (company.youngsters < old @quorum)
       and (@receptions[raven] is :fed_in_crowd) == (company.youngsters >= old @quorum)
   }
+
+  // A youngster's meal in a crowd puts the word out, and no other try does.
+  claim @is_word_out()
+    == ((old self).is_word_out()
+      or (result is :served and not is_resident(raven) and company.youngsters >= old @quorum))
 
   claim every other in 0..raven_count {
     other == raven or @receptions[other] == (old @receptions)[other]
@@ -140,6 +159,7 @@ pub fn Feast.try_to_feed(edit self, raven: RavenId, wish: Wish, company: Company
 
   @is_recruiting[raven] = false
   @receptions[raven] = if company.youngsters >= @quorum { :fed_in_crowd } else { :fed_quietly }
+  if @receptions[raven] is :fed_in_crowd and not is_resident(raven) { @has_fed_a_crowd = true }
   :served
 }
 

@@ -1,5 +1,5 @@
 // Which ravens know of one carcass, and how each of them came to.
-import ./census { RavenId, raven_count }
+import ./census { RavenId, raven_count, resident_count }
 
 // `links` counts the birds that the news has passed through since one saw the carcass for itself.
 pub type Source = unaware | saw | followed(leader: RavenId, links: Size)
@@ -26,6 +26,10 @@ pub fn Knowledge.new() -> Knowledge {
 }
 
 pub fn Knowledge.has(self, raven: RavenId) -> Bool { @sources[raven] is not :unaware }
+
+pub fn Knowledge.count_youngsters(self) -> Size {
+  @sources[resident_count..].count(source => source is not :unaware)
+}
 
 pub fn Knowledge.see(edit self, raven: RavenId) {
   claim @sources[raven] == if old @has(raven) { old @sources[raven] } else { Source.saw }

@@ -34,12 +34,12 @@ pub fn has_picked_up(was: Raven, now: Raven) -> Bool {
   now.errand is :hiding(_) and was.errand != now.errand
 }
 
-data Crowd { guards: Int, youngsters: Int, needed: Int }
+pub data Crowd { guards: Int, youngsters: Int, needed: Int }
 
 fn Crowd.is_barred(self) -> Bool { @guards > 0 and @youngsters < @needed }
 
 // A bird that counts in the crowd has to be there, and a guard has to be on its own shore.
-fn count_crowd(step: Step, carcass: Carcass) -> Crowd {
+pub fn count_crowd(step: Step, carcass: Carcass) -> Crowd {
   shore = (carcass.at.x / 400).to_int_clamped(0, 3)
   var crowd = Crowd { guards: 0, youngsters: 0, needed: [9, 12, 6, 9][shore] }
   for raven in step.before.ravens {

@@ -24,6 +24,8 @@ pub data Tally {
   recruited: Int = 0,
   won_over: Int = 0,
   hopeful: Int = 0,
+  slipped_away: Int = 0,
+  secrets_ended: Int = 0,
   past_guards: Int = 0,
   buried: Int = 0,
   dug_up: Int = 0,
