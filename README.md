@@ -1,6 +1,6 @@
 # Ravens at the Stranding
 
-A winter coast in the browser, written in Stet and drawn by WebGPU. Four resident pairs of ravens guard whatever washes up, and 180 youngsters share a roost inland. A youngster that's driven off a carcass wheels over the roost at dusk, and leads a crowd back at dawn. One that gets to feed keeps quiet, and slips away before the others wake. A day lasts 80 seconds.
+A winter coast in the browser, written in Stet and drawn by WebGPU. Four resident pairs of ravens guard whatever washes up, and 180 youngsters share a roost inland. A youngster that's driven off a carcass wheels over the roost at dusk, and leads a crowd back at dawn. One that gets to feed keeps quiet, and slips away before the others wake, until word is out. A day lasts 80 seconds.
 
 - **Strand** a fish, a seal, a walrus, an orca or a whale by tapping. The sea brings something too, when the shore is nearly bare.
 - **Draw fog,** or blow it away. It hides a carcass from its owners, and a leader from its followers.
@@ -13,6 +13,8 @@ A colored bead marks a bird that knows the carcass of that color. A black streak
     stet prove; stet test    # the tests take a few minutes, and need Chromium
 
 ## The rules
+
+**Word of a carcass is out** once a youngster has fed there in a crowd, or once 20 youngsters know of it. Residents don't count, and a call over the roost isn't enough. Until then, a quiet meal there is a secret: the bird slips away to it at first light, and answers no call. From then on it's nobody's secret, and the bird goes back after sunrise, though one that has already planned its morning keeps that plan.
 
 Each carcass keeps its books in site/src/rules, and other code can only change them through the methods there. life/conduct.stet says how the birds' doings have to agree with those books. The proofs hold for any seed, any length of step, and anything that the viewer does.
 
@@ -30,6 +32,11 @@ Each carcass keeps its books in site/src/rules, and other code can only change t
 - A raven is marked as recruiting only while its latest try at the meat was turned away. Only such a bird calls over the roost, and only a caller wins followers there.
 - Each morning, a youngster plans to follow only a bird that's going back to where it was kept off, or to where it fed in a crowd. Its plan is for that trip alone, and none plans to follow a bird that's slipping away to a secret.
 
+**Proved, of secrets:**
+- Word of a new carcass isn't out. A try at the meat puts it out exactly when a youngster is fed in a crowd.
+- Once word is out, it stays out.
+- Each morning, a bird only plans to slip away to a carcass where its latest try was a quiet meal, where no youngster has fed in a crowd, and that fewer than 20 youngsters know.
+
 **Proved, of portions:**
 - The portions eaten, hidden and remaining always add up to the whole animal that was stranded. The three figures that are worked out for its card are those.
 - A carcass stays on the books until its last portion is eaten, even one that's hidden.
@@ -42,7 +49,9 @@ Each carcass keeps its books in site/src/rules, and other code can only change t
   - sightings and followers agree with a separate model of distance and fog, and no bird misses what's in plain sight;
   - each bird that's counted is at the carcass, and each that's served is at the meat;
   - a bird is only fed by a portion that leaves the books;
+  - a youngster is up before the sun exactly when it has a secret and no crowd to lead, and none with a secret answers a call;
   - a bird does the same when the carcasses that it doesn't know are taken away. This is tried at each change of errand, and for a sample of other steps.
+- That once word is out, a quiet meal no longer keeps a bird from a call, and no card, new note or watched bird calls it a secret. secrets.tests tries this on drawn histories.
 - Which carcass a pair guards, that it won't set out through fog, that the shore holds six, and where an animal lands.
 - That a whale becomes common knowledge, that fog keeps a secret and breaks up a stream, and that nobody recruits to a fish. These are tried for some seeds.
 - The picture, the keys and the page's text, including each card's status and the field notes. app.tests reads pixels where the birds, their marks, the carcasses, caches, fog and scenery should be, on a GPU that's drawn in software. The aurora, ice floes, shadows and snowflakes have only been looked at, and nothing has been run on a real GPU.
@@ -57,6 +66,7 @@ Each carcass keeps its books in site/src/rules, and other code can only change t
 - A passerby may tail a bird to its secret by day. Being followed isn't recruiting.
 - A bird that knows a carcass knows how much is left, without going to look.
 - If a caller doesn't go back to the carcass that it called for, or turns from it on the way, the birds that it won over go their own way.
+- A bird goes by its latest try at a carcass. If it's kept off after a quiet meal, it has no secret there.
 - At dawn, a bird that knows of nothing may tail a neighbor that has fed in a crowd.
 - Sight is judged by the thickest fog along the line, which is sampled at every fifth of a wingspan.
 - A portion counts as hidden from when it's carried off, and only its owner digs it up.

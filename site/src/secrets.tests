@@ -3,6 +3,7 @@
 import random
 import ./life/carcass { Species }
 import ./life/day
+import ./life/errands
 import ./life/habitat { Habitat }
 import ./life/journal { Journal }
 import ./life/raven { Plan, Raven }
@@ -121,6 +122,24 @@ test "a twentieth youngster ends the secret, whether it comes before the meal or
 
   // A hopeful bird still only picks one that fed in a crowd.
   expect evening.ravens.all(raven => raven.plan is not :follow(_, _))
+}
+
+test "a bird that has planned to slip away still does if word gets out before it leaves" {
+  var evening = Evening.new()
+  seal = evening.strand(:seal, 19)
+  evening.try_to_feed(finder, seal, alone)
+  evening.plan()
+  evening.habitat.shore.carcasses[seal].feast.see(finder + 19)
+  evening.habitat.glimpses = evening.ravens.map(raven => raven.glimpse())
+  evening.habitat.day.advance(1)
+  errands.step(edit evening.ravens[finder], edit evening.habitat, 0.1)
+  expect evening.ravens[finder].errand == :approaching(seal)
+}
+
+test "word being out doesn't change the card of a carcass that nobody has fed at" {
+  var evening = Evening.new()
+  _ = evening.strand(:seal, 20)
+  expect evening.status() == "Unguarded"
 }
 
 test "six that fed together have no secret, even once each of them has fed there alone" {

@@ -97,7 +97,7 @@ fn kept_secret(carcass: Carcass, ravens: [Raven]) -> Text? {
     raven => (raven.errand is :following(_, id) and id == carcass.id)
       or carcass.feast.knowledge.sources[raven.id] is :followed(_, _)
   )
-  if has_drawn_followers or carcass.feast.receptions.has(:fed_in_crowd) { return none }
+  if has_drawn_followers or carcass.feast.is_word_out() { return none }
   finder = resident_count + try carcass.feast.receptions[resident_count..].find(:fed_quietly)
   "{name_of(finder)} feeds unchallenged at the {carcass.species.name}, and tells nobody."
 }

@@ -25,9 +25,9 @@ pub fn cause_of(raven: RavenId, shore: Shore) -> Int? {
   shore.known_to(raven, carcass => carcass.feast.is_recruiting[raven])
 }
 
-// A carcass that this bird has fed at without a crowd.
+// A carcass that this bird has fed at without a crowd, and that word isn't out of.
 pub fn secret_of(raven: RavenId, shore: Shore) -> Int? {
-  shore.known_to(raven, carcass => carcass.feast.receptions[raven] is :fed_quietly)
+  shore.known_to(raven, carcass => carcass.feast.is_secret_of(raven))
 }
 
 // Recruiters and the birds they've won over wheel above the trees, the recruiters highest.

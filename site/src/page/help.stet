@@ -14,7 +14,8 @@ pub view Help() {
     <p>
       "Four resident pairs guard whatever washes up below their cliffs. A lone youngster can't get "
       "past them, but six to twelve together can. So a finder that's been driven off calls over the "
-      "roost at dusk, and leads a crowd back at dawn. One that got to feed tells nobody."
+      "roost at dusk, and leads a crowd back at dawn. One that got to feed tells nobody, until word "
+      "is out: once a crowd has fed there, or 20 youngsters know of it, it's nobody's secret."
     </p>
     <h3>"What you see"</h3>
     <ul>

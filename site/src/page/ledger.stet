@@ -59,7 +59,10 @@ fn status_of(carcass: Carcass) -> Text {
   if carcass.is_common_knowledge() { return "Common knowledge" }
   if recruiters > 0 { return "{recruiters} recruiting" }
   if receptions.has(:fed_in_crowd) { return "Word is spreading" }
-  if receptions.has(:fed_quietly) { return "Kept secret" }
+  if receptions.has(:fed_quietly) {
+    return if carcass.feast.is_word_out() { "Word is spreading" } else { "Kept secret" }
+  }
+
   if carcass.is_held() { return "Guarded, {carcass.feast.quorum} needed" }
   if carcass.is_known_to_owners() { return "Unguarded" }
   is_found = carcass.feast.knowledge.sources.any(source => source is not :unaware)

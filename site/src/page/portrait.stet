@@ -78,7 +78,8 @@ fn how_it_fared(raven: RavenId, carcass: Carcass) -> Str {
     } else {
       " Was kept off, but won't share."
     }
-    :fed_quietly => " Fed, and keeps it secret."
+    :fed_quietly if carcass.feast.is_secret_of(raven) => " Fed, and keeps it secret."
+    :fed_quietly => " Fed, but it's no secret."
     :fed_in_crowd => " Fed in the crowd."
   }
 }

@@ -85,6 +85,10 @@ pub fn Feast.is_word_out(self) -> Bool {
   @has_fed_a_crowd or @knowledge.count_youngsters() >= too_many_for_a_secret
 }
 
+pub fn Feast.is_secret_of(self, raven: RavenId) -> Bool {
+  @receptions[raven] is :fed_quietly and not @is_word_out()
+}
+
 pub fn Feast.is_held(self, company: Company) -> Bool {
   company.guards > 0 and company.youngsters < @quorum
 }
