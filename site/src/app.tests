@@ -6,7 +6,7 @@ import ./picture/trees
 import ./life/coast
 import ./viewing {
   bead_of, brightness, color_at, count_dark, is_black_at, is_orange, is_red, let_pass, look,
-  open_coast, tap, world_after,
+  open_coast, opening_camera, pixel_of, tap, world_after,
 }
 
 with test_tabs
@@ -249,6 +249,28 @@ test "the controls fit on a phone" {
   }
 
   expect not tab.bounding_box(css(".notes")).overlaps(tab.bounding_box(css(".masthead")))
+}
+
+test "a phone opens on the whole whale and its crowd, clear of the cards and the notes" {
+  set_time_limit(10m)
+  (width, height) = each((390, 800), (375, 550))
+  tab = open_coast(width: width, height: height)
+  wait(8500ms)
+  look(tab)
+  (camera, whale) = (opening_camera(width, height), coast.tideline(250))
+  crowd = world_after(36).ravens.filter(raven => raven.errand == :attending(1))
+  expect crowd.size > 20
+
+  (notes, cards) = (tab.bounding_box(css(".notes")), tab.bounding_box(css(".cards")))
+  ring = [vec2(-110, 0), vec2(110, 0), vec2(0, -32), vec2(0, 32)].map(reach => whale + reach)
+  for at in ring + crowd.map(raven => raven.body.in_picture()) {
+    pixel = pixel_of(camera, at)
+    expect 10 < pixel.x < F32(width) - 10 and notes.y + notes.height + 20.0 < F64(pixel.y) < cards.y
+  }
+
+  // The picture agrees with that camera.
+  breasts = crowd.map(raven => pixel_of(camera, raven.body.in_picture() - vec2(0, 5)))
+  expect breasts.count(pixel => brightness(color_at(tab, pixel)) < 60) > crowd.size * 3 / 4
 }
 
 test "recruiters call over the roost at dusk while the pairs sleep, and a walrus ends as bones" {

@@ -4,13 +4,14 @@ import test_tabs { BrowserTab, TestColor, css, open_blank_tab, wait }
 import ./life/coast
 import ./life/raven { Raven }
 import ./life/world { World }
+import ./page/camera { Camera }
 
-// The window has a pixel for each of the world's units. The GPU is simulated and slow, so nothing
-// is drawn until a test looks.
-pub fn open_coast() -> BrowserTab {
+// By default the window has a pixel for each of the world's units. The GPU is simulated and slow,
+// so nothing is drawn until a test looks.
+pub fn open_coast(width: Int = 1600, height: Int = 1000) -> BrowserTab {
   tab = open_blank_tab()
   tab.add_gpu()
-  tab.resize(1600, 1000)
+  tab.resize(width, height)
   tab.set_frame_rate(4)
   tab.set_gpu_drawing(false)
   tab.visit("/")
@@ -44,6 +45,17 @@ pub fn world_after(frames: Int) -> World {
   var world = World.at_opening()
   for _ in 0..frames { world.advance(0.25) }
   world
+}
+
+// The page's camera, as it opens in a window of this size.
+pub fn opening_camera(width: Int, height: Int) -> Camera {
+  var camera = Camera.new()
+  camera.resize(vec2(F32(width), F32(height)))
+  camera
+}
+
+pub fn pixel_of(camera: Camera, at: Vec2) -> Vec2 {
+  (at - camera.view().top_left) / camera.view().size * camera.window_size()
 }
 
 pub fn is_black_at(tab: BrowserTab, raven: Raven) -> Bool {
