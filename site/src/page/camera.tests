@@ -28,6 +28,26 @@ test "a wide window starts with the whole coast and its sky, and a phone with th
   expect tall.view().size.x == 650 and tall.center.x == 800
 }
 
+const whale: Vec2 = coast.tideline(250)
+
+type Across = Int where 320 <= it <= 1400
+type Spare = Int where 0 <= it <= 500
+
+// The birds wait up to 175 to either side of it, and the controls take up to 230 pixels.
+test "any tall window opens on the whale's crowd, above the controls, and at the same scale" (
+  across: Across,
+  spare: Spare,
+) {
+  var camera = Camera.new()
+  window = vec2(F32(across), F32(max(across, 540) + spare + 1))
+  camera.resize(window)
+  camera.resize(window)  // The page does this on each frame.
+  (view, corner) = (camera.view(), camera.point_under(window - vec2(0, 230)))
+  expect view.top_left.x < whale.x - 175 and whale.x + 175 < corner.x
+  expect view.top_left.y < coast.horizon and whale.y + 32 < corner.y
+  expect view.size.y < 1300.1
+}
+
 test "the keys reach any place on the coast, in any window, and keep it in view" (
   height: u8,
   zooms: List<u8>,
