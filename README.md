@@ -72,6 +72,7 @@ Each carcass keeps its books in site/src/rules, and other code can only change t
 - A portion counts as hidden from when it's carried off, and only its owner digs it up.
 - No bird starves.
 - The shore holds up to six carcasses with meat on them, and an animal lands at the nearest place with room.
+- A tall window opens on the whale, as near to the roost as it can.
 - A reload starts afresh. Nothing is saved, and the page always opens on the same dawn, a day into the story.
 
 ## The code

@@ -34,11 +34,13 @@ pub fn World.new(seed: Int) -> World {
   world
 }
 
+pub const opening_whale_x: F32 = 250
+
 // A world that has already lived through its first day, so that the viewer arrives just as
 // yesterday's finders lead their crowds out. The seed is one with which both carcasses are found.
 pub fn World.at_opening() -> World {
   var world = World.new(22)
-  world.strand(:whale, 250)
+  world.strand(:whale, opening_whale_x)
   world.strand(:walrus, 1290)
   world.advance(day.day_seconds + 8)
   world

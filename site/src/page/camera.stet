@@ -1,17 +1,26 @@
 // The part of the world that the window shows.
 import shading { Camera2d, Vec2, mix, vec2 }
 import ../life/coast
+import ../life/world { opening_whale_x }
 
 pub const overview: Vec2 = vec2(coast.width / 2, coast.height * 0.55)
 const narrowest: F32 = 260
 
+// How far a whale's crowd spreads from its middle.
+const crowd_reach: Vec2 = vec2(200, 36)
+
+// On a phone, the cards and the tools cover up to this many pixels at the foot of the window.
+const foot_pixels: F32 = 230
+
 // `width` is in the world's units, and `window` is in the screen's pixels. `crosshair` is where the
-// keys have steered to. It's off the center when the view can go no farther.
+// keys have steered to. It's off the center when the view can go no farther. `lift` is how much
+// farther out to sea the view may go, so that a small phone's controls don't cover the beach.
 pub type Camera {
   pub readonly center: Vec2 = overview,
   pub readonly crosshair: Vec2? = none,
   width: F32 = coast.width,
   window: Vec2? = none,
+  lift: F32 = 0,
 }
 
 pub fn Camera.new() -> Camera { Camera {} }
@@ -33,12 +42,23 @@ pub fn Camera.widest(self) -> F32 {
   (aspect * coast.height * 0.94).clamp(coast.width, coast.width + coast.margin * 2)
 }
 
-// A tall window starts with only a part of the coast, since the whole would be too small to watch.
 pub fn Camera.resize(edit self, window: Vec2) {
   (is_first, was_widest) = (@window is none, @width == @widest())
   @window = window
   if was_widest { @width = @widest() }
   if is_first { @width = window.x / window.y * coast.height * 1.3 }
+  @keep_in_bounds()
+  if is_first and window.y > window.x { @show_the_whale() }
+}
+
+// A tall window starts with only a part of the coast, since the whole would be too small to watch.
+// It moves no farther from the roost than it has to.
+fn Camera.show_the_whale(edit self) {
+  whale = coast.tideline(opening_whale_x)
+  covered_from = @point_under(@window_size() - vec2(0, foot_pixels)).y
+  spare_sky = max(-@view().top_left.y, 0)
+  @lift = (whale.y + crowd_reach.y - covered_from).clamp(0, spare_sky)
+  @center = vec2(min(@center.x, whale.x + max(@width / 2 - crowd_reach.x, 0)), @center.y + @lift)
   @keep_in_bounds()
 }
 
@@ -76,5 +96,5 @@ fn Camera.keep_in_bounds(edit self) {
   @width = @width.clamp(narrowest, @widest())
   half = @view().size / 2
   margin = half.min(vec2(coast.width, coast.height) / 2)
-  @center = @center.max(margin).min(vec2(coast.width, coast.height) - margin)
+  @center = @center.max(margin).min(vec2(coast.width, coast.height + @lift) - margin)
 }

@@ -20,12 +20,12 @@ test "no gesture shows past the ends of the scenery" (height: u8, moves: List<(i
   }
 }
 
-test "a wide window starts with the whole coast and its sky, and a phone with the middle" {
+test "a wide window starts with the whole coast and its sky, and a phone with the whale" {
   var wide = Camera.new(), tall = Camera.new()
   wide.resize(vec2(1440, 720))
   tall.resize(vec2(400, 800))
   expect wide.view().top_left.x < 0 and wide.view().top_left.y < 70
-  expect tall.view().size.x == 650 and tall.center.x == 800
+  expect tall.view().size.x == 650 and tall.center == vec2(375, 500)
 }
 
 const whale: Vec2 = coast.tideline(250)
