@@ -3,11 +3,11 @@
 A winter coast in the browser, written in Stet and drawn by WebGPU. Four resident pairs of ravens guard whatever washes up, and 180 youngsters share a roost inland. A youngster that's driven off a carcass wheels over the roost at dusk, and leads a crowd back at dawn. One that gets to feed keeps quiet, and slips away before the others wake, until word is out. A day lasts 80 seconds.
 
 - **Strand** a fish, a seal, a walrus, an orca or a whale by tapping. The sea brings something too, when the shore is nearly bare.
-- **Draw fog,** or blow it away. It hides a carcass from its owners, and a leader from its followers.
+- **Draw fog,** or blow it away. A bank is gray, with a dark outline. It hides a carcass from its owners, and a leader from its followers.
 - **Watch** a raven, to read what it knows and who it learned that from.
 - Drag, scroll or pinch to look around, or press a carcass's card to go to it. The arrow keys aim a tool, and `u` uses it. You can pause and hurry, and `?` lists the keys.
 
-A colored bead marks a bird that knows the carcass of that color. A black streak is a bird that's only following.
+A white crown and rim mark a resident. A colored bead marks a bird that knows the carcass of that color. A black streak is a bird that's only following.
 
     stet run                 # serves it at http://127.0.0.1:8080
     stet prove; stet test    # the tests take a few minutes, and need Chromium
@@ -54,7 +54,7 @@ Each carcass keeps its books in site/src/rules, and other code can only change t
 - That once word is out, a quiet meal no longer keeps a bird from a call, and no card, new note or watched bird calls it a secret. secrets.tests tries this on drawn histories.
 - Which carcass a pair guards, that it won't set out through fog, that the shore holds six, and where an animal lands.
 - That a whale becomes common knowledge, that fog keeps a secret and breaks up a stream, and that nobody recruits to a fish. These are tried for some seeds.
-- The picture, the keys and the page's text, including each card's status and the field notes. app.tests reads pixels where the birds, their marks, the carcasses, caches, fog and scenery should be, on a GPU that's drawn in software. The aurora, ice floes, shadows and snowflakes have only been looked at, and nothing has been run on a real GPU.
+- The picture, the keys and the page's text, including each card's status and the field notes. app.tests reads pixels where the birds, their marks, the carcasses, caches, fog and scenery should be, on a GPU that's drawn in software. The residents' rims, thinning fog, the aurora, ice floes, shadows and snowflakes have only been looked at, and nothing has been run on a real GPU.
 
 ## Where the brief is silent
 

@@ -5,8 +5,8 @@ import ./life/names
 import ./picture/trees
 import ./life/coast
 import ./viewing {
-  bead_of, brightness, color_at, count_dark, is_black_at, is_orange, is_red, let_pass, look,
-  open_coast, opening_camera, pixel_of, tap, world_after,
+  bead_of, brightness, color_at, count_dark, is_black_at, is_crowned, is_orange, is_red, let_pass,
+  look, open_coast, opening_camera, pixel_of, tap, world_after,
 }
 
 with test_tabs
@@ -33,6 +33,8 @@ test "the picture has a sky, snow, cliffs, a beach, the sea and trees, and grows
   let_pass(tab, 52s)
   look(tab)
   expect 50 < brightness(color_at(tab, vec2(500, 520))) < 140
+  expect world_after(259).ravens[..8]
+    .all(raven => is_crowned(tab, opening_camera(1600, 1000), raven))
 }
 
 test "a browser without WebGPU is told so" {
@@ -73,6 +75,67 @@ test "a crowd gathers at the whale and opens it, and hides meat in the snow" {
   whale = world_after(211).habitat.shore.carcasses.get(1) else panic("the whale has gone")
   caches = whale.feast.food.caches[..10].map(cache => hoarding.place_of(cache.spot))
   expect caches.count(at => is_red(color_at(tab, at))) >= 8
+}
+
+test "each resident wears a crown, with the whole coast in view and close up" {
+  set_time_limit(10m)
+  tab = open_coast(width: 1280, height: 800)
+  let_pass(tab, 13750ms, width: 1280, height: 800)
+  tab.click("Pause")
+  look(tab)
+  ravens = world_after(56).ravens
+  (residents, youngsters) = (ravens[..8], ravens[8..])
+  var camera = opening_camera(1280, 800)
+  expect 0 < residents.count(raven => raven.body.is_flying) < 8
+  expect residents.all(raven => is_crowned(tab, camera, raven))
+  apart = youngsters.filter(
+    raven => raven.errand == :attending(1)
+      and residents.all(resident => resident.body.distance_to(raven.body.at) > 30)
+  )
+  expect not apart[..10].any(raven => is_crowned(tab, camera, raven))
+
+  tab.click(css(".cards li:first-child button"))
+  wait(2s)
+  look(tab)
+  camera.glide_to(coast.tideline(250) - vec2(0, 20), 440, 1)
+  expect residents[..2].all(raven => is_crowned(tab, camera, raven))
+}
+
+test "fog over the snow is a gray bank with an outline, and its birds still show faintly" {
+  set_time_limit(10m)
+  tab = open_coast(width: 1280, height: 800)
+  let_pass(tab, 13750ms, width: 1280, height: 800)
+  tab.click("Pause")
+  tab.click("Fog")
+  tab.point_at(css("canvas"), 480.0, 340.0)
+  tab.pointer_down()
+  tab.point_at(css("canvas"), 760.0, 340.0)
+  tab.pointer_up()
+  look(tab)
+
+  // The brush reaches 76 pixels. Each line runs from inside the bank to the open snow beyond it.
+  for (start, outward) in [
+    (vec2(480, 340), vec2(0, 1)),
+    (vec2(700, 340), vec2(0, 1)),
+    (vec2(760, 340), vec2(0.7, 0.7)),
+    (vec2(480, 340), vec2(-0.7, -0.7)),
+  ] {
+    shades = List.filled_by(45, k => brightness(color_at(tab, start + outward * F32(45 + k))))
+    (bank, snow) = (shades[..8].sum() / 8, shades[37..].sum() / 8)
+    expect bank < snow - 20
+    expect shades[12..37].any(shade => shade < bank - 35)
+  }
+
+  camera = opening_camera(1280, 800)
+  breasts = world_after(56).ravens
+    .map(raven => pixel_of(camera, raven.body.in_picture() - vec2(0, 4)))
+    .filter(at => 470 < at.x < 770 and 300 < at.y < 385)
+  faint = breasts.count(at => {
+    (bird, beside) = (color_at(tab, at), color_at(tab, at + vec2(0, 10)))
+    110 < brightness(bird) < brightness(beside) - 10
+  })
+
+  expect breasts.size >= 8 and faint > breasts.size / 2
 }
 
 test "the wheel zooms in, and a drag moves the picture" {
@@ -210,6 +273,7 @@ test "the keys choose a tool and use it, and the help opens and closes" {
 
   tab.click("How it works")
   expect tab.has_text(role(:dialog), "A lone youngster can't get past them")
+  expect tab.has_text(role(:dialog), "A white crown and rim mark a resident.")
   tab.click("Back to the coast")
   expect tab.count(role(:dialog)) == 0
 }

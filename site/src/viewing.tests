@@ -20,10 +20,10 @@ pub fn open_coast(width: Int = 1600, height: Int = 1000) -> BrowserTab {
 }
 
 // Even an empty frame takes a while in a large window.
-pub fn let_pass(tab: BrowserTab, time: Duration) {
+pub fn let_pass(tab: BrowserTab, time: Duration, width: Int = 1600, height: Int = 1000) {
   tab.resize(160, 100)
   wait(time - 250ms)
-  tab.resize(1600, 1000)
+  tab.resize(width, height)
   wait(250ms)
 }
 
@@ -70,6 +70,18 @@ pub fn is_red(color: TestColor) -> Bool { color.r > color.g + 40 and color.r > c
 
 pub fn bead_of(raven: Raven) -> Vec2 {
   raven.body.in_picture() - vec2(0, coast.scale_at(raven.body.at.y) * 15.5)
+}
+
+// Whether there's pure white just over the bird, which no snow is, with black to either side of it.
+pub fn is_crowned(tab: BrowserTab, camera: Camera, raven: Raven) -> Bool {
+  size = max(camera.window_size().x / camera.view().size.x * 4, 5.5)
+  middle = pixel_of(camera, bead_of(raven)) - vec2(0, size * 0.6)
+  brightness(color_at(tab, middle)) > 252
+    and [F32(-1), F32(1)].all(
+      side => List
+        .filled_by(12, k => brightness(color_at(tab, middle + vec2(side * size * F32(k) / 8, 0))))
+        .any(shade => shade < 150)
+    )
 }
 
 pub fn tap(tab: BrowserTab, at: Vec2) {

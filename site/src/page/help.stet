@@ -19,6 +19,7 @@ pub view Help() {
     </p>
     <h3>"What you see"</h3>
     <ul>
+      <li>"A white crown and rim mark a resident. All the other birds are youngsters."</li>
       <li>"A colored bead marks a bird that knows the carcass of that color."</li>
       <li>
         "A colored streak is a bird on its way there. A black one is only following, in hope."

@@ -8,8 +8,10 @@ import ./light { Light }
 import ./marks
 import ./shapes { taper }
 
+const rim: F32 = 0.9
+
 // `size` is half of its wingspan. A bird on foot is drawn a little larger, or it would be a speck.
-pub data Bird { body: Body, size: F32, has_meat: Bool }
+pub data Bird { body: Body, size: F32, has_meat: Bool, is_resident: Bool }
 
 pub fn Bird.of(raven: Raven) -> Bird {
   size = coast.scale_at(raven.body.at.y)
@@ -18,12 +20,13 @@ pub fn Bird.of(raven: Raven) -> Bird {
     body: raven.body,
     size: if raven.body.is_flying { size } else { size * 1.2 },
     has_meat: raven.errand is :hiding(_),
+    is_resident: is_resident(raven.id),
   }
 }
 
 fn Bird.middle(self) -> Vec2 { @body.in_picture() - vec2(0, @size * 0.36) }
 
-pub fn Bird.quad(self) -> Quad { Quad.square(@middle(), @size * 1.15) }
+pub fn Bird.quad(self) -> Quad { Quad.square(@middle(), @size * 1.15 + rim) }
 
 pub fn Bird.color_at(self, at: Vec2, light: Light) -> Rgba {
   local = (at - @middle()) / @size
@@ -38,8 +41,13 @@ pub fn Bird.color_at(self, at: Vec2, light: Light) -> Rgba {
     1
   }
 
-  feathers.mix(light.on(marks.meat, 1), light.coverage(to_meat * @size))
-    .with_alpha(light.coverage(min(distance, to_meat) * @size))
+  color = feathers.mix(light.on(marks.meat, 1), light.coverage(to_meat * @size))
+  to_edge = min(distance, to_meat) * @size
+  if not @is_resident { return color.with_alpha(light.coverage(to_edge)) }
+
+  // A white rim shows which bird of a crowd the crown belongs to.
+  color.mix(white, 1 - light.coverage(to_edge - rim * 0.3))
+    .with_alpha(light.coverage(to_edge - rim))
 }
 
 fn Bird.shadow_middle(self, light: Light) -> Vec2 {

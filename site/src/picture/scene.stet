@@ -28,6 +28,7 @@ pub fn draw(
 ) {
   frame = g.Frame.new(canvas)
   light = Light.new(world.habitat.day, F32(world.time), view.size.y / F32(frame.height))
+  window_width = F32(max(canvas.client_width, 1))
   frame.render_to_screen(black, (edit pass) => {
     pass.camera = view
     draw_scenery(edit pass, light)
@@ -38,7 +39,7 @@ pub fn draw(
     draw_birds(edit pass, world, light)
     draw_fog(edit pass, world.habitat.fog, light)
     draw_marks(edit pass, weather.snowflakes(view, light), light)
-    draw_marks(edit pass, signs.over_the_birds(world, watched, view), light)
+    draw_marks(edit pass, signs.over_the_birds(world, watched, view, window_width), light)
     if crosshair is some(at) { draw_marks(edit pass, signs.crosshair(at, view), light) }
   })
 }
@@ -131,9 +132,11 @@ fn draw_carcasses(edit pass: g.RenderPass, world: World, light: Light) {
   )
 }
 
+// The residents are drawn last, so that no crowd hides them.
 fn draw_birds(edit pass: g.RenderPass, world: World, light: Light) {
   flock = gpu.Buffer.of(
-    world.ravens.map(Bird.of).sorted_by(bird => (bird.body.is_flying, bird.body.at.y))
+    world.ravens.map(Bird.of)
+      .sorted_by(bird => (bird.is_resident, bird.body.is_flying, bird.body.at.y))
   )
   pass.draw_quads(
     flock,

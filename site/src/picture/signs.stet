@@ -1,10 +1,10 @@
-// Signs of what the birds know, in the color of the carcass that it's about.
+// Signs of what the birds know, in the color of the carcass that it's about, and of who they are.
 import shading { Camera2d, Rgb, Vec2, fract, rgb, srgb, vec2, white }
 import ../life/coast
 import ../life/raven { Raven, wake_points }
 import ../life/shore { Shore }
 import ../life/world { World }
-import ../rules/census { RavenId }
+import ../rules/census { RavenId, is_resident, resident_count }
 import ./marks { Mark, dot, ring }
 
 const ink: Rgb = rgb(0.01, 0.012, 0.03)
@@ -54,14 +54,24 @@ fn add_wake(edit signs: List<Mark>, raven: Raven, color: Rgb) {
   }
 }
 
-// A bead over a bird for each carcass that it knows of, and the calls of the recruiters.
-pub fn over_the_birds(world: World, watched: RavenId?, view: Camera2d) -> List<Mark> {
+// A bead over a bird for each carcass that it knows of, the calls of the recruiters, and a crown on
+// each resident. `window_width` is in the page's pixels.
+pub fn over_the_birds(
+  world: World,
+  watched: RavenId?,
+  view: Camera2d,
+  window_width: F32,
+) -> List<Mark> {
   // Beads grow less than the birds do as the camera zooms in, so that they don't hide them.
   bead_radius = (view.size.x / coast.width).sqrt() * 2.1
+
+  // A crown is never too small to make out, however far away the camera is.
+  crown_size = max(view.size.x / window_width * 5.5, 4)
   var signs = List<Mark>()
   if watched is some(id) { add_spotlight(edit signs, world.ravens[id], world) }
   for raven in world.ravens {
-    add_beads(edit signs, raven, world.habitat.shore, bead_radius)
+    headroom = if is_resident(raven.id) { crown_size * 2.1 + bead_radius * 1.3 } else { 0 }
+    add_beads(edit signs, raven, world.habitat.shore, bead_radius, headroom)
     if raven.errand is :displaying(id) and color_of(id, world.habitat.shore) is some(color) {
       spread = fract(raven.elapsed * 0.8)
       signs.push(
@@ -70,12 +80,28 @@ pub fn over_the_birds(world: World, watched: RavenId?, view: Camera2d) -> List<M
     }
   }
 
+  // These come last, so that no crowd's beads hide them.
+  for raven in world.ravens[..resident_count] { add_crown(edit signs, raven, crown_size) }
+
   signs
 }
 
+fn overhead(raven: Raven) -> Vec2 {
+  raven.body.in_picture() - vec2(0, coast.scale_at(raven.body.at.y) * 15.5)
+}
+
+// It's white, which no bead is, and edged in black to show against the snow. `size` is half of its
+// width.
+fn add_crown(edit signs: List<Mark>, raven: Raven, size: F32) {
+  (from, to) = (overhead(raven) - vec2(size, size * 1.7), overhead(raven) + vec2(size, size * -0.2))
+  for (color, radius) in [(ink, size * 0.36), (white, size * 0.04)] {
+    signs.push(Mark { from, to, radius, color: color.opaque(), shape: :crown })
+  }
+}
+
 // There's no need to mark a bird that's standing at the very carcass.
-fn add_beads(edit signs: List<Mark>, raven: Raven, shore: Shore, radius: F32) {
-  var at = raven.body.in_picture() - vec2(0, coast.scale_at(raven.body.at.y) * 15.5)
+fn add_beads(edit signs: List<Mark>, raven: Raven, shore: Shore, radius: F32, headroom: F32) {
+  var at = overhead(raven) - vec2(0, headroom)
   for id, carcass in shore.carcasses {
     if not carcass.has_meat() or not carcass.feast.knowledge.has(raven.id) { continue }
     if raven.errand == :attending(id) { continue }
