@@ -42,7 +42,7 @@ Each carcass keeps its books in site/src/rules, and other code can only change t
 - A carcass stays on the books until its last portion is eaten, even one that's hidden.
 - A portion that's carried off belongs to the bird that took it, which does nothing else until it's on the spot. Only that bird digs it up, and only on the spot.
 
-**Where the proofs stop.** They say when a bird may do something, and apart from a try at the meat, not that it ever does. They don't rule out a panic. They take the sight check, catching up with a leader, and the size of crowd that each pair needs, as the code defines them. They take a bird that's attending a carcass to be at it. The claims about which calls are made take the page's runtime on trust.
+**Where the proofs stop.** They say when a bird may do something, and apart from a try at the meat, not that it ever does. They don't rule out a panic. They take the sight check, catching up with a leader, the count of youngsters that know a carcass, and the size of crowd that each pair needs, as the code defines them. They take a bird that's attending a carcass to be at it. The claims about which calls are made take the page's runtime on trust.
 
 **Only tested:**
 - That the birds tell the books the truth. life/audit.tests checks every step of 55 days, at steps from 1/240 to 1/10 of a second, while a viewer strands things and draws fog, both at random and in the birds' way. It checks that:
@@ -62,11 +62,12 @@ Each carcass keeps its books in site/src/rules, and other code can only change t
 - Each owner goes to the carcass with the most meat left, of those that it knows of on its own shore. So a pair may be split between two for a while.
 - Both owners may be away at once, on patrol or for the night, and a lone youngster may then feed.
 - An owner won't set out on a patrol if there's thick fog anywhere on the way, even at its nest.
-- A finder that's kept off recruits only if there's enough meat to be worth sharing.
+- A finder that's kept off recruits only if there's enough meat to be worth sharing. Word being out doesn't change that, or how it's told.
 - A passerby may tail a bird to its secret by day. Being followed isn't recruiting.
 - A bird that knows a carcass knows how much is left, without going to look.
 - If a caller doesn't go back to the carcass that it called for, or turns from it on the way, the birds that it won over go their own way.
 - A bird goes by its latest try at a carcass. If it's kept off after a quiet meal, it has no secret there.
+- The notes are a log, so one that was written before word got out isn't taken back.
 - At dawn, a bird that knows of nothing may tail a neighbor that has fed in a crowd.
 - Sight is judged by the thickest fog along the line, which is sampled at every fifth of a wingspan.
 - A portion counts as hidden from when it's carried off, and only its owner digs it up.
