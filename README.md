@@ -5,6 +5,8 @@ A winter coast in the browser, written in Stet and drawn by WebGPU. Four residen
 - **Strand** a fish, a seal, a walrus, an orca or a whale by tapping. The sea brings something too, when the shore is nearly bare.
 - **Draw fog,** or blow it away. A bank is gray, with a dark outline. It hides a carcass from its owners, and a leader from its followers.
 - **Watch** a raven, to read what it knows and who it learned that from.
+- **Read a carcass's story,** by its card's Story button, or from the list that Stories and `s` open. Escape closes it.
+- **Press a bird's name,** in a story, a note or the watched bird's panel, to watch that bird.
 - Drag, scroll or pinch to look around, or press a carcass's card to go to it. The arrow keys aim a tool, and `u` uses it. You can pause and hurry, and `?` lists the keys.
 
 A white crown and rim mark a resident. A colored bead marks a bird that knows the carcass of that color. A black streak is a bird that's only following.
@@ -15,6 +17,16 @@ A white crown and rim mark a resident. A colored bead marks a bird that knows th
 ## The rules
 
 **Word of a carcass is out** once a youngster has fed there in a crowd, or once 20 youngsters know of it. Residents don't count, and a call over the roost isn't enough. Until then, a quiet meal there is a secret: the bird slips away to it at first light, and answers no call. From then on it's nobody's secret, and the bird goes back after sunrise, though one that has already planned its morning keeps that plan.
+
+A note says when word gets out, once for each carcass, and gives whichever of the two came first. From then on, a bird that's kept off and won't recruit is noted as "So small a find isn't worth a call."
+
+**Each carcass has a story,** which outlasts its bones. The list has every carcass with meat and the 12 most recently picked clean, newest stranding first. An open story keeps up with the world, and stays open if it drops off the list. It has:
+- **The spread:** how many youngsters saw it and how many followed, from the stranding until now or until it was picked clean, with the nights, and where word got out and where it became common knowledge.
+- **Who led whom:** every bird that knows, once, under the bird that it followed, in order of learning. Residents appear, but never count as youngsters.
+- **Who got the meat:** a bird's *take* is what it took off the carcass, to eat or to hide, and digging a portion up adds nothing. The shares of the residents, the youngsters before word was out, the youngsters after, and what's left add up to the animal. The meal that puts word out counts as after. The *finder* is the first youngster to learn of it, in either way.
+- **Its notes,** all of them, oldest first.
+
+A story agrees with its card. No bird's leader or time, and no note, changes later. Stories only watch, and change nothing that a bird does.
 
 Each carcass keeps its books in site/src/rules, and other code can only change them through the methods there. life/conduct.stet says how the birds' doings have to agree with those books. The proofs hold for any seed, any length of step, and anything that the viewer does.
 
