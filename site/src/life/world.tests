@@ -180,3 +180,19 @@ test "the journal tells a seal's story in order" {
     "The seal is picked clean.",
   ]
 }
+
+// One different choice by one bird soon moves them all. So these figures should only change with a
+// ticket that changes what the birds do.
+test "the birds do exactly what they did before there were stories" {
+  set_time_limit(5m)
+  var world = World.at_opening(), places = List<Int>()
+  world.advance(30)  // By night they'd all be on their perches, whatever they had done.
+  world.brush_fog(:thicken, vec2(420, 640), vec2(780, 640))
+  for species in Species.all {
+    world.strand(species, 600)
+    world.advance(day.day_seconds)
+    places.push(world.ravens.sum(raven => (raven.body.at.length() * 100).to_int_clamped()))
+  }
+
+  expect places == [15875122, 13601510, 12677557, 14598197, 16091781]
+}
