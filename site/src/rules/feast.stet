@@ -3,6 +3,7 @@
 import ./census { RavenId, is_resident, raven_count }
 import ./food { Cache, Food, Spot }
 import ./knowledge { Knowledge }
+import ./takings { Takings }
 
 // How many youngsters it takes to overwhelm a pair. One is never enough.
 pub type Quorum = Int where it >= 2
@@ -23,6 +24,7 @@ pub type Outcome = served | kept_off | found_nothing
 // tell that, since a later try overwrites them.
 pub type Feast {
   pub readonly food: Food,
+  pub readonly takings: Takings,
   pub readonly knowledge: Knowledge,
   pub readonly quorum: Quorum,
   pub readonly receptions: List<Reception>,
@@ -35,6 +37,10 @@ pub type Feast {
   }
   // No bird has been at the meat without knowing of it, so none recruits to what it doesn't know.
   claim every raven in 0..raven_count { @receptions[raven] is :untried or @knowledge.has(raven) }
+  // The birds' takes add up to what's eaten and hidden.
+  claim @takings.takes.sum() == @food.eaten + @food.caches.size
+  // While it can still be a secret, no portion counts as taken after word was out.
+  claim @is_word_out() or @takings.after_word == 0
   // Once word is out, it stays out.
   claim every method {
     if (old self).is_word_out() { @is_word_out() }
@@ -47,6 +53,7 @@ pub fn Feast.new(portions: Size, quorum: Quorum) -> Feast {
 
   Feast {
     food: Food.new(portions),
+    takings: Takings.new(),
     knowledge: Knowledge.new(),
     quorum,
     receptions: List.filled(raven_count, Reception.untried),
@@ -81,8 +88,10 @@ pub fn Feast.follow(edit self, raven: RavenId, leader: RavenId) {
   @knowledge.follow(raven, leader)
 }
 
-pub fn Feast.is_word_out(self) -> Bool {
-  @has_fed_a_crowd or @knowledge.count_youngsters() >= too_many_for_a_secret
+pub fn Feast.is_word_out(self) -> Bool { is_out(@has_fed_a_crowd, @knowledge) }
+
+fn is_out(has_fed_a_crowd: Bool, knowledge: Knowledge) -> Bool {
+  has_fed_a_crowd or knowledge.count_youngsters() >= too_many_for_a_secret
 }
 
 pub fn Feast.is_secret_of(self, raven: RavenId) -> Bool {
@@ -132,6 +141,17 @@ pub fn Feast.try_to_feed(edit self, raven: RavenId, wish: Wish, company: Company
     == ((old self).is_word_out()
       or (result is :served and not is_resident(raven) and company.youngsters >= old @quorum))
 
+  // A portion adds to the take of the bird that got it, and to no other's.
+  claim every other in 0..raven_count {
+    @takings.takes[other]
+      == (old @takings).takes[other] + (if other == raven and result is :served { 1 } else { 0 })
+  }
+
+  // The meal that puts word out counts as after.
+  claim @takings.after_word
+    == old @takings.after_word
+      + (if result is :served and not is_resident(raven) and @is_word_out() { 1 } else { 0 })
+
   claim every other in 0..raven_count {
     other == raven or @receptions[other] == (old @receptions)[other]
   }
@@ -164,6 +184,7 @@ pub fn Feast.try_to_feed(edit self, raven: RavenId, wish: Wish, company: Company
   @is_recruiting[raven] = false
   @receptions[raven] = if company.youngsters >= @quorum { :fed_in_crowd } else { :fed_quietly }
   if @receptions[raven] is :fed_in_crowd and not is_resident(raven) { @has_fed_a_crowd = true }
+  @takings.add_portion(raven, is_out(@has_fed_a_crowd, @knowledge))
   :served
 }
 

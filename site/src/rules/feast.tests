@@ -43,3 +43,28 @@ test "bare bones feed nobody, and being too late isn't being kept off" {
   feast.set_recruiting(finder, true)
   expect not feast.is_recruiting[finder]
 }
+
+test "a take is what a bird ate or hid, and digging a portion up adds nothing" {
+  var feast = found_seal()
+  (alone, spot) = (Company { guards: 0, youngsters: 1 }, Spot { x: 1, y: 2 })
+  _ = feast.try_to_feed(finder, :eat, alone_with_the_pair)
+  _ = feast.try_to_feed(finder, :eat, alone)
+  _ = feast.try_to_feed(finder, :hide(spot), alone)
+  expect feast.takings.takes[finder] == 2
+
+  expect feast.dig_up(Cache { owner: finder, spot })
+  expect feast.takings.takes[finder] == 2 and feast.takings.before_word == 2
+}
+
+test "the meal that puts word out counts as after, and an owner's counts as neither" {
+  var feast = found_seal()
+  feast.see(0)
+  for youngsters in [8, 9, 1] {
+    for raven in [0, finder] {
+      _ = feast.try_to_feed(raven, :eat, Company { guards: 0, youngsters })
+    }
+  }
+
+  takings = feast.takings
+  expect (takings.by_residents, takings.before_word, takings.after_word) == (3, 1, 2)
+}
