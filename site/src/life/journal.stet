@@ -1,5 +1,6 @@
 // A naturalist's notes. The journal only watches, and writes down each turn in a carcass's story.
 import ../rules/census { RavenId, raven_count, resident_count }
+import ../rules/feast { too_many_for_a_secret }
 import ./carcass { Carcass, Tint }
 import ./habitat { Habitat }
 import ./names { name_of }
@@ -16,6 +17,7 @@ type Turn =
   | slipped_away(day: Int)
   | lost(day: Int)
   | overwhelmed
+  | word_out
   | common_knowledge
   | picked_clean
 
@@ -39,6 +41,7 @@ pub fn Journal.observe(edit self, ravens: [Raven], habitat: Habitat) {
     :led(today),
     :lost(today),
     :overwhelmed,
+    :word_out,
     :common_knowledge,
     :picked_clean,
   ]
@@ -75,6 +78,10 @@ fn describe(turn: Turn, carcass: Carcass, ravens: [Raven], habitat: Habitat) -> 
       "Birds bound for the {animal} lose their leader in the fog."
     :overwhelmed if carcass.is_overrun() and not carcass.guards.is_empty() =>
       "A crowd overwhelms the {shore} pair at the {animal}."
+    :word_out => match try carcass.feast.leak() {
+      :crowd_fed => "Word of the {animal} is out: a crowd has fed."
+      :many_know => "Word of the {animal} is out: {too_many_for_a_secret} youngsters know."
+    }
     :common_knowledge if carcass.is_common_knowledge() => "The {animal} is common knowledge."
     :picked_clean if not carcass.has_meat() => "The {animal} is picked clean."
     else => none
@@ -85,6 +92,8 @@ fn driven_off(carcass: Carcass) -> Text? {
   finder = try carcass.feast.receptions.find(:kept_off)
   decision = if carcass.feast.is_recruiting[finder] {
     "It will bring others."
+  } else if carcass.feast.is_word_out() {
+    "So small a find isn't worth a call."
   } else {
     "It keeps so small a find to itself."
   }

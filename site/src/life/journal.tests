@@ -47,3 +47,38 @@ test "a meal is noted as a secret exactly when no bird has been led there" (
   is_out = bystanders.any(bystander => bystander is :was_led_there | :is_being_led_there)
   expect notes_a_secret(ravens, habitat) == not is_out
 }
+
+test "word getting out is noted once, by whichever came first, even if both came between looks" {
+  (is_crowd_first, looks_between) = (each(true, false), each(true, false))
+  var (ravens, habitat) = after_a_quiet_meal()
+  var journal = Journal.new()
+  for is_crowd in [is_crowd_first, not is_crowd_first] {
+    if looks_between { journal.observe(ravens, habitat) }
+    edit feast = habitat.shore.carcasses[1].feast
+    if is_crowd {
+      _ = feast.try_to_feed(finder, :eat, Company { guards: 0, youngsters: 12 })
+    } else {
+      for k in 0..20 { feast.see(finder + k) }
+    }
+  }
+
+  for _ in 0..2 { journal.observe(ravens, habitat) }
+  cause = if is_crowd_first { "a crowd has fed" } else { "20 youngsters know" }
+  expect journal.notes.map(note => note.text).filter(text => text.starts_with("Word"))
+    == ["Word of the seal is out: {cause}."]
+}
+
+test "a bird that won't recruit only keeps its find to itself until word is out" {
+  (informed, ending) =
+    each((19, "It keeps so small a find to itself."), (20, "So small a find isn't worth a call."))
+  is_recruiting = each(false, true)
+  var (ravens, habitat) = after_a_quiet_meal()
+  edit feast = habitat.shore.carcasses[1].feast
+  for k in 0..informed { feast.see(finder + k) }
+  _ = feast.try_to_feed(finder, :eat, Company { guards: 2, youngsters: 1 })
+  feast.set_recruiting(finder, is_recruiting)
+
+  decision = if is_recruiting { "It will bring others." } else { ending }
+  expect describe(:driven_off, habitat.shore.carcasses[1], ravens, habitat)
+    == "Ashfoot is driven off the seal. {decision}"
+}

@@ -176,6 +176,7 @@ test "the journal tells a seal's story in order" {
     "Inkbeak is driven off the seal. It will bring others.",
     "Sootcap wheels over the roost, calling for help with the seal.",
     "Hopeful birds stream out behind those who know the seal.",
+    "Word of the seal is out: 20 youngsters know.",
     "A crowd overwhelms the West Stack pair at the seal.",
     "The seal is picked clean.",
   ]

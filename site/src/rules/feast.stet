@@ -9,7 +9,7 @@ import ./takings { Takings }
 pub type Quorum = Int where it >= 2
 
 // Word of a carcass is out once this many youngsters know of it.
-const too_many_for_a_secret = 20
+pub const too_many_for_a_secret = 20
 
 // The birds that are standing at the carcass.
 pub data Company { guards: Size, youngsters: Size }
@@ -20,8 +20,11 @@ pub type Reception = untried | kept_off | fed_quietly | fed_in_crowd
 pub type Wish = eat | hide(Spot)
 pub type Outcome = served | kept_off | found_nothing
 
+// How word of a carcass got out.
+pub type Leak = crowd_fed | many_know
+
 // `has_fed_a_crowd` is whether any youngster has ever fed there in a crowd. The receptions can't
-// tell that, since a later try overwrites them.
+// tell that, since a later try overwrites them. `was_crowd_first` is whether that put the word out.
 pub type Feast {
   pub readonly food: Food,
   pub readonly takings: Takings,
@@ -30,6 +33,7 @@ pub type Feast {
   pub readonly receptions: List<Reception>,
   pub readonly is_recruiting: List<Bool>,
   pub readonly has_fed_a_crowd: Bool = false,
+  pub readonly was_crowd_first: Bool = false,
 } where receptions.size == raven_count and is_recruiting.size == raven_count
   // A finder recruits only when it was kept from feeding.
   claim every raven in 0..raven_count {
@@ -44,6 +48,12 @@ pub type Feast {
   // Once word is out, it stays out.
   claim every method {
     if (old self).is_word_out() { @is_word_out() }
+  }
+  // It's put down to whichever came first.
+  claim @has_fed_a_crowd or not @was_crowd_first
+  claim @was_crowd_first or not @has_fed_a_crowd or @knowledge.count_youngsters() >= 20
+  claim every method {
+    if (old self).is_word_out() { @leak() == (old self).leak() }
   }
 
 pub fn Feast.new(portions: Size, quorum: Quorum) -> Feast {
@@ -92,6 +102,15 @@ pub fn Feast.is_word_out(self) -> Bool { is_out(@has_fed_a_crowd, @knowledge) }
 
 fn is_out(has_fed_a_crowd: Bool, knowledge: Knowledge) -> Bool {
   has_fed_a_crowd or knowledge.count_youngsters() >= too_many_for_a_secret
+}
+
+pub fn Feast.leak(self) -> Leak? {
+  claim (result is none) == not @is_word_out()
+  claim if result == :crowd_fed { @has_fed_a_crowd }
+  claim if result == :many_know { @knowledge.count_youngsters() >= 20 }
+
+  if not @is_word_out() { return none }
+  if @was_crowd_first { :crowd_fed } else { :many_know }
 }
 
 pub fn Feast.is_secret_of(self, raven: RavenId) -> Bool {
@@ -183,7 +202,11 @@ pub fn Feast.try_to_feed(edit self, raven: RavenId, wish: Wish, company: Company
 
   @is_recruiting[raven] = false
   @receptions[raven] = if company.youngsters >= @quorum { :fed_in_crowd } else { :fed_quietly }
-  if @receptions[raven] is :fed_in_crowd and not is_resident(raven) { @has_fed_a_crowd = true }
+  if @receptions[raven] is :fed_in_crowd and not is_resident(raven) {
+    if not is_out(@has_fed_a_crowd, @knowledge) { @was_crowd_first = true }
+    @has_fed_a_crowd = true
+  }
+
   @takings.add_portion(raven, is_out(@has_fed_a_crowd, @knowledge))
   :served
 }
