@@ -10,6 +10,7 @@ import ./audit/portions
 import ./audit/roost
 import ./audit/secrets { Secrets }
 import ./audit/step { Step, Tally }
+import ./audit/stories
 import ./audit/trips { Trips }
 import ./carcass { Species }
 import ./world { World }
@@ -92,6 +93,7 @@ fn audit_five_days(seed: Int, pace: Pace, take_turn: fn(edit World, edit Rng)) -
     roost.audit(step, edit tally)
     trips.audit(step, edit tally)
     secrets.audit(step, edit tally)
+    stories.audit(step)
     expect world.ravens.all(raven => -60 < raven.body.at.x < 1660 and 200 < raven.body.at.y < 850)
   }
 

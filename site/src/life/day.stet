@@ -29,6 +29,8 @@ pub fn Day.period(self) -> Period {
   if @hour < nightfall { :dusk } else { :night }
 }
 
+pub fn Day.label(self) -> Text { "Day {@number} · {@period().label}" }
+
 // Whether the birds are out, or else are at home or on their way there.
 pub fn Day.is_for_foraging(self) -> Bool { @hour < homing_time }
 

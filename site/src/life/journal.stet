@@ -1,10 +1,11 @@
 // A naturalist's notes. The journal only watches, and writes down each turn in a carcass's story.
 import ../rules/census { RavenId, raven_count, resident_count }
 import ../rules/feast { too_many_for_a_secret }
-import ./carcass { Carcass, Tint }
+import ./carcass { Carcass }
 import ./habitat { Habitat }
 import ./names { name_of }
-import ./raven { Raven }
+import ./raven { Plan, Raven }
+import ./story { Note, Story }
 
 // A turn with a day's number can be noted again on another day.
 type Turn =
@@ -21,13 +22,56 @@ type Turn =
   | common_knowledge
   | picked_clean
 
-pub data Note { key number: Int, tint: Tint, text: Text }
-
 const notes_kept = 4
+const finished_stories_kept = 12
 
-pub type Journal { pub readonly notes: List<Note> = [], told: Map<Int, List<Turn>> = Map() }
+// `notes` has the latest few from the whole coast. `finished` has the ids of the carcasses that
+// were most recently picked clean, in that order.
+pub type Journal {
+  pub readonly notes: List<Note> = [],
+  pub readonly stories: Map<Int, Story> = Map(),
+  finished: List<Int> = [],
+  told: Map<Int, List<Turn>> = Map(),
+}
 
 pub fn Journal.new() -> Journal { Journal {} }
+
+// The stories that a viewer can choose from, with the newest stranding first.
+pub fn Journal.listed(self) -> List<Int> {
+  @stories.keys().filter(id => @stories[id].left > 0 or @finished.has(id)).reversed()
+}
+
+// This is called after every step and stranding, so that a story's times are exact.
+pub fn Journal.keep_up(edit self, ravens: [Raven], habitat: Habitat) {
+  var is_at_a_milestone = false
+  for id, carcass in habitat.shore.carcasses {
+    if not @stories.has(id) { @stories[id] = Story.new(carcass, habitat.day) }
+    edit story = @stories[id]
+    passed = copy story.milestones
+    story.catch_up(carcass, habitat.day)
+    if story.milestones != passed { is_at_a_milestone = true }
+    if story.milestones.picked_clean != passed.picked_clean { @finished.push(id) }
+    if @finished.size > finished_stories_kept { _ = @finished.remove(0) }
+  }
+
+  @stories.retain((id, _) => habitat.shore.carcasses.has(id) or @finished.has(id))
+
+  // A milestone's note doesn't wait for the next look, or the two could give different times.
+  if is_at_a_milestone { @observe(ravens, habitat) }
+}
+
+// `plans` are those that the birds had when the step began, since one that sets off drops its plan.
+pub fn Journal.mark_birds(edit self, ravens: [Raven], plans: [Plan]) {
+  for raven in ravens {
+    :displaying(id) | :approaching(id) = raven.errand else continue
+    edit story = @stories.get(id) else continue
+    if raven.errand is :displaying(_) {
+      story.mark_called(raven.id)
+    } else if plans[raven.id] == :slip_away(id) {
+      story.mark_slipped_away(raven.id)
+    }
+  }
+}
 
 pub fn Journal.observe(edit self, ravens: [Raven], habitat: Habitat) {
   today = habitat.day.number
@@ -51,7 +95,10 @@ pub fn Journal.observe(edit self, ravens: [Raven], habitat: Habitat) {
       if @told.get_or_insert(id, []).has(turn) { continue }
       text = describe(turn, carcass, ravens, habitat) else continue
       @told.get_or_insert(id, []).push(turn)
-      @notes.push(Note { number: (@notes.last()?.number else 0) + 1, tint: carcass.tint, text })
+      number = (@notes.last()?.number else 0) + 1
+      note = Note { number, tint: carcass.tint, at: habitat.day, text }
+      @stories.get_or_insert(id, Story.new(carcass, habitat.day)).add_note(note)
+      @notes.push(note)
       if @notes.size > notes_kept { _ = @notes.remove(0) }
     }
   }

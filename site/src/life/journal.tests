@@ -82,3 +82,31 @@ test "a bird that won't recruit only keeps its find to itself until word is out"
   expect describe(:driven_off, habitat.shore.carcasses[1], ravens, habitat)
     == "Ashfoot is driven off the seal. {decision}"
 }
+
+test "the list has what has meat, and the twelve last picked clean, newest stranding first" {
+  var habitat = Habitat { rng: random.new(1) }, journal = Journal.new()
+  ravens = List.filled_by(raven_count, raven => Raven.new(raven))
+  for _ in 0..2 { _ = habitat.shore.strand(:fish, 500) }
+
+  // The first to be picked clean isn't the first that was stranded.
+  for id in [3, 1, 4, 5, 6, 7, 8, 9, 10, 11, 12, 13, 14] {
+    _ = habitat.shore.strand(:fish, 500)
+    edit feast = habitat.shore.carcasses[id].feast
+    feast.see(0)
+    for _ in 0..6 {
+      _ = feast.try_to_feed(0, :eat, Company { guards: 1, youngsters: 0 })
+    }
+
+    journal.keep_up(ravens, habitat)
+    expect journal.listed().has(3) == (id < 14)
+  }
+
+  listed = journal.listed()
+  expect listed == [15, 14, 13, 12, 11, 10, 9, 8, 7, 6, 5, 4, 2, 1]
+
+  // The listed stories outlast their bones, and the other isn't kept for ever.
+  habitat.shore.weather(80)
+  journal.keep_up(ravens, habitat)
+  expect habitat.shore.carcasses.keys() == [2, 15]
+  expect journal.listed() == listed and journal.stories.size == 14
+}

@@ -50,7 +50,9 @@ pub fn World.at_opening() -> World {
 pub fn World.strand(edit self, species: Species, x: F32) -> ignorable Bool {
   claim conduct.loses_no_meat(old @habitat.shore, @habitat.shore)
 
-  @habitat.shore.strand(species, x) is not none
+  is_stranded = @habitat.shore.strand(species, x) is not none
+  @journal.keep_up(@ravens, @habitat)
+  is_stranded
 }
 
 pub fn World.brush_fog(edit self, stroke: Stroke, from: Vec2, to: Vec2) {
@@ -83,7 +85,10 @@ fn World.step(edit self, seconds: F32) {
 
   @habitat.shore.weather(seconds)
   @habitat.fog.thin(seconds)
+  plans = @ravens.map(raven => raven.plan)
   @move_ravens(seconds)
+  @journal.keep_up(@ravens, @habitat)
+  @journal.mark_birds(@ravens, plans)
 }
 
 fn World.record(edit self) {

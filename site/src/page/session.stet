@@ -6,7 +6,7 @@ import extra/gestures { Motion }
 import widgets/toasts
 import ../life/carcass { Species }
 import ../life/fog { Stroke }
-import ../life/journal { Note }
+import ../life/story { Note }
 import ../life/world { World }
 import ../picture/scene
 import ../rules/census { RavenId }
@@ -56,8 +56,7 @@ pub fn advance(seconds: F32) {
 }
 
 fn report() {
-  day = @world.habitat.day
-  @time_of_day = "Day {day.number} · {day.period().label}"
+  @time_of_day = @world.habitat.day.label()
   @entries = ledger.entries(@world.habitat.shore)
   @notes = @world.journal.notes
   @portrait = @watched.map(id => Portrait.of(@world.ravens[id], @world.habitat.shore))
