@@ -45,6 +45,9 @@ canvas { position: fixed; inset: 0; width: 100%; height: 100%; touch-action: non
 .watched p { margin: 0.15rem 0 0; }
 .memory { display: flex; align-items: baseline; gap: 0.45rem; color: #c3cedd; font-size: 0.85rem; }
 
+.name { display: inline; min-height: 0; padding: 0; border-radius: 3px; color: inherit; font: inherit; text-decoration: underline rgb(255 255 255 / 0.45); text-underline-offset: 0.18em; cursor: pointer; pointer-events: auto; }
+.name:hover { color: white; text-decoration-color: white; }
+
 .hint { margin: 0; color: white; font-size: 0.85rem; text-align: center; padding: 0 0.6rem; border-radius: 9px; background: rgb(9 16 28 / 0.45); }
 .help { width: min(36rem, 100vw - 2rem); max-width: none; }
 .help h3 { margin-bottom: 0.2rem; }

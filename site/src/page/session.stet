@@ -137,7 +137,12 @@ fn strand(species: Species, x: F32) {
 
 fn watch_nearest(at: Vec2) {
   nearest = @world.ravens.min_by(raven => (raven.body.in_picture() - at).length()) else return
-  (@watched, @subject) = (nearest.id, :raven(nearest.id))
+  watch(nearest.id)
+}
+
+pub fn watch(raven: RavenId) {
+  (@watched, @subject) = (raven, :raven(raven))
+  report()
 }
 
 pub fn stop_watching() { (@watched, @portrait, @subject) = (none, none, :whole_coast) }

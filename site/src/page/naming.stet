@@ -1,0 +1,19 @@
+// Wherever a bird is named, the viewer can press its name to watch it.
+import ../life/names
+import ../rules/census { RavenId }
+import ./session
+
+pub view Sentence(text: Str) {
+  <span>
+    for k, piece in names.pick_out(text) key k {
+      match piece {
+        :words(words) => "{words}"
+        :name(raven) => <Name raven={raven}/>
+      }
+    }
+  </span>
+}
+
+view Name(raven: RavenId) {
+  <button class="plain name" on.click={session.watch(raven)}>{names.name_of(raven)}</button>
+}
