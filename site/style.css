@@ -3,6 +3,9 @@
 
 :root { --font-size: 14px; --radius: 9px; --font-heading: "Iowan Old Style", Palatino, Georgia, serif; --glass: rgb(9 16 28 / 0.72); }
 html, body { margin: 0; height: 100%; overflow: hidden; }
+
+/* The picture and all that lies over it are placed within this, which makes way for a story. */
+.coast { position: fixed; inset: 0; container-type: size; contain: layout; }
 canvas { position: fixed; inset: 0; width: 100%; height: 100%; touch-action: none; cursor: crosshair; }
 .no-gpu { position: fixed; inset: 40% 0 auto; text-align: center; }
 
@@ -20,8 +23,10 @@ canvas { position: fixed; inset: 0; width: 100%; height: 100%; touch-action: non
 .toolbar button[aria-pressed="true"] { background: #e9f0f8; color: #0c1524; }
 
 .cards { display: flex; gap: 0.4rem; max-width: 100%; margin: 0; padding: 0; list-style: none; overflow-x: auto; scrollbar-width: thin; pointer-events: auto; }
-.cards li { margin: 0; }
-.carcass { display: grid; grid-template-columns: 1fr; gap: 1px; width: 12.7rem; padding: 0.4rem 0.6rem; border-radius: 11px; background: var(--glass); text-align: start; white-space: nowrap; font-variant-numeric: tabular-nums; }
+.cards li { display: grid; margin: 0; border-radius: 11px; background: var(--glass); }
+.to-story { display: block; min-height: 0; padding: 0.15rem; border-top: 1px solid rgb(255 255 255 / 0.14); border-radius: 0 0 11px 11px; color: #e4ebf5; font-size: 0.78rem; text-align: center; outline-offset: -2px; }
+.to-story:hover { background: rgb(255 255 255 / 0.1); }
+.carcass { display: grid; grid-template-columns: 1fr; gap: 1px; width: 12.7rem; padding: 0.4rem 0.6rem; border-radius: 11px; text-align: start; white-space: nowrap; font-variant-numeric: tabular-nums; }
 .carcass small { color: #c3cedd; font-size: 0.72rem; line-height: 1.25; }
 .headline { display: flex; align-items: center; gap: 0.35rem; }
 .state { margin-inline-start: auto; color: #e4ebf5; font-size: 0.78rem; }
@@ -33,13 +38,13 @@ canvas { position: fixed; inset: 0; width: 100%; height: 100%; touch-action: non
 .saw { background: white; }
 .followed { background: #86b6e6; }
 
-.notes { position: fixed; top: 0.8rem; right: 0.8rem; display: grid; justify-items: end; gap: 3px; max-width: 46vw; pointer-events: none; }
+.notes { position: fixed; top: 0.8rem; right: 0.8rem; display: grid; justify-items: end; gap: 3px; max-width: 46cqw; pointer-events: none; }
 .notes p { display: flex; align-items: baseline; gap: 0.45rem; margin: 0; padding: 0.1rem 0.65rem; border-radius: 11px; background: rgb(9 16 28 / 0.55); color: white; font-size: 0.85rem; animation: appear 0.6s; transition: opacity 0.6s; }
 .notes p:nth-last-child(3) { opacity: 0.8; }
 .notes p:nth-last-child(4) { opacity: 0.6; }
 @keyframes appear { from { opacity: 0; } }
 
-.watched { position: fixed; top: 5.4rem; left: 0.8rem; width: min(19rem, 100vw - 1.6rem); padding: 0.4rem 0.4rem 0.6rem 0.8rem; border-radius: 11px; background: var(--glass); }
+.watched { position: fixed; top: 5.4rem; left: 0.8rem; width: min(19rem, 100cqw - 1.6rem); padding: 0.4rem 0.4rem 0.6rem 0.8rem; border-radius: 11px; background: var(--glass); }
 .watched header { display: flex; align-items: center; gap: 0.5rem; }
 .watched h2 { margin: 0; font-size: 1.2rem; }
 .watched p { margin: 0.15rem 0 0; }
@@ -48,19 +53,40 @@ canvas { position: fixed; inset: 0; width: 100%; height: 100%; touch-action: non
 .name { display: inline; min-height: 0; padding: 0; border-radius: 3px; color: inherit; font: inherit; text-decoration: underline rgb(255 255 255 / 0.45); text-underline-offset: 0.18em; cursor: pointer; pointer-events: auto; }
 .name:hover { color: white; text-decoration-color: white; }
 
+main { --reader-width: 400px; }
+main:has(.reader) .coast { right: var(--reader-width); }
+.reader { position: fixed; inset: 0 0 0 auto; display: flex; flex-direction: column; width: var(--reader-width); background: #0d1626; font-variant-numeric: tabular-nums; }
+.reader > header { display: flex; align-items: center; gap: 0.5rem; padding: 0.5rem 0.5rem 0.5rem 0.9rem; border-bottom: 1px solid rgb(255 255 255 / 0.12); }
+.reader h2 { flex: 1; margin: 0; font-size: 1.25rem; }
+.reader h3 { margin: 1.2rem 0 0.4rem; }
+.reader p { margin: 0.4rem 0 0; }
+.pages { flex: 1; padding: 0.2rem 0.9rem 1.2rem; overflow-y: auto; scrollbar-width: thin; outline: none; }
+
+.reader .bar { height: 10px; }
+.legend { margin: 0.5rem 0 0; padding: 0; list-style: none; }
+.legend li { display: flex; align-items: center; gap: 0.45rem; margin: 0; }
+.legend strong { margin-inline-start: auto; }
+.share-residents { background: white; }
+.share-before { background: #f2b84b; }
+.share-after { background: #86b6e6; }
+.share-left { background: #e0564f; }
+.story-notes { margin: 0; padding: 0; list-style: none; }
+.story-notes li { margin: 0 0 0.45rem; }
+.story-notes small { display: block; }
+
 .hint { margin: 0; color: white; font-size: 0.85rem; text-align: center; padding: 0 0.6rem; border-radius: 9px; background: rgb(9 16 28 / 0.45); }
 .help { width: min(36rem, 100vw - 2rem); max-width: none; }
 .help h3 { margin-bottom: 0.2rem; }
 .help ul { margin: 0 0 0.6rem; }
 
-@media (max-width: 720px), (max-height: 520px) {
+@container (max-width: 720px) or (max-height: 520px) {
   .foot { inset: auto 0.4rem 0.4rem; gap: 0.3rem; }
   .toolbar button { padding-inline: 0.5rem; }
   .notes p:nth-last-child(n + 3) { display: none; }
 }
 
-@media (max-width: 720px) {
-  .notes { top: 4.9rem; right: auto; left: 0.8rem; justify-items: start; max-width: calc(100vw - 1.6rem); }
+@container (max-width: 720px) {
+  .notes { top: 4.9rem; right: auto; left: 0.8rem; justify-items: start; max-width: calc(100cqw - 1.6rem); }
   .carcass { width: 11.6rem; padding-inline: 0.5rem; }
   main:has(.watched) .notes { display: none; }
 }
@@ -68,4 +94,10 @@ canvas { position: fixed; inset: 0; width: 100%; height: 100%; touch-action: non
 /* A phone on its side has no room for more than each carcass's headline and bars. */
 @media (max-height: 520px) {
   .hint, .carcass small { display: none; }
+}
+
+/* On a phone, either way up, a story fills the screen. page/reader.stet has this query too. */
+@media (max-width: 720px), (max-width: 960px) and (max-height: 520px) {
+  .reader { width: 100%; }
+  main:has(.reader) .coast { right: 0; visibility: hidden; }
 }

@@ -10,6 +10,7 @@ import ./page/cards { Cards }
 import ./page/commands
 import ./page/help { Help }
 import ./page/notes { Notes }
+import ./page/reader { Reader }
 import ./page/session
 import ./page/toolbar { Toolbar }
 import ./page/watched { Watched }
@@ -54,27 +55,30 @@ task play {
 
 view Page() {
   <main class="dark" on.keydown={commands.press(event)}>
-    <canvas
-      role="img"
-      aria-label="A winter coast, where young ravens stream from their roost to carcasses on the beach."
-      on.mount={@screen = element}
-      on.pointerdown={session.press(event)}
-      on.pointermove={session.drag(event)}
-      on.pointerup={session.lift(event)}
-      on.pointercancel={session.cancel(event)}
-      on.wheel.prevent={session.move_camera(gestures.wheel(event, always_zooms: true))}
-    ></canvas>
-    if @has_gpu == false {
-      <p class="no-gpu">"This page needs WebGPU."</p>
-    } else {
-      <hgroup class="masthead">
-        <h1>"Ravens at the Stranding"</h1>
-        <p role="timer">{session.time_of_day}</p>
-      </hgroup>
-      <Notes/>
-      <Watched/>
-      <div class="foot"><Cards/><Toolbar/></div>
-    }
+    <div class="coast">
+      <canvas
+        role="img"
+        aria-label="A winter coast, where young ravens stream from their roost to carcasses on the beach."
+        on.mount={@screen = element}
+        on.pointerdown={session.press(event)}
+        on.pointermove={session.drag(event)}
+        on.pointerup={session.lift(event)}
+        on.pointercancel={session.cancel(event)}
+        on.wheel.prevent={session.move_camera(gestures.wheel(event, always_zooms: true))}
+      ></canvas>
+      if @has_gpu == false {
+        <p class="no-gpu">"This page needs WebGPU."</p>
+      } else {
+        <hgroup class="masthead">
+          <h1>"Ravens at the Stranding"</h1>
+          <p role="timer">{session.now.label()}</p>
+        </hgroup>
+        <Notes/>
+        <Watched/>
+        <div class="foot"><Cards/><Toolbar/></div>
+      }
+    </div>
+    <Reader/>
     <Help/>
     <toasts.ToastList/>
     <tooltips.Tooltips/>

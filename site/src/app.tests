@@ -94,7 +94,7 @@ test "each resident wears a crown, with the whole coast in view and close up" {
   )
   expect not apart[..10].any(raven => is_crowned(tab, camera, raven))
 
-  tab.click(css(".cards li:first-child button"))
+  tab.click(css(".cards li:first-child .carcass"))
   wait(2s)
   look(tab)
   camera.glide_to(coast.tideline(250) - vec2(0, 20), 440, 1)
@@ -217,7 +217,7 @@ test "the cards give each carcass's figures, and one takes the camera to it" {
   expect tab.texts(css(".knowers"))[0]
     == "{saw} saw it · {whale.count_informed() - saw} followed, of 180"
 
-  tab.click(css(".cards li:first-child button"))
+  tab.click(css(".cards li:first-child .carcass"))
   let_pass(tab, 3s)
   look(tab)
   expect List.filled_by(10, k => color_at(tab, vec2(750 + F32(k) * 14, 545))).any(is_red)

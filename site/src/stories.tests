@@ -1,4 +1,5 @@
 // A carcass's story, and the birds' names, as the viewer finds them on the page.
+import shading { vec2 }
 import test_tabs { BrowserTab, css, role, wait }
 import ./life/names { name_of }
 import ./viewing { let_pass, open_coast, tap, world_after }
@@ -23,4 +24,54 @@ test "a name in a note on the coast watches that bird, and so does one in the wa
   expect tab.texts(css(".doing")) == ["Following {name_of(leader)}, in hope"]
   tab.press_in(css(".doing .name"), "enter")
   expect watched(tab) == [name_of(leader)]
+}
+
+// Residents, youngsters before word was out, youngsters after, and left.
+fn shares(tab: BrowserTab) -> List<Int> {
+  tab.texts(css(".shares strong")).map(text => text.to_int() else panic("a share isn't a number"))
+}
+
+test "a card's story keeps up with its card while the tools work beside it, until Escape" {
+  set_time_limit(10m)
+  tab = open_coast(width: 1280, height: 800)
+  tab.click("Story of the whale")
+  expect tab.texts(css(".reader h2")) == ["Whale at West Stack"]
+  for box in tab.bounding_boxes(css("canvas, .toolbar, .cards, .notes")) {
+    expect box.x + box.width <= tab.bounding_box(css(".reader")).x
+  }
+
+  tap(tab, vec2(400, 400))
+  tab.press_in(css(".pages"), "1")
+  for key in ["right", "right", "right", "u"] { tab.press(key) }
+  wait(14s)
+  expect tab.texts(css(".carcass strong")) == ["Whale", "Seal", "Fish", "Walrus"]
+  expect shares(tab).sum() == 1500 and shares(tab)[2] > 0
+  expect tab.texts(css(".portions"))[0].starts_with("{shares(tab)[3]} left")
+
+  tab.click(css(".finder .name"))
+  expect watched(tab) == ["Jetwing"] and tab.count(css(".reader")) == 1
+  tab.press("escape")
+  expect tab.count(css(".reader")) == 0 and tab.is_focused("Story of the whale")
+}
+
+test "a carcass that's stranded during a pause has a story at once" {
+  set_time_limit(10m)
+  tab = open_coast(width: 1280, height: 800)
+  for key in ["p", "u"] { tab.press(key) }
+  wait(250ms)
+  tab.click("Story of the seal")
+  expect tab.texts(css(".stranded")) == ["Stranded on Day 2 · Dawn"]
+  expect shares(tab) == [0, 0, 0, 80]
+  expect tab.texts(css(".finder")) == ["No youngster has found it yet."]
+}
+
+test "on a phone a story fills the screen, and a name in it closes it" {
+  set_time_limit(10m)
+  (width, height) = each((390, 800), (844, 390))
+  tab = open_coast(width: width, height: height)
+  tab.click("Story of the whale")
+  expect tab.bounding_box(css(".reader")).width == F64(width)
+  tab.press_in(css(".story-notes li:nth-child(4) .name"), "enter")
+  expect watched(tab) == ["Jetwing"] and tab.count(css(".reader")) == 0
+  expect tab.is_focused("Story of the whale")
 }

@@ -10,7 +10,11 @@ pub data Note { key number: Int, tint: Tint, at: Day, text: Text }
 // How a bird came to know. One that saw the carcass for itself has no leader.
 pub data Learning { leader: RavenId?, at: Day }
 
-pub data Milestones { word_out: Day? = none, common_knowledge: Day? = none, picked_clean: Day? = none }
+pub data Milestones {
+  word_out: Day? = none,
+  common_knowledge: Day? = none,
+  picked_clean: Day? = none,
+}
 
 // `learnings` is in order of learning, and birds that learned in the same step go by their numbers.
 pub type Story {

@@ -2,12 +2,23 @@
 import ../life/carcass { Tint }
 import ../rules/census { youngster_count }
 import ./ledger { Entry }
+import ./reader
 import ./session
 
 pub view Cards() {
   <ul class="cards" aria-label="Carcasses">
     for entry in session.entries {
-      <li><Card entry={entry}/></li>
+      <li>
+        <Card entry={entry}/>
+        <button
+          id="story-of-{entry.id}"
+          class="plain to-story"
+          aria-label="Story of the {entry.title.lower_ascii()}"
+          on.click={reader.open_story(entry.id)}
+        >
+          "Story"
+        </button>
+      </li>
     }
   </ul>
 }
@@ -36,7 +47,7 @@ view Card(entry: Entry) {
   </button>
 }
 
-view Share(part: Int, whole: Int, ...span) {
+pub view Share(part: Int, whole: Int, ...span) {
   <span style.width="{F64(part) * 100.0 / F64(whole)}%" ...></span>
 }
 

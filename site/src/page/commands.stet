@@ -1,9 +1,10 @@
 // The keyboard's shortcuts.
 import widgets/shortcuts { Command }
 import ./help
+import ./reader
 import ./session { Tool }
 
-pub type Action = choose(Tool) | use_tool | pause | hurry | show_all | explain
+pub type Action = choose(Tool) | use_tool | pause | hurry | show_all | close_story | explain
 
 pub const all: List<Command<Action>> = [
   Command { id: :choose(:strand(:fish)), label: "Fish", keys: "1" },
@@ -18,6 +19,7 @@ pub const all: List<Command<Action>> = [
   Command { id: :pause, label: "Pause", keys: "p" },
   Command { id: :hurry, label: "Hurry", keys: "h" },
   Command { id: :show_all, label: "Whole coast", keys: "c" },
+  Command { id: :close_story, label: "Close the story", keys: "escape" },
   Command { id: :explain, label: "How it works", keys: "?" },
 ]
 
@@ -31,6 +33,7 @@ pub fn press(event: KeyEvent) {
     :pause => session.toggle_pace(:paused)
     :hurry => session.toggle_pace(:hurried)
     :show_all => session.show_whole_coast()
+    :close_story => reader.close()
     :explain => help.open()
   }
 }

@@ -1,7 +1,7 @@
 // Wherever a bird is named, the viewer can press its name to watch it.
 import ../life/names
 import ../rules/census { RavenId }
-import ./session
+import ./reader
 
 pub view Sentence(text: Str) {
   <span>
@@ -15,5 +15,5 @@ pub view Sentence(text: Str) {
 }
 
 view Name(raven: RavenId) {
-  <button class="plain name" on.click={session.watch(raven)}>{names.name_of(raven)}</button>
+  <button class="plain name" on.click={reader.watch(raven)}>{names.name_of(raven)}</button>
 }

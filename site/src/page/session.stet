@@ -5,8 +5,9 @@ import shading { Vec2, vec2 }
 import extra/gestures { Motion }
 import widgets/toasts
 import ../life/carcass { Species }
+import ../life/day { Day }
 import ../life/fog { Stroke }
-import ../life/story { Note }
+import ../life/story { Note, Story }
 import ../life/world { World }
 import ../picture/scene
 import ../rules/census { RavenId }
@@ -18,6 +19,9 @@ pub type Tool = strand(Species) | brush(Stroke) | watch
 
 // What the camera is keeping in view, until the viewer moves it.
 pub type Subject = whole_coast | place(Vec2) | raven(RavenId)
+
+// What's open beside the coast.
+pub type Reading = | story(Story)
 
 pub table Pace | rate: F32 {
   paused       | 0
@@ -39,7 +43,8 @@ var watched: RavenId? = none
 pub var entries = List<Entry>()
 pub var notes = List<Note>()
 pub var portrait: Portrait? = none
-pub var time_of_day = ""
+pub var now = Day {}
+pub var reading: Reading? = none
 var seconds_to_next_report: F32 = 0
 
 pub fn choose(chosen: Tool) { @tool = chosen }
@@ -56,12 +61,26 @@ pub fn advance(seconds: F32) {
 }
 
 fn report() {
-  @time_of_day = @world.habitat.day.label()
+  @now = @world.habitat.day
   @entries = ledger.entries(@world.habitat.shore)
   @notes = @world.journal.notes
   @portrait = @watched.map(id => Portrait.of(@world.ravens[id], @world.habitat.shore))
+
+  // A story that the journal has let go is over, so the reader keeps the last copy of it.
+  if @reading is some(:story(open)) and @world.journal.stories.get(open.id) is some(story) {
+    @reading = :story(story)
+  }
+
   @seconds_to_next_report = 0.2
 }
+
+pub fn read_story(id: Int) {
+  story = @world.journal.stories.get(id) else return
+  @reading = :story(story)
+  report()
+}
+
+pub fn stop_reading() { @reading = none }
 
 // Going to look at the same carcass again goes back to the whole coast.
 pub fn look_at_carcass(id: Int) {

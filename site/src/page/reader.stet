@@ -1,0 +1,63 @@
+// The panel in which stories are read. It isn't modal, so the tools work beside it.
+import icons { Icon }
+import ../rules/census { RavenId }
+import ./cards { Swatch }
+import ./chapters { Chapters }
+import ./session
+
+// Where the panel fills the screen. style.css has this query too.
+const on_a_phone = "(max-width: 720px), (max-width: 960px) and (max-height: 520px)"
+
+// The id of the button that gets the focus back.
+var opener = ""
+
+pub fn open_story(id: Int) {
+  @opener = "story-of-{id}"
+  session.read_story(id)
+}
+
+pub fn close() {
+  if session.reading is none { return }
+  session.stop_reading()
+  Window.focus(@opener)
+}
+
+// A bird can't be watched from behind the panel.
+pub fn watch(raven: RavenId) {
+  session.watch(raven)
+  if Window.matches_media(on_a_phone) { close() }
+}
+
+pub view Reader() {
+  reading = session.reading else return
+
+  <aside class="reader" aria-labelledby="reader-title">
+    match reading {
+      :story(story) => {
+        <header>
+          <Swatch tint={if story.left > 0 { story.tint } else { none }}/>
+          <h2 id="reader-title">"{story.species.label} at {story.territory.label}"</h2>
+          <CloseButton/>
+        </header>
+        <Pages key={story.id}><Chapters story={story}/></Pages>
+      }
+    }
+  </aside>
+}
+
+view CloseButton() {
+  <button class="ghost icon" aria-label="Close" on.click={close()}><Icon name={icons.x}/></button>
+}
+
+// Up and down scroll this, and don't aim the tool. The other keys still go to the coast.
+view Pages(children: view()) {
+  <div
+    class="pages"
+    tabindex="0"
+    autofocus
+    on.keydown.up={event.stop_propagation()}
+    on.keydown.down={event.stop_propagation()}
+  >
+    children()
+  </div>
+}
