@@ -62,6 +62,13 @@ main:has(.reader) .coast { right: var(--reader-width); }
 .reader p { margin: 0.4rem 0 0; }
 .pages { flex: 1; padding: 0.2rem 0.9rem 1.2rem; overflow-y: auto; scrollbar-width: thin; outline: none; }
 
+.contents, .contents :is(tr, th) { --row-background: #0d1626; background: #0d1626; }
+.contents :is(th, td) { padding-inline: 0.25rem; white-space: normal; }
+.contents th { vertical-align: bottom; }
+.contents th:nth-child(n + 4) { width: 4.3rem; }
+.contents tbody tr:hover { --row-background: #182338; }
+.contents .row-link { display: inline-flex; align-items: center; gap: 0.4rem; font-weight: 600; }
+
 .reader .bar { height: 10px; }
 .legend { margin: 0.5rem 0 0; padding: 0; list-style: none; }
 .legend li { display: flex; align-items: center; gap: 0.45rem; margin: 0; }

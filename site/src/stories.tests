@@ -75,3 +75,50 @@ test "on a phone a story fills the screen, and a name in it closes it" {
   expect watched(tab) == ["Jetwing"] and tab.count(css(".reader")) == 0
   expect tab.is_focused("Story of the whale")
 }
+
+test "the list opens by button or by key, keeps up with the world, and leads to each story" {
+  set_time_limit(10m)
+  tab = open_coast(width: 1280, height: 800)
+  tab.click("Stories")
+  tab.press("u")
+  wait(250ms)
+  expect tab.texts(css(".contents td")).chunks(5).map(cells => cells.join(", ")) == [
+    "Seal, River Mouth, Day 2, 0, No finder",
+    "Walrus, East Head, Day 1, 2, 0",
+    "Whale, West Stack, Day 1, 3, 0",
+  ]
+
+  tab.click(css(".row-link", text: "Walrus"))
+  expect tab.texts(css(".reader h2")) == ["Walrus at East Head"]
+  tab.click("All stories")
+  tab.press("escape")
+  expect tab.count(css(".reader")) == 0
+  tab.press("s")
+  tab.resize(390, 800)
+  expect tab.count(css(".row-link")) == 3 and not tab.overflows_horizontally(css(".contents"))
+}
+
+test "a story stays open and whole when it drops off the list, and after its bones are gone" {
+  set_time_limit(10m)
+  tab = open_coast(width: 1280, height: 800)
+  for key in ["1", "u", "h"] { tab.press(key) }
+  wait(250ms)
+  tab.click("Story of the fish")
+  let_pass(tab, 20s, width: 1280, height: 800)
+  whole = tab.texts(css(".reader"))
+  expect shares(tab)[3] == 0 and tab.has_text(css(".story-notes"), "The fish is picked clean.")
+
+  tab.resize(160, 100)
+  for _ in 0..30 {
+    for _ in 0..3 { tab.press("u") }
+    wait(4s)
+  }
+
+  let_pass(tab, 1s, width: 1280, height: 800)
+  expect tab.texts(css(".reader")) == whole
+
+  // It was the only one to be stranded on Day 2.
+  for key in ["escape", "s"] { tab.press(key) }
+  days = tab.texts(css(".contents td:nth-child(3)"))
+  expect 12 < days.size <= 18 and not days.has("Day 2")
+}

@@ -1,4 +1,7 @@
 // The figures that the page shows in a carcass's story: who led whom, and who got the meat.
+import fields
+import ../life/carcass { Tint }
+import ../life/journal { Journal }
 import ../life/names { name_of }
 import ../life/story { Story }
 import ../rules/census { RavenId, is_resident, raven_count }
@@ -78,3 +81,34 @@ pub fn how_the_finder_fared(story: Story) -> Text {
   rest = others.size.with_noun("other youngster that knows", "other youngsters that know")
   "{own}, against an average of {tenths / 10}.{tenths % 10} for the {rest}."
 }
+
+// A story's row in the list.
+pub data Summary {
+  id: Int,
+  animal: Text,
+  tint: Tint?,
+  shore: Text,
+  day: Int,
+  informed: Int,
+  finders_take: Int?,
+}
+
+pub Summary is fields.Fields
+
+pub fn summaries(journal: Journal) -> List<Summary> {
+  journal.listed().map(id => {
+    story = journal.stories[id]
+    Summary {
+      id,
+      animal: story.species.label,
+      tint: tint_of(story),
+      shore: story.territory.label,
+      day: story.stranded_at.number,
+      informed: informed(story).size,
+      finders_take: finder(story).map(raven => story.takings.takes[raven]),
+    }
+  })
+}
+
+// Bare bones give up their tint to the next carcass.
+pub fn tint_of(story: Story) -> Tint? { if story.left > 0 { story.tint } else { none } }

@@ -4,7 +4,7 @@ import ./help
 import ./reader
 import ./session { Tool }
 
-pub type Action = choose(Tool) | use_tool | pause | hurry | show_all | close_story | explain
+pub type Action = choose(Tool) | use_tool | pause | hurry | show_all | list_stories | close_story | explain
 
 pub const all: List<Command<Action>> = [
   Command { id: :choose(:strand(:fish)), label: "Fish", keys: "1" },
@@ -19,6 +19,7 @@ pub const all: List<Command<Action>> = [
   Command { id: :pause, label: "Pause", keys: "p" },
   Command { id: :hurry, label: "Hurry", keys: "h" },
   Command { id: :show_all, label: "Whole coast", keys: "c" },
+  Command { id: :list_stories, label: "Stories", keys: "s" },
   Command { id: :close_story, label: "Close the story", keys: "escape" },
   Command { id: :explain, label: "How it works", keys: "?" },
 ]
@@ -33,6 +34,7 @@ pub fn press(event: KeyEvent) {
     :pause => session.toggle_pace(:paused)
     :hurry => session.toggle_pace(:hurried)
     :show_all => session.show_whole_coast()
+    :list_stories => reader.open_list()
     :close_story => reader.close()
     :explain => help.open()
   }

@@ -1,8 +1,10 @@
 // The panel in which stories are read. It isn't modal, so the tools work beside it.
 import icons { Icon }
 import ../rules/census { RavenId }
+import ./account
 import ./cards { Swatch }
 import ./chapters { Chapters }
+import ./contents { Contents }
 import ./session
 
 // Where the panel fills the screen. style.css has this query too.
@@ -10,6 +12,11 @@ const on_a_phone = "(max-width: 720px), (max-width: 960px) and (max-height: 520p
 
 // The id of the button that gets the focus back.
 var opener = ""
+
+pub fn open_list() {
+  @opener = "stories"
+  session.list_stories()
+}
 
 pub fn open_story(id: Int) {
   @opener = "story-of-{id}"
@@ -33,9 +40,16 @@ pub view Reader() {
 
   <aside class="reader" aria-labelledby="reader-title">
     match reading {
+      :list(summaries) => {
+        <header><h2 id="reader-title">"Stories"</h2><CloseButton/></header>
+        <Pages><Contents summaries={summaries}/></Pages>
+      }
       :story(story) => {
         <header>
-          <Swatch tint={if story.left > 0 { story.tint } else { none }}/>
+          <button class="ghost icon" aria-label="All stories" on.click={session.list_stories()}>
+            <Icon name={icons.arrow_left}/>
+          </button>
+          <Swatch tint={account.tint_of(story)}/>
           <h2 id="reader-title">"{story.species.label} at {story.territory.label}"</h2>
           <CloseButton/>
         </header>

@@ -11,6 +11,7 @@ import ../life/story { Note, Story }
 import ../life/world { World }
 import ../picture/scene
 import ../rules/census { RavenId }
+import ./account { Summary }
 import ./camera { Camera, overview }
 import ./ledger { Entry }
 import ./portrait { Portrait }
@@ -21,7 +22,7 @@ pub type Tool = strand(Species) | brush(Stroke) | watch
 pub type Subject = whole_coast | place(Vec2) | raven(RavenId)
 
 // What's open beside the coast.
-pub type Reading = | story(Story)
+pub type Reading = list(List<Summary>) | story(Story)
 
 pub table Pace | rate: F32 {
   paused       | 0
@@ -65,6 +66,7 @@ fn report() {
   @entries = ledger.entries(@world.habitat.shore)
   @notes = @world.journal.notes
   @portrait = @watched.map(id => Portrait.of(@world.ravens[id], @world.habitat.shore))
+  if @reading is some(:list(_)) { list_stories() }
 
   // A story that the journal has let go is over, so the reader keeps the last copy of it.
   if @reading is some(:story(open)) and @world.journal.stories.get(open.id) is some(story) {
@@ -73,6 +75,8 @@ fn report() {
 
   @seconds_to_next_report = 0.2
 }
+
+pub fn list_stories() { @reading = :list(account.summaries(@world.journal)) }
 
 pub fn read_story(id: Int) {
   story = @world.journal.stories.get(id) else return

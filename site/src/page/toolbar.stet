@@ -2,10 +2,14 @@
 import icons { Icon }
 import ../life/carcass { Species }
 import ./help
+import ./reader
 import ./session { Tool }
 
 pub view Toolbar() {
   <div class="toolbar" role="toolbar" aria-label="Tools">
+    <div class="segmented">
+      <button id="stories" on.click={reader.open_list()}>"Stories"</button>
+    </div>
     <div class="segmented" role="group" aria-label="Strand">
       for species in Species.all {
         <ToolButton tool={:strand(species)}>{species.label}</ToolButton>
