@@ -69,6 +69,19 @@ main:has(.reader) .coast { right: var(--reader-width); }
 .contents tbody tr:hover { --row-background: #182338; }
 .contents .row-link { display: inline-flex; align-items: center; gap: 0.4rem; font-weight: 600; }
 
+.lineage { outline: none; }
+.lineage:focus-visible .current { outline: 2px solid #8fb8d8; outline-offset: -2px; }
+.lineage [aria-expanded]:hover { background: #182338; }
+/* However long a chain of followers is, its last bird has room. */
+.lineage .tree-row { height: auto; padding-inline-start: min(var(--depth) * 0.9rem, 3rem + var(--depth) * 0.3rem, 45%); }
+.lineage .tree-arrow { width: 1.7rem; }
+.knower { display: grid; flex: 1; padding-block: 0.2rem; line-height: 1.35; white-space: normal; }
+.who { display: flex; flex-wrap: wrap; align-items: center; gap: 0 0.4rem; }
+.crown { display: flex; }
+.crown svg { fill: white; stroke: white; }
+.facts { color: #aab7c9; }
+.facts span { white-space: nowrap; }
+
 .reader .bar { height: 10px; }
 .legend { margin: 0.5rem 0 0; padding: 0; list-style: none; }
 .legend li { display: flex; align-items: center; gap: 0.45rem; margin: 0; }

@@ -2,6 +2,7 @@
 import shading { vec2 }
 import test_tabs { BrowserTab, css, role, wait }
 import ./life/names { name_of }
+import ./rules/census { raven_count }
 import ./viewing { let_pass, open_coast, tap, world_after }
 
 with test_tabs
@@ -74,6 +75,10 @@ test "on a phone a story fills the screen, and a name in it closes it" {
   tab.press_in(css(".story-notes li:nth-child(4) .name"), "enter")
   expect watched(tab) == ["Jetwing"] and tab.count(css(".reader")) == 0
   expect tab.is_focused("Story of the whale")
+
+  tab.press("enter")
+  tab.press_in(css(".lineage"), "enter")
+  expect watched(tab) == ["Hugin"] and tab.count(css(".reader")) == 0
 }
 
 test "the list opens by button or by key, keeps up with the world, and leads to each story" {
@@ -121,4 +126,111 @@ test "a story stays open and whole when it drops off the list, and after its bon
   for key in ["escape", "s"] { tab.press(key) }
   days = tab.texts(css(".contents td:nth-child(3)"))
   expect 12 < days.size <= 18 and not days.has("Day 2")
+}
+
+// A bird's row in the tree, or a part of it.
+fn row(name: Str, part: Str = "") -> Text {
+  id = List.filled_by(raven_count, raven => name_of(raven)).find_where(other => other == name)
+    else panic("no such bird")
+  css("[data-bird='{id}'] {part}")
+}
+
+test "the whale's tree starts folded, grows with a branch still open, and its names are pressed" {
+  set_time_limit(10m)
+  tab = open_coast(width: 1280, height: 800)
+  tab.click("Story of the whale")
+  expect tab.texts(css("[aria-level='1'] .name"))
+    == ["Hugin", "Munin", "Jetwing", "Cragbill", "Duskwing"]
+  expect tab.texts(css(".who:has(.crown) .name")) == ["Hugin", "Munin"]
+  expect tab.texts(css(".who:has(.badge) .name")) == ["Jetwing", "Cragbill"]
+  expect tab.texts(css(".lineage .badge")) == ["called", "called"]
+  expect tab.texts(row("Duskwing", ".facts")) == ["Day 1 · Daylight, took 0, 0 learned through it"]
+
+  let_pass(tab, 6s, width: 1280, height: 800)
+  expect tab.count(css(".knower")) == 5
+  tab.click(row("Jetwing", ".facts"))
+  expect 5 < tab.count(css(".knower")) < 25 and watched(tab).is_empty()
+
+  let_pass(tab, 7750ms, width: 1280, height: 800)
+  expect tab.attribute(row("Jetwing"), "aria-expanded") == "true"
+  expect tab.texts(css(".story-notes li")).filter(note => note.contains("Word of"))
+    == ["Day 2 · Daylight Word of the whale is out: 20 youngsters know."]
+  expect shares(tab)[1] == 0
+
+  tab.click(row("Jetwing", ".tree-arrow"))
+  expect tab.texts(css(".facts :last-child"))
+    == [0, 0, 20, 20, 0].map(count => "{count} learned through it")
+  tab.click(row("Cragbill", ".name"))
+  expect watched(tab) == ["Cragbill"]
+
+  // The tree has the arrows and Enter, and the page keeps its shortcuts.
+  for key in ["up", "h", "enter"] { tab.press(key) }
+  expect watched(tab) == ["Jetwing"] and tab.attribute("Hurry", "aria-pressed") == "true"
+}
+
+test "what's being read stays put, as birds are added above it" {
+  set_time_limit(10m)
+  tab = open_coast(width: 390, height: 500)
+  tab.click("Story of the whale")
+  wait(5s)
+  tab.click(row("Jetwing", ".facts"))
+  tab.scroll_by(css(".pages"), 0.0, 2000.0)
+  wait(250ms)
+  (note, tree) = (css(".story-notes li:first-child"), css(".lineage"))
+  (note_top, tree_height) = (tab.bounding_box(note).y, tab.bounding_box(tree).height)
+  wait(9s)
+  expect tab.bounding_box(tree).height > tree_height
+  expect (tab.bounding_box(note).y - note_top).abs() < 1.0
+}
+
+test "a bird that's being read in the tree stays put, as a branch above it grows" {
+  set_time_limit(10m)
+  tab = open_coast(width: 390, height: 500)
+  tab.click("Story of the whale")
+  wait(5750ms)
+  for name in ["Cragbill", "Jetwing"] { tab.click(row(name, ".facts")) }
+  tab.scroll_by(
+    css(".pages"),
+    0.0,
+    tab.bounding_box(row("Cragbill")).y - tab.bounding_box(css(".pages")).y + 5.0,
+  )
+  (top, jetwing) =
+    (tab.bounding_box(row("Cragbill")).y, tab.texts(row("Jetwing", ".facts :last-child")))
+  wait(3s)
+  expect jetwing != tab.texts(row("Jetwing", ".facts :last-child"))
+  tab.click(row("Cragbill", "+ * .facts"))
+  expect (tab.bounding_box(row("Cragbill")).y - top).abs() < 1.0
+}
+
+test "every bird and note of the finished whale can be reached, without scrolling sideways" {
+  set_time_limit(10m)
+  width = each(390, 1280)
+  tab = open_coast(width: width, height: 800)
+  tab.click("Story of the whale")
+  tab.press("h")
+  while shares(tab)[3] > 0 { let_pass(tab, 20s, width: width, height: 800) }
+  tab.press("p")
+
+  // Go down the tree by the keys, unfolding each branch on the way.
+  var reached = List<Text>()
+  tab.press_in(css(".lineage"), "home")
+  loop {
+    id = tab.attribute(css(".lineage"), "aria-activedescendant") else panic("no row is current")
+    name = tab.texts(css("[id='{id}'] .name"))[0]
+    if reached.last() == name { break }
+    reached.push(name)
+    (bird, pages) = (tab.bounding_box(row(name, ".knower")), tab.bounding_box(css(".pages")))
+    expect bird.x + bird.width <= pages.x + pages.width
+    expect pages.y - 1.0 <= bird.y and bird.y + bird.height <= pages.y + pages.height + 1.0
+    if tab.attribute(row(name), "aria-expanded") == "false" { tab.press("right") }
+    tab.press("down")
+  }
+
+  expect reached.sorted()
+    == world_after(2000).journal.stories[1].learnings.keys().map(name_of).sorted()
+  expect not tab.overflows_horizontally(css(".lineage"))
+    and not tab.overflows_horizontally(css(".pages"))
+  tab.scroll_by(css(".pages"), 0.0, 10000.0)
+  last = tab.bounding_box(css(".story-notes li:last-child"))
+  expect last.y + last.height <= 800.0 and last.x + last.width <= F64(width)
 }

@@ -111,4 +111,6 @@ pub fn summaries(journal: Journal) -> List<Summary> {
 }
 
 // Bare bones give up their tint to the next carcass.
-pub fn tint_of(story: Story) -> Tint? { if story.left > 0 { story.tint } else { none } }
+pub fn tint_of(story: Story) -> Tint? {
+  if story.left > 0 { story.tint } else { none }
+}

@@ -2,10 +2,17 @@
 import ../life/story { Story }
 import ./account { Share }
 import ./cards
+import ./lineage { Lineage }
 import ./naming { Sentence }
 
 pub view Chapters(story: Story) {
   <p class="muted stranded">"Stranded on {story.stranded_at.label()}"</p>
+  <h3>"Who led whom"</h3>
+  if story.learnings.is_empty() {
+    <p class="muted">"No bird knows of it yet."</p>
+  } else {
+    <Lineage knowers={account.knowers(story)}/>
+  }
   <h3>"Who got the meat"</h3>
   <Meat story={story}/>
   <h3>"Its notes"</h3>

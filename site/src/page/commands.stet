@@ -4,7 +4,15 @@ import ./help
 import ./reader
 import ./session { Tool }
 
-pub type Action = choose(Tool) | use_tool | pause | hurry | show_all | list_stories | close_story | explain
+pub type Action =
+  | choose(Tool)
+  | use_tool
+  | pause
+  | hurry
+  | show_all
+  | list_stories
+  | close_story
+  | explain
 
 pub const all: List<Command<Action>> = [
   Command { id: :choose(:strand(:fish)), label: "Fish", keys: "1" },

@@ -10,23 +10,24 @@ import ./session
 // Where the panel fills the screen. style.css has this query too.
 const on_a_phone = "(max-width: 720px), (max-width: 960px) and (max-height: 520px)"
 
-// The id of the button that gets the focus back.
-var opener = ""
+// The carcass whose card opened the panel. That gets the focus back, if it's still there.
+var opener: Int? = none
 
 pub fn open_list() {
-  @opener = "stories"
+  @opener = none
   session.list_stories()
 }
 
 pub fn open_story(id: Int) {
-  @opener = "story-of-{id}"
+  @opener = id
   session.read_story(id)
 }
 
 pub fn close() {
   if session.reading is none { return }
   session.stop_reading()
-  Window.focus(@opener)
+  card = session.entries.first_where(entry => @opener == entry.id)
+  Window.focus(if card is some(entry) { "story-of-{entry.id}" } else { "stories" })
 }
 
 // A bird can't be watched from behind the panel.
