@@ -69,6 +69,20 @@ main:has(.reader) .coast { right: var(--reader-width); }
 .contents tbody tr:hover { --row-background: #182338; }
 .contents .row-link { display: inline-flex; align-items: center; gap: 0.4rem; font-weight: 600; }
 
+.chart { display: block; width: 100%; max-width: 28rem; height: auto; }
+.chart text { fill: #aab7c9; font-size: 12px; }
+.chart .daylight { fill: #2c3b55; }
+.chart .night { fill: #04070e; }
+.chart .followed { fill: #86b6e6; fill-opacity: 0.7; }
+.chart .saw { fill: white; }
+.chart .rule { stroke: rgb(255 255 255 / 0.18); }
+.chart .total { fill: white; font-weight: 700; }
+.milestone line { stroke: #f2b84b; stroke-width: 1.5; stroke-dasharray: 4 2; }
+.milestone text { fill: #f2b84b; stroke: #0d1626; stroke-width: 5; paint-order: stroke; }
+.key, .key > span { display: flex; align-items: center; gap: 0.45rem; }
+.key { gap: 1.1rem; }
+.key .night { background: #04070e; outline: 1px solid #55657f; }
+
 .lineage { outline: none; }
 .lineage:focus-visible .current { outline: 2px solid #8fb8d8; outline-offset: -2px; }
 .lineage [aria-expanded]:hover { background: #182338; }
@@ -85,7 +99,7 @@ main:has(.reader) .coast { right: var(--reader-width); }
 .reader .bar { height: 10px; }
 .legend { margin: 0.5rem 0 0; padding: 0; list-style: none; }
 .legend li { display: flex; align-items: center; gap: 0.45rem; margin: 0; }
-.legend strong { margin-inline-start: auto; }
+.legend :is(strong, .end) { margin-inline-start: auto; }
 .share-residents { background: white; }
 .share-before { background: #f2b84b; }
 .share-after { background: #86b6e6; }

@@ -61,7 +61,7 @@ test "a carcass that's stranded during a pause has a story at once" {
   for key in ["p", "u"] { tab.press(key) }
   wait(250ms)
   tab.click("Story of the seal")
-  expect tab.texts(css(".stranded")) == ["Stranded on Day 2 · Dawn"]
+  expect tab.texts(css(".times li")) == ["Stranded Day 2 · Dawn"]
   expect shares(tab) == [0, 0, 0, 80]
   expect tab.texts(css(".finder")) == ["No youngster has found it yet."]
 }
@@ -156,6 +156,15 @@ test "the whale's tree starts folded, grows with a branch still open, and its na
   expect tab.texts(css(".story-notes li")).filter(note => note.contains("Word of"))
     == ["Day 2 · Daylight Word of the whale is out: 20 youngsters know."]
   expect shares(tab)[1] == 0
+  expect tab.texts(css(".total, .key > span")) == ["43", "3 saw it", "40 followed", "Night"]
+  expect tab.texts(css(".milestone")) == ["Word is out"] and tab.count(css(".chart .night")) == 1
+  expect tab.texts(css(".times li")) == ["Stranded Day 1 · Dawn", "Word got out Day 2 · Daylight"]
+
+  // The scale runs to 60.
+  plot = tab.bounding_box(css(".daylight"))
+  expect tab.bounding_boxes(css(".chart path"))
+      .map(area => (area.height / plot.height * 60.0).round())
+    == [43.0, 3.0]
 
   tab.click(row("Jetwing", ".tree-arrow"))
   expect tab.texts(css(".facts :last-child"))
@@ -210,6 +219,13 @@ test "every bird and note of the finished whale can be reached, without scrollin
   tab.press("h")
   while shares(tab)[3] > 0 { let_pass(tab, 20s, width: width, height: 800) }
   tab.press("p")
+
+  expect tab.texts(css(".milestone")) == ["Word is out", "Common knowledge"]
+  (chart, labels) = (tab.bounding_box(css(".chart")), tab.bounding_boxes(css(".chart text")))
+  for k, label in labels {
+    expect label.height >= 12.0 and not labels[..k].any(other => other.overlaps(label))
+    expect chart.x <= label.x and label.x + label.width <= chart.x + chart.width <= F64(width)
+  }
 
   // Go down the tree by the keys, unfolding each branch on the way.
   var reached = List<Text>()

@@ -29,6 +29,10 @@ pub fn Day.period(self) -> Period {
   if @hour < nightfall { :dusk } else { :night }
 }
 
+pub fn Day.seconds_since(self, earlier: Day) -> F64 {
+  F64(@number - earlier.number) * F64(day_seconds) + F64(@hour) - F64(earlier.hour)
+}
+
 pub fn Day.label(self) -> Text { "Day {@number} · {@period().label}" }
 
 // Whether the birds are out, or else are at home or on their way there.

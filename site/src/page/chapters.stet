@@ -1,12 +1,22 @@
 // The parts of one carcass's story.
+import ../life/day { Day }
 import ../life/story { Story }
 import ./account { Share }
 import ./cards
+import ./chart { Chart }
 import ./lineage { Lineage }
 import ./naming { Sentence }
 
-pub view Chapters(story: Story) {
-  <p class="muted stranded">"Stranded on {story.stranded_at.label()}"</p>
+pub view Chapters(story: Story, now: Day) {
+  <h3>"The spread"</h3>
+  <p class="muted">"How many youngsters know of it"</p>
+  <Chart story={story} now={now}/>
+  <ul class="legend times">
+    <Time label="Stranded" time={story.stranded_at}/>
+    <Time label="Word got out" time={story.milestones.word_out}/>
+    <Time label="Common knowledge" time={story.milestones.common_knowledge}/>
+    <Time label="Picked clean" time={story.milestones.picked_clean}/>
+  </ul>
   <h3>"Who led whom"</h3>
   if story.learnings.is_empty() {
     <p class="muted">"No bird knows of it yet."</p>
@@ -22,6 +32,12 @@ pub view Chapters(story: Story) {
       <li><small class="muted">{note.at.label()}</small>" "<Sentence text={note.text}/></li>
     }
   </ol>
+}
+
+view Time(label: Str, time: Day?) {
+  if time is some(at) {
+    <li>"{label} "<span class="end muted">{at.label()}</span></li>
+  }
 }
 
 view Meat(story: Story) {

@@ -54,7 +54,7 @@ pub view Reader() {
           <h2 id="reader-title">"{story.species.label} at {story.territory.label}"</h2>
           <CloseButton/>
         </header>
-        <Pages key={story.id}><Chapters story={story}/></Pages>
+        <Pages key={story.id}><Chapters story={story} now={session.now}/></Pages>
       }
     }
   </aside>
