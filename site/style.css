@@ -88,7 +88,7 @@ main:has(.reader) .coast { right: var(--reader-width); }
 .lineage [aria-expanded]:hover { background: #182338; }
 /* However long a chain of followers is, its last bird has room. */
 .lineage .tree-row { height: auto; padding-inline-start: min(var(--depth) * 0.9rem, 3rem + var(--depth) * 0.3rem, 45%); }
-.lineage .tree-arrow { width: 1.7rem; }
+.lineage .tree-arrow { width: 1.7rem; padding: 0; }
 .knower { display: grid; flex: 1; padding-block: 0.2rem; line-height: 1.35; white-space: normal; }
 .who { display: flex; flex-wrap: wrap; align-items: center; gap: 0 0.4rem; }
 .crown { display: flex; }
