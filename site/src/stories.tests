@@ -50,7 +50,12 @@ test "a card's story keeps up with its card while the tools work beside it, unti
   expect tab.texts(css(".portions"))[0].starts_with("{shares(tab)[3]} left")
 
   tab.click(css(".finder .name"))
-  expect watched(tab) == ["Jetwing"] and tab.count(css(".reader")) == 1
+  expect watched(tab) == ["Jetwing"]
+
+  // With the help open over a story, Escape closes one at a time.
+  tab.click("How it works")
+  tab.press("escape")
+  expect tab.count(role(:dialog)) == 0 and tab.count(css(".reader")) == 1
   tab.press("escape")
   expect tab.count(css(".reader")) == 0 and tab.is_focused("Story of the whale")
 }

@@ -26,6 +26,13 @@ pub view Help() {
       </li>
       <li>"The red specks in the snow are hidden portions."</li>
     </ul>
+    <h3>"Stories"</h3>
+    <p>
+      "Each carcass has a story: how the news spread, who led whom, who got the meat, and its notes. "
+      "Press Story on its card, or Stories for a list that also has the last 12 to be picked clean. "
+      "A bird's take is the portions that it took, to eat or to hide, and the finder is the first "
+      "youngster to know. Press any bird's name to watch it."
+    </p>
     <h3>"Things to try"</h3>
     <ul>
       <li>
@@ -37,6 +44,7 @@ pub view Help() {
     <details>
       <summary>"Keys"</summary>
       <p>"The arrows move a crosshair, at which the tool is used, and + and − zoom."</p>
+      <p>"In a story's tree, the arrows move and unfold, and Enter watches the bird."</p>
       <shortcuts.Sheet commands={commands.all}/>
     </details>
     <footer>
