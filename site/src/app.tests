@@ -2,11 +2,12 @@ import shading { fract, vec2 }
 import test_tabs { css, open_tab, role, wait }
 import ./life/hoarding
 import ./life/names
+import ./page/camera { overview }
 import ./picture/trees
 import ./life/coast
 import ./viewing {
-  bead_of, brightness, color_at, count_dark, is_black_at, is_crowned, is_orange, is_red, let_pass,
-  look, open_coast, opening_camera, pixel_of, tap, world_after,
+  bead_of, brightness, color_at, count_dark, has_crown_of, is_black_at, is_crowned, is_orange,
+  is_red, let_pass, look, open_coast, opening_camera, pixel_of, tap, world_after,
 }
 
 with test_tabs
@@ -99,6 +100,23 @@ test "each resident wears a crown, with the whole coast in view and close up" {
   look(tab)
   camera.glide_to(coast.tideline(250) - vec2(0, 20), 440, 1)
   expect residents[..2].all(raven => is_crowned(tab, camera, raven))
+}
+
+test "on a phone with the whole coast in view, a crown is smaller, but still plain" {
+  set_time_limit(10m)
+  tab = open_coast(width: 390, height: 800)
+  tab.resize(390, 800, pixel_ratio: 2.0)
+  for key in ["p", "c"] { tab.press(key) }
+  wait(2s)
+  look(tab)
+  var camera = opening_camera(390, 800)
+  camera.glide_to(overview, coast.width, 1)
+  for raven in world_after(1).ravens[..8] {
+    expect has_crown_of(tab, camera, raven, 3)
+
+    // A full-sized crown's middle point would be here.
+    expect brightness(color_at(tab, pixel_of(camera, bead_of(raven)) - vec2(0, 6.5))) < 245
+  }
 }
 
 test "fog over the snow is a gray bank with an outline, and its birds still show faintly" {

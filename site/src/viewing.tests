@@ -74,7 +74,11 @@ pub fn bead_of(raven: Raven) -> Vec2 {
 
 // Whether there's pure white just over the bird, which no snow is, with black to either side of it.
 pub fn is_crowned(tab: BrowserTab, camera: Camera, raven: Raven) -> Bool {
-  size = max(camera.window_size().x / camera.view().size.x * 4, 5.5)
+  has_crown_of(tab, camera, raven, max(camera.window_size().x / camera.view().size.x * 4, 5.5))
+}
+
+// `size` is half of the crown's width, in pixels.
+pub fn has_crown_of(tab: BrowserTab, camera: Camera, raven: Raven, size: F32) -> Bool {
   middle = pixel_of(camera, bead_of(raven)) - vec2(0, size * 0.6)
   brightness(color_at(tab, middle)) > 252
     and [F32(-1), F32(1)].all(

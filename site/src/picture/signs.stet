@@ -65,8 +65,10 @@ pub fn over_the_birds(
   // Beads grow less than the birds do as the camera zooms in, so that they don't hide them.
   bead_radius = (view.size.x / coast.width).sqrt() * 2.1
 
-  // A crown is never too small to make out, however far away the camera is.
-  crown_size = max(view.size.x / window_width * 5.5, 4)
+  // As the camera draws back, a crown keeps its size on the screen until it would dwarf its bird.
+  // Then it shrinks too, but is never too small to make out.
+  pixel = view.size.x / window_width
+  crown_size = max((pixel * 5.5).clamp(4, 9), pixel * 3)
   var signs = List<Mark>()
   if watched is some(id) { add_spotlight(edit signs, world.ravens[id], world) }
   for raven in world.ravens {
