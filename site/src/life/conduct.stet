@@ -2,6 +2,7 @@
 // and none of it is ever run.
 import ../rules/census { RavenId, raven_count, resident_count }
 import ../rules/feast { Feast, Reception }
+import ./journal { Journal }
 import ./raven { Errand, Glimpse, Raven }
 import ./shore { Shore }
 
@@ -122,5 +123,12 @@ pub spec fn has_the_same_books(was: Shore, now: Shore) -> Bool {
     (was.carcasses.get(id) is some(earlier) and identical(carcass.feast, earlier.feast))
       or (id >= was.next_id
         and every raven in 0..raven_count { not carcass.feast.knowledge.has(raven) })
+  }
+}
+
+// Every carcass on the books has a story that agrees with them.
+pub spec fn is_up_to_date(journal: Journal, shore: Shore) -> Bool {
+  every id, carcass in shore.carcasses {
+    journal.stories.get(id) is some(story) and story.agrees_with(carcass)
   }
 }

@@ -2,6 +2,7 @@
 import ../rules/census { RavenId, raven_count, resident_count }
 import ../rules/feast { too_many_for_a_secret }
 import ./carcass { Carcass }
+import ./conduct
 import ./habitat { Habitat }
 import ./names { name_of }
 import ./raven { Plan, Raven }
@@ -43,6 +44,8 @@ pub fn Journal.listed(self) -> List<Int> {
 
 // This is called after every step and stranding, so that a story's times are exact.
 pub fn Journal.keep_up(edit self, ravens: [Raven], habitat: Habitat) {
+  claim conduct.is_up_to_date(self, habitat.shore)
+
   var is_at_a_milestone = false
   for id, carcass in habitat.shore.carcasses {
     if not @stories.has(id) { @stories[id] = Story.new(carcass, habitat.day) }
@@ -74,6 +77,10 @@ pub fn Journal.mark_birds(edit self, ravens: [Raven], plans: [Plan]) {
 }
 
 pub fn Journal.observe(edit self, ravens: [Raven], habitat: Habitat) {
+  claim if conduct.is_up_to_date(old self, habitat.shore) {
+    conduct.is_up_to_date(self, habitat.shore)
+  }
+
   today = habitat.day.number
   turns: List<Turn> = [
     :stranded,

@@ -1,5 +1,5 @@
 // What has happened at one carcass, and when. It's copied from the books, so it outlasts the bones.
-import ../rules/census { RavenId }
+import ../rules/census { RavenId, raven_count }
 import ../rules/takings { Takings }
 import ./carcass { Carcass, Species, Tint }
 import ./day { Day }
@@ -31,6 +31,27 @@ pub type Story {
   pub readonly slipped_away: Set<RavenId> = Set(),
   pub readonly notes: List<Note> = [],
 }
+  // No bird's leader or time, and no note, changes later.
+  claim every method {
+    every raven, learning in old @learnings {
+      @learnings.get(raven) is some(kept) and identical(kept, learning)
+    }
+  }
+  claim every method {
+    @notes.size >= old @notes.size and every k, note in old @notes { identical(@notes[k], note) }
+  }
+
+// Its shares add up to the whole animal, its takes to what's eaten and hidden, and it has every
+// bird that knows.
+pub spec fn Story.agrees_with(self, carcass: Carcass) -> Bool {
+  food = carcass.feast.food
+  @left == food.remaining
+    and @takings.by_residents + @takings.before_word + @takings.after_word + @left == food.whole
+    and @takings.takes.sum() == food.eaten + food.caches.size
+    and every raven in 0..raven_count {
+      if carcass.feast.knowledge.has(raven) { @learnings.has(raven) }
+    }
+}
 
 pub fn Story.new(carcass: Carcass, now: Day) -> Story {
   Story {
@@ -46,6 +67,17 @@ pub fn Story.new(carcass: Carcass, now: Day) -> Story {
 
 // Whatever is new in the books is taken to have happened `now`.
 pub fn Story.catch_up(edit self, carcass: Carcass, now: Day) {
+  claim @agrees_with(carcass) and identical(@takings, carcass.feast.takings)
+
+  // It only gains a bird that knows, under the one that it followed.
+  claim every raven, learning in @learnings {
+    (old @learnings).has(raven) or match carcass.feast.knowledge.sources[raven] {
+      :unaware => false
+      :saw => learning.leader is none
+      :followed(leader, _) => learning.leader == leader
+    }
+  }
+
   (@takings, @left) = (carcass.feast.takings, carcass.feast.food.remaining)
   @milestones.catch_up(carcass, now)
   for raven, source in carcass.feast.knowledge.sources {

@@ -49,6 +49,7 @@ pub fn World.at_opening() -> World {
 // Returns false if the shore has no room.
 pub fn World.strand(edit self, species: Species, x: F32) -> ignorable Bool {
   claim conduct.loses_no_meat(old @habitat.shore, @habitat.shore)
+  claim conduct.is_up_to_date(@journal, @habitat.shore)
 
   is_stranded = @habitat.shore.strand(species, x) is not none
   @journal.keep_up(@ravens, @habitat)
@@ -72,6 +73,7 @@ pub fn World.advance(edit self, seconds: F32) {
 
 fn World.step(edit self, seconds: F32) {
   claim conduct.loses_no_meat(old @habitat.shore, @habitat.shore)
+  claim conduct.is_up_to_date(@journal, @habitat.shore)
 
   // No day begins on yesterday's plans.
   claim if @habitat.day.number > old @habitat.day.number { recruiting.plan_the_morning called }
