@@ -128,6 +128,8 @@ main:has(.reader) .coast { right: var(--reader-width); }
 /* A phone on its side has no room for more than each carcass's headline and bars. */
 @media (max-height: 520px) {
   .hint, .carcass small { display: none; }
+  .cards li { grid-auto-flow: column; }
+  .to-story { padding-inline: 0.5rem; border-top: none; border-left: 1px solid rgb(255 255 255 / 0.14); border-radius: 0 11px 11px 0; }
 }
 
 /* On a phone, either way up, a story fills the screen. page/reader.stet has this query too. */
