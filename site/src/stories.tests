@@ -161,6 +161,7 @@ test "the whale's tree starts folded, grows with a branch still open, and its na
   expect tab.texts(css(".story-notes li")).filter(note => note.contains("Word of"))
     == ["Day 2 · Daylight Word of the whale is out: 20 youngsters know."]
   expect shares(tab)[1] == 0
+  expect shares(tab)[3] == world_after(56).habitat.shore.carcasses[1].feast.food.remaining
   expect tab.texts(css(".total, .key > span")) == ["43", "3 saw it", "40 followed", "Night"]
   expect tab.texts(css(".milestone")) == ["Word is out"] and tab.count(css(".chart .night")) == 1
   expect tab.texts(css(".times li")) == ["Stranded Day 1 · Dawn", "Word got out Day 2 · Daylight"]
