@@ -54,6 +54,13 @@ Each carcass keeps its books in site/src/rules, and other code can only change t
 - A carcass stays on the books until its last portion is eaten, even one that's hidden.
 - A portion that's carried off belongs to the bird that took it, which does nothing else until it's on the spot. Only that bird digs it up, and only on the spot.
 
+**Proved, of stories:**
+- A portion that's served adds one to the take of the bird that got it, and to no other's. Digging one up adds nothing.
+- A youngster's portion counts as after exactly when word is out once it has been served.
+- Once word is out, the books never change the reason.
+- After every step and stranding, each carcass on the books has a story. Its four shares add up to the whole animal, its takes add up to what's eaten and hidden, and it has every bird that knows.
+- A story only gains a bird that knows, under the bird that it followed. Nothing that's done to a story changes a bird's leader or time, or a note.
+
 **Where the proofs stop.** They say when a bird may do something, and apart from a try at the meat, not that it ever does. They don't rule out a panic. They take the sight check, catching up with a leader, the count of youngsters that know a carcass, and the size of crowd that each pair needs, as the code defines them. They take a bird that's attending a carcass to be at it. The claims about which calls are made take the page's runtime on trust.
 
 **Only tested:**
@@ -62,8 +69,11 @@ Each carcass keeps its books in site/src/rules, and other code can only change t
   - each bird that's counted is at the carcass, and each that's served is at the meat;
   - a bird is only fed by a portion that leaves the books;
   - a youngster is up before the sun exactly when it has a secret and no crowd to lead, and none with a secret answers a call;
+  - each story has the right times, order, takes and marks, is never started over, and notes each of its three milestones once, in the step that it happens;
   - a bird does the same when the carcasses that it doesn't know are taken away. This is tried at each change of errand, and for a sample of other steps.
 - That once word is out, a quiet meal no longer keeps a bird from a call, and no card, new note or watched bird calls it a secret. secrets.tests tries this on drawn histories.
+- That the birds do what they did before there were stories. life/world.tests compares five days of one world with figures from the older code.
+- Which stories are listed, and all that's worked out from one for the page: the chart, the tree, the counts through each bird, the finder and the average. stories.tests reads these back, presses the names, and checks that the reader's place is kept. That rests on the browser's scroll anchoring, and has only been tried in Chromium.
 - Which carcass a pair guards, that it won't set out through fog, that the shore holds six, and where an animal lands.
 - That a whale becomes common knowledge, that fog keeps a secret and breaks up a stream, and that nobody recruits to a fish. These are tried for some seeds.
 - The picture, the keys and the page's text, including each card's status and the field notes. app.tests reads pixels where the birds, their marks, the carcasses, caches, fog and scenery should be, on a GPU that's drawn in software. The residents' rims, thinning fog, the aurora, ice floes, shadows and snowflakes have only been looked at, and nothing has been run on a real GPU.
@@ -74,7 +84,7 @@ Each carcass keeps its books in site/src/rules, and other code can only change t
 - Each owner goes to the carcass with the most meat left, of those that it knows of on its own shore. So a pair may be split between two for a while.
 - Both owners may be away at once, on patrol or for the night, and a lone youngster may then feed.
 - An owner won't set out on a patrol if there's thick fog anywhere on the way, even at its nest.
-- A finder that's kept off recruits only if there's enough meat to be worth sharing. Word being out doesn't change that, or how it's told.
+- A finder that's kept off recruits only if there's enough meat to be worth sharing. Word being out doesn't change that.
 - A passerby may tail a bird to its secret by day. Being followed isn't recruiting.
 - A bird that knows a carcass knows how much is left, without going to look.
 - If a caller doesn't go back to the carcass that it called for, or turns from it on the way, the birds that it won over go their own way.
@@ -86,10 +96,18 @@ Each carcass keeps its books in site/src/rules, and other code can only change t
 - No bird starves.
 - The shore holds up to six carcasses with meat on them, and an animal lands at the nearest place with room.
 - A tall window opens on the whale, as near to the roost as it can.
+- In a wide window the coast narrows to make way for a story. A story fills the screen if that's up to 720 pixels wide, or up to 960 by 520, as a phone on its side is.
+- In a story, up and down scroll, and the other keys still work the tools. Its tree takes all four arrows, and Enter watches a bird. A click on a row unfolds it, unless it's on the name.
+- A carcass is stranded when it rises in the sea, four seconds before it washes up. It's common knowledge once more than half of the youngsters know.
+- Birds that learn in the same step go by their numbers. One that catches up with its leader just after the last portion has gone is counted at the chart's end.
+- A bird has slipped away once it sets off, and not when it plans to.
+- An average that ends in a half rounds up, so 0.25 reads 0.3.
+- The chart's scale rises in jumps, from 4 to 180, so that a secret shows as well as a crowd does.
+- A crown is 11 pixels wide from afar, and shrinks to 6 as the coast gets as small as it is on a phone.
 - A reload starts afresh. Nothing is saved, and the page always opens on the same dawn, a day into the story.
 
 ## The code
 
-In site/src, rules/ has the books, life/ has the birds and their coast, picture/ has the shaders, and page/ has the controls. Start with rules/feast.stet, and then life/errands.stet. The audit's checks are in life/audit/, with a file for each rule.
+In site/src, rules/ has the books, life/ has the birds and their coast, picture/ has the shaders, and page/ has the controls. Start with rules/feast.stet, and then life/errands.stet. life/journal.stet keeps the stories, and page/reader.stet shows them. The audit's checks are in life/audit/, with a file for each rule.
 
-The page uses Stet's look, icons, gestures, dialog, shortcuts, toasts and tooltips. It leaves extra/zoomable, which scales markup, since the canvas is redrawn by its own camera at each zoom. It leaves extra/data_table too, since the cards are buttons that stand in their carcasses' order, with nothing to sort or filter.
+The page uses Stet's look, icons, gestures, dialog, shortcuts, toasts and tooltips, and extra/data_table for the list of stories. The tree has extra/tree_view's state, keys and rows, but not its scrolling box, in which a row slides away as a branch above it grows. It leaves extra/zoomable, which scales markup, since the canvas is redrawn by its own camera at each zoom. The cards aren't a data_table, since they're buttons that stand in their carcasses' order, with nothing to sort or filter. A story isn't in a dialog, which would block the tools, or in extra/panes, since it has one width and comes and goes. Stet has no part for charts.
