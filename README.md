@@ -5,6 +5,7 @@ A winter coast in the browser, written in Stet and drawn by WebGPU. Four residen
 - **Strand** a fish, a seal, a walrus, an orca or a whale by tapping. The sea brings something too, when the shore is nearly bare.
 - **Draw fog,** or blow it away. A bank is gray, with a dark outline. It hides a carcass from its owners, and a leader from its followers.
 - **Watch** a raven, to read what it knows and who it learned that from.
+- **Sway** a watched youngster, by Call for help or Keep quiet beside a carcass that it knows.
 - **Read a carcass's story,** by its card's Story button, or from the list that Stories and `s` open. Escape closes it.
 - **Press a bird's name,** in a story, a note or the watched bird's panel, to watch that bird.
 - Drag, scroll or pinch to look around, or press a carcass's card to go to it. The arrow keys aim a tool, and `u` uses it. You can pause and hurry, and `?` lists the keys.
@@ -27,6 +28,13 @@ A note says when word gets out, once for each carcass, and gives whichever of th
 - **Its notes,** all of them, oldest first.
 
 A story agrees with its card. No bird's leader or time, and no note, changes later. Stories only watch, and change nothing that a bird does.
+
+**The viewer can sway a youngster,** about any carcass with meat that it knows. A choice is for one bird and one carcass, and lasts until that's picked clean. The other button switches it, and the same one leaves it to the bird again. Each press gets a note, on the coast and in the story.
+- **Call for help** has it recruit however small it thinks the find. But a finder still recruits only when it was kept from feeding, as SPEC.md says. So for a bird that has fed or hasn't tried, the choice waits until it's kept off, and the panel says so.
+- **Keep quiet** stops it from recruiting, however large the find. If it's calling it stops, and the birds that it has won over go their own way. If it's the first to be driven off, that note ends "It keeps quiet."
+- Once a day has begun, that morning's plans stand.
+
+A bird never calls for a carcass while it's urged to keep quiet about it. A press changes no other bird's choice, and moves no portion. Until a button is pressed, the birds do exactly what they did before there were any.
 
 Each carcass keeps its books in site/src/rules, and other code can only change them through the methods there. life/conduct.stet says how the birds' doings have to agree with those books. The proofs hold for any seed, any length of step, and anything that the viewer does.
 
@@ -84,7 +92,13 @@ Each carcass keeps its books in site/src/rules, and other code can only change t
 - Each owner goes to the carcass with the most meat left, of those that it knows of on its own shore. So a pair may be split between two for a while.
 - Both owners may be away at once, on patrol or for the night, and a lone youngster may then feed.
 - An owner won't set out on a patrol if there's thick fog anywhere on the way, even at its nest.
-- A finder that's kept off recruits only if there's enough meat to be worth sharing. Word being out doesn't change that.
+- A finder that's kept off recruits only if there's enough meat to be worth sharing. Word being out doesn't change that, but the viewer can.
+- A bird that's left to decide again goes by what it thought when it was last kept off.
+- A bird calls for one carcass at a time: the one with the most meat, of those that it's urged to call for, or else of all that it's recruiting for.
+- A press about one carcass doesn't disturb tonight's call for another, or the crowd that it won. The new choice has its turn at the next dusk.
+- A bird that starts recruiting while the calls are on leaves its perch, or another's crowd, to call. Once they're over, it keeps any plan to follow, and calls at the next dusk.
+- A bird that keeps quiet can still be tailed, and can answer another's call.
+- A card that reads "Overrun" or "Common knowledge" doesn't count its recruiters, even after a press.
 - A passerby may tail a bird to its secret by day. Being followed isn't recruiting.
 - A bird that knows a carcass knows how much is left, without going to look.
 - If a caller doesn't go back to the carcass that it called for, or turns from it on the way, the birds that it won over go their own way.
