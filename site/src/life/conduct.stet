@@ -29,7 +29,7 @@ spec fn knows(raven: RavenId, id: Int, shore: Shore) -> Bool {
 
 spec fn recruits_to(raven: RavenId, id: Int, shore: Shore) -> Bool {
   id < shore.next_id
-    and (if shore.carcasses.get(id) is some(carcass) { carcass.feast.is_recruiting[raven] })
+    and (if shore.carcasses.get(id) is some(carcass) { carcass.feast.is_recruiting(raven) })
 }
 
 // How a bird's latest try at a carcass went, as long as that's still on the books.
@@ -96,7 +96,7 @@ pub spec fn differs_only_for(raven: RavenId, was: Shore, now: Shore) -> Bool {
 spec fn says_the_same(raven: RavenId, was: Feast, now: Feast) -> Bool {
   now.knowledge.has(raven) == was.knowledge.has(raven)
     and now.receptions[raven] == was.receptions[raven]
-    and now.is_recruiting[raven] == was.is_recruiting[raven]
+    and now.is_recruiting(raven) == was.is_recruiting(raven)
 }
 
 // Meat only leaves the carcass that the bird is attending, and only there can it be kept off or

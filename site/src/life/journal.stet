@@ -144,7 +144,7 @@ fn describe(turn: Turn, carcass: Carcass, ravens: [Raven], habitat: Habitat) -> 
 
 fn driven_off(carcass: Carcass) -> Text? {
   finder = try carcass.feast.receptions.find(:kept_off)
-  decision = if carcass.feast.is_recruiting[finder] {
+  decision = if carcass.feast.is_recruiting(finder) {
     "It will bring others."
   } else if carcass.feast.is_word_out() {
     "So small a find isn't worth a call."

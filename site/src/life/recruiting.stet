@@ -22,7 +22,7 @@ pub fn is_worth_sharing(raven: Raven, carcass: Carcass) -> Bool {
 
 // The carcass that this bird wants help with.
 pub fn cause_of(raven: RavenId, shore: Shore) -> Int? {
-  shore.known_to(raven, carcass => carcass.feast.is_recruiting[raven])
+  shore.known_to(raven, carcass => carcass.feast.is_recruiting(raven))
 }
 
 // A carcass that this bird has fed at without a crowd, and that word isn't out of.

@@ -100,7 +100,7 @@ test "fog keeps the owners from a seal, so that its finder feeds and tells nobod
   world.advance(79.5)
   feast = only_carcass(world).feast
   expect not feast.knowledge.has(2) and not feast.knowledge.has(3)
-  expect feast.receptions.has(:fed_quietly) and not feast.is_recruiting.has(true)
+  expect feast.receptions.has(:fed_quietly) and feast.count_recruiters() == 0
 
   // It's gone before sunrise, with nobody behind it.
   world.advance(3)

@@ -18,7 +18,7 @@ pub fn choose_errand(raven: Raven, edit habitat: Habitat) -> Errand {
   is_stocking_up = raven.errand is :hiding(_) and habitat.roll() < 0.75
   if (raven.is_hungry() or is_stocking_up) and raven.wariness == 0 {
     // A recruiter doesn't go back until it has its crowd.
-    meal = habitat.shore.known_to(raven.id, carcass => not carcass.feast.is_recruiting[raven.id])
+    meal = habitat.shore.known_to(raven.id, carcass => not carcass.feast.is_recruiting(raven.id))
     if meal is some(id) { return :approaching(id) }
     if following.tail_a_passerby(raven, edit habitat) is some(errand) { return errand }
   }

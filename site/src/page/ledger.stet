@@ -52,7 +52,7 @@ fn Entry.of(carcass: Carcass) -> Entry {
 
 fn status_of(carcass: Carcass) -> Text {
   receptions = carcass.feast.receptions[resident_count..]
-  recruiters = carcass.feast.is_recruiting.count(is_recruiting => is_recruiting)
+  recruiters = carcass.feast.count_recruiters()
   if not carcass.is_ashore() { return "Washing in" }
   if not carcass.has_meat() { return "Picked clean" }
   if carcass.is_overrun() { return "Overrun by {carcass.intruders.size}" }

@@ -73,7 +73,7 @@ fn how_it_fared(raven: RavenId, carcass: Carcass) -> Str {
   if is_resident(raven) { return "" }
   match carcass.feast.receptions[raven] {
     :untried => ""
-    :kept_off => if carcass.feast.is_recruiting[raven] {
+    :kept_off => if carcass.feast.is_recruiting(raven) {
       " Was kept off, so it's recruiting."
     } else {
       " Was kept off, but won't share."

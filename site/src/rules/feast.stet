@@ -23,6 +23,13 @@ pub type Outcome = served | kept_off | found_nothing
 // How word of a carcass got out.
 pub type Leak = crowd_fed | many_know
 
+// What the viewer may ask of a youngster.
+pub table Urge | label: Str {
+  call         | "Call for help"
+  keep_quiet   | "Keep quiet"
+}
+
+// `would_recruit` is what each bird decided for itself, and `urges` may overrule that.
 // `has_fed_a_crowd` is whether any youngster has ever fed there in a crowd. The receptions can't
 // tell that, since a later try overwrites them. `was_crowd_first` is whether that put the word out.
 pub type Feast {
@@ -31,13 +38,17 @@ pub type Feast {
   pub readonly knowledge: Knowledge,
   pub readonly quorum: Quorum,
   pub readonly receptions: List<Reception>,
-  pub readonly is_recruiting: List<Bool>,
+  pub readonly would_recruit: List<Bool>,
+  pub readonly urges: List<Urge?>,
   pub readonly has_fed_a_crowd: Bool = false,
   pub readonly was_crowd_first: Bool = false,
-} where receptions.size == raven_count and is_recruiting.size == raven_count
-  // A finder recruits only when it was kept from feeding.
+}
+  where receptions.size == raven_count
+    and would_recruit.size == raven_count
+    and urges.size == raven_count
+  // A finder recruits only when it was kept from feeding, whatever it's urged to do.
   claim every raven in 0..raven_count {
-    if @is_recruiting[raven] { @receptions[raven] is :kept_off }
+    if @is_recruiting(raven) or @would_recruit[raven] { @receptions[raven] is :kept_off }
   }
   // No bird has been at the meat without knowing of it, so none recruits to what it doesn't know.
   claim every raven in 0..raven_count { @receptions[raven] is :untried or @knowledge.has(raven) }
@@ -67,7 +78,8 @@ pub fn Feast.new(portions: Size, quorum: Quorum) -> Feast {
     knowledge: Knowledge.new(),
     quorum,
     receptions: List.filled(raven_count, Reception.untried),
-    is_recruiting: List.filled(raven_count, false),
+    would_recruit: List.filled(raven_count, false),
+    urges: List.filled(raven_count, none),
   }
 }
 
@@ -115,6 +127,15 @@ pub fn Feast.leak(self) -> Leak? {
 
 pub fn Feast.is_secret_of(self, raven: RavenId) -> Bool {
   @receptions[raven] is :fed_quietly and not @is_word_out()
+}
+
+pub fn Feast.is_recruiting(self, raven: RavenId) -> Bool {
+  urge = @urges[raven] else return @would_recruit[raven]
+  urge is :call and @receptions[raven] is :kept_off
+}
+
+pub fn Feast.count_recruiters(self) -> Size {
+  List.filled_by(raven_count, raven => @is_recruiting(raven)).count(is_recruiting => is_recruiting)
 }
 
 pub fn Feast.is_held(self, company: Company) -> Bool {
@@ -176,15 +197,17 @@ pub fn Feast.try_to_feed(edit self, raven: RavenId, wish: Wish, company: Company
   }
 
   claim every other in 0..raven_count {
-    (other == raven and result is :served) or @is_recruiting[other] == (old @is_recruiting)[other]
+    (other == raven and result is :served) or @would_recruit[other] == (old @would_recruit)[other]
   }
+
+  claim identical(@urges, old @urges)
 
   // A lone youngster never gets past a guard, and a bird that has just fed gives nothing away.
   claim if not is_resident(raven) and company.guards > 0 and company.youngsters <= 1 {
     identical(@food, old @food)
   }
 
-  claim if result is :served { not @is_recruiting[raven] }
+  claim if result is :served { not @is_recruiting(raven) }
 
   // A bird that ate alone isn't taken for one of a crowd, which its neighbors would tail at dawn.
   claim if result is :served and company.youngsters <= 1 { @receptions[raven] is :fed_quietly }
@@ -200,7 +223,7 @@ pub fn Feast.try_to_feed(edit self, raven: RavenId, wish: Wish, company: Company
     :hide(spot) => @food.hide(Cache { owner: raven, spot })
   }
 
-  @is_recruiting[raven] = false
+  @would_recruit[raven] = false
   @receptions[raven] = if company.youngsters >= @quorum { :fed_in_crowd } else { :fed_quietly }
   if @receptions[raven] is :fed_in_crowd and not is_resident(raven) {
     if not is_out(@has_fed_a_crowd, @knowledge) { @was_crowd_first = true }
@@ -222,13 +245,22 @@ pub fn Feast.dig_up(edit self, cache: Cache) -> Bool {
 }
 
 // A raven may wish to recruit at any time, but it only does if its latest try was turned away.
+// While it's urged either way, its wish is only remembered.
 pub fn Feast.set_recruiting(edit self, raven: RavenId, wishes_to: Bool) {
-  claim @is_recruiting[raven] == (wishes_to and @receptions[raven] is :kept_off)
+  claim @would_recruit[raven] == (wishes_to and @receptions[raven] is :kept_off)
+  claim if @urges[raven] is none { @is_recruiting(raven) == @would_recruit[raven] }
   claim every other in 0..raven_count {
-    other == raven or @is_recruiting[other] == (old @is_recruiting)[other]
+    other == raven or @would_recruit[other] == (old @would_recruit)[other]
   }
 
-  claim identical(self, Feast { ..old self, is_recruiting: @is_recruiting })
+  claim identical(self, Feast { ..old self, would_recruit: @would_recruit })
 
-  @is_recruiting[raven] = wishes_to and @receptions[raven] is :kept_off
+  @would_recruit[raven] = wishes_to and @receptions[raven] is :kept_off
+}
+
+// The viewer presses one of a bird's two buttons. Returns false if it has none for this carcass.
+pub fn Feast.sway(edit self, raven: RavenId, pressed: Urge) -> Bool {
+  if is_resident(raven) or not @knowledge.has(raven) or @food.remaining == 0 { return false }
+  @urges[raven] = if @urges[raven] == pressed { none } else { pressed }
+  true
 }

@@ -11,21 +11,21 @@ test "a finder that's kept off may recruit, until its crowd has let it feed" {
   var feast = found_seal()
   expect feast.try_to_feed(finder, :eat, alone_with_the_pair) == :kept_off
   feast.set_recruiting(finder, true)
-  expect feast.is_recruiting[finder]
+  expect feast.is_recruiting(finder)
 
   expect feast.try_to_feed(finder, :eat, Company { guards: 2, youngsters: 8 }) == :kept_off
   expect feast.try_to_feed(finder, :eat, Company { guards: 2, youngsters: 9 }) == :served
-  expect feast.receptions[finder] == :fed_in_crowd and not feast.is_recruiting[finder]
+  expect feast.receptions[finder] == :fed_in_crowd and not feast.is_recruiting(finder)
 }
 
 test "a finder that has fed unseen can't recruit, and nor can one that hasn't tried" {
   var feast = found_seal()
   feast.set_recruiting(finder, true)
-  expect not feast.is_recruiting[finder]
+  expect not feast.is_recruiting(finder)
 
   expect feast.try_to_feed(finder, :eat, Company { guards: 0, youngsters: 1 }) == :served
   feast.set_recruiting(finder, true)
-  expect feast.receptions[finder] == :fed_quietly and not feast.is_recruiting[finder]
+  expect feast.receptions[finder] == :fed_quietly and not feast.is_recruiting(finder)
 }
 
 test "an owner feeds beside its mate, but only once it knows of the carcass" {
@@ -41,7 +41,7 @@ test "bare bones feed nobody, and being too late isn't being kept off" {
   feast.see(finder)
   expect feast.try_to_feed(finder, :eat, alone_with_the_pair) == :found_nothing
   feast.set_recruiting(finder, true)
-  expect not feast.is_recruiting[finder]
+  expect not feast.is_recruiting(finder)
 }
 
 test "a take is what a bird ate or hid, and digging a portion up adds nothing" {
@@ -67,4 +67,42 @@ test "the meal that puts word out counts as after, and an owner's counts as neit
 
   takings = feast.takings
   expect (takings.by_residents, takings.before_word, takings.after_word) == (3, 1, 2)
+}
+
+test "an urge overrules a bird, the other button switches it, and the same one takes it back" {
+  would_recruit = each(false, true)
+  var feast = found_seal()
+  _ = feast.try_to_feed(finder, :eat, alone_with_the_pair)
+  feast.set_recruiting(finder, would_recruit)
+  presses: List<(Urge, Urge?, Bool)> = [
+    (:call, :call, true),
+    (:keep_quiet, :keep_quiet, false),
+    (:keep_quiet, none, would_recruit),
+    (:call, :call, true),
+    (:call, none, would_recruit),
+  ]
+  for (pressed, urge, is_recruiting) in presses {
+    expect feast.sway(finder, pressed)
+    expect feast.urges[finder] == urge and feast.is_recruiting(finder) == is_recruiting
+  }
+}
+
+test "a bird that's urged to call only recruits while its latest try was turned away" {
+  var feast = found_seal()
+  expect feast.sway(finder, :call) and not feast.is_recruiting(finder)
+  for guards in [2, 0, 2] {
+    _ = feast.try_to_feed(finder, :eat, Company { guards, youngsters: 1 })
+    feast.set_recruiting(finder, false)
+    expect feast.is_recruiting(finder) == (guards > 0)
+  }
+}
+
+test "a resident can't be swayed, and nor can a bird that doesn't know, or one that knows of bones" {
+  var feast = found_seal(), bones = Feast.new(0, 9)
+  feast.see(0)
+  bones.see(finder)
+  pressed = each(Urge.call, Urge.keep_quiet)
+  expect not feast.sway(0, pressed) and not feast.sway(finder + 1, pressed)
+  expect not bones.sway(finder, pressed)
+  expect (feast.urges + bones.urges).all(urge => urge is none)
 }

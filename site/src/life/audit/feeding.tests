@@ -77,7 +77,7 @@ fn is_at_the_meat(raven: Raven, carcass: Carcass) -> Bool {
 
 fn audit_meal(raven: Raven, carcass: Carcass, crowd: Crowd, edit tally: Tally) {
   expect is_at_the_meat(raven, carcass)
-  expect not carcass.feast.is_recruiting[raven.id]
+  expect not carcass.feast.is_recruiting(raven.id)
   expect carcass.feast.receptions[raven.id]
     == if crowd.youngsters >= crowd.needed { :fed_in_crowd } else { :fed_quietly }
   if raven.id < resident_count { return }
@@ -95,13 +95,13 @@ fn audit_going_without(
   edit tally: Tally,
 ) {
   (was, now, id) = (earlier.feast, carcass.feast, raven.id)
-  if was.receptions[id] == now.receptions[id] and was.is_recruiting[id] == now.is_recruiting[id] {
+  if was.receptions[id] == now.receptions[id] and was.is_recruiting(id) == now.is_recruiting(id) {
     return
   }
 
   expect raven.errand == :attending(carcass.id) and id >= resident_count
   expect now.receptions[id] is :kept_off and crowd.is_barred()
-  if now.is_recruiting[id] and not was.is_recruiting[id] {
+  if now.is_recruiting(id) and not was.is_recruiting(id) {
     expect was.food.remaining > crowd.needed  // There's enough to go round.
     tally.recruited += 1
   }

@@ -54,7 +54,7 @@ fn Secrets.has_a_secret(self, step: Step, raven: RavenId) -> Bool {
 fn Secrets.audit_morning(self, step: Step, raven: Raven, edit tally: Tally) {
   carcasses = step.before.habitat.shore.carcasses
   is_leading =
-    carcasses.any((_, carcass) => carcass.has_meat() and carcass.feast.is_recruiting[raven.id])
+    carcasses.any((_, carcass) => carcass.has_meat() and carcass.feast.is_recruiting(raven.id))
   is_early = raven.rises_at < day.sunrise
   expect is_early == (@has_a_secret(step, raven.id) and not is_leading)
   if raven.plan is :slip_away(id) { expect not @ended.has(id) }
