@@ -3,6 +3,7 @@ import ../rules/census { RavenId, raven_count, resident_count }
 import ../rules/feast { too_many_for_a_secret }
 import ./carcass { Carcass }
 import ./conduct
+import ./day { Day }
 import ./habitat { Habitat }
 import ./names { name_of }
 import ./raven { Plan, Raven }
@@ -102,13 +103,28 @@ pub fn Journal.observe(edit self, ravens: [Raven], habitat: Habitat) {
       if @told.get_or_insert(id, []).has(turn) { continue }
       text = describe(turn, carcass, ravens, habitat) else continue
       @told.get_or_insert(id, []).push(turn)
-      number = (@notes.last()?.number else 0) + 1
-      note = Note { number, tint: carcass.tint, at: habitat.day, text }
-      @stories.get_or_insert(id, Story.new(carcass, habitat.day)).add_note(note)
-      @notes.push(note)
-      if @notes.size > notes_kept { _ = @notes.remove(0) }
+      @write(text, carcass, habitat.day)
     }
   }
+}
+
+// `carcass` has the choice that the press has left.
+pub fn Journal.note_press(edit self, raven: RavenId, carcass: Carcass, now: Day) {
+  choice = match carcass.feast.urges[raven] {
+    some(:call) => "urged to call for help with"
+    some(:keep_quiet) => "urged to keep quiet about"
+    none => "left to decide about"
+  }
+
+  @write("{name_of(raven)} is {choice} the {carcass.species.name}.", carcass, now)
+}
+
+fn Journal.write(edit self, take text: Text, carcass: Carcass, now: Day) {
+  number = (@notes.last()?.number else 0) + 1
+  note = Note { number, tint: carcass.tint, at: now, text }
+  @stories.get_or_insert(carcass.id, Story.new(carcass, now)).add_note(note)
+  @notes.push(note)
+  if @notes.size > notes_kept { _ = @notes.remove(0) }
 }
 
 // The note for a turn, or none if the story isn't at that turn.
@@ -146,6 +162,8 @@ fn driven_off(carcass: Carcass) -> Text? {
   finder = try carcass.feast.receptions.find(:kept_off)
   decision = if carcass.feast.is_recruiting(finder) {
     "It will bring others."
+  } else if carcass.feast.urges[finder] == :keep_quiet {
+    "It keeps quiet."
   } else if carcass.feast.is_word_out() {
     "So small a find isn't worth a call."
   } else {

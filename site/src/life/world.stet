@@ -1,7 +1,8 @@
 // The coast and its ravens. Nothing here needs a GPU, so tests can run it for days.
 import random
 import shading { Vec2 }
-import ../rules/census { is_resident, raven_count }
+import ../rules/census { RavenId, is_resident, raven_count }
+import ../rules/feast { Urge }
 import ./carcass { Species }
 import ./conduct
 import ./day
@@ -11,6 +12,7 @@ import ./habitat { Habitat }
 import ./journal { Journal }
 import ./raven { Raven }
 import ./recruiting
+import ./swaying
 import ./tide
 
 pub type World {
@@ -58,6 +60,17 @@ pub fn World.strand(edit self, species: Species, x: F32) -> ignorable Bool {
 
 pub fn World.brush_fog(edit self, stroke: Stroke, from: Vec2, to: Vec2) {
   @habitat.fog.brush(stroke, from, to)
+}
+
+// The viewer presses one of a bird's buttons. Nothing comes of that if the carcass has been picked
+// clean since they were drawn.
+pub fn World.sway(edit self, raven: RavenId, id: Int, pressed: Urge) {
+  // What has already happened is noted first, as it was before the press.
+  @journal.observe(@ravens, @habitat)
+  edit carcass = @habitat.shore.carcasses.get(id) else return
+  if not carcass.feast.sway(raven, pressed) { return }
+  swaying.heed(edit @ravens, raven, id, @habitat)
+  @journal.note_press(raven, @habitat.shore.carcasses[id], @habitat.day)
 }
 
 // The birds steer well with steps of up to this many seconds.

@@ -1,6 +1,6 @@
 import shading { vec2 }
 import ../rules/census { resident_count }
-import ../rules/feast { Company }
+import ../rules/feast { Company, Feast }
 import ./carcass { Carcass }
 
 test "the youngsters spread out by day, and are all back on their perches at night" {
@@ -20,6 +20,12 @@ test "a long frame is taken as equal steps of 0.1 seconds at most, and a paused 
   for _ in 0..steps { by_steps.step(seconds / F32(steps)) }
   expect at_once.time == by_steps.time and at_once.ravens == by_steps.ravens
   expect at_once.habitat.shore == by_steps.habitat.shore
+}
+
+// Lets another file's test set the scene, by writing in a carcass's books.
+pub fn write_books(edit world: World, id: Int, change: fn(edit Feast)) {
+  change(edit world.habitat.shore.carcasses[id].feast)
+  world.journal.keep_up(world.ravens, world.habitat)
 }
 
 fn only_carcass(world: World) -> read Carcass {

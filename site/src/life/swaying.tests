@@ -1,0 +1,145 @@
+// The viewer's presses, played out in a whole world.
+import ../page/ledger
+import ../page/portrait { Portrait }
+import ../rules/feast { Company, Urge }
+import ./carcass { Species }
+import ./day { Day }
+import ./recruiting
+import ./world { World, write_books }
+
+const ashfoot = 20
+const alone_with_the_pair = Company { guards: 2, youngsters: 1 }
+
+fn run_until(edit world: World, time: Day) {
+  while time.seconds_since(world.habitat.day) > 0.0 { world.advance(0.1) }
+}
+
+// Ashfoot has been kept off each of these, and is recruiting for them all. It's nearly dusk, and
+// they're too new for any other youngster to have found them.
+fn afternoon_with(animals: [Species]) -> World {
+  var world = World.new(1)
+  run_until(edit world, Day { hour: 46 })
+  for k, species in animals {
+    world.strand(species, 300 + F32(k) * 1000)
+    write_books(edit world, k + 1, (edit feast) => {
+      feast.see(ashfoot)
+      _ = feast.try_to_feed(ashfoot, :eat, alone_with_the_pair)
+      feast.set_recruiting(ashfoot, true)
+    })
+  }
+
+  world
+}
+
+fn crowd_for(world: World, id: Int) -> List<Int> {
+  world.ravens.filter(raven => raven.plan == :follow(ashfoot, id)).map(raven => raven.id)
+}
+
+fn notes(world: World) -> List<Text> { world.journal.stories[1].notes.map(note => note.text) }
+
+fn memory(world: World) -> Text {
+  Portrait.of(world.ravens[ashfoot], world.habitat.shore).memories[0].text
+}
+
+fn status(world: World) -> Text { ledger.entries(world.habitat.shore)[0].status }
+
+test "each press is noted, on the coast and in the story, after what had already happened" {
+  var world = afternoon_with([:whale])
+  for pressed in [Urge.keep_quiet, :call, :call] { world.sway(ashfoot, 1, pressed) }
+  expect notes(world) == [
+    "Ashfoot is driven off the whale. It will bring others.",
+    "Ashfoot is urged to keep quiet about the whale.",
+    "Ashfoot is urged to call for help with the whale.",
+    "Ashfoot is left to decide about the whale.",
+  ]
+  expect world.journal.notes == world.journal.stories[1].notes
+}
+
+test "a finder that's urged to keep quiet is driven off again and again, and never calls" {
+  var world = World.new(1), visits = 0
+  world.strand(:orca, 300)
+  world.advance(6)
+  write_books(edit world, 1, (edit feast) => feast.see(ashfoot))
+  world.sway(ashfoot, 1, :keep_quiet)
+  while world.habitat.day.number <= 2 {
+    was_wary = world.ravens[ashfoot].wariness > 0
+    world.advance(0.1)
+    if world.ravens[ashfoot].wariness > 0 and not was_wary { visits += 1 }
+    expect world.ravens[ashfoot].errand is not :displaying(_)
+  }
+
+  expect visits >= 2 and not world.journal.stories[1].called.has(ashfoot)
+  expect notes(world).has("Ashfoot is driven off the orca. It keeps quiet.")
+}
+
+test "a finder that won't share twelve portions calls when it's urged to, and leads its crowd back" {
+  var world = World.new(1)
+  run_until(edit world, Day { hour: 42 })
+  world.strand(:seal, 300)
+  world.advance(4.5)
+  write_books(edit world, 1, (edit feast) => {
+    for raven in [0, ashfoot] { feast.see(raven) }
+    while feast.food.remaining > 12 { _ = feast.try_to_feed(0, :eat, alone_with_the_pair) }
+    expect feast.quorum == 9 and feast.try_to_feed(ashfoot, :eat, alone_with_the_pair) is :kept_off
+  })
+
+  expect not recruiting.is_worth_sharing(world.ravens[ashfoot], world.habitat.shore.carcasses[1])
+  expect memory(world).ends_with("Was kept off, but won't share.")
+  world.sway(ashfoot, 1, :call)
+  expect memory(world).ends_with("Was kept off, so it's recruiting.")
+  expect status(world) == "1 recruiting"
+
+  run_until(edit world, Day { hour: 66 })
+  expect world.ravens[ashfoot].errand == :displaying(1)
+  expect world.journal.stories[1].called.has(ashfoot)
+  run_until(edit world, Day { number: 2 })
+  expect world.ravens[ashfoot].plan == :lead(1) and crowd_for(world, 1).size >= 13
+}
+
+test "a caller that's urged to keep quiet stops, and the five that it has won go their own way" {
+  var world = afternoon_with([:walrus])
+  while crowd_for(world, 1).size < 5 { world.advance(0.1) }
+  five = crowd_for(world, 1)
+  world.sway(ashfoot, 1, :keep_quiet)
+  while world.habitat.day.number == 1 {
+    expect world.ravens.all(raven => raven.errand is not :displaying(_) | :wheeling)
+    expect crowd_for(world, 1).is_empty()
+    world.advance(0.1)
+  }
+
+  expect five.size == 5 and five.all(id => world.ravens[id].plan is :wander)
+  expect world.ravens[ashfoot].plan == :revisit(1) and world.journal.stories[1].called.has(ashfoot)
+}
+
+test "a crowd can be let go until first light, and after that the morning's plans stand" {
+  is_morning = each(false, true)
+  var world = afternoon_with([:walrus])
+  run_until(edit world, if is_morning { Day { number: 2 } } else { Day { hour: 79.8 } })
+  crowd = crowd_for(world, 1)
+  expect crowd.size >= 13
+  world.sway(ashfoot, 1, :keep_quiet)
+  run_until(edit world, Day { number: 2, hour: 25 })
+  learnings = world.journal.stories[1].learnings
+  expect crowd.all(id => learnings.get(id)?.leader == ashfoot) == is_morning
+  expect crowd.any(id => learnings.get(id)?.leader == ashfoot) == is_morning
+}
+
+test "a bird that keeps quiet about a whale calls for a walrus, and a new whale has no choice set" {
+  var world = afternoon_with([:whale, :walrus])
+  world.sway(ashfoot, 1, :keep_quiet)
+  run_until(edit world, Day { hour: 66 })
+  expect world.ravens[ashfoot].errand == :displaying(2) and crowd_for(world, 1).is_empty()
+
+  write_books(edit world, 1, (edit feast) => {
+    feast.see(0)
+    while feast.food.remaining > 0 { _ = feast.try_to_feed(0, :eat, alone_with_the_pair) }
+  })
+
+  // A press that comes too late is neither kept nor noted.
+  world.sway(ashfoot, 1, :call)
+  expect notes(world).last() == "The whale is picked clean."
+
+  world.strand(:whale, 300)
+  (old_whale, new_whale) = (world.habitat.shore.carcasses[1], world.habitat.shore.carcasses[3])
+  expect new_whale.tint == old_whale.tint and new_whale.feast.urges.all(urge => urge is none)
+}
