@@ -20,9 +20,24 @@ pub fn is_worth_sharing(raven: Raven, carcass: Carcass) -> Bool {
   F32(carcass.feast.food.remaining) >= F32(carcass.feast.quorum) * (1.5 + raven.quirk(:greed) * 6)
 }
 
-// The carcass that this bird wants help with.
+// The carcass that this bird wants help with. One that it's urged to call for comes first.
 pub fn cause_of(raven: RavenId, shore: Shore) -> Int? {
+  urged = shore.known_to(
+    raven,
+    carcass => carcass.feast.urges[raven] == :call and carcass.feast.is_recruiting(raven),
+  )
+  if urged is some(id) { return id }
   shore.known_to(raven, carcass => carcass.feast.is_recruiting(raven))
+}
+
+// A bird that was swayed after it began last night's call has promised to lead that crowd.
+fn cause_at_dawn(raven: Raven, shore: Shore) -> Int? {
+  promised = shore.known_to(
+    raven.id,
+    carcass => raven.plan == :lead(carcass.id) and carcass.feast.is_recruiting(raven.id),
+  )
+  if promised is some(id) { return id }
+  cause_of(raven.id, shore)
 }
 
 // A carcass that this bird has fed at without a crowd, and that word isn't out of.
@@ -149,7 +164,7 @@ fn own_plan(raven: Raven, edit habitat: Habitat) -> (Plan, F32) {
   claim if result.0 is :slip_away(id) { conduct.is_a_secret(raven.id, id, habitat.shore) }
 
   if is_resident(raven.id) { return (:wander, 1) }
-  if cause_of(raven.id, habitat.shore) is some(id) {
+  if cause_at_dawn(raven, habitat.shore) is some(id) {
     return (:lead(id), day.sunrise + habitat.roll(1, 2))
   }
 

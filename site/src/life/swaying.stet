@@ -3,6 +3,7 @@
 import ../rules/census { RavenId }
 import ./habitat { Habitat }
 import ./raven { Raven }
+import ./recruiting
 
 pub fn heed(edit ravens: List<Raven>, swayed: RavenId, id: Int, habitat: Habitat) {
   is_recruiting = habitat.shore.carcasses[id].feast.is_recruiting(swayed)
@@ -13,6 +14,30 @@ pub fn heed(edit ravens: List<Raven>, swayed: RavenId, id: Int, habitat: Habitat
   // Until dusk the birds' plans are this morning's, which stand.
   if habitat.day.is_for_foraging() { return }
   if not is_recruiting { let_the_crowd_go(edit ravens, swayed, id) }
+
+  // A call for one carcass isn't undone by a press about another, so it's promised for the morning.
+  called_for = habitat.shore.known_to(swayed, carcass => is_calling(ravens, swayed, carcass.id))
+  edit raven = ravens[swayed]
+  if called_for is some(cause) {
+    raven.plan = :lead(cause)
+  } else {
+    if raven.plan is :lead(_) { raven.plan = :wander }
+    start_calling(edit raven, habitat)
+  }
+}
+
+// Whether it's calling now, or has a crowd waiting for the morning.
+fn is_calling(ravens: [Raven], caller: RavenId, id: Int) -> Bool {
+  ravens[caller].errand == :displaying(id) or ravens.any(raven => raven.plan == :follow(caller, id))
+}
+
+// A recruiter starts its call as it comes home, so one that's home already has to be roused.
+fn start_calling(edit raven: Raven, habitat: Habitat) {
+  is_home = raven.errand is :roosting | :wheeling
+  if not is_home or habitat.day.hour >= recruiting.display_ends { return }
+  cause = recruiting.cause_of(raven.id, habitat.shore) else return
+  raven.plan = :wander
+  raven.begin(:displaying(cause))
 }
 
 fn let_the_crowd_go(edit ravens: List<Raven>, caller: RavenId, id: Int) {

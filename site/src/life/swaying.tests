@@ -143,3 +143,63 @@ test "a bird that keeps quiet about a whale calls for a walrus, and a new whale 
   (old_whale, new_whale) = (world.habitat.shore.carcasses[1], world.habitat.shore.carcasses[3])
   expect new_whale.tint == old_whale.tint and new_whale.feast.urges.all(urge => urge is none)
 }
+
+test "a bird calls for the carcass that it's urged to, though it's recruiting for a larger one" {
+  var world = afternoon_with([:whale, :walrus])
+  world.sway(ashfoot, 2, :call)
+  run_until(edit world, Day { number: 2 })
+  expect world.ravens[ashfoot].plan == :lead(2) and crowd_for(world, 2).size >= 13
+}
+
+test "a press about one carcass leaves tonight's call for another, and has its turn the next dusk" {
+  (hour, pressed) = (each(F32(64), F32(78)), each(Urge.call, Urge.keep_quiet))
+  var world = afternoon_with([:whale, :walrus])
+  world.sway(ashfoot, 1, :keep_quiet)
+  run_until(edit world, Day { hour })
+  crowd = crowd_for(world, 2)
+  world.sway(ashfoot, 1, pressed)
+  run_until(edit world, Day { number: 2 })
+  expect crowd.size > 0 and crowd.all(id => crowd_for(world, 2).has(id))
+  expect world.ravens[ashfoot].plan == :lead(2)
+
+  run_until(edit world, Day { number: 2, hour: 68 })
+  expect world.ravens[ashfoot].errand == :displaying(1)
+}
+
+test "a caller that's hushed about one carcass turns to its other, with a new crowd" {
+  var world = afternoon_with([:whale, :walrus])
+  while crowd_for(world, 1).is_empty() { world.advance(0.1) }
+  world.sway(ashfoot, 1, :call)
+  world.sway(ashfoot, 1, :keep_quiet)
+  run_until(edit world, Day { number: 2 })
+  expect world.ravens[ashfoot].plan == :lead(2)
+  expect crowd_for(world, 1).is_empty() and crowd_for(world, 2).size >= 13
+}
+
+test "a bird that has gone to its perch gets up to call, unless the calls are over" {
+  (hour, is_in_time) = each((F32(64), true), (F32(70), false), (F32(79.8), false))
+  var world = afternoon_with([:walrus])
+  world.sway(ashfoot, 1, :keep_quiet)
+  run_until(edit world, Day { hour })
+  expect world.ravens[ashfoot].errand is :roosting
+  world.sway(ashfoot, 1, :call)
+  run_until(edit world, Day { number: 2, hour: 1 })
+  expect world.journal.stories[1].called.has(ashfoot) == is_in_time
+  expect crowd_for(world, 1).is_empty() != is_in_time
+  expect world.ravens[ashfoot].errand is :roosting and world.ravens[ashfoot].plan == :lead(1)
+}
+
+test "a bird that's answering a call leaves that crowd to make its own" {
+  var world = afternoon_with([:whale, :walrus])
+  while crowd_for(world, 1).is_empty() { world.advance(0.1) }
+  follower = crowd_for(world, 1)[0]
+  write_books(edit world, 2, (edit feast) => {
+    feast.see(follower)
+    _ = feast.try_to_feed(follower, :eat, alone_with_the_pair)
+  })
+
+  world.sway(follower, 2, :call)
+  expect world.ravens[follower].errand == :displaying(2)
+  run_until(edit world, Day { number: 2 })
+  expect world.ravens[follower].plan == :lead(2) and world.ravens[ashfoot].plan == :lead(1)
+}
