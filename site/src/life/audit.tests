@@ -3,6 +3,7 @@
 // is where the proofs stop.
 import random { Rng }
 import shading { Vec2, vec2 }
+import ./audit/choices { Choices }
 import ./audit/feeding
 import ./audit/ignorance
 import ./audit/knowing
@@ -66,6 +67,14 @@ test "the rules hold as one whale becomes common knowledge" {
   expect tally.hopeful > 20
 }
 
+test "the rules hold when the viewer sways the birds, by day and by night" {
+  set_time_limit(5m)
+  (seed, pace) = each((11, Pace.longest), (12, Pace.hurried), (13, Pace.uneven))
+  tally = audit_five_days(seed, pace, meddle, sways: true)
+  expect tally.followed > 100 and tally.past_guards > 100 and tally.won_over > 50
+  expect tally.let_go > 20 and tally.called_when_urged > 100
+}
+
 fn expect_a_busy_coast(tally: Tally) {
   expect tally.seen > 10 and tally.followed > 100 and tally.kept_in_the_dark > 1000
   expect tally.recruited > 3 and tally.past_guards > 100
@@ -73,15 +82,23 @@ fn expect_a_busy_coast(tally: Tally) {
   expect tally.won_over > 50
 }
 
-// The viewer gets a turn every 15 seconds.
-fn audit_five_days(seed: Int, pace: Pace, take_turn: fn(edit World, edit Rng)) -> Tally {
+// The viewer gets a turn every 15 seconds. One who sways the birds also presses every ten steps or
+// so.
+fn audit_five_days(
+  seed: Int,
+  pace: Pace,
+  take_turn: fn(edit World, edit Rng),
+  sways: Bool = false,
+) -> Tally {
   var world = World.new(seed), viewer = random.new(seed + 100), tally = Tally {}
-  var trips = Trips.new(), secrets = Secrets.new(), next_turn = 0.0
+  var trips = Trips.new(), secrets = Secrets.new(), choices = Choices.new(), next_turn = 0.0
   while world.habitat.day.number <= 5 {
     if world.time >= next_turn {
       take_turn(edit world, edit viewer)
       next_turn += 15.0
     }
+
+    if sways and viewer.below(10) == 0 { choices.press(edit world, edit viewer, edit tally) }
 
     before = copy world
     world.advance(step_length(pace, edit viewer))
@@ -93,6 +110,7 @@ fn audit_five_days(seed: Int, pace: Pace, take_turn: fn(edit World, edit Rng)) -
     roost.audit(step, edit tally)
     trips.audit(step, edit tally)
     secrets.audit(step, edit tally)
+    choices.audit(step, edit tally)
     stories.audit(step)
     expect world.ravens.all(raven => -60 < raven.body.at.x < 1660 and 200 < raven.body.at.y < 850)
   }

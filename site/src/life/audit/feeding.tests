@@ -95,13 +95,13 @@ fn audit_going_without(
   edit tally: Tally,
 ) {
   (was, now, id) = (earlier.feast, carcass.feast, raven.id)
-  if was.receptions[id] == now.receptions[id] and was.is_recruiting(id) == now.is_recruiting(id) {
+  if was.receptions[id] == now.receptions[id] and was.would_recruit[id] == now.would_recruit[id] {
     return
   }
 
   expect raven.errand == :attending(carcass.id) and id >= resident_count
   expect now.receptions[id] is :kept_off and crowd.is_barred()
-  if now.is_recruiting(id) and not was.is_recruiting(id) {
+  if now.would_recruit[id] and not was.would_recruit[id] {
     expect was.food.remaining > crowd.needed  // There's enough to go round.
     tally.recruited += 1
   }

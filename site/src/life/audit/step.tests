@@ -29,4 +29,6 @@ pub data Tally {
   past_guards: Int = 0,
   buried: Int = 0,
   dug_up: Int = 0,
+  let_go: Int = 0,
+  called_when_urged: Int = 0,
 }
