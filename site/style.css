@@ -18,9 +18,9 @@ canvas { position: fixed; inset: 0; width: 100%; height: 100%; touch-action: non
 .masthead p { margin: 0; color: inherit; }
 .masthead::before { content: ""; position: absolute; inset: -3rem -6rem; z-index: -1; background: radial-gradient(closest-side, rgb(10 20 50 / 0.4), transparent); }
 
-.toolbar .segmented { background: rgb(255 255 255 / 0.07); }
-.toolbar button { color: #d5deea; }
-.toolbar button[aria-pressed="true"] { background: #e9f0f8; color: #0c1524; }
+:is(.toolbar, .choice) .segmented { background: rgb(255 255 255 / 0.07); }
+:is(.toolbar, .choice) button { color: #d5deea; }
+:is(.toolbar, .choice) button[aria-pressed="true"] { background: #e9f0f8; color: #0c1524; }
 
 .cards { display: flex; gap: 0.4rem; max-width: 100%; margin: 0; padding: 0; list-style: none; overflow-x: auto; scrollbar-width: thin; pointer-events: auto; }
 .cards li { display: grid; margin: 0; border-radius: 11px; background: var(--glass); }
@@ -49,6 +49,8 @@ canvas { position: fixed; inset: 0; width: 100%; height: 100%; touch-action: non
 .watched h2 { margin: 0; font-size: 1.2rem; }
 .watched p { margin: 0.15rem 0 0; }
 .memory { display: flex; align-items: baseline; gap: 0.45rem; color: #c3cedd; font-size: 0.85rem; }
+.choice { display: grid; justify-items: start; gap: 0.15rem; margin: 0.2rem 0 0.45rem 1.1rem; }
+.choice small { color: #c3cedd; }
 
 .name { display: inline; min-height: 0; padding: 0; border-radius: 3px; color: inherit; font: inherit; text-decoration: underline rgb(255 255 255 / 0.45); text-underline-offset: 0.18em; cursor: pointer; pointer-events: auto; }
 .name:hover { color: white; text-decoration-color: white; }

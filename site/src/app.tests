@@ -293,6 +293,7 @@ test "the keys choose a tool and use it, and the help opens and closes" {
   expect tab.has_text(role(:dialog), "A lone youngster can't get past them")
   expect tab.has_text(role(:dialog), "A white crown and rim mark a resident.")
   expect tab.has_text(role(:dialog), "Each carcass has a story")
+  expect tab.has_text(role(:dialog), "Keep quiet stops it from recruiting")
   tab.click("Back to the coast")
   expect tab.count(role(:dialog)) == 0
 }

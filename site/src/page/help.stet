@@ -26,6 +26,14 @@ pub view Help() {
       </li>
       <li>"The red specks in the snow are hidden portions."</li>
     </ul>
+    <h3>"Swaying a bird"</h3>
+    <p>
+      "Watch a youngster, and each carcass that it knows has two buttons. Call for help has it call "
+      "at dusk and lead its crowd back at dawn, however small the find, once it's been kept off. "
+      "Keep quiet stops it from recruiting, and any birds that it has won over go their own way. "
+      "Press the same button again to leave it to the bird. Once a day has begun, that morning's "
+      "plans stand."
+    </p>
     <h3>"Stories"</h3>
     <p>
       "Each carcass has a story: how the news spread, who led whom, who got the meat, and its notes. "

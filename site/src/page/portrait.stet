@@ -5,24 +5,42 @@ import ../life/raven { Raven }
 import ../life/shore { Shore }
 import ../life/territory { Territory }
 import ../rules/census { RavenId, is_resident }
+import ../rules/feast { Urge }
 
-pub data Memory { key carcass: Int, tint: Tint, text: Text }
+// `is_call_waiting` is whether it's urged to call, but can't until it's kept off.
+pub data Memory {
+  key carcass: Int,
+  animal: Text,
+  tint: Tint,
+  text: Text,
+  urge: Urge?,
+  is_call_waiting: Bool,
+}
 
-pub data Portrait { name: Text, standing: Text, doing: Text, memories: List<Memory> }
+pub data Portrait { id: RavenId, name: Text, standing: Text, doing: Text, memories: List<Memory> }
 
 pub fn Portrait.of(raven: Raven, shore: Shore) -> Portrait {
   kind = if is_resident(raven.id) { "{Territory.of(raven.id).label} resident" } else { "Youngster" }
   known = shore.carcasses.values()
     .filter(carcass => carcass.has_meat() and carcass.feast.knowledge.has(raven.id))
   Portrait {
+    id: raven.id,
     name: name_of(raven.id),
     standing: if raven.is_hungry() { "{kind}, hungry" } else { "{kind}, fed" },
     doing: doing(raven, shore),
-    memories: known.map(carcass => Memory {
-      carcass: carcass.id,
-      tint: carcass.tint,
-      text: how_it_learned(raven.id, carcass) + how_it_fared(raven.id, carcass),
-    }),
+    memories: known.map(carcass => Memory.of(raven.id, carcass)),
+  }
+}
+
+fn Memory.of(raven: RavenId, carcass: Carcass) -> Memory {
+  urge = carcass.feast.urges[raven]
+  Memory {
+    carcass: carcass.id,
+    animal: carcass.species.label,
+    tint: carcass.tint,
+    text: how_it_learned(raven, carcass) + how_it_fared(raven, carcass),
+    urge,
+    is_call_waiting: urge == :call and not carcass.feast.is_recruiting(raven),
   }
 }
 

@@ -11,6 +11,7 @@ import ../life/story { Note, Story }
 import ../life/world { World }
 import ../picture/scene
 import ../rules/census { RavenId }
+import ../rules/feast { Urge }
 import ./account { Summary }
 import ./camera { Camera, overview }
 import ./ledger { Entry }
@@ -165,6 +166,11 @@ fn watch_nearest(at: Vec2) {
 
 pub fn watch(raven: RavenId) {
   (@watched, @subject) = (raven, :raven(raven))
+  report()
+}
+
+pub fn sway(raven: RavenId, carcass: Int, pressed: Urge) {
+  @world.sway(raven, carcass, pressed)
   report()
 }
 
