@@ -5,12 +5,12 @@
 html, body { margin: 0; height: 100%; overflow: hidden; }
 
 /* The picture and all that lies over it are placed within this, which makes way for a story. */
-.coast { position: fixed; inset: 0; container-type: size; contain: layout; }
+.coast { position: fixed; inset: 0; display: flex; flex-direction: column; justify-content: flex-end; container-type: size; contain: layout; }
 canvas { position: fixed; inset: 0; width: 100%; height: 100%; touch-action: none; cursor: crosshair; }
 .no-gpu { position: fixed; inset: 40% 0 auto; text-align: center; }
 
 /* What lies over the picture lets the pointer through, apart from its controls. */
-.foot { position: fixed; inset: auto 0.75rem 0.75rem; display: grid; justify-items: center; gap: 0.5rem; pointer-events: none; }
+.foot { position: relative; margin: auto 0.75rem 0.75rem; display: grid; justify-items: center; gap: 0.5rem; pointer-events: none; }
 .toolbar { display: flex; flex-wrap: wrap; justify-content: center; gap: 0.3rem 0.6rem; padding: 0.35rem; border-radius: 13px; background: var(--glass); pointer-events: auto; }
 
 .masthead { position: fixed; top: 0.9rem; left: 1.2rem; color: white; text-shadow: 0 1px 10px rgb(10 20 50 / 0.75); pointer-events: none; }
@@ -44,10 +44,14 @@ canvas { position: fixed; inset: 0; width: 100%; height: 100%; touch-action: non
 .notes p:nth-last-child(4) { opacity: 0.6; }
 @keyframes appear { from { opacity: 0; } }
 
-.watched { position: fixed; top: 5.4rem; left: 0.8rem; width: min(19rem, 100cqw - 1.6rem); padding: 0.4rem 0.4rem 0.6rem 0.8rem; border-radius: 11px; background: var(--glass); }
+/* The camera keeps its subject clear of this box, which stops short of the cards. */
+.panel { position: relative; display: flex; flex-direction: column-reverse; justify-content: flex-end; gap: 3px; width: min(19rem, 100cqw - 1.6rem); min-height: 0; margin: 5.4rem 0.8rem 0.4rem; pointer-events: none; }
+.panel:has(.choice) { min-height: 10rem; }
+.watched { display: flex; flex-direction: column; min-height: 0; pointer-events: auto; padding: 0.4rem 0.4rem 0.6rem 0.8rem; border-radius: 11px; background: var(--glass); }
 .watched header { display: flex; align-items: center; gap: 0.5rem; }
 .watched h2 { margin: 0; font-size: 1.2rem; }
 .watched p { margin: 0.15rem 0 0; }
+.memories { overflow-y: auto; scrollbar-width: thin; }
 .memory { display: flex; align-items: baseline; gap: 0.45rem; color: #c3cedd; font-size: 0.85rem; }
 .choice { display: grid; justify-items: start; gap: 0.15rem; margin: 0.2rem 0 0.45rem 1.1rem; }
 .choice small { color: #c3cedd; }
@@ -116,7 +120,7 @@ main:has(.reader) .coast { right: var(--reader-width); }
 .help ul { margin: 0 0 0.6rem; }
 
 @container (max-width: 720px) or (max-height: 520px) {
-  .foot { inset: auto 0.4rem 0.4rem; gap: 0.3rem; }
+  .foot { margin: auto 0.4rem 0.4rem; gap: 0.3rem; }
   .toolbar button { padding-inline: 0.5rem; }
   .notes p:nth-last-child(n + 3) { display: none; }
 }
@@ -124,7 +128,17 @@ main:has(.reader) .coast { right: var(--reader-width); }
 @container (max-width: 720px) {
   .notes { top: 4.9rem; right: auto; left: 0.8rem; justify-items: start; max-width: calc(100cqw - 1.6rem); }
   .carcass { width: 11.6rem; padding-inline: 0.5rem; }
-  main:has(.watched) .notes { display: none; }
+  main:has(.watched) .notes p:not(:last-child) { display: none; }
+}
+
+/* A watched bird leaves room for the latest note, under its panel or beside it. In a tall window the bird goes under both. */
+@container (max-width: 720px) and (orientation: portrait) {
+  .panel { margin-bottom: clamp(2.5rem, 20cqh - 4.5rem, 6rem); }
+  main:has(.watched) .notes { position: static; }
+}
+
+@container (max-width: 720px) and (orientation: landscape) {
+  main:has(.watched) .notes { left: 20.2rem; max-width: calc(100cqw - 21rem); }
 }
 
 /* A phone on its side has no room for more than each carcass's headline and bars. */

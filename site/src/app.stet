@@ -24,6 +24,7 @@ claim never uses Feast.try_to_feed except [errands.step]
 claim never uses Feast.dig_up except [errands.step]
 
 var screen: HTMLCanvasElement? = none
+var panel: HTMLElement? = none
 var has_gpu: Bool? = none
 
 // A browser may take its GPU away, as after a long sleep, and then have none for a while.
@@ -47,7 +48,7 @@ task play {
     now = await Window.next_frame()
 
     // A hidden tab gets no frames, so the gap is limited.
-    session.advance(F32(min(now - last_frame, 250.0) / 1000.0))
+    session.advance(F32(min(now - last_frame, 250.0) / 1000.0), @panel)
     last_frame = now
     session.draw(canvas)
   }
@@ -73,8 +74,7 @@ view Page() {
           <h1>"Ravens at the Stranding"</h1>
           <p role="timer">{session.now.label()}</p>
         </hgroup>
-        <Notes/>
-        <Watched/>
+        <div class="panel" on.mount={@panel = element}><Notes/><Watched/></div>
         <div class="foot"><Cards/><Toolbar/></div>
       }
     </div>

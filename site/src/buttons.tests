@@ -1,6 +1,13 @@
 // The buttons that sway a bird, as the viewer finds them on the page.
-import test_tabs { BrowserTab, css }
-import ./viewing { let_pass, open_coast }
+import shading { vec2 }
+import test_tabs { BoundingBox, BrowserTab, css, wait }
+import ./life/coast
+import ./life/raven { Raven }
+import ./life/world { World }
+import ./rules/census { RavenId }
+import ./viewing {
+  brightness, color_at, let_pass, look, open_coast, opening_camera, pixel_of, tap, world_after,
+}
 
 with test_tabs
 
@@ -73,4 +80,90 @@ test "a bird that hasn't been kept off keeps the choice to call, and says why it
   expect reading(tab) == ("2 recruiting", "Saw the whale for itself.")
   expect pressed(tab) == ["Call for help"]
   expect tab.texts(css(".choice small")) == ["Not recruiting until it's kept off."]
+}
+
+// Four whales are stranded side by side. The next day a youngster knows of all six carcasses, and
+// it's watched during a pause.
+fn watch_one_that_knows_six(tab: BrowserTab) -> (World, RavenId) {
+  var world = world_after(1)
+  tab.click("Whale")
+  for _ in 0..4 {
+    tap(tab, vec2(375, 400))
+    world.strand(:whale, 375)
+  }
+
+  tab.click("Hurry")
+  let_pass(tab, 23s)
+  for _ in 0..92 { world.advance(1) }
+  bird = world.ravens[8..].first_where(
+    raven => world.habitat.shore.carcasses.all(
+      (_, carcass) => carcass.feast.knowledge.has(raven.id)
+    )
+  ) else panic("no youngster knows of all six")
+  for key in ["p", "8"] { tab.press(key) }
+  tap(tab, bird.body.in_picture())
+  (world, bird.id)
+}
+
+test "on a phone, all twelve buttons can be reached, and the bird and the latest note can be seen" {
+  set_time_limit(10m)
+  tab = open_coast(has_touch: true)
+  var (world, bird) = watch_one_that_knows_six(tab)
+  expect tab.count(css(".choice button")) == 12
+  for (width, height) in [(390, 800), (375, 550), (844, 390), (667, 375)] {
+    tab.resize(width, height, pixel_ratio: 2.0)
+
+    // A call that has to wait makes a row taller than having been kept off does.
+    for row in 1..=6 {
+      for column in [2, 1] {
+        button = css(".choice:nth-of-type({row}) button:nth-child({column})")
+        tab.tap(button)
+        expect tab.attribute(button, "aria-pressed") == "true"
+      }
+    }
+
+    expect not tab.overflows_horizontally(css(".watched, .memories"))
+    expect tab.has_text(css(".notes p:last-child"), "is urged to call for help with the whale.")
+    (boxes, cards) = (tab.bounding_boxes(css(".watched, .notes")), tab.bounding_box(css(".cards")))
+    ring = ring_round(world.ravens[bird], tab, width, height)
+    expect not boxes[0].overlaps(boxes[1])
+    for box in boxes {
+      expect box.y >= 0.0 and box.x + box.width <= F64(width)
+      expect not box.overlaps(ring) and not box.overlaps(cards)
+    }
+  }
+
+  // At the roost it would be right behind the panel, if the view didn't move.
+  tab.press("h")
+  let_pass(tab, 10s, width: 390, height: 800)
+  tab.press("p")
+  for _ in 0..40 { world.advance(1) }
+  tab.resize(390, 800, pixel_ratio: 2.0)
+  ring = ring_round(world.ravens[bird], tab, 390, 800)
+  expect world.ravens[bird].body.distance_to(coast.roost) < 200
+  expect not tab.bounding_boxes(css(".panel, .cards")).any(box => box.overlaps(ring))
+}
+
+// Where the watched bird's white ring is in the picture, once the camera has settled.
+fn ring_round(bird: Raven, tab: BrowserTab, width: Int, height: Int) -> BoundingBox {
+  wait(1s)
+  look(tab)
+  (at, panel) = (bird.body.in_picture(), tab.bounding_box(css(".panel")))
+  var camera = opening_camera(1600, 1000)
+  camera.resize(vec2(F32(width), F32(height)))
+  camera.glide_to(at, 700, 1)
+  camera.keep_clear(at, vec2(F32(panel.x + panel.width), F32(panel.y + panel.height)), 1)
+  (from, to) = (pixel_of(camera, at - vec2(18, 22)), pixel_of(camera, at + vec2(18, 14)))
+  for x in [from.x, to.x] {
+    expect [F32(-0.5), 0, 0.5].any(
+      dx => brightness(color_at(tab, vec2(x + dx, (from.y + to.y) / 2))) > 250
+    )
+  }
+
+  BoundingBox {
+    x: F64(from.x),
+    y: F64(from.y),
+    width: F64(to.x - from.x),
+    height: F64(to.y - from.y),
+  }
 }

@@ -8,8 +8,9 @@ import ./page/camera { Camera }
 
 // By default the window has a pixel for each of the world's units. The GPU is simulated and slow,
 // so nothing is drawn until a test looks.
-pub fn open_coast(width: Int = 1600, height: Int = 1000) -> BrowserTab {
+pub fn open_coast(width: Int = 1600, height: Int = 1000, has_touch: Bool = false) -> BrowserTab {
   tab = open_blank_tab()
+  if has_touch { tab.add_touch_screen() }
   tab.add_gpu()
   tab.resize(width, height)
   tab.set_frame_rate(4)

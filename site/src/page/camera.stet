@@ -12,15 +12,21 @@ const crowd_reach: Vec2 = vec2(200, 36)
 // On a phone, the cards and the tools cover up to this many pixels at the foot of the window.
 const foot_pixels: F32 = 230
 
+// How far a bird is kept from the watched bird's panel. That's its ring, and how far the camera
+// lags.
+const elbow_room: Vec2 = vec2(50, 50)
+
 // `width` is in the world's units, and `window` is in the screen's pixels. `crosshair` is where the
 // keys have steered to. It's off the center when the view can go no farther. `lift` is how much
 // farther out to sea the view may go, so that a small phone's controls don't cover the beach.
+// `aside` is how far the view has moved west or up, to bring its subject out from behind the panel.
 pub type Camera {
   pub readonly center: Vec2 = overview,
   pub readonly crosshair: Vec2? = none,
   width: F32 = coast.width,
   window: Vec2? = none,
   lift: F32 = 0,
+  aside: Vec2 = Vec2.zero(),
 }
 
 pub fn Camera.new() -> Camera { Camera {} }
@@ -29,7 +35,7 @@ pub fn Camera.window_size(self) -> Vec2 { @window else vec2(coast.width, coast.h
 
 pub fn Camera.view(self) -> Camera2d {
   size = @window_size() * (@width / @window_size().x)
-  Camera2d { top_left: @center - size / 2, size }
+  Camera2d { top_left: @center - size / 2 - @aside, size }
 }
 
 pub fn Camera.point_under(self, pixel: Vec2) -> Vec2 {
@@ -91,10 +97,33 @@ pub fn Camera.glide_to(edit self, place: Vec2, width: F32, seconds: F32) {
   @keep_in_bounds()
 }
 
+// Eases the view aside, until this place is clear of a panel in the window's top left. `corner` is
+// the panel's opposite one, in pixels.
+pub fn Camera.keep_clear(edit self, place: Vec2, corner: Vec2, seconds: F32) {
+  depth = (@point_under(corner) + @aside + elbow_room - place).max(Vec2.zero())
+  window = @window_size()
+  has_room_beside = window.x > window.y or window.x > corner.x * 2
+  wanted = if not has_room_beside {
+    vec2(0, depth.y)
+  } else if depth.y > 0 {
+    vec2(depth.x, 0)
+  } else {
+    Vec2.zero()
+  }
+
+  @ease_aside(wanted, seconds)
+}
+
+pub fn Camera.ease_aside(edit self, wanted: Vec2, seconds: F32) {
+  @aside = @aside.mix(wanted, min(seconds * 7, 1))
+  @keep_in_bounds()
+}
+
 // If the view is wider or taller than the world, the world stays in the middle of it.
 fn Camera.keep_in_bounds(edit self) {
   @width = @width.clamp(narrowest, @widest())
   half = @view().size / 2
   margin = half.min(vec2(coast.width, coast.height) / 2)
   @center = @center.max(margin).min(vec2(coast.width, coast.height + @lift) - margin)
+  @aside.x = min(@aside.x, @center.x - half.x + coast.margin)
 }

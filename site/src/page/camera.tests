@@ -68,3 +68,41 @@ test "the keys reach any place on the coast, in any window, and keep it in view"
   expect view.top_left.x - 0.01 < aim.x < view.top_left.x + view.size.x + 0.01
   expect view.top_left.y - 0.01 < aim.y < view.top_left.y + view.size.y + 0.01
 }
+
+type Along = Int where 0 <= it <= 1600
+type Inland = Int where 150 <= it <= 800
+
+test "a followed bird ends up in the window and clear of its panel, wherever it is" (
+  x: Along,
+  y: Inland,
+) {
+  (window, corner) = each(
+    (vec2(390, 800), vec2(317, 478)),
+    (vec2(375, 550), vec2(317, 246)),
+    (vec2(667, 375), vec2(317, 231)),
+    (vec2(880, 800), vec2(317, 560)),
+    (vec2(1600, 1000), vec2(317, 600)),
+  )
+  var camera = Camera.new()
+  camera.resize(window)
+  bird = vec2(F32(x), F32(y))
+  for _ in 0..120 {
+    camera.glide_to(bird, 700, 1.0 / 60.0)
+    camera.keep_clear(bird, corner, 1.0 / 60.0)
+    expect camera.view().top_left.x > -coast.margin - 0.01
+  }
+
+  // Its ring reaches 18 from it.
+  (covered, far) = (camera.point_under(corner), camera.point_under(window))
+  expect bird.x - 18 > covered.x or bird.y - 18 > covered.y
+  expect bird.x < far.x + 1 and bird.y < far.y
+}
+
+test "a bird that's clear of its panel is followed just as it would be without one" {
+  var camera = Camera.new()
+  camera.resize(vec2(1280, 800))
+  camera.glide_to(coast.roost, 700, 1)
+  view = camera.view()
+  camera.keep_clear(coast.roost, vec2(317, 560), 1)
+  expect camera.view() == view
+}

@@ -55,9 +55,11 @@ pub fn toggle_pace(chosen: Pace) {
   @pace = if @pace == chosen { :steady } else { chosen }
 }
 
-pub fn advance(seconds: F32) {
+// `panel` is the box that has the watched bird's panel.
+pub fn advance(seconds: F32, panel: HTMLElement?) {
   @world.advance(seconds * @pace.rate)
   follow_subject(seconds)
+  avoid(panel, seconds)
   @seconds_to_next_report -= seconds
   if @seconds_to_next_report <= 0 { report() }
 }
@@ -101,6 +103,21 @@ fn follow_subject(seconds: F32) {
     :whole_coast => @camera.glide_to(overview, @camera.widest(), seconds)
     :place(at) => @camera.glide_to(at - vec2(0, 20), 440, seconds)
     :raven(id) => @camera.glide_to(@world.ravens[id].body.in_picture(), 700, seconds)
+  }
+}
+
+fn avoid(panel: HTMLElement?, seconds: F32) {
+  place: Vec2? = match @subject {
+    some(:raven(id)) => @world.ravens[id].body.in_picture()
+    some(:place(at)) => at
+    else => none
+  }
+
+  if @watched is not none and place is some(at) and panel is some(element) {
+    box = element.get_bounding_client_rect()
+    @camera.keep_clear(at, pixels(box.right, box.bottom), seconds)
+  } else {
+    @camera.ease_aside(Vec2.zero(), seconds)
   }
 }
 

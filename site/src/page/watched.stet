@@ -23,10 +23,12 @@ pub view Watched() {
       </button>
     </header>
     <p class="doing"><Sentence text={portrait.doing}/></p>
-    for memory in portrait.memories {
-      <p class="memory"><Swatch tint={memory.tint}/><Sentence text={memory.text}/></p>
-      if not is_resident(portrait.id) { <Choice raven={portrait.id} memory={memory}/> }
-    }
+    <div class="memories">
+      for memory in portrait.memories {
+        <p class="memory"><Swatch tint={memory.tint}/><Sentence text={memory.text}/></p>
+        if not is_resident(portrait.id) { <Choice raven={portrait.id} memory={memory}/> }
+      }
+    </div>
     if portrait.memories.is_empty() { <p class="memory">"Knows of no carcass."</p> }
   </section>
 }
