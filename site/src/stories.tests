@@ -1,6 +1,6 @@
 // A carcass's story, and the birds' names, as the viewer finds them on the page.
 import shading { vec2 }
-import test_tabs { BrowserTab, css, role, wait }
+import test_tabs { BoundingBox, BrowserTab, css, role, wait }
 import ./life/names { name_of }
 import ./rules/census { raven_count }
 import ./viewing { let_pass, open_coast, tap, world_after }
@@ -215,6 +215,31 @@ test "a bird that's being read in the tree stays put, as a branch above it grows
   expect jetwing != tab.texts(row("Jetwing", ".facts :last-child"))
   tab.click(row("Cragbill", "+ * .facts"))
   expect (tab.bounding_box(row("Cragbill")).y - top).abs() < 1.0
+}
+
+test "no milestone's line runs through a label, as the whale's chart grows" {
+  set_time_limit(10m)
+  tab = open_coast(width: 390, height: 800)
+  tab.click("Story of the whale")
+  tab.press("h")
+  var days_with_both = Set<Text>()
+  while shares(tab)[3] > 0 {
+    let_pass(tab, 5s, width: 390, height: 800)
+    (labels, chart) = (tab.bounding_boxes(css(".milestone text")), tab.bounding_box(css(".chart")))
+    lines = tab.bounding_boxes(css(".milestone line"))
+    for label in labels {
+      expect chart.x <= label.x and label.x + label.width <= chart.x + chart.width
+      expect not lines.any(
+        line => BoundingBox { ..line, x: line.x - 1.0, width: 2.0 }.overlaps(label)
+      )
+    }
+
+    if labels.size == 2 {
+      days_with_both.add(tab.texts(css(".chart > text:not(.total)")).last() else "")
+    }
+  }
+
+  expect days_with_both.has("Day 4")
 }
 
 test "every bird and note of the finished whale can be reached, without scrolling sideways" {

@@ -45,12 +45,10 @@ pub view Chart(story: Story, now: Day) {
       <text x={x_of(place)} y={bottom + 15.0} text-anchor="middle">"Day {number}"</text>
     }
     <text class="total" x={right + 4.0} y={y_of(known, spread) + 4.0}>"{known}"</text>
-    if story.milestones.word_out is some(time) {
-      <Milestone label="Word is out" place={spread.place_of(time)} y={2.0}/>
-    }
-    if story.milestones.common_knowledge is some(time) {
-      <Milestone label="Common knowledge" place={spread.place_of(time)} y={19.0}/>
-    }
+    <Milestones
+      word_out={story.milestones.word_out.map(time => spread.place_of(time))}
+      common={story.milestones.common_knowledge.map(time => spread.place_of(time))}
+    />
   </svg>
   <p class="key">
     <span><span class="swatch saw"></span>"{spread.latest.saw} saw it"</span>
@@ -59,16 +57,42 @@ pub view Chart(story: Story, now: Day) {
   </p>
 }
 
-// Its label goes on the side that has more room.
-view Milestone(label: Str, place: F64, y: F64) {
+const upper_row = 2.0
+const lower_row = 19.0
+
+// A label goes on the side of its line that has more room. Word is always out first, so "Common
+// knowledge" may reach back over that line. Then it takes the upper row, above where the line
+// starts, and "Word is out" turns left sooner, so as not to reach the other.
+view Milestones(word_out: F64?, common: F64?) {
+  reaches_back = common is some(at) and at >= 0.6
+
+  if word_out is some(place) {
+    <Milestone
+      label="Word is out"
+      place={place}
+      y={if reaches_back { lower_row } else { upper_row }}
+      is_leftward={place >= (if reaches_back { 0.3 } else { 0.6 })}
+    />
+  }
+  if common is some(place) {
+    <Milestone
+      label="Common knowledge"
+      place={place}
+      y={if reaches_back { upper_row } else { lower_row }}
+      is_leftward={reaches_back}
+    />
+  }
+}
+
+view Milestone(label: Str, place: F64, y: F64, is_leftward: Bool) {
   x = x_of(place)
 
   <g class="milestone">
     <line x1={x} x2={x} y1={y} y2={bottom}/>
-    if place < 0.6 {
-      <text x={x + 4.0} y={y + 10.0}>{label}</text>
-    } else {
+    if is_leftward {
       <text x={x - 4.0} y={y + 10.0} text-anchor="end">{label}</text>
+    } else {
+      <text x={x + 4.0} y={y + 10.0}>{label}</text>
     }
   </g>
 }
