@@ -6,6 +6,7 @@ import widgets/toasts
 import widgets/tooltips
 import ./life/errands
 import ./life/senses
+import ./life/world { World }
 import ./page/cards { Cards }
 import ./page/commands
 import ./page/help { Help }
@@ -22,6 +23,7 @@ claim never uses Feast.see except [senses.look_around]
 claim never uses Feast.follow except [senses.look_around]
 claim never uses Feast.try_to_feed except [errands.step]
 claim never uses Feast.dig_up except [errands.step]
+claim never uses Feast.sway except [World.sway]
 
 var screen: HTMLCanvasElement? = none
 var panel: HTMLElement? = none

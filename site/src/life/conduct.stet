@@ -7,8 +7,11 @@ import ./raven { Errand, Glimpse, Raven }
 import ./shore { Shore }
 
 pub spec fn keeps_the_rules(raven: Raven, shore: Shore) -> Bool {
-  may_do(raven.id, raven.errand, shore)
-    and (if raven.plan is :lead(id) | :slip_away(id) | :revisit(id) { knows(raven.id, id, shore) })
+  may_do(raven.id, raven.errand, shore) and may_plan(raven, shore)
+}
+
+pub spec fn may_plan(raven: Raven, shore: Shore) -> Bool {
+  if raven.plan is :lead(id) | :slip_away(id) | :revisit(id) { knows(raven.id, id, shore) }
 }
 
 // A bird only makes for a carcass that it knows, and only calls for one that it's marked as
@@ -30,6 +33,25 @@ spec fn knows(raven: RavenId, id: Int, shore: Shore) -> Bool {
 spec fn recruits_to(raven: RavenId, id: Int, shore: Shore) -> Bool {
   id < shore.next_id
     and (if shore.carcasses.get(id) is some(carcass) { carcass.feast.is_recruiting(raven) })
+}
+
+pub spec fn is_hushed(raven: RavenId, id: Int, shore: Shore) -> Bool {
+  shore.carcasses.get(id) is some(carcass) and carcass.feast.urges[raven] == :keep_quiet
+}
+
+// No portion has moved, and no choice has changed but this bird's about this carcass.
+pub spec fn differs_only_by_urge(raven: RavenId, id: Int, was: Shore, now: Shore) -> Bool {
+  (every other, _ in was.carcasses { now.carcasses.has(other) })
+    and every other, carcass in now.carcasses {
+      was.carcasses.get(other) is some(earlier)
+        and identical(carcass.feast.food, earlier.feast.food)
+        and identical(carcass.feast.takings, earlier.feast.takings)
+        and every bird in 0..raven_count {
+          (bird == raven and other == id)
+            or (carcass.feast.urges[bird] == earlier.feast.urges[bird]
+              and says_the_same(bird, earlier.feast, carcass.feast))
+        }
+    }
 }
 
 // How a bird's latest try at a carcass went, as long as that's still on the books.

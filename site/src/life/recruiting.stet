@@ -112,6 +112,11 @@ pub fn plan_the_morning(edit ravens: List<Raven>, edit habitat: Habitat) {
     if raven.plan is :slip_away(goal) { conduct.is_a_secret(raven.id, goal, habitat.shore) }
   }
 
+  // No bird means to lead a crowd to what it's urged to keep quiet about.
+  claim every raven in ravens {
+    if raven.plan is :lead(goal) { not conduct.is_hushed(raven.id, goal, habitat.shore) }
+  }
+
   // No youngster means to follow a bird that's slipping away to a secret.
   claim every id in resident_count..raven_count {
     if ravens[id].plan is :follow(leader, goal) {
@@ -161,6 +166,7 @@ spec fn is_open_to_followers(raven: Raven, id: Int, shore: Shore) -> Bool {
 fn own_plan(raven: Raven, edit habitat: Habitat) -> (Plan, F32) {
   claim identical(habitat.shore, old habitat.shore) and result.0 is not :follow(_, _)
   claim if result.0 is :lead(id) { conduct.fared_as(raven.id, id, :kept_off, habitat.shore) }
+  claim if result.0 is :lead(id) { not conduct.is_hushed(raven.id, id, habitat.shore) }
   claim if result.0 is :slip_away(id) { conduct.is_a_secret(raven.id, id, habitat.shore) }
 
   if is_resident(raven.id) { return (:wander, 1) }

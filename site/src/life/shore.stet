@@ -50,6 +50,13 @@ pub fn Shore.known_to(self, raven: RavenId, suits: fn(Carcass) -> Bool) -> Int? 
 
   var best: Int? = none, most = 0
   for id, carcass in @carcasses {
+    invariant if best is some(found) {
+      @carcasses.get(found) is some(chosen)
+        and chosen.has_meat()
+        and chosen.feast.knowledge.has(raven)
+        and suits(chosen)
+    }
+
     remaining = carcass.feast.food.remaining
     if remaining > most and carcass.feast.knowledge.has(raven) and suits(carcass) {
       (best, most) = (id, remaining)

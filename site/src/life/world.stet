@@ -23,6 +23,10 @@ pub type World {
 }
   claim @ravens.size == raven_count and every id, raven in @ravens { raven.id == id }
   claim every raven in @ravens { conduct.keeps_the_rules(raven, @habitat.shore) }
+  // A bird never calls for a carcass while it's urged to keep quiet about it.
+  claim every raven in @ravens {
+    if raven.errand is :displaying(id) { not conduct.is_hushed(raven.id, id, @habitat.shore) }
+  }
   claim conduct.is_in_order(@habitat.shore)
   claim every method { conduct.keeps_word_out(old @habitat.shore, @habitat.shore) }
 
@@ -65,6 +69,20 @@ pub fn World.brush_fog(edit self, stroke: Stroke, from: Vec2, to: Vec2) {
 // The viewer presses one of a bird's buttons. Nothing comes of that if the carcass has been picked
 // clean since they were drawn.
 pub fn World.sway(edit self, raven: RavenId, id: Int, pressed: Urge) {
+  claim conduct.differs_only_by_urge(raven, id, old @habitat.shore, @habitat.shore)
+
+  // Once a day has begun, that morning's plans stand.
+  claim if @habitat.day.hour < day.homing_time {
+    every k, bird in @ravens { bird.plan == (old @ravens)[k].plan }
+  }
+
+  // From dusk on, a bird that's told to keep quiet loses the crowd that it has won.
+  claim if @habitat.day.hour >= day.homing_time
+      and conduct.is_hushed(raven, id, @habitat.shore)
+      and not conduct.is_hushed(raven, id, old @habitat.shore) {
+    every bird in @ravens { bird.plan != :follow(raven, id) }
+  }
+
   // What has already happened is noted first, as it was before the press.
   @journal.observe(@ravens, @habitat)
   edit carcass = @habitat.shore.carcasses.get(id) else return

@@ -71,6 +71,7 @@ pub fn Feast.new(portions: Size, quorum: Quorum) -> Feast {
   claim result.food.whole == portions and result.food.remaining == portions
   claim result.quorum == quorum and not result.is_word_out()
   claim every raven in 0..raven_count { not result.knowledge.has(raven) }
+  claim every urge in result.urges { urge is none }
 
   Feast {
     food: Food.new(portions),
@@ -130,6 +131,10 @@ pub fn Feast.is_secret_of(self, raven: RavenId) -> Bool {
 }
 
 pub fn Feast.is_recruiting(self, raven: RavenId) -> Bool {
+  claim if @urges[raven] == :call { result == (@receptions[raven] is :kept_off) }
+  claim if @urges[raven] == :keep_quiet { not result }
+  claim if @urges[raven] is none { result == @would_recruit[raven] }
+
   urge = @urges[raven] else return @would_recruit[raven]
   urge is :call and @receptions[raven] is :kept_off
 }
@@ -248,7 +253,6 @@ pub fn Feast.dig_up(edit self, cache: Cache) -> Bool {
 // While it's urged either way, its wish is only remembered.
 pub fn Feast.set_recruiting(edit self, raven: RavenId, wishes_to: Bool) {
   claim @would_recruit[raven] == (wishes_to and @receptions[raven] is :kept_off)
-  claim if @urges[raven] is none { @is_recruiting(raven) == @would_recruit[raven] }
   claim every other in 0..raven_count {
     other == raven or @would_recruit[other] == (old @would_recruit)[other]
   }
@@ -260,6 +264,13 @@ pub fn Feast.set_recruiting(edit self, raven: RavenId, wishes_to: Bool) {
 
 // The viewer presses one of a bird's two buttons. Returns false if it has none for this carcass.
 pub fn Feast.sway(edit self, raven: RavenId, pressed: Urge) -> Bool {
+  claim result == (not is_resident(raven) and @knowledge.has(raven) and @food.remaining > 0)
+  claim if not result { identical(self, old self) }
+  claim if result and (old @urges)[raven] == pressed { @urges[raven] is none }
+  claim if result and (old @urges)[raven] != pressed { @urges[raven] == pressed }
+  claim every other in 0..raven_count { other == raven or @urges[other] == (old @urges)[other] }
+  claim identical(self, Feast { ..old self, urges: @urges })
+
   if is_resident(raven) or not @knowledge.has(raven) or @food.remaining == 0 { return false }
   @urges[raven] = if @urges[raven] == pressed { none } else { pressed }
   true
