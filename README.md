@@ -69,18 +69,28 @@ Each carcass keeps its books in site/src/rules, and other code can only change t
 - After every step and stranding, each carcass on the books has a story. Its four shares add up to the whole animal, its takes add up to what's eaten and hidden, and it has every bird that knows.
 - A story only gains a bird that knows, under the bird that it followed. Nothing that's done to a story changes a bird's leader or time, or a note.
 
+**Proved, of swaying:**
+- A bird is never calling for a carcass while it's urged to keep quiet about it, and no morning has it plan to lead a crowd there.
+- One that's urged to call is recruiting exactly while its latest try was turned away. One with no choice set goes by its own wish.
+- The books take a press exactly when it's for a youngster that knows the carcass, and meat is left. The same button clears the choice, and the other switches it. A new carcass has no choice set.
+- A press moves no portion, and changes no choice but that bird's about that carcass.
+- Before dusk, a press changes no bird's plan. From dusk on, Keep quiet leaves no bird planning to follow that one there.
+
 **Where the proofs stop.** They say when a bird may do something, and apart from a try at the meat, not that it ever does. They don't rule out a panic. They take the sight check, catching up with a leader, the count of youngsters that know a carcass, and the size of crowd that each pair needs, as the code defines them. They take a bird that's attending a carcass to be at it. The claims about which calls are made take the page's runtime on trust.
 
 **Only tested:**
-- That the birds tell the books the truth. life/audit.tests checks every step of 55 days, at steps from 1/240 to 1/10 of a second, while a viewer strands things and draws fog, both at random and in the birds' way. It checks that:
+- That the birds tell the books the truth. life/audit.tests checks every step of 70 days, at steps from 1/240 to 1/10 of a second, while a viewer strands things and draws fog, both at random and in the birds' way, and on 15 of the days sways birds too. It checks that:
   - sightings and followers agree with a separate model of distance and fog, and no bird misses what's in plain sight;
   - each bird that's counted is at the carcass, and each that's served is at the meat;
   - a bird is only fed by a portion that leaves the books;
   - a youngster is up before the sun exactly when it has a secret and no crowd to lead, and none with a secret answers a call;
   - each story has the right times, order, takes and marks, is never started over, and notes each of its three milestones once, in the step that it happens;
+  - a choice lasts until it's pressed again, a bird that's urged to call and was kept off is calling once it's home at dusk, and a press disturbs no other bird but the crowd that's let go;
   - a bird does the same when the carcasses that it doesn't know are taken away. This is tried at each change of errand, and for a sample of other steps.
 - That once word is out, a quiet meal no longer keeps a bird from a call, and no card, new note or watched bird calls it a secret. secrets.tests tries this on drawn histories.
-- That the birds do what they did before there were stories. life/world.tests compares five days of one world with figures from the older code.
+- That until a button is pressed, the birds do what they did before there were stories or buttons. life/world.tests compares five days of one world with figures from the older code.
+- Which carcass a swayed bird calls for, that it leads its crowd back, and the notes of a press. life/swaying.tests plays these out in a whole world.
+- The buttons, and that a phone's panel hides neither them nor its bird. buttons.tests uses a youngster that knows six carcasses, since I found no play of the page that has one kept off all six.
 - Which stories are listed, and all that's worked out from one for the page: the chart, the tree, the counts through each bird, the finder and the average. stories.tests reads these back, presses the names, and checks that the reader's place is kept. That rests on the browser's scroll anchoring, and has only been tried in Chromium.
 - Which carcass a pair guards, that it won't set out through fog, that the shore holds six, and where an animal lands.
 - That a whale becomes common knowledge, that fog keeps a secret and breaks up a stream, and that nobody recruits to a fish. These are tried for some seeds.
@@ -110,6 +120,7 @@ Each carcass keeps its books in site/src/rules, and other code can only change t
 - No bird starves.
 - The shore holds up to six carcasses with meat on them, and an animal lands at the nearest place with room.
 - A tall window opens on the whale, as near to the roost as it can.
+- A watched bird's panel scrolls if it's long, and stops short of the cards. If it would hide the bird, or a carcass that you've gone to, the view moves aside until you move it yourself. On a phone, only the latest note shows with it.
 - In a wide window the coast narrows to make way for a story. A story fills the screen if that's up to 720 pixels wide, or up to 960 by 520, as a phone on its side is.
 - In a story, up and down scroll, and the other keys still work the tools. Its tree takes all four arrows, and Enter watches a bird. A click on a row unfolds it, unless it's on the name.
 - A carcass is stranded when it rises in the sea, four seconds before it washes up. It's common knowledge once more than half of the youngsters know.
@@ -122,6 +133,6 @@ Each carcass keeps its books in site/src/rules, and other code can only change t
 
 ## The code
 
-In site/src, rules/ has the books, life/ has the birds and their coast, picture/ has the shaders, and page/ has the controls. Start with rules/feast.stet, and then life/errands.stet. life/journal.stet keeps the stories, and page/reader.stet shows them. The audit's checks are in life/audit/, with a file for each rule.
+In site/src, rules/ has the books, life/ has the birds and their coast, picture/ has the shaders, and page/ has the controls. Start with rules/feast.stet, and then life/errands.stet. life/swaying.stet has what a press does to the birds, life/journal.stet keeps the stories, and page/reader.stet shows them. The audit's checks are in life/audit/, with a file for each rule.
 
 The page uses Stet's look, icons, gestures, dialog, shortcuts, toasts and tooltips, and extra/data_table for the list of stories. The tree has extra/tree_view's state, keys and rows, but not its scrolling box, in which a row slides away as a branch above it grows. It leaves extra/zoomable, which scales markup, since the canvas is redrawn by its own camera at each zoom. The cards aren't a data_table, since they're buttons that stand in their carcasses' order, with nothing to sort or filter. A story isn't in a dialog, which would block the tools, or in extra/panes, since it has one width and comes and goes. Stet has no part for charts.

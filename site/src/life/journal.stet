@@ -120,6 +120,14 @@ pub fn Journal.note_press(edit self, raven: RavenId, carcass: Carcass, now: Day)
 }
 
 fn Journal.write(edit self, take text: Text, carcass: Carcass, now: Day) {
+  // Adding a note to a story leaves the rest of it, and every other story, as it was.
+  claim every id, was in old @stories {
+    @stories.get(id) is some(story)
+      and story.left == was.left
+      and identical(story.takings, was.takings)
+      and identical(story.learnings, was.learnings)
+  }
+
   number = (@notes.last()?.number else 0) + 1
   note = Note { number, tint: carcass.tint, at: now, text }
   @stories.get_or_insert(carcass.id, Story.new(carcass, now)).add_note(note)
