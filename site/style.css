@@ -115,9 +115,11 @@ main:has(.reader) .coast { right: var(--reader-width); }
 .story-notes small { display: block; }
 
 .hint { margin: 0; color: white; font-size: 0.85rem; text-align: center; padding: 0 0.6rem; border-radius: 9px; background: rgb(9 16 28 / 0.45); }
-.help { width: min(36rem, 100vw - 2rem); max-width: none; }
+.help { width: min(36rem, 100vw - 2rem); max-width: none; padding-bottom: 0; }
 .help h3 { margin-bottom: 0.2rem; }
 .help ul { margin: 0 0 0.6rem; }
+/* Its button has the focus, so a long help would open at its end if that weren't always in view. */
+.help footer { position: sticky; bottom: 0; padding-block: 0.6rem 1.2rem; background: inherit; }
 
 @container (max-width: 720px) or (max-height: 520px) {
   .foot { margin: auto 0.4rem 0.4rem; gap: 0.3rem; }

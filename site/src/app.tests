@@ -298,6 +298,16 @@ test "the keys choose a tool and use it, and the help opens and closes" {
   expect tab.count(role(:dialog)) == 0
 }
 
+test "the help opens at its top, though it's longer than the window" {
+  set_time_limit(10m)
+  (width, height) = each((1280, 720), (390, 800))
+  tab = open_coast(width: width, height: height)
+  tab.click("How it works")
+  wait(1s)
+  expect tab.bounding_box(css(".help h2")).y > tab.bounding_box(css(".help")).y
+  expect tab.is_focused("Back to the coast")
+}
+
 test "the keys can take a tool to either end of the coast" {
   set_time_limit(10m)
   tab = open_coast()
