@@ -36,47 +36,53 @@ A story agrees with its card. No bird's leader or time, and no note, changes lat
 
 A bird never calls for a carcass while it's urged to keep quiet about it. A press changes no other bird's choice, and moves no portion. Until a button is pressed, the birds do exactly what they did before there were any.
 
-Each carcass keeps its books in site/src/rules, and other code can only change them through the methods there. life/conduct.stet says how the birds' doings have to agree with those books. The proofs hold for any seed, any length of step, and anything that the viewer does.
+## What's proved and tested
+
+Each carcass has *books*, which record its meat, who knows of it, and how each bird's latest *try* for a portion went. They're in site/src/rules, and life/conduct.stet says how the birds' doings have to agree with them. The world moves in *steps* of a tenth of a second or less. The proofs hold for any seed, any length of step, and anything that the viewer does.
 
 **Proved, of knowing:**
-- A raven that knows a carcass is on record as having seen it, or as having followed a bird that knew it. Every chain of followers ends at a bird that saw it, and one bird's step tells no other.
-- Only the birds' senses write that record. A sighting needs the sight check to pass for that carcass. A following needs the bird to have set out for that carcass, behind a leader that's still bound there, and to have the carcass in sight or to have caught up with its leader.
-- A bird only makes for a carcass, or attends one, that it knows.
-- What a bird can see of another is where that one really was when the step began, and whether it was bound for a carcass.
-- Unless it has just risen, a bird is only following another if the sight check passed in that step, and that one is still on the trip that it joined. It never stays with a leader that has turned to another carcass.
+- A raven that knows a carcass either saw it, or followed a bird that knew it. Every chain of followers ends at a bird that saw it, and no bird can simply tell another.
+- To learn by seeing, a bird must have that carcass in sight. To learn by following, it must be behind a leader that's bound there, and either have the carcass in sight or catch up with that leader. There's no other way to learn.
+- A bird only makes for a carcass, or stays at one, that it knows.
+- What a bird sees of another is true as of the step's start: where that one is, and whether it's bound for a carcass.
+- Except as it sets out on its morning's plan, a bird only follows a leader that it can see. It never stays with one that has turned to another carcass.
 
 **Proved, of feeding and recruiting:**
-- A try gets one portion exactly when the raven knows the carcass, meat is left, and the raven isn't barred. A youngster is barred when there's a guard and the crowd is too small, and a crowd of one is always too small.
-- A bird only tries while it's attending a carcass, and can only be fed or kept off at that one. It's judged by a head count of just the birds that were attending it when the step began.
-- A meal is on record as quiet exactly when there were too few youngsters to overwhelm the pair.
-- A raven is marked as recruiting only while its latest try at the meat was turned away. Only such a bird calls over the roost, and only a caller wins followers there.
-- Each morning, a youngster plans to follow only a bird that's going back to where it was kept off, or to where it fed in a crowd. Its plan is for that trip alone, and none plans to follow a bird that's slipping away to a secret.
+- A try gets one portion exactly when the raven knows the carcass, meat is left, and it isn't kept off. A youngster is kept off when an owner is there and the crowd is too small. A crowd of one is always too small.
+- A bird only tries at the carcass that it's at. The owners and the crowd are the birds that were there when the step began.
+- A meal is *quiet* exactly when too few youngsters were there to overwhelm the pair. Otherwise it's *in a crowd*.
+- A raven only counts as recruiting while it was kept off at its latest try. Only such a bird calls over the roost, and only a caller wins followers there.
+- Each morning, a youngster only plans to follow a bird that's going back to where it was kept off, or to where it fed in a crowd. The plan is for that one trip. None plans to follow a bird that's slipping away to a secret.
 
 **Proved, of secrets:**
-- Word of a new carcass isn't out. A try at the meat puts it out exactly when a youngster is fed in a crowd.
+- Word of a new carcass isn't out. A try puts it out exactly when it feeds a youngster in a crowd.
 - Once word is out, it stays out.
 - Each morning, a bird only plans to slip away to a carcass where its latest try was a quiet meal, where no youngster has fed in a crowd, and that fewer than 20 youngsters know.
 
 **Proved, of portions:**
-- The portions eaten, hidden and remaining always add up to the whole animal that was stranded. The three figures that are worked out for its card are those.
+- The portions eaten, hidden and remaining always add up to the whole animal. Those are the three figures that its card is given.
 - A carcass stays on the books until its last portion is eaten, even one that's hidden.
-- A portion that's carried off belongs to the bird that took it, which does nothing else until it's on the spot. Only that bird digs it up, and only on the spot.
+- A portion that's carried off belongs to the bird that took it, which starts nothing else until it reaches the hiding place. Only that bird digs it up, and only there.
 
 **Proved, of stories:**
-- A portion that's served adds one to the take of the bird that got it, and to no other's. Digging one up adds nothing.
-- A youngster's portion counts as after exactly when word is out once it has been served.
-- Once word is out, the books never change the reason.
+- A portion adds one to the take of the bird that got it, and to no other's. Digging one up adds nothing.
+- A youngster's portion counts as "after" exactly when word was already out, or that meal put it out.
+- The reason that word got out never changes.
 - After every step and stranding, each carcass on the books has a story. Its four shares add up to the whole animal, its takes add up to what's eaten and hidden, and it has every bird that knows.
-- A story only gains a bird that knows, under the bird that it followed. Nothing that's done to a story changes a bird's leader or time, or a note.
+- A story only gains a bird that knows, under the bird that it followed. Adding to a story never changes a bird's leader or time, or a note. That a story is never started over, and outlasts the bones, is only tested.
 
 **Proved, of swaying:**
-- A bird is never calling for a carcass while it's urged to keep quiet about it, and no morning has it plan to lead a crowd there.
-- One that's urged to call is recruiting exactly while its latest try was turned away. One with no choice set goes by its own wish.
-- The books take a press exactly when it's for a youngster that knows the carcass, and meat is left. The same button clears the choice, and the other switches it. A new carcass has no choice set.
+- A bird never calls for a carcass while it's urged to keep quiet about it. If it's so urged at first light, it doesn't plan to lead a crowd there.
+- A bird that's urged to call counts as recruiting exactly while it was kept off at its latest try. With no choice set, it decides for itself.
+- The books accept a press exactly when it's for a youngster that knows the carcass, and meat is left. The same button clears the choice, and the other switches it. A new carcass has no choice set. That a press reaches the books is only tested.
 - A press moves no portion, and changes no choice but that bird's about that carcass.
-- Before dusk, a press changes no bird's plan. From dusk on, Keep quiet leaves no bird planning to follow that one there.
+- From first light until dusk, a press changes no bird's plan for setting out. That it leaves a flight that's already under way alone is only tested.
+- From dusk until first light, urging a bird to keep quiet lets go every bird that planned to follow it there.
 
-**Where the proofs stop.** They say when a bird may do something, and apart from a try at the meat, not that it ever does. They don't rule out a panic. They take the sight check, catching up with a leader, the count of youngsters that know a carcass, and the size of crowd that each pair needs, as the code defines them. They take a bird that's attending a carcass to be at it. The claims about which calls are made take the page's runtime on trust.
+**Where the proofs stop.**
+- They say what a bird may do, and not that it ever does it, apart from how a try ends. So it isn't proved that a recruiter calls or leads its crowd back, even one that's urged to. Nor is it proved that a call stops when the meat is gone, and today it doesn't (REVIEWS.md).
+- They trust the code for what's in sight, when a follower has caught up, whether a bird is at a carcass, how many youngsters know of one, and how large a crowd each pair needs.
+- They don't cover what the page shows or rule out a panic, and they trust Stet's runtime for pages.
 
 **Only tested:**
 - That the birds tell the books the truth. life/audit.tests checks every step of 70 days, at steps from 1/240 to 1/10 of a second, while a viewer strands things and draws fog, both at random and in the birds' way, and on 15 of the days sways birds too. It checks that:
