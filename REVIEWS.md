@@ -38,3 +38,29 @@ Times below count from the page's opening, at 4 frames a second, as `open_coast`
 - **A card doesn't always show a press.** The ticket says that the panel and the card show at once whether a bird is recruiting. At 165 seconds Ashcap is recruiting for the whale, and the card reads "Common knowledge" both before and after Keep quiet. README.md gives this as a choice. Should the card count recruiters then too?
 - **Call for help may never lead to a call.** Pressed for Duskwing as the page opens, it's still waiting 200 seconds later, since Duskwing got to feed. That keeps SPEC.md's rule over the ticket's "has the bird call", and the panel says so.
 - **Keep quiet can't be taken back once the calls are over.** At 385 seconds (Day 6 · Night), Smokewing has won 21 birds for the orca. Press Keep quiet twice with no time between, and it's recruiting again, but has no crowd at dawn. That follows the ticket, but one slip of a finger costs the morning's flight.
+
+## 2027-01-09, a second look, of 0c59e86
+
+**What I tried.** I looked where the review above didn't. In Chromium: two fingers with a brush in hand; which bird a tap picks; phones on their sides, and short laptop windows; a story and the list by touch; a list of 17 stories that changes under the focus; the keys in the help and at the tree's edges; a drag that ends on a button; and the page's memory over ten days. Without the page, I ran 156 worlds of 12 to 14 days with random strandings, fog and presses, and 468 with two carcasses side by side. Nothing panicked, no bird got stuck or stayed out all night, and no caller left its crowd at dawn while its carcass had meat. Nothing was tried on a real phone or GPU. The code hasn't changed since the review above, so its bugs stand. Times and windows are given as they are there.
+
+### Bugs, worst first
+
+1. **With Fog in hand, a pinch can leave a bank of fog, which changes what the birds do.**
+   - Input: open the page at 390 by 800 with `has_touch: true`, and choose Fog. Put fingers at (200, 420) and (300, 420), and spread them to (190, 420) and (310, 420). Lift the first, let the second slip one pixel, and lift it.
+   - Right: the view zooms, and no fog is drawn. README.md says that a pinch looks around, and with a brush in hand it's the only gesture that does. Two fingers seldom leave the glass at the same instant.
+   - Seen: a whole bank appears under the second finger, and the notes say "Birds bound for the whale lose their leader in the fog." At 14 seconds the whale's card reads "4 saw it · 1 followed". Without the one pixel, it reads "3 saw it · 40 followed".
+
+2. **A tap on the middle of a bird can watch the bird behind it.**
+   - Input: at 25 seconds, pause, choose Watch, and tap (304, 534), which is the middle of Sootruff's body as it flies toward the whale. To see it close up, tap (304, 538) instead, wait 2 seconds, press `+` five times, and tap (516, 476), at the center of Sootruff's own ring.
+   - Right: Sootruff is watched. The hint says "Tap a raven to learn what it knows."
+   - Seen: both times the panel shows Frostcap, which is standing behind it, so a press would sway the wrong bird. The tap that does get Sootruff is below its body. Worked out without the page for six moments of the opening world, the same goes for 61 of 857 birds, leaving out those that lie almost on top of another.
+
+3. **The cards hide carcasses in short, wide windows too.** This adds to bug 1 above, which has only upright phones.
+   - Input: open the page at 667 by 375 with `has_touch: true`, wait 9 seconds, and then press the whale's card. Or, with a mouse at 1280 by 590, strand walruses at (420, 300), (600, 300) and (800, 300), and wait 9 seconds.
+   - Right: the carcasses and their crowds show, at least after going to look at one.
+   - Seen: on the phone, the whale and the walrus lie mostly behind the cards and the tools, and going to look still leaves about half of the whale behind the cards. On the laptop, the cards cover half of the whale and nearly all of the East Head walrus, even after Whole coast, and dragging upward moves nothing.
+
+### For the owner to decide
+
+- **A bird that keeps quiet goes on bringing others.** Press Keep quiet for Jetwing as the page opens. The morning's flight gives it 20 followers, as case 2 says. With the button still pressed, it has 23 of its own at 120 seconds and 25 at 200. README.md gives this as a choice, but neither the help nor the panel says so. Should a hushed bird be harder to tail, or the help say that it isn't?
+- **On a phone, "The shore is full" covers the tools.** At 390 by 800 with touch, tap the coast five times. The one notice covers Hurry, which is how a viewer would let the ravens clear the shore. After two more taps, three copies lie over all 13 buttons. They go after 5 seconds.
