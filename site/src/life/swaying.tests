@@ -203,3 +203,25 @@ test "a bird that's answering a call leaves that crowd to make its own" {
   run_until(edit world, Day { number: 2 })
   expect world.ravens[follower].plan == :lead(2) and world.ravens[ashfoot].plan == :lead(1)
 }
+
+// Runs the page's world at four frames a second, until this long after the page opened.
+fn play_until(edit world: World, seconds: F64) {
+  while world.time < F64(day.day_seconds) + 7.9 + seconds { world.advance(0.25) }
+}
+
+test "a call for a fish ends when the pair finishes it, and wins nobody after that" {
+  (sloefoot, fish) = (74, 3)
+  var world = World.at_opening()
+  play_until(edit world, 27.0)
+  world.strand(:fish, 1012)
+  play_until(edit world, 35.0)
+  world.sway(sloefoot, fish, :call)
+  for seconds in [48.0, 58.0] {
+    play_until(edit world, seconds)
+    expect not world.habitat.shore.carcasses[fish].has_meat()
+    expect world.journal.stories[fish].called.has(sloefoot)
+    portrait = Portrait.of(world.ravens[sloefoot], world.habitat.shore)
+    expect portrait.name == "Sloefoot" and portrait.doing is "Flying home" | "Roosting"
+    expect world.ravens.all(raven => raven.plan != :follow(sloefoot, fish))
+  }
+}
