@@ -39,6 +39,10 @@ pub spec fn is_hushed(raven: RavenId, id: Int, shore: Shore) -> Bool {
   shore.carcasses.get(id) is some(carcass) and carcass.feast.urges[raven] == :keep_quiet
 }
 
+pub spec fn has_meat(id: Int, shore: Shore) -> Bool {
+  shore.carcasses.get(id) is some(carcass) and carcass.feast.food.remaining > 0
+}
+
 // No portion has moved, and no choice has changed but this bird's about this carcass.
 pub spec fn differs_only_by_urge(raven: RavenId, id: Int, was: Shore, now: Shore) -> Bool {
   (every other, _ in was.carcasses { now.carcasses.has(other) })

@@ -31,6 +31,13 @@ fn afternoon_with(animals: [Species]) -> World {
   world
 }
 
+fn pick_clean(edit world: World, id: Int) {
+  write_books(edit world, id, (edit feast) => {
+    feast.see(0)
+    while feast.food.remaining > 0 { _ = feast.try_to_feed(0, :eat, alone_with_the_pair) }
+  })
+}
+
 fn crowd_for(world: World, id: Int) -> List<Int> {
   world.ravens.filter(raven => raven.plan == :follow(ashfoot, id)).map(raven => raven.id)
 }
@@ -130,10 +137,7 @@ test "a bird that keeps quiet about a whale calls for a walrus, and a new whale 
   run_until(edit world, Day { hour: 66 })
   expect world.ravens[ashfoot].errand == :displaying(2) and crowd_for(world, 1).is_empty()
 
-  write_books(edit world, 1, (edit feast) => {
-    feast.see(0)
-    while feast.food.remaining > 0 { _ = feast.try_to_feed(0, :eat, alone_with_the_pair) }
-  })
+  pick_clean(edit world, 1)
 
   // A press that comes too late is neither kept nor noted.
   world.sway(ashfoot, 1, :call)
@@ -224,4 +228,26 @@ test "a call for a fish ends when the pair finishes it, and wins nobody after th
     expect portrait.name == "Sloefoot" and portrait.doing is "Flying home" | "Roosting"
     expect world.ravens.all(raven => raven.plan != :follow(sloefoot, fish))
   }
+}
+
+type Evening = Int where 48 <= it <= 79
+
+test "whenever in the evening a whale is picked clean, its caller and crowd turn to other things" (
+  hour: Evening,
+  has_walrus: Bool,
+  is_urged: Bool,
+) {
+  var world = afternoon_with(if has_walrus { [:whale, :walrus] } else { [:whale] })
+  run_until(edit world, Day { hour: F32(hour) })
+  if is_urged { world.sway(ashfoot, 1, :call) }
+  pick_clean(edit world, 1)
+  while world.habitat.day.number == 1 {
+    world.advance(0.1)
+    expect world.ravens[ashfoot].errand != :displaying(1) and world.ravens[ashfoot].plan != :lead(1)
+    expect crowd_for(world, 1).is_empty()
+    expect world.ravens.count(raven => raven.errand is :wheeling) <= crowd_for(world, 2).size
+  }
+
+  // As after Keep quiet, it calls for its other carcass if there's time.
+  if has_walrus and hour <= 60 { expect crowd_for(world, 2).size >= 13 }
 }

@@ -27,6 +27,10 @@ pub type World {
   claim every raven in @ravens {
     if raven.errand is :displaying(id) { not conduct.is_hushed(raven.id, id, @habitat.shore) }
   }
+  // Nor does it call for one that's picked clean.
+  claim every raven in @ravens {
+    if raven.errand is :displaying(id) { conduct.has_meat(id, @habitat.shore) }
+  }
   claim conduct.is_in_order(@habitat.shore)
   claim every method { conduct.keeps_word_out(old @habitat.shore, @habitat.shore) }
 
@@ -105,6 +109,13 @@ pub fn World.advance(edit self, seconds: F32) {
 fn World.step(edit self, seconds: F32) {
   claim conduct.loses_no_meat(old @habitat.shore, @habitat.shore)
   claim conduct.is_up_to_date(@journal, @habitat.shore)
+
+  // From dusk until first light, no bird is left waiting to be led to bare bones.
+  claim if @habitat.day.hour >= day.homing_time {
+    every raven in @ravens {
+      if raven.plan is :follow(_, id) { conduct.has_meat(id, @habitat.shore) }
+    }
+  }
 
   // No day begins on yesterday's plans.
   claim if @habitat.day.number > old @habitat.day.number { recruiting.plan_the_morning called }
