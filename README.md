@@ -21,6 +21,8 @@ A white crown and rim mark a resident. A colored bead marks a bird that knows th
 
 A note says when word gets out, once for each carcass, and gives whichever of the two came first. From then on, a bird that's kept off and won't recruit is noted as "So small a find isn't worth a call."
 
+**A call ends with its carcass.** When that's picked clean, its callers stop, and the birds that they've won over go their own way, as after Keep quiet.
+
 **Each carcass has a story,** which outlasts its bones. The list has every carcass with meat and the 12 most recently picked clean, newest stranding first. An open story keeps up with the world, and stays open if it drops off the list. It has:
 - **The spread:** how many youngsters saw it and how many followed, from the stranding until now or until it was picked clean, with the nights, and where word got out and where it became common knowledge.
 - **Who led whom:** every bird that knows, once, under the bird that it followed, in order of learning. Residents appear, but never count as youngsters.
@@ -52,6 +54,7 @@ Each carcass has *books*, which record its meat, who knows of it, and how each b
 - A bird only tries at the carcass that it's at. The owners and the crowd are the birds that were there when the step began.
 - A meal is *quiet* exactly when too few youngsters were there to overwhelm the pair. Otherwise it's *in a crowd*.
 - A raven only counts as recruiting while it was kept off at its latest try. Only such a bird calls over the roost, and only a caller wins followers there.
+- No bird calls for a carcass that's picked clean, so none is won over for one. After every step from dusk until first light, no bird plans to follow another to one. That such a bird also leaves the wheel over the roost is only tested.
 - Each morning, a youngster only plans to follow a bird that's going back to where it was kept off, or to where it fed in a crowd. The plan is for that one trip. None plans to follow a bird that's slipping away to a secret.
 
 **Proved, of secrets:**
@@ -80,7 +83,7 @@ Each carcass has *books*, which record its meat, who knows of it, and how each b
 - From dusk until first light, urging a bird to keep quiet lets go every bird that planned to follow it there.
 
 **Where the proofs stop.**
-- They say what a bird may do, and not that it ever does it, apart from how a try ends. So it isn't proved that a recruiter calls or leads its crowd back, even one that's urged to. Nor is it proved that a call stops when the meat is gone, and today it doesn't (REVIEWS.md).
+- They say what a bird may do, and not that it ever does it, apart from how a try ends. So it isn't proved that a recruiter calls or leads its crowd back, even one that's urged to.
 - They trust the code for what's in sight, when a follower has caught up, whether a bird is at a carcass, how many youngsters know of one, and how large a crowd each pair needs.
 - They don't cover what the page shows or rule out a panic, and they trust Stet's runtime for pages.
 

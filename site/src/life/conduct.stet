@@ -2,6 +2,7 @@
 // and none of it is ever run.
 import ../rules/census { RavenId, raven_count, resident_count }
 import ../rules/feast { Feast, Reception }
+import ./day { Day, homing_time }
 import ./journal { Journal }
 import ./raven { Errand, Glimpse, Raven }
 import ./shore { Shore }
@@ -41,6 +42,13 @@ pub spec fn is_hushed(raven: RavenId, id: Int, shore: Shore) -> Bool {
 
 pub spec fn has_meat(id: Int, shore: Shore) -> Bool {
   shore.carcasses.get(id) is some(carcass) and carcass.feast.food.remaining > 0
+}
+
+// From dusk until first light, no bird is left waiting to be led to a carcass that's picked clean.
+pub spec fn none_waits_for_bones(ravens: [Raven], now: Day, shore: Shore) -> Bool {
+  now.hour < homing_time or every raven in ravens {
+    if raven.plan is :follow(_, id) { has_meat(id, shore) }
+  }
 }
 
 // No portion has moved, and no choice has changed but this bird's about this carcass.

@@ -65,6 +65,12 @@ pub fn Raven.begin(edit self, errand: Errand) {
   (@errand, @elapsed, @effort, @moved_at) = (errand, 0, 0, 0)
 }
 
+// It drops its plan for the morning, and leaves the wheel if it was in it.
+pub fn Raven.go_its_own_way(edit self) {
+  @plan = :wander
+  if @errand is :wheeling { @begin(:homing) }
+}
+
 pub fn Raven.extend_wake(edit self) {
   @wake.insert(0, @body.in_picture())
   @wake.truncate(wake_points)

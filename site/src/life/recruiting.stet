@@ -97,6 +97,17 @@ fn will_listen(raven: Raven, id: Int, shore: Shore) -> Bool {
   is_at_roost and raven.plan is :wander and not is_busy and not knows_already
 }
 
+// A call ends with its carcass, and the birds that it won over go their own way.
+pub fn give_up_on_bones(edit raven: Raven, habitat: Habitat) {
+  if raven.errand is :displaying(id) and not habitat.shore.has_meat(id) { raven.begin(:homing) }
+
+  // Until dusk the birds' plans are this morning's, which stand.
+  if habitat.day.is_for_foraging() { return }
+  if raven.plan is :lead(id) | :follow(_, id) and not habitat.shore.has_meat(id) {
+    raven.go_its_own_way()
+  }
+}
+
 // The birds that know of something decide first, since the rest time themselves by those.
 pub fn plan_the_morning(edit ravens: List<Raven>, edit habitat: Habitat) {
   proved require ravens.size == raven_count and every id, raven in ravens { raven.id == id }

@@ -39,6 +39,8 @@ pub fn Shore.weather(edit self, seconds: F32) {
   @carcasses.retain((_, carcass) => not carcass.is_gone())
 }
 
+pub fn Shore.has_meat(self, id: Int) -> Bool { @carcasses.get(id)?.has_meat() == true }
+
 // The id of the carcass with the most meat, among those that suit a raven and that it knows of.
 pub fn Shore.known_to(self, raven: RavenId, suits: fn(Carcass) -> Bool) -> Int? {
   claim if result is some(id) {

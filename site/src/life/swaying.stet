@@ -73,8 +73,6 @@ fn let_the_crowd_go(edit ravens: List<Raven>, caller: RavenId, id: Int) {
   }
 
   for edit raven in ravens {
-    if raven.plan != :follow(caller, id) { continue }
-    raven.plan = :wander
-    if raven.errand is :wheeling { raven.begin(:homing) }
+    if raven.plan == :follow(caller, id) { raven.go_its_own_way() }
   }
 }

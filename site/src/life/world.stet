@@ -109,13 +109,7 @@ pub fn World.advance(edit self, seconds: F32) {
 fn World.step(edit self, seconds: F32) {
   claim conduct.loses_no_meat(old @habitat.shore, @habitat.shore)
   claim conduct.is_up_to_date(@journal, @habitat.shore)
-
-  // From dusk until first light, no bird is left waiting to be led to bare bones.
-  claim if @habitat.day.hour >= day.homing_time {
-    every raven in @ravens {
-      if raven.plan is :follow(_, id) { conduct.has_meat(id, @habitat.shore) }
-    }
-  }
+  claim conduct.none_waits_for_bones(@ravens, @habitat.day, @habitat.shore)
 
   // No day begins on yesterday's plans.
   claim if @habitat.day.number > old @habitat.day.number { recruiting.plan_the_morning called }
@@ -147,6 +141,8 @@ fn World.start_the_day(edit self) {
 
 // Every bird goes by where the others were when the step began, so their order doesn't matter much.
 fn World.move_ravens(edit self, seconds: F32) {
+  claim conduct.none_waits_for_bones(@ravens, @habitat.day, @habitat.shore)
+
   // A bird that has fed never gathers a crowd: whoever wins a follower is calling, and was kept
   // off.
   claim every id in 0..raven_count {
@@ -171,6 +167,9 @@ fn World.move_ravens(edit self, seconds: F32) {
 
     errands.step(edit raven, edit @habitat, seconds)
   }
+
+  // Any of them may have taken a last portion.
+  for edit raven in @ravens { recruiting.give_up_on_bones(edit raven, @habitat) }
 }
 
 fn World.count_company(edit self) {
