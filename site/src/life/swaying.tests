@@ -5,7 +5,7 @@ import ../rules/feast { Company, Urge }
 import ./carcass { Species }
 import ./day { Day }
 import ./recruiting
-import ./world { World, write_books }
+import ./world { World, play_until, write_books }
 
 const ashfoot = 20
 const alone_with_the_pair = Company { guards: 2, youngsters: 1 }
@@ -208,11 +208,6 @@ test "a bird that's answering a call leaves that crowd to make its own" {
   expect world.ravens[follower].plan == :lead(2) and world.ravens[ashfoot].plan == :lead(1)
 }
 
-// Runs the page's world at four frames a second, until this long after the page opened.
-fn play_until(edit world: World, seconds: F64) {
-  while world.time < F64(day.day_seconds) + 7.9 + seconds { world.advance(0.25) }
-}
-
 test "a call for a fish ends when the pair finishes it, and wins nobody after that" {
   (sloefoot, fish) = (74, 3)
   var world = World.at_opening()
@@ -227,6 +222,25 @@ test "a call for a fish ends when the pair finishes it, and wins nobody after th
     portrait = Portrait.of(world.ravens[sloefoot], world.habitat.shore)
     expect portrait.name == "Sloefoot" and portrait.doing is "Flying home" | "Roosting"
     expect world.ravens.all(raven => raven.plan != :follow(sloefoot, fish))
+  }
+}
+
+test "a call that's taken back during a pause is both noted and marked" {
+  (stormclaw, fish) = (59, 3)
+  var world = World.at_opening()
+  play_until(edit world, 24.0)
+  world.strand(:fish, 436)
+  play_until(edit world, 54.0)
+  for _ in 0..2 { world.sway(stormclaw, fish, :call) }
+  for seconds in [54.0, 59.0] {
+    play_until(edit world, seconds)
+    story = world.journal.stories[fish]
+    expect story.notes.map(note => note.text).reversed()[..3] == [
+      "Stormclaw is left to decide about the fish.",
+      "Stormclaw wheels over the roost, calling for help with the fish.",
+      "Stormclaw is urged to call for help with the fish.",
+    ]
+    expect story.called.has(stormclaw)
   }
 }
 

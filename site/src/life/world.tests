@@ -28,6 +28,11 @@ pub fn write_books(edit world: World, id: Int, change: fn(edit Feast)) {
   world.journal.keep_up(world.ravens, world.habitat)
 }
 
+// Runs the page's world at four frames a second, until this long after the page opened.
+pub fn play_until(edit world: World, seconds: F64) {
+  while world.time < F64(day.day_seconds) + 7.9 + seconds { world.advance(0.25) }
+}
+
 fn only_carcass(world: World) -> read Carcass {
   world.habitat.shore.carcasses.get(1) else panic("the first carcass has gone")
 }
@@ -186,6 +191,21 @@ test "the journal tells a seal's story in order" {
     "A crowd overwhelms the West Stack pair at the seal.",
     "The seal is picked clean.",
   ]
+}
+
+test "a bird that's up before the journal's first look of the day is still noted as slipping off" {
+  (smokewing, seal) = (36, 3)
+  var world = World.at_opening()
+  play_until(edit world, 0.25)
+  world.brush_fog(:thicken, vec2(500, 680), vec2(500, 680))
+  world.strand(:seal, 500)
+  play_until(edit world, 80.0)
+  story = world.journal.stories[seal]
+  expect story.slipped_away.has(smokewing)
+  expect story.notes
+      .filter(note => note.text.contains("slips off"))
+      .map(note => (note.at.number, note.text))
+    == [(3, "Smokewing slips off to the seal before the roost wakes.")]
 }
 
 // One different choice by one bird soon moves them all. So these figures should only change with a
