@@ -7,6 +7,7 @@ import ../day
 import ../raven { Raven }
 import ../world { World }
 import ./step { Step, Tally }
+import ./stories
 
 // `urges` is by bird and carcass.
 pub type Choices { urges: Map<(Int, Int), Urge> }
@@ -51,6 +52,7 @@ fn audit_press(press: Step, swayed: RavenId, id: Int, edit tally: Tally) {
     expect carcass.feast.food == press.before.habitat.shore.carcasses[other].feast.food
   }
 
+  stories.audit_agreement(press)
   is_evening = press.before.habitat.day.hour >= day.homing_time
   is_quiet = not press.after.habitat.shore.carcasses[id].feast.is_recruiting(swayed)
   for (was, now) in press.ravens() {

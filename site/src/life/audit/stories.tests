@@ -2,6 +2,7 @@
 import ../../rules/census { resident_count }
 import ../carcass { Carcass }
 import ../day { Day }
+import ../names { name_of }
 import ../story { Learning, Story }
 import ./feeding { has_eaten, has_picked_up }
 import ./step { Step }
@@ -20,6 +21,8 @@ pub fn audit(step: Step) {
     audit_marks(step, earlier, story)
     audit_times(step, carcass, earlier, story)
   }
+
+  audit_agreement(step)
 
   for id, story in step.after.journal.stories {
     expect step.after.habitat.shore.carcasses.has(id) or story == step.before.journal.stories[id]
@@ -65,6 +68,27 @@ fn audit_marks(step: Step, earlier: Story, story: Story) {
   }
 
   expect story.called == called and story.slipped_away == slipped_away
+}
+
+// A note only names a bird that the tree marks so. A day on which any bird calls, or slips away,
+// has one note of that. This holds after a press too, since the viewer may have paused.
+pub fn audit_agreement(step: Step) {
+  now = step.after.habitat.day
+  for id, story in step.after.journal.stories {
+    today = story.notes.filter(note => note.at.number == now.number)
+    youngsters = step.after.ravens[resident_count..]
+    is_any_calling = youngsters.any(raven => raven.errand == :displaying(id))
+    is_any_slipping =
+      now.hour < day.sunrise and youngsters.any(raven => raven.errand == :approaching(id))
+    for (words, marked, is_happening) in [
+      (" wheels over ", story.called, is_any_calling),
+      (" slips off ", story.slipped_away, is_any_slipping),
+    ] {
+      notes = today.filter(note => note.text.contains(words))
+      expect notes.size == 1 or (notes.is_empty() and not is_happening)
+      for note in notes { expect marked.any(raven => note.text.starts_with(name_of(raven) + words)) }
+    }
+  }
 }
 
 fn audit_times(step: Step, carcass: Carcass, earlier: Story, story: Story) {
