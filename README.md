@@ -29,7 +29,7 @@ A note says when word gets out, once for each carcass, and gives whichever of th
 - **Who got the meat:** a bird's *take* is what it took off the carcass, to eat or to hide, and digging a portion up adds nothing. The shares of the residents, the youngsters before word was out, the youngsters after, and what's left add up to the animal. The meal that puts word out counts as after. The *finder* is the first youngster to learn of it, in either way.
 - **Its notes,** all of them, oldest first.
 
-A story agrees with its card. No bird's leader or time, and no note, changes later. Stories only watch, and change nothing that a bird does.
+A story agrees with its card, and its notes agree with its tree. A bird is marked as it starts to call or sets off to slip away, and the first to do each on a day gets a note at that moment. No bird's leader or time, and no note, changes later. Stories only watch, and change nothing that a bird does.
 
 **The viewer can sway a youngster,** about any carcass with meat that it knows. A choice is for one bird and one carcass, and lasts until that's picked clean. The other button switches it, and the same one leaves it to the bird again. Each press gets a note, on the coast and in the story.
 - **Call for help** has it recruit however small it thinks the find. But a finder still recruits only when it was kept from feeding, as SPEC.md says. So for a bird that has fed or hasn't tried, the choice waits until it's kept off, and the panel says so.
@@ -94,6 +94,7 @@ Each carcass has *books*, which record its meat, who knows of it, and how each b
   - a bird is only fed by a portion that leaves the books;
   - a youngster is up before the sun exactly when it has a secret and no crowd to lead, and none with a secret answers a call;
   - each story has the right times, order, takes and marks, is never started over, and notes each of its three milestones once, in the step that it happens;
+  - after every step and press, a note of a call or of slipping off names a bird that's marked so, and each day with either has one such note;
   - a choice lasts until it's pressed again, a bird that's urged to call and was kept off is calling once it's home at dusk, and a press disturbs no other bird but the crowd that's let go;
   - a bird does the same when the carcasses that it doesn't know are taken away. This is tried at each change of errand, and for a sample of other steps.
 - That once word is out, a quiet meal no longer keeps a bird from a call, and no card, new note or watched bird calls it a secret. secrets.tests tries this on drawn histories.

@@ -64,16 +64,37 @@ pub fn Journal.keep_up(edit self, ravens: [Raven], habitat: Habitat) {
   if is_at_a_milestone { @observe(ravens, habitat) }
 }
 
-// `plans` are those that the birds had when the step began, since one that sets off drops its plan.
-pub fn Journal.mark_birds(edit self, ravens: [Raven], plans: [Plan]) {
+// A call is marked and noted together, so that a story's tree and its notes agree. This is called
+// after every step and press.
+pub fn Journal.mark_calls(edit self, ravens: [Raven], habitat: Habitat) {
+  claim if conduct.is_up_to_date(old self, habitat.shore) {
+    conduct.is_up_to_date(self, habitat.shore)
+  }
+
   for raven in ravens {
-    :displaying(id) | :approaching(id) = raven.errand else continue
-    edit story = @stories.get(id) else continue
-    if raven.errand is :displaying(_) {
-      story.mark_called(raven.id)
-    } else if plans[raven.id] == :slip_away(id) {
-      story.mark_slipped_away(raven.id)
-    }
+    :displaying(id) = raven.errand else continue
+    carcass = habitat.shore.carcasses[id]
+    @stories[id].mark_called(raven.id)
+    text =
+      "{name_of(raven.id)} wheels over the roost, calling for help with the {carcass.species.name}."
+    @tell_once(:called(habitat.day.number), text, carcass, habitat.day)
+  }
+}
+
+// So is a bird that slips away. `plans` are those that the birds had when the step began, since one
+// that sets off drops its plan.
+pub fn Journal.mark_slips(edit self, ravens: [Raven], plans: [Plan], habitat: Habitat) {
+  claim if conduct.is_up_to_date(old self, habitat.shore) {
+    conduct.is_up_to_date(self, habitat.shore)
+  }
+
+  for raven in ravens {
+    :approaching(id) = raven.errand else continue
+    if plans[raven.id] != :slip_away(id) { continue }
+    carcass = habitat.shore.carcasses[id]
+    @stories[id].mark_slipped_away(raven.id)
+    text = "{name_of(raven.id)} slips off to the {carcass.species.name} before the roost wakes."
+    @tell_once(:slipped_away(habitat.day.number), text, carcass, habitat.day)
   }
 }
 
@@ -88,8 +109,6 @@ pub fn Journal.observe(edit self, ravens: [Raven], habitat: Habitat) {
     :claimed,
     :driven_off,
     :kept_secret,
-    :called(today),
-    :slipped_away(today),
     :led(today),
     :lost(today),
     :overwhelmed,
@@ -102,10 +121,18 @@ pub fn Journal.observe(edit self, ravens: [Raven], habitat: Habitat) {
     for turn in turns {
       if @told.get_or_insert(id, []).has(turn) { continue }
       text = describe(turn, carcass, ravens, habitat) else continue
-      @told.get_or_insert(id, []).push(turn)
-      @write(text, carcass, habitat.day)
+      @tell_once(turn, text, carcass, habitat.day)
     }
   }
+}
+
+fn Journal.tell_once(edit self, turn: Turn, take text: Text, carcass: Carcass, now: Day) {
+  claim differ_only_by_notes(old @stories, @stories)
+
+  edit told = @told.get_or_insert(carcass.id, [])
+  if told.has(turn) { return }
+  told.push(turn)
+  @write(text, carcass, now)
 }
 
 // `carcass` has the choice that the press has left.
@@ -120,19 +147,23 @@ pub fn Journal.note_press(edit self, raven: RavenId, carcass: Carcass, now: Day)
 }
 
 fn Journal.write(edit self, take text: Text, carcass: Carcass, now: Day) {
-  // Adding a note to a story leaves the rest of it, and every other story, as it was.
-  claim every id, was in old @stories {
-    @stories.get(id) is some(story)
-      and story.left == was.left
-      and identical(story.takings, was.takings)
-      and identical(story.learnings, was.learnings)
-  }
+  claim differ_only_by_notes(old @stories, @stories)
 
   number = (@notes.last()?.number else 0) + 1
   note = Note { number, tint: carcass.tint, at: now, text }
   @stories.get_or_insert(carcass.id, Story.new(carcass, now)).add_note(note)
   @notes.push(note)
   if @notes.size > notes_kept { _ = @notes.remove(0) }
+}
+
+// Adding a note to a story leaves the rest of it, and every other story, as it was.
+spec fn differ_only_by_notes(earlier: Map<Int, Story>, later: Map<Int, Story>) -> Bool {
+  every id, was in earlier {
+    later.get(id) is some(story)
+      and story.left == was.left
+      and identical(story.takings, was.takings)
+      and identical(story.learnings, was.learnings)
+  }
 }
 
 // The note for a turn, or none if the story isn't at that turn.
@@ -143,14 +174,6 @@ fn describe(turn: Turn, carcass: Carcass, ravens: [Raven], habitat: Habitat) -> 
     :claimed if carcass.is_known_to_owners() => "The {shore} pair claims the {animal}."
     :driven_off => driven_off(carcass)
     :kept_secret => kept_secret(carcass, ravens)
-    :called(_) => {
-      caller = try ravens.first_where(raven => raven.errand == :displaying(carcass.id))
-      "{name_of(caller.id)} wheels over the roost, calling for help with the {animal}."
-    }
-    :slipped_away(_) => {
-      keeper = try ravens.first_where(raven => raven.plan == :slip_away(carcass.id))
-      "{name_of(keeper.id)} slips off to the {animal} before the roost wakes."
-    }
     :led(_) if 7 < habitat.day.hour < 9 => led(carcass, ravens)
     :lost(today) if carcass.followers_lost_on == today =>
       "Birds bound for the {animal} lose their leader in the fog."

@@ -93,6 +93,7 @@ pub fn World.sway(edit self, raven: RavenId, id: Int, pressed: Urge) {
   if not carcass.feast.sway(raven, pressed) { return }
   swaying.heed(edit @ravens, raven, id, @habitat)
   @journal.note_press(raven, @habitat.shore.carcasses[id], @habitat.day)
+  @journal.mark_calls(@ravens, @habitat)
 }
 
 // The birds steer well with steps of up to this many seconds.
@@ -126,7 +127,8 @@ fn World.step(edit self, seconds: F32) {
   plans = @ravens.map(raven => raven.plan)
   @move_ravens(seconds)
   @journal.keep_up(@ravens, @habitat)
-  @journal.mark_birds(@ravens, plans)
+  @journal.mark_calls(@ravens, @habitat)
+  @journal.mark_slips(@ravens, plans, @habitat)
 }
 
 fn World.record(edit self) {

@@ -61,5 +61,5 @@ pub fn Rehearsal.rise_next_morning(edit self, raven: RavenId) {
   plans = @ravens.map(bird => bird.plan)
   @habitat.glimpses = @ravens.map(bird => bird.glimpse())
   errands.step(edit @ravens[raven], edit @habitat, 0.1)
-  @journal.mark_birds(@ravens, plans)
+  @journal.mark_slips(@ravens, plans, @habitat)
 }

@@ -86,7 +86,9 @@ pub fn audit_agreement(step: Step) {
     ] {
       notes = today.filter(note => note.text.contains(words))
       expect notes.size == 1 or (notes.is_empty() and not is_happening)
-      for note in notes { expect marked.any(raven => note.text.starts_with(name_of(raven) + words)) }
+      for note in notes {
+        expect marked.any(raven => note.text.starts_with(name_of(raven) + words))
+      }
     }
   }
 }
