@@ -1,0 +1,54 @@
+// Where a tool acts, and when it mustn't.
+import shading { Vec2, vec2 }
+import test_tabs { BrowserTab, TestColor, css, wait }
+import ./viewing { color_at, look, open_coast }
+
+with test_tabs
+
+// Samples of the picture in a window of 390 by 800, closer together than a bank of fog is wide.
+fn samples(tab: BrowserTab) -> List<TestColor> {
+  look(tab)
+  List.filled_by(13 * 7, k => color_at(tab, vec2(F32(k % 13) * 30 + 15, F32(k / 13) * 30 + 320)))
+}
+
+fn whole_coast(tab: BrowserTab) -> List<TestColor> {
+  tab.press("c")
+  wait(3s)
+  samples(tab)
+}
+
+fn drag_one_finger(tab: BrowserTab, from: Vec2, to: Vec2) {
+  tab.finger_down(css("canvas"), F64(from.x), F64(from.y))
+  tab.finger_move(css("canvas"), F64(to.x), F64(to.y))
+  tab.finger_up()
+}
+
+fn pinch_and_slip(tab: BrowserTab) {
+  canvas = css("canvas")
+  tab.finger_down(canvas, 200.0, 420.0, finger: 1)
+  tab.finger_down(canvas, 300.0, 420.0, finger: 2)
+  tab.finger_move(canvas, 190.0, 420.0, finger: 1)
+  tab.finger_move(canvas, 310.0, 420.0, finger: 2)
+  tab.finger_up(finger: 1)
+  tab.finger_move(canvas, 311.0, 420.0, finger: 2)
+  tab.finger_up(finger: 2)
+}
+
+test "a pinch whose last finger slips only zooms, with Fog or Wind in hand" {
+  set_time_limit(10m)
+  tab = open_coast(width: 390, height: 800, has_touch: true)
+  tab.click("Fog")
+  pinch_and_slip(tab)
+  wait(13750ms)
+  expect tab.texts(css(".knowers"))[0] == "3 saw it · 40 followed, of 180"
+
+  tab.click("Pause")
+  clear = whole_coast(tab)
+  drag_one_finger(tab, vec2(290, 420), vec2(320, 420))
+  foggy = samples(tab)
+  expect foggy != clear
+
+  tab.click("Wind")
+  pinch_and_slip(tab)
+  expect samples(tab) != foggy and whole_coast(tab) == foggy
+}
