@@ -1,4 +1,5 @@
 // Where a tool acts, and when it mustn't.
+import random { Rng }
 import shading { Vec2, vec2 }
 import test_tabs { BrowserTab, TestColor, css, wait }
 import ./viewing { color_at, look, open_coast }
@@ -51,4 +52,60 @@ test "a pinch whose last finger slips only zooms, with Fog or Wind in hand" {
   tab.click("Wind")
   pinch_and_slip(tab)
   expect samples(tab) != foggy and whole_coast(tab) == foggy
+}
+
+// Two fingers land, and then up to three land, slide and lift in any order until none is left. The
+// third lands on a card. The key for the tool is pressed now and then too.
+fn fumble(tab: BrowserTab, edit rng: Rng) {
+  var down = List<Int>(), landings = 0
+  while landings < 2 or not down.is_empty() {
+    finger = rng.between(1, 3)
+    (target, x, y) = if finger == 3 {
+      (css(".cards li:first-child .carcass"), 60.0, 30.0)
+    } else {
+      (css("canvas"), F64(finger) * 110.0 + rng.float() * 20.0, 410.0 + rng.float() * 20.0)
+    }
+
+    if not down.has(finger) {
+      if landings >= 4 { continue }
+      tab.finger_down(target, x, y, finger: finger)
+      down.push(finger)
+      landings += 1
+    } else if landings >= 2 {
+      match rng.below(4) {
+        0 | 1 => {
+          tab.finger_up(finger: finger)
+          down.retain(other => other != finger)
+        }
+        2 => tab.finger_move(target, x, y, finger: finger)
+        else => if finger != 3 { tab.press("u") }
+      }
+    }
+  }
+}
+
+test "from a second finger's landing until all have lifted, no tool acts" {
+  set_time_limit(10m)
+  tab = open_coast(width: 390, height: 800, has_touch: true)
+  for key in ["p", "6"] { tab.press(key) }
+  clear = whole_coast(tab)
+
+  // What one finger has drawn stays when a second lands.
+  tab.finger_down(css("canvas"), 100.0, 420.0)
+  tab.finger_move(css("canvas"), 150.0, 420.0)
+  tab.finger_down(css("canvas"), 250.0, 420.0, finger: 2)
+  tab.cancel_touch()
+  foggy = samples(tab)
+  expect foggy != clear
+
+  var rng = random.new(1)
+  for tool in ["Fog", "Wind", "Seal", "Watch"] {
+    tab.click(tool)
+    for _ in 0..8 { fumble(tab, edit rng) }
+    expect whole_coast(tab) == foggy
+    expect tab.count(css(".carcass")) == 2 and tab.count(css(".watched")) == 0
+  }
+
+  tab.press("u")
+  expect tab.count(css(".watched")) == 1
 }
