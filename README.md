@@ -8,7 +8,7 @@ A winter coast in the browser, written in Stet and drawn by WebGPU. Four residen
 - **Sway** a watched youngster, by Call for help or Keep quiet beside a carcass that it knows.
 - **Read a carcass's story,** by its card's Story button, or from the list that Stories and `s` open. Escape closes it.
 - **Press a bird's name,** in a story, a note or the watched bird's panel, to watch that bird.
-- Drag, scroll or pinch to look around, or press a carcass's card to go to it. The arrow keys aim a tool, and `u` uses it. You can pause and hurry, and `?` lists the keys.
+- Drag, scroll or pinch to look around, or press a carcass's card to go to it. From when a second finger lands until all have lifted, no tool acts. The arrow keys aim a tool, and `u` uses it. You can pause and hurry, and `?` lists the keys.
 
 A white crown and rim mark a resident. A colored bead marks a bird that knows the carcass of that color. A black streak is a bird that's only following.
 
@@ -101,6 +101,7 @@ Each carcass has *books*, which record its meat, who knows of it, and how each b
 - That until a button is pressed, the birds do what they did before there were stories or buttons. life/world.tests compares five days of one world with figures from the older code.
 - Which carcass a swayed bird calls for, that it leads its crowd back, and the notes of a press. life/swaying.tests plays these out in a whole world.
 - The buttons, and that a phone's panel hides neither them nor its bird. buttons.tests uses a youngster that knows six carcasses, since I found no play of the page that has one kept off all six.
+- That no tool acts during a pinch. tools.tests has up to three fingers come and go in a random order.
 - Which stories are listed, and all that's worked out from one for the page: the chart, the tree, the counts through each bird, the finder and the average. stories.tests reads these back, presses the names, and checks that the reader's place is kept. That rests on the browser's scroll anchoring, and has only been tried in Chromium.
 - Which carcass a pair guards, that it won't set out through fog, that the shore holds six, and where an animal lands.
 - That a whale becomes common knowledge, that fog keeps a secret and breaks up a stream, and that nobody recruits to a fish. These are tried for some seeds.

@@ -57,7 +57,7 @@ task play {
 }
 
 view Page() {
-  <main class="dark" on.keydown={commands.press(event)}>
+  <main class="dark" on.keydown={commands.press(event)} on.pointerdown={session.count_fingers(event)}>
     <div class="coast">
       <canvas
         role="img"

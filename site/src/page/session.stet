@@ -38,6 +38,7 @@ pub var pace = Pace.steady
 var world = World.at_opening()
 var camera = Camera.new()
 var pointers = gestures.Pointers.new()
+var has_second_finger_landed = false
 var subject: Subject? = none
 var watched: RavenId? = none
 
@@ -132,11 +133,20 @@ pub fn press(event: PointerEvent) {
   if event.button == 0 { @pointers.press(event) }
 }
 
+// This hears a press anywhere on the page, since a pinch's other finger may land on a card.
+pub fn count_fingers(event: PointerEvent) {
+  is_first = browser.event_of(event.handle)?.as<browser.PointerEvent>()?.is_primary == true
+  @has_second_finger_landed = not is_first or @pointers.count() > 1
+}
+
+// No tool acts from when a second finger lands until all have lifted.
+fn is_pinching() -> Bool { @has_second_finger_landed and @pointers.count() > 0 }
+
 pub fn drag(event: PointerEvent) {
   motion = @pointers.move(event) else return
 
   // With a brush in hand, it takes two fingers to move the camera.
-  if @tool is :brush(stroke) and motion.pointer_count == 1 {
+  if @tool is :brush(stroke) and not is_pinching() {
     from = @camera.point_under(pixels(motion.x - motion.dx, motion.y - motion.dy))
     @world.brush_fog(stroke, from, @camera.point_under(pixels(motion.x, motion.y)))
   } else {
@@ -145,7 +155,8 @@ pub fn drag(event: PointerEvent) {
 }
 
 pub fn lift(event: PointerEvent) {
-  if @pointers.lift(event) { use_tool(@camera.point_under(pixels(event.x, event.y))) }
+  was_pinching = is_pinching()
+  if @pointers.lift(event) and not was_pinching { use_tool(@camera.point_under(pixels(event.x, event.y))) }
 }
 
 // A key moves the crosshair half as far as it would a picture, so that dabs of fog join up.
@@ -160,7 +171,9 @@ pub fn steer(event: KeyEvent) {
   @camera.steer(pixels(motion.dx, motion.dy) / 2, F32(motion.scale))
 }
 
-pub fn use_tool_by_key() { use_tool(@camera.aim()) }
+pub fn use_tool_by_key() {
+  if not is_pinching() { use_tool(@camera.aim()) }
+}
 
 fn use_tool(at: Vec2) {
   match @tool {
