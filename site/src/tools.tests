@@ -2,7 +2,10 @@
 import random { Rng }
 import shading { Vec2, vec2 }
 import test_tabs { BrowserTab, TestColor, css, wait }
-import ./viewing { color_at, look, open_coast }
+import ./picture/birds { Bird }
+import ./viewing {
+  color_at, let_pass, look, open_coast, opening_camera, pixel_of, tap, world_after,
+}
 
 with test_tabs
 
@@ -108,4 +111,25 @@ test "from a second finger's landing until all have lifted, no tool acts" {
 
   tab.press("u")
   expect tab.count(css(".watched")) == 1
+}
+
+test "a tap on the middle of a bird's body watches it and not the one behind, from afar or close up" {
+  set_time_limit(10m)
+  ravens = world_after(100).ravens
+  (sootruff, frostcap) = (ravens[61], ravens[85])
+  tab = open_coast()
+  let_pass(tab, 24750ms)
+  for button in ["Pause", "Watch"] { tab.click(button) }
+  tap(tab, vec2(304, 534))
+  expect tab.texts(css(".watched h2")) == ["Sootruff"]
+
+  wait(2s)
+  var camera = opening_camera(1600, 1000)
+  camera.glide_to(sootruff.body.in_picture(), 700, 1)
+  for _ in 0..5 { tab.press("+") }
+  camera.steer(Vec2.zero(), 10)
+  tap(tab, pixel_of(camera, sootruff.body.in_picture() - vec2(0, 4)))
+  expect tab.texts(css(".watched h2")) == ["Sootruff"]
+  tap(tab, pixel_of(camera, Bird.of(frostcap).quad().center))
+  expect tab.texts(css(".watched h2")) == ["Frostcap"]
 }
