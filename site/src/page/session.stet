@@ -9,6 +9,7 @@ import ../life/day { Day }
 import ../life/fog { Stroke }
 import ../life/story { Note, Story }
 import ../life/world { World }
+import ../picture/birds
 import ../picture/scene
 import ../rules/census { RavenId }
 import ../rules/feast { Urge }
@@ -190,8 +191,7 @@ fn strand(species: Species, x: F32) {
 }
 
 fn watch_nearest(at: Vec2) {
-  nearest = @world.ravens.min_by(raven => (raven.body.in_picture() - at).length()) else return
-  watch(nearest.id)
+  if birds.nearest(@world.ravens, at) is some(raven) { watch(raven) }
 }
 
 pub fn watch(raven: RavenId) {

@@ -3,7 +3,7 @@ import shading { Quad, Rgb, Rgba, Vec2, cos, mix, rgb, sin, smoothstep, vec2, wh
 import ../life/body { Body }
 import ../life/coast
 import ../life/raven { Raven }
-import ../rules/census { is_resident }
+import ../rules/census { RavenId, is_resident }
 import ./light { Light }
 import ./marks
 import ./shapes { taper }
@@ -25,6 +25,11 @@ pub fn Bird.of(raven: Raven) -> Bird {
 }
 
 fn Bird.middle(self) -> Vec2 { @body.in_picture() - vec2(0, @size * 0.36) }
+
+// The bird that the viewer means, by pointing at this place in the picture.
+pub fn nearest(ravens: [Raven], at: Vec2) -> RavenId? {
+  ravens.min_by(raven => (raven.body.in_picture() - at).length())?.id
+}
 
 pub fn Bird.quad(self) -> Quad { Quad.square(@middle(), @size * 1.15 + rim) }
 
