@@ -4,7 +4,7 @@ A winter coast in the browser, written in Stet and drawn by WebGPU. Four residen
 
 - **Strand** a fish, a seal, a walrus, an orca or a whale by tapping. The sea brings something too, when the shore is nearly bare.
 - **Draw fog,** or blow it away. A bank is gray, with a dark outline. It hides a carcass from its owners, and a leader from its followers.
-- **Watch** a raven, to read what it knows and who it learned that from.
+- **Watch** a raven, to read what it knows and who it learned that from. A tap, or `u`, picks the bird whose body has its middle nearest.
 - **Sway** a watched youngster, by Call for help or Keep quiet beside a carcass that it knows.
 - **Read a carcass's story,** by its card's Story button, or from the list that Stories and `s` open. Escape closes it.
 - **Press a bird's name,** in a story, a note or the watched bird's panel, to watch that bird.
@@ -102,6 +102,7 @@ Each carcass has *books*, which record its meat, who knows of it, and how each b
 - Which carcass a swayed bird calls for, that it leads its crowd back, and the notes of a press. life/swaying.tests plays these out in a whole world.
 - The buttons, and that a phone's panel hides neither them nor its bird. buttons.tests uses a youngster that knows six carcasses, since I found no play of the page that has one kept off all six.
 - That no tool acts during a pinch. tools.tests has up to three fingers come and go in a random order.
+- Which bird a tap picks. picture/birds.tests tries the middle of each, at any time of day.
 - Which stories are listed, and all that's worked out from one for the page: the chart, the tree, the counts through each bird, the finder and the average. stories.tests reads these back, presses the names, and checks that the reader's place is kept. That rests on the browser's scroll anchoring, and has only been tried in Chromium.
 - Which carcass a pair guards, that it won't set out through fog, that the shore holds six, and where an animal lands.
 - That a whale becomes common knowledge, that fog keeps a secret and breaks up a stream, and that nobody recruits to a fish. These are tried for some seeds.

@@ -57,7 +57,11 @@ task play {
 }
 
 view Page() {
-  <main class="dark" on.keydown={commands.press(event)} on.pointerdown={session.count_fingers(event)}>
+  <main
+    class="dark"
+    on.keydown={commands.press(event)}
+    on.pointerdown={session.count_fingers(event)}
+  >
     <div class="coast">
       <canvas
         role="img"

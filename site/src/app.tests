@@ -7,7 +7,7 @@ import ./picture/trees
 import ./life/coast
 import ./viewing {
   bead_of, brightness, color_at, count_dark, has_crown_of, is_black_at, is_crowned, is_orange,
-  is_red, let_pass, look, open_coast, opening_camera, pixel_of, tap, world_after,
+  is_red, let_pass, look, middle_of, open_coast, opening_camera, pixel_of, tap, world_after,
 }
 
 with test_tabs
@@ -250,7 +250,7 @@ test "a tapped raven's story is told, and the camera follows it" {
   leaders = ravens[8..].filter(raven => raven.errand == :approaching(1))
   leader = leaders.max_by(raven => raven.body.at.x) else panic("nobody leads")
   tab.click("Watch")
-  tap(tab, leader.body.in_picture())
+  tap(tab, middle_of(leader))
   let_pass(tab, 2s)
   tab.click("Pause")
   let_pass(tab, 2s)

@@ -6,7 +6,8 @@ import ./life/raven { Raven }
 import ./life/world { World }
 import ./rules/census { RavenId }
 import ./viewing {
-  brightness, color_at, let_pass, look, open_coast, opening_camera, pixel_of, tap, world_after,
+  brightness, color_at, let_pass, look, middle_of, open_coast, opening_camera, pixel_of, tap,
+  world_after,
 }
 
 with test_tabs
@@ -101,7 +102,7 @@ fn watch_one_that_knows_six(tab: BrowserTab) -> (World, RavenId) {
     )
   ) else panic("no youngster knows of all six")
   for key in ["p", "8"] { tab.press(key) }
-  tap(tab, bird.body.in_picture())
+  tap(tab, middle_of(bird))
   (world, bird.id)
 }
 

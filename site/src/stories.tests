@@ -3,7 +3,7 @@ import shading { vec2 }
 import test_tabs { BoundingBox, BrowserTab, css, role, wait }
 import ./life/names { name_of }
 import ./rules/census { raven_count }
-import ./viewing { let_pass, open_coast, tap, world_after }
+import ./viewing { let_pass, middle_of, open_coast, tap, world_after }
 
 with test_tabs
 
@@ -21,7 +21,7 @@ test "a name in a note on the coast watches that bird, and so does one in the wa
     else panic("nobody follows")
   :following(leader, _) = follower.errand else panic("it has no leader")
   tab.click("Watch")
-  tap(tab, follower.body.in_picture())
+  tap(tab, middle_of(follower))
   expect tab.texts(css(".doing")) == ["Following {name_of(leader)}, in hope"]
   tab.press_in(css(".doing .name"), "enter")
   expect watched(tab) == [name_of(leader)]

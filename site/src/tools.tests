@@ -2,9 +2,8 @@
 import random { Rng }
 import shading { Vec2, vec2 }
 import test_tabs { BrowserTab, TestColor, css, wait }
-import ./picture/birds { Bird }
 import ./viewing {
-  color_at, let_pass, look, open_coast, opening_camera, pixel_of, tap, world_after,
+  color_at, let_pass, look, middle_of, open_coast, opening_camera, pixel_of, tap, world_after,
 }
 
 with test_tabs
@@ -130,6 +129,6 @@ test "a tap on the middle of a bird's body watches it and not the one behind, fr
   camera.steer(Vec2.zero(), 10)
   tap(tab, pixel_of(camera, sootruff.body.in_picture() - vec2(0, 4)))
   expect tab.texts(css(".watched h2")) == ["Sootruff"]
-  tap(tab, pixel_of(camera, Bird.of(frostcap).quad().center))
+  tap(tab, pixel_of(camera, middle_of(frostcap)))
   expect tab.texts(css(".watched h2")) == ["Frostcap"]
 }

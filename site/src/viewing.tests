@@ -5,6 +5,7 @@ import ./life/coast
 import ./life/raven { Raven }
 import ./life/world { World }
 import ./page/camera { Camera }
+import ./picture/birds { Bird }
 
 // By default the window has a pixel for each of the world's units. The GPU is simulated and slow,
 // so nothing is drawn until a test looks.
@@ -68,6 +69,8 @@ pub fn is_black_at(tab: BrowserTab, raven: Raven) -> Bool {
 pub fn is_orange(color: TestColor) -> Bool { color.r > 220 and color.r > color.b + 90 }
 
 pub fn is_red(color: TestColor) -> Bool { color.r > color.g + 40 and color.r > color.b + 40 }
+
+pub fn middle_of(raven: Raven) -> Vec2 { Bird.of(raven).quad().center }
 
 pub fn bead_of(raven: Raven) -> Vec2 {
   raven.body.in_picture() - vec2(0, coast.scale_at(raven.body.at.y) * 15.5)

@@ -157,7 +157,9 @@ pub fn drag(event: PointerEvent) {
 
 pub fn lift(event: PointerEvent) {
   was_pinching = is_pinching()
-  if @pointers.lift(event) and not was_pinching { use_tool(@camera.point_under(pixels(event.x, event.y))) }
+  if @pointers.lift(event) and not was_pinching {
+    use_tool(@camera.point_under(pixels(event.x, event.y)))
+  }
 }
 
 // A key moves the crosshair half as far as it would a picture, so that dabs of fog join up.

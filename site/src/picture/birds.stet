@@ -28,7 +28,7 @@ fn Bird.middle(self) -> Vec2 { @body.in_picture() - vec2(0, @size * 0.36) }
 
 // The bird that the viewer means, by pointing at this place in the picture.
 pub fn nearest(ravens: [Raven], at: Vec2) -> RavenId? {
-  ravens.min_by(raven => (raven.body.in_picture() - at).length())?.id
+  ravens.min_by(raven => (Bird.of(raven).middle() - at).length())?.id
 }
 
 pub fn Bird.quad(self) -> Quad { Quad.square(@middle(), @size * 1.15 + rim) }
