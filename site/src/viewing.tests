@@ -1,10 +1,11 @@
 // Helpers with which the page's tests open the coast and look at its picture.
 import shading { Vec2, vec2 }
 import test_tabs { BrowserTab, TestColor, css, open_blank_tab, wait }
+import ./life/carcass { Carcass }
 import ./life/coast
 import ./life/raven { Raven }
 import ./life/world { World }
-import ./page/camera { Camera }
+import ./page/camera { Camera, overview }
 import ./picture/birds { Bird }
 
 // By default the window has a pixel for each of the world's units. The GPU is simulated and slow,
@@ -54,6 +55,38 @@ pub fn opening_camera(width: Int, height: Int) -> Camera {
   var camera = Camera.new()
   camera.resize(vec2(F32(width), F32(height)))
   camera
+}
+
+// The page's camera, once it has settled on the whole coast, a carcass or a bird.
+pub fn camera_on_coast(tab: BrowserTab) -> Camera {
+  var camera = camera_at_opening(tab)
+  camera.glide_to(overview, camera.widest(), 1)
+  camera
+}
+
+pub fn camera_on_carcass(tab: BrowserTab, carcass: Carcass) -> Camera {
+  var camera = camera_at_opening(tab)
+  camera.glide_to(carcass.at - vec2(0, 20), 440, 1)
+  if panel_corner(tab) is some(corner) { camera.keep_clear(carcass.at, corner, 1) }
+  camera
+}
+
+pub fn camera_on_bird(tab: BrowserTab, raven: Raven) -> Camera {
+  var camera = camera_at_opening(tab)
+  camera.glide_to(raven.body.in_picture(), 700, 1)
+  if panel_corner(tab) is some(corner) { camera.keep_clear(raven.body.in_picture(), corner, 1) }
+  camera
+}
+
+pub fn camera_at_opening(tab: BrowserTab) -> Camera {
+  canvas = tab.bounding_box(css("canvas"))
+  opening_camera(canvas.width.to_int_clamped(), canvas.height.to_int_clamped())
+}
+
+fn panel_corner(tab: BrowserTab) -> Vec2? {
+  if tab.count(css(".watched")) == 0 { return none }
+  panel = tab.bounding_box(css(".panel"))
+  vec2(F32(panel.x + panel.width), F32(panel.y + panel.height))
 }
 
 pub fn pixel_of(camera: Camera, at: Vec2) -> Vec2 {

@@ -1,0 +1,118 @@
+// Whether the cards, the tools and the panel leave the carcasses and a watched bird in sight. Each
+// place is worked out with a camera of the test's own, and the picture has to agree with that.
+import shading { Vec2, vec2 }
+import test_tabs { BoundingBox, BrowserTab, css, wait }
+import ./life/world { World }
+import ./page/camera { Camera }
+import ./viewing {
+  brightness, camera_at_opening, camera_on_bird, camera_on_carcass, camera_on_coast, color_at, look,
+  middle_of, open_coast, pixel_of, tap, world_after,
+}
+
+with test_tabs
+
+const whale = 1
+const jetwing = 153
+
+fn box_round(camera: Camera, at: Vec2, reach: Vec2) -> BoundingBox {
+  (from, to) = (pixel_of(camera, at - reach).to_f64(), pixel_of(camera, at + reach).to_f64())
+  BoundingBox { x: from.x, y: from.y, width: to.x - from.x, height: to.y - from.y }
+}
+
+fn is_within(inner: BoundingBox, outer: BoundingBox) -> Bool {
+  outer.x <= inner.x
+    and inner.x + inner.width <= outer.x + outer.width
+    and outer.y <= inner.y
+    and inner.y + inner.height <= outer.y + outer.height
+}
+
+fn expect_clear(tab: BrowserTab, things: [BoundingBox]) {
+  canvas = tab.bounding_box(css("canvas"))
+  covers = tab.bounding_boxes(css(".cards, .toolbar, .hint, .watched, .notes p"))
+  for thing in things {
+    expect is_within(thing, canvas) and not covers.any(cover => cover.overlaps(thing))
+  }
+}
+
+fn expect_the_whale_to_show(tab: BrowserTab, camera: Camera, world: World) {
+  crowd = world.ravens.filter(raven => raven.errand == :attending(whale)).map(middle_of)
+  expect_clear(tab, [box_round(camera, world.habitat.shore.carcasses[whale].at, vec2(110, 32))])
+  expect_clear(tab, crowd.map(at => box_round(camera, at, vec2(13, 10))))
+  look(tab)
+  expect crowd.count(at => brightness(color_at(tab, pixel_of(camera, at))) < 60) > 30
+}
+
+test "a phone shows the whole whale and its crowd as it opens, and when its card is pressed" {
+  set_time_limit(10m)
+  (width, height) = each((390, 800), (375, 667), (360, 600), (667, 375))
+  tab = open_coast(width: width, height: height, has_touch: true)
+  wait(9s)
+  expect tab.texts(css(".state"))[0] == "Overrun by 40"
+  expect_the_whale_to_show(tab, camera_at_opening(tab), world_after(38))
+
+  tab.tap(css(".cards li:first-child .carcass"))
+  wait(2750ms)
+  world = world_after(50)
+  expect_the_whale_to_show(tab, camera_on_carcass(tab, world.habitat.shore.carcasses[whale]), world)
+}
+
+test "a small phone shows a watched bird's ring, the day and both buttons, and the whale too" {
+  set_time_limit(10m)
+  (width, height) = each((375, 600), (375, 667), (667, 375))
+  tab = open_coast(width: width, height: height, has_touch: true)
+  for target in ["Pause", "Story of the whale", css(".lineage .name", text: "Jetwing"), "Pause"] {
+    tab.click(target)
+  }
+
+  wait(9s)
+  tab.click("Pause")
+  wait(2s)
+  expect tab.texts(css(".doing")) == ["At the whale"]
+  world = world_after(37)
+  camera = camera_on_bird(tab, world.ravens[jetwing])
+  center = world.ravens[jetwing].body.in_picture() - vec2(0, 4)
+  expect_clear(tab, [box_round(camera, center, vec2(20, 20)), tab.bounding_box(css(".masthead"))])
+  for button in tab.bounding_boxes(css(".choice button")) {
+    expect is_within(button, tab.bounding_box(css(".memories")))
+  }
+
+  look(tab)
+  for reach in [vec2(18, 0), vec2(-18, 0), vec2(0, 18), vec2(0, -18)] {
+    expect brightness(color_at(tab, pixel_of(camera, center + reach))) > 190
+  }
+
+  expect brightness(color_at(tab, pixel_of(camera, middle_of(world.ravens[jetwing])))) < 60
+
+  tab.tap(css(".cards li:first-child .carcass"))
+  wait(2s)
+  expect_the_whale_to_show(tab, camera_on_carcass(tab, world.habitat.shore.carcasses[whale]), world)
+}
+
+test "five cards cover none of their carcasses in a short laptop window, even after Whole coast" {
+  set_time_limit(10m)
+  tab = open_coast(width: 1280, height: 590)
+  var world = world_after(1), camera = camera_at_opening(tab)
+  tab.click("Walrus")
+  for x in [F32(420), 600, 800] {
+    tap(tab, vec2(x, 300))
+    world.strand(:walrus, camera.point_under(vec2(x, 300)).x)
+  }
+
+  wait(9s)
+  expect tab.count(css(".carcass")) == 5
+  for _ in 0..2 {
+    look(tab)
+    for _, carcass in world.habitat.shore.carcasses {
+      reach = vec2(0.58, 0.13) * carcass.species.length + 10
+      expect_clear(tab, [box_round(camera, carcass.at, reach)])
+
+      // Its back is dark, except where the birds have opened it.
+      back = [F32(-0.2), 0, 0.2].map(along => carcass.at + vec2(along, -0.4) * reach)
+      expect back.any(at => brightness(color_at(tab, pixel_of(camera, at))) < 130)
+    }
+
+    tab.click("Whole coast")
+    wait(2s)
+    camera = camera_on_coast(tab)
+  }
+}
