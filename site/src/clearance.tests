@@ -116,3 +116,24 @@ test "five cards cover none of their carcasses in a short laptop window, even af
     camera = camera_on_coast(tab)
   }
 }
+
+// page/sight.tests draws its layouts from within these bounds.
+test "every window within the limits leaves room for the picture, the day and a bird's buttons" {
+  set_time_limit(10m)
+  tab = open_coast(width: 390, height: 800, has_touch: each(true, false))
+  for key in ["p", "u", "u", "u", "u", "6"] { tab.press(key) }
+  for target in ["Story of the whale", css(".lineage .name", text: "Jetwing")] { tab.click(target) }
+  for width in [360, 390, 480, 600, 666, 667, 720, 721, 844, 1280] {
+    for height in [375, 520, 521, 600, 800] {
+      if width < 667 and height < 600 { continue }
+      tab.resize(width, height)
+      (foot, panel) = (tab.bounding_box(css(".foot")), tab.bounding_box(css(".panel")))
+      expect foot.y >= max(F64(height) - 270.0, 250.0) and panel.x + panel.width <= 317.0
+      expect foot.y - panel.y - panel.height >= if width < 667 { 64.0 } else { 0.0 }
+      expect_clear(tab, [tab.bounding_box(css(".masthead"))])
+      for button in tab.bounding_boxes(css(".choice button")) {
+        expect is_within(button, tab.bounding_box(css(".memories")))
+      }
+    }
+  }
+}
