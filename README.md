@@ -38,6 +38,11 @@ A story agrees with its card, and its notes agree with its tree. A bird is marke
 
 A bird never calls for a carcass while it's urged to keep quiet about it. A press changes no other bird's choice, and moves no portion. Until a button is pressed, the birds do exactly what they did before there were any.
 
+**The controls leave the coast in sight,** by touch or mouse, in any window from 360 by 600 upright or 667 by 375 on its side. With a story open beside the coast, those sizes are of what's left for the coast.
+- In the opening view and after Whole coast, the whole beach is above the cards and the tools. A carcass that's still washing in may be behind them until it lands.
+- A carcass that you've gone to, its crowd, and a watched bird are kept clear of those and of the panel, until you move the view yourself. The view moves, and draws back if it must. A bird that's flying across the crowd may swing out of sight for a moment.
+- The view keeps to one thing at a time. So going to a carcass, or pressing Whole coast, counts as moving it from a watched bird.
+
 ## What's proved and tested
 
 Each carcass has *books*, which record its meat, who knows of it, and how each bird's latest *try* for a portion went. They're in site/src/rules, and life/conduct.stet says how the birds' doings have to agree with them. The world moves in *steps* of a tenth of a second or less. The proofs hold for any seed, any length of step, and anything that the viewer does.
@@ -101,6 +106,7 @@ Each carcass has *books*, which record its meat, who knows of it, and how each b
 - That until a button is pressed, the birds do what they did before there were stories or buttons. life/world.tests compares five days of one world with figures from the older code.
 - Which carcass a swayed bird calls for, that it leads its crowd back, and the notes of a press. life/swaying.tests plays these out in a whole world.
 - The buttons, and that a phone's panel hides neither them nor its bird. buttons.tests uses a youngster that knows six carcasses, since I found no play of the page that has one kept off all six.
+- That the controls leave the coast in sight. page/sight.tests runs the camera frame by frame in drawn windows, and clearance.tests checks the page's layouts and pictures. Those use Chromium's fonts, and no real phone has been tried.
 - That no tool acts during a pinch. tools.tests has up to three fingers come and go in a random order.
 - Which bird a tap picks. picture/birds.tests tries the middle of each, at any time of day.
 - Which stories are listed, and all that's worked out from one for the page: the chart, the tree, the counts through each bird, the finder and the average. stories.tests reads these back, presses the names, and checks that the reader's place is kept. That rests on the browser's scroll anchoring, and has only been tried in Chromium.
@@ -132,7 +138,8 @@ Each carcass has *books*, which record its meat, who knows of it, and how each b
 - No bird starves.
 - The shore holds up to six carcasses with meat on them, and an animal lands at the nearest place with room.
 - A tall window opens on the whale, as near to the roost as it can.
-- A watched bird's panel scrolls if it's long, and stops short of the cards. If it would hide the bird, or a carcass that you've gone to, the view moves aside until you move it yourself. On a phone, only the latest note shows with it.
+- A watched bird's panel scrolls if it's long, and stops short of the cards. On a phone, only the latest note shows with it.
+- In a small window, Fog, Wind and Watch have no icons, so that the tools fit in two rows, or in one on a phone's side.
 - In a wide window the coast narrows to make way for a story. A story fills the screen if that's up to 720 pixels wide, or up to 960 by 520, as a phone on its side is.
 - In a story, up and down scroll, and the other keys still work the tools. Its tree takes all four arrows, and Enter watches a bird. A click on a row unfolds it, unless it's on the name.
 - A carcass is stranded when it rises in the sea, four seconds before it washes up. It's common knowledge once more than half of the youngsters know.
@@ -145,6 +152,6 @@ Each carcass has *books*, which record its meat, who knows of it, and how each b
 
 ## The code
 
-In site/src, rules/ has the books, life/ has the birds and their coast, picture/ has the shaders, and page/ has the controls. Start with rules/feast.stet, and then life/errands.stet. life/swaying.stet has what a press does to the birds, life/journal.stet keeps the stories, and page/reader.stet shows them. The audit's checks are in life/audit/, with a file for each rule.
+In site/src, rules/ has the books, life/ has the birds and their coast, picture/ has the shaders, and page/ has the controls and the camera. Start with rules/feast.stet, and then life/errands.stet. life/swaying.stet has what a press does to the birds, life/journal.stet keeps the stories, and page/reader.stet shows them. The audit's checks are in life/audit/, with a file for each rule.
 
 The page uses Stet's look, icons, gestures, dialog, shortcuts, toasts and tooltips, and extra/data_table for the list of stories. The tree has extra/tree_view's state, keys and rows, but not its scrolling box, in which a row slides away as a branch above it grows. It leaves extra/zoomable, which scales markup, since the canvas is redrawn by its own camera at each zoom. The cards aren't a data_table, since they're buttons that stand in their carcasses' order, with nothing to sort or filter. A story isn't in a dialog, which would block the tools, or in extra/panes, since it has one width and comes and goes. Stet has no part for charts.

@@ -1,7 +1,7 @@
 @import "stet/look";
 @palette { color: #8fb8d8 }
 
-:root { --font-size: 14px; --radius: 9px; --font-heading: "Iowan Old Style", Palatino, Georgia, serif; --glass: rgb(9 16 28 / 0.72); }
+:root { --font-size: 14px; --radius: 9px; --font-heading: "Iowan Old Style", Palatino, Georgia, serif; --glass: rgb(9 16 28 / 0.72); --title-size: clamp(1.3rem, 2.2vw, 2rem); }
 html, body { margin: 0; height: 100%; overflow: hidden; }
 
 /* The picture and all that lies over it are placed within this, which makes way for a story. */
@@ -14,7 +14,7 @@ canvas { position: fixed; inset: 0; width: 100%; height: 100%; touch-action: non
 .toolbar { display: flex; flex-wrap: wrap; justify-content: center; gap: 0.3rem 0.6rem; padding: 0.35rem; border-radius: 13px; background: var(--glass); pointer-events: auto; }
 
 .masthead { position: fixed; top: 0.9rem; left: 1.2rem; color: white; text-shadow: 0 1px 10px rgb(10 20 50 / 0.75); pointer-events: none; }
-.masthead h1 { margin: 0; font-size: clamp(1.3rem, 2.2vw, 2rem); font-weight: 500; letter-spacing: 0.01em; }
+.masthead h1 { margin: 0; font-size: var(--title-size); font-weight: 500; letter-spacing: 0.01em; }
 .masthead p { margin: 0; color: inherit; }
 .masthead::before { content: ""; position: absolute; inset: -3rem -6rem; z-index: -1; background: radial-gradient(closest-side, rgb(10 20 50 / 0.4), transparent); }
 
@@ -123,7 +123,13 @@ main:has(.reader) .coast { right: var(--reader-width); }
 
 @container (max-width: 720px) or (max-height: 520px) {
   .foot { margin: auto 0.4rem 0.4rem; gap: 0.3rem; }
-  .toolbar button { padding-inline: 0.5rem; }
+  .panel { margin-top: calc(2.6rem + var(--title-size) * 1.2); }
+  /* The tools take two rows on a phone, and one when it's on its side. */
+  .toolbar { gap: 0.25rem; padding: 0.25rem; }
+  .toolbar button { padding-inline: 0.5rem; font-size: 14px; }
+  .toolbar button:not([aria-label]) { padding-inline: 0.4rem; }
+  .toolbar button:not([aria-label]) svg { display: none; }
+  .hint { font-size: 0.8rem; }
   .notes p:nth-last-child(n + 3) { display: none; }
 }
 
@@ -135,12 +141,22 @@ main:has(.reader) .coast { right: var(--reader-width); }
 
 /* A watched bird leaves room for the latest note, under its panel or beside it. In a tall window the bird goes under both. */
 @container (max-width: 720px) and (orientation: portrait) {
-  .panel { margin-bottom: clamp(2.5rem, 20cqh - 4.5rem, 6rem); }
+  .panel { margin-bottom: clamp(4rem, 20cqh - 4.5rem, 6rem); }
   main:has(.watched) .notes { position: static; }
 }
 
 @container (max-width: 720px) and (orientation: landscape) {
   main:has(.watched) .notes { left: 20.2rem; max-width: calc(100cqw - 21rem); }
+}
+
+/* On a phone on its side, the notes would lie over a carcass if they were under the title. */
+@container (667px <= width <= 720px) and (orientation: landscape) {
+  .notes { top: 0.8rem; left: 15rem; max-width: calc(100cqw - 15.8rem); }
+}
+
+/* A bird also goes under its panel when there's too little room beside that, as when a story is open. */
+@container (width < 667px) and (height > 520px) and (orientation: landscape) {
+  .panel { margin-bottom: 4rem; }
 }
 
 /* A phone on its side has no room for more than each carcass's headline and bars. */

@@ -27,6 +27,7 @@ claim never uses Feast.sway except [World.sway]
 
 var screen: HTMLCanvasElement? = none
 var panel: HTMLElement? = none
+var foot: HTMLElement? = none
 var has_gpu: Bool? = none
 
 // A browser may take its GPU away, as after a long sleep, and then have none for a while.
@@ -48,6 +49,7 @@ task play {
   var last_frame = await Window.next_frame()
   loop {
     now = await Window.next_frame()
+    session.measure(canvas, @foot)
 
     // A hidden tab gets no frames, so the gap is limited.
     session.advance(F32(min(now - last_frame, 250.0) / 1000.0), @panel)
@@ -81,7 +83,7 @@ view Page() {
           <p role="timer">{session.now.label()}</p>
         </hgroup>
         <div class="panel" on.mount={@panel = element}><Notes/><Watched/></div>
-        <div class="foot"><Cards/><Toolbar/></div>
+        <div class="foot" on.mount={@foot = element}><Cards/><Toolbar/></div>
       }
     </div>
     <Reader/>

@@ -2,12 +2,12 @@ import shading { fract, vec2 }
 import test_tabs { css, open_tab, role, wait }
 import ./life/hoarding
 import ./life/names
-import ./page/camera { overview }
 import ./picture/trees
 import ./life/coast
 import ./viewing {
-  bead_of, brightness, color_at, count_dark, has_crown_of, is_black_at, is_crowned, is_orange,
-  is_red, let_pass, look, middle_of, open_coast, opening_camera, pixel_of, tap, world_after,
+  bead_of, brightness, camera_on_carcass, camera_on_coast, color_at, count_dark, has_crown_of,
+  is_black_at, is_crowned, is_orange, is_red, let_pass, look, middle_of, open_coast, opening_camera,
+  pixel_of, tap, world_after,
 }
 
 with test_tabs
@@ -34,8 +34,7 @@ test "the picture has a sky, snow, cliffs, a beach, the sea and trees, and grows
   let_pass(tab, 52s)
   look(tab)
   expect 50 < brightness(color_at(tab, vec2(500, 520))) < 140
-  expect world_after(259).ravens[..8]
-    .all(raven => is_crowned(tab, opening_camera(1600, 1000), raven))
+  expect world_after(259).ravens[..8].all(raven => is_crowned(tab, opening_camera(tab), raven))
 }
 
 test "a browser without WebGPU is told so" {
@@ -86,7 +85,7 @@ test "each resident wears a crown, with the whole coast in view and close up" {
   look(tab)
   ravens = world_after(56).ravens
   (residents, youngsters) = (ravens[..8], ravens[8..])
-  var camera = opening_camera(1280, 800)
+  var camera = opening_camera(tab)
   expect 0 < residents.count(raven => raven.body.is_flying) < 8
   expect residents.all(raven => is_crowned(tab, camera, raven))
   apart = youngsters.filter(
@@ -98,7 +97,7 @@ test "each resident wears a crown, with the whole coast in view and close up" {
   tab.click(css(".cards li:first-child .carcass"))
   wait(2s)
   look(tab)
-  camera.glide_to(coast.tideline(250) - vec2(0, 20), 440, 1)
+  camera = camera_on_carcass(tab, world_after(56).habitat.shore.carcasses[1])
   expect residents[..2].all(raven => is_crowned(tab, camera, raven))
 }
 
@@ -109,8 +108,7 @@ test "on a phone with the whole coast in view, a crown is smaller, but still pla
   for key in ["p", "c"] { tab.press(key) }
   wait(2s)
   look(tab)
-  var camera = opening_camera(390, 800)
-  camera.glide_to(overview, coast.width, 1)
+  camera = camera_on_coast(tab)
   for raven in world_after(1).ravens[..8] {
     expect has_crown_of(tab, camera, raven, 3)
 
@@ -144,7 +142,7 @@ test "fog over the snow is a gray bank with an outline, and its birds still show
     expect shades[12..37].any(shade => shade < bank - 35)
   }
 
-  camera = opening_camera(1280, 800)
+  camera = opening_camera(tab)
   breasts = world_after(56).ravens
     .map(raven => pixel_of(camera, raven.body.in_picture() - vec2(0, 4)))
     .filter(at => 470 < at.x < 770 and 300 < at.y < 385)
@@ -351,7 +349,7 @@ test "a phone opens on the whole whale and its crowd, clear of the cards and the
   tab = open_coast(width: width, height: height)
   wait(8500ms)
   look(tab)
-  (camera, whale) = (opening_camera(width, height), coast.tideline(250))
+  (camera, whale) = (opening_camera(tab), coast.tideline(250))
   crowd = world_after(36).ravens.filter(raven => raven.errand == :attending(1))
   expect crowd.size > 20
 

@@ -6,7 +6,7 @@ import ./life/raven { Raven }
 import ./life/world { World }
 import ./rules/census { RavenId }
 import ./viewing {
-  brightness, color_at, let_pass, look, middle_of, open_coast, opening_camera, pixel_of, tap,
+  brightness, camera_on_bird, color_at, let_pass, look, middle_of, open_coast, pixel_of, tap,
   world_after,
 }
 
@@ -126,7 +126,7 @@ test "on a phone, all twelve buttons can be reached, and the bird and the latest
     expect not tab.overflows_horizontally(css(".watched, .memories"))
     expect tab.has_text(css(".notes p:last-child"), "is urged to call for help with the whale.")
     (boxes, cards) = (tab.bounding_boxes(css(".watched, .notes")), tab.bounding_box(css(".cards")))
-    ring = ring_round(world.ravens[bird], tab, width, height)
+    ring = ring_round(world.ravens[bird], tab)
     expect not boxes[0].overlaps(boxes[1])
     for box in boxes {
       expect box.y >= 0.0 and box.x + box.width <= F64(width)
@@ -140,20 +140,16 @@ test "on a phone, all twelve buttons can be reached, and the bird and the latest
   tab.press("p")
   for _ in 0..40 { world.advance(1) }
   tab.resize(390, 800, pixel_ratio: 2.0)
-  ring = ring_round(world.ravens[bird], tab, 390, 800)
+  ring = ring_round(world.ravens[bird], tab)
   expect world.ravens[bird].body.distance_to(coast.roost) < 200
   expect not tab.bounding_boxes(css(".panel, .cards")).any(box => box.overlaps(ring))
 }
 
 // Where the watched bird's white ring is in the picture, once the camera has settled.
-fn ring_round(bird: Raven, tab: BrowserTab, width: Int, height: Int) -> BoundingBox {
+fn ring_round(bird: Raven, tab: BrowserTab) -> BoundingBox {
   wait(1s)
   look(tab)
-  (at, panel) = (bird.body.in_picture(), tab.bounding_box(css(".panel")))
-  var camera = opening_camera(1600, 1000)
-  camera.resize(vec2(F32(width), F32(height)))
-  camera.glide_to(at, 700, 1)
-  camera.keep_clear(at, vec2(F32(panel.x + panel.width), F32(panel.y + panel.height)), 1)
+  (at, camera) = (bird.body.in_picture(), camera_on_bird(tab, bird))
   (from, to) = (pixel_of(camera, at - vec2(18, 22)), pixel_of(camera, at + vec2(18, 14)))
   for x in [from.x, to.x] {
     expect [F32(-0.5), 0, 0.5].any(

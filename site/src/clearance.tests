@@ -5,7 +5,7 @@ import test_tabs { BoundingBox, BrowserTab, css, wait }
 import ./life/world { World }
 import ./page/camera { Camera }
 import ./viewing {
-  brightness, camera_at_opening, camera_on_bird, camera_on_carcass, camera_on_coast, color_at, look,
+  brightness, opening_camera, camera_on_bird, camera_on_carcass, camera_on_coast, color_at, look,
   middle_of, open_coast, pixel_of, tap, world_after,
 }
 
@@ -48,7 +48,7 @@ test "a phone shows the whole whale and its crowd as it opens, and when its card
   tab = open_coast(width: width, height: height, has_touch: true)
   wait(9s)
   expect tab.texts(css(".state"))[0] == "Overrun by 40"
-  expect_the_whale_to_show(tab, camera_at_opening(tab), world_after(38))
+  expect_the_whale_to_show(tab, opening_camera(tab), world_after(38))
 
   tab.tap(css(".cards li:first-child .carcass"))
   wait(2750ms)
@@ -91,7 +91,7 @@ test "a small phone shows a watched bird's ring, the day and both buttons, and t
 test "five cards cover none of their carcasses in a short laptop window, even after Whole coast" {
   set_time_limit(10m)
   tab = open_coast(width: 1280, height: 590)
-  var world = world_after(1), camera = camera_at_opening(tab)
+  var world = world_after(1), camera = opening_camera(tab)
   tab.click("Walrus")
   for x in [F32(420), 600, 800] {
     tap(tab, vec2(x, 300))

@@ -3,7 +3,7 @@ import random { Rng }
 import shading { Vec2, vec2 }
 import test_tabs { BrowserTab, TestColor, css, wait }
 import ./viewing {
-  color_at, let_pass, look, middle_of, open_coast, opening_camera, pixel_of, tap, world_after,
+  camera_on_bird, color_at, let_pass, look, middle_of, open_coast, pixel_of, tap, world_after,
 }
 
 with test_tabs
@@ -123,8 +123,7 @@ test "a tap on the middle of a bird's body watches it and not the one behind, fr
   expect tab.texts(css(".watched h2")) == ["Sootruff"]
 
   wait(2s)
-  var camera = opening_camera(1600, 1000)
-  camera.glide_to(sootruff.body.in_picture(), 700, 1)
+  var camera = camera_on_bird(tab, sootruff)
   for _ in 0..5 { tab.press("+") }
   camera.steer(Vec2.zero(), 10)
   tap(tab, pixel_of(camera, sootruff.body.in_picture() - vec2(0, 4)))

@@ -5,7 +5,8 @@ import ./life/carcass { Carcass }
 import ./life/coast
 import ./life/raven { Raven }
 import ./life/world { World }
-import ./page/camera { Camera, overview }
+import ./page/camera { Camera }
+import ./page/shot { Shot }
 import ./picture/birds { Bird }
 
 // By default the window has a pixel for each of the world's units. The GPU is simulated and slow,
@@ -50,37 +51,33 @@ pub fn world_after(frames: Int) -> World {
   world
 }
 
-// The page's camera, as it opens in a window of this size.
-pub fn opening_camera(width: Int, height: Int) -> Camera {
+// The page's camera, as it opens in a window like this tab's.
+pub fn opening_camera(tab: BrowserTab) -> Camera {
+  (canvas, foot) = (tab.bounding_box(css("canvas")), tab.bounding_box(css(".foot")))
   var camera = Camera.new()
-  camera.resize(vec2(F32(width), F32(height)))
+  camera.resize(vec2(F32(canvas.width), F32(canvas.height)), F32(canvas.height - foot.y))
   camera
 }
 
 // The page's camera, once it has settled on the whole coast, a carcass or a bird.
 pub fn camera_on_coast(tab: BrowserTab) -> Camera {
-  var camera = camera_at_opening(tab)
-  camera.glide_to(overview, camera.widest(), 1)
+  var camera = opening_camera(tab)
+  camera.glide_to_whole_coast(1)
   camera
 }
 
 pub fn camera_on_carcass(tab: BrowserTab, carcass: Carcass) -> Camera {
-  var camera = camera_at_opening(tab)
-  camera.glide_to(carcass.at - vec2(0, 20), 440, 1)
-  if panel_corner(tab) is some(corner) { camera.keep_clear(carcass.at, corner, 1) }
-  camera
+  camera_on(tab, Shot.of_carcass(carcass))
 }
 
 pub fn camera_on_bird(tab: BrowserTab, raven: Raven) -> Camera {
-  var camera = camera_at_opening(tab)
-  camera.glide_to(raven.body.in_picture(), 700, 1)
-  if panel_corner(tab) is some(corner) { camera.keep_clear(raven.body.in_picture(), corner, 1) }
-  camera
+  camera_on(tab, Shot.of_raven(raven))
 }
 
-pub fn camera_at_opening(tab: BrowserTab) -> Camera {
-  canvas = tab.bounding_box(css("canvas"))
-  opening_camera(canvas.width.to_int_clamped(), canvas.height.to_int_clamped())
+fn camera_on(tab: BrowserTab, shot: Shot) -> Camera {
+  var camera = opening_camera(tab)
+  camera.follow(shot, shot.area, panel_corner(tab), 1)
+  camera
 }
 
 fn panel_corner(tab: BrowserTab) -> Vec2? {

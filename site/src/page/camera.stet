@@ -2,30 +2,35 @@
 import shading { Camera2d, Vec2, mix, vec2 }
 import ../life/coast
 import ../life/world { opening_whale_x }
+import ./shot { Area, Shot }
 
 pub const overview: Vec2 = vec2(coast.width / 2, coast.height * 0.55)
 const narrowest: F32 = 260
 
 // How far a whale's crowd spreads from its middle.
-const crowd_reach: Vec2 = vec2(200, 36)
+const crowd_reach: F32 = 200
 
-// On a phone, the cards and the tools cover up to this many pixels at the foot of the window.
-const foot_pixels: F32 = 230
+// No carcass lies farther down the picture than this.
+const lowest_beach: F32 =
+  List.filled_by(1601, x => coast.waterline(F32(x))).max() else panic("the coast has no length")
 
-// How far a bird is kept from the watched bird's panel. That's its ring, and how far the camera
-// lags.
-const elbow_room: Vec2 = vec2(50, 50)
+// A strip of fewer pixels than this is too thin to show anything in.
+const least_room: F32 = 48
 
-// `width` is in the world's units, and `window` is in the screen's pixels. `crosshair` is where the
-// keys have steered to. It's off the center when the view can go no farther. `lift` is how much
-// farther out to sea the view may go, so that a small phone's controls don't cover the beach.
-// `aside` is how far the view has moved west or up, to bring its subject out from behind the panel.
+// With fewer pixels than this beside the panel, a subject goes under it. style.css leaves room
+// there.
+const least_room_beside: F32 = 340
+
+// `width` is in the world's units, and `window` is in the screen's pixels. `foot` is how many of
+// those the cards and the tools cover. `crosshair` is where the keys have steered to. It's off the
+// center when the view can go no farther. `aside` is how far the view has moved west or up from the
+// center, to keep its subject in sight.
 pub type Camera {
   pub readonly center: Vec2 = overview,
   pub readonly crosshair: Vec2? = none,
   width: F32 = coast.width,
   window: Vec2? = none,
-  lift: F32 = 0,
+  foot: F32 = 0,
   aside: Vec2 = Vec2.zero(),
 }
 
@@ -48,23 +53,35 @@ pub fn Camera.widest(self) -> F32 {
   (aspect * coast.height * 0.94).clamp(coast.width, coast.width + coast.margin * 2)
 }
 
-pub fn Camera.resize(edit self, window: Vec2) {
+// The view opens with the whole beach above the cards, and keeps it there as they or the window
+// change.
+pub fn Camera.resize(edit self, window: Vec2, foot: F32) {
   (is_first, was_widest) = (@window is none, @width == @widest())
+  was_beach_clear = is_first or @center.y >= @center_to_clear(lowest_beach, @width)
+
+  // The view doesn't bob up and down as the cards come and go.
+  @foot = if @window == window { max(@foot, foot) } else { foot }
+  if window.y - @foot < least_room { @foot = 0 }
   @window = window
   if was_widest { @width = @widest() }
   if is_first { @width = window.x / window.y * coast.height * 1.3 }
   @keep_in_bounds()
+  if was_beach_clear {
+    @center.y = max(@center.y, @center_to_clear(lowest_beach, @width))
+  }
+
   if is_first and window.y > window.x { @show_the_whale() }
+}
+
+// How far down the center of a view this wide has to be, for `y` to be above the cards.
+fn Camera.center_to_clear(self, y: F32, width: F32) -> F32 {
+  y - (@window_size().y / 2 - @foot) * (width / @window_size().x)
 }
 
 // A tall window starts with only a part of the coast, since the whole would be too small to watch.
 // It moves no farther from the roost than it has to.
 fn Camera.show_the_whale(edit self) {
-  whale = coast.tideline(opening_whale_x)
-  covered_from = @point_under(@window_size() - vec2(0, foot_pixels)).y
-  spare_sky = max(-@view().top_left.y, 0)
-  @lift = (whale.y + crowd_reach.y - covered_from).clamp(0, spare_sky)
-  @center = vec2(min(@center.x, whale.x + max(@width / 2 - crowd_reach.x, 0)), @center.y + @lift)
+  @center.x = min(@center.x, opening_whale_x + max(@width / 2 - crowd_reach, 0))
   @keep_in_bounds()
 }
 
@@ -90,28 +107,66 @@ pub fn Camera.steer(edit self, shift: Vec2, zoom: F32) {
 
 // Eases toward a view of this place that's `width` across.
 pub fn Camera.glide_to(edit self, place: Vec2, width: F32, seconds: F32) {
-  ease = min(seconds * 3.5, 1)
+  ease = share_glided(seconds)
   @width = mix(@width, width, ease)
   @center = @center.mix(place, ease)
   @crosshair = none
   @keep_in_bounds()
 }
 
-// Eases the view aside, until this place is clear of a panel in the window's top left. `corner` is
-// the panel's opposite one, in pixels.
-pub fn Camera.keep_clear(edit self, place: Vec2, corner: Vec2, seconds: F32) {
-  depth = (@point_under(corner) + @aside + elbow_room - place).max(Vec2.zero())
-  window = @window_size()
-  has_room_beside = window.x > window.y or window.x > corner.x * 2
-  wanted = if not has_room_beside {
-    vec2(0, depth.y)
-  } else if depth.y > 0 {
-    vec2(depth.x, 0)
-  } else {
-    Vec2.zero()
-  }
+// How much of the way that's left a glide covers in this time.
+fn share_glided(seconds: F32) -> F32 { min(seconds * 3.5, 1) }
 
-  @ease_aside(wanted, seconds)
+pub fn Camera.glide_to_whole_coast(edit self, seconds: F32) {
+  y = max(overview.y, @center_to_clear(lowest_beach, @widest()))
+  @glide_to(vec2(overview.x, y), @widest(), seconds)
+}
+
+// Eases toward a shot, clear of the cards and of any panel in the window's top left. `corner` is
+// the panel's opposite one, in pixels. `was` is where the subject was on the last frame.
+pub fn Camera.follow(edit self, shot: Shot, was: Area, corner: Vec2?, seconds: F32) {
+  room = @room_for(shot, corner)
+  goal = @settled_on(shot, room)
+  allowed = @overhang(was, room) * (1 - share_glided(seconds))
+  @glide_to(goal.center, goal.width, seconds)
+  @ease_aside(goal.aside, seconds)
+
+  // The glide lags behind a bird. So the view is also pushed along, as far as it takes for the bird
+  // to keep coming into the room, and never to leave it.
+  overhang = @overhang(shot.area, room)
+  @aside -= overhang - overhang.max(allowed.min(Vec2.zero())).min(allowed.max(Vec2.zero()))
+  @keep_in_bounds()
+}
+
+// The part of the window to show a shot in, in pixels. It doesn't depend on where a bird has flown,
+// or the bird could pass behind the panel on its way from one part to another.
+fn Camera.room_for(self, shot: Shot, corner: Vec2?) -> Area {
+  whole = Area { from: Vec2.zero(), to: @window_size() - vec2(0, @foot) }
+  edges = corner else return whole
+  beside = Area { ..whole, from: vec2(edges.x, 0) }
+  under = Area { ..whole, from: vec2(0, edges.y) }
+  headroom = (shot.place.y - shot.area.from.y) * @window_size().x / shot.width
+  is_panel_short = edges.y + headroom <= @window_size().y / 2
+  is_narrow = beside.size().x < least_room_beside
+  if (is_panel_short or is_narrow) and under.size().y >= least_room { return under }
+  if beside.size().x >= least_room { beside } else { whole }
+}
+
+// The camera as it is once it has drawn back and moved, no more than it must, to fit the shot in.
+fn Camera.settled_on(self, shot: Shot, room: Area) -> Camera {
+  needed = shot.area.size() / room.size() * @window_size().x
+  width = max(shot.width, max(needed.x, needed.y))
+  y = max(shot.place.y, @center_to_clear(shot.area.to.y, width))
+  var settled = Camera { ..self, center: vec2(shot.place.x, y), width, aside: Vec2.zero() }
+  settled.keep_in_bounds()
+  settled.aside -= settled.overhang(shot.area, room)
+  settled
+}
+
+// How far an area of the world sticks out of the room, to the east and down.
+fn Camera.overhang(self, area: Area, room: Area) -> Vec2 {
+  (area.to - @point_under(room.to)).max(Vec2.zero())
+    + (area.from - @point_under(room.from)).min(Vec2.zero())
 }
 
 pub fn Camera.ease_aside(edit self, wanted: Vec2, seconds: F32) {
@@ -119,11 +174,14 @@ pub fn Camera.ease_aside(edit self, wanted: Vec2, seconds: F32) {
   @keep_in_bounds()
 }
 
-// If the view is wider or taller than the world, the world stays in the middle of it.
+// If the view is wider or taller than the world, the world stays in the middle of it. But the view
+// can always go far enough out to sea to bring the beach above the cards.
 fn Camera.keep_in_bounds(edit self) {
   @width = @width.clamp(narrowest, @widest())
   half = @view().size / 2
   margin = half.min(vec2(coast.width, coast.height) / 2)
-  @center = @center.max(margin).min(vec2(coast.width, coast.height + @lift) - margin)
+  lowest = max(coast.height - margin.y, @center_to_clear(lowest_beach, @width))
+  @center = @center.max(margin).min(vec2(coast.width - margin.x, lowest))
   @aside.x = min(@aside.x, @center.x - half.x + coast.margin)
+  @aside.x = max(@aside.x, @center.x + half.x - coast.width - coast.margin)
 }

@@ -14,14 +14,15 @@ import ../picture/scene
 import ../rules/census { RavenId }
 import ../rules/feast { Urge }
 import ./account { Summary }
-import ./camera { Camera, overview }
+import ./camera { Camera }
 import ./ledger { Entry }
 import ./portrait { Portrait }
+import ./shot { Shot }
 
 pub type Tool = strand(Species) | brush(Stroke) | watch
 
 // What the camera is keeping in view, until the viewer moves it.
-pub type Subject = whole_coast | place(Vec2) | raven(RavenId)
+pub type Subject = whole_coast | carcass(Int) | raven(RavenId)
 
 // What's open beside the coast.
 pub type Reading = list(List<Summary>) | story(Story)
@@ -44,7 +45,7 @@ var subject: Subject? = none
 var watched: RavenId? = none
 
 // The text is brought up to date a few times a second, which is as fast as anyone can read it.
-pub var entries = List<Entry>()
+pub var entries = ledger.entries(@world.habitat.shore)
 pub var notes = List<Note>()
 pub var portrait: Portrait? = none
 pub var now = Day {}
@@ -59,9 +60,9 @@ pub fn toggle_pace(chosen: Pace) {
 
 // `panel` is the box that has the watched bird's panel.
 pub fn advance(seconds: F32, panel: HTMLElement?) {
+  earlier = shot_of_subject()
   @world.advance(seconds * @pace.rate)
-  follow_subject(seconds)
-  avoid(panel, seconds)
+  follow_subject(earlier, panel, seconds)
   @seconds_to_next_report -= seconds
   if @seconds_to_next_report <= 0 { report() }
 }
@@ -93,39 +94,43 @@ pub fn stop_reading() { @reading = none }
 
 // Going to look at the same carcass again goes back to the whole coast.
 pub fn look_at_carcass(id: Int) {
-  carcass = @world.habitat.shore.carcasses.get(id) else return
-  @subject = if @subject == :place(carcass.at) { :whole_coast } else { :place(carcass.at) }
+  @subject = if @subject == :carcass(id) { :whole_coast } else { :carcass(id) }
 }
 
 pub fn show_whole_coast() { @subject = :whole_coast }
 
-fn follow_subject(seconds: F32) {
-  followed = @subject else return
-  match followed {
-    :whole_coast => @camera.glide_to(overview, @camera.widest(), seconds)
-    :place(at) => @camera.glide_to(at - vec2(0, 20), 440, seconds)
-    :raven(id) => @camera.glide_to(@world.ravens[id].body.in_picture(), 700, seconds)
+fn shot_of_subject() -> Shot? {
+  match try @subject {
+    :whole_coast => none
+    :carcass(id) => Shot.of_carcass(try @world.habitat.shore.carcasses.get(id))
+    :raven(id) => Shot.of_raven(@world.ravens[id])
   }
 }
 
-fn avoid(panel: HTMLElement?, seconds: F32) {
-  place: Vec2? = match @subject {
-    some(:raven(id)) => @world.ravens[id].body.in_picture()
-    some(:place(at)) => at
-    else => none
-  }
-
-  if @watched is not none and place is some(at) and panel is some(element) {
-    box = element.get_bounding_client_rect()
-    @camera.keep_clear(at, pixels(box.right, box.bottom), seconds)
+fn follow_subject(earlier: Shot?, panel: HTMLElement?, seconds: F32) {
+  if earlier is some(was) and shot_of_subject() is some(now) {
+    @camera.follow(now, was.area, corner_of(panel), seconds)
   } else {
+    if @subject == :whole_coast { @camera.glide_to_whole_coast(seconds) }
     @camera.ease_aside(Vec2.zero(), seconds)
   }
 }
 
+fn corner_of(panel: HTMLElement?) -> Vec2? {
+  if @watched is none { return none }
+  box = (try panel).get_bounding_client_rect()
+  pixels(box.right, box.bottom)
+}
+
+// `foot` is the box that has the cards and the tools.
+pub fn measure(canvas: HTMLCanvasElement, foot: HTMLElement?) {
+  size = vec2(F32(max(canvas.client_width, 1)), F32(max(canvas.client_height, 1)))
+  top = foot.map(element => F32(element.get_bounding_client_rect().top)) else size.y
+  @camera.resize(size, size.y - top)
+}
+
 pub fn draw(canvas: HTMLCanvasElement) {
   graphics.resize_to_display(canvas, most_pixels: 3_000_000)
-  @camera.resize(vec2(F32(max(canvas.client_width, 1)), F32(max(canvas.client_height, 1))))
   scene.draw(canvas, @camera.view(), @world, @watched, @camera.crosshair)
 }
 

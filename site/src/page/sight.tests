@@ -7,7 +7,8 @@ import ../life/world { World, write_books }
 import ../picture/remains { Remains }
 import ../rules/census { RavenId }
 import ../viewing { middle_of, pixel_of }
-import ./camera { Camera, overview }
+import ./camera { Camera }
+import ./shot { Shot }
 
 type Across = Int where 0 <= it <= 2000
 type Down = Int where 0 <= it <= 800
@@ -39,25 +40,21 @@ fn Screen.new(layout: Layout, has_panel: Bool) -> Screen {
 
 fn Screen.resize(edit self, layout: Layout) {
   @layout = layout
-  @camera.resize(layout.window())
+  @camera.resize(layout.window(), layout.window().y - layout.cards_top())
 }
 
-fn Screen.show_whole_coast(edit self, seconds: F32) {
-  @camera.glide_to(overview, @camera.widest(), seconds)
-}
+fn Screen.show_whole_coast(edit self, seconds: F32) { @camera.glide_to_whole_coast(seconds) }
 
 fn Screen.go_to(edit self, edit world: World, id: Int, seconds: F32) {
+  was = Shot.of_carcass(world.habitat.shore.carcasses[id])
   world.advance(seconds)
-  at = world.habitat.shore.carcasses[id].at
-  @camera.glide_to(at - vec2(0, 20), 440, seconds)
-  if @corner() is some(corner) { @camera.keep_clear(at, corner, seconds) }
+  @camera.follow(Shot.of_carcass(world.habitat.shore.carcasses[id]), was.area, @corner(), seconds)
 }
 
 fn Screen.watch(edit self, edit world: World, bird: RavenId, seconds: F32, rate: F32) {
+  was = Shot.of_raven(world.ravens[bird])
   world.advance(seconds * rate)
-  at = world.ravens[bird].body.in_picture()
-  @camera.glide_to(at, 700, seconds)
-  if @corner() is some(corner) { @camera.keep_clear(at, corner, seconds) }
+  @camera.follow(Shot.of_raven(world.ravens[bird]), was.area, @corner(), seconds)
 }
 
 fn Screen.corner(self) -> Vec2? {
