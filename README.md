@@ -21,7 +21,7 @@ A white crown and rim mark a resident. A colored bead marks a bird that knows th
 
 A note says when word gets out, once for each carcass, and gives whichever of the two came first. From then on, a bird that's kept off and won't recruit is noted as "So small a find isn't worth a call."
 
-**A call ends with its carcass.** When that's picked clean, its callers stop, and the birds that they've won over go their own way, as after Keep quiet.
+**A call ends with its carcass.** When that's picked clean, its callers stop, and the birds that they've won over go their own way, as after Keep quiet. Here too, a morning's plans stand.
 
 **Each carcass has a story,** which outlasts its bones. The list has every carcass with meat and the 12 most recently picked clean, newest stranding first. An open story keeps up with the world, and stays open if it drops off the list. It has:
 - **The spread:** how many youngsters saw it and how many followed, from the stranding until now or until it was picked clean, with the nights, and where word got out and where it became common knowledge.
@@ -36,7 +36,7 @@ A story agrees with its card, and its notes agree with its tree. A bird is marke
 - **Keep quiet** stops it from recruiting, however large the find. If it's calling it stops, and the birds that it has won over go their own way. If it's the first to be driven off, that note ends "It keeps quiet."
 - Once a day has begun, that morning's plans stand.
 
-A bird never calls for a carcass while it's urged to keep quiet about it. A press changes no other bird's choice, and moves no portion. Until a button is pressed, the birds do exactly what they did before there were any.
+A bird never calls for a carcass while it's urged to keep quiet about it. A press changes no other bird's choice, and moves no portion. Until a button is pressed, having the buttons changes nothing that a bird does.
 
 **The controls leave the coast in sight,** by touch or mouse, in any window from 360 by 600 upright or 667 by 375 on its side. With a story open beside the coast, those sizes are of what's left for the coast.
 - In the opening view and after Whole coast, the whole beach is above the cards and the tools. A carcass that's still washing in may be behind them until it lands.
@@ -103,7 +103,7 @@ Each carcass has *books*, which record its meat, who knows of it, and how each b
   - a choice lasts until it's pressed again, a bird that's urged to call and was kept off is calling once it's home at dusk, and a press disturbs no other bird but the crowd that's let go;
   - a bird does the same when the carcasses that it doesn't know are taken away. This is tried at each change of errand, and for a sample of other steps.
 - That once word is out, a quiet meal no longer keeps a bird from a call, and no card, new note or watched bird calls it a secret. secrets.tests tries this on drawn histories.
-- That until a button is pressed, the birds do what they did before there were stories or buttons. life/world.tests compares five days of one world with figures from the older code.
+- That until a button is pressed, the birds do what they did before there were stories or buttons. life/world.tests compares five days of one world, in which no call outlasts its carcass, with figures from the older code.
 - Which carcass a swayed bird calls for, that it leads its crowd back, and the notes of a press. life/swaying.tests plays these out in a whole world.
 - The buttons, and that a phone's panel hides neither them nor its bird. buttons.tests uses a youngster that knows six carcasses, since I found no play of the page that has one kept off all six.
 - That the controls leave the coast in sight. page/sight.tests runs the camera frame by frame in drawn windows, and clearance.tests checks the page's layouts and pictures. Those use Chromium's fonts, and no real phone has been tried.
