@@ -278,6 +278,15 @@ test "time can be paused and hurried, by button or by key, and goes on after the
   expect tab.texts(role(:timer)) == ["Day 2 · Night"]
 }
 
+test "a pause that's taken off goes back to the steady pace, though it was hurried before" {
+  set_time_limit(10m)
+  tab = open_coast(width: 1280, height: 800)
+  for key in ["h", "p", "p"] { tab.press(key) }
+  expect ["Pause", "Hurry"].all(button => tab.attribute(button, "aria-pressed") == "false")
+  wait(5s)
+  expect tab.texts(role(:timer)) == ["Day 2 · Daylight"]
+}
+
 test "the keys choose a tool and use it, and the help opens and closes" {
   set_time_limit(10m)
   tab = open_coast()

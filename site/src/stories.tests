@@ -86,6 +86,33 @@ test "on a phone a story fills the screen, and a name in it closes it" {
   expect watched(tab) == ["Hugin"] and tab.count(css(".reader")) == 0
 }
 
+test "a story fills a window up to 720 wide, or up to 960 by 520, and is otherwise 400 wide" {
+  set_time_limit(10m)
+  tab = open_coast(width: 1280, height: 800)
+  for target in ["Pause", "Story of the whale"] { tab.click(target) }
+  for (width, height, story_width) in [
+    (720, 800, 720.0),
+    (960, 520, 960.0),
+    (721, 800, 400.0),
+    (961, 520, 400.0),
+    (960, 521, 400.0),
+  ] {
+    tab.resize(width, height)
+    expect tab.bounding_box(css(".reader")).width == story_width
+  }
+}
+
+test "a resident that's watched from a story has its shore, its errand and its news in the panel" {
+  set_time_limit(10m)
+  tab = open_coast(width: 1280, height: 800)
+  for target in ["Pause", "Story of the whale", css(".lineage .name", text: "Hugin")] {
+    tab.click(target)
+  }
+
+  expect tab.texts(css(".watched small, .watched p"))
+    == ["West Stack resident, hungry", "Guarding the whale", "Saw the whale for itself."]
+}
+
 test "the list opens by button or by key, keeps up with the world, and leads to each story" {
   set_time_limit(10m)
   tab = open_coast(width: 1280, height: 800)

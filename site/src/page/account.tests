@@ -36,6 +36,31 @@ test "the opening's whale has the story of its first day" {
   expect story.notes[3].text == "Jetwing wheels over the roost, calling for help with the whale."
 }
 
+test "left alone for four days, the opening's whale has this whole story" {
+  var world = World.at_opening()
+  for _ in 0..3200 { world.advance(0.1) }
+  story = world.journal.stories[1]
+  expect shares(story) == [46, 0, 1454, 0]
+  saw = informed(story).count(raven => story.learnings[raven].leader is none)
+  expect (saw, informed(story).size - saw) == (5, 175)
+  expect how_the_finder_fared(story)
+    == "The finder, Jetwing, took 11, against an average of 8.1 for the 179 other youngsters that know."
+  expect story.notes.map(note => "{note.at.label()}: {note.text}") == [
+    "Day 1 · Dawn: The whale washes up at West Stack.",
+    "Day 1 · Dawn: The West Stack pair claims the whale.",
+    "Day 1 · Daylight: Jetwing is driven off the whale. It will bring others.",
+    "Day 1 · Dusk: Jetwing wheels over the roost, calling for help with the whale.",
+    "Day 2 · Dawn: Hopeful birds stream out behind those who know the whale.",
+    "Day 2 · Daylight: Word of the whale is out: 20 youngsters know.",
+    "Day 2 · Daylight: A crowd overwhelms the West Stack pair at the whale.",
+    "Day 3 · Dawn: Hopeful birds stream out behind those who know the whale.",
+    "Day 3 · Daylight: The whale is common knowledge.",
+    "Day 4 · Dawn: Hopeful birds stream out behind those who know the whale.",
+    "Day 5 · Dawn: Hopeful birds stream out behind those who know the whale.",
+    "Day 5 · Daylight: The whale is picked clean.",
+  ]
+}
+
 test "a secret seal's finder is tailed, and digging up its portion changes no figure" {
   var seal = Rehearsal.new(:seal)
   spot = Spot { x: 900, y: 500 }
