@@ -239,7 +239,7 @@ test "the cards give each carcass's figures, and one takes the camera to it" {
   expect List.filled_by(10, k => color_at(tab, vec2(750 + F32(k) * 14, 545))).any(is_red)
 }
 
-test "a tapped raven's story is told, and the camera follows it" {
+test "a tapped raven's portrait is shown, and the camera follows it" {
   set_time_limit(10m)
   tab = open_coast()
   ravens = world_after(1).ravens

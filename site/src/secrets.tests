@@ -1,5 +1,5 @@
 // A quiet meal is a secret until word of the carcass is out. These follow that from the books to
-// the birds' plans, the cards, the notes and a watched bird's story.
+// the birds' plans, the cards, the notes and a watched bird's portrait.
 import random
 import ./life/carcass { Species }
 import ./life/day
@@ -44,7 +44,7 @@ fn Evening.try_to_feed(edit self, raven: RavenId, id: Int, company: Company) {
   edit feast = @habitat.shore.carcasses[id].feast
   feast.see(raven)
   _ = feast.try_to_feed(raven, :eat, company)
-  feast.set_recruiting(raven, true)
+  feast.set_would_recruit(raven, true)
 }
 
 // The caller goes on until it has won all that it can.
@@ -68,7 +68,7 @@ fn Evening.status(self) -> Text {
   ledger.entries(@habitat.shore).first_where(entry => entry.id == 1)?.status else panic("no card")
 }
 
-fn Evening.story(self, raven: RavenId) -> Text {
+fn Evening.memory(self, raven: RavenId) -> Text {
   Portrait.of(@ravens[raven], @habitat.shore).memories[0].text
 }
 
@@ -100,7 +100,7 @@ test "a seal that nineteen youngsters and both owners know of is still a secret"
   seal = evening.strand(:seal, 19)
   evening.try_to_feed(finder, seal, alone)
   expect evening.status() == "Kept secret" and evening.notes_a_secret()
-  expect evening.story(finder) == "Saw the seal for itself. Fed, and keeps it secret."
+  expect evening.memory(finder) == "Saw the seal for itself. Fed, and keeps it secret."
 
   evening.plan()
   expect evening.ravens[finder].plan == :slip_away(seal)
@@ -114,7 +114,7 @@ test "a twentieth youngster ends the secret, whether it comes before the meal or
   evening.try_to_feed(finder, seal, alone)
   evening.habitat.shore.carcasses[seal].feast.see(finder + 19)
   expect evening.status() == "Word is spreading" and not evening.notes_a_secret()
-  expect evening.story(finder) == "Saw the seal for itself. Fed, but it's no secret."
+  expect evening.memory(finder) == "Saw the seal for itself. Fed, but it's no secret."
 
   evening.plan()
   expect evening.ravens[finder].plan == :revisit(seal)
@@ -227,12 +227,12 @@ test "whatever came before or after a quiet meal, it's a secret exactly until wo
   }
 
   for k in 0..6 {
-    evening.habitat.shore.carcasses[whale].feast.set_recruiting(finder + k, false)
+    evening.habitat.shore.carcasses[whale].feast.set_would_recruit(finder + k, false)
   }
 
   is_secret = not has_crowd_fed and informed < 20
   expect evening.status() == if is_secret { "Kept secret" } else { "Word is spreading" }
-  expect evening.story(finder)
+  expect evening.memory(finder)
     .ends_with(if is_secret { "Fed, and keeps it secret." } else { "Fed, but it's no secret." })
   expect evening.notes_a_secret() == is_secret
 

@@ -15,8 +15,8 @@ pub spec fn may_plan(raven: Raven, shore: Shore) -> Bool {
   if raven.plan is :lead(id) | :slip_away(id) | :revisit(id) { knows(raven.id, id, shore) }
 }
 
-// A bird only makes for a carcass that it knows, and only calls for one that it's marked as
-// recruiting to. A Feast only keeps that mark on a bird whose latest try was turned away.
+// A bird only makes for a carcass that it knows, and only calls for one that it's recruiting to.
+// Feast claims that such a bird was kept off at its latest try, whether or not it's urged to call.
 pub spec fn may_do(raven: RavenId, errand: Errand, shore: Shore) -> Bool {
   match errand {
     :approaching(id) | :attending(id) => knows(raven, id, shore)

@@ -62,7 +62,7 @@ fn try_to_feed(edit raven: Raven, edit carcass: Carcass, wish: Wish) {
     :served => raven.swallow()
     :kept_off => {
       raven.wariness = 22
-      carcass.feast.set_recruiting(raven.id, recruiting.is_worth_sharing(raven, carcass))
+      carcass.feast.set_would_recruit(raven.id, recruiting.is_worth_sharing(raven, carcass))
     }
     :found_nothing => {}
   }

@@ -190,10 +190,10 @@ fn describe(turn: Turn, carcass: Carcass, ravens: [Raven], habitat: Habitat) -> 
 }
 
 fn driven_off(carcass: Carcass) -> Text? {
-  finder = try carcass.feast.receptions.find(:kept_off)
-  decision = if carcass.feast.is_recruiting(finder) {
+  youngster = try carcass.feast.receptions.find(:kept_off)
+  decision = if carcass.feast.is_recruiting(youngster) {
     "It will bring others."
-  } else if carcass.feast.urges[finder] == :keep_quiet {
+  } else if carcass.feast.urges[youngster] == :keep_quiet {
     "It keeps quiet."
   } else if carcass.feast.is_word_out() {
     "So small a find isn't worth a call."
@@ -201,7 +201,7 @@ fn driven_off(carcass: Carcass) -> Text? {
     "It keeps so small a find to itself."
   }
 
-  "{name_of(finder)} is driven off the {carcass.species.name}. {decision}"
+  "{name_of(youngster)} is driven off the {carcass.species.name}. {decision}"
 }
 
 fn kept_secret(carcass: Carcass, ravens: [Raven]) -> Text? {
@@ -210,8 +210,8 @@ fn kept_secret(carcass: Carcass, ravens: [Raven]) -> Text? {
       or carcass.feast.knowledge.sources[raven.id] is :followed(_, _)
   )
   if has_drawn_followers or carcass.feast.is_word_out() { return none }
-  finder = resident_count + try carcass.feast.receptions[resident_count..].find(:fed_quietly)
-  "{name_of(finder)} feeds unchallenged at the {carcass.species.name}, and tells nobody."
+  youngster = resident_count + try carcass.feast.receptions[resident_count..].find(:fed_quietly)
+  "{name_of(youngster)} feeds unchallenged at the {carcass.species.name}, and tells nobody."
 }
 
 fn led(carcass: Carcass, ravens: [Raven]) -> Text? {

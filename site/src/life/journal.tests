@@ -76,7 +76,7 @@ test "a bird that won't recruit only keeps its find to itself until word is out"
   edit feast = habitat.shore.carcasses[1].feast
   for k in 0..informed { feast.see(finder + k) }
   _ = feast.try_to_feed(finder, :eat, Company { guards: 2, youngsters: 1 })
-  feast.set_recruiting(finder, is_recruiting)
+  feast.set_would_recruit(finder, is_recruiting)
 
   decision = if is_recruiting { "It will bring others." } else { ending }
   expect describe(:driven_off, habitat.shore.carcasses[1], ravens, habitat)

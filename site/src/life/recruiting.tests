@@ -17,7 +17,7 @@ fn evening_after_a_call() -> (List<Raven>, Habitat) {
     edit feast = habitat.shore.carcasses[id].feast
     feast.see(finder)
     _ = feast.try_to_feed(finder, :eat, company)
-    feast.set_recruiting(finder, true)
+    feast.set_would_recruit(finder, true)
   }
 
   var ravens = List.filled_by(raven_count, id => Raven.new(id))

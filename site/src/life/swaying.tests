@@ -24,7 +24,7 @@ fn afternoon_with(animals: [Species]) -> World {
     write_books(edit world, k + 1, (edit feast) => {
       feast.see(ashfoot)
       _ = feast.try_to_feed(ashfoot, :eat, alone_with_the_pair)
-      feast.set_recruiting(ashfoot, true)
+      feast.set_would_recruit(ashfoot, true)
     })
   }
 

@@ -131,7 +131,7 @@ test "a crowd that was called to a seal isn't taken on to a secret when the seal
     edit feast = world.habitat.shore.carcasses[id].feast
     feast.see(finder)
     _ = feast.try_to_feed(finder, :eat, Company { guards, youngsters: 1 })
-    feast.set_recruiting(finder, true)
+    feast.set_would_recruit(finder, true)
   }
 
   // The pair will have the seal's last portion for breakfast, while the crowd is on its way.
@@ -210,7 +210,7 @@ test "a bird that's up before the journal's first look of the day is still noted
 
 // One different choice by one bird soon moves them all. So these figures should only change with a
 // ticket that changes what the birds do.
-test "the birds do exactly what they did before there were stories" {
+test "five days of one world put the birds exactly where they are on record" {
   set_time_limit(5m)
   var world = World.at_opening(), places = List<Int>()
   world.advance(30)  // By night they'd all be on their perches, whatever they had done.

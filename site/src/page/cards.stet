@@ -31,15 +31,15 @@ view Card(entry: Entry) {
       <span class="state">{entry.status}</span>
     </span>
     <span class="bar">
-      <Share class="meat" part={entry.remaining} whole={entry.whole}/>
-      <Share class="hidden-meat" part={entry.hidden} whole={entry.whole}/>
+      <Segment class="meat" part={entry.remaining} whole={entry.whole}/>
+      <Segment class="hidden-meat" part={entry.hidden} whole={entry.whole}/>
     </span>
     <small class="portions">
       "{entry.remaining} left · {entry.hidden} hidden · {entry.eaten} eaten"
     </small>
     <span class="bar">
-      <Share class="saw" part={entry.saw} whole={youngster_count}/>
-      <Share class="followed" part={entry.followed} whole={youngster_count}/>
+      <Segment class="saw" part={entry.saw} whole={youngster_count}/>
+      <Segment class="followed" part={entry.followed} whole={youngster_count}/>
     </span>
     <small class="knowers">
       "{entry.saw} saw it · {entry.followed} followed, of {youngster_count}"
@@ -47,7 +47,8 @@ view Card(entry: Entry) {
   </button>
 }
 
-pub view Share(part: Int, whole: Int, ...span) {
+// One part of a bar.
+pub view Segment(part: Int, whole: Int, ...span) {
   <span style.width="{F64(part) * 100.0 / F64(whole)}%" ...></span>
 }
 

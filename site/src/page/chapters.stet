@@ -2,7 +2,7 @@
 import ../life/day { Day }
 import ../life/story { Story }
 import ./account { Share }
-import ./cards
+import ./cards { Segment }
 import ./chart { Chart }
 import ./lineage { Lineage }
 import ./naming { Sentence }
@@ -43,11 +43,7 @@ view Time(label: Str, time: Day?) {
 view Meat(story: Story) {
   <div class="bar">
     for share in Share.all {
-      <cards.Share
-        class="share-{share.name}"
-        part={share.of(story)}
-        whole={story.species.portions}
-      />
+      <Segment class="share-{share.name}" part={share.of(story)} whole={story.species.portions}/>
     }
   </div>
   <ul class="legend shares" aria-label="Portions">

@@ -17,7 +17,7 @@ test "an entry counts portions and knowers, and its status follows the carcass's
   seal.guards.push(seal.at)
   expect status_of(seal) == "Guarded, 12 needed"
   _ = seal.feast.try_to_feed(20, :eat, Company { guards: 1, youngsters: 1 })
-  seal.feast.set_recruiting(20, true)
+  seal.feast.set_would_recruit(20, true)
   expect status_of(seal) == "1 recruiting"
 
   for follower in 21..24 { seal.feast.follow(follower, 20) }

@@ -1,4 +1,4 @@
-// One raven's story, in words: what it's doing, what it knows, and how it learned that.
+// One raven's portrait, in words: what it's doing, what it knows, and how it learned that.
 import ../life/carcass { Carcass, Tint }
 import ../life/names { name_of }
 import ../life/raven { Raven }
@@ -82,8 +82,8 @@ fn how_it_learned(raven: RavenId, carcass: Carcass) -> Text {
   knowledge = carcass.feast.knowledge
   :followed(leader, _) =
     knowledge.sources[raven] else return "Saw the {carcass.species.name} for itself."
-  finder = knowledge.discoverer(raven) else panic("a follower's news always has a finder")
-  origin = if finder == leader { "" } else { ", which {name_of(finder)} found" }
+  discoverer = knowledge.discoverer(raven) else panic("a follower's news always has a discoverer")
+  origin = if discoverer == leader { "" } else { ", which {name_of(discoverer)} found" }
   "Followed {name_of(leader)} to the {carcass.species.name}{origin}."
 }
 

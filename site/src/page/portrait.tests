@@ -8,14 +8,14 @@ test "a portrait says how the bird learned of each carcass, and how it fared the
   orca.feast.follow(21, 20)
   orca.feast.follow(22, 21)
   _ = orca.feast.try_to_feed(20, :eat, Company { guards: 2, youngsters: 1 })
-  orca.feast.set_recruiting(20, true)
+  orca.feast.set_would_recruit(20, true)
   _ = orca.feast.try_to_feed(21, :eat, Company { guards: 0, youngsters: 1 })
 
-  stories = List.filled_by(
+  memories = List.filled_by(
     4,
     k => Portrait.of(Raven.new(20 + k), shore).memories.map(memory => memory.text).join(""),
   )
-  expect stories == [
+  expect memories == [
     "Saw the orca for itself. Was kept off, so it's recruiting.",
     "Followed Ashfoot to the orca. Fed, and keeps it secret.",
     "Followed Sootquill to the orca, which Ashfoot found.",

@@ -111,10 +111,8 @@ pub fn Feast.follow(edit self, raven: RavenId, leader: RavenId) {
   @knowledge.follow(raven, leader)
 }
 
-pub fn Feast.is_word_out(self) -> Bool { is_out(@has_fed_a_crowd, @knowledge) }
-
-fn is_out(has_fed_a_crowd: Bool, knowledge: Knowledge) -> Bool {
-  has_fed_a_crowd or knowledge.count_youngsters() >= too_many_for_a_secret
+pub fn Feast.is_word_out(self) -> Bool {
+  @has_fed_a_crowd or @knowledge.count_youngsters() >= too_many_for_a_secret
 }
 
 pub fn Feast.leak(self) -> Leak? {
@@ -223,6 +221,7 @@ pub fn Feast.try_to_feed(edit self, raven: RavenId, wish: Wish, company: Company
     return :kept_off
   }
 
+  was_word_out = @is_word_out()
   match wish {
     :eat => @food.eat()
     :hide(spot) => @food.hide(Cache { owner: raven, spot })
@@ -231,11 +230,11 @@ pub fn Feast.try_to_feed(edit self, raven: RavenId, wish: Wish, company: Company
   @would_recruit[raven] = false
   @receptions[raven] = if company.youngsters >= @quorum { :fed_in_crowd } else { :fed_quietly }
   if @receptions[raven] is :fed_in_crowd and not is_resident(raven) {
-    if not is_out(@has_fed_a_crowd, @knowledge) { @was_crowd_first = true }
+    if not was_word_out { @was_crowd_first = true }
     @has_fed_a_crowd = true
   }
 
-  @takings.add_portion(raven, is_out(@has_fed_a_crowd, @knowledge))
+  @takings.add_portion(raven, was_word_out or @has_fed_a_crowd)
   :served
 }
 
@@ -249,9 +248,9 @@ pub fn Feast.dig_up(edit self, cache: Cache) -> Bool {
   @food.dig_up(cache)
 }
 
-// A raven may wish to recruit at any time, but it only does if its latest try was turned away.
-// While it's urged either way, its wish is only remembered.
-pub fn Feast.set_recruiting(edit self, raven: RavenId, wishes_to: Bool) {
+// Records what a raven decides for itself, which only counts if its latest try was turned away. An
+// urge overrules that, so `is_recruiting` says what it really does.
+pub fn Feast.set_would_recruit(edit self, raven: RavenId, wishes_to: Bool) {
   claim @would_recruit[raven] == (wishes_to and @receptions[raven] is :kept_off)
   claim every other in 0..raven_count {
     other == raven or @would_recruit[other] == (old @would_recruit)[other]

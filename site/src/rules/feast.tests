@@ -10,7 +10,7 @@ fn found_seal() -> Feast {
 test "a finder that's kept off may recruit, until its crowd has let it feed" {
   var feast = found_seal()
   expect feast.try_to_feed(finder, :eat, alone_with_the_pair) == :kept_off
-  feast.set_recruiting(finder, true)
+  feast.set_would_recruit(finder, true)
   expect feast.is_recruiting(finder)
 
   expect feast.try_to_feed(finder, :eat, Company { guards: 2, youngsters: 8 }) == :kept_off
@@ -20,11 +20,11 @@ test "a finder that's kept off may recruit, until its crowd has let it feed" {
 
 test "a finder that has fed unseen can't recruit, and nor can one that hasn't tried" {
   var feast = found_seal()
-  feast.set_recruiting(finder, true)
+  feast.set_would_recruit(finder, true)
   expect not feast.is_recruiting(finder)
 
   expect feast.try_to_feed(finder, :eat, Company { guards: 0, youngsters: 1 }) == :served
-  feast.set_recruiting(finder, true)
+  feast.set_would_recruit(finder, true)
   expect feast.receptions[finder] == :fed_quietly and not feast.is_recruiting(finder)
 }
 
@@ -40,7 +40,7 @@ test "bare bones feed nobody, and being too late isn't being kept off" {
   var feast = Feast.new(0, 9)
   feast.see(finder)
   expect feast.try_to_feed(finder, :eat, alone_with_the_pair) == :found_nothing
-  feast.set_recruiting(finder, true)
+  feast.set_would_recruit(finder, true)
   expect not feast.is_recruiting(finder)
 }
 
@@ -73,7 +73,7 @@ test "an urge overrules a bird, the other button switches it, and the same one t
   would_recruit = each(false, true)
   var feast = found_seal()
   _ = feast.try_to_feed(finder, :eat, alone_with_the_pair)
-  feast.set_recruiting(finder, would_recruit)
+  feast.set_would_recruit(finder, would_recruit)
   presses: List<(Urge, Urge?, Bool)> = [
     (:call, :call, true),
     (:keep_quiet, :keep_quiet, false),
@@ -92,7 +92,7 @@ test "a bird that's urged to call only recruits while its latest try was turned 
   expect feast.sway(finder, :call) and not feast.is_recruiting(finder)
   for guards in [2, 0, 2] {
     _ = feast.try_to_feed(finder, :eat, Company { guards, youngsters: 1 })
-    feast.set_recruiting(finder, false)
+    feast.set_would_recruit(finder, false)
     expect feast.is_recruiting(finder) == (guards > 0)
   }
 }

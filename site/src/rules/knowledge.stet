@@ -57,7 +57,7 @@ pub fn Knowledge.follow(edit self, raven: RavenId, leader: RavenId) {
 // Traces what a raven knows back to the bird whose discovery it was.
 pub fn Knowledge.discoverer(self, raven: RavenId) -> RavenId? {
   claim (result is none) == not @has(raven)
-  claim if result is some(finder) { @sources[finder] is :saw }
+  claim if result is some(first) { @sources[first] is :saw }
   claim terminates
   decreases links_of(@sources[raven]) else 0
 
