@@ -1,20 +1,15 @@
-import random
-import ../rules/feast { Company }
+import ../rules/companies { alone }
+import ./rehearsal { Rehearsal }
 
 const youngster_id = 20
 
 test "a bird that picks up the last portion flies off to bury it" {
-  var habitat = Habitat { rng: random.new(1) }, raven = Raven.new(youngster_id)
-  habitat.glimpses = List.filled_by(raven_count, id => Raven.new(id).glimpse())
-  _ = habitat.shore.strand(:fish, 500)
-  edit fish = habitat.shore.carcasses.get(1) else panic("nothing was stranded")
-  fish.feast.see(raven.id)
-  for _ in 0..5 {
-    _ = fish.feast.try_to_feed(raven.id, :eat, Company { guards: 0, youngsters: 1 })
-  }
+  var scene = Rehearsal.of(:fish)
+  for _ in 0..5 { scene.feed(youngster_id, alone) }
+  var habitat = take scene.habitat, raven = Raven.new(youngster_id)
 
   // It's full, and in the mood to put something by.
-  (raven.body.at, raven.body.height, raven.hunger) = (fish.at, 0, 0)
+  (raven.body.at, raven.body.height, raven.hunger) = (habitat.shore.carcasses[1].at, 0, 0)
   while raven.whim(:thrift) > 0.4 { raven.shuffles += 1 }
 
   raven.begin(:attending(1))

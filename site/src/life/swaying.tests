@@ -1,14 +1,14 @@
 // The viewer's presses, played out in a whole world.
 import ../page/ledger
 import ../page/portrait { Portrait }
-import ../rules/feast { Company, Urge }
+import ../rules/companies { alone_with_the_pair }
+import ../rules/feast { Urge }
 import ./carcass { Species }
 import ./day { Day }
 import ./recruiting
 import ./world { World, play_until, write_books }
 
 const ashfoot = 20
-const alone_with_the_pair = Company { guards: 2, youngsters: 1 }
 
 fn run_until(edit world: World, time: Day) {
   while time.seconds_since(world.habitat.day) > 0.0 { world.advance(0.1) }

@@ -1,7 +1,8 @@
+import ../life/rehearsal { Rehearsal }
 import ../life/world { World }
+import ../rules/companies { alone }
 import ../rules/feast { Company }
 import ../rules/food { Cache, Spot }
-import ./rehearsal { Rehearsal, alone }
 
 const owner = 4
 const mate = 5
@@ -62,14 +63,15 @@ test "left alone for four days, the opening's whale has this whole story" {
 }
 
 test "a secret seal's finder is tailed, and digging up its portion changes no figure" {
-  var seal = Rehearsal.new(:seal)
+  var seal = Rehearsal.of(:seal)
   spot = Spot { x: 900, y: 500 }
   seal.see(owner)
   for _ in 0..2 { seal.feed(owner, Company { guards: 1, youngsters: 0 }) }
   seal.see(a)
   for _ in 0..3 { seal.feed(a, alone) }
   seal.feed(a, alone, wish: :hide(spot))
-  seal.rise_next_morning(a)
+  seal.wait_for_first_light()
+  seal.rise(a)
   seal.follow(b, a)
   seal.follow(c, b)
   seal.feed(b, alone)
@@ -81,12 +83,13 @@ test "a secret seal's finder is tailed, and digging up its portion changes no fi
   expect how_the_finder_fared(story)
     == "The finder, Ashfoot, took 4, against an average of 0.5 for the 2 other youngsters that know."
 
-  seal.write((edit feast) => { expect feast.dig_up(Cache { owner: a, spot }) })
+  expect seal.books().dig_up(Cache { owner: a, spot })
+  seal.pass(1)
   expect seal.story() == story
 }
 
 test "six that feed together put word of a walrus out, and twenty don't put it out again" {
-  var walrus = Rehearsal.new(:walrus)
+  var walrus = Rehearsal.of(:walrus)
   for k in 0..6 { walrus.see(a + k) }
   for _ in 0..2 { walrus.feed(a, alone) }
   for k in 0..6 { walrus.feed(a + k, Company { guards: 2, youngsters: 6 }) }
@@ -98,7 +101,7 @@ test "six that feed together put word of a walrus out, and twenty don't put it o
 }
 
 test "a youngster that follows an owner's mate is the finder, and residents aren't counted" {
-  var orca = Rehearsal.new(:orca)
+  var orca = Rehearsal.of(:orca)
   orca.see(owner)
   orca.follow(mate, owner)
   expect how_the_finder_fared(orca.story()) == "No youngster has found it yet."
@@ -110,7 +113,7 @@ test "a youngster that follows an owner's mate is the finder, and residents aren
 }
 
 test "the finder is the first to learn, whatever its number, and a half rounds up" {
-  var seal = Rehearsal.new(:seal)
+  var seal = Rehearsal.of(:seal)
   for raven in [c, a, b, 30, 31] { seal.see(raven) }
   seal.feed(a, alone)
   expect how_the_finder_fared(seal.story())
@@ -118,7 +121,7 @@ test "the finder is the first to learn, whatever its number, and a half rounds u
 }
 
 test "a fish that its owners ate keeps its story, when its bones are gone and its color is reused" {
-  var fish = Rehearsal.new(:fish)
+  var fish = Rehearsal.of(:fish)
   for raven in [owner, mate] {
     fish.see(raven)
     for _ in 0..3 { fish.feed(raven, Company { guards: 2, youngsters: 0 }) }
@@ -128,9 +131,9 @@ test "a fish that its owners ate keeps its story, when its bones are gone and it
   expect shares(story) == [6, 0, 0, 0] and how_the_finder_fared(story) == "No youngster found it."
 
   fish.pass(75)
-  seal = fish.habitat.shore.strand(:seal, 1000) else panic("nothing was stranded")
-  fish.habitat.shore.carcasses[seal].feast.see(a)
+  seal = fish.strand(:seal)
+  fish.books(seal).see(a)
   fish.pass(5)
   expect fish.habitat.shore.carcasses.keys() == [seal]
-  expect fish.journal.stories[seal].tint == story.tint and fish.story() == story
+  expect fish.story(seal).tint == story.tint and fish.story() == story
 }

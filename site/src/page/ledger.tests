@@ -1,5 +1,6 @@
 import ../life/world { World }
 import ../rules/census { RavenId }
+import ../rules/companies { alone }
 import ../rules/feast { Company }
 import ../rules/food { Spot }
 
@@ -21,7 +22,6 @@ test "an entry counts portions and knowers, and its status follows the carcass's
   expect status_of(seal) == "1 recruiting"
 
   for follower in 21..24 { seal.feast.follow(follower, 20) }
-  alone = Company { guards: 0, youngsters: 1 }
   for _ in 0..2 { _ = seal.feast.try_to_feed(20, :eat, alone) }
   _ = seal.feast.try_to_feed(20, :hide(Spot { x: 0, y: 0 }), alone)
   expect entries(shore) == [

@@ -1,4 +1,4 @@
-import ../rules/feast { Company }
+import ../rules/companies { alone, alone_with_the_pair }
 
 test "a portrait says how the bird learned of each carcass, and how it fared there" {
   var shore = Shore {}
@@ -7,9 +7,9 @@ test "a portrait says how the bird learned of each carcass, and how it fared the
   orca.feast.see(20)
   orca.feast.follow(21, 20)
   orca.feast.follow(22, 21)
-  _ = orca.feast.try_to_feed(20, :eat, Company { guards: 2, youngsters: 1 })
+  _ = orca.feast.try_to_feed(20, :eat, alone_with_the_pair)
   orca.feast.set_would_recruit(20, true)
-  _ = orca.feast.try_to_feed(21, :eat, Company { guards: 0, youngsters: 1 })
+  _ = orca.feast.try_to_feed(21, :eat, alone)
 
   memories = List.filled_by(
     4,

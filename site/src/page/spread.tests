@@ -1,6 +1,6 @@
+import ../life/rehearsal { Rehearsal }
 import ../life/world { World }
 import ../rules/feast { Company }
-import ./rehearsal { Rehearsal }
 
 test "the whale's chart runs from Day 1, and ends at 43 after 14 seconds" {
   var world = World.at_opening()
@@ -15,7 +15,7 @@ test "the whale's chart runs from Day 1, and ends at 43 after 14 seconds" {
 }
 
 test "a chart leaves out the residents, and steps up when a youngster learns" {
-  var orca = Rehearsal.new(:orca)
+  var orca = Rehearsal.of(:orca)
   orca.see(4)
   orca.follow(5, 4)
   orca.follow(20, 5)
@@ -23,7 +23,7 @@ test "a chart leaves out the residents, and steps up when a youngster learns" {
 }
 
 test "a chart stops when the carcass is picked clean, but counts a follower that came just too late" {
-  var fish = Rehearsal.new(:fish)
+  var fish = Rehearsal.of(:fish)
   fish.see(4)
   for _ in 0..6 { fish.feed(4, Company { guards: 1, youngsters: 0 }) }
   fish.follow(20, 4)

@@ -1,5 +1,6 @@
+import ./companies { alone, alone_with_the_pair }
+
 const finder = 20
-const alone_with_the_pair = Company { guards: 2, youngsters: 1 }
 
 fn found_seal() -> Feast {
   var feast = Feast.new(10, 9)
@@ -23,7 +24,7 @@ test "a finder that has fed unseen can't recruit, and nor can one that hasn't tr
   feast.set_would_recruit(finder, true)
   expect not feast.is_recruiting(finder)
 
-  expect feast.try_to_feed(finder, :eat, Company { guards: 0, youngsters: 1 }) == :served
+  expect feast.try_to_feed(finder, :eat, alone) == :served
   feast.set_would_recruit(finder, true)
   expect feast.receptions[finder] == :fed_quietly and not feast.is_recruiting(finder)
 }
@@ -46,7 +47,7 @@ test "bare bones feed nobody, and being too late isn't being kept off" {
 
 test "a take is what a bird ate or hid, and digging a portion up adds nothing" {
   var feast = found_seal()
-  (alone, spot) = (Company { guards: 0, youngsters: 1 }, Spot { x: 1, y: 2 })
+  spot = Spot { x: 1, y: 2 }
   _ = feast.try_to_feed(finder, :eat, alone_with_the_pair)
   _ = feast.try_to_feed(finder, :eat, alone)
   _ = feast.try_to_feed(finder, :hide(spot), alone)
