@@ -2,12 +2,13 @@ import shading { fract, vec2 }
 import test_tabs { css, open_tab, role, wait }
 import ./life/hoarding
 import ./life/names
+import ./life/playback { world_after }
 import ./picture/trees
 import ./life/coast
 import ./viewing {
   bead_of, brightness, camera_on_carcass, camera_on_coast, color_at, count_dark, has_crown_of,
   is_black_at, is_crowned, is_orange, is_red, let_pass, look, middle_of, open_coast, opening_camera,
-  pixel_of, tap, world_after,
+  pixel_of, tap,
 }
 
 with test_tabs
@@ -34,7 +35,7 @@ test "the picture has a sky, snow, cliffs, a beach, the sea and trees, and grows
   let_pass(tab, 52s)
   look(tab)
   expect 50 < brightness(color_at(tab, vec2(500, 520))) < 140
-  expect world_after(259).ravens[..8].all(raven => is_crowned(tab, opening_camera(tab), raven))
+  expect world_after(64750ms).ravens[..8].all(raven => is_crowned(tab, opening_camera(tab), raven))
 }
 
 test "a browser without WebGPU is told so" {
@@ -47,7 +48,7 @@ test "the first screen shows birds asleep and in flight, and marks the ones that
   set_time_limit(10m)
   tab = open_coast()
   look(tab)
-  ravens = world_after(2).ravens
+  ravens = world_after(500ms).ravens
   sleepers = ravens.filter(raven => raven.errand is :roosting)[..10].list()
   followers = ravens.filter(raven => raven.errand is :following(_, _))[..10].list()
   expect sleepers.count(raven => is_black_at(tab, raven)) >= 9
@@ -65,14 +66,14 @@ test "a crowd gathers at the whale and opens it, and hides meat in the snow" {
   tab = open_coast()
   let_pass(tab, 12s)
   look(tab)
-  crowd = world_after(50).ravens.filter(raven => raven.errand == :attending(1))
+  crowd = world_after(12500ms).ravens.filter(raven => raven.errand == :attending(1))
   expect crowd.size > 20 and crowd.count(raven => is_black_at(tab, raven)) > crowd.size * 3 / 4
 
   let_pass(tab, 40s)
   look(tab)
   flank = List.filled_by(10, k => coast.tideline(250) + vec2(F32(k) * 2, -8))
   expect flank.count(at => is_red(color_at(tab, at))) >= 5
-  whale = world_after(211).habitat.shore.carcasses.get(1) else panic("the whale has gone")
+  whale = world_after(52750ms).habitat.shore.carcasses.get(1) else panic("the whale has gone")
   caches = whale.feast.food.caches[..10].map(cache => hoarding.place_of(cache.spot))
   expect caches.count(at => is_red(color_at(tab, at))) >= 8
 }
@@ -83,7 +84,7 @@ test "each resident wears a crown, with the whole coast in view and close up" {
   let_pass(tab, 13750ms, width: 1280, height: 800)
   tab.click("Pause")
   look(tab)
-  ravens = world_after(56).ravens
+  ravens = world_after(14s).ravens
   (residents, youngsters) = (ravens[..8], ravens[8..])
   var camera = opening_camera(tab)
   expect 0 < residents.count(raven => raven.body.is_flying) < 8
@@ -97,7 +98,7 @@ test "each resident wears a crown, with the whole coast in view and close up" {
   tab.click(css(".cards li:first-child .carcass"))
   wait(2s)
   look(tab)
-  camera = camera_on_carcass(tab, world_after(56).habitat.shore.carcasses[1])
+  camera = camera_on_carcass(tab, world_after(14s).habitat.shore.carcasses[1])
   expect residents[..2].all(raven => is_crowned(tab, camera, raven))
 }
 
@@ -109,7 +110,7 @@ test "on a phone with the whole coast in view, a crown is smaller, but still pla
   wait(2s)
   look(tab)
   camera = camera_on_coast(tab)
-  for raven in world_after(1).ravens[..8] {
+  for raven in world_after(250ms).ravens[..8] {
     expect has_crown_of(tab, camera, raven, 3)
 
     // A full-sized crown's middle point would be here.
@@ -143,7 +144,7 @@ test "fog over the snow is a gray bank with an outline, and its birds still show
   }
 
   camera = opening_camera(tab)
-  breasts = world_after(56).ravens
+  breasts = world_after(14s).ravens
     .map(raven => pixel_of(camera, raven.body.in_picture() - vec2(0, 4)))
     .filter(at => 470 < at.x < 770 and 300 < at.y < 385)
   faint = breasts.count(at => {
@@ -224,7 +225,7 @@ test "the cards give each carcass's figures, and one takes the camera to it" {
   expect tab.texts(css(".state")) == ["2 recruiting", "2 recruiting"]
 
   let_pass(tab, 20s)
-  whale = world_after(81).habitat.shore.carcasses.get(1) else panic("the whale has gone")
+  whale = world_after(20250ms).habitat.shore.carcasses.get(1) else panic("the whale has gone")
   (left, hidden) = (whale.feast.food.remaining, whale.feast.food.caches.size)
   expect 0 < hidden < 1500 - left
   expect tab.texts(css(".portions"))[0]
@@ -242,7 +243,7 @@ test "the cards give each carcass's figures, and one takes the camera to it" {
 test "a tapped raven's portrait is shown, and the camera follows it" {
   set_time_limit(10m)
   tab = open_coast()
-  ravens = world_after(1).ravens
+  ravens = world_after(250ms).ravens
 
   // The camera stops at the ends of the coast, so this takes the leader that has flown least far.
   leaders = ravens[8..].filter(raven => raven.errand == :approaching(1))
@@ -359,7 +360,7 @@ test "a phone opens on the whole whale and its crowd, clear of the cards and the
   wait(8500ms)
   look(tab)
   (camera, whale) = (opening_camera(tab), coast.tideline(250))
-  crowd = world_after(36).ravens.filter(raven => raven.errand == :attending(1))
+  crowd = world_after(9s).ravens.filter(raven => raven.errand == :attending(1))
   expect crowd.size > 20
 
   (notes, cards) = (tab.bounding_box(css(".notes")), tab.bounding_box(css(".cards")))
@@ -380,7 +381,7 @@ test "recruiters call over the roost at dusk while the pairs sleep, and a walrus
   tab.click("Hurry")
   let_pass(tab, 14s)
   look(tab)
-  var world = world_after(1)
+  var world = world_after(250ms)
   for _ in 0..57 { world.advance(1) }
   expect world.ravens[..8].count(raven => raven.errand is :roosting and is_black_at(tab, raven))
     >= 6

@@ -2,12 +2,12 @@
 import shading { vec2 }
 import test_tabs { BoundingBox, BrowserTab, css, wait }
 import ./life/coast
+import ./life/playback { world_after }
 import ./life/raven { Raven }
 import ./life/world { World }
 import ./rules/census { RavenId }
 import ./viewing {
   brightness, camera_on_bird, color_at, let_pass, look, middle_of, open_coast, pixel_of, tap,
-  world_after,
 }
 
 with test_tabs
@@ -86,7 +86,7 @@ test "a bird that hasn't been kept off keeps the choice to call, and says why it
 // Four whales are stranded side by side. The next day a youngster knows of all six carcasses, and
 // it's watched during a pause.
 fn watch_one_that_knows_six(tab: BrowserTab) -> (World, RavenId) {
-  var world = world_after(1)
+  var world = world_after(250ms)
   tab.click("Whale")
   for _ in 0..4 {
     tap(tab, vec2(375, 400))

@@ -2,11 +2,12 @@
 // place is worked out with a camera of the test's own, and the picture has to agree with that.
 import shading { Vec2, vec2 }
 import test_tabs { BoundingBox, BrowserTab, css, wait }
+import ./life/playback { world_after }
 import ./life/world { World }
 import ./page/camera { Camera }
 import ./viewing {
   brightness, opening_camera, camera_on_bird, camera_on_carcass, camera_on_coast, color_at, look,
-  middle_of, open_coast, pixel_of, tap, world_after,
+  middle_of, open_coast, pixel_of, tap,
 }
 
 with test_tabs
@@ -48,11 +49,11 @@ test "a phone shows the whole whale and its crowd as it opens, and when its card
   tab = open_coast(width: width, height: height, has_touch: true)
   wait(9s)
   expect tab.texts(css(".state"))[0] == "Overrun by 40"
-  expect_the_whale_to_show(tab, opening_camera(tab), world_after(38))
+  expect_the_whale_to_show(tab, opening_camera(tab), world_after(9500ms))
 
   tab.tap(css(".cards li:first-child .carcass"))
   wait(2750ms)
-  world = world_after(50)
+  world = world_after(12500ms)
   expect_the_whale_to_show(tab, camera_on_carcass(tab, world.habitat.shore.carcasses[whale]), world)
 }
 
@@ -68,7 +69,7 @@ test "a small phone shows a watched bird's ring, the day and both buttons, and t
   tab.click("Pause")
   wait(2s)
   expect tab.texts(css(".doing")) == ["At the whale"]
-  world = world_after(37)
+  world = world_after(9250ms)
   camera = camera_on_bird(tab, world.ravens[jetwing])
   center = world.ravens[jetwing].body.in_picture() - vec2(0, 4)
   expect_clear(tab, [box_round(camera, center, vec2(20, 20)), tab.bounding_box(css(".masthead"))])
@@ -91,7 +92,7 @@ test "a small phone shows a watched bird's ring, the day and both buttons, and t
 test "five cards cover none of their carcasses in a short laptop window, even after Whole coast" {
   set_time_limit(10m)
   tab = open_coast(width: 1280, height: 590)
-  var world = world_after(1), camera = opening_camera(tab)
+  var world = world_after(250ms), camera = opening_camera(tab)
   tab.click("Walrus")
   for x in [F32(420), 600, 800] {
     tap(tab, vec2(x, 300))

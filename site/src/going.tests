@@ -1,8 +1,9 @@
 // Where the view goes, as the viewer presses cards and names.
 import shading { vec2 }
 import test_tabs { BrowserTab, TestColor, css, wait }
+import ./life/playback { world_after }
 import ./viewing {
-  brightness, camera_on_carcass, color_at, look, open_coast, opening_camera, pixel_of, world_after,
+  brightness, camera_on_carcass, color_at, look, open_coast, opening_camera, pixel_of,
 }
 
 with test_tabs
@@ -38,7 +39,7 @@ test "a second press on a card goes back to the whole coast" {
 
 test "a card takes the view from a watched bird, its name brings it back, and Stop watching ends it" {
   set_time_limit(10m)
-  (tab, world) = (paused_coast(), world_after(1))
+  (tab, world) = (paused_coast(), world_after(250ms))
   whole_coast = samples(tab)
   for target in ["Story of the whale", css(".lineage .name", text: "Jetwing"), "Close"] {
     tab.click(target)

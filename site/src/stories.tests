@@ -2,8 +2,9 @@
 import shading { vec2 }
 import test_tabs { BoundingBox, BrowserTab, css, role, wait }
 import ./life/names { name_of }
+import ./life/playback { world_after }
 import ./rules/census { raven_count }
-import ./viewing { let_pass, middle_of, open_coast, tap, world_after }
+import ./viewing { let_pass, middle_of, open_coast, tap }
 
 with test_tabs
 
@@ -17,7 +18,7 @@ test "a name in a note on the coast watches that bird, and so does one in the wa
   tab.click(css(".notes .name", text: name))
   expect watched(tab) == [name] and tab.count(css(".carcass")) == 2
 
-  follower = world_after(1).ravens.first_where(raven => raven.errand is :following(_, _))
+  follower = world_after(250ms).ravens.first_where(raven => raven.errand is :following(_, _))
     else panic("nobody follows")
   :following(leader, _) = follower.errand else panic("it has no leader")
   tab.click("Watch")
@@ -188,7 +189,7 @@ test "the whale's tree starts folded, grows with a branch still open, and its na
   expect tab.texts(css(".story-notes li")).filter(note => note.contains("Word of"))
     == ["Day 2 · Daylight Word of the whale is out: 20 youngsters know."]
   expect shares(tab)[1] == 0
-  expect shares(tab)[3] == world_after(56).habitat.shore.carcasses[1].feast.food.remaining
+  expect shares(tab)[3] == world_after(14s).habitat.shore.carcasses[1].feast.food.remaining
   expect tab.texts(css(".total, .key > span")) == ["43", "3 saw it", "40 followed", "Night"]
   expect tab.texts(css(".milestone")) == ["Word is out"] and tab.count(css(".chart .night")) == 1
   expect tab.texts(css(".times li")) == ["Stranded Day 1 · Dawn", "Word got out Day 2 · Daylight"]
@@ -301,7 +302,7 @@ test "every bird and note of the finished whale can be reached, without scrollin
   }
 
   expect reached.sorted()
-    == world_after(2000).journal.stories[1].learnings.keys().map(name_of).sorted()
+    == world_after(500s).journal.stories[1].learnings.keys().map(name_of).sorted()
   expect not tab.overflows_horizontally(css(".lineage"))
     and not tab.overflows_horizontally(css(".pages"))
   tab.scroll_by(css(".pages"), 0.0, 10000.0)

@@ -2,9 +2,8 @@
 import random { Rng }
 import shading { Vec2, vec2 }
 import test_tabs { BrowserTab, TestColor, css, wait }
-import ./viewing {
-  camera_on_bird, color_at, let_pass, look, middle_of, open_coast, pixel_of, tap, world_after,
-}
+import ./life/playback { world_after }
+import ./viewing { camera_on_bird, color_at, let_pass, look, middle_of, open_coast, pixel_of, tap }
 
 with test_tabs
 
@@ -114,7 +113,7 @@ test "from a second finger's landing until all have lifted, no tool acts" {
 
 test "a tap on the middle of a bird's body watches it and not the one behind, from afar or close up" {
   set_time_limit(10m)
-  ravens = world_after(100).ravens
+  ravens = world_after(25s).ravens
   (sootruff, frostcap) = (ravens[61], ravens[85])
   tab = open_coast()
   let_pass(tab, 24750ms)

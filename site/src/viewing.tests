@@ -4,7 +4,6 @@ import test_tabs { BrowserTab, TestColor, css, open_blank_tab, wait }
 import ./life/carcass { Carcass }
 import ./life/coast
 import ./life/raven { Raven }
-import ./life/world { World }
 import ./page/camera { Camera }
 import ./page/shot { Shot }
 import ./picture/birds { Bird }
@@ -42,14 +41,6 @@ pub fn color_at(tab: BrowserTab, at: Vec2) -> TestColor {
 }
 
 pub fn brightness(color: TestColor) -> Int { (color.r + color.g + color.b) / 3 }
-
-// The page's world after this many frames. The simulation is the same everywhere, so a test can
-// work out where each thing should be.
-pub fn world_after(frames: Int) -> World {
-  var world = World.at_opening()
-  for _ in 0..frames { world.advance(0.25) }
-  world
-}
 
 // The page's camera, as it opens in a window like this tab's.
 pub fn opening_camera(tab: BrowserTab) -> Camera {

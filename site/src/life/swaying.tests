@@ -5,14 +5,11 @@ import ../rules/companies { alone_with_the_pair }
 import ../rules/feast { Urge }
 import ./carcass { Species }
 import ./day { Day }
+import ./playback { play_until, run_until, world_after }
 import ./recruiting
-import ./world { World, play_until, write_books }
+import ./world { World, write_books }
 
 const ashfoot = 20
-
-fn run_until(edit world: World, time: Day) {
-  while time.seconds_since(world.habitat.day) > 0.0 { world.advance(0.1) }
-}
 
 // Ashfoot has been kept off each of these, and is recruiting for them all. It's nearly dusk, and
 // they're too new for any other youngster to have found them.
@@ -210,13 +207,12 @@ test "a bird that's answering a call leaves that crowd to make its own" {
 
 test "a call for a fish ends when the pair finishes it, and wins nobody after that" {
   (sloefoot, fish) = (74, 3)
-  var world = World.at_opening()
-  play_until(edit world, 27.0)
+  var world = world_after(27s)
   world.strand(:fish, 1012)
-  play_until(edit world, 35.0)
+  play_until(edit world, 35s)
   world.sway(sloefoot, fish, :call)
-  for seconds in [48.0, 58.0] {
-    play_until(edit world, seconds)
+  for time in [48s, 58s] {
+    play_until(edit world, time)
     expect not world.habitat.shore.carcasses[fish].has_meat()
     expect world.journal.stories[fish].called.has(sloefoot)
     portrait = Portrait.of(world.ravens[sloefoot], world.habitat.shore)
@@ -227,13 +223,12 @@ test "a call for a fish ends when the pair finishes it, and wins nobody after th
 
 test "a call that's taken back during a pause is both noted and marked" {
   (stormclaw, fish) = (59, 3)
-  var world = World.at_opening()
-  play_until(edit world, 24.0)
+  var world = world_after(24s)
   world.strand(:fish, 436)
-  play_until(edit world, 54.0)
+  play_until(edit world, 54s)
   for _ in 0..2 { world.sway(stormclaw, fish, :call) }
-  for seconds in [54.0, 59.0] {
-    play_until(edit world, seconds)
+  for time in [54s, 59s] {
+    play_until(edit world, time)
     story = world.journal.stories[fish]
     expect story.notes.map(note => note.text).reversed()[..3] == [
       "Stormclaw is left to decide about the fish.",

@@ -45,6 +45,7 @@ pub fn World.new(seed: Int) -> World {
 }
 
 pub const opening_whale_x: F32 = 250
+pub const opening_seconds: F32 = day.day_seconds + 8
 
 // A world that has already lived through its first day, so that the viewer arrives just as
 // yesterday's finders lead their crowds out. The seed is one with which both carcasses are found.
@@ -52,7 +53,7 @@ pub fn World.at_opening() -> World {
   var world = World.new(22)
   world.strand(:whale, opening_whale_x)
   world.strand(:walrus, 1290)
-  world.advance(day.day_seconds + 8)
+  world.advance(opening_seconds)
   world
 }
 

@@ -2,6 +2,18 @@ import shading { vec2 }
 import ../rules/census { resident_count }
 import ../rules/feast { Company, Feast }
 import ./carcass { Carcass }
+import ./playback { play_until, world_after }
+
+// Lets another file's test set the scene in a whole world, by writing in a carcass's books. It has
+// to be in this file, since no other test may change a World's fields.
+pub fn write_books(edit world: World, id: Int, change: fn(edit Feast)) {
+  change(edit world.habitat.shore.carcasses[id].feast)
+  world.journal.keep_up(world.ravens, world.habitat)
+}
+
+fn only_carcass(world: World) -> read Carcass {
+  world.habitat.shore.carcasses.get(1) else panic("the first carcass has gone")
+}
 
 test "the youngsters spread out by day, and are all back on their perches at night" {
   var world = World.new(1)
@@ -20,21 +32,6 @@ test "a long frame is taken as equal steps of 0.1 seconds at most, and a paused 
   for _ in 0..steps { by_steps.step(seconds / F32(steps)) }
   expect at_once.time == by_steps.time and at_once.ravens == by_steps.ravens
   expect at_once.habitat.shore == by_steps.habitat.shore
-}
-
-// Lets another file's test set the scene, by writing in a carcass's books.
-pub fn write_books(edit world: World, id: Int, change: fn(edit Feast)) {
-  change(edit world.habitat.shore.carcasses[id].feast)
-  world.journal.keep_up(world.ravens, world.habitat)
-}
-
-// Runs the page's world at four frames a second, until this long after the page opened.
-pub fn play_until(edit world: World, seconds: F64) {
-  while world.time < F64(day.day_seconds) + 7.9 + seconds { world.advance(0.25) }
-}
-
-fn only_carcass(world: World) -> read Carcass {
-  world.habitat.shore.carcasses.get(1) else panic("the first carcass has gone")
 }
 
 test "a pair finds what washes up on its shore, guards it, and has a fish to itself" (seed: u8) {
@@ -195,11 +192,10 @@ test "the journal tells a seal's story in order" {
 
 test "a bird that's up before the journal's first look of the day is still noted as slipping off" {
   (smokewing, seal) = (36, 3)
-  var world = World.at_opening()
-  play_until(edit world, 0.25)
+  var world = world_after(250ms)
   world.brush_fog(:thicken, vec2(500, 680), vec2(500, 680))
   world.strand(:seal, 500)
-  play_until(edit world, 80.0)
+  play_until(edit world, 80s)
   story = world.journal.stories[seal]
   expect story.slipped_away.has(smokewing)
   expect story.notes
