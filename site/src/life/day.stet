@@ -43,3 +43,8 @@ pub fn Day.darkness(self) -> F32 {
   if @hour < homing_time { return smoothstep(sunrise, -5, @hour) }
   smoothstep(sunset - 2, nightfall + 1, @hour) * smoothstep(sunrise, -5, @hour - day_seconds)
 }
+
+// Whether something that's done so many times a second falls due in a step that begins at `time`.
+pub fn has_a_beat(time: F64, seconds: F32, per_second: F64) -> Bool {
+  (time * per_second).floor() < ((time + seconds) * per_second).floor()
+}

@@ -1,5 +1,6 @@
-// A naturalist's notes. The journal only watches, and writes down each turn in a carcass's story.
-import ../rules/census { RavenId, raven_count, resident_count }
+// A naturalist's notes. The journal only watches. `Journal.witness` is the one way in, and says
+// when each kind of note is taken. Their words are at the end of the file.
+import ../rules/census { RavenId, resident_count }
 import ../rules/feast { too_many_for_a_secret }
 import ./carcass { Carcass }
 import ./conduct
@@ -7,23 +8,36 @@ import ./day { Day }
 import ./habitat { Habitat }
 import ./names { name_of }
 import ./raven { Plan, Raven }
-import ./story { Note, Story }
+import ./story { Deed, Note, Story }
 
-// A turn with a day's number can be noted again on another day.
-type Turn =
-  | stranded
-  | claimed
-  | driven_off
-  | kept_secret
-  | called(day: Int)
-  | led(day: Int)
-  | slipped_away(day: Int)
-  | lost(day: Int)
-  | overwhelmed
-  | word_out
-  | common_knowledge
-  | picked_clean
+// What the world is about to do, or has just done. `plans` are those that the birds had before they
+// moved, since one that sets off drops its plan.
+pub type Occasion =
+  | before_step(time: F64, seconds: F32)
+  | after_step(plans: List<Plan>)
+  | after_stranding
+  | before_press
+  | after_press(raven: RavenId, carcass: Int)
 
+// The turns in a carcass's story that the journal looks for, in this order. Each is noted once, or
+// once a day.
+table Turn         | is_daily: Bool {
+  stranded         | false
+  claimed          | false
+  driven_off       | false
+  kept_secret      | false
+  led              | true
+  lost             | true
+  overwhelmed      | false
+  word_out         | false
+  common_knowledge | false
+  picked_clean     | false
+}
+
+// A carcass has at most one note on each topic.
+type Topic = turn(Turn, day: Int?) | deed(Deed, day: Int)
+
+const looks_per_second = 7.0
 const notes_kept = 4
 const finished_stories_kept = 12
 
@@ -33,7 +47,7 @@ pub type Journal {
   pub readonly notes: List<Note> = [],
   pub readonly stories: Map<Int, Story> = Map(),
   finished: List<Int> = [],
-  told: Map<Int, List<Turn>> = Map(),
+  told: Map<Int, List<Topic>> = Map(),
 }
 
 pub fn Journal.new() -> Journal { Journal {} }
@@ -43,8 +57,36 @@ pub fn Journal.listed(self) -> List<Int> {
   @stories.keys().filter(id => @stories[id].left > 0 or @finished.has(id)).reversed()
 }
 
-// This is called after every step and stranding, so that a story's times are exact.
-pub fn Journal.keep_up(edit self, ravens: [Raven], habitat: Habitat) {
+pub fn Journal.witness(edit self, occasion: Occasion, ravens: [Raven], habitat: Habitat) {
+  claim if occasion is :after_step(_) | :after_stranding
+      or conduct.is_up_to_date(old self, habitat.shore) {
+    conduct.is_up_to_date(self, habitat.shore)
+  }
+
+  match occasion {
+    // Turns are only looked for a few times a second, but a story's times and marks are exact.
+    :before_step(time, seconds) => if day.has_a_beat(time, seconds, looks_per_second) {
+      @note_turns(ravens, habitat)
+    }
+    :after_step(plans) => {
+      @keep_up(ravens, habitat)
+      @note_deeds(:called, raven => carcass_called_for(raven), ravens, habitat)
+      @note_deeds(:slipped_away, raven => carcass_slipped_to(raven, plans), ravens, habitat)
+    }
+    :after_stranding => @keep_up(ravens, habitat)
+
+    // What has already happened is noted first, as it was before the press.
+    :before_press => @note_turns(ravens, habitat)
+    :after_press(swayed, id) => {
+      carcass = habitat.shore.carcasses[id]
+      @write(describe_press(swayed, carcass), carcass, habitat.day)
+      @note_deeds(:called, raven => carcass_called_for(raven), ravens, habitat)
+    }
+  }
+}
+
+// Starts a story for each new carcass, and copies what's new in the books into it.
+fn Journal.keep_up(edit self, ravens: [Raven], habitat: Habitat) {
   claim conduct.is_up_to_date(self, habitat.shore)
 
   var is_at_a_milestone = false
@@ -61,89 +103,62 @@ pub fn Journal.keep_up(edit self, ravens: [Raven], habitat: Habitat) {
   @stories.retain((id, _) => habitat.shore.carcasses.has(id) or @finished.has(id))
 
   // A milestone's note doesn't wait for the next look, or the two could give different times.
-  if is_at_a_milestone { @observe(ravens, habitat) }
+  if is_at_a_milestone { @note_turns(ravens, habitat) }
 }
 
-// A call is marked and noted together, so that a story's tree and its notes agree. This is called
-// after every step and press.
-pub fn Journal.mark_calls(edit self, ravens: [Raven], habitat: Habitat) {
+fn Journal.note_turns(edit self, ravens: [Raven], habitat: Habitat) {
   claim if conduct.is_up_to_date(old self, habitat.shore) {
     conduct.is_up_to_date(self, habitat.shore)
   }
 
-  for raven in ravens {
-    :displaying(id) = raven.errand else continue
-    carcass = habitat.shore.carcasses[id]
-    @stories[id].mark_called(raven.id)
-    text =
-      "{name_of(raven.id)} wheels over the roost, calling for help with the {carcass.species.name}."
-    @tell_once(:called(habitat.day.number), text, carcass, habitat.day)
-  }
-}
-
-// So is a bird that slips away. `plans` are those that the birds had when the step began, since one
-// that sets off drops its plan.
-pub fn Journal.mark_slips(edit self, ravens: [Raven], plans: [Plan], habitat: Habitat) {
-  claim if conduct.is_up_to_date(old self, habitat.shore) {
-    conduct.is_up_to_date(self, habitat.shore)
-  }
-
-  for raven in ravens {
-    :approaching(id) = raven.errand else continue
-    if plans[raven.id] != :slip_away(id) { continue }
-    carcass = habitat.shore.carcasses[id]
-    @stories[id].mark_slipped_away(raven.id)
-    text = "{name_of(raven.id)} slips off to the {carcass.species.name} before the roost wakes."
-    @tell_once(:slipped_away(habitat.day.number), text, carcass, habitat.day)
-  }
-}
-
-pub fn Journal.observe(edit self, ravens: [Raven], habitat: Habitat) {
-  claim if conduct.is_up_to_date(old self, habitat.shore) {
-    conduct.is_up_to_date(self, habitat.shore)
-  }
-
-  today = habitat.day.number
-  turns: List<Turn> = [
-    :stranded,
-    :claimed,
-    :driven_off,
-    :kept_secret,
-    :led(today),
-    :lost(today),
-    :overwhelmed,
-    :word_out,
-    :common_knowledge,
-    :picked_clean,
-  ]
   @told.retain((id, _) => habitat.shore.carcasses.has(id))
-  for id, carcass in habitat.shore.carcasses {
-    for turn in turns {
-      if @told.get_or_insert(id, []).has(turn) { continue }
-      text = describe(turn, carcass, ravens, habitat) else continue
-      @tell_once(turn, text, carcass, habitat.day)
+  for _, carcass in habitat.shore.carcasses {
+    for turn in Turn.all {
+      topic = Topic.turn(turn, if turn.is_daily { habitat.day.number } else { none })
+      @tell_once(topic, carcass, habitat.day, () => describe_turn(turn, carcass, ravens, habitat))
     }
   }
 }
 
-fn Journal.tell_once(edit self, turn: Turn, take text: Text, carcass: Carcass, now: Day) {
+// Each bird that's at it is marked, and the day's first is noted in the same moment, so that a
+// story's tree and its notes agree. `carcass_of` says which carcass a bird is doing it for, if any.
+fn Journal.note_deeds(
+  edit self,
+  deed: Deed,
+  carcass_of: fn(Raven) -> Int?,
+  ravens: [Raven],
+  habitat: Habitat,
+) {
+  claim if conduct.is_up_to_date(old self, habitat.shore) {
+    conduct.is_up_to_date(self, habitat.shore)
+  }
+
+  topic = Topic.deed(deed, habitat.day.number)
+  for raven in ravens {
+    id = carcass_of(raven) else continue
+    carcass = habitat.shore.carcasses[id]
+    @stories[id].mark(deed, raven.id)
+    @tell_once(topic, carcass, habitat.day, () => describe_deed(deed, raven.id, carcass))
+  }
+}
+
+fn carcass_called_for(raven: Raven) -> Int? {
+  if raven.errand is :displaying(id) { id } else { none }
+}
+
+fn carcass_slipped_to(raven: Raven, plans: [Plan]) -> Int? {
+  if raven.errand is :approaching(id) and plans[raven.id] == :slip_away(id) { id } else { none }
+}
+
+// `describe` gives none if there's nothing to tell yet.
+fn Journal.tell_once(edit self, topic: Topic, carcass: Carcass, now: Day, describe: fn() -> Text?) {
   claim differ_only_by_notes(old @stories, @stories)
 
   edit told = @told.get_or_insert(carcass.id, [])
-  if told.has(turn) { return }
-  told.push(turn)
+  if told.has(topic) { return }
+  text = describe() else return
+  told.push(topic)
   @write(text, carcass, now)
-}
-
-// `carcass` has the choice that the press has left.
-pub fn Journal.note_press(edit self, raven: RavenId, carcass: Carcass, now: Day) {
-  choice = match carcass.feast.urges[raven] {
-    some(:call) => "urged to call for help with"
-    some(:keep_quiet) => "urged to keep quiet about"
-    none => "left to decide about"
-  }
-
-  @write("{name_of(raven)} is {choice} the {carcass.species.name}.", carcass, now)
 }
 
 fn Journal.write(edit self, take text: Text, carcass: Carcass, now: Day) {
@@ -151,7 +166,7 @@ fn Journal.write(edit self, take text: Text, carcass: Carcass, now: Day) {
 
   number = (@notes.last()?.number else 0) + 1
   note = Note { number, tint: carcass.tint, at: now, text }
-  @stories.get_or_insert(carcass.id, Story.new(carcass, now)).add_note(note)
+  @stories[carcass.id].add_note(note)
   @notes.push(note)
   if @notes.size > notes_kept { _ = @notes.remove(0) }
 }
@@ -166,16 +181,35 @@ spec fn differ_only_by_notes(earlier: Map<Int, Story>, later: Map<Int, Story>) -
   }
 }
 
-// The note for a turn, or none if the story isn't at that turn.
-fn describe(turn: Turn, carcass: Carcass, ravens: [Raven], habitat: Habitat) -> Text? {
+// `carcass` has the choice that the press has left.
+fn describe_press(raven: RavenId, carcass: Carcass) -> Text {
+  choice = match carcass.feast.urges[raven] {
+    some(:call) => "urged to call for help with"
+    some(:keep_quiet) => "urged to keep quiet about"
+    none => "left to decide about"
+  }
+
+  "{name_of(raven)} is {choice} the {carcass.species.name}."
+}
+
+fn describe_deed(deed: Deed, raven: RavenId, carcass: Carcass) -> Text {
+  (name, animal) = (name_of(raven), carcass.species.name)
+  match deed {
+    :called => "{name} wheels over the roost, calling for help with the {animal}."
+    :slipped_away => "{name} slips off to the {animal} before the roost wakes."
+  }
+}
+
+// This is none if the story isn't at that turn.
+fn describe_turn(turn: Turn, carcass: Carcass, ravens: [Raven], habitat: Habitat) -> Text? {
   (animal, shore) = (carcass.species.name, carcass.territory().label)
   match turn {
     :stranded if carcass.is_ashore() => "The {animal} washes up at {shore}."
     :claimed if carcass.is_known_to_owners() => "The {shore} pair claims the {animal}."
     :driven_off => driven_off(carcass)
     :kept_secret => kept_secret(carcass, ravens)
-    :led(_) if 7 < habitat.day.hour < 9 => led(carcass, ravens)
-    :lost(today) if carcass.followers_lost_on == today =>
+    :led if 7 < habitat.day.hour < 9 => led(carcass, ravens)
+    :lost if carcass.followers_lost_on == habitat.day.number =>
       "Birds bound for the {animal} lose their leader in the fog."
     :overwhelmed if carcass.is_overrun() and not carcass.guards.is_empty() =>
       "A crowd overwhelms the {shore} pair at the {animal}."

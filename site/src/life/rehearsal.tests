@@ -33,7 +33,7 @@ pub fn Rehearsal.of(species: Species) -> Rehearsal {
 // By default it lies at River Mouth, whose owners are 4 and 5, and take six to overwhelm.
 pub fn Rehearsal.strand(edit self, species: Species, x: F32 = 1000) -> ignorable Int {
   id = @habitat.shore.strand(species, x) else panic("nothing was stranded")
-  @journal.keep_up(@ravens, @habitat)
+  @journal.witness(:after_stranding, @ravens, @habitat)
   id
 }
 
@@ -42,11 +42,15 @@ pub fn Rehearsal.books(self, at: Int = 1) -> edit Feast { @habitat.shore.carcass
 
 pub fn Rehearsal.story(self, at: Int = 1) -> Story { @journal.stories[at] }
 
-pub fn Rehearsal.pass(edit self, seconds: F32) {
+// One step, in which no bird moves but the `mover`. The journal looks as it begins, unless it's
+// very short.
+pub fn Rehearsal.pass(edit self, seconds: F32, mover: RavenId? = none) {
+  @journal.witness(:before_step(0.0, seconds), @ravens, @habitat)
   @habitat.day.advance(seconds)
   @habitat.shore.weather(seconds)
-  @journal.keep_up(@ravens, @habitat)
-  @journal.observe(@ravens, @habitat)
+  plans = @ravens.map(raven => raven.plan)
+  if mover is some(id) { errands.step(edit @ravens[id], edit @habitat, seconds) }
+  @journal.witness(:after_step(plans), @ravens, @habitat)
 }
 
 // These four take a second each.
@@ -86,14 +90,13 @@ pub fn Rehearsal.wait_for_first_light(edit self) {
 // A second later this bird sets off on whatever it plans, while the others are still asleep.
 pub fn Rehearsal.rise(edit self, raven: RavenId) {
   @pass(1)
-  plans = @ravens.map(bird => bird.plan)
-  errands.step(edit @ravens[raven], edit @habitat, 0.1)
-  @journal.mark_slips(@ravens, plans, @habitat)
+  @pass(0.1, mover: raven)
 }
 
 // Whether a journal that came upon the scene now would say that a bird has a secret.
 pub fn Rehearsal.notes_a_secret(self) -> Bool {
   var afresh = Rehearsal { ..self, journal: Journal.new() }
+  afresh.journal.witness(:after_stranding, @ravens, @habitat)
   afresh.pass(1)
   secrets = afresh.journal.stories.values()
     .flat_map(story => story.notes)

@@ -10,6 +10,9 @@ pub data Note { key number: Int, tint: Tint, at: Day, text: Text }
 // How a bird came to know. One that saw the carcass for itself has no leader.
 pub data Learning { leader: RavenId?, at: Day }
 
+// What a bird may be marked for, in a story's tree.
+pub type Deed = called | slipped_away
+
 pub data Milestones {
   word_out: Day? = none,
   common_knowledge: Day? = none,
@@ -95,6 +98,9 @@ fn Milestones.catch_up(edit self, carcass: Carcass, now: Day) {
 
 pub fn Story.add_note(edit self, note: Note) { @notes.push(note) }
 
-pub fn Story.mark_called(edit self, raven: RavenId) { @called.add(raven) }
-
-pub fn Story.mark_slipped_away(edit self, raven: RavenId) { @slipped_away.add(raven) }
+pub fn Story.mark(edit self, deed: Deed, raven: RavenId) {
+  match deed {
+    :called => @called.add(raven)
+    :slipped_away => @slipped_away.add(raven)
+  }
+}

@@ -63,7 +63,7 @@ pub fn World.strand(edit self, species: Species, x: F32) -> ignorable Bool {
   claim conduct.is_up_to_date(@journal, @habitat.shore)
 
   is_stranded = @habitat.shore.strand(species, x) is not none
-  @journal.keep_up(@ravens, @habitat)
+  @journal.witness(:after_stranding, @ravens, @habitat)
   is_stranded
 }
 
@@ -88,20 +88,17 @@ pub fn World.sway(edit self, raven: RavenId, id: Int, pressed: Urge) {
     every bird in @ravens { bird.plan != :follow(raven, id) }
   }
 
-  // What has already happened is noted first, as it was before the press.
-  @journal.observe(@ravens, @habitat)
+  @journal.witness(:before_press, @ravens, @habitat)
   edit carcass = @habitat.shore.carcasses.get(id) else return
   if not carcass.feast.sway(raven, pressed) { return }
   swaying.heed(edit @ravens, raven, id, @habitat)
-  @journal.note_press(raven, @habitat.shore.carcasses[id], @habitat.day)
-  @journal.mark_calls(@ravens, @habitat)
+  @journal.witness(:after_press(raven, id), @ravens, @habitat)
 }
 
 // The birds steer well with steps of up to this many seconds.
 const longest_step: F32 = 0.1
 
-// How many times a second the journal looks, and the birds' wakes are extended.
-const record_rate = 7.0
+const wake_points_per_second = 7.0
 
 pub fn World.advance(edit self, seconds: F32) {
   steps = (seconds / longest_step).ceil().to_int_clamped()
@@ -116,7 +113,8 @@ fn World.step(edit self, seconds: F32) {
   // No day begins on yesterday's plans.
   claim if @habitat.day.number > old @habitat.day.number { recruiting.plan_the_morning called }
 
-  if (@time * record_rate).floor() < ((@time + seconds) * record_rate).floor() { @record() }
+  @journal.witness(:before_step(@time, seconds), @ravens, @habitat)
+  if day.has_a_beat(@time, seconds, wake_points_per_second) { @extend_wakes() }
 
   yesterday = @habitat.day.number
   @time += seconds
@@ -127,14 +125,11 @@ fn World.step(edit self, seconds: F32) {
   @habitat.fog.thin(seconds)
   plans = @ravens.map(raven => raven.plan)
   @move_ravens(seconds)
-  @journal.keep_up(@ravens, @habitat)
-  @journal.mark_calls(@ravens, @habitat)
-  @journal.mark_slips(@ravens, plans, @habitat)
+  @journal.witness(:after_step(plans), @ravens, @habitat)
 }
 
-fn World.record(edit self) {
+fn World.extend_wakes(edit self) {
   for edit raven in @ravens { raven.extend_wake() }
-  @journal.observe(@ravens, @habitat)
 }
 
 fn World.start_the_day(edit self) {

@@ -8,7 +8,8 @@ import ./playback { play_until, world_after }
 // to be in this file, since no other test may change a World's fields.
 pub fn write_books(edit world: World, id: Int, change: fn(edit Feast)) {
   change(edit world.habitat.shore.carcasses[id].feast)
-  world.journal.keep_up(world.ravens, world.habitat)
+  plans = world.ravens.map(raven => raven.plan)
+  world.journal.witness(:after_step(plans), world.ravens, world.habitat)
 }
 
 fn only_carcass(world: World) -> read Carcass {
