@@ -1,9 +1,9 @@
 // A quiet meal is a secret until word of the carcass is out. These follow that from the books to
 // the birds' plans, the cards, the notes and a watched bird's portrait.
+import ./life/calling
 import ./life/carcass { Species }
 import ./life/day
 import ./life/raven { Plan }
-import ./life/recruiting
 import ./life/rehearsal { Rehearsal, tells_of_a_secret }
 import ./life/world { World }
 import ./page/ledger
@@ -29,7 +29,7 @@ fn call(edit scene: Rehearsal, raven: RavenId, id: Int) {
   scene.keep_off(raven, at: id)
   scene.ravens[raven].begin(:displaying(id))
   for _ in 0..2000 {
-    recruiting.win_followers(edit scene.ravens, edit scene.habitat, 1)
+    calling.win_followers(edit scene.ravens, edit scene.habitat, 1)
   }
 }
 

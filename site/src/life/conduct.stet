@@ -12,7 +12,9 @@ pub spec fn keeps_the_rules(raven: Raven, shore: Shore) -> Bool {
 }
 
 pub spec fn may_plan(raven: Raven, shore: Shore) -> Bool {
-  if raven.plan is :lead(id) | :slip_away(id) | :revisit(id) { knows(raven.id, id, shore) }
+  if raven.plan is :promised(id) | :lead(id) | :slip_away(id) | :revisit(id) {
+    knows(raven.id, id, shore)
+  }
 }
 
 // A bird only makes for a carcass that it knows, and only calls for one that it's recruiting to.

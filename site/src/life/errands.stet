@@ -1,6 +1,7 @@
 // Carries a raven a moment further on its errand, and starts the next when that's done.
 import ../rules/census { is_resident, raven_count }
 import ../rules/feast { Feast }
+import ./calling
 import ./conduct
 import ./day
 import ./feeding
@@ -8,7 +9,6 @@ import ./following
 import ./habitat { Habitat }
 import ./hoarding
 import ./raven { Errand, Raven }
-import ./recruiting
 import ./resident
 import ./roost { Perch }
 import ./senses
@@ -125,20 +125,15 @@ fn is_done(edit raven: Raven, edit habitat: Habitat, seconds: F32) -> Bool {
     :following(leader, id) => following.follow(edit raven, leader, id, edit habitat, seconds)
     :homing => go_home(edit raven, habitat, seconds)
     :displaying(_) | :wheeling => {
-      recruiting.wheel(edit raven, seconds)
-      habitat.day.hour > recruiting.display_ends + raven.quirk(:lateness) * 2
+      calling.wheel(edit raven, seconds)
+      calling.is_over(raven, habitat.day)
     }
   }
 }
 
 fn go_home(edit raven: Raven, habitat: Habitat, seconds: F32) -> Bool {
-  is_in_time =
-    raven.body.distance_to(raven.home.at) < 120 and habitat.day.hour < recruiting.display_ends
-  if is_in_time and recruiting.cause_of(raven.id, habitat.shore) is some(id) {
-    raven.begin(:displaying(id))
-    return false
-  }
-
+  is_near = raven.body.distance_to(raven.home.at) < 120
+  if is_near and calling.start(edit raven, habitat) { return false }
   raven.body.settle_on(raven.home, seconds)
 }
 
@@ -175,7 +170,7 @@ fn next_errand(edit raven: Raven, edit habitat: Habitat) -> Errand {
   if raven.errand is :homing { return :roosting }
   if is_bedtime(raven, habitat) { return :homing }
   match replace(edit raven.plan, :wander) {
-    :lead(id) | :slip_away(id) | :revisit(id) => return :approaching(id)
+    :promised(id) | :lead(id) | :slip_away(id) | :revisit(id) => return :approaching(id)
     :follow(leader, id) => return :following(leader, id)
     :wander => {}
   }

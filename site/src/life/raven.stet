@@ -21,9 +21,12 @@ pub type Errand =
   | displaying(carcass: Int)
   | wheeling
 
-// What it means to do when it rises.
+// What it means to do when it rises. Plans are made at first light, but two can be made the evening
+// before: a bird that's won over will `follow`, and a caller that's swayed has `promised` to keep
+// to tonight's carcass. At first light, that promise becomes a plan to `lead`.
 pub type Plan =
   | wander
+  | promised(carcass: Int)
   | lead(carcass: Int)
   | slip_away(carcass: Int)
   | revisit(carcass: Int)

@@ -24,6 +24,19 @@ test "a recruiter leads its follower to where it was kept off, and not to its se
   expect ravens[listener].rises_at > ravens[finder].rises_at
 }
 
+test "a caller's crowd is let go if another carcass has more meat by dawn, unless it has promised" {
+  has_promised = each(false, true)
+  var scene = evening_after_a_call()
+  whale = scene.strand(:whale)
+  scene.keep_off(finder, at: whale)
+  if has_promised { scene.ravens[finder].plan = :promised(seal) }
+
+  scene.plan_the_morning()
+  ravens = scene.ravens
+  expect ravens[finder].plan == :lead(if has_promised { seal } else { whale })
+  expect ravens[listener].plan == if has_promised { Plan.follow(finder, seal) } else { Plan.wander }
+}
+
 test "a recruiter loses its follower if the pair finishes the carcass after the call" {
   var scene = evening_after_a_call()
   while scene.habitat.shore.has_meat(seal) { scene.feed(4, alone, at: seal) }

@@ -252,7 +252,8 @@ test "whenever in the evening a whale is picked clean, its caller and crowd turn
   pick_clean(edit world, 1)
   while world.habitat.day.number == 1 {
     world.advance(0.1)
-    expect world.ravens[ashfoot].errand != :displaying(1) and world.ravens[ashfoot].plan != :lead(1)
+    expect world.ravens[ashfoot].errand != :displaying(1)
+    expect world.ravens[ashfoot].plan is not :promised(1) | :lead(1)
     expect crowd_for(world, 1).is_empty()
     expect world.ravens.count(raven => raven.errand is :wheeling) <= crowd_for(world, 2).size
   }

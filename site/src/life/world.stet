@@ -3,6 +3,7 @@ import random
 import shading { Vec2 }
 import ../rules/census { RavenId, is_resident, raven_count }
 import ../rules/feast { Urge }
+import ./calling
 import ./carcass { Species }
 import ./conduct
 import ./day
@@ -12,7 +13,6 @@ import ./habitat { Habitat }
 import ./journal { Journal }
 import ./raven { Raven }
 import ./recruiting
-import ./swaying
 import ./tide
 
 pub type World {
@@ -91,7 +91,7 @@ pub fn World.sway(edit self, raven: RavenId, id: Int, pressed: Urge) {
   @journal.witness(:before_press, @ravens, @habitat)
   edit carcass = @habitat.shore.carcasses.get(id) else return
   if not carcass.feast.sway(raven, pressed) { return }
-  swaying.heed(edit @ravens, raven, id, @habitat)
+  calling.heed_press(edit @ravens, raven, id, @habitat)
   @journal.witness(:after_press(raven, id), @ravens, @habitat)
 }
 
@@ -159,7 +159,7 @@ fn World.move_ravens(edit self, seconds: F32) {
 
   @count_company()
   @habitat.glimpses = @ravens.map(raven => raven.glimpse())
-  recruiting.win_followers(edit @ravens, edit @habitat, seconds)
+  calling.win_followers(edit @ravens, edit @habitat, seconds)
   for edit raven in @ravens {
     invariant every other in @ravens { conduct.keeps_the_rules(other, @habitat.shore) }
 
@@ -167,7 +167,7 @@ fn World.move_ravens(edit self, seconds: F32) {
   }
 
   // Any of them may have taken a last portion.
-  for edit raven in @ravens { recruiting.give_up_on_bones(edit raven, @habitat) }
+  for edit raven in @ravens { calling.end_if_lapsed(edit raven, @habitat) }
 }
 
 fn World.count_company(edit self) {

@@ -32,7 +32,7 @@ fn worth_pressing(world: World, edit viewer: Rng) -> List<(Int, Int)> {
   for id, carcass in world.habitat.shore.carcasses {
     for raven in world.ravens[resident_count..] {
       is_of_the_kind = match kind {
-        0 => raven.errand is :displaying(_) or raven.plan is :lead(_)
+        0 => raven.errand is :displaying(_) or raven.plan is :promised(_) | :lead(_)
         1 => carcass.feast.receptions[raven.id] is :kept_off
         2 => carcass.feast.urges[raven.id] is not none
         else => true

@@ -17,7 +17,8 @@ pub fn Trips.audit(edit self, step: Step, edit tally: Tally) {
 
     if trip_just_joined(step, was, now) is some(id) { @joined[now.id] = id }
     if now.errand is :following(_, id) { expect @joined[now.id] == id }
-    if now.plan is :follow(leader, _) and step.after.ravens[leader].plan is :lead(id) {
+    if now.plan is :follow(leader, _)
+        and step.after.ravens[leader].plan is :promised(id) | :lead(id) {
       expect @joined[now.id] == id
     }
   }
