@@ -48,6 +48,18 @@ pub fn is_over(raven: Raven, now: Day) -> Bool {
 // This is asked of every bird, after every step and press. The caller stops, and the birds that it
 // won over go their own way.
 pub fn end_if_lapsed(edit raven: Raven, habitat: Habitat) {
+  // A bird that has no part in such a call is left alone, and the most that one does is fly home.
+  claim identical(raven, old raven) or is_in_a_lost_cause(old raven, habitat.shore)
+  claim raven.id == old raven.id
+    and (identical(raven.errand, old raven.errand) or raven.errand is :homing)
+
+  // From dusk on, one that was waiting to follow it drops that plan.
+  claim if habitat.day.hour >= day.homing_time
+      and (old raven.plan) is :follow(caller, id)
+      and not can_go_on(caller, id, habitat.shore) {
+    raven.plan is :wander
+  }
+
   if raven.errand is :displaying(id) and has_lapsed(raven.id, id, habitat.shore) {
     raven.begin(:homing)
   }
@@ -66,6 +78,16 @@ pub fn end_if_lapsed(edit raven: Raven, habitat: Habitat) {
 fn has_lapsed(caller: RavenId, id: Int, shore: Shore) -> Bool {
   carcass = shore.carcasses.get(id) else return true
   not carcass.has_meat() or not carcass.feast.is_recruiting(caller)
+}
+
+spec fn is_in_a_lost_cause(raven: Raven, shore: Shore) -> Bool {
+  (raven.errand is :displaying(id) and not can_go_on(raven.id, id, shore))
+    or (raven.plan is :promised(id) and not can_go_on(raven.id, id, shore))
+    or (raven.plan is :follow(caller, id) and not can_go_on(caller, id, shore))
+}
+
+spec fn can_go_on(caller: RavenId, id: Int, shore: Shore) -> Bool {
+  conduct.has_meat(id, shore) and shore.carcasses[id].feast.is_recruiting(caller)
 }
 
 // A caller chooses afresh at first light, when another of its carcasses may have more meat, unless
@@ -100,6 +122,10 @@ pub fn heed_press(edit ravens: List<Raven>, swayed: RavenId, id: Int, habitat: H
 
   claim ravens.size == raven_count and every k, raven in ravens { raven.id == k }
   claim every raven in ravens { conduct.keeps_the_rules(raven, habitat.shore) }
+  claim every raven in ravens {
+    if raven.errand is :displaying(cause) { conduct.has_meat(cause, habitat.shore) }
+  }
+
   claim if habitat.day.is_for_foraging() {
     every k, raven in ravens { raven.plan == old ravens[k].plan }
   } else if not habitat.shore.carcasses[id].feast.is_recruiting(swayed) {
