@@ -118,7 +118,7 @@ test "five cards cover none of their carcasses in a short laptop window, even af
   }
 }
 
-// page/sight.tests draws its layouts from within these bounds.
+// page/camera_clearance.tests draws its layouts from within these bounds.
 test "every window within the limits leaves room for the picture, the day and a bird's buttons" {
   set_time_limit(10m)
   tab = open_coast(width: 390, height: 800, has_touch: each(true, false))

@@ -46,7 +46,7 @@ pub fn brightness(color: TestColor) -> Int { (color.r + color.g + color.b) / 3 }
 pub fn opening_camera(tab: BrowserTab) -> Camera {
   (canvas, foot) = (tab.bounding_box(css("canvas")), tab.bounding_box(css(".foot")))
   var camera = Camera.new()
-  camera.resize(vec2(F32(canvas.width), F32(canvas.height)), F32(canvas.height - foot.y))
+  camera.fit(vec2(F32(canvas.width), F32(canvas.height)), F32(canvas.height - foot.y))
   camera
 }
 

@@ -2,17 +2,24 @@
 import shading { Camera2d, Vec2, mix, vec2 }
 import ../life/coast
 import ../life/world { opening_whale_x }
-import ./shot { Area, Shot }
+import ./shot { Area, Shot, crowd_reach }
 
 pub const overview: Vec2 = vec2(coast.width / 2, coast.height * 0.55)
 const narrowest: F32 = 260
 
-// How far a whale's crowd spreads from its middle.
-const crowd_reach: F32 = 200
+// The view opens this many times as high as the coast, unless that would make it too wide.
+const opening_height_ratio: F32 = 1.3
+
+// A tall window opens on this much to the west of the whale: its crowd, and a little to spare.
+const west_of_the_whale: F32 = crowd_reach(:whale) + 5
 
 // No carcass lies farther down the picture than this.
-const lowest_beach: F32 =
-  List.filled_by(1601, x => coast.waterline(F32(x))).max() else panic("the coast has no length")
+const lowest_beach: F32 = lowest_waterline()
+
+fn lowest_waterline() -> F32 {
+  heights = List.filled_by(coast.width.to_int_clamped() + 1, x => coast.waterline(F32(x)))
+  heights.max() else panic("the coast has no length")
+}
 
 // A strip of fewer pixels than this is too thin to show anything in.
 const least_room: F32 = 48
@@ -53,24 +60,39 @@ pub fn Camera.widest(self) -> F32 {
   (aspect * coast.height * 0.94).clamp(coast.width, coast.width + coast.margin * 2)
 }
 
-// The view opens with the whole beach above the cards, and keeps it there as they or the window
-// change.
-pub fn Camera.resize(edit self, window: Vec2, foot: F32) {
-  (is_first, was_widest) = (@window is none, @width == @widest())
-  was_beach_clear = is_first or @center.y >= @center_to_clear(lowest_beach, @width)
+// The page calls this on every frame, with the window's size and how much its foot covers.
+pub fn Camera.fit(edit self, window: Vec2, foot: F32) {
+  if @window is none { @open(window, foot) } else { @resize(window, foot) }
+}
 
+// The view opens with the whole beach above the cards.
+fn Camera.open(edit self, window: Vec2, foot: F32) {
+  @take_measurements(window, foot)
+  @width = window.x / window.y * coast.height * opening_height_ratio
+  @keep_in_bounds()
+  @clear_the_beach()
+  if window.y > window.x { @show_the_whale() }
+}
+
+// A view that's as wide as it can be stays so, and a beach that's above the cards stays there.
+fn Camera.resize(edit self, window: Vec2, foot: F32) {
+  was_widest = @width == @widest()
+  was_beach_clear = @center.y >= @center_to_clear(lowest_beach, @width)
+  @take_measurements(window, foot)
+  if was_widest { @width = @widest() }
+  @keep_in_bounds()
+  if was_beach_clear { @clear_the_beach() }
+}
+
+fn Camera.take_measurements(edit self, window: Vec2, foot: F32) {
   // The view doesn't bob up and down as the cards come and go.
   @foot = if @window == window { max(@foot, foot) } else { foot }
   if window.y - @foot < least_room { @foot = 0 }
   @window = window
-  if was_widest { @width = @widest() }
-  if is_first { @width = window.x / window.y * coast.height * 1.3 }
-  @keep_in_bounds()
-  if was_beach_clear {
-    @center.y = max(@center.y, @center_to_clear(lowest_beach, @width))
-  }
+}
 
-  if is_first and window.y > window.x { @show_the_whale() }
+fn Camera.clear_the_beach(edit self) {
+  @center.y = max(@center.y, @center_to_clear(lowest_beach, @width))
 }
 
 // How far down the center of a view this wide has to be, for `y` to be above the cards.
@@ -81,7 +103,7 @@ fn Camera.center_to_clear(self, y: F32, width: F32) -> F32 {
 // A tall window starts with only a part of the coast, since the whole would be too small to watch.
 // It moves no farther from the roost than it has to.
 fn Camera.show_the_whale(edit self) {
-  @center.x = min(@center.x, opening_whale_x + max(@width / 2 - crowd_reach, 0))
+  @center.x = min(@center.x, opening_whale_x + max(@width / 2 - west_of_the_whale, 0))
   @keep_in_bounds()
 }
 
@@ -127,14 +149,22 @@ pub fn Camera.glide_to_whole_coast(edit self, seconds: F32) {
 pub fn Camera.follow(edit self, shot: Shot, was: Area, corner: Vec2?, seconds: F32) {
   room = @room_for(shot, corner)
   goal = @settled_on(shot, room)
+
+  // On each frame, the subject has to come in by as much as the glide would bring it.
   allowed = @overhang(was, room) * (1 - share_glided(seconds))
   @glide_to(goal.center, goal.width, seconds)
   @ease_aside(goal.aside, seconds)
+  @push_along(shot.area, room, allowed)
+}
 
-  // The glide lags behind a bird. So the view is also pushed along, as far as it takes for the bird
-  // to keep coming into the room, and never to leave it.
-  overhang = @overhang(shot.area, room)
-  @aside -= overhang - overhang.max(allowed.min(Vec2.zero())).min(allowed.max(Vec2.zero()))
+// The glide lags behind a bird. So the view is also pushed along, as far as it takes for the bird
+// to keep coming into the room, and never to leave it. It may stick out by anything from nothing to
+// `allowed`, which is negative to the west and up.
+fn Camera.push_along(edit self, area: Area, room: Area, allowed: Vec2) {
+  (least, most) = (allowed.min(Vec2.zero()), allowed.max(Vec2.zero()))
+  overhang = @overhang(area, room)
+  excess = overhang - overhang.max(least).min(most)
+  @aside -= excess
   @keep_in_bounds()
 }
 

@@ -2,7 +2,7 @@ import ../life/raven { Raven }
 
 test "zooming keeps the point under the pointer, and dragging carries it along" {
   var camera = Camera.new()
-  camera.resize(vec2(800, 500), 0)
+  camera.fit(vec2(800, 500), 0)
   expect camera.point_under(vec2(200, 300)) == vec2(400, 600)
   camera.move(vec2(200, 300), Vec2.zero(), 2)
   expect camera.point_under(vec2(200, 300)) == vec2(400, 600)
@@ -16,7 +16,7 @@ test "no gesture shows past the ends of the scenery" (
   moves: List<(i8, i8, u8)>,
 ) {
   var camera = Camera.new()
-  camera.resize(vec2(400, 100 + F32(height) * 4), F32(foot))
+  camera.fit(vec2(400, 100 + F32(height) * 4), F32(foot))
   for (dx, dy, zoom) in moves {
     camera.move(vec2(100, 50), vec2(F32(dx), F32(dy)) * 9, F32(zoom) / 64 + 0.01)
     view = camera.view()
@@ -28,8 +28,8 @@ test "no gesture shows past the ends of the scenery" (
 
 test "a wide window starts with the whole coast and its sky, and a phone with the whale" {
   var wide = Camera.new(), tall = Camera.new()
-  wide.resize(vec2(1440, 720), 0)
-  tall.resize(vec2(400, 800), 0)
+  wide.fit(vec2(1440, 720), 0)
+  tall.fit(vec2(400, 800), 0)
   expect wide.view().top_left.x < 0 and wide.view().top_left.y < 70
   expect tall.view().size.x == 650 and tall.center == vec2(375, 500)
 }
@@ -46,8 +46,8 @@ test "any tall window opens on the whale's crowd, above the controls, and at the
 ) {
   var camera = Camera.new()
   window = vec2(F32(across), F32(max(across, 540) + spare + 1))
-  camera.resize(window, 230)
-  camera.resize(window, 230)  // The page does this on each frame.
+  camera.fit(window, 230)
+  camera.fit(window, 230)  // The page does this on each frame.
   (view, corner) = (camera.view(), camera.point_under(window - vec2(0, 230)))
   expect view.top_left.x < whale.x - 175 and whale.x + 175 < corner.x
   expect view.top_left.y < coast.horizon and whale.y + 32 < corner.y
@@ -62,7 +62,7 @@ test "the keys reach any place on the coast, in any window, and keep it in view"
   y: u8,
 ) {
   var camera = Camera.new()
-  camera.resize(vec2(400, 100 + F32(height) * 4), F32(foot))
+  camera.fit(vec2(400, 100 + F32(height) * 4), F32(foot))
   for zoom in zooms { camera.steer(Vec2.zero(), F32(zoom) / 64) }
 
   place = vec2(F32(x) * coast.width, F32(y) * coast.height) / 255
@@ -97,7 +97,7 @@ test "a followed bird ends up in the window and clear of its panel, wherever it 
     (vec2(1600, 1000), vec2(317, 600)),
   )
   var camera = Camera.new()
-  camera.resize(window, 0)
+  camera.fit(window, 0)
   bird = vec2(F32(x), F32(y))
   shot = shot_of_bird_at(bird)
   for _ in 0..120 {
@@ -113,7 +113,7 @@ test "a followed bird ends up in the window and clear of its panel, wherever it 
 
 test "a bird that's clear of its panel is followed just as it would be without one" {
   var camera = Camera.new()
-  camera.resize(vec2(1280, 800), 192)
+  camera.fit(vec2(1280, 800), 192)
   camera.glide_to(coast.roost, 700, 1)
   view = camera.view()
   shot = shot_of_bird_at(coast.roost)

@@ -126,7 +126,7 @@ fn corner_of(panel: HTMLElement?) -> Vec2? {
 pub fn measure(canvas: HTMLCanvasElement, foot: HTMLElement?) {
   size = vec2(F32(max(canvas.client_width, 1)), F32(max(canvas.client_height, 1)))
   top = foot.map(element => F32(element.get_bounding_client_rect().top)) else size.y
-  @camera.resize(size, size.y - top)
+  @camera.fit(size, size.y - top)
 }
 
 pub fn draw(canvas: HTMLCanvasElement) {

@@ -40,7 +40,7 @@ fn Screen.new(layout: Layout, has_panel: Bool) -> Screen {
 
 fn Screen.resize(edit self, layout: Layout) {
   @layout = layout
-  @camera.resize(layout.window(), layout.window().y - layout.cards_top())
+  @camera.fit(layout.window(), layout.window().y - layout.cards_top())
 }
 
 fn Screen.show_whole_coast(edit self, seconds: F32) { @camera.glide_to_whole_coast(seconds) }
