@@ -1,14 +1,14 @@
 import shading { fract, vec2 }
-import test_tabs { css, open_tab, role, wait }
+import test_tabs { BoundingBox, css, open_tab, role, wait }
 import ./life/hoarding
 import ./life/names
 import ./life/playback { world_after }
 import ./picture/trees
 import ./life/coast
 import ./viewing {
-  bead_of, brightness, camera_on_carcass, camera_on_coast, color_at, count_dark, has_crown_of,
-  is_black_at, is_crowned, is_orange, is_red, let_pass, look, middle_of, open_coast, opening_camera,
-  pixel_of, tap,
+  bead_of, brightness, camera_on_carcass, camera_on_coast, color_at, count_dark, expect_clear,
+  has_crown_of, is_black_at, is_crowned, is_orange, is_red, let_pass, look, middle_of, open_coast,
+  opening_camera, pixel_of, tap,
 }
 
 with test_tabs
@@ -363,12 +363,16 @@ test "a phone opens on the whole whale and its crowd, clear of the cards and the
   crowd = world_after(9s).ravens.filter(raven => raven.errand == :attending(1))
   expect crowd.size > 20
 
-  (notes, cards) = (tab.bounding_box(css(".notes")), tab.bounding_box(css(".cards")))
+  // Each of these has 10 pixels to spare at its sides, and 20 between it and the notes above.
   ring = [vec2(-110, 0), vec2(110, 0), vec2(0, -32), vec2(0, 32)].map(reach => whale + reach)
-  for at in ring + crowd.map(raven => raven.body.in_picture()) {
-    pixel = pixel_of(camera, at)
-    expect 10 < pixel.x < F32(width) - 10 and notes.y + notes.height + 20.0 < F64(pixel.y) < cards.y
-  }
+  boxes = (ring + crowd.map(raven => raven.body.in_picture())).map(at => {
+    pixel = pixel_of(camera, at).to_f64()
+    BoundingBox { x: pixel.x - 10.0, y: pixel.y - 20.0, width: 20.0, height: 20.0 }
+  })
+
+  expect_clear(tab, boxes)
+  notes = tab.bounding_box(css(".notes"))
+  expect boxes.all(box => box.y > notes.y + notes.height)
 
   // The picture agrees with that camera.
   breasts = crowd.map(raven => pixel_of(camera, raven.body.in_picture() - vec2(0, 5)))

@@ -7,7 +7,8 @@ import ./life/raven { Raven }
 import ./life/world { World }
 import ./rules/census { RavenId }
 import ./viewing {
-  brightness, camera_on_bird, color_at, let_pass, look, middle_of, open_coast, pixel_of, tap,
+  box_round, brightness, camera_on_bird, color_at, expect_clear, let_pass, look, middle_of,
+  open_coast, tap,
 }
 
 with test_tabs
@@ -126,11 +127,10 @@ test "on a phone, all twelve buttons can be reached, and the bird and the latest
     expect not tab.overflows_horizontally(css(".watched, .memories"))
     expect tab.has_text(css(".notes p:last-child"), "is urged to call for help with the whale.")
     (boxes, cards) = (tab.bounding_boxes(css(".watched, .notes")), tab.bounding_box(css(".cards")))
-    ring = ring_round(world.ravens[bird], tab)
+    expect_clear(tab, [ring_round(world.ravens[bird], tab)])
     expect not boxes[0].overlaps(boxes[1])
     for box in boxes {
-      expect box.y >= 0.0 and box.x + box.width <= F64(width)
-      expect not box.overlaps(ring) and not box.overlaps(cards)
+      expect box.y >= 0.0 and box.x + box.width <= F64(width) and not box.overlaps(cards)
     }
   }
 
@@ -140,27 +140,19 @@ test "on a phone, all twelve buttons can be reached, and the bird and the latest
   tab.press("p")
   for _ in 0..40 { world.advance(1) }
   tab.resize(390, 800, pixel_ratio: 2.0)
-  ring = ring_round(world.ravens[bird], tab)
   expect world.ravens[bird].body.distance_to(coast.roost) < 200
-  expect not tab.bounding_boxes(css(".panel, .cards")).any(box => box.overlaps(ring))
+  expect_clear(tab, [ring_round(world.ravens[bird], tab)])
 }
 
 // Where the watched bird's white ring is in the picture, once the camera has settled.
 fn ring_round(bird: Raven, tab: BrowserTab) -> BoundingBox {
   wait(1s)
   look(tab)
-  (at, camera) = (bird.body.in_picture(), camera_on_bird(tab, bird))
-  (from, to) = (pixel_of(camera, at - vec2(18, 22)), pixel_of(camera, at + vec2(18, 14)))
-  for x in [from.x, to.x] {
-    expect [F32(-0.5), 0, 0.5].any(
-      dx => brightness(color_at(tab, vec2(x + dx, (from.y + to.y) / 2))) > 250
-    )
+  ring = box_round(camera_on_bird(tab, bird), bird.body.in_picture() - vec2(0, 4), vec2(18, 18))
+  for x in [ring.x, ring.x + ring.width] {
+    side = vec2(F32(x), F32(ring.y + ring.height / 2.0))
+    expect [F32(-0.5), 0, 0.5].any(dx => brightness(color_at(tab, side + vec2(dx, 0))) > 250)
   }
 
-  BoundingBox {
-    x: F64(from.x),
-    y: F64(from.y),
-    width: F64(to.x - from.x),
-    height: F64(to.y - from.y),
-  }
+  ring
 }

@@ -1,39 +1,19 @@
 // Whether the cards, the tools and the panel leave the carcasses and a watched bird in sight. Each
 // place is worked out with a camera of the test's own, and the picture has to agree with that.
-import shading { Vec2, vec2 }
-import test_tabs { BoundingBox, BrowserTab, css, wait }
+import shading { vec2 }
+import test_tabs { BrowserTab, css, wait }
 import ./life/playback { world_after }
 import ./life/world { World }
 import ./page/camera { Camera }
 import ./viewing {
-  brightness, opening_camera, camera_on_bird, camera_on_carcass, camera_on_coast, color_at, look,
-  middle_of, open_coast, pixel_of, tap,
+  box_round, brightness, camera_on_bird, camera_on_carcass, camera_on_coast, color_at, expect_clear,
+  is_within, look, middle_of, open_coast, opening_camera, pixel_of, tap,
 }
 
 with test_tabs
 
 const whale = 1
 const jetwing = 153
-
-fn box_round(camera: Camera, at: Vec2, reach: Vec2) -> BoundingBox {
-  (from, to) = (pixel_of(camera, at - reach).to_f64(), pixel_of(camera, at + reach).to_f64())
-  BoundingBox { x: from.x, y: from.y, width: to.x - from.x, height: to.y - from.y }
-}
-
-fn is_within(inner: BoundingBox, outer: BoundingBox) -> Bool {
-  outer.x <= inner.x
-    and inner.x + inner.width <= outer.x + outer.width
-    and outer.y <= inner.y
-    and inner.y + inner.height <= outer.y + outer.height
-}
-
-fn expect_clear(tab: BrowserTab, things: [BoundingBox]) {
-  canvas = tab.bounding_box(css("canvas"))
-  covers = tab.bounding_boxes(css(".cards, .toolbar, .hint, .watched, .notes p"))
-  for thing in things {
-    expect is_within(thing, canvas) and not covers.any(cover => cover.overlaps(thing))
-  }
-}
 
 fn expect_the_whale_to_show(tab: BrowserTab, camera: Camera, world: World) {
   crowd = world.ravens.filter(raven => raven.errand == :attending(whale)).map(middle_of)

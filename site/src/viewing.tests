@@ -1,6 +1,6 @@
 // Helpers with which the page's tests open the coast and look at its picture.
 import shading { Vec2, vec2 }
-import test_tabs { BrowserTab, TestColor, css, open_blank_tab, wait }
+import test_tabs { BoundingBox, BrowserTab, TestColor, css, open_blank_tab, wait }
 import ./life/carcass { Carcass }
 import ./life/coast
 import ./life/raven { Raven }
@@ -79,6 +79,29 @@ fn panel_corner(tab: BrowserTab) -> Vec2? {
 
 pub fn pixel_of(camera: Camera, at: Vec2) -> Vec2 {
   (at - camera.view().top_left) / camera.view().size * camera.window_size()
+}
+
+// The box in the window that has all that's within `reach` of a place in the world.
+pub fn box_round(camera: Camera, at: Vec2, reach: Vec2) -> BoundingBox {
+  (from, to) = (pixel_of(camera, at - reach).to_f64(), pixel_of(camera, at + reach).to_f64())
+  BoundingBox { x: from.x, y: from.y, width: to.x - from.x, height: to.y - from.y }
+}
+
+pub fn is_within(inner: BoundingBox, outer: BoundingBox) -> Bool {
+  outer.x <= inner.x
+    and inner.x + inner.width <= outer.x + outer.width
+    and outer.y <= inner.y
+    and inner.y + inner.height <= outer.y + outer.height
+}
+
+// Each thing is in the picture, above the cards and the tools, and clear of the notes and of a
+// watched bird's panel.
+pub fn expect_clear(tab: BrowserTab, things: [BoundingBox]) {
+  room = BoundingBox { ..tab.bounding_box(css("canvas")), height: tab.bounding_box(css(".foot")).y }
+  covers = tab.bounding_boxes(css(".notes, .panel:has(.watched)"))
+  for thing in things {
+    expect is_within(thing, room) and not covers.any(cover => cover.overlaps(thing))
+  }
 }
 
 pub fn is_black_at(tab: BrowserTab, raven: Raven) -> Bool {
