@@ -1,6 +1,7 @@
 // The page: it moves the world on, and draws it on each frame.
 import browser
 import gpu
+import graphics
 import extra/gestures
 import widgets/toasts
 import widgets/tooltips
@@ -10,11 +11,14 @@ import ./life/world { World }
 import ./page/cards { Cards }
 import ./page/commands
 import ./page/help { Help }
+import ./page/layout
 import ./page/notes { Notes }
 import ./page/reader { Reader }
 import ./page/session
 import ./page/toolbar { Toolbar }
+import ./page/viewpoint
 import ./page/watched { Watched }
+import ./picture/scene
 import ./rules/feast { Feast }
 
 // Whatever the viewer does, a carcass's books are only written by these, which have their own
@@ -26,8 +30,6 @@ claim never uses Feast.dig_up except [errands.step]
 claim never uses Feast.sway except [World.sway]
 
 var screen: HTMLCanvasElement? = none
-var panel: HTMLElement? = none
-var foot: HTMLElement? = none
 var has_gpu: Bool? = none
 
 // A browser may take its GPU away, as after a long sleep, and then have none for a while.
@@ -49,13 +51,22 @@ task play {
   var last_frame = await Window.next_frame()
   loop {
     now = await Window.next_frame()
-    session.measure(canvas, @foot)
 
     // A hidden tab gets no frames, so the gap is limited.
-    session.advance(F32(min(now - last_frame, 250.0) / 1000.0), @panel)
+    show_frame(canvas, F32(min(now - last_frame, 250.0) / 1000.0))
     last_frame = now
-    session.draw(canvas)
   }
+}
+
+fn show_frame(canvas: HTMLCanvasElement, seconds: F32) {
+  viewpoint.fit_to(canvas)
+  earlier = viewpoint.shot_of_subject()
+  session.advance(seconds)
+  viewpoint.follow_subject(earlier, seconds)
+
+  graphics.resize_to_display(canvas, most_pixels: 3_000_000)
+  camera = viewpoint.camera
+  scene.draw(canvas, camera.view(), session.world, session.watched, camera.crosshair)
 }
 
 view Page() {
@@ -73,7 +84,7 @@ view Page() {
         on.pointermove={session.drag(event)}
         on.pointerup={session.lift(event)}
         on.pointercancel={session.cancel(event)}
-        on.wheel.prevent={session.move_camera(gestures.wheel(event, always_zooms: true))}
+        on.wheel.prevent={viewpoint.move(gestures.wheel(event, always_zooms: true))}
       ></canvas>
       if @has_gpu == false {
         <p class="no-gpu">"This page needs WebGPU."</p>
@@ -82,8 +93,8 @@ view Page() {
           <h1>"Ravens at the Stranding"</h1>
           <p role="timer">{session.now.label()}</p>
         </hgroup>
-        <div class="panel" on.mount={@panel = element}><Notes/><Watched/></div>
-        <div class="foot" on.mount={@foot = element}><Cards/><Toolbar/></div>
+        <div class="panel" on.mount={layout.set_panel(element)}><Notes/><Watched/></div>
+        <div class="foot" on.mount={layout.set_foot(element)}><Cards/><Toolbar/></div>
       }
     </div>
     <Reader/>

@@ -4,6 +4,7 @@ import ../rules/census { youngster_count }
 import ./ledger { Entry }
 import ./reader
 import ./session
+import ./viewpoint
 
 pub view Cards() {
   <ul class="cards" aria-label="Carcasses">
@@ -24,7 +25,11 @@ pub view Cards() {
 }
 
 view Card(entry: Entry) {
-  <button class="plain carcass" data-tip="Go and look" on.click={session.look_at_carcass(entry.id)}>
+  <button
+    class="plain carcass"
+    data-tip="Go and look"
+    on.click={viewpoint.look_at_carcass(entry.id)}
+  >
     <span class="headline">
       <Swatch tint={entry.tint}/>
       <strong>{entry.title}</strong>

@@ -3,6 +3,7 @@ import widgets/shortcuts { Command }
 import ./help
 import ./reader
 import ./session { Tool }
+import ./viewpoint
 
 pub type Action =
   | choose(Tool)
@@ -35,13 +36,13 @@ pub const all: List<Command<Action>> = [
 var listener = shortcuts.Listener()
 
 pub fn press(event: KeyEvent) {
-  action = @listener.press(event, all) else return session.steer(event)
+  action = @listener.press(event, all) else return viewpoint.steer(event)
   match action {
     :choose(tool) => session.choose(tool)
     :use_tool => session.use_tool_by_key()
     :pause => session.toggle_pace(:paused)
     :hurry => session.toggle_pace(:hurried)
-    :show_all => session.show_whole_coast()
+    :show_all => viewpoint.show_whole_coast()
     :list_stories => reader.open_list()
     :close_story => reader.close()
     :explain => help.open()

@@ -4,6 +4,7 @@ import ../life/carcass { Species }
 import ./help
 import ./reader
 import ./session { Tool }
+import ./viewpoint
 
 pub view Toolbar() {
   <div class="toolbar" role="toolbar" aria-label="Tools">
@@ -37,7 +38,11 @@ pub view Toolbar() {
       >
         <Icon name={icons.fast_forward}/>
       </button>
-      <button aria-label="Whole coast" data-tip="Whole coast" on.click={session.show_whole_coast()}>
+      <button
+        aria-label="Whole coast"
+        data-tip="Whole coast"
+        on.click={viewpoint.show_whole_coast()}
+      >
         <Icon name={icons.maximize}/>
       </button>
       <button aria-label="How it works" data-tip="How it works" on.click={help.open()}>
