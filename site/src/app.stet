@@ -10,6 +10,7 @@ import ./life/senses
 import ./life/world { World }
 import ./page/cards { Cards }
 import ./page/commands
+import ./page/fingers
 import ./page/help { Help }
 import ./page/layout
 import ./page/notes { Notes }
@@ -73,17 +74,17 @@ view Page() {
   <main
     class="dark"
     on.keydown={commands.press(event)}
-    on.pointerdown={session.count_fingers(event)}
+    on.pointerdown={fingers.land_on_page(event)}
   >
     <div class="coast">
       <canvas
         role="img"
         aria-label="A winter coast, where young ravens stream from their roost to carcasses on the beach."
         on.mount={@screen = element}
-        on.pointerdown={session.press(event)}
-        on.pointermove={session.drag(event)}
-        on.pointerup={session.lift(event)}
-        on.pointercancel={session.cancel(event)}
+        on.pointerdown={fingers.land(event)}
+        on.pointermove={fingers.drag(event)}
+        on.pointerup={fingers.lift(event)}
+        on.pointercancel={fingers.cancel(event)}
         on.wheel.prevent={viewpoint.move(gestures.wheel(event, always_zooms: true))}
       ></canvas>
       if @has_gpu == false {

@@ -2,7 +2,8 @@
 import widgets/shortcuts { Command }
 import ./help
 import ./reader
-import ./session { Tool }
+import ./session
+import ./tools { Tool }
 import ./viewpoint
 
 pub type Action =
@@ -38,8 +39,8 @@ var listener = shortcuts.Listener()
 pub fn press(event: KeyEvent) {
   action = @listener.press(event, all) else return viewpoint.steer(event)
   match action {
-    :choose(tool) => session.choose(tool)
-    :use_tool => session.use_tool_by_key()
+    :choose(tool) => tools.choose(tool)
+    :use_tool => tools.use_by_key()
     :pause => session.toggle_pace(:paused)
     :hurry => session.toggle_pace(:hurried)
     :show_all => viewpoint.show_whole_coast()

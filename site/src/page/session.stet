@@ -1,23 +1,16 @@
 // The state of the page, and all that the viewer can do to it.
-import browser
 import shading { Vec2 }
-import extra/gestures
-import widgets/toasts
 import ../life/carcass { Species }
 import ../life/day { Day }
 import ../life/fog { Stroke }
 import ../life/story { Note, Story }
 import ../life/world { World }
-import ../picture/birds
 import ../rules/census { RavenId }
 import ../rules/feast { Urge }
 import ./account { Summary }
-import ./layout { pixels }
 import ./ledger { Entry }
 import ./portrait { Portrait }
 import ./viewpoint
-
-pub type Tool = strand(Species) | brush(Stroke) | watch
 
 // What's open beside the coast.
 pub type Reading = list(List<Summary>) | story(Story)
@@ -28,13 +21,10 @@ pub table Pace | rate: F32 {
   hurried      | 4
 }
 
-pub var tool = Tool.strand(:seal)
 pub var pace = Pace.steady
 
 // The world keeps nothing on the GPU, so it goes on if that's lost.
 pub var world = World.at_opening()
-var pointers = gestures.Pointers.new()
-var has_second_finger_landed = false
 pub var watched: RavenId? = none
 
 // The text is brought up to date a few times a second, which is as fast as anyone can read it.
@@ -44,8 +34,6 @@ pub var portrait: Portrait? = none
 pub var now = Day {}
 pub var reading: Reading? = none
 var seconds_to_next_report: F32 = 0
-
-pub fn choose(chosen: Tool) { @tool = chosen }
 
 pub fn toggle_pace(chosen: Pace) {
   @pace = if @pace == chosen { :steady } else { chosen }
@@ -82,60 +70,10 @@ pub fn read_story(id: Int) {
 
 pub fn stop_reading() { @reading = none }
 
-// The mouse's other buttons are the browser's.
-pub fn press(event: PointerEvent) {
-  if event.button == 0 { @pointers.press(event) }
-}
+// Returns false if the shore has no room.
+pub fn strand(species: Species, x: F32) -> Bool { @world.strand(species, x) }
 
-// This hears a press anywhere on the page, since a pinch's other finger may land on a card.
-pub fn count_fingers(event: PointerEvent) {
-  is_first = browser.event_of(event.handle)?.as<browser.PointerEvent>()?.is_primary == true
-  @has_second_finger_landed = not is_first or @pointers.count() > 1
-}
-
-// No tool acts from when a second finger lands until all have lifted.
-fn is_pinching() -> Bool { @has_second_finger_landed and @pointers.count() > 0 }
-
-pub fn drag(event: PointerEvent) {
-  motion = @pointers.move(event) else return
-
-  // With a brush in hand, it takes two fingers to move the camera.
-  if @tool is :brush(stroke) and not is_pinching() {
-    from = viewpoint.camera.point_under(pixels(motion.x - motion.dx, motion.y - motion.dy))
-    @world.brush_fog(stroke, from, viewpoint.camera.point_under(pixels(motion.x, motion.y)))
-  } else {
-    viewpoint.move(motion)
-  }
-}
-
-pub fn lift(event: PointerEvent) {
-  was_pinching = is_pinching()
-  if @pointers.lift(event) and not was_pinching {
-    use_tool(viewpoint.camera.point_under(pixels(event.x, event.y)))
-  }
-}
-
-pub fn use_tool_by_key() {
-  if not is_pinching() { use_tool(viewpoint.camera.aim()) }
-}
-
-fn use_tool(at: Vec2) {
-  match @tool {
-    :strand(species) => strand(species, at.x)
-    :brush(stroke) => @world.brush_fog(stroke, at, at)
-    :watch => watch_nearest(at)
-  }
-}
-
-fn strand(species: Species, x: F32) {
-  if not @world.strand(species, x) {
-    toasts.show("The shore is full. Let the ravens clear it first.")
-  }
-}
-
-fn watch_nearest(at: Vec2) {
-  if birds.nearest(@world.ravens, at) is some(raven) { watch(raven) }
-}
+pub fn brush_fog(stroke: Stroke, from: Vec2, to: Vec2) { @world.brush_fog(stroke, from, to) }
 
 pub fn watch(raven: RavenId) {
   @watched = raven
@@ -152,5 +90,3 @@ pub fn stop_watching() {
   (@watched, @portrait) = (none, none)
   viewpoint.show_whole_coast()
 }
-
-pub fn cancel(event: PointerEvent) { @pointers.cancel(event) }

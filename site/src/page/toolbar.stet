@@ -3,7 +3,8 @@ import icons { Icon }
 import ../life/carcass { Species }
 import ./help
 import ./reader
-import ./session { Tool }
+import ./session
+import ./tools { Tool }
 import ./viewpoint
 
 pub view Toolbar() {
@@ -50,7 +51,7 @@ pub view Toolbar() {
       </button>
     </div>
   </div>
-  <p class="hint">{hint(session.tool)}</p>
+  <p class="hint">{hint(tools.in_hand)}</p>
 }
 
 fn hint(tool: Tool) -> Text {
@@ -63,5 +64,5 @@ fn hint(tool: Tool) -> Text {
 }
 
 view ToolButton(tool: Tool, children: view()) {
-  <button aria-pressed={session.tool == tool} on.click={session.choose(tool)}>children()</button>
+  <button aria-pressed={tools.in_hand == tool} on.click={tools.choose(tool)}>children()</button>
 }
