@@ -15,6 +15,7 @@ import ./page/help { Help }
 import ./page/layout
 import ./page/notes { Notes }
 import ./page/reader { Reader }
+import ./page/reports
 import ./page/session
 import ./page/toolbar { Toolbar }
 import ./page/viewpoint
@@ -64,10 +65,11 @@ fn show_frame(canvas: HTMLCanvasElement, seconds: F32) {
   earlier = viewpoint.shot_of_subject()
   session.advance(seconds)
   viewpoint.follow_subject(earlier, seconds)
+  reports.refresh_if_due(seconds)
 
   graphics.resize_to_display(canvas, most_pixels: 3_000_000)
   camera = viewpoint.camera
-  scene.draw(canvas, camera.view(), session.world, session.watched, camera.crosshair)
+  scene.draw(canvas, camera.view(), session.world, watched.bird, camera.crosshair)
 }
 
 view Page() {
@@ -92,7 +94,7 @@ view Page() {
       } else {
         <hgroup class="masthead">
           <h1>"Ravens at the Stranding"</h1>
-          <p role="timer">{session.now.label()}</p>
+          <p role="timer">{reports.now.label()}</p>
         </hgroup>
         <div class="panel" on.mount={layout.set_panel(element)}><Notes/><Watched/></div>
         <div class="foot" on.mount={layout.set_foot(element)}><Cards/><Toolbar/></div>

@@ -3,12 +3,12 @@ import ../life/carcass { Tint }
 import ../rules/census { youngster_count }
 import ./ledger { Entry }
 import ./reader
-import ./session
+import ./reports
 import ./viewpoint
 
 pub view Cards() {
   <ul class="cards" aria-label="Carcasses">
-    for entry in session.entries {
+    for entry in reports.entries {
       <li>
         <Card entry={entry}/>
         <button

@@ -2,7 +2,7 @@
 import extra/data_table { column }
 import ./account { Summary }
 import ./cards { Swatch }
-import ./session
+import ./reader
 
 pub view Contents(summaries: List<Summary>) {
   live columns = [
@@ -17,7 +17,7 @@ pub view Contents(summaries: List<Summary>) {
   <data_table.Table table={@table} label="Stories" class="contents" cards={false}>
     view cell(summary, field) {
       match field {
-        "animal" => <button class="plain row-link" on.click={session.read_story(summary.id)}>
+        "animal" => <button class="plain row-link" on.click={reader.read_story(summary.id)}>
           <Swatch tint={summary.tint}/>
           {summary.animal}
         </button>

@@ -7,6 +7,7 @@ import ../picture/birds
 import ./fingers
 import ./session
 import ./viewpoint
+import ./watched
 
 pub type Tool = strand(Species) | brush(Stroke) | watch
 
@@ -20,7 +21,7 @@ pub fn use_at(at: Vec2) {
       toasts.show("The shore is full. Let the ravens clear it first.")
     }
     :brush(stroke) => session.brush_fog(stroke, at, at)
-    :watch => if birds.nearest(session.world.ravens, at) is some(raven) { session.watch(raven) }
+    :watch => if birds.nearest(session.world.ravens, at) is some(raven) { watched.watch(raven) }
   }
 }
 

@@ -7,6 +7,7 @@ import ./camera { Camera }
 import ./layout { pixels }
 import ./session
 import ./shot { Shot }
+import ./watched
 
 type Subject = whole_coast | carcass(Int) | raven(RavenId)
 
@@ -57,7 +58,7 @@ pub fn shot_of_subject() -> Shot? {
 // `earlier` is the subject's shot from before the world moved on.
 pub fn follow_subject(earlier: Shot?, seconds: F32) {
   if earlier is some(was) and shot_of_subject() is some(latest) {
-    corner = if session.watched is none { none } else { layout.panel_corner() }
+    corner = if watched.bird is none { none } else { layout.panel_corner() }
     @camera.follow(latest, was.area, corner, seconds)
   } else {
     if @subject == :whole_coast { @camera.glide_to_whole_coast(seconds) }

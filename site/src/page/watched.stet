@@ -1,24 +1,45 @@
-// A panel about the raven that the viewer is watching.
+// The raven that the viewer is watching, and the panel about it.
 import icons { Icon }
 import ../rules/census { RavenId, is_resident }
 import ../rules/feast { Urge }
 import ./cards { Swatch }
 import ./naming { Sentence }
-import ./portrait { Memory }
+import ./portrait { Memory, Portrait }
+import ./reports
 import ./session
+import ./viewpoint
+
+pub var bird: RavenId? = none
+var shown: Portrait? = none
+
+pub fn watch(raven: RavenId) {
+  @bird = raven
+  viewpoint.look_at_raven(raven)
+  reports.refresh()
+}
+
+fn stop_watching() {
+  (@bird, @shown) = (none, none)
+  viewpoint.show_whole_coast()
+}
+
+fn sway(raven: RavenId, carcass: Int, pressed: Urge) {
+  session.sway(raven, carcass, pressed)
+  reports.refresh()
+}
+
+pub fn refresh() {
+  @shown = @bird.map(id => Portrait.of(session.world.ravens[id], session.world.habitat.shore))
+}
 
 pub view Watched() {
-  portrait = session.portrait else return
+  portrait = @shown else return
 
   <section class="watched" aria-label="Watched raven" tabindex="-1">
     <header>
       <h2><Sentence text={portrait.name}/></h2>
       <small>{portrait.standing}</small>
-      <button
-        class="ghost icon small end"
-        aria-label="Stop watching"
-        on.click={session.stop_watching()}
-      >
+      <button class="ghost icon small end" aria-label="Stop watching" on.click={stop_watching()}>
         <Icon name={icons.x}/>
       </button>
     </header>
@@ -40,7 +61,7 @@ view Choice(raven: RavenId, memory: Memory) {
         <button
           class="small"
           aria-pressed={memory.urge == urge}
-          on.click={session.sway(raven, memory.carcass, urge)}
+          on.click={sway(raven, memory.carcass, urge)}
         >
           {urge.label}
         </button>
