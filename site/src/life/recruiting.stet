@@ -30,6 +30,9 @@ pub fn plan_the_morning(edit ravens: List<Raven>, edit habitat: Habitat) {
 
   claim ravens.size == raven_count
 
+  // No promise outlasts first light.
+  claim every raven in ravens { raven.plan is not :promised(_) }
+
   // No bird means to slip away to a carcass once word of it is out.
   claim every raven in ravens {
     if raven.plan is :slip_away(goal) { conduct.is_a_secret(raven.id, goal, habitat.shore) }
