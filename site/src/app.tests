@@ -38,6 +38,31 @@ test "the picture has a sky, snow, cliffs, a beach, the sea and trees, and grows
   expect world_after(64750ms).ravens[..8].all(raven => is_crowned(tab, opening_camera(tab), raven))
 }
 
+test "the README's first visit goes as it says" {
+  set_time_limit(10m)
+  tab = open_coast(width: 1280, height: 800)
+  expect tab.texts(css(".state")) == ["2 recruiting", "2 recruiting"]
+  tab.click(css(".cards li:first-child .carcass"))
+  let_pass(tab, 12s, width: 1280, height: 800)
+  expect tab.texts(css(".state"))[0] == "Overrun by 42"
+  expect tab.has_text(css(".notes"), "A crowd overwhelms the West Stack pair at the whale.")
+
+  tab.press("p")
+  tab.click("Story of the whale")
+  expect tab.texts(css(".lineage .name"))[..3] == ["Hugin", "Munin", "Jetwing"]
+  tab.click(css(".lineage .name", text: "Jetwing"))
+  expect tab.has_text(css(".watched"), "Saw the whale for itself.")
+  tab.click("Keep quiet")
+  expect tab.texts(css(".notes p")).last() == "Jetwing is urged to keep quiet about the whale."
+
+  for key in ["escape", "c", "p"] { tab.press(key) }
+  wait(1s)
+  tap(tab, vec2(640, 520))
+  wait(250ms)
+  expect tab.texts(css(".carcass strong")) == ["Whale", "Seal", "Walrus"]
+  expect tab.texts(css(".state"))[1] == "Washing in"
+}
+
 test "a browser without WebGPU is told so" {
   tab = open_tab("/")
   wait(100ms)
