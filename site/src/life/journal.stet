@@ -70,8 +70,7 @@ pub fn Journal.witness(edit self, occasion: Occasion, ravens: [Raven], habitat: 
     }
     :after_step(plans) => {
       @keep_up(ravens, habitat)
-      @note_deeds(:called, raven => carcass_called_for(raven), ravens, habitat)
-      @note_deeds(:slipped_away, raven => carcass_slipped_to(raven, plans), ravens, habitat)
+      @note_deeds(ravens, habitat, plans: plans)
     }
     :after_stranding => @keep_up(ravens, habitat)
 
@@ -80,7 +79,7 @@ pub fn Journal.witness(edit self, occasion: Occasion, ravens: [Raven], habitat: 
     :after_press(swayed, id) => {
       carcass = habitat.shore.carcasses[id]
       @write(describe_press(swayed, carcass), carcass, habitat.day)
-      @note_deeds(:called, raven => carcass_called_for(raven), ravens, habitat)
+      @note_deeds(ravens, habitat)
     }
   }
 }
@@ -120,34 +119,25 @@ fn Journal.note_turns(edit self, ravens: [Raven], habitat: Habitat) {
   }
 }
 
-// Each bird that's at it is marked, and the day's first is noted in the same moment, so that a
-// story's tree and its notes agree. `carcass_of` says which carcass a bird is doing it for, if any.
-fn Journal.note_deeds(
-  edit self,
-  deed: Deed,
-  carcass_of: fn(Raven) -> Int?,
-  ravens: [Raven],
-  habitat: Habitat,
-) {
+// Each bird that calls or slips away is marked, and the day's first is noted in the same moment, so
+// that a story's tree and its notes agree. There are no `plans` after a press, which sets none off.
+fn Journal.note_deeds(edit self, ravens: [Raven], habitat: Habitat, plans: [Plan] = []) {
   claim if conduct.is_up_to_date(old self, habitat.shore) {
     conduct.is_up_to_date(self, habitat.shore)
   }
 
-  topic = Topic.deed(deed, habitat.day.number)
   for raven in ravens {
-    id = carcass_of(raven) else continue
+    (deed, id) = match raven.errand {
+      :displaying(cause) => (Deed.called, cause)
+      :approaching(goal) if plans.get(raven.id) == :slip_away(goal) => (Deed.slipped_away, goal)
+      else => continue
+    }
+
     carcass = habitat.shore.carcasses[id]
+    topic = Topic.deed(deed, habitat.day.number)
     @stories[id].mark(deed, raven.id)
     @tell_once(topic, carcass, habitat.day, () => describe_deed(deed, raven.id, carcass))
   }
-}
-
-fn carcass_called_for(raven: Raven) -> Int? {
-  if raven.errand is :displaying(id) { id } else { none }
-}
-
-fn carcass_slipped_to(raven: Raven, plans: [Plan]) -> Int? {
-  if raven.errand is :approaching(id) and plans[raven.id] == :slip_away(id) { id } else { none }
 }
 
 // `describe` gives none if there's nothing to tell yet.
